@@ -1,0 +1,33 @@
+// Products and boxes with round numbers, so that a test's answer can be worked out by hand.
+import ./catalog { Carton, Product }
+import ./measures { Dimensions }
+
+pub const pan = Product { id: 1, name: "pan", weight: 3, size: Dimensions(20, 20, 5), price: 40 }
+pub const mug = Product { id: 2, name: "mug", weight: 0.5, size: Dimensions(10, 10, 10), price: 10 }
+pub const oil = Product { id: 3, name: "oil", weight: 1.5, size: Dimensions(5, 5, 20), price: 15 }
+
+pub const pillow = Product {
+  id: 4,
+  name: "pillow",
+  weight: 1,
+  size: Dimensions(40, 40, 20),
+  price: 30,
+}
+
+pub const oar = Product { id: 5, name: "oar", weight: 2, size: Dimensions(41, 5, 5), price: 60 }
+
+pub const small = Carton {
+  id: 11,
+  name: "small",
+  size: Dimensions(20, 20, 20),
+  tare: 0.1,
+  max_load: 7,
+}
+
+pub const large = Carton {
+  id: 12,
+  name: "large",
+  size: Dimensions(40, 40, 40),
+  tare: 0.5,
+  max_load: 10,
+}

@@ -1,0 +1,112 @@
+// Splits an order's units into parcels.
+import ./catalog { Carton, Id, Product }
+import ./clauses { Rule }
+import ./measures { Kilograms }
+import ./parcels { Parcel, box_up, can_carry, forbids, is_under }
+import ./stacking { fits_when_turned }
+
+pub data Packing { parcels: List<Parcel> = [], unshippable: List<Product> = [] }
+
+// How many units of a product are in a parcel or named as unshippable.
+pub spec fn accounted_for(packing: Packing, product: Id) -> Int {
+  packing.parcels.sum(parcel => parcel.units.count(unit => unit.id == product))
+    + packing.unshippable.count(unit => unit.id == product)
+}
+
+// What each clause about sharing promises of a finished box. The packer doesn't use this. It asks
+// `forbids` about one unit at a time, and is proved to end up here.
+pub spec fn obeys(units: [Product], rule: Rule) -> Bool {
+  match rule {
+    :alone(products) => every unit in units {
+      if products.has(unit.id) { units.size == 1 }
+    }
+    :apart(these, those) => every i, one in units {
+      every j, other in units { i == j or not (these.has(one.id) and those.has(other.id)) }
+    }
+    :at_most(count, products) => units.count(unit => products.has(unit.id)) <= count
+    else => true
+  }
+}
+
+pub spec fn is_lawful(parcel: Parcel, rules: [Rule], cap: Kilograms?) -> Bool {
+  is_under(parcel, cap) and every rule in rules { obeys(parcel.units, rule) }
+}
+
+proof fn adding_obeys(units: [Product], unit: Product, rule: Rule) {
+  claim obeys([unit], rule)
+  claim if obeys(units, rule) and not forbids(rule, units, unit) { obeys(units + [unit], rule) }
+}
+
+pub spec fn could_go_alone(unit: Product, cartons: [Carton], cap: Kilograms?) -> Bool {
+  any carton in cartons {
+    can_carry(carton, unit.weight.units, cap) and fits_when_turned(unit.size, carton.size)
+  }
+}
+
+// Of two units that weigh the same, the bulkier goes first.
+fn heaviest_first(units: [Product]) -> List<Product> {
+  claim is_permutation(result, units)
+  claim every i in 1..result.size { result[i - 1].weight >= result[i].weight }
+
+  units.sorted_by(unit => (-unit.weight.units, -unit.size.volume()))
+}
+
+// Takes the units heaviest first, and puts each in the first parcel that may and can take it, or
+// else in a new one. Each parcel gets the smallest box that its units stack into.
+pub fn pack(units: [Product], cartons: [Carton], rules: [Rule], cap: Kilograms?) -> Packing {
+  // No unit is lost, and none is packed twice.
+  claim every product: Id {
+    accounted_for(result, product) == units.count(unit => unit.id == product)
+  }
+
+  claim every parcel in result.parcels { is_lawful(parcel, rules, cap) }
+
+  // No sale is turned away over a unit that some box could have taken.
+  claim every unit in result.unshippable { not could_go_alone(unit, cartons, cap) }
+
+  smallest_first = cartons.sorted_by(carton => carton.size.volume())
+  var packing = Packing {}
+  queue = heaviest_first(units)
+  for done, next in queue {
+    invariant every product: Id {
+      accounted_for(packing, product) == queue[..done].count(unit => unit.id == product)
+    }
+
+    invariant every parcel in packing.parcels { is_lawful(parcel, rules, cap) }
+    invariant every unit in packing.unshippable { not could_go_alone(unit, smallest_first, cap) }
+
+    packing.place(next, smallest_first, rules, cap)
+  }
+
+  packing
+}
+
+fn Packing.place(edit self, unit: Product, cartons: [Carton], rules: [Rule], cap: Kilograms?) {
+  claim every product: Id {
+    accounted_for(self, product) == accounted_for(old self, product) + Int(unit.id == product)
+  }
+
+  claim if (old @parcels).all(parcel => is_lawful(parcel, rules, cap)) {
+    every parcel in @parcels { is_lawful(parcel, rules, cap) }
+  }
+
+  claim identical(@unshippable, old @unshippable)
+    or identical(@unshippable, old @unshippable + [unit]) and not could_go_alone(unit, cartons, cap)
+
+  for i in 0..@parcels.size {
+    if rules.any(rule => forbids(rule, @parcels[i].units, unit)) { continue }
+    prove every rule in rules {
+      if obeys(@parcels[i].units, rule) { obeys(@parcels[i].units + [unit], rule) }
+    } by {
+      adding_obeys(@parcels[i].units, unit, rule)
+    }
+
+    @parcels[i] = @parcels[i].with_unit(unit, cartons, cap) else continue
+    return
+  }
+
+  match box_up([unit], cartons, cap) {
+    some(parcel) => @parcels.push(parcel)
+    none => @unshippable.push(unit)
+  }
+}

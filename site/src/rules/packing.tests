@@ -1,0 +1,52 @@
+import ./fixtures { large, mug, oar, oil, pan, pillow, small }
+
+fn packed(units: [Product], rules: [Rule], cap: Kilograms? = none) -> List<Text> {
+  packing = pack(units, [large, small], rules, cap)
+  boxes = packing.parcels.map(parcel => {
+    "{parcel.carton.name}: {parcel.units.map(unit => unit.name).join(" ")}"
+  })
+
+  boxes + packing.unshippable.map(unit => "unshippable: {unit.name}")
+}
+
+test "units go in heaviest first, in the smallest box that takes them" {
+  expect packed([], []).is_empty()
+  expect packed([mug, pan, oil], []) == ["small: pan oil mug"]
+  expect packed([pillow, pan], []) == ["large: pan pillow"]
+}
+
+test "a load that's too heavy moves to a stronger box, and then to a second one" {
+  expect packed([pan, pan, pan], []) == ["large: pan pan pan"]
+  expect packed([pan, pan, pan, pan], []) == ["large: pan pan pan", "small: pan"]
+}
+
+test "a light unit goes back to the first parcel that has room" {
+  expect packed([mug, pillow, pillow, pan], []) == ["large: pan pillow mug", "large: pillow"]
+}
+
+test "a product that travels alone doesn't even share with its own kind" {
+  expect packed([oil, oil, mug, pan], [:alone([oil.id])])
+    == ["small: pan mug", "small: oil", "small: oil"]
+}
+
+test "products are kept apart whichever side of the clause they're on" {
+  expect packed([mug, pan, mug], [:apart([pan.id], [mug.id])]) == ["small: pan", "small: mug mug"]
+  expect packed([mug, pan, mug], [:apart([mug.id], [pan.id])]) == ["small: pan", "small: mug mug"]
+  expect packed([mug, pan, mug], [:apart([mug.id], [mug.id])]) == ["small: pan mug", "small: mug"]
+}
+
+test "a limit counts its products together" {
+  expect packed([pan, mug, mug, oil], [:at_most(2, [pan.id, mug.id])])
+    == ["small: pan oil mug", "small: mug"]
+}
+
+test "a weight cap counts the box" {
+  expect packed([pan, mug], [], cap: 3.6) == ["small: pan mug"]
+  expect packed([pan, mug], [], cap: 3.599) == ["small: pan", "small: mug"]
+  expect packed([pan, mug], [], cap: 3) == ["small: mug", "unshippable: pan"]
+}
+
+test "each unit that no box takes is named" {
+  expect packed([oar, mug, oar], []) == ["small: mug", "unshippable: oar", "unshippable: oar"]
+  expect pack([mug], [], [], none).unshippable == [mug]
+}

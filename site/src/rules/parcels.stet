@@ -1,0 +1,87 @@
+// One packed box, and what may share it.
+import ./catalog { Carton, Id, Product }
+import ./clauses { Rule }
+import ./measures { Kilograms }
+import ./stacking { Spot, find_spot, fits_when_turned, is_stacked, stack }
+
+// `units` has a product once for each unit of it, and `spots` says where each of those lies.
+pub type Parcel {
+  pub readonly carton: Carton,
+  pub readonly units: List<Product>,
+  pub readonly spots: List<Spot>,
+}
+  claim @units.size >= 1
+  claim grams(@units) <= @carton.max_load.units
+  claim is_stacked(@carton.size, @units.map(unit => unit.size), @spots)
+
+pub fn grams(units: [Product]) -> Int { units.sum(unit => unit.weight.units) }
+
+// What the parcel weighs on a scale, with its box.
+pub fn Parcel.weight(self) -> Kilograms { Kilograms.units(@carton.tare.units + grams(@units)) }
+
+pub fn Parcel.holds_any(self, products: [Id]) -> Bool { @units.any(unit => products.has(unit.id)) }
+
+// Whether a rule keeps `unit` out of a box that already holds `units`.
+pub fn forbids(rule: Rule, units: [Product], unit: Product) -> Bool {
+  match rule {
+    :alone(products) => products.has(unit.id) or units.any(other => products.has(other.id))
+    :apart(these, those) => units.any(other => {
+      these.has(unit.id) and those.has(other.id) or those.has(unit.id) and these.has(other.id)
+    })
+    :at_most(count, products) =>
+      products.has(unit.id) and units.count(other => products.has(other.id)) >= count
+    else => false
+  }
+}
+
+// `load` is in grams, and `cap` is the most that the parcel may weigh with its box.
+pub fn can_carry(carton: Carton, load: Int, cap: Kilograms?) -> Bool {
+  if load > carton.max_load.units { return false }
+  limit = cap else return true
+  carton.tare.units + load <= limit.units
+}
+
+pub spec fn is_under(parcel: Parcel, cap: Kilograms?) -> Bool {
+  if cap is some(limit) {
+    parcel.carton.tare.units + grams(parcel.units) <= limit.units
+  } else {
+    true
+  }
+}
+
+// Puts the units in the first of the cartons that takes them all.
+pub fn box_up(units: [Product], cartons: [Carton], cap: Kilograms?) -> Parcel? {
+  require units.size >= 1
+  claim if result is some(parcel) { identical(parcel.units, units) and is_under(parcel, cap) }
+  claim if result is none and units.size == 1 {
+    every carton in cartons {
+      not (can_carry(carton, units[0].weight.units, cap)
+        and fits_when_turned(units[0].size, carton.size))
+    }
+  }
+
+  sizes = units.map(unit => unit.size)
+  for carton in cartons {
+    if can_carry(carton, grams(units), cap) and stack(carton.size, sizes) is some(spots) {
+      return Parcel { carton, units, spots }
+    }
+  }
+
+  none
+}
+
+// The parcel with one more unit in it. If its box is full, everything moves to the next of
+// `cartons` that has room.
+pub fn Parcel.with_unit(self, unit: Product, cartons: [Carton], cap: Kilograms?) -> Parcel? {
+  claim if result is some(parcel) {
+    identical(parcel.units, @units + [unit]) and is_under(parcel, cap)
+  }
+
+  units = @units + [unit]
+  if can_carry(@carton, grams(units), cap)
+      and find_spot(@carton.size, @spots, unit.size) is some(spot) {
+    return Parcel { carton: @carton, units, spots: @spots + [spot] }
+  }
+
+  box_up(units, cartons[(try cartons.find(@carton)) + 1..], cap)
+}
