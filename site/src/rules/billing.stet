@@ -1,0 +1,96 @@
+// Whether a service takes one parcel, and what it charges for it.
+import ./catalog { Divisor, Id, Service }
+import ./clauses { Band, Rule }
+import ./measures { Dimensions, Kilograms, Money }
+import ./parcels { Parcel }
+
+// The weight that a service puts on a box for its size, rounded up to the gram.
+pub fn bulk(size: Dimensions, divisor: Divisor) -> Kilograms {
+  spec volume = size.length * size.width * size.height
+  claim (result.units - 1) * divisor < volume * 1000 <= result.units * divisor
+
+  Kilograms.units((size.volume() * 1000).ceil_div(divisor))
+}
+
+pub fn billed_weight(parcel: Parcel, service: Service) -> Kilograms {
+  spec by_bulk = bulk(parcel.carton.size, service.divisor)
+  claim result >= parcel.weight() and result >= by_bulk
+  claim result == parcel.weight() or result == by_bulk
+
+  max(parcel.weight(), bulk(parcel.carton.size, service.divisor))
+}
+
+// The lightest band that reaches this weight, whatever order the bands were entered in.
+pub spec fn is_band_for(band: Band, bands: [Band], weight: Kilograms) -> Bool {
+  bands.has(band)
+    and weight <= band.up_to
+    and every other in bands { other.up_to < weight or band.up_to <= other.up_to }
+}
+
+fn band_for(bands: [Band], weight: Kilograms) -> Band? {
+  claim (result is none) == every band in bands { band.up_to < weight }
+  claim if result is some(band) { is_band_for(band, bands, weight) }
+
+  bands.filter(band => weight <= band.up_to).min_by(band => band.up_to)
+}
+
+pub fn is_banned(rules: [Rule], service: Id, product: Id) -> Bool {
+  rules.any(
+    rule => rule is :ban(services, products) and services.has(service) and products.has(product)
+  )
+}
+
+fn surcharge(rule: Rule, service: Id, parcel: Parcel) -> Money {
+  match rule {
+    :surcharge(services, products, amount)
+      if services.has(service) and parcel.holds_any(products) => amount
+    else => 0
+  }
+}
+
+pub spec fn accepts(service: Service, parcel: Parcel, bands: [Band], rules: [Rule]) -> Bool {
+  size = parcel.carton.size
+  parcel.weight() <= service.max_weight
+    and size.length <= service.max_length
+    and size.width <= service.max_length
+    and size.height <= service.max_length
+    and (any band in bands { billed_weight(parcel, service) <= band.up_to })
+    and every rule in rules {
+      if rule is :ban(services, products) and services.has(service.id) {
+        every unit in parcel.units { not products.has(unit.id) }
+      }
+    }
+}
+
+pub data Charge { billed: Kilograms, is_by_bulk: Bool, band: Band, surcharge: Money }
+
+pub fn Charge.total(self) -> Money { @band.price + @surcharge }
+
+pub type Objection =
+  | banned(product: Text)
+  | too_heavy(weight: Kilograms)
+  | too_long(length: Int)
+  | above_bands(billed: Kilograms)
+
+pub fn charge_for(service: Service, parcel: Parcel, bands: [Band], rules: [Rule]) -> Charge {
+  claim succeeds == accepts(service, parcel, bands, rules)
+  claim if succeeds {
+    result.billed == billed_weight(parcel, service)
+      and is_band_for(result.band, bands, result.billed)
+  }
+
+  if parcel.units.first_where(unit => is_banned(rules, service.id, unit.id)) is some(found) {
+    fail Objection.banned(found.name)
+  }
+
+  (weight, length) = (parcel.weight(), parcel.carton.size.longest_side())
+  if weight > service.max_weight { fail Objection.too_heavy(weight) }
+  if length > service.max_length { fail Objection.too_long(length) }
+  billed = billed_weight(parcel, service)
+  Charge {
+    billed,
+    is_by_bulk: billed > weight,
+    band: band_for(bands, billed) else fail Objection.above_bands(billed),
+    surcharge: rules.sum(rule => surcharge(rule, service.id, parcel)),
+  }
+}

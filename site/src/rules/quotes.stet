@@ -1,0 +1,110 @@
+// Which services can take all of an order's parcels, and for how much.
+import ./billing { Charge, Objection, accepts, billed_weight, charge_for, is_band_for }
+import ./catalog { Id, Service }
+import ./clauses { Band, Rule }
+import ./measures { Money }
+import ./parcels { Parcel }
+
+// A packed order on its way somewhere. `goods` is what the things in it cost.
+pub data Shipment { parcels: List<Parcel>, destination: Id, goods: Money }
+
+// `charges` has one for each parcel, in the same order.
+pub data Offer { service: Service, charges: List<Charge>, is_free: Bool }
+
+pub fn Offer.cost(self) -> Money { @charges.sum(charge => charge.total()) }
+
+// What the buyer pays.
+pub fn Offer.price(self) -> Money {
+  if @is_free { 0 } else { @cost() }
+}
+
+pub type Refusal = not_allowed | no_rates | parcel(index: Int, objection: Objection)
+
+pub fn is_allowed(rules: [Rule], service: Id, destination: Id) -> Bool {
+  rules.any(rule => {
+    rule is :allow(destinations, services)
+      and destinations.has(destination)
+      and services.has(service)
+  })
+}
+
+// The bands that one rule gives a route, if it's about that route's rates.
+pub fn bands_in(rule: Rule, service: Id, destination: Id) -> List<Band>? {
+  match rule {
+    :rates(services, destinations, bands)
+      if services.has(service) and destinations.has(destination) => bands
+    else => none
+  }
+}
+
+pub fn bands_for(rules: [Rule], service: Id, destination: Id) -> List<Band>? {
+  rule = try rules.first_where(it => bands_in(it, service, destination) is not none)
+  bands_in(rule, service, destination)
+}
+
+fn makes_free(rule: Rule, service: Id, shipment: Shipment) -> Bool {
+  rule is :free(services, destinations, threshold)
+    and services.has(service)
+    and destinations.has(shipment.destination)
+    and shipment.goods >= threshold
+}
+
+pub spec fn can_deliver(service: Service, shipment: Shipment, rules: [Rule]) -> Bool {
+  is_allowed(rules, service.id, shipment.destination)
+    and bands_for(rules, service.id, shipment.destination) is some(bands)
+    and every parcel in shipment.parcels { accepts(service, parcel, bands, rules) }
+}
+
+// Each parcel is charged once, in the band for its own billed weight.
+pub spec fn bills_each_parcel(offer: Offer, shipment: Shipment, rules: [Rule]) -> Bool {
+  bands_for(rules, offer.service.id, shipment.destination) is some(bands)
+    and offer.charges.size == shipment.parcels.size
+    and every i, charge in offer.charges {
+      is_band_for(charge.band, bands, billed_weight(shipment.parcels[i], offer.service))
+    }
+}
+
+fn quote(service: Service, shipment: Shipment, rules: [Rule]) -> Offer {
+  claim succeeds == can_deliver(service, shipment, rules)
+  claim if succeeds {
+    result.service == service and bills_each_parcel(result, shipment, rules)
+  }
+
+  if not is_allowed(rules, service.id, shipment.destination) { fail Refusal.not_allowed }
+  bands = bands_for(rules, service.id, shipment.destination) else fail Refusal.no_rates
+  var charges = List<Charge>()
+  for index, parcel in shipment.parcels {
+    charges.push(charge_for(service, parcel, bands, rules) catch objection {
+      fail Refusal.parcel(index, objection)
+    })
+  }
+
+  Offer { service, charges, is_free: rules.any(rule => makes_free(rule, service.id, shipment)) }
+}
+
+pub data Refused { service: Service, refusal: Refusal }
+pub data Quotes { offers: List<Offer> = [], refused: List<Refused> = [] }
+
+// Asks every service. The cheapest offer comes first.
+pub fn quote_all(services: [Service], shipment: Shipment, rules: [Rule]) -> Quotes {
+  claim every offer in result.offers {
+    can_deliver(offer.service, shipment, rules) and bills_each_parcel(offer, shipment, rules)
+  }
+
+  // No sale is lost because a service that could have gone was left out.
+  claim every service in services {
+    if can_deliver(service, shipment, rules) {
+      result.offers.any(offer => offer.service == service)
+    }
+  }
+
+  var offers = List<Offer>(), refused = List<Refused>()
+  for service in services {
+    offers.push(quote(service, shipment, rules) catch refusal {
+      refused.push(Refused { service, refusal })
+      continue
+    })
+  }
+
+  Quotes { offers: offers.sorted_by(offer => offer.price()), refused }
+}

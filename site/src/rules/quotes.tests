@@ -1,0 +1,92 @@
+import ./billing { bulk }
+import ./catalog { Product }
+import ./fixtures { large, mug, oil, pan, pillow, small }
+import ./measures { Dimensions }
+import ./parcels { box_up }
+
+const home = 21
+const abroad = 22
+const post = Service { id: 31, name: "post", max_weight: 6.1, max_length: 40 }
+const van = Service { id: 32, name: "van", max_weight: 30, max_length: 100, divisor: 8000 }
+
+// These are out of order on purpose.
+const bands: List<Band> = [
+  Band { up_to: 13, price: 12 },
+  Band { up_to: 2, price: 4 },
+  Band { up_to: 3.1, price: 6 },
+]
+
+const allowed = Rule.allow([home], [post.id, van.id])
+const priced = Rule.rates([post.id, van.id], [home], bands)
+
+fn shipment_of(contents: [List<Product>], goods: Money = 50) -> Shipment {
+  parcels = contents.map(units => box_up(units, [small, large], none) else panic("it fits"))
+  Shipment { parcels, destination: home, goods }
+}
+
+fn post_price(contents: [List<Product>], first_rules: List<Rule> = []) -> Money {
+  quote(post, shipment_of(contents), first_rules + [allowed, priced]).price()
+}
+
+expect bulk(Dimensions(1, 1, 1), 5000) == 0.001
+
+test "a pan is billed by its weight with its box, and a pillow by its bulk" {
+  offer = quote(post, shipment_of([[pan], [pillow]]), [allowed, priced])
+  expect offer.charges.map(charge => "{charge.billed} {charge.is_by_bulk}")
+    == ["3.100 false", "12.800 true"]
+  expect offer.price() == 18
+}
+
+test "a band includes its own top weight, and not a gram more" {
+  expect post_price([[pan]]) == 6
+  expect post_price([[Product { ..pan, weight: 3.001 }]]) == 12
+}
+
+test "one parcel that a service won't take rules it out for the whole order" {
+  rules = [allowed, priced]
+  expect post_price([[mug], [pan, pan]]) == 16
+  expect post_price([[mug], [pan, pan, mug]]) fails :parcel(1, :too_heavy(_))
+  expect post_price([[mug], [pan, oil]], [:ban([post.id], [oil.id])]) fails :parcel(
+    1,
+    :banned("oil"),
+  )
+  expect post_price([[oil]], [:ban([van.id], [oil.id])]) == 4
+  bulky = shipment_of([[mug], [pillow]])
+  expect quote(Service { ..post, max_length: 39 }, bulky, rules) fails :parcel(1, :too_long(40))
+  expect quote(Service { ..post, divisor: 4000 }, bulky, rules) fails :parcel(1, :above_bands(_))
+}
+
+test "a service needs both a route and rates for the destination" {
+  shipment = shipment_of([[mug]])
+  expect quote(post, shipment, [:allow([abroad], [post.id]), priced]) fails :not_allowed
+  expect quote(post, shipment, [:allow([home], [van.id]), priced]) fails :not_allowed
+  expect quote(post, shipment, [allowed, :rates([post.id], [abroad], bands)]) fails :no_rates
+  expect quote(post, shipment, [allowed, :rates([van.id], [home], bands)]) fails :no_rates
+}
+
+test "only the first rates for a route are used" {
+  cheap = Rule.rates([post.id], [home], [Band { up_to: 2, price: 1 }])
+  expect post_price([[mug]], [cheap]) == 1
+  expect post_price([[pan]], [cheap]) fails :parcel(0, :above_bands(_))
+}
+
+test "a surcharge is added once for each parcel that holds the product" {
+  expect post_price([[mug, mug], [mug], [pan]], [:surcharge([post.id], [mug.id], 0.25)]) == 14.50
+  expect post_price([[mug]], [:surcharge([van.id], [mug.id], 0.25)]) == 4
+}
+
+test "delivery is free from the threshold up, on its own route only" {
+  expect post_price([[mug]], [:free([post.id], [home], 50), :surcharge([post.id], [mug.id], 1)])
+    == 0
+  expect post_price([[mug]], [:free([post.id], [home], 50.01)]) == 4
+  expect post_price([[mug]], [:free([van.id], [home], 1), :free([post.id], [abroad], 1)]) == 4
+}
+
+test "the cheapest offer is first, and the services that refuse are kept with their reasons" {
+  rules = [allowed, priced, :surcharge([post.id], [mug.id], 1)]
+  both = quote_all([post, van], shipment_of([[mug]]), rules)
+  expect both.offers.map(offer => offer.service.name) == ["van", "post"]
+  one = quote_all([post, van], shipment_of([[pan, pan, pan]]), rules)
+  expect one.offers.map(offer => offer.service.name) == ["van"]
+  expect one.refused == [Refused { service: post, refusal: :parcel(0, :too_heavy(9.5)) }]
+}
