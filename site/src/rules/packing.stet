@@ -43,12 +43,13 @@ pub spec fn could_go_alone(unit: Product, cartons: [Carton], cap: Kilograms?) ->
   }
 }
 
-// Of two units that weigh the same, the bulkier goes first.
+// Of two units that weigh the same, the bulkier goes first. Any tie that's left goes by id, so that
+// it doesn't matter which the buyer picked first.
 fn heaviest_first(units: [Product]) -> List<Product> {
   claim is_permutation(result, units)
   claim every i in 1..result.size { result[i - 1].weight >= result[i].weight }
 
-  units.sorted_by(unit => (-unit.weight.units, -unit.size.volume()))
+  units.sorted_by(unit => (-unit.weight.units, -unit.size.volume(), unit.id))
 }
 
 // Takes the units heaviest first, and puts each in the first parcel that may and can take it, or

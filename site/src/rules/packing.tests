@@ -50,3 +50,8 @@ test "each unit that no box takes is named" {
   expect packed([oar, mug, oar], []) == ["small: mug", "unshippable: oar", "unshippable: oar"]
   expect pack([mug], [], [], none).unshippable == [mug]
 }
+
+test "two products of the same weight and size are packed the same way in either order" {
+  cup = Product { ..mug, id: 6, name: "cup" }
+  expect packed([cup, mug], []) == packed([mug, cup], [])
+}

@@ -1,0 +1,95 @@
+// Takes an order from its lines to the options that its buyer would see.
+import ./catalog { Id, Product }
+import ./clauses { Rule }
+import ./measures { Kilograms }
+import ./orders { Order, quantity_of }
+import ./packing { Packing, accounted_for, could_go_alone, is_lawful, pack }
+import ./quotes { Quotes, Shipment, bills_each_parcel, can_deliver, quote_all }
+import ./shop { Shop }
+
+pub data Checkout { order: Order, shipment: Shipment, unshippable: List<Product>, quotes: Quotes }
+
+fn units_of(shop: Shop, order: Order) -> List<Product> {
+  claim every id: Id {
+    result.count(unit => unit.id == id) == quantity_of(order.lines, id)
+  }
+
+  var units = List<Product>()
+  for line in order.lines {
+    units.append(List.filled(line.quantity, shop.product(line.product)))
+  }
+
+  units
+}
+
+// The strictest weight cap for a destination.
+pub fn cap_for(rules: [Rule], destination: Id) -> Kilograms? {
+  claim every rule in rules {
+    if rule is :weight_cap(destinations, limit) and destinations.has(destination) {
+      result is some(cap) and cap <= limit
+    }
+  }
+
+  claim if result is some(cap) {
+    any rule in rules {
+      rule is :weight_cap(destinations, limit) and destinations.has(destination) and limit == cap
+    }
+  }
+
+  var strictest: Kilograms? = none
+  for rule in rules {
+    if rule is :weight_cap(destinations, limit) and destinations.has(destination) {
+      strictest = min(strictest else limit, limit)
+    }
+  }
+
+  strictest
+}
+
+pub fn check_out(shop: Shop, order: Order) -> Checkout {
+  spec in_force = shop.rules()
+  spec cap = cap_for(in_force, order.destination)
+
+  // Every unit ordered is in exactly one parcel, or is named as unshippable.
+  claim every id: Id {
+    accounted_for(Packing { parcels: result.shipment.parcels, unshippable: result.unshippable }, id)
+      == quantity_of(order.lines, id)
+  }
+
+  claim every unit in result.unshippable { not could_go_alone(unit, shop.cartons, cap) }
+
+  // Things that are marked to travel apart never share a box.
+  claim every parcel in result.shipment.parcels { is_lawful(parcel, in_force, cap) }
+
+  // A service is offered only if it accepts every parcel.
+  claim result.shipment.destination == order.destination
+  claim every offer in result.quotes.offers {
+    can_deliver(offer.service, result.shipment, in_force)
+      and bills_each_parcel(offer, result.shipment, in_force)
+  }
+
+  // Nobody is asked to pay for a delivery of nothing, or for one that leaves something behind.
+  claim if result.shipment.parcels.is_empty() or not result.unshippable.is_empty() {
+    result.quotes.offers.is_empty()
+  } else {
+    every service in shop.services {
+      if can_deliver(service, result.shipment, in_force) {
+        result.quotes.offers.any(offer => offer.service == service)
+      }
+    }
+  }
+
+  rules = shop.rules()
+  units = units_of(shop, order)
+  Packing { parcels, unshippable } =
+    pack(units, shop.cartons, rules, cap_for(rules, order.destination))
+  is_packed = unshippable.is_empty() and not parcels.is_empty()
+  shipment = Shipment {
+    parcels,
+    destination: order.destination,
+    goods: units.sum(unit => unit.price),
+  }
+
+  quotes = if is_packed { quote_all(shop.services, shipment, rules) } else { Quotes {} }
+  Checkout { order, shipment, unshippable, quotes }
+}

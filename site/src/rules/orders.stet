@@ -1,0 +1,13 @@
+// A sample order, which the shopkeeper makes up to try her clauses.
+import ./catalog { Id, Name }
+
+pub const max_quantity = 99
+
+pub type Quantity = Int where 1 <= it <= max_quantity, "Enter a quantity from 1 to 99."
+
+pub data Line { key product: Id, quantity: Quantity }
+pub data Order { key id: Id, name: Name, destination: Id, lines: List<Line> = [] }
+
+pub fn quantity_of(lines: [Line], product: Id) -> Int {
+  lines.sum(line => if line.product == product { line.quantity } else { 0 })
+}
