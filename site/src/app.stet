@@ -1,17 +1,20 @@
-import ./rules/checkout { check_out }
-import ./rules/example { example_shop }
-import ./rules/isometric
-import ./views/pictures { ParcelPicture }
+import icons { Icon }
+import ./state
+import ./views/bench { Bench }
+import ./views/order_list { OrderList }
 
 view Page() {
-  shop = example_shop()
-  parcels = check_out(shop, shop.orders[0]).shipment.parcels
-  largest = parcels.map(parcel => isometric.extent(parcel.carton.size)).max() else 0.0
+  <div class="app">
+    <header class="top-bar">
+      <h1><Icon name={icons.package_open}/>"Shipping Rate Rule Builder"</h1>
+    </header>
+    <main><Workbench/></main>
+  </div>
+}
 
-  <main class="flow">
-    <h1>"Shipping Rate Rule Builder"</h1>
-    <div class="columns">
-      for i, parcel in parcels key i { <ParcelPicture parcel={parcel} largest={largest}/> }
-    </div>
-  </main>
+view Workbench() {
+  <div class="results">
+    <OrderList/>
+    if state.current is some(checkout) { <Bench key={checkout.order.id} checkout={checkout}/> }
+  </div>
 }

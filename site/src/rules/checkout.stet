@@ -1,13 +1,22 @@
 // Takes an order from its lines to the options that its buyer would see.
 import ./catalog { Id, Product }
 import ./clauses { Rule }
-import ./measures { Kilograms }
+import ./measures { Kilograms, Money }
 import ./orders { Order, quantity_of }
 import ./packing { Packing, accounted_for, could_go_alone, is_lawful, pack }
 import ./quotes { Quotes, Shipment, bills_each_parcel, can_deliver, quote_all }
 import ./shop { Shop }
 
 pub data Checkout { order: Order, shipment: Shipment, unshippable: List<Product>, quotes: Quotes }
+
+pub type Standing = empty | stranded | ships(cheapest: Money)
+
+pub fn Checkout.standing(self) -> Standing {
+  claim (result is :stranded) == (@quotes.offers.is_empty() and not @order.lines.is_empty())
+
+  if @order.lines.is_empty() { return :empty }
+  :ships(@quotes.offers.map(offer => offer.price()).min() else return :stranded)
+}
 
 fn units_of(shop: Shop, order: Order) -> List<Product> {
   claim every id: Id {

@@ -1,9 +1,17 @@
 // Everything that the shopkeeper has entered.
 import ./catalog { Carton, Destination, Id, Product, Service }
 import ./clauses { Clause, Rule }
+import ./measures { Money }
 import ./orders { Order }
 
+pub table Currency | sign: Str | label: Str {
+  dollar           | "$"       | "Dollars"
+  pound            | "£"       | "Pounds"
+  euro             | "€"       | "Euros"
+}
+
 pub data Shop {
+  currency: Currency = :dollar,
   products: List<Product>,
   cartons: List<Carton>,
   services: List<Service>,
@@ -28,3 +36,14 @@ pub fn Shop.rules(self) -> List<Rule> {
 pub fn Shop.product(self, id: Id) -> Product {
   @products.first_where(product => product.id == id) else panic("no product has this id")
 }
+
+// The name of a product, a service or a destination.
+pub fn Shop.name_of(self, id: Id) -> Text {
+  if @products.first_where(it => it.id == id) is some(product) { return product.name }
+  if @services.first_where(it => it.id == id) is some(service) { return service.name }
+
+  // An open form can still name something that another tab has removed.
+  @destinations.first_where(it => it.id == id)?.name else "(removed)"
+}
+
+pub fn Shop.money(self, amount: Money) -> Text { "{@currency.sign}{amount.text().with_commas()}" }

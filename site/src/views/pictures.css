@@ -40,3 +40,14 @@ polygon { stroke-width: 1px; stroke-linejoin: round; vector-effect: non-scaling-
 .top { fill: var(--tone) }
 .left { fill: color-mix(in srgb, var(--tone) 88%, #17325c) }
 .right { fill: color-mix(in srgb, var(--tone) 74%, #0d1d38) }
+
+/* Pillows cover whatever is under them, so they let some of it show. */
+.block.picture-feather { fill-opacity: 0.6 }
+.block.faded { opacity: 0.12 }
+
+@media (prefers-reduced-motion: no-preference) {
+  .block { animation: drop 0.35s ease-out; transition: opacity 0.15s }
+}
+@keyframes drop {
+  from { opacity: 0; transform: translateY(-14px) }
+}

@@ -1,6 +1,6 @@
 // Pictures of products, and of a packed box with its front cut away.
 import icons { Icon }
-import ../rules/catalog { Picture }
+import ../rules/catalog { Id, Picture }
 import ../rules/isometric { Face, polygon }
 import ../rules/measures { Dimensions }
 import ../rules/parcels { Parcel }
@@ -26,8 +26,9 @@ pub view Swatch(picture: Picture) {
 }
 
 // `largest` is the extent of the order's largest box. A smaller box is drawn smaller, but not fully
-// to scale, or nobody could see what's in it.
-pub view ParcelPicture(parcel: Parcel, largest: F64) {
+// to scale, or nobody could see what's in it. With a `spotlight`, the other products fade, which
+// shows one that lies underneath.
+pub view ParcelPicture(parcel: Parcel, largest: F64, spotlight: Id?) {
   size = parcel.carton.size
   side = (2.0 * isometric.extent(size) + largest) / 3.0
   whole = Spot { x: 0, y: 0, z: 0, size }
@@ -35,7 +36,9 @@ pub view ParcelPicture(parcel: Parcel, largest: F64) {
   <svg class="parcel-picture" viewBox={isometric.frame(size, side)} aria-hidden="true">
     <BackOfBox size={size}/>
     for i in isometric.painting_order(parcel.spots) {
-      <Block spot={parcel.spots[i]} picture={parcel.units[i].picture}/>
+      unit = parcel.units[i]
+      is_faded = spotlight is some(id) and id != unit.id
+      <Block spot={parcel.spots[i]} picture={unit.picture} is_faded={is_faded}/>
     }
     <polygon class="front" points={Face.left.outline(whole)}/>
     <polygon class="front" points={Face.right.outline(whole)}/>
@@ -53,10 +56,10 @@ view BackOfBox(size: Dimensions) {
   </g>
 }
 
-view Block(spot: Spot, picture: Picture) {
+view Block(spot: Spot, picture: Picture, is_faded: Bool) {
   stamp = isometric.stamp_for(spot)
 
-  <g class="block picture-{picture.name}">
+  <g class="block picture-{picture.name}" class.faded={is_faded}>
     for face in Face.all { <polygon class={face.name} points={face.outline(spot)}/> }
     <g transform="matrix({stamp.face.skew} {stamp.x} {stamp.y}) scale({stamp.side / 24.0})">
       <Icon name={drawing(picture)} x="-12" y="-12" width="24" height="24"/>

@@ -1,0 +1,7 @@
+// Steps that several files' page tests share.
+import test_tabs { BrowserTab, css }
+
+pub fn open_order(tab: BrowserTab, name: Str) { tab.click(css(".tile strong", text: name)) }
+
+// What each sample order's tile says about it.
+pub fn standings(tab: BrowserTab) -> List<Text> { tab.texts(css(".standing")) }

@@ -1,0 +1,59 @@
+// Says in words why an order came out as it did.
+import ./catalog { Product }
+import ./checkout { Checkout, Standing, cap_for }
+import ./clauses { Rule }
+import ./measures { kg }
+import ./parcels { Parcel, forbids }
+import ./shop { Shop }
+import ./stacking { find_spot }
+
+pub fn describe_standing(shop: Shop, standing: Standing) -> Text {
+  match standing {
+    :empty => "Empty"
+    :stranded => "No way to ship"
+    :ships(price) => if price == 0 { "Ships free" } else { "From {shop.money(price)}" }
+  }
+}
+
+pub fn why_unshippable(shop: Shop, checkout: Checkout, unit: Product) -> Text {
+  if shop.cartons.is_empty() { return "The shop has no boxes yet." }
+  roomy = shop.cartons.filter(carton => find_spot(carton.size, [], unit.size) is not none)
+  if roomy.is_empty() { return "At {unit.size.label()}, it doesn't fit in any box." }
+  is_carried = roomy.any(carton => unit.weight <= carton.max_load)
+  if is_carried and cap_for(shop.rules(), checkout.order.destination) is some(cap) {
+    return "With its box, it's over your {kg(cap)} limit for {shop.name_of(checkout.order.destination)}."
+  }
+
+  "At {kg(unit.weight)}, it's too heavy for every box that it fits in."
+}
+
+// Why a parcel's heaviest unit can't join the parcels before it.
+pub fn why_separate(parcels: [Parcel], index: Int, rules: [Rule]) -> Text? {
+  unit = parcels[index].units[0]
+  if rules.any(rule => rule is :alone(products) and products.has(unit.id)) {
+    return "Travels alone"
+  }
+
+  shareable = parcels[..index].filter(parcel => {
+    not rules.any(rule => rule is :alone(products) and parcel.holds_any(products))
+  })
+
+  if shareable.is_empty() { return none }
+  match rules.first_where(rule => shareable.any(parcel => forbids(rule, parcel.units, unit))) {
+    some(:apart(_, _)) => "Kept apart"
+    some(_) => "Limit per box"
+    none => "Others are full"
+  }
+}
+
+pub data Tally { product: Product, count: Int }
+
+// Counts the units of each product, in the order that they first appear.
+pub fn tally(units: [Product]) -> List<Tally> {
+  var counts = Map<Int, Tally>()
+  for unit in units {
+    counts.get_or_insert(unit.id, Tally { product: unit, count: 0 }).count += 1
+  }
+
+  counts.values()
+}

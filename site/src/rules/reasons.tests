@@ -1,0 +1,31 @@
+import ./checkout { check_out }
+import ./clauses { Clause }
+import ./example { example_shop }
+import ./fixtures { large, mug, oar, oil, pan, pillow, small }
+import ./packing { pack }
+
+fn reasons_for(units: [Product], rules: [Rule]) -> List<Text> {
+  parcels = pack(units, [small, large], rules, none).parcels
+  List.filled_by(parcels.size, i => why_separate(parcels, i, rules) else "")
+}
+
+expect reasons_for([oil, mug], [:alone([oil.id])]) == ["Travels alone", ""]
+expect reasons_for([pan, mug], [:apart([pan.id], [mug.id])]) == ["", "Kept apart"]
+expect reasons_for([mug, mug], [:at_most(1, [mug.id])]) == ["", "Limit per box"]
+expect reasons_for([pillow, pillow, pillow], []) == ["", "Others are full"]
+
+test "an unshippable unit is blamed on what stopped it" {
+  var shop = Shop { ..example_shop(), cartons: [small, large] }
+  shop.clauses.push(Clause { id: 201, rule: :weight_cap([example.mainland], 3) })
+  checkout = check_out(shop, shop.orders[0])
+  expect [oar, Product { ..pan, weight: 11 }, pan].map(
+    unit => why_unshippable(shop, checkout, unit)
+  )
+    == [
+      "At 41 × 5 × 5 cm, it doesn't fit in any box.",
+      "At 11 kg, it's too heavy for every box that it fits in.",
+      "With its box, it's over your 3 kg limit for Mainland.",
+    ]
+  expect why_unshippable(Shop { ..shop, cartons: [] }, checkout, mug)
+    == "The shop has no boxes yet."
+}

@@ -1,0 +1,70 @@
+// An order's parcels, and the units that didn't get into one.
+import icons { Icon }
+import ../rules/catalog { Id }
+import ../rules/checkout { Checkout }
+import ../rules/isometric
+import ../rules/measures { kg }
+import ../rules/parcels { Parcel }
+import ../rules/reasons { tally, why_separate, why_unshippable }
+import ../state
+import ./pictures { ParcelPicture, Swatch }
+
+pub view ParcelList(checkout: Checkout) {
+  live parcels = checkout.shipment.parcels
+  live packed = @parcels.sum(parcel => Int(parcel.units.size))
+  live largest = @parcels.map(parcel => isometric.extent(parcel.carton.size)).max() else 0.0
+  live rules = state.shop.rules()
+
+  <section class="packed" aria-label="Parcels">
+    <h3 class="eyebrow">
+      "{@packed.with_noun("unit", "units")} in {@parcels.size.with_noun("parcel", "parcels")}"
+      if not checkout.unshippable.is_empty() { ", and {checkout.unshippable.size} unshippable" }
+    </h3>
+    for left in tally(checkout.unshippable) key left.product.id {
+      <div class="unshippable">
+        <Icon name={icons.package_x}/>
+        <p>
+          <strong>"Unshippable: {left.count} × {left.product.name}. "</strong>
+          {why_unshippable(state.shop, checkout, left.product)}
+        </p>
+      </div>
+    }
+    <ol class="parcels">
+      for i, parcel in @parcels key i {
+        <ParcelCard
+          parcel={parcel}
+          number={i + 1}
+          largest={@largest}
+          note={why_separate(@parcels, i, @rules)}
+        />
+      }
+    </ol>
+  </section>
+}
+
+view ParcelCard(parcel: Parcel, number: Int, largest: F64, note: Text?) {
+  var pointed_at: Id? = none
+
+  // A row that goes from under the pointer never hears it leave.
+  live spotlight = parcel.units.first_where(unit => unit.id == @pointed_at)?.id
+
+  <li class="parcel">
+    <div class="stage">
+      <span class="parcel-number"><span class="sr-only">"Parcel "</span>"{number}"</span>
+      if note is some(text) { <span class="note">{text}</span> }
+      <ParcelPicture parcel={parcel} largest={largest} spotlight={@spotlight}/>
+    </div>
+    <div class="about">
+      <h4>{parcel.carton.name}</h4>
+      <ul class="contents">
+        for held in tally(parcel.units) key held.product.id {
+          <li on.pointerenter={@pointed_at = held.product.id} on.pointerleave={@pointed_at = none}>
+            <Swatch picture={held.product.picture}/>
+            "{held.count} × {held.product.name}"
+          </li>
+        }
+      </ul>
+    </div>
+    <p class="bill muted">"Weighs {kg(parcel.weight())}"</p>
+  </li>
+}
