@@ -9,9 +9,9 @@
   --font-display: "Iowan Old Style", Charter, Georgia, "Liberation Serif", serif;
 }
 
-body { background: var(--paper); overflow-wrap: anywhere }
+html, body { background: var(--paper); overflow-wrap: anywhere }
 
-h1, h2 { font-family: var(--font-display); font-size: 1.35rem; letter-spacing: 0 }
+h1, h2 { margin: 0; font-family: var(--font-display); font-size: 1.35rem; letter-spacing: 0 }
 
 .top-bar {
   display: flex;

@@ -5,3 +5,9 @@ pub fn open_order(tab: BrowserTab, name: Str) { tab.click(css(".tile strong", te
 
 // What each sample order's tile says about it.
 pub fn standings(tab: BrowserTab) -> List<Text> { tab.texts(css(".standing")) }
+
+// The checkout's options, as in "Courier $9.50".
+pub fn options(tab: BrowserTab) -> List<Text> {
+  (names, prices) = (tab.texts(css(".option .service")), tab.texts(css(".option .price")))
+  List.filled_by(names.size, i => "{names[i]} {prices[i]}")
+}

@@ -62,7 +62,7 @@ pub spec fn accepts(service: Service, parcel: Parcel, bands: [Band], rules: [Rul
     }
 }
 
-pub data Charge { billed: Kilograms, is_by_bulk: Bool, band: Band, surcharge: Money }
+pub data Charge { bulk: Kilograms, billed: Kilograms, band: Band, surcharge: Money }
 
 pub fn Charge.total(self) -> Money { @band.price + @surcharge }
 
@@ -88,8 +88,8 @@ pub fn charge_for(service: Service, parcel: Parcel, bands: [Band], rules: [Rule]
   if length > service.max_length { fail Objection.too_long(length) }
   billed = billed_weight(parcel, service)
   Charge {
+    bulk: bulk(parcel.carton.size, service.divisor),
     billed,
-    is_by_bulk: billed > weight,
     band: band_for(bands, billed) else fail Objection.above_bands(billed),
     surcharge: rules.sum(rule => surcharge(rule, service.id, parcel)),
   }

@@ -32,8 +32,8 @@ expect bulk(Dimensions(1, 1, 1), 5000) == 0.001
 
 test "a pan is billed by its weight with its box, and a pillow by its bulk" {
   offer = quote(post, shipment_of([[pan], [pillow]]), [allowed, priced])
-  expect offer.charges.map(charge => "{charge.billed} {charge.is_by_bulk}")
-    == ["3.100 false", "12.800 true"]
+  expect offer.charges.map(charge => "bulk {charge.bulk}, billed {charge.billed}")
+    == ["bulk 1.600, billed 3.100", "bulk 12.800, billed 12.800"]
   expect offer.price() == 18
 }
 

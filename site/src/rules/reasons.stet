@@ -4,6 +4,7 @@ import ./checkout { Checkout, Standing, cap_for }
 import ./clauses { Rule }
 import ./measures { kg }
 import ./parcels { Parcel, forbids }
+import ./quotes { Refused }
 import ./shop { Shop }
 import ./stacking { find_spot }
 
@@ -25,6 +26,20 @@ pub fn why_unshippable(shop: Shop, checkout: Checkout, unit: Product) -> Text {
   }
 
   "At {kg(unit.weight)}, it's too heavy for every box that it fits in."
+}
+
+pub fn why_refused(refused: Refused, destination: Str) -> Text {
+  service = refused.service
+  match refused.refusal {
+    :not_allowed => "No clause offers it for {destination}."
+    :no_rates => "No clause gives its prices to {destination}."
+    :parcel(index, objection) => "Parcel {index + 1} " + match objection {
+      :banned(product) => "holds {product}, which you never send this way."
+      :too_heavy(weight) => "weighs {kg(weight)}, over its {kg(service.max_weight)} limit."
+      :too_long(length) => "is {length} cm long, over its {service.max_length} cm limit."
+      :above_bands(billed) => "is billed as {kg(billed)}, above your heaviest band."
+    }
+  }
 }
 
 // Why a parcel's heaviest unit can't join the parcels before it.

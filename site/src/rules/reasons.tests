@@ -3,6 +3,7 @@ import ./clauses { Clause }
 import ./example { example_shop }
 import ./fixtures { large, mug, oar, oil, pan, pillow, small }
 import ./packing { pack }
+import ./quotes { Refusal }
 
 fn reasons_for(units: [Product], rules: [Rule]) -> List<Text> {
   parcels = pack(units, [small, large], rules, none).parcels
@@ -13,6 +14,16 @@ expect reasons_for([oil, mug], [:alone([oil.id])]) == ["Travels alone", ""]
 expect reasons_for([pan, mug], [:apart([pan.id], [mug.id])]) == ["", "Kept apart"]
 expect reasons_for([mug, mug], [:at_most(1, [mug.id])]) == ["", "Limit per box"]
 expect reasons_for([pillow, pillow, pillow], []) == ["", "Others are full"]
+
+test "a refusal names the parcel and the limit that it's over" {
+  air = example_shop().services[2]
+  refusals: List<Refusal> = [:no_rates, :parcel(1, :too_long(61)), :parcel(0, :above_bands(19.2))]
+  expect refusals.map(refusal => why_refused(Refused { service: air, refusal }, "Mull")) == [
+    "No clause gives its prices to Mull.",
+    "Parcel 2 is 61 cm long, over its 60 cm limit.",
+    "Parcel 1 is billed as 19.2 kg, above your heaviest band.",
+  ]
+}
 
 test "an unshippable unit is blamed on what stopped it" {
   var shop = Shop { ..example_shop(), cartons: [small, large] }

@@ -10,7 +10,9 @@ li { margin: 0 }
 
 .parcel {
   display: grid;
-  grid-template: auto 1fr auto / minmax(0, 1fr);
+  grid-row: span 3;
+  grid-template: subgrid / minmax(0, 1fr);
+  gap: 0;
   border: 1px solid var(--border);
   border-radius: var(--radius);
   overflow: hidden;
@@ -28,14 +30,34 @@ li { margin: 0 }
   color: var(--background);
   text-align: center;
 }
-.note { right: 0.4rem; padding-inline: 0.45rem; border-radius: 0.25rem; background: var(--selected); color: var(--primary-text) }
+.note { right: 0.4rem; padding-inline: 0.45rem; border-radius: 0.25rem; background: var(--card); color: var(--primary-text) }
 
 .about { padding: 0.5rem 0.6rem }
 h4 { font-size: inherit }
 .contents li { display: flex; align-items: center; gap: 0.4rem; padding-top: 0.2rem; cursor: default }
 .contents li:hover { color: var(--primary-text) }
 
-.bill { padding: 0.5rem 0.6rem; border-top: 1px dashed var(--border) }
+.bill {
+  display: grid;
+  grid-template-columns: 1fr;
+  align-content: start;
+  gap: 0.2rem;
+  margin: 0;
+  padding: 0.5rem 0.6rem;
+  border-top: 1px dashed var(--border);
+  font-variant-numeric: tabular-nums;
+}
+.bill > div { display: flex; justify-content: space-between; gap: 0.4rem }
+dt, dd { margin: 0; color: inherit; font: inherit }
+.band dd { font-weight: 700 }
+
+.measure {
+  --bar: var(--input);
+  padding-bottom: 5px;
+  background: linear-gradient(to right, var(--bar) var(--share), var(--secondary) 0) bottom / 100% 4px no-repeat;
+  color: var(--muted-foreground);
+}
+.measure.billed { --bar: var(--chart-1); color: var(--primary-text); font-weight: 600 }
 
 .unshippable {
   display: flex;

@@ -1,15 +1,18 @@
 // An order's parcels, and the units that didn't get into one.
 import icons { Icon }
+import ../rules/billing { Charge }
 import ../rules/catalog { Id }
 import ../rules/checkout { Checkout }
 import ../rules/isometric
-import ../rules/measures { kg }
+import ../rules/measures { Kilograms, kg }
 import ../rules/parcels { Parcel }
+import ../rules/quotes { Offer }
 import ../rules/reasons { tally, why_separate, why_unshippable }
 import ../state
 import ./pictures { ParcelPicture, Swatch }
 
-pub view ParcelList(checkout: Checkout) {
+// The parcels are billed as `offer` would bill them.
+pub view ParcelList(checkout: Checkout, offer: Offer?) {
   live parcels = checkout.shipment.parcels
   live packed = @parcels.sum(parcel => Int(parcel.units.size))
   live largest = @parcels.map(parcel => isometric.extent(parcel.carton.size)).max() else 0.0
@@ -34,6 +37,7 @@ pub view ParcelList(checkout: Checkout) {
         <ParcelCard
           parcel={parcel}
           number={i + 1}
+          charge={offer?.charges.get(i)}
           largest={@largest}
           note={why_separate(@parcels, i, @rules)}
         />
@@ -42,7 +46,7 @@ pub view ParcelList(checkout: Checkout) {
   </section>
 }
 
-view ParcelCard(parcel: Parcel, number: Int, largest: F64, note: Text?) {
+view ParcelCard(parcel: Parcel, number: Int, charge: Charge?, largest: F64, note: Text?) {
   var pointed_at: Id? = none
 
   // A row that goes from under the pointer never hears it leave.
@@ -65,6 +69,37 @@ view ParcelCard(parcel: Parcel, number: Int, largest: F64, note: Text?) {
         }
       </ul>
     </div>
-    <p class="bill muted">"Weighs {kg(parcel.weight())}"</p>
+    if charge is some(bill) {
+      <Bill weight={parcel.weight()} charge={bill}/>
+    } else {
+      <p class="bill muted">"Weighs {kg(parcel.weight())}"</p>
+    }
   </li>
+}
+
+view Bill(weight: Kilograms, charge: Charge) {
+  <dl class="bill">
+    <Measure label="Weight" amount={weight} billed={charge.billed}/>
+    <Measure label="Bulk" amount={charge.bulk} billed={charge.billed}/>
+    <div class="band">
+      <dt>"Up to {kg(charge.band.up_to)}"</dt>
+      <dd>{state.shop.money(charge.band.price)}</dd>
+    </div>
+    if charge.surcharge > 0 {
+      <div><dt>"Surcharge"</dt><dd>{state.shop.money(charge.surcharge)}</dd></div>
+    }
+  </dl>
+}
+
+view Measure(label: Str, amount: Kilograms, billed: Kilograms) {
+  <div
+    class="measure"
+    class.billed={amount == billed}
+    style.--share="{amount.units * 100 / billed.units}%"
+  >
+    <dt>
+      {label} if amount == billed { ", billed" }
+    </dt>
+    <dd>{kg(amount)}</dd>
+  </div>
 }

@@ -1,0 +1,89 @@
+// The delivery options as a buyer would see them, and under those, why the rest aren't there.
+import icons { Icon }
+import ../rules/catalog { Id }
+import ../rules/checkout { Checkout }
+import ../rules/measures { Money }
+import ../rules/quotes { Offer }
+import ../rules/reasons { why_refused }
+import ../state
+
+pub view CheckoutPanel(checkout: Checkout, picked: Offer?, on.pick: Id) {
+  <section class="checkout" aria-label="Checkout">
+    <h3 class="eyebrow">"What the buyer sees"</h3>
+    if picked is some(chosen) {
+      <div class="till">
+        <div role="radiogroup" aria-label="Delivery options">
+          for offer in checkout.quotes.offers key offer.service.id {
+            <DeliveryOption
+              offer={offer}
+              is_picked={offer == chosen}
+              on.pick={on.pick(offer.service.id)}
+            />
+          }
+        </div>
+        <Totals goods={checkout.shipment.goods} offer={chosen}/>
+      </div>
+      if chosen.is_free {
+        <p class="waived muted">
+          "A clause makes this free, so you waive {state.shop.money(chosen.cost())}."
+        </p>
+      }
+    } else {
+      <NoOptions checkout={checkout}/>
+    }
+    if not checkout.quotes.refused.is_empty() { <Refusals checkout={checkout}/> }
+  </section>
+}
+
+fn price_label(offer: Offer) -> Text {
+  if offer.price() == 0 { "Free" } else { state.shop.money(offer.price()) }
+}
+
+view DeliveryOption(offer: Offer, is_picked: Bool, on.pick) {
+  <label class="option">
+    <input type="radio" name="delivery" checked={is_picked} on.change={on.pick()}/>
+    <span>
+      <strong class="service">{offer.service.name}</strong>
+      <small class="muted">{offer.service.arrives}</small>
+    </span>
+    <strong class="price">{price_label(offer)}</strong>
+  </label>
+}
+
+view Totals(goods: Money, offer: Offer) {
+  <dl class="totals">
+    <div><dt>"Goods"</dt><dd>{state.shop.money(goods)}</dd></div>
+    <div><dt>"Delivery"</dt><dd>{price_label(offer)}</dd></div>
+    <div class="total"><dt>"Total"</dt><dd>{state.shop.money(goods + offer.price())}</dd></div>
+  </dl>
+}
+
+view NoOptions(checkout: Checkout) {
+  <div class="no-options">
+    <Icon name={icons.ban}/>
+    <strong>"Sorry, we can't deliver this order."</strong>
+    <small>
+      if not checkout.unshippable.is_empty() {
+        "Nothing is offered while part of an order is unshippable."
+      } else if checkout.quotes.refused.is_empty() {
+        "The shop has no delivery services yet."
+      } else {
+        "No service can take all of it to {state.shop.name_of(checkout.order.destination)}."
+      }
+    </small>
+  </div>
+}
+
+view Refusals(checkout: Checkout) {
+  <h3 class="eyebrow">"Not offered, and why"</h3>
+  <ul class="refusals">
+    for refused in checkout.quotes.refused key refused.service.id {
+      <li class.expected={refused.refusal is :not_allowed}>
+        <strong>"{refused.service.name}: "</strong>
+        <span class="why">
+          {why_refused(refused, state.shop.name_of(checkout.order.destination))}
+        </span>
+      </li>
+    }
+  </ul>
+}

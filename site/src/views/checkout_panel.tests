@@ -1,0 +1,50 @@
+import test_tabs { css, open_tab }
+import ../helpers { open_order, options }
+
+with test_tabs
+
+test "the cheapest option is picked, and each parcel shows how it's billed" {
+  tab = open_tab("/")
+  expect options(tab) == ["Standard post $26.40", "Courier $42.50"]
+  expect tab.texts(css(".totals dd")) == ["$242.00", "$26.40", "$268.40"]
+  expect tab.texts(css(".parcel:nth-child(1) dt")) == ["Weight", "Bulk, billed", "Up to 20 kg"]
+  expect tab.texts(css(".parcel:nth-child(1) dd")) == ["7 kg", "16 kg", "$14.50"]
+  expect tab.texts(css(".parcel:nth-child(2) dt"))
+    == ["Weight, billed", "Bulk", "Up to 2 kg", "Surcharge"]
+  expect tab.texts(css(".parcel:nth-child(2) dd")) == ["1.45 kg", "0.816 kg", "$5.20", "$1.50"]
+  expect tab.attribute(css(".parcel:first-child .measure:first-child"), "style")?.contains("43%")
+    == true
+}
+
+test "picking another service bills the parcels its way" {
+  tab = open_tab("/")
+  tab.click(css(".option:nth-child(2) input"))
+  expect tab.texts(css(".parcel:nth-child(1) dd")) == ["7 kg", "19.2 kg", "$22.00"]
+  expect tab.texts(css(".totals dd")) == ["$242.00", "$42.50", "$284.50"]
+}
+
+test "free delivery says what the shop gives up" {
+  tab = open_tab("/")
+  open_order(tab, "Bistro kitchen")
+  expect tab.texts(css(".totals dd")) == ["$258.00", "Free", "$258.00"]
+
+  // That's 14.50 + 7.50 + 6.70 + 6.70.
+  expect tab.texts(css(".waived")) == ["A clause makes this free, so you waive $35.40."]
+}
+
+test "a stranded order has no options, and each service's reason" {
+  tab = open_tab("/")
+  open_order(tab, "Pair of pans")
+  expect options(tab).is_empty() and tab.is_visible("No service can take all of it to Overseas.")
+  expect tab.texts(css(".why")) == [
+    "No clause offers it for Overseas.",
+    "No clause offers it for Overseas.",
+    "Parcel 1 weighs 6.85 kg, over its 5 kg limit.",
+    "No clause offers it for Overseas.",
+  ]
+  open_order(tab, "Gift abroad")
+  expect tab.texts(css(".why"))[2] == "Parcel 1 holds Olive oil, which you never send this way."
+  open_order(tab, "Hall rug")
+  expect options(tab).is_empty()
+  expect tab.is_visible("Nothing is offered while part of an order is unshippable.")
+}
