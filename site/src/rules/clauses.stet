@@ -28,3 +28,40 @@ pub type Rule =
   | free(services: List<Id>, destinations: List<Id>, threshold: Price)
 
 pub data Clause { key id: Id, rule: Rule, is_on: Bool = true }
+
+pub type Subject = product | service | destination
+
+// The lists of things that a rule names.
+pub fn Rule.mentions(self) -> List<(Subject, List<Id>)> {
+  match self {
+    :alone(products) | :at_most(_, products) => [(:product, products)]
+    :apart(these, those) => [(:product, these), (:product, those)]
+    :weight_cap(destinations, _) => [(:destination, destinations)]
+    :ban(services, products) | :surcharge(services, products, _) => [
+      (:service, services),
+      (:product, products),
+    ]
+    :allow(places, services) | :rates(services, places, _) | :free(services, places, _) => [
+      (:service, services),
+      (:destination, places),
+    ]
+  }
+}
+
+pub fn Rule.forget(edit self, id: Id) {
+  match edit self {
+    :alone(ids) | :at_most(_, ids) | :weight_cap(ids, _) => ids.retain(it => it != id)
+    :apart(a, b)
+        | :allow(a, b)
+        | :ban(a, b)
+        | :rates(a, b, _)
+        | :surcharge(a, b, _)
+        | :free(a, b, _) => {
+      a.retain(it => it != id)
+      b.retain(it => it != id)
+    }
+  }
+}
+
+// A rule says nothing once one of its lists is empty.
+pub fn Rule.is_hollow(self) -> Bool { @mentions().any(((_, ids)) => ids.is_empty()) }

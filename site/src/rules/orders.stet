@@ -11,3 +11,14 @@ pub data Order { key id: Id, name: Name, destination: Id, lines: List<Line> = []
 pub fn quantity_of(lines: [Line], product: Id) -> Int {
   lines.sum(line => if line.product == product { line.quantity } else { 0 })
 }
+
+// Adds units of a product, or takes them away, and stops at none or at the most that's allowed.
+pub fn Order.add(edit self, product: Id, units: Int) {
+  wanted = min(quantity_of(@lines, product) + units, max_quantity)
+  quantity = Quantity.of(wanted) else return @lines.retain(line => line.product != product)
+  if edit @lines.first_where(it => it.product == product) is some(line) {
+    line.quantity = quantity
+  } else {
+    @lines.push(Line { product, quantity })
+  }
+}

@@ -1,6 +1,6 @@
 // Everything that the shopkeeper has entered.
 import ./catalog { Carton, Destination, Id, Product, Service }
-import ./clauses { Clause, Rule }
+import ./clauses { Clause, Rule, Subject }
 import ./measures { Money }
 import ./orders { Order }
 
@@ -47,3 +47,61 @@ pub fn Shop.name_of(self, id: Id) -> Text {
 }
 
 pub fn Shop.money(self, amount: Money) -> Text { "{@currency.sign}{amount.text().with_commas()}" }
+
+pub fn Shop.ids_of(self, subject: Subject) -> List<Id> {
+  match subject {
+    :product => @products.map(it => it.id)
+    :service => @services.map(it => it.id)
+    :destination => @destinations.map(it => it.id)
+  }
+}
+
+pub fn are_distinct(numbers: [Int]) -> Bool { Set.of(numbers).size == numbers.size }
+
+// Whether every id is used once, and the clauses and orders name only things that are there. The
+// page never holds a shop that isn't sound.
+pub fn Shop.is_sound(self) -> Bool {
+  ids = Subject.all.flat_map(subject => @ids_of(subject))
+    + @cartons.map(it => it.id)
+    + @clauses.map(it => it.id)
+    + @orders.map(it => it.id)
+  are_distinct(ids)
+    and @clauses.all(clause => @is_sound_rule(clause.rule))
+    and @orders.all(order => @is_sound_order(order))
+}
+
+fn Shop.has_each(self, subject: Subject, ids: [Id]) -> Bool {
+  known = @ids_of(subject)
+  are_distinct(ids) and ids.all(id => known.has(id))
+}
+
+fn Shop.is_sound_rule(self, rule: Rule) -> Bool {
+  if rule is :rates(_, _, bands) {
+    if bands.is_empty() or not are_distinct(bands.map(band => band.up_to.units)) { return false }
+  }
+
+  not rule.is_hollow() and rule.mentions().all(((subject, ids)) => @has_each(subject, ids))
+}
+
+fn Shop.is_sound_order(self, order: Order) -> Bool {
+  @has_each(:destination, [order.destination])
+    and @has_each(:product, order.lines.map(line => line.product))
+}
+
+// Takes something out of the shop, and out of every clause and order that names it. A clause goes
+// too if it's left saying nothing, and so does an order whose destination has gone.
+pub fn Shop.without(self, id: Id) -> Shop {
+  var clauses = copy @clauses, orders = copy @orders
+  for edit clause in clauses { clause.rule.forget(id) }
+  for edit order in orders { order.lines.retain(line => line.product != id) }
+
+  Shop {
+    currency: @currency,
+    products: @products.filter(it => it.id != id),
+    cartons: @cartons.filter(it => it.id != id),
+    services: @services.filter(it => it.id != id),
+    destinations: @destinations.filter(it => it.id != id),
+    clauses: clauses.filter(it => it.id != id and not it.rule.is_hollow()),
+    orders: orders.filter(it => it.id != id and it.destination != id),
+  }
+}

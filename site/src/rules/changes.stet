@@ -1,0 +1,48 @@
+// Every way in which the shopkeeper can change her shop.
+import ./catalog { Carton, Destination, Id, Product, Service }
+import ./clauses { Clause }
+import ./orders { Order }
+import ./shop { Currency, Shop }
+
+// The cases that hold a record replace the one that has its id, or else add it at the end.
+pub type Change =
+  | product(Product)
+  | carton(Carton)
+  | service(Service)
+  | destination(Destination)
+  | clause(Clause)
+  | order(Order)
+  | move_clause(id: Id, before: Id?)
+  | remove(Id)
+  | currency(Currency)
+  | everything(Shop)
+
+// The shop as it would be after a change, or none if that wouldn't be sound.
+pub fn after(take shop: Shop, change: Change) -> Shop? {
+  match change {
+    :product(product) => put(edit shop.products, product, it => it.id)
+    :carton(carton) => put(edit shop.cartons, carton, it => it.id)
+    :service(service) => put(edit shop.services, service, it => it.id)
+    :destination(destination) => put(edit shop.destinations, destination, it => it.id)
+    :clause(clause) => put(edit shop.clauses, clause, it => it.id)
+    :order(order) => put(edit shop.orders, order, it => it.id)
+    :move_clause(id, before) => move(edit shop.clauses, id, before)
+    :remove(id) => shop = shop.without(id)
+    :currency(currency) => shop.currency = currency
+    :everything(other) => shop = other
+  }
+
+  if shop.is_sound() { shop } else { none }
+}
+
+fn put<T: Copy + Owned>(edit items: List<T>, item: T, id_of: fn(T) -> Id) {
+  match items.find_where(other => id_of(other) == id_of(item)) {
+    some(at) => items[at] = item
+    none => items.push(item)
+  }
+}
+
+fn move(edit clauses: List<Clause>, id: Id, before: Id?) {
+  moved = clauses.remove(clauses.find_where(it => it.id == id) else return)
+  clauses.insert(clauses.find_where(it => it.id == before) else clauses.size, moved)
+}

@@ -1,0 +1,74 @@
+import ./clauses { Band, Rule }
+import ./example { example_shop, mug, oil, pan, post, town }
+import ./orders { Line }
+
+expect example_shop().is_sound()
+
+test "a record replaces the one with its id, or is added at the end" {
+  shop = example_shop()
+  renamed = after(shop, :destination(Destination { id: town, name: "City" })) else panic("sound")
+  added = after(renamed, :destination(Destination { id: 900, name: "Moon" })) else panic("sound")
+  expect added.destinations.map(it => it.name)
+    == ["City", "Mainland", "Islands", "Overseas", "Moon"]
+}
+
+test "removing a product takes it out of orders, and drops the clauses that were only about it" {
+  var shop = example_shop()
+  shop.clauses[1].rule = :apart([pan], [mug, oil])
+  left = shop.without(oil)
+  expect left.clauses.size == 12 and left.clauses[0].rule == :apart([pan], [mug])
+  expect left.orders[2].lines == [Line { product: pan, quantity: 4 }]
+}
+
+test "removing a destination drops the orders that went there" {
+  expect example_shop().without(example.overseas).orders.size == 5
+}
+
+type ExampleId = Int where 0 <= it <= 120
+
+test "anything can be removed, in any order" (ids: List<ExampleId>) {
+  var shop = example_shop()
+  for id in ids { shop = shop.without(id) }
+
+  expect shop.is_sound()
+}
+
+test "a clause moves before another, or to the end" {
+  shop = example_shop()
+  expect after(shop, :move_clause(101, 103))?.clauses[1].id == 101
+  expect after(shop, :move_clause(101, none))?.clauses[14].id == 101
+  expect after(shop, :move_clause(999, 103)) == shop
+}
+
+test "a change that would leave the shop unsound is refused" {
+  shop = example_shop()
+  band = Band { up_to: 1, price: 1 }
+  unsound: List<Rule> = [
+    :alone([]),
+    :alone([999]),
+    :alone([town]),
+    :alone([pan, pan]),
+    :rates([post], [town], []),
+    :rates([post], [town], [band, Band { ..band, price: 2 }]),
+  ]
+  for rule in unsound {
+    expect after(shop, :clause(Clause { id: 900, rule })) is none
+  }
+
+  expect after(shop, :destination(Destination { id: pan, name: "Moon" })) is none
+  expect after(shop, :order(Order { ..shop.orders[0], destination: 999 })) is none
+  expect after(shop, :order(Order {
+    ..shop.orders[0],
+    lines: [Line { product: 999, quantity: 1 }],
+  })) is none
+}
+
+test "a quantity stops at 99, and its line goes at none" {
+  var order = Order { id: 900, name: "Test", destination: town }
+  order.add(pan, 98)
+  order.add(pan, 2)
+  expect order.lines == [Line { product: pan, quantity: 99 }]
+  order.add(pan, -99)
+  order.add(mug, -1)
+  expect order.lines.is_empty()
+}
