@@ -1,14 +1,38 @@
 import icons { Icon }
+import widgets/shortcuts { Command }
+import widgets/toasts
+import widgets/tooltips
 import ./state
 import ./views/bench { Bench }
 import ./views/order_list { OrderList }
+import ./views/toolbar { Toolbar }
+
+type Shortcut = undo | redo
+
+const commands = [
+  Command { id: Shortcut.undo, label: "Undo", keys: "mod+z" },
+  Command { id: Shortcut.redo, label: "Redo", keys: "mod+shift+z" },
+]
 
 view Page() {
-  <div class="app">
+  var listener = shortcuts.Listener()
+
+  fn press(key: KeyEvent) {
+    shortcut = @listener.press(key, commands) else return
+    match shortcut {
+      :undo => state.undo()
+      :redo => state.redo()
+    }
+  }
+
+  <div class="app" on.keydown={press(event)}>
     <header class="top-bar">
       <h1><Icon name={icons.package_open}/>"Shipping Rate Rule Builder"</h1>
+      <Toolbar/>
     </header>
     <main><Workbench/></main>
+    <toasts.ToastList/>
+    <tooltips.Tooltips/>
   </div>
 }
 

@@ -1,12 +1,20 @@
 // The shop that's being worked on. Other files read it here, and change it through these functions.
+import extra/undo { History }
+import widgets/toasts
 import ./rules/catalog { Id }
+import ./rules/changes { Change }
 import ./rules/checkout { check_out }
 import ./rules/example { example_shop }
+import ./rules/orders { Order }
+import ./rules/shop { Shop }
 
 pub var shop = example_shop()
 
+var history = History<Shop>.new(max_steps: 200)
 var chosen_order: Id? = none
 
+pub live can_undo = @history.can_undo()
+pub live can_redo = @history.can_redo()
 pub live checkouts = @shop.orders.map(order => check_out(@shop, order))
 
 // The order that's on the bench. If the chosen one has gone, it's the first.
@@ -14,3 +22,52 @@ pub live current =
   @checkouts.first_where(it => it.order.id == @chosen_order) else @checkouts.first()
 
 pub fn show_order(id: Id) { @chosen_order = id }
+
+// Ids are random, so that neither Undo nor a second tab hands one out twice.
+pub fn new_id() -> Id { Random.below(1 << 48) }
+
+// Makes a change as one step that can be undone, and returns whether it was made.
+pub fn make(change: Change) -> ignorable Bool {
+  changed = changes.after(@shop, change) else {
+    toasts.show("That names something that's no longer in the shop.", kind: :error)
+    return false
+  }
+
+  if changed != @shop {
+    @history.record(@shop)
+    keep(changed)
+  }
+
+  true
+}
+
+pub fn undo() {
+  var earlier = copy @shop
+  if @history.undo(edit earlier) { keep(earlier) }
+}
+
+pub fn redo() {
+  var later = copy @shop
+  if @history.redo(edit later) { keep(later) }
+}
+
+fn keep(changed: Shop) {
+  @shop = changed
+
+  // A toast's Undo would now take back the wrong step.
+  offer_undo.stop()
+}
+
+pub action offer_undo(news: Text) {
+  restart if running
+
+  if await toasts.show_with_button(news, "Undo") { undo() }
+}
+
+pub fn remove(id: Id, what: Str) {
+  if make(:remove(id)) { offer_undo("Removed {what}.") }
+}
+
+pub fn add_order(order: Order) {
+  if make(:order(order)) { show_order(order.id) }
+}

@@ -1,6 +1,7 @@
 // The order that's being looked at, from what's in it to what its buyer would see.
 import ../rules/catalog { Id }
 import ../rules/checkout { Checkout }
+import ./basket { Basket, OrderHeader }
 import ./checkout_panel { CheckoutPanel }
 import ./parcel_list { ParcelList }
 
@@ -12,10 +13,15 @@ pub view Bench(checkout: Checkout) {
     else checkout.quotes.offers.first()
 
   <article class="bench panel">
-    <header class="row"><h2>{checkout.order.name}</h2></header>
-    <div class="outcome">
-      <ParcelList checkout={checkout} offer={@offer}/>
-      <CheckoutPanel checkout={checkout} picked={@offer} on.pick={@picked_service = value}/>
-    </div>
+    <OrderHeader order={checkout.order}/>
+    <Basket order={checkout.order}/>
+    if checkout.order.lines.is_empty() {
+      <p class="empty">"Add something to this order to see it packed and priced."</p>
+    } else {
+      <div class="outcome">
+        <ParcelList checkout={checkout} offer={@offer}/>
+        <CheckoutPanel checkout={checkout} picked={@offer} on.pick={@picked_service = value}/>
+      </div>
+    }
   </article>
 }

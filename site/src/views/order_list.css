@@ -22,3 +22,5 @@ header { --gap: 0.25rem 1rem }
 .standing { display: flex; align-items: center; gap: 0.25rem; font-weight: 600 }
 .stranded { background: var(--destructive-soft) }
 .stranded .standing { color: var(--destructive) }
+
+.tile.new { display: flex; align-items: center; justify-content: center; min-height: 3.4rem; border: 1px dashed var(--input); background: none; color: var(--muted-foreground) }

@@ -1,6 +1,7 @@
 // Every sample order at a glance, with those that can't ship marked.
 import icons { Icon }
 import ../rules/checkout { Checkout }
+import ../rules/orders { Order }
 import ../rules/reasons { describe_standing }
 import ../state
 
@@ -20,8 +21,22 @@ pub view OrderList() {
     </header>
     <div class="tiles">
       for checkout in state.checkouts key checkout.order.id { <OrderTile checkout={checkout}/> }
+      <button
+        class="plain tile new"
+        disabled={state.shop.destinations.is_empty()}
+        on.click={add_order()}
+      >
+        <Icon name={icons.plus}/>"New sample order"
+      </button>
     </div>
   </section>
+}
+
+fn add_order() {
+  destination = state.shop.destinations.first()?.id else return
+  name = "Order {state.shop.orders.size + 1}"
+  state.add_order(Order { id: state.new_id(), name, destination })
+  Window.focus("order-name")
 }
 
 view OrderTile(checkout: Checkout) {

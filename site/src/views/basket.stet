@@ -1,0 +1,90 @@
+// The controls that change a sample order.
+import icons { Icon }
+import unicode
+import widgets/menus
+import ../rules/catalog { Id, Name }
+import ../rules/orders { Line, Order, max_quantity, quantity_of }
+import ../state
+import ./controls { IconButton }
+import ./pictures { Swatch }
+
+pub view OrderHeader(order: Order) {
+  fn rename(typed: Str) {
+    state.make(:order(Order { ..order, name: Name.of(unicode.trim(typed)) else return }))
+  }
+
+  fn duplicate() {
+    state.add_order(Order { ..order, id: state.new_id(), name: "{order.name} (copy)" })
+  }
+
+  <header>
+    <input
+      id="order-name"
+      aria-label="Order name"
+      value={Text(order.name)}
+      on.change={rename(value)}
+    />
+    <label>
+      "Deliver to"
+      <select
+        value={order.destination}
+        on.change={state.make(:order(Order { ..order, destination: value }))}
+      >
+        for place in state.shop.destinations { <option value={place.id}>{place.name}</option> }
+      </select>
+    </label>
+    <IconButton icon={icons.copy_icon} label="Duplicate this order" on.click={duplicate()}/>
+    <IconButton
+      icon={icons.trash_2}
+      label="Remove this order"
+      on.click={state.remove(order.id, order.name)}
+    />
+  </header>
+}
+
+pub view Basket(order: Order) {
+  live unordered = state.shop.products.filter(it => quantity_of(order.lines, it.id) == 0)
+
+  fn add(product: Id, units: Int) {
+    var changed = order
+    changed.add(product, units)
+    state.make(:order(changed))
+  }
+
+  <div class="basket" role="group" aria-label="What's ordered" tabindex="-1">
+    for line in order.lines {
+      <Stepper line={line} on.step={add(line.product, value)}/>
+    }
+    <menus.Menu class="small ghost" disabled={@unordered.is_empty()}>
+      view label() { <Icon name={icons.plus}/>"Add to order" }
+      for product in @unordered {
+        <menus.MenuItem on.click={add(product.id, 1)}>
+          <Swatch picture={product.picture}/>{product.name}
+        </menus.MenuItem>
+      }
+    </menus.Menu>
+  </div>
+}
+
+view Stepper(line: Line, on.step: Int) {
+  product = state.shop.product(line.product)
+
+  <div class="stepper">
+    <Swatch picture={product.picture}/>
+    <span class="name">{product.name}</span>
+    <IconButton
+      icon={icons.minus}
+      label="One fewer {product.name}"
+      tip="One fewer"
+      on.click={on.step(-1)}
+    />
+    <strong class="quantity">"{line.quantity}"</strong>
+    <IconButton
+      icon={icons.plus}
+      label="One more {product.name}"
+      tip="One more"
+      disabled={line.quantity == max_quantity}
+      on.click={on.step(1)}
+    />
+  </div>
+}

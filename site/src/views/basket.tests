@@ -1,0 +1,76 @@
+import test_tabs { css, open_tab }
+import ../helpers { open_order, options, standings }
+
+with test_tabs
+
+test "a new order is named, filled, sent elsewhere and emptied" {
+  tab = open_tab("/")
+  tab.click("New sample order")
+  expect standings(tab)[7] == "Empty" and tab.is_focused("Order name")
+  expect tab.texts(css(".score span")) == ["4 can ship", "3 with no way to ship"]
+  tab.type("Order name", " Birthday ")
+  tab.click("Add to order")
+  tab.click("Stoneware mug")
+  expect options(tab) == ["Standard post $3.90", "Cargo bike $5.00", "Courier $9.50"]
+  tab.click("One more Stoneware mug")
+  tab.type("Deliver to", "Islands")
+  expect options(tab) == ["Standard post $8.50", "Air mail $16.00"]
+  expect tab.texts(css(".tile[aria-pressed=true] > *")) == ["Birthday", "Islands", "From $8.50"]
+  tab.double_click("One fewer Stoneware mug")
+  expect tab.is_visible("Add something to this order to see it packed and priced.")
+}
+
+test "a blank name is turned down, and a half-typed one stays with its own order" {
+  tab = open_tab("/")
+  tab.type("Order name", "  ")
+  tab.press("enter")
+  expect tab.value("Order name") == "Housewarming" and tab.is_disabled("Undo the last change")
+  tab.type("Order name", "Moving in")
+  open_order(tab, "Guest room")
+  expect tab.texts(css(".tile strong"))[..2] == ["Moving in", "Guest room"]
+}
+
+test "the cheapest option stands in when the picked one is withdrawn" {
+  tab = open_tab("/")
+  open_order(tab, "Island cottage")
+  tab.click(css(".option:nth-child(2) input"))
+  tab.click("One more Cast iron pan")
+  expect options(tab) == ["Standard post $32.50"] and tab.is_checked(css(".option input"))
+  expect tab.texts(css(".totals dd")) == ["$170.00", "$32.50", "$202.50"]
+}
+
+test "a duplicate changes apart from its original" {
+  tab = open_tab("/")
+  tab.click("Duplicate this order")
+  tab.click("One more Cookbook")
+  expect tab.value("Order name") == "Housewarming (copy)"
+  expect standings(tab)[0] == "From $26.40" and standings(tab)[7] == "Ships free"
+}
+
+test "changes are undone and redone, by button or by key" {
+  tab = open_tab("/")
+  tab.click("One more Cookbook")
+  tab.click("One fewer Olive oil")
+  tab.click("Undo the last change")
+  tab.press("ctrl+z")
+  expect tab.texts(css(".quantity")) == ["2", "1", "1", "4", "1"]
+  tab.press("ctrl+shift+z")
+  tab.click("Redo")
+  expect tab.texts(css(".quantity")) == ["2", "1", "4", "2"] and tab.is_disabled("Redo")
+}
+
+test "a double click removes one order, and the toast brings it back" {
+  tab = open_tab("/")
+  tab.double_click("Remove this order")
+  expect standings(tab).size == 6 and tab.is_visible("Removed Housewarming.")
+  tab.click("Undo")
+  expect tab.value("Order name") == "Housewarming"
+}
+
+test "a toast's Undo goes once something else has changed" {
+  tab = open_tab("/")
+  tab.click("Remove this order")
+  expect tab.is_visible("Undo")
+  tab.click("One more Feather pillow")
+  expect not tab.is_visible("Undo")
+}
