@@ -25,6 +25,7 @@ h1, h2 { margin: 0; font-family: var(--font-display); font-size: 1.35rem; letter
 }
 .top-bar h1 { display: flex; align-items: center; gap: 0.5rem }
 .top-bar h1 svg { color: var(--primary-text) }
+.toolbar { display: flex; align-items: center; gap: 0.15rem; margin-left: auto }
 
 main { max-width: 108rem; margin-inline: auto }
 

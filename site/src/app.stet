@@ -30,6 +30,11 @@ view Page() {
       <h1><Icon name={icons.package_open}/>"Shipping Rate Rule Builder"</h1>
       <Toolbar/>
     </header>
+    if state.is_unreadable {
+      <p class="alert warning" role="alert">
+        "The shop that was saved in this browser couldn't be read, so this is the example."
+      </p>
+    }
     <main><Workbench/></main>
     <toasts.ToastList/>
     <tooltips.Tooltips/>

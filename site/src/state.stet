@@ -1,4 +1,5 @@
 // The shop that's being worked on. Other files read it here, and change it through these functions.
+import storage
 import extra/undo { History }
 import widgets/toasts
 import ./rules/catalog { Id }
@@ -6,13 +7,17 @@ import ./rules/changes { Change }
 import ./rules/checkout { check_out }
 import ./rules/example { example_shop }
 import ./rules/orders { Order }
-import ./rules/shop { Shop }
+import ./rules/shop { Shop, read_shop }
 
-pub var shop = example_shop()
+// Undo would erase what another tab has saved, so a change from there ends this tab's history.
+live store =
+  storage.slot("shop", example_shop(), from_text: read_shop, on.outside_change: forget_history())
 
 var history = History<Shop>.new(max_steps: 200)
 var chosen_order: Id? = none
 
+pub live shop = @store.value
+pub live is_unreadable = @store.is_unreadable
 pub live can_undo = @history.can_undo()
 pub live can_redo = @history.can_redo()
 pub live checkouts = @shop.orders.map(order => check_out(@shop, order))
@@ -28,6 +33,7 @@ pub fn new_id() -> Id { Random.below(1 << 48) }
 
 // Makes a change as one step that can be undone, and returns whether it was made.
 pub fn make(change: Change) -> ignorable Bool {
+  @store.read_again()
   changed = changes.after(@shop, change) else {
     toasts.show("That names something that's no longer in the shop.", kind: :error)
     return false
@@ -42,19 +48,26 @@ pub fn make(change: Change) -> ignorable Bool {
 }
 
 pub fn undo() {
+  @store.read_again()
   var earlier = copy @shop
   if @history.undo(edit earlier) { keep(earlier) }
 }
 
 pub fn redo() {
+  @store.read_again()
   var later = copy @shop
   if @history.redo(edit later) { keep(later) }
 }
 
 fn keep(changed: Shop) {
-  @shop = changed
+  @store.set(changed)
 
   // A toast's Undo would now take back the wrong step.
+  offer_undo.stop()
+}
+
+fn forget_history() {
+  @history.clear()
   offer_undo.stop()
 }
 

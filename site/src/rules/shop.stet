@@ -1,4 +1,5 @@
 // Everything that the shopkeeper has entered.
+import json { Json }
 import ./catalog { Carton, Destination, Id, Product, Service }
 import ./clauses { Clause, Rule, Subject }
 import ./measures { Money }
@@ -18,6 +19,26 @@ pub data Shop {
   destinations: List<Destination>,
   clauses: List<Clause>,
   orders: List<Order>,
+}
+
+Shop is Json
+
+pub fn Shop.empty(currency: Currency) -> Shop {
+  Shop {
+    currency,
+    products: [],
+    cartons: [],
+    services: [],
+    destinations: [],
+    clauses: [],
+    orders: [],
+  }
+}
+
+// Reads a shop from the browser's storage or from a file, where anyone may have edited it.
+pub fn read_shop(text: Str) -> Shop? {
+  shop = try json.try_decode<Shop>(text)
+  if shop.is_sound() { shop } else { none }
 }
 
 // The rules of the clauses that are switched on, in their order.

@@ -1,10 +1,17 @@
 // The buttons that act on the whole shop.
-import icons
+import browser
+import icons { Icon }
+import json
+import uploads
+import widgets/menus
+import widgets/toasts
+import ../rules/example { example_shop }
+import ../rules/shop { Currency, Shop, read_shop }
 import ../state
 import ./controls { IconButton }
 
 pub view Toolbar() {
-  <div class="row end">
+  <div class="toolbar">
     <IconButton
       icon={icons.undo_2}
       label="Undo the last change"
@@ -17,5 +24,60 @@ pub view Toolbar() {
       disabled={not state.can_redo}
       on.click={state.redo()}
     />
+    <uploads.FileButton
+      class="ghost small"
+      accept=".json,application/json"
+      multiple={false}
+      on.files={for file in value { open_file(file) }}
+    >
+      <Icon name={icons.folder_open}/>"Open"
+    </uploads.FileButton>
+    <button class="ghost small" on.click={download()}>
+      <Icon name={icons.download}/>"Download"
+    </button>
+    <MoreMenu/>
   </div>
+}
+
+view MoreMenu() {
+  <menus.Menu class="ghost icon small" aria-label="More">
+    view label() { <Icon name={icons.ellipsis}/> }
+    <menus.Submenu>
+      view label() { "Currency sign" }
+      for currency in Currency.all {
+        <menus.RadioItem
+          checked={currency == state.shop.currency}
+          on.click={state.make(:currency(currency))}
+        >
+          {currency.label}
+        </menus.RadioItem>
+      }
+    </menus.Submenu>
+    <menus.MenuItem on.click={replace_shop(Shop.empty(state.shop.currency), "Emptied the shop.")}>
+      "Start an empty shop"
+    </menus.MenuItem>
+    <menus.MenuItem on.click={replace_shop(example_shop(), "Went back to the example.")}>
+      "Go back to the example"
+    </menus.MenuItem>
+  </menus.Menu>
+}
+
+fn replace_shop(replacement: Shop, news: Str) {
+  // Nothing is recorded for a shop that's the same, so an Undo would take back some earlier step.
+  if replacement == state.shop { return toasts.show("That shop is already open.") }
+  if state.make(:everything(replacement)) { state.offer_undo(news) }
+}
+
+fn download() {
+  Files.download(File([json.pretty(json.encode(state.shop))], "shipping-rules.json"))
+}
+
+action open_file(file: File) {
+  queue if running
+
+  if await Files.read_text(file) is some(text) and read_shop(text) is some(opened) {
+    replace_shop(opened, "Opened the file.")
+  } else {
+    toasts.show("That isn't a shop that this page can read, so nothing was changed.", kind: :error)
+  }
 }

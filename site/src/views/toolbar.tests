@@ -1,0 +1,63 @@
+import test_tabs { BrowserTab, css, open_tab }
+import ../helpers { standings }
+
+with test_tabs
+
+fn choose_file(tab: BrowserTab, name: Str, text: Str) {
+  tab.add_file(name, "application/json", text.bytes)
+  tab.type(css("input[type=file]"), name)
+}
+
+test "changes outlast a reload" {
+  tab = open_tab("/")
+  tab.click("One fewer Olive oil")
+  for item in ["More", "Currency sign", "Pounds"] { tab.click(item) }
+  tab.reload()
+  expect standings(tab)[0] == "From £19.70"
+}
+
+test "two tabs keep each other's changes, and neither can undo the other's" {
+  (first, second) = (open_tab("/"), open_tab("/"))
+  first.click("One more Cookbook")
+  second.click("One more Stoneware mug")
+  expect first.texts(css(".quantity")) == ["2", "1", "1", "5", "2"]
+  expect first.is_disabled("Undo the last change")
+}
+
+test "Undo doesn't erase a save that this tab hasn't heard of yet" {
+  tab = open_tab("/")
+  tab.click("One more Cookbook")
+  renamed = tab.stored(:local, "shop")?.replace("Guest room", "Attic")
+  tab.store(:local, "shop", renamed, is_heard: false)
+  tab.click("Undo the last change")
+  expect tab.stored(:local, "shop") == renamed
+}
+
+test "a downloaded shop opens again" {
+  tab = open_tab("/")
+  tab.click("One fewer Olive oil")
+  for item in ["Download", "More", "Start an empty shop"] { tab.click(item) }
+  expect standings(tab).is_empty()
+  choose_file(tab, "mine.json", tab.downloads()[0].text())
+  expect standings(tab)[0] == "From $19.70"
+  for item in ["More", "Go back to the example"] { tab.click(item) }
+  expect standings(tab)[0] == "From $26.40"
+  tab.click("Undo")
+  expect standings(tab)[0] == "From $19.70"
+}
+
+test "a file that isn't a sound shop changes nothing" {
+  tab = open_tab("/")
+  tab.click("One fewer Olive oil")
+  saved = tab.stored(:local, "shop") else panic("it was saved")
+  choose_file(tab, "bad.json", each(`{}`, saved.replace(`"product":7`, `"product":999`)))
+  expect tab.is_visible("That isn't a shop that this page can read, so nothing was changed.")
+  expect tab.stored(:local, "shop") == saved
+}
+
+test "a damaged save is reported" {
+  tab = open_tab("/")
+  tab.store(:local, "shop", "nonsense")
+  tab.reload()
+  expect tab.has_text(css(".alert"), "couldn't be read") and standings(tab).size == 7
+}
