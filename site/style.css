@@ -5,20 +5,22 @@
 :root {
   --radius: 8px;
   --font-size: 14px;
+  --bar-height: 3.25rem;
   --paper: light-dark(#f7f1e6, #1b1815);
   --font-display: "Iowan Old Style", Charter, Georgia, "Liberation Serif", serif;
 }
 
 html, body { background: var(--paper); overflow-wrap: anywhere }
 
-h1, h2 { margin: 0; font-family: var(--font-display); font-size: 1.35rem; letter-spacing: 0 }
+h1, h2, h3, h4, p { margin: 0 }
+h1, h2 { font-family: var(--font-display); font-size: 1.35rem; letter-spacing: 0 }
 
 .top-bar {
   display: flex;
   flex-wrap: wrap;
   align-items: center;
   gap: 0 2rem;
-  min-height: 3.25rem;
+  min-height: var(--bar-height);
   padding-inline: 1.25rem;
   border-bottom: 1px solid var(--border);
   background: var(--card);
@@ -27,7 +29,12 @@ h1, h2 { margin: 0; font-family: var(--font-display); font-size: 1.35rem; letter
 .top-bar h1 svg { color: var(--primary-text) }
 .toolbar { display: flex; align-items: center; gap: 0.15rem; margin-left: auto }
 
-main { max-width: 108rem; margin-inline: auto }
+/* On a wide screen the clauses scroll by themselves, so that their effect stays in sight. */
+@media screen and (min-width: 960px) {
+  .workbench { display: grid; grid-template-columns: clamp(23rem, 30vw, 30rem) minmax(0, 1fr); height: calc(100dvh - var(--bar-height)) }
+  .workbench > * { position: relative; overflow-y: auto }
+  .workbench > .rulebook { order: -1; border-right: 1px solid var(--border) }
+}
 
 .results { display: grid; grid-template-columns: minmax(0, 1fr); gap: 0.9rem; align-content: start; padding: 1rem 1.25rem }
 

@@ -5,6 +5,7 @@ import widgets/tooltips
 import ./state
 import ./views/bench { Bench }
 import ./views/order_list { OrderList }
+import ./views/rulebook { Rulebook }
 import ./views/toolbar { Toolbar }
 
 type Shortcut = undo | redo
@@ -42,8 +43,11 @@ view Page() {
 }
 
 view Workbench() {
-  <div class="results">
-    <OrderList/>
-    if state.current is some(checkout) { <Bench key={checkout.order.id} checkout={checkout}/> }
+  <div class="workbench">
+    <div class="results">
+      <OrderList/>
+      if state.current is some(checkout) { <Bench key={checkout.order.id} checkout={checkout}/> }
+    </div>
+    <Rulebook/>
   </div>
 }

@@ -54,7 +54,7 @@ pub fn example_shop() -> Shop {
     ],
     clauses: List.filled_by(rules.size, i => Clause { id: 101 + i, rule: rules[i] }),
     orders: [
-      order(41, "Housewarming", mainland, [(pillow, 2), (pan, 1), (oil, 1), (mug, 4), (book, 1)]),
+      order(41, "Housewarming", mainland, [(pillow, 1), (pan, 1), (oil, 1), (mug, 4), (book, 1)]),
       order(42, "Guest room", town, [(pillow, 2), (candle, 3)]),
       order(43, "Bistro kitchen", mainland, [(pan, 4), (oil, 2)]),
       order(44, "Island cottage", islands, [(pan, 1), (mug, 2), (book, 1)]),

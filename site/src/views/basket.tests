@@ -42,7 +42,7 @@ test "the cheapest option stands in when the picked one is withdrawn" {
 test "a duplicate changes apart from its original" {
   tab = open_tab("/")
   tab.click("Duplicate this order")
-  tab.click("One more Cookbook")
+  tab.click("One more Cast iron pan")
   expect tab.value("Order name") == "Housewarming (copy)"
   expect standings(tab)[0] == "From $26.40" and standings(tab)[7] == "Ships free"
 }
@@ -53,10 +53,10 @@ test "changes are undone and redone, by button or by key" {
   tab.click("One fewer Olive oil")
   tab.click("Undo the last change")
   tab.press("ctrl+z")
-  expect tab.texts(css(".quantity")) == ["2", "1", "1", "4", "1"]
+  expect tab.texts(css(".quantity")) == ["1", "1", "1", "4", "1"]
   tab.press("ctrl+shift+z")
   tab.click("Redo")
-  expect tab.texts(css(".quantity")) == ["2", "1", "4", "2"] and tab.is_disabled("Redo")
+  expect tab.texts(css(".quantity")) == ["1", "1", "4", "2"] and tab.is_disabled("Redo")
 }
 
 test "a double click removes one order, and the toast brings it back" {

@@ -6,21 +6,21 @@ with test_tabs
 test "the cheapest option is picked, and each parcel shows how it's billed" {
   tab = open_tab("/")
   expect options(tab) == ["Standard post $26.40", "Courier $42.50"]
-  expect tab.texts(css(".totals dd")) == ["$242.00", "$26.40", "$268.40"]
+  expect tab.texts(css(".totals dd")) == ["$204.00", "$26.40", "$230.40"]
   expect tab.texts(css(".parcel:nth-child(1) dt")) == ["Weight", "Bulk, billed", "Up to 20 kg"]
-  expect tab.texts(css(".parcel:nth-child(1) dd")) == ["7 kg", "16 kg", "$14.50"]
+  expect tab.texts(css(".parcel:nth-child(1) dd")) == ["6.1 kg", "16 kg", "$14.50"]
   expect tab.texts(css(".parcel:nth-child(2) dt"))
     == ["Weight, billed", "Bulk", "Up to 2 kg", "Surcharge"]
   expect tab.texts(css(".parcel:nth-child(2) dd")) == ["1.45 kg", "0.816 kg", "$5.20", "$1.50"]
-  expect tab.attribute(css(".parcel:first-child .measure:first-child"), "style")?.contains("43%")
+  expect tab.attribute(css(".parcel:first-child .measure:first-child"), "style")?.contains("38%")
     == true
 }
 
 test "picking another service bills the parcels its way" {
   tab = open_tab("/")
   tab.click(css(".option:nth-child(2) input"))
-  expect tab.texts(css(".parcel:nth-child(1) dd")) == ["7 kg", "19.2 kg", "$22.00"]
-  expect tab.texts(css(".totals dd")) == ["$242.00", "$42.50", "$284.50"]
+  expect tab.texts(css(".parcel:nth-child(1) dd")) == ["6.1 kg", "19.2 kg", "$22.00"]
+  expect tab.texts(css(".totals dd")) == ["$204.00", "$42.50", "$246.50"]
 }
 
 test "free delivery says what the shop gives up" {

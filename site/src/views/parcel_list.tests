@@ -6,7 +6,7 @@ with test_tabs
 test "each unit of the first order is drawn once, where it was packed" {
   tab = open_tab("/")
   expect tab.count(css(".parcel-picture")) == 3
-  expect tab.count(css(".block")) == 9 and tab.count(css(".block.picture-mug")) == 4
+  expect tab.count(css(".block")) == 8 and tab.count(css(".block.picture-mug")) == 4
 
   // The pan is 42 × 28 × 6 cm, and goes in first, so it lies in the back corner.
   expect tab.attribute(css(".block.picture-pan .top"), "points")
@@ -15,17 +15,17 @@ test "each unit of the first order is drawn once, where it was packed" {
 
 test "each parcel lists its box, its contents and why it's separate" {
   tab = open_tab("/")
-  expect tab.texts(css(".packed h3")) == ["9 units in 3 parcels"]
+  expect tab.texts(css(".packed h3")) == ["8 units in 3 parcels"]
   expect tab.texts(css(".parcel h4")) == ["Large box", "Bottle box", "Small box"]
   expect tab.texts(css(".parcel:first-child .contents li"))
-    == ["1 × Cast iron pan", "1 × Cookbook", "2 × Feather pillow"]
+    == ["1 × Cast iron pan", "1 × Cookbook", "1 × Feather pillow"]
   expect tab.texts(css(".parcel .note")) == ["Travels alone", "Kept apart"]
 }
 
 test "pointing at a product fades the rest of its box" {
   tab = open_tab("/")
   tab.hover(css(".contents li", text: "1 × Cast iron pan"))
-  expect tab.count(css(".faded")) == 3 and tab.count(css(".faded.picture-pan")) == 0
+  expect tab.count(css(".faded")) == 2 and tab.count(css(".faded.picture-pan")) == 0
   tab.hover(css("h1"))
   expect tab.count(css(".faded")) == 0
 }

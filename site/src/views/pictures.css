@@ -42,7 +42,7 @@ polygon { stroke-width: 1px; stroke-linejoin: round; vector-effect: non-scaling-
 .right { fill: color-mix(in srgb, var(--tone) 74%, #0d1d38) }
 
 /* Pillows cover whatever is under them, so they let some of it show. */
-.block.picture-feather { fill-opacity: 0.8 }
+.block.picture-feather { fill-opacity: 0.72 }
 .block.faded { opacity: 0.12 }
 
 @media (prefers-reduced-motion: no-preference) {

@@ -20,7 +20,7 @@ test "two tabs keep each other's changes, and neither can undo the other's" {
   (first, second) = (open_tab("/"), open_tab("/"))
   first.click("One more Cookbook")
   second.click("One more Stoneware mug")
-  expect first.texts(css(".quantity")) == ["2", "1", "1", "5", "2"]
+  expect first.texts(css(".quantity")) == ["1", "1", "1", "5", "2"]
   expect first.is_disabled("Undo the last change")
 }
 

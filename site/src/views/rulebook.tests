@@ -1,0 +1,48 @@
+import test_tabs { css, open_tab }
+import ../helpers { open_order, options, standings }
+
+with test_tabs
+
+test "the clauses read as sentences under their headings" {
+  tab = open_tab("/")
+  expect tab.texts(css(".topic-packing .sentence")) == [
+    "Pack each Olive oil in a box of its own",
+    "Keep Cast iron pan apart from Stoneware mug",
+    "Put at most 3 of Cast iron pan in a box",
+  ]
+  expect tab.texts(css(".topic-pricing .sentence"))[6]
+    == "Make Standard post to Town and Mainland free on orders of $250.00 or more"
+  expect tab.texts(css(".bands > span"))[..2] == ["to 1 kg $3.90", "to 2 kg $5.20"]
+}
+
+test "the clauses that shape the order on the bench are marked" {
+  tab = open_tab("/")
+  expect tab.texts(css(".shaping .sentence")) == [
+    "Pack each Olive oil in a box of its own",
+    "Keep Cast iron pan apart from Stoneware mug",
+    "For Town and Mainland, offer Standard post and Courier",
+    "Price Standard post to Town and Mainland",
+    "Price Courier to Town and Mainland",
+    "Add $1.50 to each parcel with Olive oil sent by Standard post or Courier",
+  ]
+  open_order(tab, "Gift abroad")
+  expect tab.texts(css(".shaping .sentence"))
+    == ["Pack each Olive oil in a box of its own", "Never send Olive oil by Air mail"]
+}
+
+test "switching a clause off repacks the order, and switching it on puts it back" {
+  tab = open_tab("/")
+  open_order(tab, "Island cottage")
+  tab.click("Use: Keep Cast iron pan apart from Stoneware mug")
+
+  // The one parcel weighs 5.65 kg, which is too much for air mail.
+  expect tab.count(css(".parcel")) == 1 and options(tab) == ["Standard post $24.00"]
+  tab.click("Use: Keep Cast iron pan apart from Stoneware mug")
+  expect tab.count(css(".parcel")) == 2
+}
+
+test "removing a clause can free a stranded order" {
+  tab = open_tab("/")
+  tab.click("Remove: Never send Olive oil by Air mail")
+  expect standings(tab)[4] == "From $32.00"
+}
