@@ -1,7 +1,9 @@
 // What difference a clause makes.
+import ./catalog { Id }
 import ./checkout { Checkout, check_out }
 import ./clauses { Clause }
 import ./quotes { bands_in }
+import ./reasons { price_label }
 import ./shop { Shop }
 
 // Whether the parcels or the buyer's options differ.
@@ -29,4 +31,51 @@ pub fn overruled_routes(shop: Shop, clause: Clause) -> List<Text> {
   }
 
   routes
+}
+
+pub type Effect = strands | frees | alters
+
+// What would change for one sample order.
+pub data Impact { key order: Id, name: Text, effect: Effect, details: List<Text> }
+
+// The orders that would come out differently if the shop's clauses were those of `proposed`.
+pub fn impacts(checkouts: [Checkout], proposed: Shop) -> List<Impact> {
+  var found = List<Impact>()
+  for now in checkouts {
+    then = check_out(proposed, now.order)
+    details = packing_changes(now, then) + option_changes(proposed, now, then)
+    if details.is_empty() { continue }
+    effect: Effect = match (now.standing(), then.standing()) {
+      (:ships(_), :stranded) => :strands
+      (:stranded, :ships(_)) => :frees
+      else => :alters
+    }
+
+    found.push(Impact { order: now.order.id, name: now.order.name, effect, details })
+  }
+
+  found.sorted_by(impact => Int(impact.effect))
+}
+
+fn packing_changes(now: Checkout, then: Checkout) -> List<Text> {
+  if now.unshippable.size != then.unshippable.size {
+    return ["Unshippable units: {now.unshippable.size} → {then.unshippable.size}"]
+  }
+
+  (before, after) = (now.shipment.parcels.size, then.shipment.parcels.size)
+  if before != after { return ["Parcels: {before} → {after}"] }
+  if now.shipment == then.shipment { [] } else { ["Packed differently"] }
+}
+
+fn option_changes(shop: Shop, now: Checkout, then: Checkout) -> List<Text> {
+  shop.services.filter_map(service => {
+    (before, after) = (option_label(shop, now, service.id), option_label(shop, then, service.id))
+    if before == after { none } else { some("{service.name}: {before} → {after}") }
+  })
+}
+
+fn option_label(shop: Shop, checkout: Checkout, service: Id) -> Text {
+  offer =
+    checkout.quotes.offers.first_where(it => it.service.id == service) else return "not offered"
+  price_label(shop, offer.price())
 }

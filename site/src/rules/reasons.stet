@@ -2,11 +2,15 @@
 import ./catalog { Product }
 import ./checkout { Checkout, Standing, cap_for }
 import ./clauses { Rule }
-import ./measures { kg }
+import ./measures { Money, kg }
 import ./parcels { Parcel, forbids }
 import ./quotes { Refused }
 import ./shop { Shop }
 import ./stacking { find_spot }
+
+pub fn price_label(shop: Shop, price: Money) -> Text {
+  if price == 0 { "Free" } else { shop.money(price) }
+}
 
 pub fn describe_standing(shop: Shop, standing: Standing) -> Text {
   match standing {

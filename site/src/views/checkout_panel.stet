@@ -4,7 +4,7 @@ import ../rules/catalog { Id }
 import ../rules/checkout { Checkout }
 import ../rules/measures { Money }
 import ../rules/quotes { Offer }
-import ../rules/reasons { why_refused }
+import ../rules/reasons { price_label, why_refused }
 import ../state
 
 pub view CheckoutPanel(checkout: Checkout, picked: Offer?, on.pick: Id) {
@@ -35,10 +35,6 @@ pub view CheckoutPanel(checkout: Checkout, picked: Offer?, on.pick: Id) {
   </section>
 }
 
-fn price_label(offer: Offer) -> Text {
-  if offer.price() == 0 { "Free" } else { state.shop.money(offer.price()) }
-}
-
 view DeliveryOption(offer: Offer, is_picked: Bool, on.pick) {
   <label class="option">
     <input type="radio" name="delivery" checked={is_picked} on.change={on.pick()}/>
@@ -46,14 +42,14 @@ view DeliveryOption(offer: Offer, is_picked: Bool, on.pick) {
       <strong class="service">{offer.service.name}</strong>
       <small class="muted">{offer.service.arrives}</small>
     </span>
-    <strong class="price">{price_label(offer)}</strong>
+    <strong class="price">{price_label(state.shop, offer.price())}</strong>
   </label>
 }
 
 view Totals(goods: Money, offer: Offer) {
   <dl class="totals">
     <div><dt>"Goods"</dt><dd>{state.shop.money(goods)}</dd></div>
-    <div><dt>"Delivery"</dt><dd>{price_label(offer)}</dd></div>
+    <div><dt>"Delivery"</dt><dd>{price_label(state.shop, offer.price())}</dd></div>
     <div class="total"><dt>"Total"</dt><dd>{state.shop.money(goods + offer.price())}</dd></div>
   </dl>
 }
