@@ -41,3 +41,6 @@ h1, h2 { font-family: var(--font-display); font-size: 1.35rem; letter-spacing: 0
 .panel { padding: 0.9rem 1rem 1rem; border: 1px solid var(--border); border-radius: 12px; background: var(--card) }
 
 .eyebrow { color: var(--muted-foreground); font-size: 0.72rem; font-weight: 700; letter-spacing: 0.06em; text-transform: uppercase }
+
+.form-dialog { width: 34rem }
+.form-dialog > h2 { margin-bottom: 1rem }

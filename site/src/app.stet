@@ -4,6 +4,7 @@ import widgets/toasts
 import widgets/tooltips
 import ./state
 import ./views/bench { Bench }
+import ./views/clause_editor { ClauseEditor }
 import ./views/order_list { OrderList }
 import ./views/rulebook { Rulebook }
 import ./views/toolbar { Toolbar }
@@ -37,6 +38,7 @@ view Page() {
       </p>
     }
     <main><Workbench/></main>
+    <ClauseEditor/>
     <toasts.ToastList/>
     <tooltips.Tooltips/>
   </div>

@@ -38,3 +38,4 @@ dt, dd { margin: 0; color: inherit; font: inherit }
 .refusals { display: grid; gap: 0.4rem; margin: 0; padding: 0; list-style: none }
 .refusals li { margin: 0; padding-left: 0.6rem; border-left: 3px solid var(--warning-mark) }
 .refusals .expected { border-color: var(--border); color: var(--muted-foreground) }
+.why { margin-right: 0.3em }

@@ -1,11 +1,13 @@
 // The delivery options as a buyer would see them, and under those, why the rest aren't there.
 import icons { Icon }
+import ../rules/blanks { Blanks, Kind }
 import ../rules/catalog { Id }
 import ../rules/checkout { Checkout }
 import ../rules/measures { Money }
-import ../rules/quotes { Offer }
+import ../rules/quotes { Offer, Refused }
 import ../rules/reasons { price_label, why_refused }
 import ../state
+import ./clause_editor { write_clause }
 
 pub view CheckoutPanel(checkout: Checkout, picked: Offer?, on.pick: Id) {
   <section class="checkout" aria-label="Checkout">
@@ -79,7 +81,25 @@ view Refusals(checkout: Checkout) {
         <span class="why">
           {why_refused(refused, state.shop.name_of(checkout.order.destination))}
         </span>
+        <Remedy refused={refused} destination={checkout.order.destination}/>
       </li>
     }
   </ul>
+}
+
+// Where a clause is missing, this starts one that has the route filled in.
+view Remedy(refused: Refused, destination: Id) {
+  fn write(kind: Kind) {
+    write_clause(Blanks { kind, services: [refused.service.id], places: [destination] })
+  }
+
+  if refused.refusal is :not_allowed {
+    <button class="link" aria-label="Offer {refused.service.name}" on.click={write(:allow)}>
+      "Offer it"
+    </button>
+  } else if refused.refusal is :no_rates {
+    <button class="link" aria-label="Price {refused.service.name}" on.click={write(:rates)}>
+      "Price it"
+    </button>
+  }
 }

@@ -34,7 +34,7 @@ h3 small { margin-left: 0.25rem; font-size: 0.8125rem; font-weight: 400 }
 .carrier { background: light-dark(#e3edfb, #1f3350); color: light-dark(#1d4a87, #b3d0f7) }
 .place { background: light-dark(#e6f1dd, #273a1e); color: light-dark(#35591b, #bfdfa5) }
 
-.bands, .overruled { grid-column: 1 / -1; margin-right: 0.3rem }
+.bands, .clause :global(.overruled) { grid-column: 1 / -1; margin-right: 0.3rem }
 .bands { display: flex; flex-wrap: wrap; gap: 2px }
 .bands > span { display: grid; flex: 1 0 auto; padding: 0.2rem 0.4rem; border-radius: 4px; background: var(--paper); font-weight: 600; line-height: 1.3 }
 .bands small { color: var(--muted-foreground); font-weight: 400 }

@@ -1,13 +1,17 @@
 // The shop's clauses, as sentences under three headings.
-import icons
+import icons { Icon }
 import extra/sortable { Sortable }
+import widgets/menus
+import ../rules/blanks { Blanks, Kind }
 import ../rules/catalog { Id }
 import ../rules/clauses { Clause, Rule }
-import ../rules/influence { overruled_routes, shapes }
+import ../rules/influence { shapes }
 import ../rules/measures { kg }
-import ../rules/sentences { Topic, listed, pieces, sentence, separator, topic_of }
+import ../rules/sentences { Topic, pieces, sentence, separator, topic_of }
 import ../state
+import ./clause_editor { edit_clause, write_clause }
 import ./controls { IconButton }
+import ./overruled { Overruled }
 import ./pictures { Swatch }
 
 pub view Rulebook() {
@@ -32,6 +36,7 @@ view Chapter(topic: Topic) {
   <section class="chapter topic-{topic.name}">
     <header>
       <h3>"{topic.title} "<small class="muted">{topic.about}</small></h3>
+      <AddMenu topic={topic}/>
     </header>
     if @entries.is_empty() {
       <p class="muted">{topic.when_empty}</p>
@@ -58,6 +63,15 @@ view Chapter(topic: Topic) {
   </section>
 }
 
+view AddMenu(topic: Topic) {
+  <menus.Menu class="small" aria-label="Add a {topic.name} clause">
+    view label() { <Icon name={icons.plus}/>"Add" }
+    for kind in Kind.all.filter(it => it.topic == topic) {
+      <menus.MenuItem on.click={write_clause(Blanks { kind })}>{kind.title}</menus.MenuItem>
+    }
+  </menus.Menu>
+}
+
 view ClauseCard(clause: Clause, text: Str) {
   live is_shaping = state.current is some(checkout) and shapes(state.shop, clause, checkout)
 
@@ -72,6 +86,12 @@ view ClauseCard(clause: Clause, text: Str) {
     <Sentence rule={clause.rule}/>
     <div class="buttons">
       if @is_shaping { <span class="sr-only">"This shapes the order."</span> }
+      <IconButton
+        icon={icons.pencil}
+        label="Edit: {text}"
+        tip="Edit"
+        on.click={edit_clause(clause)}
+      />
       <IconButton
         icon={icons.trash_2}
         label="Remove: {text}"
@@ -88,16 +108,6 @@ view ClauseCard(clause: Clause, text: Str) {
       <Overruled clause={clause}/>
     }
   </div>
-}
-
-pub view Overruled(clause: Clause) {
-  routes = overruled_routes(state.shop, clause)
-
-  if not routes.is_empty() {
-    <small class="overruled warning">
-      "A clause above this one already prices {listed(routes, "and")}. Drag this one above it to use these prices."
-    </small>
-  }
 }
 
 view Sentence(rule: Rule) {

@@ -1,0 +1,143 @@
+import test_tabs { BrowserTab, css, open_tab, role }
+import ../helpers { open_order, options, standings }
+
+with test_tabs
+
+fn start(tab: BrowserTab, topic: Str, kind: Str) {
+  tab.click("Add a {topic} clause")
+  tab.click(role(:menuitem, kind))
+}
+
+fn pick(tab: BrowserTab, blank: Str, name: Str) {
+  tab.type(blank, name)
+  tab.click(role(:option, name))
+}
+
+fn has_clause(tab: BrowserTab, text: Str) -> Bool { tab.texts(css(".sentence")).has(text) }
+
+test "a weight limit is previewed, and then frees the pair of pans" {
+  tab = open_tab("/")
+  start(tab, "packing", "Limit a parcel's weight")
+  pick(tab, "Keep parcels for", "Overseas")
+  tab.type("Weight", "5")
+  expect tab.texts(css(".impact > *"))
+    == ["Pair of pans", "Can now ship", "Parcels: 1 → 2 · Air mail: not offered → $58.00"]
+  expect standings(tab)[5] == "No way to ship"
+  tab.click("Save")
+  expect standings(tab)[5] == "From $58.00"
+  expect has_clause(tab, "Keep parcels for Overseas to 5 kg or less")
+}
+
+test "a clause that would strand an order says so, and Cancel leaves no trace" {
+  tab = open_tab("/")
+  start(tab, "routes", "Keep a product off a service")
+  pick(tab, "Never send", "Stoneware mug")
+  pick(tab, "by", "Standard post")
+  pick(tab, "by", "Air mail")
+  expect tab.texts(css(".impact > *"))[..2] == ["Island cottage", "Left with no way to ship"]
+  tab.click("Cancel")
+  expect tab.is_disabled("Undo the last change")
+  start(tab, "routes", "Keep a product off a service")
+  expect tab.count(css("dialog .chip")) == 0
+}
+
+test "each blank goes to its own place in the sentence" {
+  tab = open_tab("/")
+  start(tab, "packing", "Travel alone")
+  pick(tab, "Give a box of its own to each", "Cookbook")
+  tab.click("Save")
+  expect has_clause(tab, "Pack each Cookbook in a box of its own")
+
+  start(tab, "packing", "Keep apart")
+  pick(tab, "Keep", "Feather pillow")
+  pick(tab, "apart from", "Beeswax candle")
+  tab.click("Save")
+  expect has_clause(tab, "Keep Feather pillow apart from Beeswax candle")
+
+  start(tab, "pricing", "Surcharge")
+  tab.type("Amount", "2")
+  pick(tab, "to each parcel with", "Cookbook")
+  pick(tab, "sent by", "Standard post")
+  tab.click("Save")
+  expect has_clause(tab, "Add $2.00 to each parcel with Cookbook sent by Standard post")
+
+  start(tab, "pricing", "Free delivery")
+  pick(tab, "Make", "Courier")
+  pick(tab, "to", "Islands")
+  tab.type("Amount", "1500")
+  tab.click("Save")
+  expect has_clause(tab, "Make Courier to Islands free on orders of $1,500.00 or more")
+}
+
+test "a half-filled clause, or one with a bad number, isn't saved" {
+  tab = open_tab("/")
+  start(tab, "packing", "Limit per box")
+  tab.type("In one box, put at most", "2")
+  tab.click("Save")
+  expect tab.texts(css(".preview .danger")) == ["Choose a product."]
+  pick(tab, "of these, counted together", "Stoneware mug")
+  for bad in ["0", "two"] {
+    tab.type("In one box, put at most", bad)
+    tab.click("Save")
+    expect tab.count(css(".clause")) == 15
+  }
+
+  tab.type("In one box, put at most", "2")
+  tab.click("Save")
+  expect tab.count(css(".parcel")) == 4
+}
+
+test "bands are changed, added and removed" {
+  tab = open_tab("/")
+  tab.click("Edit: Price Standard post to Town and Mainland")
+  tab.click("Remove band 2")
+  tab.type("Price of band 2", "6")
+  tab.click("Add a band")
+  tab.type("Weight of band 4", "16")
+  tab.type("Price of band 4", "10")
+  tab.click("Save")
+  expect tab.texts(css(".bands > span"))[..4]
+    == ["to 1 kg $3.90", "to 5 kg $6.00", "to 16 kg $10.00", "to 20 kg $14.50"]
+  expect options(tab)[0] == "Standard post $23.50"
+}
+
+test "editing a clause that's switched off leaves it off" {
+  tab = open_tab("/")
+  tab.click("Use: For Town, offer Cargo bike")
+  tab.click("Edit: For Town, offer Cargo bike")
+  pick(tab, "For", "Islands")
+  expect tab.is_visible("This clause is switched off.")
+  tab.click("Save")
+  expect not tab.is_checked("Use: For Town and Islands, offer Cargo bike")
+}
+
+test "a missing service is offered and priced from the checkout" {
+  tab = open_tab("/")
+  for button in ["Offer Cargo bike", "Save", "Price Cargo bike"] { tab.click(button) }
+  tab.type("Weight of band 1", "10")
+  tab.type("Price of band 1", "4")
+  tab.click("Save")
+  expect options(tab)[0] == "Cargo bike $12.00"
+}
+
+test "prices that an earlier clause overrules are flagged, and apply once they're moved up" {
+  tab = open_tab("/")
+  open_order(tab, "Guest room")
+  tab.click("Edit: Price Standard post to Islands")
+  pick(tab, "to", "Town")
+  tab.click("Save")
+  expect tab.has_text(css(".overruled"), "already prices Standard post to Town.")
+  expect options(tab).has("Standard post $14.50")
+  tab.focus(css(".topic-pricing li:nth-child(2) > button"))
+  for key in ["space", "up", "space"] { tab.press(key) }
+  expect options(tab).has("Standard post $24.00")
+}
+
+test "a clause isn't saved if another tab has removed what it names" {
+  (first, second) = (open_tab("/"), open_tab("/"))
+  first.click("Edit: Never send Olive oil by Air mail")
+  for item in ["More", "Start an empty shop"] { second.click(item) }
+  first.click("Save")
+  expect first.is_visible("This names something that's no longer in the shop.")
+  expect second.count(css(".clause")) == 0
+}

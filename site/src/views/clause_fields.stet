@@ -1,0 +1,119 @@
+// The blanks of each kind of clause. Read from top to bottom, their labels make its sentence.
+import icons { Icon }
+import text_search
+import widgets/combobox { MultiSelect, Option }
+import ../rules/blanks { Blanks }
+import ../rules/catalog { Id }
+import ../rules/clauses { Subject }
+import ../rules/measures { Price, Weight }
+import ../state
+import ./controls { IconButton }
+
+pub view ClauseFields(edit blanks: Blanks) {
+  match @blanks.kind {
+    :alone => <Picker
+      label="Give a box of its own to each"
+      subject={:product}
+      ids={edit @blanks.products}
+    />
+    :apart => {
+      <Picker label="Keep" subject={:product} ids={edit @blanks.products}/>
+      <Picker label="apart from" subject={:product} ids={edit @blanks.others}/>
+    }
+    :at_most => {
+      <label>
+        "In one box, put at most" <input inputmode="numeric" value={edit @blanks.count}/>
+      </label>
+      <Picker label="of these, counted together" subject={:product} ids={edit @blanks.products}/>
+    }
+    :weight_cap => {
+      <Picker label="Keep parcels for" subject={:destination} ids={edit @blanks.places}/>
+      <label>
+        "to this weight or less, with the box"
+        <WeightField label="Weight" weight={edit @blanks.limit}/>
+      </label>
+    }
+    :allow => {
+      <Picker label="For" subject={:destination} ids={edit @blanks.places}/>
+      <Picker label="offer" subject={:service} ids={edit @blanks.services}/>
+    }
+    :ban => {
+      <Picker label="Never send" subject={:product} ids={edit @blanks.products}/>
+      <Picker label="by" subject={:service} ids={edit @blanks.services}/>
+    }
+    :rates => {
+      <Picker label="Price" subject={:service} ids={edit @blanks.services}/>
+      <Picker label="to" subject={:destination} ids={edit @blanks.places}/>
+      <BandRows blanks={edit @blanks}/>
+    }
+    :surcharge => {
+      <label>"Add" <MoneyField label="Amount" amount={edit @blanks.amount}/></label>
+      <Picker label="to each parcel with" subject={:product} ids={edit @blanks.products}/>
+      <Picker label="sent by" subject={:service} ids={edit @blanks.services}/>
+    }
+    :free => {
+      <Picker label="Make" subject={:service} ids={edit @blanks.services}/>
+      <Picker label="to" subject={:destination} ids={edit @blanks.places}/>
+      <label>
+        "free on orders of at least" <MoneyField label="Amount" amount={edit @blanks.amount}/>
+      </label>
+    }
+  }
+}
+
+fn option_for(id: Id) -> Option { Option { value: "{id}", label: state.shop.name_of(id) } }
+
+view Picker(label: Str, subject: Subject, edit ids: List<Id>) {
+  var typed = ""
+
+  live options = state.shop.ids_of(subject).map(id => option_for(id))
+  live found = @options.filter(option => text_search.contains(option.label, @typed))
+
+  <div class="blank">
+    <span aria-hidden="true">{label}</span>
+    <MultiSelect
+      aria-label={label}
+      placeholder="Choose a {subject.name}…"
+      chosen={@ids.map(id => option_for(id))}
+      options={@found}
+      no_options="There's no other {subject.name} like that in your catalog."
+      on.search={@typed = value}
+      on.change={@ids = value.filter_map(option => option.value.to_int())}
+    />
+  </div>
+}
+
+view WeightField(label: Str, edit weight: Weight?) {
+  <span class="input">
+    <input aria-label={label} inputmode="decimal" value={edit @weight}/><span>"kg"</span>
+  </span>
+}
+
+view MoneyField(label: Str, edit amount: Price?) {
+  <span class="input">
+    <span>{state.shop.currency.sign}</span>
+    <input aria-label={label} inputmode="decimal" value={edit @amount}/>
+  </span>
+}
+
+view BandRows(edit blanks: Blanks) {
+  <div class="blank" role="group" aria-label="Weight bands">
+    <span>"by each parcel's weight or bulk, whichever is greater"</span>
+    for i, _row in @blanks.rows {
+      <div class="band-row">
+        "Up to"
+        <WeightField label="Weight of band {i + 1}" weight={edit @blanks.rows[i].up_to}/>
+        "costs"
+        <MoneyField label="Price of band {i + 1}" amount={edit @blanks.rows[i].price}/>
+        <IconButton
+          icon={icons.x}
+          label="Remove band {i + 1}"
+          on.click={_ = @blanks.rows.remove(i)}
+        />
+      </div>
+    }
+    <button type="button" class="small ghost" on.click={@blanks.add_row()}>
+      <Icon name={icons.plus}/>"Add a band"
+    </button>
+  </div>
+}
