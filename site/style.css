@@ -27,6 +27,8 @@ h1, h2 { font-family: var(--font-display); font-size: 1.35rem; letter-spacing: 0
 }
 .top-bar h1 { display: flex; align-items: center; gap: 0.5rem }
 .top-bar h1 svg { color: var(--primary-text) }
+.top-bar [role="tablist"] { align-self: stretch; margin: 0; border: 0; box-shadow: none }
+[role="tabpanel"] { margin: 0; padding: 0 }
 .toolbar { display: flex; align-items: center; gap: 0.15rem; margin-left: auto }
 
 /* On a wide screen the clauses scroll by themselves, so that their effect stays in sight. */
@@ -37,6 +39,8 @@ h1, h2 { font-family: var(--font-display); font-size: 1.35rem; letter-spacing: 0
 }
 
 .results { display: grid; grid-template-columns: minmax(0, 1fr); gap: 0.9rem; align-content: start; padding: 1rem 1.25rem }
+
+.sheet { display: grid; grid-template-columns: minmax(0, 1fr); gap: 1rem; max-width: 62rem; margin-inline: auto; padding: 1.25rem }
 
 .panel { padding: 0.9rem 1rem 1rem; border: 1px solid var(--border); border-radius: 12px; background: var(--card) }
 

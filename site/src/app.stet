@@ -1,9 +1,12 @@
 import icons { Icon }
+import widgets/dialog
 import widgets/shortcuts { Command }
+import widgets/tabs
 import widgets/toasts
 import widgets/tooltips
-import ./state
+import ./state { Screen }
 import ./views/bench { Bench }
+import ./views/catalog_page { CatalogPage }
 import ./views/clause_editor { ClauseEditor }
 import ./views/order_list { OrderList }
 import ./views/rulebook { Rulebook }
@@ -30,6 +33,15 @@ view Page() {
   <div class="app" on.keydown={press(event)}>
     <header class="top-bar">
       <h1><Icon name={icons.package_open}/>"Shipping Rate Rule Builder"</h1>
+      <tabs.Tabs
+        id="screens"
+        aria-label="Screens"
+        items={Screen.all}
+        selected={state.screen}
+        on.select={state.show(value)}
+      >
+        view label(screen) { {screen.title} }
+      </tabs.Tabs>
       <Toolbar/>
     </header>
     if state.is_unreadable {
@@ -37,8 +49,16 @@ view Page() {
         "The shop that was saved in this browser couldn't be read, so this is the example."
       </p>
     }
-    <main><Workbench/></main>
+    <main>
+      <tabs.Panel id="screens">
+        match state.screen {
+          :workbench => <Workbench/>
+          :catalog => <CatalogPage/>
+        }
+      </tabs.Panel>
+    </main>
     <ClauseEditor/>
+    <dialog.ConfirmDialog/>
     <toasts.ToastList/>
     <tooltips.Tooltips/>
   </div>

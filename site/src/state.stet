@@ -9,10 +9,16 @@ import ./rules/example { example_shop }
 import ./rules/orders { Order }
 import ./rules/shop { Shop, read_shop }
 
+pub table Screen | title: Str {
+  workbench      | "Workbench"
+  catalog        | "Catalog"
+}
+
 // Undo would erase what another tab has saved, so a change from there ends this tab's history.
 live store =
   storage.slot("shop", example_shop(), from_text: read_shop, on.outside_change: forget_history())
 
+pub var screen = Screen.workbench
 var history = History<Shop>.new(max_steps: 200)
 var chosen_order: Id? = none
 
@@ -26,7 +32,9 @@ pub live checkouts = @shop.orders.map(order => check_out(@shop, order))
 pub live current =
   @checkouts.first_where(it => it.order.id == @chosen_order) else @checkouts.first()
 
-pub fn show_order(id: Id) { @chosen_order = id }
+pub fn show(next: Screen) { @screen = next }
+
+pub fn show_order(id: Id) { (@screen, @chosen_order) = (:workbench, id) }
 
 // Ids are random, so that neither Undo nor a second tab hands one out twice.
 pub fn new_id() -> Id { Random.below(1 << 48) }

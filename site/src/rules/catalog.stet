@@ -1,4 +1,5 @@
 // The things that clauses and orders talk about.
+import fields { Fields }
 import unicode
 import ./measures { Centimeters, Dimensions, Kilograms, Price, Weight }
 
@@ -49,3 +50,8 @@ pub data Service {
 }
 
 pub data Destination { key id: Id, name: Name }
+
+pub Product is Fields
+pub Carton is Fields
+pub Service is Fields
+pub Destination is Fields

@@ -1,9 +1,10 @@
-// What difference a clause makes.
+// What difference a clause makes, and what a change would do.
 import ./catalog { Id }
 import ./checkout { Checkout, check_out }
 import ./clauses { Clause }
 import ./quotes { bands_in }
 import ./reasons { price_label }
+import ./sentences { listed }
 import ./shop { Shop }
 
 // Whether the parcels or the buyer's options differ.
@@ -78,4 +79,21 @@ fn option_label(shop: Shop, checkout: Checkout, service: Id) -> Text {
   offer =
     checkout.quotes.offers.first_where(it => it.service.id == service) else return "not offered"
   price_label(shop, offer.price())
+}
+
+// Says what else would go if something were removed from the shop.
+pub fn losses(shop: Shop, id: Id) -> Text? {
+  left = shop.without(id)
+  effects = [
+    ("removes", shop.clauses.size - left.clauses.size, "clause"),
+    ("shortens", Int(left.clauses.count(it => not shop.clauses.has(it))), "clause"),
+    ("removes", shop.orders.size - left.orders.size, "sample order"),
+    ("changes", Int(left.orders.count(it => not shop.orders.has(it))), "sample order"),
+  ]
+  var phrases = List<Text>()
+  for (verb, count, noun) in effects {
+    if count > 0 { phrases.push("{verb} {count.with_noun(noun, "{noun}s")}") }
+  }
+
+  if phrases.is_empty() { none } else { "That also {listed(phrases, "and")}." }
 }
