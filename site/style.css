@@ -42,7 +42,7 @@ h1, h2 { font-family: var(--font-display); font-size: 1.35rem; letter-spacing: 0
 
 .sheet { display: grid; grid-template-columns: minmax(0, 1fr); gap: 1rem; max-width: 62rem; margin-inline: auto; padding: 1.25rem }
 
-.panel { padding: 0.9rem 1rem 1rem; border: 1px solid var(--border); border-radius: 12px; background: var(--card) }
+.panel { --background: var(--card); padding: 0.9rem 1rem 1rem; border: 1px solid var(--border); border-radius: 12px; background: var(--card) }
 
 .eyebrow { color: var(--muted-foreground); font-size: 0.72rem; font-weight: 700; letter-spacing: 0.06em; text-transform: uppercase }
 

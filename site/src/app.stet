@@ -6,6 +6,7 @@ import widgets/toasts
 import widgets/tooltips
 import ./state { Screen }
 import ./views/bench { Bench }
+import ./views/catalog_forms { CatalogEditor }
 import ./views/catalog_page { CatalogPage }
 import ./views/clause_editor { ClauseEditor }
 import ./views/order_list { OrderList }
@@ -58,6 +59,7 @@ view Page() {
       </tabs.Panel>
     </main>
     <ClauseEditor/>
+    <CatalogEditor/>
     <dialog.ConfirmDialog/>
     <toasts.ToastList/>
     <tooltips.Tooltips/>

@@ -1,5 +1,5 @@
 // Steps that several files' page tests share.
-import test_tabs { BrowserTab, css }
+import test_tabs { BrowserTab, css, role }
 
 pub fn open_order(tab: BrowserTab, name: Str) { tab.click(css(".tile strong", text: name)) }
 
@@ -10,4 +10,12 @@ pub fn standings(tab: BrowserTab) -> List<Text> { tab.texts(css(".standing")) }
 pub fn options(tab: BrowserTab) -> List<Text> {
   (names, prices) = (tab.texts(css(".option .service")), tab.texts(css(".option .price")))
   List.filled_by(names.size, i => "{names[i]} {prices[i]}")
+}
+
+pub fn fill_in(tab: BrowserTab, entries: [(Str, Str)]) {
+  for (label, text) in entries { tab.type(role(:field, label), text) }
+}
+
+pub fn enter_size(tab: BrowserTab, length: Str, width: Str, height: Str) {
+  fill_in(tab, [("Length (cm)", length), ("Width (cm)", width), ("Height (cm)", height)])
 }

@@ -1,4 +1,5 @@
 // Every way in which the shopkeeper can change her shop.
+import unicode
 import ./catalog { Carton, Destination, Id, Product, Service }
 import ./clauses { Clause }
 import ./orders { Order }
@@ -46,3 +47,18 @@ fn move(edit clauses: List<Clause>, id: Id, before: Id?) {
   moved = clauses.remove(clauses.find_where(it => it.id == id) else return)
   clauses.insert(clauses.find_where(it => it.id == before) else clauses.size, moved)
 }
+
+// Whether a change would give two things of one kind the same name, which would make the sentences
+// about them ambiguous.
+pub fn repeats_a_name(shop: Shop, change: Change) -> Bool {
+  match change {
+    :product(new) => shop.products.any(it => it.id != new.id and are_alike(it.name, new.name))
+    :carton(new) => shop.cartons.any(it => it.id != new.id and are_alike(it.name, new.name))
+    :service(new) => shop.services.any(it => it.id != new.id and are_alike(it.name, new.name))
+    :destination(new) =>
+      shop.destinations.any(it => it.id != new.id and are_alike(it.name, new.name))
+    else => false
+  }
+}
+
+fn are_alike(a: Str, b: Str) -> Bool { unicode.name_key(a) == unicode.name_key(b) }

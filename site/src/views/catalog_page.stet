@@ -1,12 +1,13 @@
 // The shop's products, boxes, services and destinations.
 import fields { Fields }
-import icons
+import icons { Icon }
 import extra/data_table { Column, actions_column, column }
 import widgets/dialog
 import ../rules/catalog { Id }
 import ../rules/influence { losses }
 import ../rules/measures { kg }
 import ../state
+import ./catalog_forms { Category, open_form }
 import ./controls { IconButton }
 import ./pictures { Swatch }
 
@@ -21,6 +22,7 @@ pub view CatalogPage() {
 
 view Products() {
   <Shelf
+    category={:product}
     title="Products"
     about="Measure each one as it's wrapped for the box."
     rows={state.shop.products}
@@ -44,6 +46,7 @@ view Products() {
 
 view Cartons() {
   <Shelf
+    category={:carton}
     title="Boxes"
     about="Each parcel gets the smallest box that its contents stack into."
     rows={state.shop.cartons}
@@ -67,6 +70,7 @@ view Cartons() {
 
 view Services() {
   <Shelf
+    category={:service}
     title="Services"
     about="These are each carrier's own limits. Your clauses say where it goes and what it costs."
     rows={state.shop.services}
@@ -90,6 +94,7 @@ view Services() {
 
 view Destinations() {
   <Shelf
+    category={:destination}
     title="Destinations"
     about="One can be as small as your street, or as large as the rest of the world."
     rows={state.shop.destinations}
@@ -102,6 +107,7 @@ view Destinations() {
 
 // A table of one kind of thing. It has a column for the name, then `columns`, and then buttons.
 view Shelf<T: Fields + Owned + Copy>(
+  category: Category,
   title: Str,
   about: Str,
   rows: List<T>,
@@ -116,11 +122,20 @@ view Shelf<T: Fields + Owned + Copy>(
   <section class="panel stack" aria-label={title}>
     <header class="row">
       <hgroup><h2>{title}</h2><p>{about}</p></hgroup>
+      <button class="end" on.click={open_form(category, state.new_id())}>
+        <Icon name={icons.plus}/>"Add a {category.noun}"
+      </button>
     </header>
     <data_table.Table table={@table} label={title} empty="There are none yet.">
       view cell(row, field) {
         (id, name) = label_of(row)
         if field == "actions" {
+          <IconButton
+            icon={icons.pencil}
+            label="Edit {name}"
+            tip="Edit"
+            on.click={open_form(category, id)}
+          />
           <IconButton
             icon={icons.trash_2}
             label="Remove {name}"

@@ -68,3 +68,4 @@ dt, dd { margin: 0; color: inherit; font: inherit }
   border-radius: var(--radius);
 }
 .unshippable :global(svg) { flex: none; width: 1.6rem; height: 1.6rem; color: var(--destructive) }
+.unshippable button { flex: none; margin-left: auto }

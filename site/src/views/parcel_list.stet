@@ -9,6 +9,7 @@ import ../rules/parcels { Parcel }
 import ../rules/quotes { Offer }
 import ../rules/reasons { tally, why_separate, why_unshippable }
 import ../state
+import ./catalog_forms { open_form }
 import ./pictures { ParcelPicture, Swatch }
 
 // The parcels are billed as `offer` would bill them.
@@ -30,6 +31,7 @@ pub view ParcelList(checkout: Checkout, offer: Offer?) {
           <strong>"Unshippable: {left.count} × {left.product.name}. "</strong>
           {why_unshippable(state.shop, checkout, left.product)}
         </p>
+        <button class="small" on.click={open_form(:carton, state.new_id())}>"Add a box"</button>
       </div>
     }
     <ol class="parcels">

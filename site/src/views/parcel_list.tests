@@ -34,6 +34,6 @@ test "a unit that fits no box is named, and the rest are still packed" {
   tab = open_tab("/")
   open_order(tab, "Hall rug")
   expect tab.texts(css(".packed h3")) == ["2 units in 1 parcel, and 1 unshippable"]
-  expect tab.texts(css(".unshippable"))
+  expect tab.texts(css(".unshippable p"))
     == ["Unshippable: 1 × Wool rug. At 110 × 22 × 22 cm, it doesn't fit in any box."]
 }

@@ -1,0 +1,54 @@
+import test_tabs { css, open_tab }
+import ../helpers { enter_size, fill_in, open_order, options }
+
+with test_tabs
+
+test "a long box lets the rug ship" {
+  tab = open_tab("/")
+  open_order(tab, "Hall rug")
+  tab.click("Add a box")
+  fill_in(tab, [("Name", "Tube"), ("Empty weight (kg)", "1"), ("Carries up to (kg)", "10")])
+  enter_size(tab, "120", "25", "24")
+  tab.click("Save")
+  expect tab.count(css(".unshippable")) == 0 and options(tab) == ["Courier $22.00"]
+  expect tab.texts(css(".parcel dd")) == ["7.6 kg", "14.4 kg", "$22.00"]
+  expect tab.texts(css(".why"))[0] == "Parcel 1 is 120 cm long, over its 100 cm limit."
+}
+
+test "a form that's opened and saved changes nothing" {
+  tab = open_tab("/")
+  tab.click("Catalog")
+  for name in ["Feather pillow", "Small box", "Cargo bike", "Islands"] {
+    tab.click("Edit {name}")
+    tab.click("Save")
+  }
+
+  expect tab.count(css("dialog")) == 0 and tab.is_disabled("Undo the last change")
+}
+
+test "a changed product shows in its clauses, its parcels and the total" {
+  tab = open_tab("/")
+  for button in ["Catalog", "Edit Olive oil", "plant"] { tab.click(button) }
+  fill_in(tab, [("Name", "Cactus"), ("Weight (kg)", "0.5"), ("Price ($)", "20")])
+  for button in ["Save", "Workbench"] { tab.click(button) }
+  expect tab.texts(css(".sentence"))[0] == "Pack each Cactus in a box of its own"
+  expect tab.count(css(".block.picture-plant")) == 1
+  expect tab.texts(css(".totals dd")) == ["$205.00", "$25.10", "$230.10"]
+}
+
+test "a weight of nothing, a blank name and a name that's taken are each turned down" {
+  tab = open_tab("/")
+  for button in ["Catalog", "Edit Olive oil"] { tab.click(button) }
+  for (name, weight, message) in [
+    ("Oil", "0", "Enter a weight above 0, up to 1,000 kg."),
+    (" ", "1", "Enter a name."),
+    (" cookBOOK ", "1", "That name is taken."),
+  ] {
+    fill_in(tab, [("Name", name), ("Weight (kg)", weight)])
+    tab.click("Save")
+    expect tab.texts(css(".field-error")) == [message]
+  }
+
+  tab.press("escape")
+  expect tab.is_disabled("Undo the last change")
+}
