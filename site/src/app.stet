@@ -9,6 +9,7 @@ import ./views/bench { Bench }
 import ./views/catalog_forms { CatalogEditor }
 import ./views/catalog_page { CatalogPage }
 import ./views/clause_editor { ClauseEditor }
+import ./views/coverage_page { CoveragePage }
 import ./views/order_list { OrderList }
 import ./views/rulebook { Rulebook }
 import ./views/toolbar { Toolbar }
@@ -54,6 +55,7 @@ view Page() {
       <tabs.Panel id="screens">
         match state.screen {
           :workbench => <Workbench/>
+          :coverage => <CoveragePage/>
           :catalog => <CatalogPage/>
         }
       </tabs.Panel>

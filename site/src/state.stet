@@ -11,6 +11,7 @@ import ./rules/shop { Shop, read_shop }
 
 pub table Screen | title: Str {
   workbench      | "Workbench"
+  coverage       | "Coverage"
   catalog        | "Catalog"
 }
 

@@ -1,0 +1,29 @@
+import test_tabs { css, open_tab }
+import ../helpers { standings }
+
+with test_tabs
+
+test "each product is priced to each destination, in the chosen quantity" {
+  tab = open_tab("/")
+  tab.click("Coverage")
+
+  // The rug goes nowhere, and neither a pillow nor the oil goes overseas.
+  expect tab.texts(css("h2")) == ["Gaps: 6 of 28"]
+  expect tab.texts(css(".trial"))[..4]
+    == ["From $5.00", "From $14.50", "From $24.00", "No way to ship"]
+  expect tab.is_visible("1 × Cast iron pan to Overseas: From $29.00")
+  tab.type("Units in each order", "2")
+  expect tab.texts(css("h2")) == ["Gaps: 7 of 28"]
+  expect tab.is_visible("2 × Cast iron pan to Overseas: No way to ship")
+}
+
+test "a gap becomes a sample order, just once, and the workbench explains it" {
+  tab = open_tab("/")
+  for _ in 0..2 {
+    tab.click("Coverage")
+    tab.click("1 × Feather pillow to Overseas: No way to ship")
+    expect standings(tab).size == 8 and tab.value("Order name") == "1 × Feather pillow"
+  }
+
+  expect tab.texts(css(".why"))[2] == "Parcel 1 is billed as 19.2 kg, above your heaviest band."
+}
