@@ -10,6 +10,7 @@ import ./views/catalog_forms { CatalogEditor }
 import ./views/catalog_page { CatalogPage }
 import ./views/clause_editor { ClauseEditor }
 import ./views/coverage_page { CoveragePage }
+import ./views/first_steps { FirstSteps }
 import ./views/order_list { OrderList }
 import ./views/rulebook { Rulebook }
 import ./views/toolbar { Toolbar }
@@ -72,7 +73,11 @@ view Workbench() {
   <div class="workbench">
     <div class="results">
       <OrderList/>
-      if state.current is some(checkout) { <Bench key={checkout.order.id} checkout={checkout}/> }
+      if state.current is some(checkout) {
+        <Bench key={checkout.order.id} checkout={checkout}/>
+      } else {
+        <FirstSteps/>
+      }
     </div>
     <Rulebook/>
   </div>

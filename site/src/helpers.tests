@@ -19,3 +19,9 @@ pub fn fill_in(tab: BrowserTab, entries: [(Str, Str)]) {
 pub fn enter_size(tab: BrowserTab, length: Str, width: Str, height: Str) {
   fill_in(tab, [("Length (cm)", length), ("Width (cm)", width), ("Height (cm)", height)])
 }
+
+// Chooses a name for one of a clause's blanks.
+pub fn pick(tab: BrowserTab, blank: Str, name: Str) {
+  tab.type(blank, name)
+  tab.click(role(:option, name))
+}

@@ -1,16 +1,11 @@
 import test_tabs { BrowserTab, css, open_tab, role }
-import ../helpers { open_order, options, standings }
+import ../helpers { open_order, options, pick, standings }
 
 with test_tabs
 
 fn start(tab: BrowserTab, topic: Str, kind: Str) {
   tab.click("Add a {topic} clause")
   tab.click(role(:menuitem, kind))
-}
-
-fn pick(tab: BrowserTab, blank: Str, name: Str) {
-  tab.type(blank, name)
-  tab.click(role(:option, name))
 }
 
 fn has_clause(tab: BrowserTab, text: Str) -> Bool { tab.texts(css(".sentence")).has(text) }

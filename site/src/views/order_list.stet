@@ -24,7 +24,7 @@ pub view OrderList() {
       <button
         class="plain tile new"
         disabled={state.shop.destinations.is_empty()}
-        on.click={add_order()}
+        on.click={start_order()}
       >
         <Icon name={icons.plus}/>"New sample order"
       </button>
@@ -32,7 +32,7 @@ pub view OrderList() {
   </section>
 }
 
-fn add_order() {
+pub fn start_order() {
   destination = state.shop.destinations.first()?.id else return
   name = "Order {state.shop.orders.size + 1}"
   state.add_order(Order { id: state.new_id(), name, destination })

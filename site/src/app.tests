@@ -1,0 +1,16 @@
+import test_tabs { css, open_tab }
+
+with test_tabs
+
+test "the other screens say so when the shop is empty" {
+  tab = open_tab("/")
+  for button in ["More", "Start an empty shop", "Coverage"] { tab.click(button) }
+  expect tab.is_visible("There are no products in your catalog yet.")
+  tab.click("Catalog")
+  expect tab.has_text(css("section[aria-label=Boxes]"), "There are none yet.")
+}
+
+test "random use doesn't break the page" {
+  set_time_limit(120s)
+  open_tab("/").run_random_steps(80)
+}
