@@ -4,7 +4,7 @@ import ../rules/blanks { Blanks, Kind }
 import ../rules/catalog { Id }
 import ../rules/checkout { Checkout }
 import ../rules/measures { Money }
-import ../rules/quotes { Offer, Refused }
+import ../rules/quotes { Offer, Refused, Shipment }
 import ../rules/reasons { price_label, why_refused }
 import ../state
 import ./clause_editor { write_clause }
@@ -73,33 +73,38 @@ view NoOptions(checkout: Checkout) {
 }
 
 view Refusals(checkout: Checkout) {
+  surprises_first = checkout.quotes.refused.sorted_by(it => it.refusal is :not_allowed)
+
   <h3 class="eyebrow">"Not offered, and why"</h3>
   <ul class="refusals">
-    for refused in checkout.quotes.refused key refused.service.id {
+    for refused in surprises_first key refused.service.id {
       <li class.expected={refused.refusal is :not_allowed}>
         <strong>"{refused.service.name}: "</strong>
         <span class="why">
           {why_refused(refused, state.shop.name_of(checkout.order.destination))}
         </span>
-        <Remedy refused={refused} destination={checkout.order.destination}/>
+        <Remedy refused={refused} shipment={checkout.shipment}/>
       </li>
     }
   </ul>
 }
 
-// Where a clause is missing, this starts one that has the route filled in.
-view Remedy(refused: Refused, destination: Id) {
-  fn write(kind: Kind) {
-    write_clause(Blanks { kind, services: [refused.service.id], places: [destination] })
-  }
+// Where a new clause could help, this starts one with its blanks filled in.
+view Remedy(refused: Refused, shipment: Shipment) {
+  (verb, start) = remedy_for(refused, shipment) else return
 
-  if refused.refusal is :not_allowed {
-    <button class="link" aria-label="Offer {refused.service.name}" on.click={write(:allow)}>
-      "Offer it"
-    </button>
-  } else if refused.refusal is :no_rates {
-    <button class="link" aria-label="Price {refused.service.name}" on.click={write(:rates)}>
-      "Price it"
-    </button>
+  <button class="link" aria-label="{verb} {refused.service.name}" on.click={write_clause(start)}>
+    "{verb} it"
+  </button>
+}
+
+fn remedy_for(refused: Refused, shipment: Shipment) -> (Text, Blanks)? {
+  route = Blanks { kind: :allow, services: [refused.service.id], places: [shipment.destination] }
+  match refused.refusal {
+    :not_allowed => ("Offer", route)
+    :no_rates => ("Price", Blanks { ..route, kind: :rates })
+    :parcel(index, :too_heavy(_)) if shipment.parcels[index].units.size > 1 =>
+      ("Pack lighter for", Blanks { ..route, kind: :weight_cap, limit: refused.service.max_weight })
+    else => none
   }
 }

@@ -37,14 +37,21 @@ test "a stranded order has no options, and each service's reason" {
   open_order(tab, "Pair of pans")
   expect options(tab).is_empty() and tab.is_visible("No service can take all of it to Overseas.")
   expect tab.texts(css(".why")) == [
-    "No clause offers it for Overseas.",
-    "No clause offers it for Overseas.",
     "Parcel 1 weighs 6.85 kg, over its 5 kg limit.",
+    "No clause offers it for Overseas.",
+    "No clause offers it for Overseas.",
     "No clause offers it for Overseas.",
   ]
   open_order(tab, "Gift abroad")
-  expect tab.texts(css(".why"))[2] == "Parcel 1 holds Olive oil, which you never send this way."
+  expect tab.texts(css(".why"))[0] == "Parcel 1 holds Olive oil, which you never send this way."
   open_order(tab, "Hall rug")
   expect options(tab).is_empty()
   expect tab.is_visible("Nothing is offered while part of an order is unshippable.")
+}
+
+test "an overweight parcel comes with the clause that would split it" {
+  tab = open_tab("/")
+  open_order(tab, "Pair of pans")
+  for button in ["Pack lighter for Air mail", "Save"] { tab.click(button) }
+  expect options(tab) == ["Air mail $58.00"]
 }

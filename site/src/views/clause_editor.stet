@@ -68,16 +68,16 @@ view Preview(clause: Clause) {
   live found =
     changes.after(state.shop, :clause(clause)).map(shop => impacts(state.checkouts, shop))
 
+  if not clause.is_on {
+    <small class="warning">"This clause is switched off."</small>
+  }
+  <Overruled clause={clause}/>
   if @found is some(affected) {
     if affected.is_empty() { <p>"None of your sample orders."</p> }
     for impact in affected { <ImpactRow impact={impact}/> }
   } else {
     <p class="danger">"This names something that's no longer in the shop."</p>
   }
-  if not clause.is_on {
-    <small class="warning">"This clause is switched off."</small>
-  }
-  <Overruled clause={clause}/>
 }
 
 view ImpactRow(impact: Impact) {

@@ -25,5 +25,5 @@ test "a gap becomes a sample order, just once, and the workbench explains it" {
     expect standings(tab).size == 8 and tab.value("Order name") == "1 × Feather pillow"
   }
 
-  expect tab.texts(css(".why"))[2] == "Parcel 1 is billed as 19.2 kg, above your heaviest band."
+  expect tab.texts(css(".why"))[0] == "Parcel 1 is billed as 19.2 kg, above your heaviest band."
 }
