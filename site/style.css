@@ -6,7 +6,7 @@
   --radius: 8px;
   --font-size: 14px;
   --bar-height: 3.25rem;
-  --paper: light-dark(#f7f1e6, #1b1815);
+  --paper: light-dark(#f7f1e6, #0f0d0b);
   --font-display: "Iowan Old Style", Charter, Georgia, "Liberation Serif", serif;
 }
 
@@ -42,9 +42,16 @@ h1, h2 { font-family: var(--font-display); font-size: 1.35rem; letter-spacing: 0
 
 .sheet { display: grid; grid-template-columns: minmax(0, 1fr); gap: 1rem; max-width: 62rem; margin-inline: auto; padding: 1.25rem }
 
-.panel { --background: var(--card); padding: 0.9rem 1rem 1rem; border: 1px solid var(--border); border-radius: 12px; background: var(--card) }
+.panel { padding: 0.9rem 1rem 1rem; border: 1px solid var(--border); border-radius: 12px; background: var(--card) }
 
 .eyebrow { color: var(--muted-foreground); font-size: 0.72rem; font-weight: 700; letter-spacing: 0.06em; text-transform: uppercase }
 
 .form-dialog { width: 34rem }
 .form-dialog > h2 { margin-bottom: 1rem }
+
+@media (max-width: 760px) {
+  .top-bar { gap: 0; padding: 0.6rem 0.75rem 0 }
+  .top-bar h1 { flex-basis: 100% }
+  .results, .sheet { padding: 0.75rem }
+  .panel { padding: 0.75rem }
+}

@@ -103,7 +103,7 @@ view BandRows(edit blanks: Blanks) {
       <div class="band-row">
         "Up to"
         <WeightField label="Weight of band {i + 1}" weight={edit @blanks.rows[i].up_to}/>
-        "costs"
+        <span class="wide-only">"costs"</span>
         <MoneyField label="Price of band {i + 1}" amount={edit @blanks.rows[i].price}/>
         <IconButton
           icon={icons.x}

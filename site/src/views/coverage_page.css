@@ -1,3 +1,4 @@
+header { justify-content: space-between }
 label { width: 13rem }
 
 .trial {

@@ -25,7 +25,7 @@ pub view CoveragePage() {
             "Every product, ordered by itself, to every destination. Pick one to keep it as a sample order."
           </p>
         </hgroup>
-        <label class="end">
+        <label>
           "Units in each order: {@quantity}"
           <input
             type="range"

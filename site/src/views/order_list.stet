@@ -18,6 +18,7 @@ pub view OrderList() {
           <span class="status danger">"{@stranded} with no way to ship"</span>
         }
       </p>
+      <a class="narrow-only" href="#clauses">"Go to your clauses"</a>
     </header>
     <div class="tiles">
       for checkout in state.checkouts key checkout.order.id { <OrderTile checkout={checkout}/> }

@@ -4,6 +4,7 @@ ol, ul { margin: 0; padding: 0; list-style: none }
 li { margin: 0 }
 
 .parcels { display: grid; grid-template-columns: repeat(auto-fill, minmax(9.75rem, 1fr)); gap: 0.6rem }
+.parcels.few { grid-template-columns: repeat(auto-fill, minmax(14rem, 1fr)) }
 @media (min-width: 1500px) {
   .parcels { grid-template-columns: repeat(auto-fill, minmax(13rem, 1fr)) }
 }

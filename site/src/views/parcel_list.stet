@@ -34,7 +34,7 @@ pub view ParcelList(checkout: Checkout, offer: Offer?) {
         <button class="small" on.click={open_form(:carton, state.new_id())}>"Add a box"</button>
       </div>
     }
-    <ol class="parcels">
+    <ol class="parcels" class.few={@parcels.size < 3}>
       for i, parcel in @parcels key i {
         <ParcelCard
           parcel={parcel}

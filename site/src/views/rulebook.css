@@ -6,6 +6,7 @@ h2 { flex: none }
 h3 { font-size: 1rem }
 h3 small { margin-left: 0.25rem; font-size: 0.8125rem; font-weight: 400 }
 
+.lead { margin-top: -0.75rem }
 .legend { padding-left: 0.45rem; overflow: hidden; text-overflow: ellipsis; white-space: nowrap }
 .legend, .clause.shaping { box-shadow: inset 3px 0 var(--chart-1) }
 

@@ -15,13 +15,14 @@ import ./overruled { Overruled }
 import ./pictures { Swatch }
 
 pub view Rulebook() {
-  <section class="rulebook" aria-label="Clauses" tabindex="-1">
+  <section id="clauses" class="rulebook" aria-label="Clauses" tabindex="-1">
     <header>
       <h2>"Your clauses"</h2>
       if state.current is some(checkout) {
-        <small class="legend muted">"Shapes {checkout.order.name}"</small>
+        <small class="legend muted">"Affects “{checkout.order.name}”"</small>
       }
     </header>
+    <p class="lead muted">"Add one or switch one off, and the orders repack."</p>
     for topic in Topic.all { <Chapter topic={topic}/> }
   </section>
 }

@@ -26,14 +26,15 @@ pub view Toolbar() {
     />
     <uploads.FileButton
       class="ghost small"
+      aria-label="Open"
       accept=".json,application/json"
       multiple={false}
       on.files={for file in value { open_file(file) }}
     >
-      <Icon name={icons.folder_open}/>"Open"
+      <Icon name={icons.folder_open}/><span class="wide-only">"Open"</span>
     </uploads.FileButton>
-    <button class="ghost small" on.click={download()}>
-      <Icon name={icons.download}/>"Download"
+    <button class="ghost small" aria-label="Download" on.click={download()}>
+      <Icon name={icons.download}/><span class="wide-only">"Download"</span>
     </button>
     <MoreMenu/>
   </div>
