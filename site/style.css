@@ -33,18 +33,46 @@ h1, h2 { font-family: var(--font-display); font-size: 1.35rem; letter-spacing: 0
 
 /* On a wide screen the clauses scroll by themselves, so that their effect stays in sight. */
 @media screen and (min-width: 960px) {
-  .workbench { display: grid; grid-template-columns: clamp(23rem, 30vw, 30rem) minmax(0, 1fr); height: calc(100dvh - var(--bar-height)) }
+  .workbench {
+    display: grid;
+    grid-template-columns: clamp(23rem, 30vw, 30rem) minmax(0, 1fr);
+    height: calc(100dvh - var(--bar-height));
+  }
   .workbench > * { position: relative; overflow-y: auto }
   .workbench > .rulebook { order: -1; border-right: 1px solid var(--border) }
 }
 
-.results { display: grid; grid-template-columns: minmax(0, 1fr); gap: 0.9rem; align-content: start; padding: 1rem 1.25rem }
+.results {
+  display: grid;
+  grid-template-columns: minmax(0, 1fr);
+  gap: 0.9rem;
+  align-content: start;
+  padding: 1rem 1.25rem;
+}
 
-.sheet { display: grid; grid-template-columns: minmax(0, 1fr); gap: 1rem; max-width: 62rem; margin-inline: auto; padding: 1.25rem }
+.sheet {
+  display: grid;
+  grid-template-columns: minmax(0, 1fr);
+  gap: 1rem;
+  max-width: 62rem;
+  margin-inline: auto;
+  padding: 1.25rem;
+}
 
-.panel { padding: 0.9rem 1rem 1rem; border: 1px solid var(--border); border-radius: 12px; background: var(--card) }
+.panel {
+  padding: 0.9rem 1rem 1rem;
+  border: 1px solid var(--border);
+  border-radius: 12px;
+  background: var(--card);
+}
 
-.eyebrow { color: var(--muted-foreground); font-size: 0.72rem; font-weight: 700; letter-spacing: 0.06em; text-transform: uppercase }
+.eyebrow {
+  color: var(--muted-foreground);
+  font-size: 0.72rem;
+  font-weight: 700;
+  letter-spacing: 0.06em;
+  text-transform: uppercase;
+}
 
 .form-dialog { width: 34rem }
 .form-dialog > h2 { margin-bottom: 1rem }
@@ -52,6 +80,8 @@ h1, h2 { font-family: var(--font-display); font-size: 1.35rem; letter-spacing: 0
 @media (max-width: 760px) {
   .top-bar { gap: 0; padding: 0.6rem 0.75rem 0 }
   .top-bar h1 { flex-basis: 100% }
+  .toolbar { gap: 0 }
+  .toolbar > button { width: 1.7rem; padding-inline: 0 }
   .results, .sheet { padding: 0.75rem }
   .panel { padding: 0.75rem }
 }

@@ -1,5 +1,12 @@
 header { display: flex; flex-wrap: wrap; align-items: center; gap: 0.4rem }
-label { display: flex; align-items: center; gap: 0.5rem; margin-right: auto; color: var(--muted-foreground); white-space: nowrap }
+label {
+  display: flex;
+  align-items: center;
+  gap: 0.5rem;
+  margin-right: auto;
+  color: var(--muted-foreground);
+  white-space: nowrap;
+}
 select { width: auto; max-width: 11rem }
 
 #order-name {
@@ -13,6 +20,13 @@ select { width: auto; max-width: 11rem }
 
 .basket { display: flex; flex-wrap: wrap; align-items: center; gap: 0.35rem; outline: none }
 
-.stepper { display: flex; align-items: center; padding-left: 0.35rem; border-radius: var(--radius); background: var(--paper); font-size: 0.8125rem }
+.stepper {
+  display: flex;
+  align-items: center;
+  padding-left: 0.35rem;
+  border-radius: var(--radius);
+  background: var(--paper);
+  font-size: 0.8125rem;
+}
 .name { margin-left: 0.4rem }
 .quantity { flex: none; min-width: 2ch; text-align: center; font-variant-numeric: tabular-nums }

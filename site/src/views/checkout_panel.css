@@ -18,10 +18,23 @@
 .option:has(:checked) { border-color: var(--chart-1); box-shadow: 0 0 0 1px var(--chart-1) }
 .option > span { display: grid; flex: 1 }
 
-.totals { display: grid; grid-template-columns: 1fr; gap: 0.15rem; margin: 0; padding: 0.7rem 0.4rem 0.1rem; font-variant-numeric: tabular-nums }
+.totals {
+  display: grid;
+  grid-template-columns: 1fr;
+  gap: 0.15rem;
+  margin: 0;
+  padding: 0.7rem 0.4rem 0.1rem;
+  font-variant-numeric: tabular-nums;
+}
 .totals > div { display: flex; justify-content: space-between }
 dt, dd { margin: 0; color: inherit; font: inherit }
-.total { margin-top: 0.25rem; padding-top: 0.35rem; border-top: 1px dashed var(--input); font-size: 1.05rem; font-weight: 700 }
+.total {
+  margin-top: 0.25rem;
+  padding-top: 0.35rem;
+  border-top: 1px dashed var(--input);
+  font-size: 1.05rem;
+  font-weight: 700;
+}
 
 .no-options {
   display: grid;

@@ -2,7 +2,11 @@
 header { --gap: 0.25rem 1rem }
 .score { --gap: 0.25rem 1rem }
 
-.tiles { display: grid; grid-template-columns: repeat(auto-fill, minmax(10.75rem, 1fr)); gap: 0.5rem }
+.tiles {
+  display: grid;
+  grid-template-columns: repeat(auto-fill, minmax(12.75rem, 1fr));
+  gap: 0.5rem;
+}
 
 .tile {
   display: grid;
@@ -15,7 +19,10 @@ header { --gap: 0.25rem 1rem }
   text-align: start;
 }
 .tile:hover { border-color: var(--input) }
-.tile[aria-pressed="true"] { border-color: var(--foreground); box-shadow: 0 0 0 1px var(--foreground) }
+.tile[aria-pressed="true"] {
+  border-color: var(--foreground);
+  box-shadow: 0 0 0 1px var(--foreground);
+}
 .tile > * { overflow: hidden; text-overflow: ellipsis; white-space: nowrap }
 .tile strong { grid-column: 1 / -1 }
 
@@ -23,4 +30,19 @@ header { --gap: 0.25rem 1rem }
 .stranded { background: var(--destructive-soft) }
 .stranded .standing { color: var(--destructive) }
 
-.tile.new { display: flex; align-items: center; justify-content: center; min-height: 3.4rem; border: 1px dashed var(--input); background: none; color: var(--muted-foreground) }
+.tile.new {
+  display: flex;
+  align-items: center;
+  justify-content: center;
+  min-height: 3.4rem;
+  border: 1px dashed var(--input);
+  background: none;
+  color: var(--muted-foreground);
+}
+
+@media (max-width: 760px) {
+  .tiles { grid-template-columns: 1fr 1fr; gap: 0.35rem }
+  .tile { padding-inline: 0.5rem }
+  .tile small { font-size: 0.75rem }
+  .standing :global(svg) { display: none }
+}

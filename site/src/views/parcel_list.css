@@ -3,7 +3,11 @@
 ol, ul { margin: 0; padding: 0; list-style: none }
 li { margin: 0 }
 
-.parcels { display: grid; grid-template-columns: repeat(auto-fill, minmax(9.75rem, 1fr)); gap: 0.6rem }
+.parcels {
+  display: grid;
+  grid-template-columns: repeat(auto-fill, minmax(9.75rem, 1fr));
+  gap: 0.6rem;
+}
 .parcels.few { grid-template-columns: repeat(auto-fill, minmax(14rem, 1fr)) }
 @media (min-width: 1500px) {
   .parcels { grid-template-columns: repeat(auto-fill, minmax(13rem, 1fr)) }
@@ -21,7 +25,13 @@ li { margin: 0 }
 }
 
 .stage { position: relative; padding: 1.25rem 0.5rem 0.6rem; background: var(--paper) }
-.parcel-number, .note { position: absolute; top: 0.4rem; font-size: 0.72rem; font-weight: 700; line-height: 1.3rem }
+.parcel-number, .note {
+  position: absolute;
+  top: 0.4rem;
+  font-size: 0.72rem;
+  font-weight: 700;
+  line-height: 1.3rem;
+}
 .parcel-number {
   left: 0.4rem;
   min-width: 1.3rem;
@@ -31,11 +41,23 @@ li { margin: 0 }
   color: var(--background);
   text-align: center;
 }
-.note { right: 0.4rem; padding-inline: 0.45rem; border-radius: 0.25rem; background: var(--card); color: var(--primary-text) }
+.note {
+  right: 0.4rem;
+  padding-inline: 0.45rem;
+  border-radius: 0.25rem;
+  background: var(--card);
+  color: var(--primary-text);
+}
 
 .about { padding: 0.5rem 0.6rem }
 h4 { font-size: inherit }
-.contents li { display: flex; align-items: center; gap: 0.4rem; padding-top: 0.2rem; cursor: default }
+.contents li {
+  display: flex;
+  align-items: center;
+  gap: 0.4rem;
+  padding-top: 0.2rem;
+  cursor: default;
+}
 .contents li:hover { color: var(--primary-text) }
 
 .bill {

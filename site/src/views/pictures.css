@@ -25,7 +25,13 @@
 }
 .swatch :global(svg) { width: 0.95em; height: 0.95em }
 
-.parcel-picture { display: block; width: 100%; aspect-ratio: 1; overflow: visible }
+.parcel-picture {
+  display: block;
+  width: 100%;
+  max-height: max(10rem, 22vh);
+  aspect-ratio: 1;
+  overflow: visible;
+}
 
 polygon { stroke-width: 1px; stroke-linejoin: round; vector-effect: non-scaling-stroke }
 
@@ -41,8 +47,8 @@ polygon { stroke-width: 1px; stroke-linejoin: round; vector-effect: non-scaling-
 .left { fill: color-mix(in srgb, var(--tone) 88%, #17325c) }
 .right { fill: color-mix(in srgb, var(--tone) 74%, #0d1d38) }
 
-/* Pillows cover whatever is under them, so they let some of it show. */
-.block.picture-feather { fill-opacity: 0.72 }
+/* Pillows cover whatever is under them, so their sides let some of it show. */
+.picture-feather polygon:not(.top) { fill-opacity: 0.6 }
 .block.faded { opacity: 0.12 }
 
 @media (prefers-reduced-motion: no-preference) {

@@ -1,4 +1,12 @@
-.rulebook { display: grid; grid-template-columns: minmax(0, 1fr); gap: 0.9rem; align-content: start; padding: 1rem 1rem 2rem 1.25rem; background: var(--card); outline: none }
+.rulebook {
+  display: grid;
+  grid-template-columns: minmax(0, 1fr);
+  gap: 0.9rem;
+  align-content: start;
+  padding: 1rem 1rem 2rem 1.25rem;
+  background: var(--card);
+  outline: none;
+}
 .chapter { display: grid; grid-template-columns: minmax(0, 1fr); gap: 0.4rem }
 
 header { display: flex; align-items: center; justify-content: space-between; gap: 0.75rem }
@@ -10,7 +18,14 @@ h3 small { margin-left: 0.25rem; font-size: 0.8125rem; font-weight: 400 }
 .legend { padding-left: 0.45rem; overflow: hidden; text-overflow: ellipsis; white-space: nowrap }
 .legend, .clause.shaping { box-shadow: inset 3px 0 var(--chart-1) }
 
-.clauses { display: grid; grid-template-columns: minmax(0, 1fr); gap: 0.35rem; margin: 0; padding: 0; list-style: none }
+.clauses {
+  display: grid;
+  grid-template-columns: minmax(0, 1fr);
+  gap: 0.35rem;
+  margin: 0;
+  padding: 0;
+  list-style: none;
+}
 .clauses > :global(li) { gap: 0; margin: 0; padding: 0; border: 0; box-shadow: none }
 
 .clause {
@@ -37,5 +52,13 @@ h3 small { margin-left: 0.25rem; font-size: 0.8125rem; font-weight: 400 }
 
 .bands, .clause :global(.overruled) { grid-column: 1 / -1; margin-right: 0.3rem }
 .bands { display: flex; flex-wrap: wrap; gap: 2px }
-.bands > span { display: grid; flex: 1 0 auto; padding: 0.2rem 0.4rem; border-radius: 4px; background: var(--paper); font-weight: 600; line-height: 1.3 }
+.bands > span {
+  display: grid;
+  flex: 1 0 auto;
+  padding: 0.2rem 0.4rem;
+  border-radius: 4px;
+  background: var(--paper);
+  font-weight: 600;
+  line-height: 1.3;
+}
 .bands small { color: var(--muted-foreground); font-weight: 400 }
