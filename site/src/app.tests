@@ -1,4 +1,9 @@
-import test_tabs { css, open_tab }
+import json
+import test_tabs { BrowserTab, css, open_tab }
+import ./rules/example { example_shop }
+import ./rules/measures { Dimensions }
+import ./rules/orders { Line, max_quantity }
+import ./rules/shop { Shop }
 
 with test_tabs
 
@@ -22,4 +27,35 @@ test "every screen fits a phone" {
 test "random use doesn't break the page" {
   set_time_limit(120s)
   open_tab("/").run_random_steps(80)
+}
+
+// The example shop, with the most of every product in its first order.
+fn bulk_buy() -> Shop {
+  var shop = example_shop()
+  shop.orders[0].lines = shop.products.map(it => Line { product: it.id, quantity: max_quantity })
+  shop
+}
+
+fn open_with(shop: Shop) -> BrowserTab {
+  tab = open_tab("/")
+  tab.store(:local, "shop", json.encode(shop))
+  tab
+}
+
+test "the example's largest order has every unit drawn or named" {
+  set_time_limit(60s)
+  tab = open_with(bulk_buy())
+  expect tab.count(css(".block")) == 6 * 99
+  expect tab.has_text(css(".unshippable"), "99 × Wool rug")
+}
+
+test "hundreds of tiny things share one box" {
+  set_time_limit(60s)
+  var shop = bulk_buy()
+  for edit product in shop.products {
+    (product.size, product.weight) = (Dimensions(product.id, 1 + product.id % 3, 3), 0.005)
+  }
+
+  shop.clauses.remove_range(0, 3)
+  expect open_with(shop).texts(css(".packed h3")) == ["693 units in 1 parcel"]
 }

@@ -1,20 +1,33 @@
 // What difference a clause makes, and what a change would do.
 import ./catalog { Id }
 import ./checkout { Checkout, check_out }
-import ./clauses { Clause }
-import ./quotes { bands_in }
+import ./clauses { Clause, Rule }
+import ./orders { Order }
+import ./quotes { bands_in, quote_all }
 import ./reasons { price_label }
-import ./sentences { listed }
+import ./sentences { listed, topic_of }
 import ./shop { Shop }
 
-// Whether the parcels or the buyer's options differ.
-fn differ(a: Checkout, b: Checkout) -> Bool {
-  a.shipment != b.shipment or a.quotes.offers != b.quotes.offers
+// Whether an order's parcels or its buyer's options would be different without this one clause.
+pub fn shapes(shop: Shop, clause: Clause, checkout: Checkout) -> Bool {
+  if not (clause.is_on and is_about(clause.rule, checkout.order)) { return false }
+  rest = shop.without(clause.id)
+
+  // Packing is the slow part, so it's only done again for a clause that could change it.
+  if topic_of(clause.rule) == :packing {
+    return check_out(rest, checkout.order).shipment != checkout.shipment
+  }
+
+  checkout.unshippable.is_empty()
+    and quote_all(rest.services, checkout.shipment, rest.rules()).offers != checkout.quotes.offers
 }
 
-// Whether an order would come out differently without this one clause.
-pub fn shapes(shop: Shop, clause: Clause, checkout: Checkout) -> Bool {
-  clause.is_on and differ(checkout, check_out(shop.without(clause.id), checkout.order))
+fn is_about(rule: Rule, order: Order) -> Bool {
+  not order.lines.is_empty() and rule.mentions().all(((subject, ids)) => match subject {
+    :product => order.lines.any(line => ids.has(line.product))
+    :destination => ids.has(order.destination)
+    :service => true
+  })
 }
 
 // The routes for which a clause's prices are never used, because an earlier clause has some.

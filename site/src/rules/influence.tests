@@ -1,4 +1,3 @@
-import ./clauses { Rule }
 import ./example { air, bike, candle, example_shop, mug, overseas, pan, post, town }
 
 fn impacts_of(rule: Rule) -> List<Text> {
@@ -21,4 +20,16 @@ test "a clause can free an order, strand one, change its price or do nothing" {
 test "an order that would be stranded is listed first" {
   expect impacts_of(:ban([post, air], [mug])).map(it => Text(it.cut('.').0))
     == ["strands Island cottage", "alters Housewarming"]
+}
+
+test "a clause is marked just when checking out again without it makes a difference" {
+  shop = example_shop()
+  for order in shop.orders + [Order { ..shop.orders[0], lines: [] }] {
+    now = check_out(shop, order)
+    for clause in shop.clauses {
+      then = check_out(shop.without(clause.id), order)
+      differs = now.shipment != then.shipment or now.quotes.offers != then.quotes.offers
+      expect shapes(shop, clause, now) == differs
+    }
+  }
 }

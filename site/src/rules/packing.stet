@@ -66,7 +66,7 @@ pub fn pack(units: [Product], cartons: [Carton], rules: [Rule], cap: Kilograms?)
   claim every unit in result.unshippable { not could_go_alone(unit, cartons, cap) }
 
   smallest_first = cartons.sorted_by(carton => carton.size.volume())
-  var packing = Packing {}
+  var packing = Packing {}, first_open: Size = 0
   queue = heaviest_first(units)
   for done, next in queue {
     invariant every product: Id {
@@ -76,13 +76,23 @@ pub fn pack(units: [Product], cartons: [Carton], rules: [Rule], cap: Kilograms?)
     invariant every parcel in packing.parcels { is_lawful(parcel, rules, cap) }
     invariant every unit in packing.unshippable { not could_go_alone(unit, smallest_first, cap) }
 
-    packing.place(next, smallest_first, rules, cap)
+    // The parcels that turned the last unit away would do the same to another like it.
+    if done > 0 and queue[done - 1] != next { first_open = 0 }
+    first_open = packing.place(next, first_open, smallest_first, rules, cap)
   }
 
   packing
 }
 
-fn Packing.place(edit self, unit: Product, cartons: [Carton], rules: [Rule], cap: Kilograms?) {
+// Tries the parcels from `first` on, and returns the position at which it stopped.
+fn Packing.place(
+  edit self,
+  unit: Product,
+  first: Size,
+  cartons: [Carton],
+  rules: [Rule],
+  cap: Kilograms?,
+) -> Size {
   claim every product: Id {
     accounted_for(self, product) == accounted_for(old self, product) + Int(unit.id == product)
   }
@@ -94,7 +104,8 @@ fn Packing.place(edit self, unit: Product, cartons: [Carton], rules: [Rule], cap
   claim identical(@unshippable, old @unshippable)
     or identical(@unshippable, old @unshippable + [unit]) and not could_go_alone(unit, cartons, cap)
 
-  for i in 0..@parcels.size {
+  end = @parcels.size
+  for i in first..end {
     if rules.any(rule => forbids(rule, @parcels[i].units, unit)) { continue }
     prove every rule in rules {
       if obeys(@parcels[i].units, rule) { obeys(@parcels[i].units + [unit], rule) }
@@ -103,11 +114,13 @@ fn Packing.place(edit self, unit: Product, cartons: [Carton], rules: [Rule], cap
     }
 
     @parcels[i] = @parcels[i].with_unit(unit, cartons, cap) else continue
-    return
+    return i
   }
 
   match box_up([unit], cartons, cap) {
     some(parcel) => @parcels.push(parcel)
     none => @unshippable.push(unit)
   }
+
+  end
 }

@@ -55,3 +55,31 @@ test "two products of the same weight and size are packed the same way in either
   cup = Product { ..mug, id: 6, name: "cup" }
   expect packed([cup, mug], []) == packed([mug, cup], [])
 }
+
+// The same method with no short cuts. It tries every parcel, and restacks from the smallest box up.
+fn pack_slowly(units: [Product], rules: [Rule], cap: Kilograms?) -> List<Parcel> {
+  var groups = List<List<Product>>()
+  for unit in units.sorted_by(it => it.weight).reversed() {
+    taker = groups.find_where(group => {
+      not rules.any(rule => forbids(rule, group, unit))
+        and box_up(group + [unit], [small, large], cap) is not none
+    })
+
+    if taker is some(at) { groups[at].push(unit) } else { groups.push([unit]) }
+  }
+
+  groups.filter_map(group => box_up(group, [small, large], cap))
+}
+
+type FixtureId = Int where 1 <= it <= 5
+
+test "the packer agrees with the slow one" (
+  ids: List<FixtureId>,
+  named: [FixtureId; 4],
+  kilos: FixtureId?,
+) {
+  units = ids.map(id => [pan, mug, oil, pillow, oar][id - 1])
+  rules: List<Rule> = [:alone([named[0]]), :apart([named[1]], [named[2]]), :at_most(2, [named[3]])]
+  cap = kilos.map(it => Kilograms.units(it * 1000))
+  expect pack(units, [large, small], rules, cap).parcels == pack_slowly(units, rules, cap)
+}

@@ -2,17 +2,17 @@
 import ./catalog { Carton, Id, Product }
 import ./clauses { Rule }
 import ./measures { Kilograms }
-import ./stacking { Spot, find_spot, fits_when_turned, is_stacked, stack }
+import ./stacking { Stack, fits_when_turned, is_stacked, stack_up }
 
-// `units` has a product once for each unit of it, and `spots` says where each of those lies.
+// `units` has a product once for each unit of it, and `stack` says where each of those lies.
 pub type Parcel {
   pub readonly carton: Carton,
   pub readonly units: List<Product>,
-  pub readonly spots: List<Spot>,
+  pub readonly stack: Stack,
 }
   claim @units.size >= 1
   claim grams(@units) <= @carton.max_load.units
-  claim is_stacked(@carton.size, @units.map(unit => unit.size), @spots)
+  claim is_stacked(@carton.size, @units.map(unit => unit.size), @stack.spots)
 
 pub fn grams(units: [Product]) -> Int { units.sum(unit => unit.weight.units) }
 
@@ -62,8 +62,8 @@ pub fn box_up(units: [Product], cartons: [Carton], cap: Kilograms?) -> Parcel? {
 
   sizes = units.map(unit => unit.size)
   for carton in cartons {
-    if can_carry(carton, grams(units), cap) and stack(carton.size, sizes) is some(spots) {
-      return Parcel { carton, units, spots }
+    if can_carry(carton, grams(units), cap) and stack_up(carton.size, sizes) is some(stack) {
+      return Parcel { carton, units, stack }
     }
   }
 
@@ -78,9 +78,9 @@ pub fn Parcel.with_unit(self, unit: Product, cartons: [Carton], cap: Kilograms?)
   }
 
   units = @units + [unit]
-  if can_carry(@carton, grams(units), cap)
-      and find_spot(@carton.size, @spots, unit.size) is some(spot) {
-    return Parcel { carton: @carton, units, spots: @spots + [spot] }
+  var stack = @stack
+  if can_carry(@carton, grams(units), cap) and stack.add(unit.size, @carton.size) {
+    return Parcel { carton: @carton, units, stack }
   }
 
   box_up(units, cartons[(try cartons.find(@carton)) + 1..], cap)

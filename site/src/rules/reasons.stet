@@ -6,7 +6,7 @@ import ./measures { Money, kg }
 import ./parcels { Parcel, forbids }
 import ./quotes { Refused }
 import ./shop { Shop }
-import ./stacking { find_spot }
+import ./stacking { fits_when_turned }
 
 pub fn price_label(shop: Shop, price: Money) -> Text {
   if price == 0 { "Free" } else { shop.money(price) }
@@ -22,7 +22,7 @@ pub fn describe_standing(shop: Shop, standing: Standing) -> Text {
 
 pub fn why_unshippable(shop: Shop, checkout: Checkout, unit: Product) -> Text {
   if shop.cartons.is_empty() { return "The shop has no boxes yet." }
-  roomy = shop.cartons.filter(carton => find_spot(carton.size, [], unit.size) is not none)
+  roomy = shop.cartons.filter(carton => fits_when_turned(unit.size, carton.size))
   if roomy.is_empty() { return "At {unit.size.label()}, it doesn't fit in any box." }
   is_carried = roomy.any(carton => unit.weight <= carton.max_load)
   if is_carried and cap_for(shop.rules(), checkout.order.destination) is some(cap) {

@@ -39,10 +39,17 @@ fn turns(size: Dimensions) -> [Dimensions; 6] {
   ]
 }
 
-pub spec fn fits_when_turned(size: Dimensions, room: Dimensions) -> Bool {
-  any turn in turns(size) {
+pub fn fits_when_turned(size: Dimensions, room: Dimensions) -> Bool {
+  turns(size).any(turn => {
     turn.length <= room.length and turn.width <= room.width and turn.height <= room.height
-  }
+  })
+}
+
+// The spot is the thing's own size, is inside the box and is in nothing else's way.
+spec fn is_place_for(spot: Spot, size: Dimensions, room: Dimensions, taken: [Spot]) -> Bool {
+  turns(size).has(spot.size)
+    and spot.is_inside(room)
+    and every other in taken { not spot.overlaps(other) }
 }
 
 // Each thing has a spot of its own size inside the box, and no two are in each other's way.
@@ -54,52 +61,97 @@ pub spec fn is_stacked(room: Dimensions, sizes: [Dimensions], spots: [Spot]) -> 
   }
 }
 
-// The places worth trying, lowest first. They're beside or on top of what's already in the box.
-fn corners(taken: [Spot]) -> List<(Int, Int, Int)> {
-  var found = List<(Int, Int, Int)>()
-  for spot in taken {
-    found.push((spot.x_end(), spot.y, spot.z))
-    found.push((spot.x, spot.y_end(), spot.z))
-    found.push((spot.x, spot.y, spot.z_end()))
-  }
+// A place worth trying, beside or on top of what's already in the box. Units of one product come
+// one after another, so remembering the last size that didn't fit saves most of the search.
+data Corner { x: Int, y: Int, z: Int, misfit: Dimensions? = none }
 
-  found.sorted_by(((x, y, z)) => (z, y, x))
+fn Spot.covers(self, corner: Corner) -> Bool {
+  @z <= corner.z < @z_end() and @y <= corner.y < @y_end() and @x <= corner.x < @x_end()
 }
 
-// Finds the lowest corner where one more thing fits, and lays it as flat as it will go there.
-pub fn find_spot(room: Dimensions, taken: [Spot], size: Dimensions) -> Spot? {
-  claim if result is some(spot) {
-    spot.is_inside(room)
-      and turns(size).has(spot.size)
-      and every other in taken { not spot.overlaps(other) }
+// The inside of a box that's being filled. Nothing is ever moved to make room for something else.
+pub type Stack { pub readonly spots: List<Spot> = [], corners: List<Corner> = [] }
+
+// Puts a thing in the lowest corner where it fits, as flat as it will lie there. Returns false if
+// there's no such corner.
+pub fn Stack.add(edit self, size: Dimensions, room: Dimensions) -> Bool {
+  spec count = old @spots.size
+  claim if result {
+    @spots.size == count + 1
+      and identical(@spots[..count], old @spots)
+      and is_place_for(@spots[count], size, room, old @spots)
   }
 
-  claim if taken.is_empty() and fits_when_turned(size, room) { result is not none }
+  claim if count == 0 and fits_when_turned(size, room) { result }
 
-  flattest_first = turns(size).sorted_by(turn => turn.height)
-  if taken.is_empty() {
-    at_origin = flattest_first.map(turn => Spot { x: 0, y: 0, z: 0, size: turn })
-    return at_origin.first_where(spot => spot.is_inside(room))
+  found = if @spots.is_empty() {
+    first_spot(size, room)
+  } else {
+    next_spot(edit @corners, @spots, size, room)
   }
 
-  for (x, y, z) in corners(taken) {
-    for turn in flattest_first {
-      spot = Spot { x, y, z, size: turn }
+  spot = found else return false
+  @spots.push(spot)
+  update_corners(edit @corners, spot, @spots)
+  true
+}
+
+fn flattest_first(size: Dimensions) -> List<Dimensions> {
+  turns(size).sorted_by(turn => turn.height)
+}
+
+fn first_spot(size: Dimensions, room: Dimensions) -> Spot? {
+  at_origin = flattest_first(size).map(turn => Spot { x: 0, y: 0, z: 0, size: turn })
+  at_origin.first_where(spot => spot.is_inside(room))
+}
+
+fn next_spot(
+  edit corners: List<Corner>,
+  taken: [Spot],
+  size: Dimensions,
+  room: Dimensions,
+) -> Spot? {
+  claim if result is some(spot) { is_place_for(spot, size, room, taken) }
+
+  ways = flattest_first(size)
+  for edit corner in corners {
+    if corner.misfit == size { continue }
+    for turn in ways {
+      spot = Spot { x: corner.x, y: corner.y, z: corner.z, size: turn }
       is_free = spot.is_inside(room) and not taken.any(other => spot.overlaps(other))
       if is_free and spot.is_held_up(taken) { return spot }
     }
+
+    corner.misfit = size
   }
 
   none
 }
 
-// Puts things into an empty box in the order given, and never moves one to make room for another.
-pub fn stack(room: Dimensions, sizes: [Dimensions]) -> List<Spot>? {
-  claim if result is some(spots) { is_stacked(room, sizes, spots) }
+// Swaps the corners that a new spot covers for those that it opens, and keeps the lowest first.
+fn update_corners(edit corners: List<Corner>, spot: Spot, taken: [Spot]) {
+  corners.retain(corner => not spot.covers(corner))
+  start = Corner { x: spot.x, y: spot.y, z: spot.z }
+  opened = [
+    Corner { ..start, x: spot.x_end() },
+    Corner { ..start, y: spot.y_end() },
+    Corner { ..start, z: spot.z_end() },
+  ]
+  for new in opened {
+    if taken.any(other => other.covers(new)) { continue }
+    corners.insert(corners.partition_point(it => (it.z, it.y, it.x) < (new.z, new.y, new.x)), new)
+  }
+}
+
+// Puts things into an empty box, in the order given.
+pub fn stack_up(room: Dimensions, sizes: [Dimensions]) -> Stack? {
+  claim if result is some(stacked) { is_stacked(room, sizes, stacked.spots) }
   claim if sizes.size == 1 and fits_when_turned(sizes[0], room) { result is not none }
 
-  var spots = List<Spot>()
-  for size in sizes { spots.push(try find_spot(room, spots, size)) }
+  var stack = Stack {}
+  for size in sizes {
+    if not stack.add(size, room) { return none }
+  }
 
-  spots
+  stack
 }

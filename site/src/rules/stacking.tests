@@ -3,26 +3,27 @@ import ./measures { Centimeters }
 fn cube(side: Centimeters) -> Dimensions { Dimensions(side, side, side) }
 
 test "eight cubes fill a box exactly, from the floor up, and a ninth doesn't fit" {
-  spots = stack(cube(20), List.filled(8, cube(10))) else panic("they fit")
+  spots = stack_up(cube(20), List.filled(8, cube(10)))?.spots else panic("they fit")
   expect spots.map(spot => spot.z) == [0, 0, 0, 0, 10, 10, 10, 10]
-  expect stack(cube(20), List.filled(9, cube(10))) is none
+  expect stack_up(cube(20), List.filled(9, cube(10))) is none
 }
 
-test "having the volume isn't enough" { expect stack(cube(40), [cube(25), cube(25)]) is none }
+test "having the volume isn't enough" { expect stack_up(cube(40), [cube(25), cube(25)]) is none }
 
 test "a thing lies flat if it can, and stands up if it has to" {
   bottle = Dimensions(8, 8, 30)
-  expect find_spot(cube(40), [], bottle)?.size.height == 8
-  expect find_spot(Dimensions(10, 10, 30), [], bottle)?.size.height == 30
-  expect find_spot(Dimensions(10, 10, 29), [], bottle) is none
+  expect first_spot(bottle, cube(40))?.size.height == 8
+  expect first_spot(bottle, Dimensions(10, 10, 30))?.size.height == 30
+  expect first_spot(bottle, Dimensions(10, 10, 29)) is none
 }
 
 type Side = Int where 1 <= it <= 4
 
 test "no cubic centimeter is used twice, and nothing floats" (sides: List<(Side, Side, Side)>) {
-  var spots = List<Spot>(), filled = Set<(Int, Int, Int)>()
+  var stack = Stack {}, filled = Set<(Int, Int, Int)>()
   for (length, width, height) in sides {
-    spot = find_spot(cube(6), spots, Dimensions(length, width, height)) else continue
+    if not stack.add(Dimensions(length, width, height), cube(6)) { continue }
+    spot = stack.spots[stack.spots.size - 1]
     var is_resting = spot.z == 0
     for x in spot.x..spot.x + spot.size.length {
       for y in spot.y..spot.y + spot.size.width {
@@ -35,6 +36,5 @@ test "no cubic centimeter is used twice, and nothing floats" (sides: List<(Side,
     }
 
     expect is_resting
-    spots.push(spot)
   }
 }
