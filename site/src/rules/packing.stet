@@ -2,7 +2,7 @@
 import ./catalog { Carton, Id, Product }
 import ./clauses { Rule }
 import ./measures { Kilograms }
-import ./parcels { Parcel, box_up, can_carry, forbids, is_under }
+import ./parcels { Parcel, box_up, forbids, is_under }
 import ./stacking { fits_when_turned }
 
 pub data Packing { parcels: List<Parcel> = [], unshippable: List<Product> = [] }
@@ -39,7 +39,13 @@ proof fn adding_obeys(units: [Product], unit: Product, rule: Rule) {
 
 pub spec fn could_go_alone(unit: Product, cartons: [Carton], cap: Kilograms?) -> Bool {
   any carton in cartons {
-    can_carry(carton, unit.weight.units, cap) and fits_when_turned(unit.size, carton.size)
+    fits_when_turned(unit.size, carton.size)
+      and unit.weight <= carton.max_load
+      and if cap is some(limit) {
+        unit.weight.units + carton.tare.units <= limit.units
+      } else {
+        true
+      }
   }
 }
 

@@ -35,7 +35,7 @@ pub fn forbids(rule: Rule, units: [Product], unit: Product) -> Bool {
 }
 
 // `load` is in grams, and `cap` is the most that the parcel may weigh with its box.
-pub fn can_carry(carton: Carton, load: Int, cap: Kilograms?) -> Bool {
+fn can_carry(carton: Carton, load: Int, cap: Kilograms?) -> Bool {
   if load > carton.max_load.units { return false }
   limit = cap else return true
   carton.tare.units + load <= limit.units

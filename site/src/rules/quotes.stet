@@ -38,8 +38,18 @@ pub fn bands_in(rule: Rule, service: Id, destination: Id) -> List<Band>? {
 }
 
 pub fn bands_for(rules: [Rule], service: Id, destination: Id) -> List<Band>? {
-  rule = try rules.first_where(it => bands_in(it, service, destination) is not none)
-  bands_in(rule, service, destination)
+  // A route is never priced from a clause about some other route.
+  claim if result is some(found) {
+    any rule in rules {
+      rule is :rates(services, destinations, bands)
+        and services.has(service)
+        and destinations.has(destination)
+        and bands == found
+    }
+  }
+
+  first = try rules.first_where(it => bands_in(it, service, destination) is not none)
+  bands_in(first, service, destination)
 }
 
 fn makes_free(rule: Rule, service: Id, shipment: Shipment) -> Bool {

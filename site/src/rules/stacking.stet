@@ -39,7 +39,16 @@ fn turns(size: Dimensions) -> [Dimensions; 6] {
   ]
 }
 
+spec fn sides_in_order(size: Dimensions) -> (Int, Int, Int) {
+  (short, long) = (min(size.length, size.width), max(size.length, size.width))
+  (min(short, size.height), max(short, min(long, size.height)), max(long, size.height))
+}
+
 pub fn fits_when_turned(size: Dimensions, room: Dimensions) -> Bool {
+  spec thing = sides_in_order(size)
+  spec space = sides_in_order(room)
+  claim result == (thing.0 <= space.0 and thing.1 <= space.1 and thing.2 <= space.2)
+
   turns(size).any(turn => {
     turn.length <= room.length and turn.width <= room.width and turn.height <= room.height
   })
