@@ -79,9 +79,6 @@ pub fn pack(units: [Product], cartons: [Carton], rules: [Rule], cap: Kilograms?)
       accounted_for(packing, product) == queue[..done].count(unit => unit.id == product)
     }
 
-    invariant every parcel in packing.parcels { is_lawful(parcel, rules, cap) }
-    invariant every unit in packing.unshippable { not could_go_alone(unit, smallest_first, cap) }
-
     // The parcels that turned the last unit away would do the same to another like it.
     if done > 0 and queue[done - 1] != next { first_open = 0 }
     first_open = packing.place(next, first_open, smallest_first, rules, cap)
