@@ -1,4 +1,4 @@
-import test_tabs { BrowserTab, css, open_tab, role }
+import test_tabs { BrowserTab, css, open_blank_tab, open_tab, role }
 import ../helpers { open_order, options, pick, standings }
 
 with test_tabs
@@ -135,4 +135,25 @@ test "a clause isn't saved if another tab has removed what it names" {
   first.click("Save")
   expect first.is_visible("This names something that's no longer in the shop.")
   expect second.count(css(".clause")) == 0
+}
+
+test "Escape closes an open list before it closes the form, and a double Save adds one clause" {
+  tab = open_tab("/")
+  start(tab, "packing", "Keep apart")
+  pick(tab, "Keep", "Cookbook")
+  tab.click("apart from")
+  tab.press("escape")
+  pick(tab, "apart from", "Wool rug")
+  tab.double_click("Save")
+  expect tab.count(css(".clause")) == 16
+}
+
+test "weights keep their meaning where a comma is the decimal mark" {
+  tab = open_blank_tab()
+  tab.set_language("de")
+  tab.visit("/")
+  tab.click("Edit: Price Standard post to Town and Mainland")
+  tab.type("Weight of band 2", "2,5")
+  tab.click("Save")
+  expect tab.texts(css(".bands small"))[..3] == ["to 1 kg", "to 2.5 kg", "to 5 kg"]
 }

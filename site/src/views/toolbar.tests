@@ -61,3 +61,11 @@ test "a damaged save is reported" {
   tab.reload()
   expect tab.has_text(css(".alert"), "couldn't be read") and standings(tab).size == 7
 }
+
+test "with the storage full, changes still add up and can be downloaded" {
+  tab = open_tab("/")
+  tab.set_storage_full(true)
+  for button in ["One more Cookbook", "One more Cookbook", "Download"] { tab.click(button) }
+  expect tab.texts(css(".quantity"))[4] == "3" and tab.has_text(css("#notices"), "save")
+  expect read_shop(tab.downloads()[0].text())?.orders[0].lines[4].quantity == 3
+}
