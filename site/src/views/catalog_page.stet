@@ -130,24 +130,30 @@ view Shelf<T: Fields + Owned + Copy>(
       view cell(row, field) {
         (id, name) = label_of(row)
         if field == "actions" {
-          <IconButton
-            icon={icons.pencil}
-            label="Edit {name}"
-            tip="Edit"
-            on.click={open_form(category, id)}
-          />
-          <IconButton
-            icon={icons.trash_2}
-            label="Remove {name}"
-            tip="Remove"
-            on.click={remove(id, name)}
-          />
+          <RowButtons category={category} id={id} name={name}/>
         } else {
           detail(row, field)
         }
       }
     </data_table.Table>
   </section>
+}
+
+view RowButtons(category: Category, id: Id, name: Str) {
+  <span>
+    <IconButton
+      icon={icons.pencil}
+      label="Edit {name}"
+      tip="Edit"
+      on.click={open_form(category, id)}
+    />
+    <IconButton
+      icon={icons.trash_2}
+      label="Remove {name}"
+      tip="Remove"
+      on.click={remove(id, name)}
+    />
+  </span>
 }
 
 // Asks first if clauses or orders would be affected, since those are out of sight here.

@@ -39,3 +39,10 @@ test "without the large box, pillows are unshippable" {
   expect tab.has_text(css(".unshippable"), "1 × Feather pillow")
   expect tab.texts(css(".score span")) == ["2 can ship", "5 with no way to ship"]
 }
+
+test "on a phone, a row's Edit and Remove don't overlap" {
+  tab = open_tab("/")
+  tab.resize(390, 800)
+  tab.click("Catalog")
+  expect not tab.bounding_box("Edit Olive oil").overlaps(tab.bounding_box("Remove Olive oil"))
+}

@@ -4,7 +4,7 @@ header { --gap: 0.25rem 1rem }
 
 .tiles {
   display: grid;
-  grid-template-columns: repeat(auto-fill, minmax(12.75rem, 1fr));
+  grid-template-columns: repeat(auto-fill, minmax(12.4rem, 1fr));
   gap: 0.5rem;
 }
 
