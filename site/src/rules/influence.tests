@@ -33,3 +33,15 @@ test "a clause is marked just when checking out again without it makes a differe
     }
   }
 }
+
+test "moving a unit to another parcel is reported, though there are still as many parcels" {
+  expect impacts_of(:apart([pan], [example.book])).any(it => it.contains("Packed differently"))
+}
+
+test "a clause that's switched off overrules nothing" {
+  var shop = example_shop()
+  again = Clause { ..shop.clauses[12], id: 900 }
+  expect overruled_routes(shop, again) == ["Cargo bike to Town"]
+  shop.clauses[12].is_on = false
+  expect overruled_routes(shop, again).is_empty()
+}

@@ -17,6 +17,12 @@ test "a thing lies flat if it can, and stands up if it has to" {
   expect first_spot(bottle, Dimensions(10, 10, 29)) is none
 }
 
+test "a free corner isn't used if there's nothing under it" {
+  var corners: List<Corner> = [Corner { x: 10, y: 0, z: 10 }, Corner { x: 9, y: 0, z: 10 }]
+  taken = [Spot { x: 0, y: 0, z: 0, size: cube(10) }]
+  expect next_spot(edit corners, taken, cube(5), cube(40))?.x == 9
+}
+
 type Side = Int where 1 <= it <= 4
 
 test "no cubic centimeter is used twice, and nothing floats" (sides: List<(Side, Side, Side)>) {

@@ -74,3 +74,9 @@ test "a toast's Undo goes once something else has changed" {
   tab.click("One more Feather pillow")
   expect not tab.is_visible("Undo")
 }
+
+test "the menu offers only the products that aren't in the order yet" {
+  tab = open_tab("/")
+  tab.click("Add to order")
+  expect tab.texts(css("[role=menuitem]")) == ["Beeswax candle", "Wool rug"]
+}

@@ -8,6 +8,9 @@ test "each unit of the first order is drawn once, where it was packed" {
   expect tab.count(css(".parcel-picture")) == 3
   expect tab.count(css(".block")) == 8 and tab.count(css(".block.picture-mug")) == 4
 
+  // The pillow lies on the pan, so it's painted later.
+  expect tab.count(css(".block.picture-pan ~ .block.picture-feather")) == 1
+
   // The pan is 42 × 28 × 6 cm, and goes in first, so it lies in the back corner.
   expect tab.attribute(css(".block.picture-pan .top"), "points")
     == "0.0,-6.0 36.4,15.0 12.1,29.0 -24.2,8.0"
@@ -16,6 +19,7 @@ test "each unit of the first order is drawn once, where it was packed" {
 test "each parcel lists its box, its contents and why it's separate" {
   tab = open_tab("/")
   expect tab.texts(css(".packed h3")) == ["8 units in 3 parcels"]
+  expect tab.texts(css(".parcel-number")) == ["Parcel 1", "Parcel 2", "Parcel 3"]
   expect tab.texts(css(".parcel h4")) == ["Large box", "Bottle box", "Small box"]
   expect tab.texts(css(".parcel:first-child .contents li"))
     == ["1 × Cast iron pan", "1 × Cookbook", "1 × Feather pillow"]

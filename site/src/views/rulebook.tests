@@ -46,3 +46,8 @@ test "removing a clause can free a stranded order" {
   tab.click("Remove: Never send Olive oil by Air mail")
   expect standings(tab)[4] == "From $32.00"
 }
+
+test "each clause's switch is named by the sentence beside it" {
+  tab = open_tab("/")
+  for text in tab.texts(css(".sentence")) { expect tab.is_checked("Use: {text}") }
+}
