@@ -17,7 +17,15 @@ pub type Parcel {
 pub fn grams(units: [Product]) -> Int { units.sum(unit => unit.weight.units) }
 
 // What the parcel weighs on a scale, with its box.
-pub fn Parcel.weight(self) -> Kilograms { Kilograms.units(@carton.tare.units + grams(@units)) }
+pub fn Parcel.weight(self) -> Kilograms {
+  // Every weight limit and bill rests on this, so it's stated without `grams`.
+  claim result.units == @carton.tare.units + @units.sum(unit => unit.weight.units)
+
+  // A carrier is never told less than the box and any one thing in it weigh.
+  claim every unit in @units { result.units >= @carton.tare.units + unit.weight.units }
+
+  Kilograms.units(@carton.tare.units + grams(@units))
+}
 
 pub fn Parcel.holds_any(self, products: [Id]) -> Bool { @units.any(unit => products.has(unit.id)) }
 

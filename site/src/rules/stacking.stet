@@ -70,6 +70,33 @@ pub spec fn is_stacked(room: Dimensions, sizes: [Dimensions], spots: [Spot]) -> 
   }
 }
 
+// Whether a spot takes up the cubic centimeter that starts at this point.
+spec fn fills(spot: Spot, x: Int, y: Int, z: Int) -> Bool {
+  0 <= x - spot.x < spot.size.length
+    and 0 <= y - spot.y < spot.size.width
+    and 0 <= z - spot.z < spot.size.height
+}
+
+// `is_stacked` shares its geometry with the code, so this says what it means without any of that.
+// Nothing is squashed, nothing sticks out, and no cubic centimeter holds two things.
+pub proof fn stacked_things_really_fit(
+  room: Dimensions,
+  sizes: [Dimensions],
+  spots: [Spot],
+  x: Int,
+  y: Int,
+  z: Int,
+) {
+  require is_stacked(room, sizes, spots)
+  claim every i, size in sizes { sides_in_order(spots[i].size) == sides_in_order(size) }
+  claim every i, spot in spots {
+    if fills(spot, x, y, z) {
+      fills(Spot { x: 0, y: 0, z: 0, size: room }, x, y, z)
+        and every earlier in 0..i { not fills(spots[earlier], x, y, z) }
+    }
+  }
+}
+
 // A place worth trying, beside or on top of what's already in the box. Units of one product come
 // one after another, so remembering the last size that didn't fit saves most of the search.
 data Corner { x: Int, y: Int, z: Int, misfit: Dimensions? = none }
