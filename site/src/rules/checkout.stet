@@ -3,7 +3,7 @@ import ./catalog { Id, Product }
 import ./clauses { Rule }
 import ./measures { Kilograms, Money }
 import ./orders { Order, quantity_of }
-import ./packing { Packing, accounted_for, could_go_alone, is_lawful, pack }
+import ./packing { Packing, accounted_for, could_go_alone, is_lawful, is_made_from, pack }
 import ./quotes { Quotes, Shipment, bills_each_parcel, can_deliver, quote_all }
 import ./shop { Shop }
 
@@ -22,6 +22,8 @@ fn units_of(shop: Shop, order: Order) -> List<Product> {
   claim every id: Id {
     result.count(unit => unit.id == id) == quantity_of(order.lines, id)
   }
+
+  claim every unit in result { shop.products.has(unit) }
 
   var units = List<Product>()
   for line in order.lines {
@@ -59,19 +61,27 @@ pub fn check_out(shop: Shop, order: Order) -> Checkout {
   spec in_force = shop.rules()
   spec cap = cap_for(in_force, order.destination)
 
+  claim result.order == order and result.shipment.destination == order.destination
+
   // Every unit ordered is in exactly one parcel, or is named as unshippable.
   claim every id: Id {
     accounted_for(Packing { parcels: result.shipment.parcels, unshippable: result.unshippable }, id)
       == quantity_of(order.lines, id)
   }
 
-  claim every unit in result.unshippable { not could_go_alone(unit, shop.cartons, cap) }
+  claim every unit in result.unshippable {
+    shop.products.has(unit) and not could_go_alone(unit, shop.cartons, cap)
+  }
+
+  // The weights and sizes that the other claims speak of are the catalog's.
+  claim every parcel in result.shipment.parcels {
+    is_made_from(parcel, shop.products, shop.cartons)
+  }
 
   // Things that are marked to travel apart never share a box.
   claim every parcel in result.shipment.parcels { is_lawful(parcel, in_force, cap) }
 
   // A service is offered only if it accepts every parcel.
-  claim result.shipment.destination == order.destination
   claim every offer in result.quotes.offers {
     can_deliver(offer.service, result.shipment, in_force)
       and bills_each_parcel(offer, result.shipment, in_force)

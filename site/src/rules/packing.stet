@@ -32,6 +32,11 @@ pub spec fn is_lawful(parcel: Parcel, rules: [Rule], cap: Kilograms?) -> Bool {
   is_under(parcel, cap) and every rule in rules { obeys(parcel.units, rule) }
 }
 
+// The box and all that's in it are ones that were given, with nothing about them changed.
+pub spec fn is_made_from(parcel: Parcel, products: [Product], cartons: [Carton]) -> Bool {
+  cartons.has(parcel.carton) and every unit in parcel.units { products.has(unit) }
+}
+
 proof fn adding_obeys(units: [Product], unit: Product, rule: Rule) {
   claim obeys([unit], rule)
   claim if obeys(units, rule) and not forbids(rule, units, unit) { obeys(units + [unit], rule) }
@@ -66,10 +71,13 @@ pub fn pack(units: [Product], cartons: [Carton], rules: [Rule], cap: Kilograms?)
     accounted_for(result, product) == units.count(unit => unit.id == product)
   }
 
+  claim every parcel in result.parcels { is_made_from(parcel, units, cartons) }
   claim every parcel in result.parcels { is_lawful(parcel, rules, cap) }
 
   // No sale is turned away over a unit that some box could have taken.
-  claim every unit in result.unshippable { not could_go_alone(unit, cartons, cap) }
+  claim every unit in result.unshippable {
+    units.has(unit) and not could_go_alone(unit, cartons, cap)
+  }
 
   smallest_first = cartons.sorted_by(carton => carton.size.volume())
   var packing = Packing {}, first_open: Size = 0
@@ -102,6 +110,12 @@ fn Packing.place(
 
   claim if (old @parcels).all(parcel => is_lawful(parcel, rules, cap)) {
     every parcel in @parcels { is_lawful(parcel, rules, cap) }
+  }
+
+  claim every products: List<Product> {
+    if products.has(unit) and (old @parcels).all(it => is_made_from(it, products, cartons)) {
+      every parcel in @parcels { is_made_from(parcel, products, cartons) }
+    }
   }
 
   claim identical(@unshippable, old @unshippable)

@@ -60,7 +60,10 @@ pub spec fn is_under(parcel: Parcel, cap: Kilograms?) -> Bool {
 // Puts the units in the first of the cartons that takes them all.
 pub fn box_up(units: [Product], cartons: [Carton], cap: Kilograms?) -> Parcel? {
   require units.size >= 1
-  claim if result is some(parcel) { identical(parcel.units, units) and is_under(parcel, cap) }
+  claim if result is some(parcel) {
+    identical(parcel.units, units) and cartons.has(parcel.carton) and is_under(parcel, cap)
+  }
+
   claim if result is none and units.size == 1 {
     every carton in cartons {
       not (can_carry(carton, units[0].weight.units, cap)
@@ -82,7 +85,9 @@ pub fn box_up(units: [Product], cartons: [Carton], cap: Kilograms?) -> Parcel? {
 // `cartons` that has room.
 pub fn Parcel.with_unit(self, unit: Product, cartons: [Carton], cap: Kilograms?) -> Parcel? {
   claim if result is some(parcel) {
-    identical(parcel.units, @units + [unit]) and is_under(parcel, cap)
+    identical(parcel.units, @units + [unit])
+      and (parcel.carton == @carton or cartons.has(parcel.carton))
+      and is_under(parcel, cap)
   }
 
   units = @units + [unit]
