@@ -21,6 +21,10 @@ pub fn Offer.price(self) -> Money {
 pub type Refusal = not_allowed | no_rates | parcel(index: Int, objection: Objection)
 
 pub fn is_allowed(rules: [Rule], service: Id, destination: Id) -> Bool {
+  claim result == any rule in rules {
+    rule is :allow(places, carriers) and places.has(destination) and carriers.has(service)
+  }
+
   rules.any(rule => {
     rule is :allow(destinations, services)
       and destinations.has(destination)
@@ -37,6 +41,10 @@ pub fn bands_in(rule: Rule, service: Id, destination: Id) -> List<Band>? {
   }
 }
 
+spec fn prices_route(rule: Rule, service: Id, destination: Id) -> Bool {
+  rule is :rates(carriers, places, _) and carriers.has(service) and places.has(destination)
+}
+
 pub fn bands_for(rules: [Rule], service: Id, destination: Id) -> List<Band>? {
   // A route is never priced from a clause about some other route.
   claim if result is some(found) {
@@ -45,6 +53,15 @@ pub fn bands_for(rules: [Rule], service: Id, destination: Id) -> List<Band>? {
         and services.has(service)
         and destinations.has(destination)
         and bands == found
+    }
+  }
+
+  // It has prices if any clause gives it some, and they're those of the first that does.
+  claim (result is none) == every rule in rules { not prices_route(rule, service, destination) }
+  claim every i, rule in rules {
+    if prices_route(rule, service, destination)
+        and every earlier in 0..i { not prices_route(rules[earlier], service, destination) } {
+      rule is :rates(_, _, bands) and result == some(bands)
     }
   }
 

@@ -51,6 +51,9 @@ pub fn Shop.rules(self) -> List<Rule> {
     any clause in @clauses { clause.is_on and clause.rule == rule }
   }
 
+  // None is moved or repeated, since the first price wins and surcharges add up.
+  claim result == @clauses.flat_map(clause => if clause.is_on { [clause.rule] } else { [] })
+
   @clauses.filter(clause => clause.is_on).map(clause => clause.rule)
 }
 
