@@ -66,6 +66,29 @@ pub data Charge { bulk: Kilograms, billed: Kilograms, band: Band, surcharge: Mon
 
 pub fn Charge.total(self) -> Money { @band.price + @surcharge }
 
+// In cents. Each clause counts once, however many of its products the parcel holds.
+spec fn surcharges_due(service: Id, parcel: Parcel, rules: [Rule]) -> Int {
+  rules.sum(rule => match rule {
+    :surcharge(services, products, amount)
+      if services.has(service) and parcel.units.any(unit => products.has(unit.id)) => amount.units
+    else => 0
+  })
+}
+
+// Every figure on one parcel's bill.
+pub spec fn is_charge_for(
+  charge: Charge,
+  service: Service,
+  parcel: Parcel,
+  bands: [Band],
+  rules: [Rule],
+) -> Bool {
+  charge.bulk == bulk(parcel.carton.size, service.divisor)
+    and charge.billed == billed_weight(parcel, service)
+    and is_band_for(charge.band, bands, charge.billed)
+    and charge.surcharge.units == surcharges_due(service.id, parcel, rules)
+}
+
 pub type Objection =
   | banned(product: Text)
   | too_heavy(weight: Kilograms)
@@ -74,10 +97,7 @@ pub type Objection =
 
 pub fn charge_for(service: Service, parcel: Parcel, bands: [Band], rules: [Rule]) -> Charge {
   claim succeeds == accepts(service, parcel, bands, rules)
-  claim if succeeds {
-    result.billed == billed_weight(parcel, service)
-      and is_band_for(result.band, bands, result.billed)
-  }
+  claim if succeeds { is_charge_for(result, service, parcel, bands, rules) }
 
   if parcel.units.first_where(unit => is_banned(rules, service.id, unit.id)) is some(found) {
     fail Objection.banned(found.name)

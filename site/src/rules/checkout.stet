@@ -2,9 +2,9 @@
 import ./catalog { Id, Product }
 import ./clauses { Rule }
 import ./measures { Kilograms, Money }
-import ./orders { Order, quantity_of }
+import ./orders { Line, Order, quantity_of }
 import ./packing { Packing, accounted_for, could_go_alone, is_lawful, is_made_from, pack }
-import ./quotes { Quotes, Shipment, bills_each_parcel, can_deliver, quote_all }
+import ./quotes { Quotes, Shipment, bills_each_parcel, can_deliver, earns_free_delivery, quote_all }
 import ./shop { Shop }
 
 pub data Checkout { order: Order, shipment: Shipment, unshippable: List<Product>, quotes: Quotes }
@@ -18,12 +18,20 @@ pub fn Checkout.standing(self) -> Standing {
   :ships(@quotes.offers.map(offer => offer.price()).min() else return :stranded)
 }
 
+// In cents.
+spec fn cost_of(lines: [Line], products: [Product]) -> Int {
+  lines.sum(line => {
+    line.quantity * (products.first_where(it => it.id == line.product)?.price.units else 0)
+  })
+}
+
 fn units_of(shop: Shop, order: Order) -> List<Product> {
   claim every id: Id {
     result.count(unit => unit.id == id) == quantity_of(order.lines, id)
   }
 
   claim every unit in result { shop.products.has(unit) }
+  claim result.sum(unit => unit.price.units) == cost_of(order.lines, shop.products)
 
   var units = List<Product>()
   for line in order.lines {
@@ -85,6 +93,12 @@ pub fn check_out(shop: Shop, order: Order) -> Checkout {
   claim every offer in result.quotes.offers {
     can_deliver(offer.service, result.shipment, in_force)
       and bills_each_parcel(offer, result.shipment, in_force)
+  }
+
+  // Delivery is free just when the goods, at the catalog's prices, reach a clause's threshold.
+  claim result.shipment.goods.units == cost_of(order.lines, shop.products)
+  claim every offer in result.quotes.offers {
+    offer.is_free == earns_free_delivery(offer.service.id, result.shipment, in_force)
   }
 
   // Nobody is asked to pay for a delivery of nothing, or for one that leaves something behind.

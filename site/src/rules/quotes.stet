@@ -1,5 +1,5 @@
 // Which services can take all of an order's parcels, and for how much.
-import ./billing { Charge, Objection, accepts, billed_weight, charge_for, is_band_for }
+import ./billing { Charge, Objection, accepts, charge_for, is_charge_for }
 import ./catalog { Id, Service }
 import ./clauses { Band, Rule }
 import ./measures { Money }
@@ -11,10 +11,16 @@ pub data Shipment { parcels: List<Parcel>, destination: Id, goods: Money }
 // `charges` has one for each parcel, in the same order.
 pub data Offer { service: Service, charges: List<Charge>, is_free: Bool }
 
-pub fn Offer.cost(self) -> Money { @charges.sum(charge => charge.total()) }
+pub fn Offer.cost(self) -> Money {
+  claim result.units == @charges.sum(charge => charge.band.price.units + charge.surcharge.units)
+
+  @charges.sum(charge => charge.total())
+}
 
 // What the buyer pays.
 pub fn Offer.price(self) -> Money {
+  claim if @is_free { result == 0 } else { result == @cost() }
+
   if @is_free { 0 } else { @cost() }
 }
 
@@ -77,24 +83,47 @@ fn makes_free(rule: Rule, service: Id, shipment: Shipment) -> Bool {
 }
 
 pub spec fn can_deliver(service: Service, shipment: Shipment, rules: [Rule]) -> Bool {
+  opaque
+
   is_allowed(rules, service.id, shipment.destination)
     and bands_for(rules, service.id, shipment.destination) is some(bands)
     and every parcel in shipment.parcels { accepts(service, parcel, bands, rules) }
 }
 
-// Each parcel is charged once, in the band for its own billed weight.
+// Each parcel is charged once, in the band for its own billed weight and with its own surcharges.
 pub spec fn bills_each_parcel(offer: Offer, shipment: Shipment, rules: [Rule]) -> Bool {
+  opaque
+
   bands_for(rules, offer.service.id, shipment.destination) is some(bands)
     and offer.charges.size == shipment.parcels.size
     and every i, charge in offer.charges {
-      is_band_for(charge.band, bands, billed_weight(shipment.parcels[i], offer.service))
+      is_charge_for(charge, offer.service, shipment.parcels[i], bands, rules)
     }
+}
+
+pub spec fn earns_free_delivery(service: Id, shipment: Shipment, rules: [Rule]) -> Bool {
+  any rule in rules {
+    rule is :free(carriers, places, threshold)
+      and carriers.has(service)
+      and places.has(shipment.destination)
+      and threshold <= shipment.goods
+  }
+}
+
+// The shop never pays a buyer to take a delivery, and no parcel is carried for less than its band's
+// price unless the delivery is free.
+pub proof fn no_parcel_is_underpaid(offer: Offer, shipment: Shipment, rules: [Rule]) {
+  require bills_each_parcel(offer, shipment, rules)
+  claim offer.price() >= 0
+  claim offer.is_free or every charge in offer.charges { offer.price() >= charge.band.price }
 }
 
 fn quote(service: Service, shipment: Shipment, rules: [Rule]) -> Offer {
   claim succeeds == can_deliver(service, shipment, rules)
   claim if succeeds {
-    result.service == service and bills_each_parcel(result, shipment, rules)
+    result.service == service
+      and bills_each_parcel(result, shipment, rules)
+      and result.is_free == earns_free_delivery(service.id, shipment, rules)
   }
 
   if not is_allowed(rules, service.id, shipment.destination) { fail Refusal.not_allowed }
@@ -115,7 +144,9 @@ pub data Quotes { offers: List<Offer> = [], refused: List<Refused> = [] }
 // Asks every service. The cheapest offer comes first.
 pub fn quote_all(services: [Service], shipment: Shipment, rules: [Rule]) -> Quotes {
   claim every offer in result.offers {
-    can_deliver(offer.service, shipment, rules) and bills_each_parcel(offer, shipment, rules)
+    can_deliver(offer.service, shipment, rules)
+      and bills_each_parcel(offer, shipment, rules)
+      and offer.is_free == earns_free_delivery(offer.service.id, shipment, rules)
   }
 
   // No sale is lost because a service that could have gone was left out.
