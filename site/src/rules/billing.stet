@@ -95,9 +95,30 @@ pub type Objection =
   | too_long(length: Int)
   | above_bands(billed: Kilograms)
 
+pub spec fn is_true_objection(
+  objection: Objection,
+  service: Service,
+  parcel: Parcel,
+  bands: [Band],
+  rules: [Rule],
+) -> Bool {
+  size = parcel.carton.size
+  match objection {
+    :banned(name) => any unit in parcel.units {
+      unit.name == name and is_banned(rules, service.id, unit.id)
+    }
+    :too_heavy(weight) => weight == parcel.weight() and weight > service.max_weight
+    :too_long(length) =>
+      length == max(max(size.length, size.width), size.height) and length > service.max_length
+    :above_bands(billed) => billed == billed_weight(parcel, service)
+      and every band in bands { billed > band.up_to }
+  }
+}
+
 pub fn charge_for(service: Service, parcel: Parcel, bands: [Band], rules: [Rule]) -> Charge {
   claim succeeds == accepts(service, parcel, bands, rules)
   claim if succeeds { is_charge_for(result, service, parcel, bands, rules) }
+  claim if fails Objection(why) { is_true_objection(why, service, parcel, bands, rules) }
 
   if parcel.units.first_where(unit => is_banned(rules, service.id, unit.id)) is some(found) {
     fail Objection.banned(found.name)

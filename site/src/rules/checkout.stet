@@ -4,7 +4,10 @@ import ./clauses { Rule }
 import ./measures { Kilograms, Money }
 import ./orders { Line, Order, quantity_of }
 import ./packing { Packing, accounted_for, could_go_alone, is_lawful, is_made_from, pack }
-import ./quotes { Quotes, Shipment, bills_each_parcel, can_deliver, earns_free_delivery, quote_all }
+import ./quotes {
+  Quotes, Shipment, answers_for, bills_each_parcel, can_deliver, earns_free_delivery,
+  is_cheapest_first, is_true_refusal, quote_all,
+}
 import ./shop { Shop }
 
 pub data Checkout { order: Order, shipment: Shipment, unshippable: List<Product>, quotes: Quotes }
@@ -13,6 +16,11 @@ pub type Standing = empty | stranded | ships(cheapest: Money)
 
 pub fn Checkout.standing(self) -> Standing {
   claim (result is :stranded) == (@quotes.offers.is_empty() and not @order.lines.is_empty())
+  claim (result is :empty) == @order.lines.is_empty()
+  claim if result is :ships(cheapest) {
+    (any offer in @quotes.offers { offer.price() == cheapest })
+      and every offer in @quotes.offers { offer.price() >= cheapest }
+  }
 
   if @order.lines.is_empty() { return :empty }
   :ships(@quotes.offers.map(offer => offer.price()).min() else return :stranded)
@@ -101,11 +109,16 @@ pub fn check_out(shop: Shop, order: Order) -> Checkout {
     offer.is_free == earns_free_delivery(offer.service.id, result.shipment, in_force)
   }
 
+  claim is_cheapest_first(result.quotes.offers)
+  claim every it in result.quotes.refused {
+    is_true_refusal(it.refusal, it.service, result.shipment, in_force)
+  }
+
   // Nobody is asked to pay for a delivery of nothing, or for one that leaves something behind.
   claim if result.shipment.parcels.is_empty() or not result.unshippable.is_empty() {
     result.quotes.offers.is_empty()
   } else {
-    every service in shop.services {
+    answers_for(result.quotes, shop.services) and every service in shop.services {
       if can_deliver(service, result.shipment, in_force) {
         result.quotes.offers.any(offer => offer.service == service)
       }

@@ -1,5 +1,5 @@
 // Which services can take all of an order's parcels, and for how much.
-import ./billing { Charge, Objection, accepts, charge_for, is_charge_for }
+import ./billing { Charge, Objection, accepts, charge_for, is_charge_for, is_true_objection }
 import ./catalog { Id, Service }
 import ./clauses { Band, Rule }
 import ./measures { Money }
@@ -118,6 +118,24 @@ pub proof fn no_parcel_is_underpaid(offer: Offer, shipment: Shipment, rules: [Ru
   claim offer.is_free or every charge in offer.charges { offer.price() >= charge.band.price }
 }
 
+// The shopkeeper is never sent to mend something that isn't wrong.
+pub spec fn is_true_refusal(
+  refusal: Refusal,
+  service: Service,
+  shipment: Shipment,
+  rules: [Rule],
+) -> Bool {
+  opaque
+
+  match refusal {
+    :not_allowed => not is_allowed(rules, service.id, shipment.destination)
+    :no_rates => bands_for(rules, service.id, shipment.destination) is none
+    :parcel(index, objection) => shipment.parcels.get(index) is some(parcel)
+      and bands_for(rules, service.id, shipment.destination) is some(bands)
+      and is_true_objection(objection, service, parcel, bands, rules)
+  }
+}
+
 fn quote(service: Service, shipment: Shipment, rules: [Rule]) -> Offer {
   claim succeeds == can_deliver(service, shipment, rules)
   claim if succeeds {
@@ -125,6 +143,8 @@ fn quote(service: Service, shipment: Shipment, rules: [Rule]) -> Offer {
       and bills_each_parcel(result, shipment, rules)
       and result.is_free == earns_free_delivery(service.id, shipment, rules)
   }
+
+  claim if fails Refusal(why) { is_true_refusal(why, service, shipment, rules) }
 
   if not is_allowed(rules, service.id, shipment.destination) { fail Refusal.not_allowed }
   bands = bands_for(rules, service.id, shipment.destination) else fail Refusal.no_rates
@@ -141,8 +161,24 @@ fn quote(service: Service, shipment: Shipment, rules: [Rule]) -> Offer {
 pub data Refused { service: Service, refusal: Refusal }
 pub data Quotes { offers: List<Offer> = [], refused: List<Refused> = [] }
 
+// Each service is offered or refused just once, and no other is named.
+pub spec fn answers_for(quotes: Quotes, services: [Service]) -> Bool {
+  every service: Service {
+    quotes.offers.count(it => it.service == service)
+        + quotes.refused.count(it => it.service == service)
+      == services.count(it => it == service)
+  }
+}
+
+pub spec fn is_cheapest_first(offers: [Offer]) -> Bool {
+  every i in 1..offers.size { offers[i - 1].price() <= offers[i].price() }
+}
+
 // Asks every service. The cheapest offer comes first.
 pub fn quote_all(services: [Service], shipment: Shipment, rules: [Rule]) -> Quotes {
+  claim answers_for(result, services)
+  claim is_cheapest_first(result.offers)
+  claim every it in result.refused { is_true_refusal(it.refusal, it.service, shipment, rules) }
   claim every offer in result.offers {
     can_deliver(offer.service, shipment, rules)
       and bills_each_parcel(offer, shipment, rules)
