@@ -167,6 +167,12 @@ fn next_spot(
 // Swaps the corners that a new spot covers for those that it opens, and keeps the lowest first.
 fn update_corners(edit corners: List<Corner>, spot: Spot, taken: [Spot]) {
   corners.retain(corner => not spot.covers(corner))
+
+  // What didn't fit at the height of the spot's top may only have lacked something to rest on.
+  for edit corner in corners {
+    if corner.z == spot.z_end() { corner.misfit = none }
+  }
+
   start = Corner { x: spot.x, y: spot.y, z: spot.z }
   opened = [
     Corner { ..start, x: spot.x_end() },

@@ -23,6 +23,15 @@ test "a free corner isn't used if there's nothing under it" {
   expect next_spot(edit corners, taken, cube(5), cube(40))?.x == 9
 }
 
+test "a corner that had nothing under it is tried again once something is put there" {
+  // These stand in a flat box. The second overhangs the first, so the corner beside it is in
+  // mid-air until the strip goes in, and by then that's the only place left for a tile.
+  (base, top) = (Dimensions(30, 2, 5), Dimensions(35, 2, 25))
+  (tile, strip) = (Dimensions(15, 2, 15), Dimensions(20, 2, 5))
+  stack = stack_up(Dimensions(50, 2, 45), [base, top, tile, tile, tile, strip, tile])
+  expect stack?.spots.last() == Spot { x: 35, y: 0, z: 5, size: tile }
+}
+
 type Side = Int where 1 <= it <= 4
 
 test "no cubic centimeter is used twice, and nothing floats" (sides: List<(Side, Side, Side)>) {
@@ -42,5 +51,57 @@ test "no cubic centimeter is used twice, and nothing floats" (sides: List<(Side,
     }
 
     expect is_resting
+  }
+}
+
+fn share_a_stretch(start: Int, length: Int, other_start: Int, other_length: Int) -> Bool {
+  max(start, other_start) < min(start + length, other_start + other_length)
+}
+
+fn can_rest_at(spot: Spot, room: Dimensions, taken: [Spot]) -> Bool {
+  in_line = taken.filter(other => {
+    share_a_stretch(spot.x, spot.size.length, other.x, other.size.length)
+      and share_a_stretch(spot.y, spot.size.width, other.y, other.size.width)
+  })
+
+  spot.x + spot.size.length <= room.length
+    and spot.y + spot.size.width <= room.width
+    and spot.z + spot.size.height <= room.height
+    and not in_line.any(it => share_a_stretch(spot.z, spot.size.height, it.z, it.size.height))
+    and (spot.z == 0 or in_line.any(it => it.z + it.size.height == spot.z))
+}
+
+// The same method with nothing remembered. It works out every corner afresh, and tries each.
+fn find_spot_slowly(size: Dimensions, room: Dimensions, taken: [Spot]) -> Spot? {
+  var corners: List<(Int, Int, Int)> = [(0, 0, 0)]
+  for it in taken {
+    corners.push((it.z, it.y, it.x + it.size.length))
+    corners.push((it.z, it.y + it.size.width, it.x))
+    corners.push((it.z + it.size.height, it.y, it.x))
+  }
+
+  for (z, y, x) in corners.sorted() {
+    fitting = turns(size).filter(turn => can_rest_at(Spot { x, y, z, size: turn }, room, taken))
+    if fitting.min_by(turn => turn.height) is some(turn) { return Spot { x, y, z, size: turn } }
+  }
+
+  none
+}
+
+// With only three shapes, one often comes back after another has gone in.
+type Shape = Int where 0 <= it <= 2
+
+test "remembering corners and misfits changes nothing" (
+  shapes: [(Side, Side, Side); 3],
+  spare: (Side, Side, Side),
+  things: [Shape; 24],
+) {
+  room = Dimensions(2 + spare.0, 2 + spare.1, 2 + spare.2)
+  var stack = Stack {}
+  for thing in things {
+    size = Dimensions(shapes[thing].0, shapes[thing].1, shapes[thing].2)
+    expected = find_spot_slowly(size, room, stack.spots)
+    expect stack.add(size, room) == (expected is not none)
+    if expected is some(spot) { expect stack.spots.last() == spot }
   }
 }
