@@ -3,7 +3,9 @@ import ./catalog { Id, Product }
 import ./clauses { Rule }
 import ./measures { Kilograms, Money }
 import ./orders { Line, Order, quantity_of }
-import ./packing { Packing, accounted_for, could_go_alone, is_lawful, is_made_from, pack }
+import ./packing {
+  Packing, accounted_for, could_go_alone, is_in_smallest_box, is_lawful, is_made_from, pack,
+}
 import ./quotes {
   Quotes, Shipment, answers_for, bills_each_parcel, can_deliver, earns_free_delivery,
   is_cheapest_first, is_true_refusal, quote_all,
@@ -93,6 +95,8 @@ pub fn check_out(shop: Shop, order: Order) -> Checkout {
   claim every parcel in result.shipment.parcels {
     is_made_from(parcel, shop.products, shop.cartons)
   }
+
+  claim every parcel in result.shipment.parcels { is_in_smallest_box(parcel, shop.cartons, cap) }
 
   // Things that are marked to travel apart never share a box.
   claim every parcel in result.shipment.parcels { is_lawful(parcel, in_force, cap) }

@@ -2,7 +2,7 @@
 import ./catalog { Carton, Id, Product }
 import ./clauses { Rule }
 import ./measures { Kilograms }
-import ./parcels { Parcel, box_up, forbids, is_under }
+import ./parcels { Parcel, box_up, forbids, is_in_first_box, is_under, takes }
 import ./stacking { fits_when_turned }
 
 pub data Packing { parcels: List<Parcel> = [], unshippable: List<Product> = [] }
@@ -54,6 +54,13 @@ pub spec fn could_go_alone(unit: Product, cartons: [Carton], cap: Kilograms?) ->
   }
 }
 
+// No box of less volume takes what the parcel holds.
+pub spec fn is_in_smallest_box(parcel: Parcel, cartons: [Carton], cap: Kilograms?) -> Bool {
+  every carton in cartons {
+    if takes(carton, parcel.units, cap) { parcel.carton.size.volume() <= carton.size.volume() }
+  }
+}
+
 // Of two units that weigh the same, the bulkier goes first. Any tie that's left goes by id, so that
 // it doesn't matter which the buyer picked first.
 fn heaviest_first(units: [Product]) -> List<Product> {
@@ -73,6 +80,7 @@ pub fn pack(units: [Product], cartons: [Carton], rules: [Rule], cap: Kilograms?)
 
   claim every parcel in result.parcels { is_made_from(parcel, units, cartons) }
   claim every parcel in result.parcels { is_lawful(parcel, rules, cap) }
+  claim every parcel in result.parcels { is_in_smallest_box(parcel, cartons, cap) }
 
   // No sale is turned away over a unit that some box could have taken.
   claim every unit in result.unshippable {
@@ -86,6 +94,8 @@ pub fn pack(units: [Product], cartons: [Carton], rules: [Rule], cap: Kilograms?)
     invariant every product: Id {
       accounted_for(packing, product) == queue[..done].count(unit => unit.id == product)
     }
+
+    invariant every parcel in packing.parcels { is_in_first_box(parcel, smallest_first, cap) }
 
     // The parcels that turned the last unit away would do the same to another like it.
     if done > 0 and queue[done - 1] != next { first_open = 0 }
@@ -110,6 +120,10 @@ fn Packing.place(
 
   claim if (old @parcels).all(parcel => is_lawful(parcel, rules, cap)) {
     every parcel in @parcels { is_lawful(parcel, rules, cap) }
+  }
+
+  claim if (old @parcels).all(parcel => is_in_first_box(parcel, cartons, cap)) {
+    every parcel in @parcels { is_in_first_box(parcel, cartons, cap) }
   }
 
   claim every products: List<Product> {

@@ -1,4 +1,5 @@
 import ./fixtures { large, mug, oar, oil, pan, pillow, small }
+import ./measures { Dimensions }
 
 fn packed(units: [Product], rules: [Rule], cap: Kilograms? = none) -> List<Text> {
   packing = pack(units, [large, small], rules, cap)
@@ -13,6 +14,22 @@ test "units go in heaviest first, in the smallest box that takes them" {
   expect packed([], []).is_empty()
   expect packed([mug, pan, oil], []) == ["small: pan oil mug"]
   expect packed([pillow, pan], []) == ["large: pan pillow"]
+}
+
+test "the smallest box is the one with the least volume, however strong, heavy or long it is" {
+  crate = Carton { id: 13, name: "crate", size: Dimensions(50, 10, 10), tare: 2, max_load: 50 }
+  cartons = each([crate, small, large], [large, small, crate])
+  expect pack([mug], cartons, [], none).parcels[0].carton == crate
+
+  // The sixth mug doesn't fit in the crate, and the crate alone is over this cap.
+  expect pack(List.filled(6, mug), cartons, [], none).parcels.map(it => it.carton) == [small]
+  expect pack([mug], cartons, [], 1).parcels[0].carton == small
+}
+
+test "of two boxes with one volume, the first in the catalog is used" {
+  flat = Carton { ..small, id: 13, name: "flat", size: Dimensions(40, 20, 10) }
+  expect pack([mug], [flat, small], [], none).parcels[0].carton == flat
+  expect pack([mug], [small, flat], [], none).parcels[0].carton == small
 }
 
 test "a load that's too heavy moves to a stronger box, and then to a second one" {

@@ -2,7 +2,7 @@
 import ./catalog { Carton, Id, Product }
 import ./clauses { Rule }
 import ./measures { Kilograms }
-import ./stacking { Stack, fits_when_turned, is_stacked, stack_up }
+import ./stacking { Stack, fits_when_turned, is_stacked, stack_of, stack_up }
 
 // `units` has a product once for each unit of it, and `stack` says where each of those lies.
 pub type Parcel {
@@ -13,6 +13,8 @@ pub type Parcel {
   claim @units.size >= 1
   claim grams(@units) <= @carton.max_load.units
   claim is_stacked(@carton.size, @units.map(unit => unit.size), @stack.spots)
+  // Adding to a kept stack gives just what starting again would.
+  claim identical(some(@stack), stack_of(@carton.size, @units.map(unit => unit.size)))
 
 pub fn grams(units: [Product]) -> Int { units.sum(unit => unit.weight.units) }
 
@@ -57,6 +59,22 @@ pub spec fn is_under(parcel: Parcel, cap: Kilograms?) -> Bool {
   }
 }
 
+// The box is strong enough for the units, is light enough for the cap and has room for them.
+pub spec fn takes(carton: Carton, units: [Product], cap: Kilograms?) -> Bool {
+  load = units.sum(unit => unit.weight.units)
+  load <= carton.max_load.units
+    and (if cap is some(limit) { carton.tare.units + load <= limit.units } else { true })
+    and stack_of(carton.size, units.map(unit => unit.size)) is not none
+}
+
+pub spec fn is_in_first_box(parcel: Parcel, cartons: [Carton], cap: Kilograms?) -> Bool {
+  cartons.first_where(carton => takes(carton, parcel.units, cap)) == some(parcel.carton)
+}
+
+proof fn more_is_no_easier(carton: Carton, units: [Product], unit: Product, cap: Kilograms?) {
+  claim if takes(carton, units + [unit], cap) { takes(carton, units, cap) }
+}
+
 // Puts the units in the first of the cartons that takes them all.
 pub fn box_up(units: [Product], cartons: [Carton], cap: Kilograms?) -> Parcel? {
   require units.size >= 1
@@ -64,6 +82,8 @@ pub fn box_up(units: [Product], cartons: [Carton], cap: Kilograms?) -> Parcel? {
     identical(parcel.units, units) and cartons.has(parcel.carton) and is_under(parcel, cap)
   }
 
+  claim if result is some(parcel) { is_in_first_box(parcel, cartons, cap) }
+  claim (result is none) == every carton in cartons { not takes(carton, units, cap) }
   claim if result is none and units.size == 1 {
     every carton in cartons {
       not (can_carry(carton, units[0].weight.units, cap)
@@ -90,9 +110,23 @@ pub fn Parcel.with_unit(self, unit: Product, cartons: [Carton], cap: Kilograms?)
       and is_under(parcel, cap)
   }
 
+  // Nothing is missed by skipping the boxes that the parcel has outgrown.
+  claim if is_in_first_box(self, cartons, cap) {
+    match result {
+      some(parcel) => is_in_first_box(parcel, cartons, cap)
+      none => every carton in cartons { not takes(carton, @units + [unit], cap) }
+    }
+  }
+
+  prove every carton in cartons {
+    if takes(carton, @units + [unit], cap) { takes(carton, @units, cap) }
+  } by {
+    more_is_no_easier(carton, @units, unit, cap)
+  }
+
   units = @units + [unit]
-  var stack = @stack
-  if can_carry(@carton, grams(units), cap) and stack.add(unit.size, @carton.size) {
+  if can_carry(@carton, grams(units), cap)
+      and @stack.with_thing(unit.size, @carton.size) is some(stack) {
     return Parcel { carton: @carton, units, stack }
   }
 

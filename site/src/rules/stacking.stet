@@ -185,13 +185,37 @@ fn update_corners(edit corners: List<Corner>, spot: Spot, taken: [Spot]) {
   }
 }
 
+// A copy of the stack with one more thing in it.
+pub fn Stack.with_thing(self, size: Dimensions, room: Dimensions) -> Stack? {
+  var stack = self
+  if stack.add(size, room) { stack } else { none }
+}
+
+// What comes of adding things to an empty box one at a time. Wherever a claim says that a box has
+// no room, it means that this is none, and not that nobody could fit them in.
+pub spec fn stack_of(room: Dimensions, sizes: [Dimensions]) -> Stack? {
+  last = sizes.last() else return Stack {}
+  (try stack_of(room, sizes[..sizes.size - 1])).with_thing(last, room)
+}
+
+proof fn a_full_box_stays_full(room: Dimensions, sizes: [Dimensions], count: Int) {
+  require 0 <= count <= sizes.size
+  claim if stack_of(room, sizes[..count]) is none { stack_of(room, sizes) is none }
+
+  if count < sizes.size { a_full_box_stays_full(room, sizes[..sizes.size - 1], count) }
+}
+
 // Puts things into an empty box, in the order given.
 pub fn stack_up(room: Dimensions, sizes: [Dimensions]) -> Stack? {
+  claim identical(result, stack_of(room, sizes))
   claim if result is some(stacked) { is_stacked(room, sizes, stacked.spots) }
   claim if sizes.size == 1 and fits_when_turned(sizes[0], room) { result is not none }
 
   var stack = Stack {}
-  for size in sizes {
+  for done, size in sizes {
+    invariant identical(some(stack), stack_of(room, sizes[..done]))
+
+    proof a_full_box_stays_full(room, sizes, done + 1)
     if not stack.add(size, room) { return none }
   }
 
