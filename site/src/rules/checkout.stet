@@ -4,7 +4,8 @@ import ./clauses { Rule }
 import ./measures { Kilograms, Money }
 import ./orders { Line, Order, quantity_of }
 import ./packing {
-  Packing, accounted_for, could_go_alone, is_in_smallest_box, is_lawful, is_made_from, pack,
+  Packing, accounted_for, contents, could_go_alone, first_fit, heaviest_first, is_in_smallest_box,
+  is_lawful, is_made_from, pack,
 }
 import ./quotes {
   Quotes, Shipment, answers_for, bills_each_parcel, can_deliver, earns_free_delivery,
@@ -96,6 +97,9 @@ pub fn check_out(shop: Shop, order: Order) -> Checkout {
     is_made_from(parcel, shop.products, shop.cartons)
   }
 
+  // Units go heaviest first into the first parcel that can take them, in the smallest box.
+  claim contents(result.shipment.parcels)
+    == first_fit(heaviest_first(units_of(shop, order)), shop.cartons, in_force, cap)
   claim every parcel in result.shipment.parcels { is_in_smallest_box(parcel, shop.cartons, cap) }
 
   // Things that are marked to travel apart never share a box.

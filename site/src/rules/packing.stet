@@ -40,6 +40,9 @@ pub spec fn is_made_from(parcel: Parcel, products: [Product], cartons: [Carton])
 proof fn adding_obeys(units: [Product], unit: Product, rule: Rule) {
   claim obeys([unit], rule)
   claim if obeys(units, rule) and not forbids(rule, units, unit) { obeys(units + [unit], rule) }
+
+  // No clause splits an order that it didn't have to.
+  claim if units.size > 0 and forbids(rule, units, unit) { not obeys(units + [unit], rule) }
 }
 
 pub spec fn could_go_alone(unit: Product, cartons: [Carton], cap: Kilograms?) -> Bool {
@@ -63,12 +66,40 @@ pub spec fn is_in_smallest_box(parcel: Parcel, cartons: [Carton], cap: Kilograms
 
 // Of two units that weigh the same, the bulkier goes first. Any tie that's left goes by id, so that
 // it doesn't matter which the buyer picked first.
-fn heaviest_first(units: [Product]) -> List<Product> {
+spec fn may_go_before(one: Product, other: Product) -> Bool {
+  if one.weight != other.weight { return one.weight > other.weight }
+  if one.size.volume() != other.size.volume() { return one.size.volume() > other.size.volume() }
+  one.id <= other.id
+}
+
+pub fn heaviest_first(units: [Product]) -> List<Product> {
   claim is_permutation(result, units)
-  claim every i in 1..result.size { result[i - 1].weight >= result[i].weight }
+  claim every i in 1..result.size { may_go_before(result[i - 1], result[i]) }
 
   units.sorted_by(unit => (-unit.weight.units, -unit.size.volume(), unit.id))
 }
+
+spec fn can_share(units: [Product], cartons: [Carton], rules: [Rule], cap: Kilograms?) -> Bool {
+  (every rule in rules { obeys(units, rule) })
+    and any carton in cartons { takes(carton, units, cap) }
+}
+
+// What each parcel holds, if each unit in turn joins the first that it can, or else starts another.
+pub spec fn first_fit(
+  queue: [Product],
+  cartons: [Carton],
+  rules: [Rule],
+  cap: Kilograms?,
+) -> [[Product]] {
+  unit = queue.last() else return []
+  groups = first_fit(queue[..queue.size - 1], cartons, rules, cap)
+  match groups.find_where(group => can_share(group + [unit], cartons, rules, cap)) {
+    some(at) => groups.with_item_at(at, groups[at] + [unit])
+    none => if can_share([unit], cartons, rules, cap) { groups + [[unit]] } else { groups }
+  }
+}
+
+pub spec fn contents(parcels: [Parcel]) -> [[Product]] { parcels.map(parcel => parcel.units[..]) }
 
 // Takes the units heaviest first, and puts each in the first parcel that may and can take it, or
 // else in a new one. Each parcel gets the smallest box that its units stack into.
@@ -78,6 +109,7 @@ pub fn pack(units: [Product], cartons: [Carton], rules: [Rule], cap: Kilograms?)
     accounted_for(result, product) == units.count(unit => unit.id == product)
   }
 
+  claim contents(result.parcels) == first_fit(heaviest_first(units), cartons, rules, cap)
   claim every parcel in result.parcels { is_made_from(parcel, units, cartons) }
   claim every parcel in result.parcels { is_lawful(parcel, rules, cap) }
   claim every parcel in result.parcels { is_in_smallest_box(parcel, cartons, cap) }
@@ -97,6 +129,13 @@ pub fn pack(units: [Product], cartons: [Carton], rules: [Rule], cap: Kilograms?)
 
     invariant every parcel in packing.parcels { is_in_first_box(parcel, smallest_first, cap) }
 
+    invariant contents(packing.parcels) == first_fit(queue[..done], cartons, rules, cap)
+    invariant first_open <= packing.parcels.size
+    invariant every i in 0..first_open {
+      done > 0
+        and not can_share(packing.parcels[i].units + [queue[done - 1]], smallest_first, rules, cap)
+    }
+
     // The parcels that turned the last unit away would do the same to another like it.
     if done > 0 and queue[done - 1] != next { first_open = 0 }
     first_open = packing.place(next, first_open, smallest_first, rules, cap)
@@ -114,16 +153,33 @@ fn Packing.place(
   rules: [Rule],
   cap: Kilograms?,
 ) -> Size {
+  proved require first <= @parcels.size
+  proved require every i in 0..first {
+    not can_share(@parcels[i].units + [unit], cartons, rules, cap)
+  }
+
+  proved require every parcel in @parcels {
+    is_lawful(parcel, rules, cap) and is_in_first_box(parcel, cartons, cap)
+  }
+
+  spec was = contents(old @parcels)
+  claim result <= was.size
+  claim every i in 0..result { not can_share(was[i] + [unit], cartons, rules, cap) }
+  claim if result < was.size {
+    can_share(was[result] + [unit], cartons, rules, cap)
+      and contents(@parcels) == was.with_item_at(result, was[result] + [unit])
+  } else if can_share([unit], cartons, rules, cap) {
+    contents(@parcels) == was + [[unit]]
+  } else {
+    contents(@parcels) == was
+  }
+
   claim every product: Id {
     accounted_for(self, product) == accounted_for(old self, product) + Int(unit.id == product)
   }
 
-  claim if (old @parcels).all(parcel => is_lawful(parcel, rules, cap)) {
-    every parcel in @parcels { is_lawful(parcel, rules, cap) }
-  }
-
-  claim if (old @parcels).all(parcel => is_in_first_box(parcel, cartons, cap)) {
-    every parcel in @parcels { is_in_first_box(parcel, cartons, cap) }
+  claim every parcel in @parcels {
+    is_lawful(parcel, rules, cap) and is_in_first_box(parcel, cartons, cap)
   }
 
   claim every products: List<Product> {
@@ -137,13 +193,13 @@ fn Packing.place(
 
   end = @parcels.size
   for i in first..end {
-    if rules.any(rule => forbids(rule, @parcels[i].units, unit)) { continue }
     prove every rule in rules {
-      if obeys(@parcels[i].units, rule) { obeys(@parcels[i].units + [unit], rule) }
+      obeys(@parcels[i].units + [unit], rule) == not forbids(rule, @parcels[i].units, unit)
     } by {
       adding_obeys(@parcels[i].units, unit, rule)
     }
 
+    if rules.any(rule => forbids(rule, @parcels[i].units, unit)) { continue }
     @parcels[i] = @parcels[i].with_unit(unit, cartons, cap) else continue
     return i
   }

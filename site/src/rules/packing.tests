@@ -68,6 +68,10 @@ test "each unit that no box takes is named" {
   expect pack([mug], [], [], none).unshippable == [mug]
 }
 
+test "of two units with one weight, the bulkier goes first" {
+  expect packed([Product { ..mug, weight: 1 }, pillow], []) == ["large: pillow mug"]
+}
+
 test "two products of the same weight and size are packed the same way in either order" {
   cup = Product { ..mug, id: 6, name: "cup" }
   expect packed([cup, mug], []) == packed([mug, cup], [])
