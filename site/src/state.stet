@@ -33,6 +33,9 @@ pub live checkouts = @shop.orders.map(order => check_out(@shop, order))
 pub live current =
   @checkouts.first_where(it => it.order.id == @chosen_order) else @checkouts.first()
 
+// The claims of `after` and `read_shop` don't cover Undo, or a save that goes around them.
+tested claim @shop.is_sound()
+
 pub fn show(next: Screen) { @screen = next }
 
 pub fn show_order(id: Id) { (@screen, @chosen_order) = (:workbench, id) }

@@ -20,6 +20,8 @@ pub type Change =
 
 // The shop as it would be after a change, or none if that wouldn't be sound.
 pub fn after(take shop: Shop, change: Change) -> Shop? {
+  claim if result is some(changed) { changed.is_sound() }
+
   match change {
     :product(product) => put(edit shop.products, product, it => it.id)
     :carton(carton) => put(edit shop.cartons, carton, it => it.id)
@@ -44,6 +46,9 @@ fn put<T: Copy + Owned>(edit items: List<T>, item: T, id_of: fn(T) -> Id) {
 }
 
 fn move(edit clauses: List<Clause>, id: Id, before: Id?) {
+  // Dragging a clause never loses or repeats one.
+  claim is_permutation(clauses, old clauses)
+
   moved = clauses.remove(clauses.find_where(it => it.id == id) else return)
   clauses.insert(clauses.find_where(it => it.id == before) else clauses.size, moved)
 }

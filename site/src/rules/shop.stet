@@ -37,6 +37,8 @@ pub fn Shop.empty(currency: Currency) -> Shop {
 
 // Reads a shop from the browser's storage or from a file, where anyone may have edited it.
 pub fn read_shop(text: Str) -> Shop? {
+  claim if result is some(opened) { opened.is_sound() }
+
   shop = try json.try_decode<Shop>(text)
   if shop.is_sound() { shop } else { none }
 }
@@ -82,9 +84,44 @@ pub fn Shop.ids_of(self, subject: Subject) -> List<Id> {
 
 pub fn are_distinct(numbers: [Int]) -> Bool { Set.of(numbers).size == numbers.size }
 
+spec fn has_products(shop: Shop, ids: [Id]) -> Bool {
+  every id in ids { shop.products.any(it => it.id == id) }
+}
+
+spec fn has_services(shop: Shop, ids: [Id]) -> Bool {
+  every id in ids { shop.services.any(it => it.id == id) }
+}
+
+spec fn has_places(shop: Shop, ids: [Id]) -> Bool {
+  every id in ids { shop.destinations.any(it => it.id == id) }
+}
+
+spec fn has_all_named_by(shop: Shop, rule: Rule) -> Bool {
+  match rule {
+    :alone(products) | :at_most(_, products) => has_products(shop, products)
+    :apart(these, those) => has_products(shop, these) and has_products(shop, those)
+    :weight_cap(places, _) => has_places(shop, places)
+    :ban(services, products) | :surcharge(services, products, _) =>
+      has_services(shop, services) and has_products(shop, products)
+    :allow(places, services) | :rates(services, places, _) | :free(services, places, _) =>
+      has_services(shop, services) and has_places(shop, places)
+  }
+}
+
 // Whether every id is used once, and the clauses and orders name only things that are there. The
 // page never holds a shop that isn't sound.
 pub fn Shop.is_sound(self) -> Bool {
+  claim if result {
+    every clause in @clauses { has_all_named_by(self, clause.rule) }
+  }
+
+  claim if result {
+    every order in @orders {
+      has_places(self, [order.destination])
+        and has_products(self, order.lines.map(it => it.product))
+    }
+  }
+
   ids = Subject.all.flat_map(subject => @ids_of(subject))
     + @cartons.map(it => it.id)
     + @clauses.map(it => it.id)
@@ -95,11 +132,21 @@ pub fn Shop.is_sound(self) -> Bool {
 }
 
 fn Shop.has_each(self, subject: Subject, ids: [Id]) -> Bool {
+  claim if result {
+    match subject {
+      :product => has_products(self, ids)
+      :service => has_services(self, ids)
+      :destination => has_places(self, ids)
+    }
+  }
+
   known = @ids_of(subject)
   are_distinct(ids) and ids.all(id => known.has(id))
 }
 
 fn Shop.is_sound_rule(self, rule: Rule) -> Bool {
+  claim if result { has_all_named_by(self, rule) }
+
   if rule is :rates(_, _, bands) {
     if bands.is_empty() or not are_distinct(bands.map(band => band.up_to.units)) { return false }
   }
