@@ -1,11 +1,16 @@
 import ./example { example_shop }
 import ./sentences { topic_of }
+import ./sketches { Sketch }
 
 test "a clause that's opened and saved is unchanged, and stays under its heading" {
   for rule in example_shop().rules() + [Rule.weight_cap([1], 5)] {
     expect Blanks.of(rule).finish() == rule
     expect Blanks.of(rule).kind.topic == topic_of(rule)
   }
+}
+
+test "opening and saving keeps every name in a clause's lists" (sketch: Sketch) {
+  for clause in sketch.shop().clauses { expect Blanks.of(clause.rule).finish() == clause.rule }
 }
 
 test "a clause with nothing filled in isn't finished" (kind: Kind) {

@@ -1,6 +1,10 @@
+import json
+import ./checkout { check_out }
 import ./clauses { Band, Rule }
 import ./example { example_shop, mug, oil, pan, post, town }
 import ./orders { Line }
+import ./shop { read_shop }
+import ./sketches { Sketch }
 
 expect example_shop().is_sound()
 
@@ -31,6 +35,27 @@ test "anything can be removed, in any order" (ids: List<ExampleId>) {
   for id in ids { shop = shop.without(id) }
 
   expect shop.is_sound()
+}
+
+test "any shop is accepted, and reads back as it was saved" (sketch: Sketch) {
+  shop = sketch.shop()
+  expect after(example_shop(), :everything(shop)) == shop
+  expect read_shop(json.encode(shop)) == shop
+}
+
+test "removing something changes nothing for the orders and services that don't involve it" (
+  sketch: Sketch,
+) {
+  shop = sketch.shop()
+  for id in shop.ids_of(:product) + shop.ids_of(:service) + shop.ids_of(:destination) {
+    left = after(shop, :remove(id)) else panic("a removal is never refused")
+    for order in shop.orders.filter(it => it.destination != id) {
+      rest = Order { ..order, lines: order.lines.filter(line => line.product != id) }
+      (then, now) = (check_out(shop, rest), check_out(left, rest))
+      expect left.orders.has(rest) and now.shipment == then.shipment
+      expect now.quotes.offers == then.quotes.offers.filter(offer => offer.service.id != id)
+    }
+  }
 }
 
 test "a clause moves before another, or to the end" {

@@ -1,4 +1,5 @@
 import ./example { air, bike, candle, example_shop, mug, overseas, pan, post, town }
+import ./sketches { Sketch }
 
 fn impacts_of(rule: Rule) -> List<Text> {
   var shop = example_shop()
@@ -22,14 +23,44 @@ test "an order that would be stranded is listed first" {
     == ["strands Island cottage", "alters Housewarming"]
 }
 
-test "a clause is marked just when checking out again without it makes a difference" {
-  shop = example_shop()
+fn check_marks(shop: Shop) {
   for order in shop.orders + [Order { ..shop.orders[0], lines: [] }] {
     now = check_out(shop, order)
     for clause in shop.clauses {
       then = check_out(shop.without(clause.id), order)
       differs = now.shipment != then.shipment or now.quotes.offers != then.quotes.offers
       expect shapes(shop, clause, now) == differs
+    }
+  }
+}
+
+test "a clause is marked just when checking out again without it makes a difference" {
+  check_marks(example_shop())
+}
+
+test "clauses are marked that way in any shop" (sketch: Sketch) { check_marks(sketch.shop()) }
+
+fn prices(checkout: Checkout) -> List<(Id, Int)> {
+  checkout.quotes.offers.map(offer => (offer.service.id, offer.price().units))
+}
+
+test "a preview lists just the orders whose parcels or prices would change" (sketch: Sketch) {
+  shop = sketch.shop()
+  checkouts = shop.orders.map(order => check_out(shop, order))
+  for i, clause in shop.clauses {
+    var proposed = copy shop
+    proposed.clauses[i].is_on = not clause.is_on
+    found = impacts(checkouts, proposed)
+    for now in checkouts {
+      then = check_out(proposed, now.order)
+      expected: List<Effect> = match (prices(now).is_empty(), prices(then).is_empty()) {
+        (false, true) => [:strands]
+        (true, false) => [:frees]
+        _ if now.shipment != then.shipment or prices(now) != prices(then) => [:alters]
+        else => []
+      }
+
+      expect found.filter(it => it.order == now.order.id).map(it => it.effect) == expected
     }
   }
 }
@@ -44,4 +75,12 @@ test "a clause that's switched off overrules nothing" {
   expect overruled_routes(shop, again) == ["Cargo bike to Town"]
   shop.clauses[12].is_on = false
   expect overruled_routes(shop, again).is_empty()
+}
+
+test "every route that an earlier clause prices is named, and no other" {
+  shop = example_shop()
+  later = Clause { id: 900, rule: :rates([air, post, bike], [overseas, town], []) }
+  expect overruled_routes(shop, later)
+    == ["Air mail to Overseas", "Standard post to Town", "Cargo bike to Town"]
+  expect shop.clauses.all(clause => overruled_routes(shop, clause).is_empty())
 }
