@@ -1,5 +1,6 @@
 import json
 import test_tabs { BrowserTab, css, open_tab }
+import ./rules/clauses { Band }
 import ./rules/example { example_shop }
 import ./rules/measures { Dimensions }
 import ./rules/orders { Line, max_quantity }
@@ -58,4 +59,29 @@ test "hundreds of tiny things share one box" {
 
   shop.clauses.remove_range(0, 3)
   expect open_with(shop).texts(css(".packed h3")) == ["693 units in 1 parcel"]
+}
+
+test "the heaviest, largest and dearest things that can be entered are billed exactly" {
+  set_time_limit(60s)
+  var shop = bulk_buy()
+  largest = Dimensions(500, 500, 500)
+  for edit it in shop.products { (it.size, it.weight, it.price) = (largest, 1000, 100_000) }
+  for edit it in shop.cartons { (it.size, it.max_load, it.tare) = (largest, 1000, 0) }
+  for edit it in shop.services {
+    (it.max_weight, it.max_length, it.divisor) = (1000, 500, 1000)
+  }
+
+  shop.clauses[8].rule =
+    :rates([example.post], [example.mainland], [Band { up_to: 1000, price: 99_999.99 }])
+  shop.orders[0].lines.truncate(1)
+  tab = open_with(shop)
+  expect tab.texts(css(".why"))[0] == "Parcel 1 is billed as 125000 kg, above your heaviest band."
+
+  // This is the largest box that any band can reach.
+  for edit it in shop.products { it.size.height = 400 }
+  shop.cartons[0].size.height = 400
+  shop.services[0].divisor = 100_000
+  tab.store(:local, "shop", json.encode(shop))
+  expect tab.texts(css(".totals dd")) == ["$9,900,000.00", "Free", "$9,900,000.00"]
+  expect tab.texts(css(".waived")) == ["A clause makes this free, so you waive $9,899,999.01."]
 }

@@ -88,6 +88,14 @@ test "a change that would leave the shop unsound is refused" {
   })) is none
 }
 
+test "a name is taken only by another thing of the same kind" {
+  shop = example_shop()
+  expect repeats_a_name(shop, :carton(Carton { ..shop.cartons[0], name: "small BOX" }))
+  expect repeats_a_name(shop, :service(Service { ..shop.services[0], name: "courier" }))
+  expect repeats_a_name(shop, :destination(Destination { id: 900, name: " Town" }))
+  expect not repeats_a_name(shop, :destination(Destination { id: 900, name: "Courier" }))
+}
+
 test "a quantity stops at 99, and its line goes at none" {
   var order = Order { id: 900, name: "Test", destination: town }
   order.add(pan, 98)

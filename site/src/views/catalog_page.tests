@@ -1,4 +1,4 @@
-import test_tabs { BrowserTab, css, open_tab }
+import test_tabs { BrowserTab, css, open_tab, role }
 import ../helpers { standings }
 
 with test_tabs
@@ -45,4 +45,14 @@ test "on a phone, a row's Edit and Remove don't overlap" {
   tab.resize(390, 800)
   tab.click("Catalog")
   expect not tab.bounding_box("Edit Olive oil").overlaps(tab.bounding_box("Remove Olive oil"))
+}
+
+test "each table's button adds its own kind of thing" {
+  tab = open_tab("/")
+  tab.click("Catalog")
+  for noun in ["product", "box", "service", "destination"] {
+    tab.click("Add a {noun}")
+    expect tab.is_visible("About this {noun}") and tab.value(role(:field, "Name")) == ""
+    tab.click("Cancel")
+  }
 }

@@ -33,6 +33,26 @@ test "Undo doesn't erase a save that this tab hasn't heard of yet" {
   expect tab.stored(:local, "shop") == renamed
 }
 
+test "neither Redo nor a change erases a save that this tab hasn't heard of yet" {
+  tab = open_tab("/")
+  for button in ["One more Cookbook", "Undo the last change"] { tab.click(button) }
+  renamed = tab.stored(:local, "shop")?.replace("Guest room", "Attic")
+  tab.store(:local, "shop", renamed, is_heard: false)
+  (pressed, books) = each(("Redo", "1"), ("One more Cookbook", "2"))
+  tab.click(pressed)
+  tab.reload()
+  expect tab.texts(css(".tile strong"))[1] == "Attic" and tab.texts(css(".quantity"))[4] == books
+}
+
+test "opening the shop that's already open offers no Undo of some earlier step" {
+  tab = open_tab("/")
+  for item in ["One more Cookbook", "One fewer Cookbook", "More", "Go back to the example"] {
+    tab.click(item)
+  }
+
+  expect tab.is_visible("That shop is already open.") and not tab.is_visible("Undo")
+}
+
 test "a downloaded shop opens again" {
   tab = open_tab("/")
   tab.click("One fewer Olive oil")
@@ -60,6 +80,35 @@ test "a damaged save is reported" {
   tab.store(:local, "shop", "nonsense")
   tab.reload()
   expect tab.has_text(css(".alert"), "couldn't be read") and standings(tab).size == 7
+}
+
+test "a save that names something missing, or is out of range, counts as damaged" {
+  tab = open_tab("/")
+  tab.click("One fewer Olive oil")
+  (good, bad) = each(
+    (`"product":7`, `"product":999`),
+    (`"id":12`, `"id":11`),
+    (`"id":102`, `"id":101`),
+    (`"id":42`, `"id":41`),
+    (`"quantity":4`, `"quantity":100`),
+    (`"length":110`, `"length":501`),
+    (`"divisor":6000`, `"divisor":0`),
+  )
+  tab.store(:local, "shop", tab.stored(:local, "shop")?.replace(good, bad))
+  tab.reload()
+  expect tab.has_text(css(".alert"), "couldn't be read") and standings(tab)[0] == "From $26.40"
+}
+
+test "a file's ids stay apart, even where JavaScript's numbers would run them together" {
+  tab = open_tab("/")
+  tab.click("One fewer Olive oil")
+  saved = tab.stored(:local, "shop") else panic("it was saved")
+  edited =
+    saved.replace(`"id":41`, `"id":9007199254740992`).replace(`"id":42`, `"id":9007199254740993`)
+  choose_file(tab, "edited.json", edited)
+  expect tab.is_visible("Opened the file.")
+  tab.click("Remove this order")
+  expect standings(tab).size == 6
 }
 
 test "with the storage full, changes still add up and can be downloaded" {
