@@ -14,6 +14,15 @@ pub fn quantity_of(lines: [Line], product: Id) -> Int {
 
 // Adds units of a product, or takes them away, and stops at none or at the most that's allowed.
 pub fn Order.add(edit self, product: Id, units: Int) {
+  claim every other: Id {
+    other == product or quantity_of(@lines, other) == quantity_of(old @lines, other)
+  }
+
+  // An order in a sound shop has at most one line for each product.
+  claim if (old @lines).count(line => line.product == product) <= 1 {
+    quantity_of(@lines, product) == max(0, min(quantity_of(old @lines, product) + units, 99))
+  }
+
   wanted = min(quantity_of(@lines, product) + units, max_quantity)
   quantity = Quantity.of(wanted) else return @lines.retain(line => line.product != product)
   if edit @lines.first_where(it => it.product == product) is some(line) {
