@@ -15,6 +15,10 @@ import ./views/order_list { OrderList }
 import ./views/rulebook { Rulebook }
 import ./views/toolbar { Toolbar }
 
+// Nothing is saved except by `state.make`, Undo or Redo, even in a handler that's added later.
+claim never uses Storage.set except [state.keep]
+claim never uses state.keep except [state.make, state.undo, state.redo]
+
 type Shortcut = undo | redo
 
 const commands = [

@@ -33,7 +33,8 @@ pub live checkouts = @shop.orders.map(order => check_out(@shop, order))
 pub live current =
   @checkouts.first_where(it => it.order.id == @chosen_order) else @checkouts.first()
 
-// The claims of `after` and `read_shop` don't cover Undo, or a save that goes around them.
+// The proofs stop at `after` and `read_shop`, so this watches what the page does with their
+// answers.
 tested claim @shop.is_sound()
 
 pub fn show(next: Screen) { @screen = next }
