@@ -82,6 +82,18 @@ test "delivery is free from the threshold up, on its own route only" {
   expect post_price([[mug]], [:free([van.id], [home], 1), :free([post.id], [abroad], 1)]) == 4
 }
 
+test "a clause covers every name in its lists, and not just the first" {
+  (carriers, places, goods) = ([van.id, post.id], [abroad, home], [oil.id, mug.id])
+  expect post_price([[mug]], [:free(carriers, places, 1)]) == 0
+  expect post_price([[mug]], [:rates(carriers, places, [Band { up_to: 2, price: 1 }])]) == 1
+  expect post_price([[pan, mug]], [:surcharge(carriers, goods, 1)]) == 13
+  expect post_price([[pan, mug]], [:ban(carriers, goods)]) fails :parcel(0, :banned("mug"))
+}
+
+test "surcharges add up, and a route is found after hundreds of other clauses" {
+  expect post_price([[mug]], List.filled(300, Rule.surcharge([post.id], [mug.id], 0.01))) == 7
+}
+
 test "the cheapest offer is first, and the services that refuse are kept with their reasons" {
   rules = [allowed, priced, :surcharge([post.id], [mug.id], 1)]
   both = quote_all([post, van], shipment_of([[mug]]), rules)
