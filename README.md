@@ -26,7 +26,9 @@ one.
 ## The rules that it keeps
 
 These are **proved** of `check_out`, in site/src/rules/checkout.stet, and of the functions under it.
-They hold for every shop and order for which it returns.
+They hold for every shop and order for which it returns, under the clauses that are switched on.
+
+Packing:
 
 - Every unit ordered is in exactly one parcel or is named as unshippable. Units of a product are
   alike, so this is proved by counting each product.
@@ -34,26 +36,47 @@ They hold for every shop and order for which it returns.
   weight limit.
 - Products that are marked to travel apart never share a box, and one that travels alone shares with
   nothing. Limits per box and limits on a parcel's weight are kept too.
+- Each parcel's box and units are the catalog's own, and it weighs what they add up to. No box is
+  overloaded, and nothing in it is squashed, sticks out or overlaps something else.
+- Units go heaviest first, and of two with one weight, the bulkier goes first. Each joins the first
+  parcel that the clauses let it share, if some box takes them together.
+- Each parcel is in the box of least volume that takes it.
+
+Delivery:
+
 - A service is offered only if it accepts every parcel: none is too heavy, too long or above its
   bands, and none holds a product that's kept off that service. A service that passes that test, and
-  is allowed and priced for the destination, is always offered for a fully packed order.
+  that clauses allow and price for the destination, is always offered for a fully packed order.
+- For such an order, each of the shop's services is offered or refused just once. The cheapest offer
+  is first, and the cause that's found for a refusal is true.
 - Nothing is offered for an empty order, or for one with an unshippable unit.
 - Each parcel is charged once, in the lightest band that reaches its weight or its bulk, whichever
-  is greater. That band comes from a clause about the same service and destination.
+  is greater. That band comes from the first clause that prices the service to that destination.
+  Each surcharge that applies to the parcel is added once.
+- Delivery is free if the goods, at the catalog's prices, reach the threshold of a clause about that
+  service and destination. Otherwise it costs the sum of the parcels' charges, and never less than
+  any one parcel's band.
 
-The code and those claims share some helpers that are **only tested**: adding up a parcel's weight,
-finding the clause that allows a service, and finding the first clause that prices it. That nothing
-sticks out of its box or overlaps something else is proved too, but from two small geometry helpers,
-which a test checks cubic centimeter by cubic centimeter.
+### Where the proofs stop
 
-These are also **only tested**:
+These are **only tested**:
 
-- That units go heaviest first into the first parcel that takes them, in the smallest box. A test
-  compares this with a slow packer.
-- Surcharges, free delivery and totals.
-- The previews, the reasons, the pictures and all else that the page shows, and saving and Undo.
+- How well things are fitted into a box. Above, a box "takes" several units if it can carry them
+  within the weight limit and the page's stacker finds each a place, so a stacker that gave up too
+  soon would still pass the proofs. A test compares it with a slow one, and another checks that
+  nothing floats.
+- Which of two boxes with one volume is used.
+- That `check_out` returns, and soon. Tests try generated shops, orders of 693 units and the largest
+  figures that can be entered.
+- All that the page draws or words, such as the reasons, the pictures, the coverage table and the
+  buyer's total with the goods. The previews and the marks on clauses are also tested on generated
+  shops.
+- That a change does what was asked, that a fair one is accepted, and that saving, files and Undo
+  work. The compiler checks that the shop is only saved by `state.make`, Undo and Redo.
 
-That clauses and orders name only things that exist is checked at every change and every load.
+That clauses and orders name only things that exist, and that no id is used twice, is **checked at
+run time**, at every change and every load. It's proved that a shop which passes that check has all
+that it names. The part about ids is only tested, and so is that Undo brings back a shop that passes.
 
 ## Where the brief was silent
 
@@ -61,6 +84,8 @@ That clauses and orders name only things that exist is checked at every change a
   a service with a low limit, add a clause that limits a parcel's weight.
 - Things are rigid blocks that may be turned any way, and are placed one at a time. So a person may
   find a tighter or a cheaper packing than the page does.
+- Of two boxes with one volume, the one that was added first is used. Products of one weight and
+  volume go in a fixed order, whichever the buyer picked first.
 - A parcel's weight includes its box. Its bulk is the box's volume over the service's divisor,
   rounded up to the gram. A box has one size, inside and out.
 - A service's weight limit is for the weight on the scale. A band includes its own top weight.
@@ -68,7 +93,9 @@ That clauses and orders name only things that exist is checked at every change a
   and the second shows a warning. Surcharges add up, and free delivery waives them too.
 - Sizes are whole centimeters up to 500, weights go from a gram to 1,000 kg, and an order has up to
   99 of each product. Changing the currency changes only its sign.
-- A change in another tab shows here at once, and clears this tab's Undo.
+- A form refuses a name that another thing of its kind has. A file isn't checked for that.
+- Undo goes back up to 200 changes. A change in another tab shows here at once, and clears this
+  tab's Undo.
 
 ## The code
 
