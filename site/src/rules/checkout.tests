@@ -1,5 +1,6 @@
 import ./clauses { Clause }
 import ./example { example_shop }
+import ./measures { Dimensions }
 import ./orders { Line }
 
 fn options(shop: Shop, order: Order) -> Text {
@@ -51,4 +52,11 @@ test "the order of the lines makes no difference" (quantities: [Few; 7]) {
   forward = check_out(shop, Order { ..shop.orders[0], lines })
   backward = check_out(shop, Order { ..shop.orders[0], lines: lines.reversed() })
   expect forward.shipment == backward.shipment and forward.quotes == backward.quotes
+}
+
+test "three mugs cost the same to send, whichever side was entered as their length" {
+  var shop = example_shop()
+  shop.products[3].size = each(Dimensions(13, 10, 10), Dimensions(10, 13, 10))
+  mugs = Order { ..shop.orders[0], lines: [Line { product: example.mug, quantity: 3 }] }
+  expect options(shop, mugs) == "Standard post 5.20, Courier 9.50"
 }
