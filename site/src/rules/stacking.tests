@@ -105,3 +105,35 @@ test "remembering corners and misfits changes nothing" (
     if expected is some(spot) { expect stack.spots.last() == spot }
   }
 }
+
+// Which of the things find a place, if each is tried in turn.
+fn placed(room: Dimensions, shapes: [Dimensions], things: [Shape]) -> List<Bool> {
+  var stack = Stack {}, answers = List<Bool>()
+  for thing in things { answers.push(stack.add(shapes[thing], room)) }
+
+  answers
+}
+
+type Turn = Int where 0 <= it <= 5
+
+test "what fits doesn't depend on the order in which a thing's sides were entered" (
+  shapes: [(Side, Side, Side, Turn); 3],
+  spare: (Side, Side, Side),
+  things: [Shape; 24],
+) {
+  room = Dimensions(2 + spare.0, 2 + spare.1, 2 + spare.2)
+  entered = shapes.map(it => Dimensions(it.0, it.1, it.2))
+  turned = shapes.map(it => turns(Dimensions(it.0, it.1, it.2))[it.3])
+  expect placed(room, turned, things) == placed(room, entered, things)
+}
+
+test "what fits doesn't depend on which side of a box's floor was called its length" (
+  shapes: [(Side, Side, Side); 3],
+  spare: (Side, Side, Side),
+  things: [Shape; 24],
+) {
+  room = Dimensions(2 + spare.0, 2 + spare.1, 2 + spare.2)
+  turned = Dimensions(room.width, room.length, room.height)
+  sizes = shapes.map(it => Dimensions(it.0, it.1, it.2))
+  expect placed(turned, sizes, things) == placed(room, sizes, things)
+}
