@@ -83,7 +83,8 @@ that it names. The part about ids is only tested, and so is what Undo and Redo b
 - An order is packed once, and every service is asked about the same parcels. To split an order for
   a service with a low limit, add a clause that limits a parcel's weight.
 - Things are rigid blocks that may be turned any way, and are placed one at a time. So a person may
-  find a tighter or a cheaper packing than the page does.
+  find a tighter or a cheaper packing than the page does. It doesn't matter in which order a
+  product's sides are entered, or a box's length and width. A box is filled up its height.
 - Of two boxes with one volume, the one that was added first is used. Products of one weight and
   volume go in a fixed order, whichever the buyer picked first.
 - A parcel's weight includes its box. Its bulk is the box's volume over the service's divisor,

@@ -101,6 +101,8 @@ pub proof fn stacked_things_really_fit(
 // one after another, so remembering the last size that didn't fit saves most of the search.
 data Corner { x: Int, y: Int, z: Int, misfit: Dimensions? = none }
 
+fn Corner.rank(self, room: Dimensions) -> (Int, (Int, Int)) { (@z, across_and_along(room, @x, @y)) }
+
 fn Spot.covers(self, corner: Corner) -> Bool {
   @z <= corner.z < @z_end() and @y <= corner.y < @y_end() and @x <= corner.x < @x_end()
 }
@@ -128,16 +130,22 @@ pub fn Stack.add(edit self, size: Dimensions, room: Dimensions) -> Bool {
 
   spot = found else return false
   @spots.push(spot)
-  update_corners(edit @corners, spot, @spots)
+  update_corners(edit @corners, spot, @spots, room)
   true
 }
 
-fn flattest_first(size: Dimensions) -> List<Dimensions> {
-  turns(size).sorted_by(turn => turn.height)
+// Two distances on a box's floor, as how far they go across its longer side and then along it. Ties
+// are broken by these, so that it doesn't matter which side was entered as the length.
+fn across_and_along(room: Dimensions, x: Int, y: Int) -> (Int, Int) {
+  if room.length >= room.width { (y, x) } else { (x, y) }
+}
+
+fn flattest_first(size: Dimensions, room: Dimensions) -> List<Dimensions> {
+  turns(size).sorted_by(turn => (turn.height, across_and_along(room, turn.length, turn.width)))
 }
 
 fn first_spot(size: Dimensions, room: Dimensions) -> Spot? {
-  at_origin = flattest_first(size).map(turn => Spot { x: 0, y: 0, z: 0, size: turn })
+  at_origin = flattest_first(size, room).map(turn => Spot { x: 0, y: 0, z: 0, size: turn })
   at_origin.first_where(spot => spot.is_inside(room))
 }
 
@@ -149,7 +157,7 @@ fn next_spot(
 ) -> Spot? {
   claim if result is some(spot) { is_place_for(spot, size, room, taken) }
 
-  ways = flattest_first(size)
+  ways = flattest_first(size, room)
   for edit corner in corners {
     if corner.misfit == size { continue }
     for turn in ways {
@@ -165,7 +173,7 @@ fn next_spot(
 }
 
 // Swaps the corners that a new spot covers for those that it opens, and keeps the lowest first.
-fn update_corners(edit corners: List<Corner>, spot: Spot, taken: [Spot]) {
+fn update_corners(edit corners: List<Corner>, spot: Spot, taken: [Spot], room: Dimensions) {
   corners.retain(corner => not spot.covers(corner))
 
   // What didn't fit at the height of the spot's top may only have lacked something to rest on.
@@ -181,7 +189,7 @@ fn update_corners(edit corners: List<Corner>, spot: Spot, taken: [Spot]) {
   ]
   for new in opened {
     if taken.any(other => other.covers(new)) { continue }
-    corners.insert(corners.partition_point(it => (it.z, it.y, it.x) < (new.z, new.y, new.x)), new)
+    corners.insert(corners.partition_point(it => it.rank(room) < new.rank(room)), new)
   }
 }
 

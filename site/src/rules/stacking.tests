@@ -71,8 +71,18 @@ fn can_rest_at(spot: Spot, room: Dimensions, taken: [Spot]) -> Bool {
     and (spot.z == 0 or in_line.any(it => it.z + it.size.height == spot.z))
 }
 
+fn swapped(size: Dimensions) -> Dimensions { Dimensions(size.width, size.length, size.height) }
+
+fn mirrored(spot: Spot) -> Spot {
+  Spot { x: spot.y, y: spot.x, z: spot.z, size: swapped(spot.size) }
+}
+
 // The same method with nothing remembered. It works out every corner afresh, and tries each.
 fn find_spot_slowly(size: Dimensions, room: Dimensions, taken: [Spot]) -> Spot? {
+  if room.width > room.length {
+    return find_spot_slowly(size, swapped(room), taken.map(mirrored)).map(mirrored)
+  }
+
   var corners: List<(Int, Int, Int)> = [(0, 0, 0)]
   for it in taken {
     corners.push((it.z, it.y, it.x + it.size.length))
@@ -82,7 +92,9 @@ fn find_spot_slowly(size: Dimensions, room: Dimensions, taken: [Spot]) -> Spot? 
 
   for (z, y, x) in corners.sorted() {
     fitting = turns(size).filter(turn => can_rest_at(Spot { x, y, z, size: turn }, room, taken))
-    if fitting.min_by(turn => turn.height) is some(turn) { return Spot { x, y, z, size: turn } }
+    if fitting.min_by(turn => (turn.height, -turn.length)) is some(turn) {
+      return Spot { x, y, z, size: turn }
+    }
   }
 
   none
@@ -133,7 +145,6 @@ test "what fits doesn't depend on which side of a box's floor was called its len
   things: [Shape; 24],
 ) {
   room = Dimensions(2 + spare.0, 2 + spare.1, 2 + spare.2)
-  turned = Dimensions(room.width, room.length, room.height)
   sizes = shapes.map(it => Dimensions(it.0, it.1, it.2))
-  expect placed(turned, sizes, things) == placed(room, sizes, things)
+  expect placed(swapped(room), sizes, things) == placed(room, sizes, things)
 }
