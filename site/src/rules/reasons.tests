@@ -2,6 +2,7 @@ import ./checkout { check_out }
 import ./clauses { Clause }
 import ./example { example_shop }
 import ./fixtures { large, mug, oar, oil, pan, pillow, small }
+import ./measures { Dimensions }
 import ./packing { pack }
 import ./quotes { Refusal }
 
@@ -14,6 +15,13 @@ expect reasons_for([oil, mug], [:alone([oil.id])]) == ["Travels alone", ""]
 expect reasons_for([pan, mug], [:apart([pan.id], [mug.id])]) == ["", "Kept apart"]
 expect reasons_for([mug, mug], [:at_most(1, [mug.id])]) == ["", "Limit per box"]
 expect reasons_for([pillow, pillow, pillow], []) == ["", "Others are full"]
+
+test "a clause isn't blamed for a parcel that there was no room for anyway" {
+  // The pillow doesn't fit on the pot. The mug does, but only goes in afterward.
+  pot = Product { ..pan, size: Dimensions(40, 40, 30) }
+  expect reasons_for([pot, pillow, mug], [:apart([pillow.id], [mug.id])]) == ["", "Others are full"]
+  expect reasons_for([pot, pillow], [:apart([pot.id], [pillow.id])]) == ["", "Others are full"]
+}
 
 test "a refusal names the parcel and the limit that it's over" {
   air = example_shop().services[2]

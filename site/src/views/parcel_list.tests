@@ -26,6 +26,13 @@ test "each parcel lists its box, its contents and why it's separate" {
   expect tab.texts(css(".parcel .note")) == ["Travels alone", "Kept apart"]
 }
 
+test "a parcel that a weight limit splits off doesn't call the other one full" {
+  tab = open_tab("/")
+  open_order(tab, "Pair of pans")
+  for button in ["Pack lighter for Air mail", "Save"] { tab.click(button) }
+  expect tab.texts(css(".parcel .note")) == ["Weight limit"]
+}
+
 test "pointing at a product fades the rest of its box" {
   tab = open_tab("/")
   tab.hover(css(".contents li", text: "1 × Cast iron pan"))
