@@ -72,11 +72,15 @@ spec fn may_go_before(one: Product, other: Product) -> Bool {
   one.id <= other.id
 }
 
+pub fn packing_rank(unit: Product) -> (Int, Int, Id) {
+  (-unit.weight.units, -unit.size.volume(), unit.id)
+}
+
 pub fn heaviest_first(units: [Product]) -> List<Product> {
   claim is_permutation(result, units)
   claim every i in 1..result.size { may_go_before(result[i - 1], result[i]) }
 
-  units.sorted_by(unit => (-unit.weight.units, -unit.size.volume(), unit.id))
+  units.sorted_by(unit => packing_rank(unit))
 }
 
 spec fn can_share(units: [Product], cartons: [Carton], rules: [Rule], cap: Kilograms?) -> Bool {

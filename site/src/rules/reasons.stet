@@ -1,9 +1,10 @@
 // Says in words why an order came out as it did.
-import ./catalog { Product }
+import ./catalog { Carton, Product }
 import ./checkout { Checkout, Standing, cap_for }
 import ./clauses { Rule }
-import ./measures { Money, kg }
-import ./parcels { Parcel, forbids }
+import ./measures { Kilograms, Money, kg }
+import ./packing { packing_rank }
+import ./parcels { Parcel, box_up, forbids }
 import ./quotes { Refused }
 import ./shop { Shop }
 import ./stacking { fits_when_turned }
@@ -46,23 +47,37 @@ pub fn why_refused(refused: Refused, destination: Str) -> Text {
   }
 }
 
-// Why a parcel's heaviest unit can't join the parcels before it.
-pub fn why_separate(parcels: [Parcel], index: Int, rules: [Rule]) -> Text? {
+// Why a parcel's first unit didn't join the parcels before it. A clause about sharing is only
+// blamed if it kept the unit out of a parcel that could have taken it.
+pub fn why_separate(
+  parcels: [Parcel],
+  index: Int,
+  cartons: [Carton],
+  rules: [Rule],
+  cap: Kilograms?,
+) -> Text? {
   unit = parcels[index].units[0]
   if rules.any(rule => rule is :alone(products) and products.has(unit.id)) {
     return "Travels alone"
   }
 
-  shareable = parcels[..index].filter(parcel => {
-    not rules.any(rule => rule is :alone(products) and parcel.holds_any(products))
-  })
+  var note: Text? = none
+  for parcel in parcels[..index] {
+    if rules.any(rule => rule is :alone(products) and parcel.holds_any(products)) { continue }
 
-  if shareable.is_empty() { return none }
-  match rules.first_where(rule => shareable.any(parcel => forbids(rule, parcel.units, unit))) {
-    some(:apart(_, _)) => "Kept apart"
-    some(_) => "Limit per box"
-    none => "Others are full"
+    held_then = parcel.units.filter(other => packing_rank(other) <= packing_rank(unit))
+    together = held_then + [unit]
+    if box_up(together, cartons, none) is none {
+      note = note else "Others are full"
+    } else if box_up(together, cartons, cap) is none {
+      note = "Weight limit"
+    } else {
+      is_apart = rules.any(rule => rule is :apart(_, _) and forbids(rule, held_then, unit))
+      return if is_apart { "Kept apart" } else { "Limit per box" }
+    }
   }
+
+  note
 }
 
 pub data Tally { product: Product, count: Int }

@@ -10,7 +10,7 @@ import ./sketches { Sketch }
 
 fn reasons_for(units: [Product], rules: [Rule]) -> List<Text> {
   parcels = pack(units, [small, large], rules, none).parcels
-  List.filled_by(parcels.size, i => why_separate(parcels, i, rules) else "")
+  List.filled_by(parcels.size, i => why_separate(parcels, i, [small, large], rules, none) else "")
 }
 
 expect reasons_for([oil, mug], [:alone([oil.id])]) == ["Travels alone", ""]
@@ -59,8 +59,9 @@ test "each parcel's note was true when the parcel was started" (sketch: Sketch) 
   shop = sketch.shop()
   for order in shop.orders {
     checkout = check_out(shop, order)
+    cap = cap_for(shop.rules(), order.destination)
     for i in 0..checkout.shipment.parcels.size {
-      note = why_separate(checkout.shipment.parcels, i, shop.rules()) else ""
+      note = why_separate(checkout.shipment.parcels, i, shop.cartons, shop.rules(), cap) else ""
       expect is_true_note(note, i, shop, checkout)
     }
   }

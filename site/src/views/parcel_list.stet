@@ -2,7 +2,7 @@
 import icons { Icon }
 import ../rules/billing { Charge }
 import ../rules/catalog { Id }
-import ../rules/checkout { Checkout }
+import ../rules/checkout { Checkout, cap_for }
 import ../rules/isometric
 import ../rules/measures { Kilograms, kg }
 import ../rules/parcels { Parcel }
@@ -18,6 +18,7 @@ pub view ParcelList(checkout: Checkout, offer: Offer?) {
   live packed = @parcels.sum(parcel => Int(parcel.units.size))
   live largest = @parcels.map(parcel => isometric.extent(parcel.carton.size)).max() else 0.0
   live rules = state.shop.rules()
+  live cap = cap_for(@rules, checkout.order.destination)
 
   <section class="packed" aria-label="Parcels">
     <h3 class="eyebrow">
@@ -41,7 +42,7 @@ pub view ParcelList(checkout: Checkout, offer: Offer?) {
           number={i + 1}
           charge={offer?.charges.get(i)}
           largest={@largest}
-          note={why_separate(@parcels, i, @rules)}
+          note={why_separate(@parcels, i, state.shop.cartons, @rules, @cap)}
         />
       }
     </ol>
