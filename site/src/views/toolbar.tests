@@ -66,6 +66,23 @@ test "a downloaded shop opens again" {
   expect standings(tab)[0] == "From $19.70"
 }
 
+test "a shop that has been worked on isn't replaced without a yes" {
+  tab = open_tab("/")
+  for button in ["Download", "One more Cookbook"] { tab.click(button) }
+  saved = tab.stored(:local, "shop")
+  way = each("Go back to the example", "Start an empty shop", "Open")
+  if way == "Open" {
+    choose_file(tab, "old.json", tab.downloads()[0].text())
+  } else {
+    for item in ["More", way] { tab.click(item) }
+  }
+
+  expect tab.stored(:local, "shop") == saved
+  tab.click("Cancel")
+  tab.reload()
+  expect tab.texts(css(".quantity"))[4] == "2"
+}
+
 test "a file that isn't a sound shop changes nothing" {
   tab = open_tab("/")
   tab.click("One fewer Olive oil")
