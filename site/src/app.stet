@@ -19,6 +19,11 @@ import ./views/toolbar { Toolbar }
 claim never uses Storage.set except [state.keep]
 claim never uses state.keep except [state.make, state.undo, state.redo]
 
+// Undo doesn't outlast the tab, so the shopkeeper's work is never replaced unless she agrees.
+claim before state.make(change) {
+  change is not :everything(_) or dialog.confirm returned true or state.holds_work returned false
+}
+
 type Shortcut = undo | redo
 
 const commands = [

@@ -44,6 +44,11 @@ pub fn show_order(id: Id) { (@screen, @chosen_order) = (:workbench, id) }
 // Ids are random, so that neither Undo nor a second tab hands one out twice.
 pub fn new_id() -> Id { Random.below(1 << 48) }
 
+// Whether the shop has anything that the menu couldn't bring back.
+pub fn holds_work() -> Bool {
+  @shop != example_shop() and @shop != Shop.empty(@shop.currency)
+}
+
 // Makes a change as one step that can be undone, and returns whether it was made.
 pub fn make(change: Change) -> ignorable Bool {
   @store.read_again()
