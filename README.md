@@ -21,7 +21,7 @@ experimental, and it has only been tried in Chromium.
 
 The example shop has three orders with no way to ship. See if you can free them. Changes can be
 undone until you reload, a shop can be downloaded and opened again, and the ⋯ menu starts an empty
-one.
+one. The page asks before it replaces a shop that you've worked on.
 
 ## The rules that it keeps
 

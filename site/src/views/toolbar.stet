@@ -3,6 +3,7 @@ import browser
 import icons { Icon }
 import json
 import uploads
+import widgets/dialog
 import widgets/menus
 import widgets/toasts
 import ../rules/example { example_shop }
@@ -63,9 +64,21 @@ view MoreMenu() {
   </menus.Menu>
 }
 
-fn replace_shop(replacement: Shop, news: Str) {
+action replace_shop(replacement: Shop, news: Text) {
+  queue if running
+
   // Nothing is recorded for a shop that's the same, so an Undo would take back some earlier step.
   if replacement == state.shop { return toasts.show("That shop is already open.") }
+  if state.holds_work() {
+    is_sure = await dialog.confirm(
+      "Replace your shop?",
+      detail: "Undo can only bring it back until you leave this page. To keep it, download it first.",
+      accept: "Replace",
+      is_destructive: true,
+    )
+    if not is_sure { return }
+  }
+
   if state.make(:everything(replacement)) { state.offer_undo(news) }
 }
 

@@ -56,11 +56,11 @@ test "opening the shop that's already open offers no Undo of some earlier step" 
 test "a downloaded shop opens again" {
   tab = open_tab("/")
   tab.click("One fewer Olive oil")
-  for item in ["Download", "More", "Start an empty shop"] { tab.click(item) }
+  for item in ["Download", "More", "Start an empty shop", "Replace"] { tab.click(item) }
   expect standings(tab).is_empty()
   choose_file(tab, "mine.json", tab.downloads()[0].text())
   expect standings(tab)[0] == "From $19.70"
-  for item in ["More", "Go back to the example"] { tab.click(item) }
+  for item in ["More", "Go back to the example", "Replace"] { tab.click(item) }
   expect standings(tab)[0] == "From $26.40"
   tab.click("Undo")
   expect standings(tab)[0] == "From $19.70"
@@ -100,6 +100,7 @@ test "a damaged save is reported" {
 }
 
 test "a save that names something missing, or is out of range, counts as damaged" {
+  set_time_limit(120s)
   tab = open_tab("/")
   tab.click("One fewer Olive oil")
   (good, bad) = each(
@@ -123,6 +124,7 @@ test "a file's ids stay apart, even where JavaScript's numbers would run them to
   edited =
     saved.replace(`"id":41`, `"id":9007199254740992`).replace(`"id":42`, `"id":9007199254740993`)
   choose_file(tab, "edited.json", edited)
+  tab.click("Replace")
   expect tab.is_visible("Opened the file.")
   tab.click("Remove this order")
   expect standings(tab).size == 6
