@@ -137,6 +137,21 @@ test "a clause isn't saved if another tab has removed what it names" {
   expect second.count(css(".clause")) == 0
 }
 
+test "a form that was left open asks before it replaces another tab's prices" {
+  (first, second) = (open_tab("/"), open_tab("/"))
+  for tab in [first, second] { tab.click("Edit: Price Standard post to Town and Mainland") }
+  second.type("Price of band 1", "4.44")
+  second.click("Save")
+  first.type("Price of band 2", "5.55")
+  first.click("Save")
+  expect second.texts(css(".bands > span"))[..2] == ["to 1 kg $4.44", "to 2 kg $5.20"]
+
+  first.click("Go back")
+  expect first.value("Price of band 2") == "5.55" and first.is_disabled("Undo the last change")
+  for button in ["Save", "Save mine"] { first.click(button) }
+  expect second.texts(css(".bands > span"))[..2] == ["to 1 kg $3.90", "to 2 kg $5.55"]
+}
+
 test "Escape closes an open list before it closes the form, and a double Save adds one clause" {
   tab = open_tab("/")
   start(tab, "packing", "Keep apart")
