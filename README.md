@@ -96,7 +96,8 @@ that it names. The part about ids is only tested, and so is what Undo and Redo b
   99 of each product. Changing the currency changes only its sign.
 - A form refuses a name that another thing of its kind has. A file isn't checked for that.
 - Undo goes back up to 200 changes. A change in another tab shows here at once, and clears this
-  tab's Undo.
+  tab's Undo. An open clause form keeps what it began with, and asks before it saves over a newer
+  version.
 
 ## The code
 

@@ -51,7 +51,13 @@ pub fn holds_work() -> Bool {
 
 // Makes a change as one step that can be undone, and returns whether it was made.
 pub fn make(change: Change) -> ignorable Bool {
+  seen = copy @shop
   @store.read_again()
+  if changes.is_stale(change, seen, @shop) {
+    toasts.show("Another tab has just changed that. Have a look, and try again.", kind: :error)
+    return false
+  }
+
   changed = changes.after(@shop, change) else {
     toasts.show("That names something that's no longer in the shop.", kind: :error)
     return false

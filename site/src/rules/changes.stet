@@ -53,6 +53,24 @@ fn move(edit clauses: List<Clause>, id: Id, before: Id?) {
   clauses.insert(clauses.find_where(it => it.id == before) else clauses.size, moved)
 }
 
+// Whether a change that was made while looking at `seen` would replace something that's newer.
+pub fn is_stale(change: Change, seen: Shop, now: Shop) -> Bool {
+  match change {
+    :product(new) => differs(seen.products, now.products, it => it.id == new.id)
+    :carton(new) => differs(seen.cartons, now.cartons, it => it.id == new.id)
+    :service(new) => differs(seen.services, now.services, it => it.id == new.id)
+    :destination(new) => differs(seen.destinations, now.destinations, it => it.id == new.id)
+    :clause(new) => differs(seen.clauses, now.clauses, it => it.id == new.id)
+    :order(new) => differs(seen.orders, now.orders, it => it.id == new.id)
+    :move_clause(_, _) | :remove(_) | :currency(_) => false
+    :everything(_) => seen != now
+  }
+}
+
+fn differs<T: Equal>(seen: [T], now: [T], is_wanted: fn(T) -> Bool) -> Bool {
+  seen.first_where(is_wanted) != now.first_where(is_wanted)
+}
+
 // Whether a change would give two things of one kind the same name, which would make the sentences
 // about them ambiguous.
 pub fn repeats_a_name(shop: Shop, change: Change) -> Bool {

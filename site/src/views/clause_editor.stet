@@ -1,4 +1,5 @@
 // The dialog in which a clause is written. It shows what the clause would do before it's saved.
+import widgets/dialog
 import ../rules/blanks { Blanks }
 import ../rules/catalog { Id }
 import ../rules/changes
@@ -33,6 +34,17 @@ fn progress_of(id: Id, blanks: Blanks) -> Progress {
   :ready(Clause { id, rule, is_on })
 }
 
+// Asks first if the saved clause is no longer the one that the form began with.
+fn may_replace(id: Id, start: Blanks) -> Bool {
+  if not state.shop.clauses.any(it => it.id == id and Blanks.of(it.rule) != start) { return true }
+  await dialog.confirm(
+    "This clause has changed since you opened it",
+    detail: "If you save yours, it replaces that change.",
+    accept: "Save mine",
+    decline: "Go back",
+  )
+}
+
 view ClauseForm(id: Id, start: Blanks, on.close) {
   var filled = start
   var has_tried = false
@@ -41,11 +53,12 @@ view ClauseForm(id: Id, start: Blanks, on.close) {
 
   fn save() {
     @has_tried = true
-    if @progress is :ready(clause) and state.make(:clause(clause)) { on.close() }
+    if @progress is :ready(_) and not await may_replace(id, start) { return }
+    if @progress is :ready(clause) and state.make(:clause(clause)) { await on.close() }
   }
 
   <FormDialog title={start.kind.title} on.close={on.close()}>
-    <form on.submit={save()}>
+    <form on.submit={await save()}>
       <ClauseFields blanks={edit @filled}/>
       <div class="preview" aria-live="polite">
         <h3 class="eyebrow">"What this would change"</h3>
