@@ -1,5 +1,5 @@
 import json
-import test_tabs { open_tab }
+import test_tabs { BrowserTab, open_tab }
 
 with test_tabs
 
@@ -28,4 +28,36 @@ test "no control saves over a change to the same thing that this tab hasn't show
 
   expect tab.stored(:local, "shop") == theirs
   expect tab.is_visible("Another tab has just changed that. Have a look, and try again.")
+}
+
+fn asks_at_reload(tab: BrowserTab) -> Bool {
+  tab.reload()
+  tab.browser_messages() == ["Leave site?"]
+}
+
+test "the browser asks before it drops changes that couldn't be saved" {
+  tab = open_tab("/")
+  tab.set_storage_full(true)
+  tab.click("One more Cookbook")
+  is_still_full = each(true, false)
+  tab.set_storage_full(is_still_full)
+  tab.click("One more Cookbook")
+  expect asks_at_reload(tab) == is_still_full
+}
+
+test "the browser asks before it drops an open form" {
+  tab = open_tab("/")
+  tab.click("Edit: Price Standard post to Town and Mainland")
+  tab.type("Price of band 1", "4.44")
+  button = each("Add a band", "Save", "Cancel")
+  tab.click(button)
+  expect asks_at_reload(tab) == (button == "Add a band")
+}
+
+test "the browser asks before it drops an order's half-entered name" {
+  tab = open_tab("/")
+  tab.type("Order name", "Moving in")
+  is_entered = each(false, true)
+  if is_entered { tab.press("enter") }
+  expect asks_at_reload(tab) == not is_entered
 }
