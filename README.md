@@ -21,7 +21,8 @@ experimental, and it has only been tried in Chromium.
 
 The example shop has three orders with no way to ship. See if you can free them. Changes can be
 undone until you reload, a shop can be downloaded and opened again, and the ⋯ menu starts an empty
-one. The page asks before it replaces a shop that you've worked on.
+one. The page asks before it replaces a shop that you've worked on, and the browser asks
+before you leave with an open form or a change that isn't saved.
 
 ## The rules that it keeps
 

@@ -1,4 +1,5 @@
 // The shop that's being worked on. Other files read it here, and change it through these functions.
+import router
 import storage
 import extra/undo { History }
 import widgets/toasts
@@ -36,6 +37,12 @@ pub live current =
 // The proofs stop at `after` and `read_shop`, so this watches what the page does with their
 // answers.
 tested claim @shop.is_sound()
+
+task guard_unsaved_shop {
+  run while @store.has_failed
+
+  await router.ask_before_leaving("Your changes couldn't be saved. Leave anyway?")
+}
 
 pub fn show(next: Screen) { @screen = next }
 

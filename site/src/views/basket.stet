@@ -1,5 +1,6 @@
 // The controls that change a sample order.
 import icons { Icon }
+import router
 import unicode
 import widgets/menus
 import ../rules/catalog { Id, Name }
@@ -9,7 +10,16 @@ import ./controls { IconButton }
 import ./pictures { Swatch }
 
 pub view OrderHeader(order: Order) {
+  var unsaved_name: Text? = none
+
+  task guard_name {
+    run while @unsaved_name is not none
+
+    await router.ask_before_leaving("Leave without saving this order's name?")
+  }
+
   fn rename(typed: Str) {
+    @unsaved_name = none
     state.make(:order(Order { ..order, name: Name.of(unicode.trim(typed)) else return }))
   }
 
@@ -21,7 +31,8 @@ pub view OrderHeader(order: Order) {
     <input
       id="order-name"
       aria-label="Order name"
-      value={Text(order.name)}
+      value={@unsaved_name else Text(order.name)}
+      on.input={@unsaved_name = if value == order.name { none } else { some(value) }}
       on.change={rename(value)}
     />
     <label>
