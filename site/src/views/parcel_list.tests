@@ -41,6 +41,19 @@ test "pointing at a product fades the rest of its box" {
   expect tab.count(css(".faded")) == 0
 }
 
+test "the keyboard can show where a product lies too" {
+  tab = open_tab("/")
+  tab.focus("Add to order")
+  for picture in ["pan", "book", "feather"] {
+    tab.press("tab")
+    expect tab.count(css(".faded")) == 2 and tab.count(css(".faded.picture-{picture}")) == 0
+  }
+
+  // The other two boxes hold one product each, so there's nothing to stop for in them.
+  tab.press("tab")
+  expect tab.count(css(".faded")) == 0 and tab.is_focused(css(".option:first-child input"))
+}
+
 test "a unit that fits no box is named, and the rest are still packed" {
   tab = open_tab("/")
   open_order(tab, "Hall rug")
