@@ -15,7 +15,7 @@ experimental, and it has only been tried in Chromium.
 
 - **Workbench** has your clauses beside the sample orders. Add a clause, and its form shows which
   orders it would change or strand before you save it. Pick a delivery option to see how it bills
-  each parcel, and point at a line under a box to see where that product lies.
+  each parcel, and point at a line under a box, or tab to it, to see where that product lies.
 - **Coverage** tries every product to every destination, to find the gaps that your samples miss.
 - **Catalog** has the products, boxes, services and destinations.
 

@@ -58,7 +58,7 @@ h4 { font-size: inherit }
   padding-top: 0.2rem;
   cursor: default;
 }
-.contents li:hover { color: var(--primary-text) }
+.contents li:is(:hover, :focus-visible) { color: var(--primary-text) }
 
 .bill {
   display: grid;

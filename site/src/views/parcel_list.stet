@@ -65,7 +65,13 @@ view ParcelCard(parcel: Parcel, number: Int, charge: Charge?, largest: F64, note
       <h4>{parcel.carton.name}</h4>
       <ul class="contents">
         for held in tally(parcel.units) key held.product.id {
-          <li on.pointerenter={@pointed_at = held.product.id} on.pointerleave={@pointed_at = none}>
+          <li
+            tabindex={if held.count < parcel.units.size { some(0) } else { none }}
+            on.pointerenter={@pointed_at = held.product.id}
+            on.pointerleave={@pointed_at = none}
+            on.focus={@pointed_at = held.product.id}
+            on.blur={@pointed_at = none}
+          >
             <Swatch picture={held.product.picture}/>
             "{held.count} × {held.product.name}"
           </li>
