@@ -12,7 +12,9 @@ pub view IconButton(icon: icons.Drawing, label: Str, tip: Str? = none, ...button
 
 // A stray click outside doesn't close this, since that would lose a half-filled form.
 pub view FormDialog(title: Str, children: view(), on.close) {
-  task guard_entries { await router.ask_before_leaving("Leave without saving this form?") }
+  task guard_entries {
+    await router.ask_before_leaving("Leave without saving this form?")
+  }
 
   <dialog.AlertDialog class="form-dialog" aria-label={title} on.close={on.close()}>
     <h2>{title}</h2>
