@@ -77,7 +77,8 @@ These are **only tested**:
 
 That clauses and orders name only things that exist, and that no id is used twice, is **checked at
 run time**, at every change and every load. It's proved that a shop which passes that check has all
-that it names. The part about ids is only tested, and so is what Undo and Redo bring back.
+that it names, and uses no id twice. That a good shop passes is only tested, and so is what Undo and
+Redo bring back.
 
 ## Where the brief was silent
 

@@ -82,7 +82,11 @@ pub fn Shop.ids_of(self, subject: Subject) -> List<Id> {
   }
 }
 
-pub fn are_distinct(numbers: [Int]) -> Bool { Set.of(numbers).size == numbers.size }
+pub fn are_distinct(numbers: [Int]) -> Bool {
+  claim result == every number: Int { numbers.count(it => it == number) <= 1 }
+
+  Set.of(numbers).size == numbers.size
+}
 
 spec fn has_products(shop: Shop, ids: [Id]) -> Bool {
   every id in ids { shop.products.any(it => it.id == id) }
@@ -108,9 +112,23 @@ spec fn has_all_named_by(shop: Shop, rule: Rule) -> Bool {
   }
 }
 
+spec fn things_with_id(shop: Shop, id: Id) -> Int {
+  shop.products.count(it => it.id == id)
+    + shop.cartons.count(it => it.id == id)
+    + shop.services.count(it => it.id == id)
+    + shop.destinations.count(it => it.id == id)
+    + shop.clauses.count(it => it.id == id)
+    + shop.orders.count(it => it.id == id)
+}
+
 // Whether every id is used once, and the clauses and orders name only things that are there. The
 // page never holds a shop that isn't sound.
 pub fn Shop.is_sound(self) -> Bool {
+  // Editing or removing one thing never takes another with it.
+  claim if result {
+    every id: Id { things_with_id(self, id) <= 1 }
+  }
+
   claim if result {
     every clause in @clauses { has_all_named_by(self, clause.rule) }
   }
