@@ -59,6 +59,7 @@ h4 { font-size: inherit }
   cursor: default;
 }
 .contents li:is(:hover, :focus-visible) { color: var(--primary-text) }
+.contents li:focus-visible { outline-offset: 0 }
 
 .bill {
   display: grid;
