@@ -11,6 +11,26 @@ experimental, and it has only been tried in Chromium.
     stet prove          # proves the claims
     stet test           # runs the tests, some of them in Chromium
 
+## Questions for the owner
+
+The brief leaves these open, and the proofs permit each of them.
+
+1. **Should the packer consider the services?** It packs once, in the boxes of least volume, so an
+   order can show "No way to ship" though another packing would go. In the example, one pan goes
+   overseas for $29, but add a 70 × 30 × 10 cm box and it's stranded, as that's too long for air
+   mail. No clause chooses a box. Packing for each service would mend that, but then each delivery
+   option would have its own parcels.
+2. **Should it try harder to fit things in?** It never moves what it has placed. With a second
+   cookbook in Housewarming, one stands on edge and the pillow needs another box, so the buyer pays
+   $35.70 where laying both flat would cost $26.40. Trying several arrangements would be slower, and
+   would change some prices.
+3. **Should a file be read more strictly?** It may give two things one name, which makes clauses
+   about them read alike. An unknown key is ignored, so an order whose `lines` is misspelled opens
+   empty. Refusing those would also lock out any saved shop that has them.
+4. **Is the browser's ordinary storage enough?** A browser that's killed can lose the last minute of
+   changes. A save that can't be read is moved to the key `shop.unread` at the next change, and the
+   page has no way to get it back. Until that's decided, a download is the only backup.
+
 ## Using it
 
 - **Workbench** has your clauses beside the sample orders. Add a clause, and its form shows which
@@ -70,10 +90,12 @@ These are **only tested**:
 - That `check_out` returns, and soon. Tests try generated shops, orders of 693 units and the largest
   figures that can be entered.
 - All that the page draws or words, such as the reasons, the pictures, the coverage table and the
-  buyer's total with the goods. The previews and the marks on clauses are also tested on generated
-  shops.
+  buyer's total with the goods. The previews, the marks on clauses and the notes on parcels are also
+  tested on generated shops.
 - That a change does what was asked, that a fair one is accepted, and that saving, files and Undo
-  work. The compiler checks that the shop is only saved by `state.make`, Undo and Redo.
+  work, also with two tabs. The compiler checks that the shop is only saved by `state.make`, Undo
+  and Redo. It's proved that `state.make` only replaces the whole shop after a yes, or after finding
+  that it holds no work. Finding that is only tested.
 
 That clauses and orders name only things that exist, and that no id is used twice, is **checked at
 run time**, at every change and every load. It's proved that a shop which passes that check has all
@@ -96,7 +118,8 @@ Redo bring back.
   and the second shows a warning. Surcharges add up, and free delivery waives them too.
 - Sizes are whole centimeters up to 500, weights go from a gram to 1,000 kg, and an order has up to
   99 of each product. Changing the currency changes only its sign.
-- A form refuses a name that another thing of its kind has. A file isn't checked for that.
+- The catalog's forms refuse a name that another thing of its kind has. Orders may share a name.
+- A parcel's note says why its first unit didn't join the parcels before it, as they were then.
 - Undo goes back up to 200 changes. A change in another tab shows here at once, and clears this
   tab's Undo. An open clause form keeps what it began with, and asks before it saves over a newer
   version.
