@@ -1,7 +1,8 @@
+import ./catalog { Carton }
 import ./clauses { Clause }
 import ./example { example_shop }
-import ./measures { Dimensions }
-import ./orders { Line }
+import ./measures { Dimensions, kg }
+import ./orders { Line, Quantity }
 
 fn options(shop: Shop, order: Order) -> Text {
   check_out(shop, order).quotes.offers
@@ -59,4 +60,69 @@ test "three mugs cost the same to send, whichever side was entered as their leng
   shop.products[3].size = each(Dimensions(13, 10, 10), Dimensions(10, 13, 10))
   mugs = Order { ..shop.orders[0], lines: [Line { product: example.mug, quantity: 3 }] }
   expect options(shop, mugs) == "Standard post 5.20, Courier 9.50"
+}
+
+fn to_mainland(lines: [(Id, Quantity)]) -> Order {
+  Order {
+    id: 900,
+    name: "Test",
+    destination: example.mainland,
+    lines: lines.map(((product, quantity)) => Line { product, quantity }),
+  }
+}
+
+fn boxes(shop: Shop, order: Order) -> Text {
+  check_out(shop, order).shipment.parcels
+    .map(parcel => "{parcel.units.size} in {parcel.carton.name} of {kg(parcel.weight())}")
+    .join(", ")
+}
+
+test "the example's orders are packed as they are on paper" {
+  shop = example_shop()
+  expect shop.orders.map(order => boxes(shop, order)) == [
+    "3 in Large box of 6.1 kg, 1 in Bottle box of 1.45 kg, 4 in Small box of 2 kg",
+    "5 in Large box of 3.6 kg",
+    "3 in Medium box of 10.05 kg, 1 in Medium box of 3.65 kg, "
+      + "1 in Bottle box of 1.45 kg, 1 in Bottle box of 1.45 kg",
+    "2 in Medium box of 4.75 kg, 2 in Bottle box of 1.05 kg",
+    "1 in Bottle box of 1.45 kg, 1 in Small box of 1.3 kg",
+    "2 in Medium box of 6.85 kg",
+    "2 in Bottle box of 0.75 kg",
+  ]
+}
+
+test "things that fit one box when they're all laid flat share it" {
+  (order, packed) = each(
+    (to_mainland([(example.pan, 2), (example.pillow, 1)]), "3 in Large box of 8.2 kg"),
+    (to_mainland([(example.pillow, 2), (example.book, 1)]), "3 in Large box of 3.8 kg"),
+  )
+  expect boxes(example_shop(), order) == packed
+  expect options(example_shop(), order) == "Standard post 14.50, Courier 22.00"
+}
+
+test "a second cookbook doesn't push Housewarming's pillow into another box" {
+  var shop = example_shop()
+  shop.orders[0].add(example.book, 1)
+  expect boxes(shop, shop.orders[0])
+    == "4 in Large box of 7.2 kg, 1 in Bottle box of 1.45 kg, 4 in Small box of 2 kg"
+  expect options(shop, shop.orders[0]) == "Standard post 26.40, Courier 42.50"
+}
+
+test "six candles stand in the small box, and seven need the medium one" {
+  var shop = example_shop()
+  shop.products[5].size = each(Dimensions(8, 8, 12), Dimensions(12, 8, 8))
+  (six, seven) = (to_mainland([(example.candle, 6)]), to_mainland([(example.candle, 7)]))
+  expect boxes(shop, six) == "6 in Small box of 2 kg"
+  expect options(shop, six) == "Standard post 5.20, Courier 9.50"
+  expect boxes(shop, seven) == "7 in Medium box of 2.55 kg"
+  expect options(shop, seven) == "Standard post 7.50, Courier 14.00"
+}
+
+test "twelve bottles stand in a case that's made for twelve" {
+  var shop = example_shop()
+  shop.clauses[0].is_on = false
+  size = Dimensions(32, 24, 30)
+  shop.cartons.push(Carton { id: 15, name: "Case", size, tare: 0.5, max_load: 20 })
+  expect boxes(shop, to_mainland([(example.oil, 12)])) == "12 in Case of 16.1 kg"
+  expect boxes(shop, to_mainland([(example.oil, 13)])) == "13 in Large box of 17.8 kg"
 }
