@@ -77,6 +77,22 @@ test "two products of the same weight and size are packed the same way in either
   expect packed([cup, mug], []) == packed([mug, cup], [])
 }
 
+type Side = Int where 1 <= it <= 12
+type Rows = Int where 1 <= it <= 4
+type Gap = Int where 0 <= it <= 5
+
+test "any plain grid of one product goes in a box that has the sides and the load for it" (
+  axes: [(Side, Rows, Gap); 3],
+) {
+  unit = Product { ..mug, size: Dimensions(axes[0].0, axes[1].0, axes[2].0) }
+  count = axes[0].1 * axes[1].1 * axes[2].1
+  sides = axes.map(((side, rows, gap)) => side * rows + gap)
+  max_load = Kilograms.units(count * unit.weight.units)
+  carton = Carton { ..small, size: Dimensions(sides[0], sides[1], sides[2]), max_load }
+  parcels = pack(List.filled(count, unit), [carton], [], none).parcels
+  expect parcels.map(parcel => Int(parcel.units.size)) == [count]
+}
+
 // The same method with no short cuts. It tries every parcel, and restacks from the smallest box up.
 fn pack_slowly(units: [Product], rules: [Rule], cap: Kilograms?) -> List<Parcel> {
   var groups = List<List<Product>>()

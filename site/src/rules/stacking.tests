@@ -78,9 +78,9 @@ fn mirrored(spot: Spot) -> Spot {
 }
 
 // The same method with nothing remembered. It works out every corner afresh, and tries each.
-fn find_spot_slowly(size: Dimensions, room: Dimensions, taken: [Spot]) -> Spot? {
+fn find_spot_slowly(ways: [Dimensions], room: Dimensions, taken: [Spot]) -> Spot? {
   if room.width > room.length {
-    return find_spot_slowly(size, swapped(room), taken.map(mirrored)).map(mirrored)
+    return find_spot_slowly(ways.map(swapped), swapped(room), taken.map(mirrored)).map(mirrored)
   }
 
   var corners: List<(Int, Int, Int)> = [(0, 0, 0)]
@@ -91,7 +91,7 @@ fn find_spot_slowly(size: Dimensions, room: Dimensions, taken: [Spot]) -> Spot? 
   }
 
   for (z, y, x) in corners.sorted() {
-    fitting = turns(size).filter(turn => can_rest_at(Spot { x, y, z, size: turn }, room, taken))
+    fitting = ways.filter(turn => can_rest_at(Spot { x, y, z, size: turn }, room, taken))
     if fitting.min_by(turn => (turn.height, -turn.length)) is some(turn) {
       return Spot { x, y, z, size: turn }
     }
@@ -112,9 +112,44 @@ test "remembering corners and misfits changes nothing" (
   var stack = Stack {}
   for thing in things {
     size = Dimensions(shapes[thing].0, shapes[thing].1, shapes[thing].2)
-    expected = find_spot_slowly(size, room, stack.spots)
+    expected = find_spot_slowly(turns(size), room, stack.spots)
     expect stack.add(size, room) == (expected is not none)
     if expected is some(spot) { expect stack.spots.last() == spot }
+  }
+}
+
+// `things` has the ways in which each may be turned.
+fn arrange_slowly(things: [List<Dimensions>], room: Dimensions) -> List<Spot>? {
+  var spots = List<Spot>()
+  for ways in things { spots.push(try find_spot_slowly(ways, room, spots)) }
+
+  spots
+}
+
+// Those of the six arrangements that fit, with the longest, middle and shortest sides all in line.
+fn arrange_alike_slowly(sizes: [Dimensions], room: Dimensions) -> List<List<Spot>> {
+  sides = sizes.map(it => [it.length, it.width, it.height].sorted())
+  [(0, 1, 2), (0, 2, 1), (1, 0, 2), (1, 2, 0), (2, 0, 1), (2, 1, 0)].filter_map(((x, y, z)) => {
+    arrange_slowly(sides.map(it => [Dimensions(it[x], it[y], it[z])]), room)
+  })
+}
+
+test "a box has room just when things fit turned one by one, or else all turned alike" (
+  shapes: [(Side, Side, Side); 3],
+  spare: (Side, Side, Side),
+  things: [Shape; 16],
+) {
+  room = Dimensions(2 + spare.0, 2 + spare.1, 2 + spare.2)
+  var sizes = List<Dimensions>()
+  for thing in things {
+    sizes.push(Dimensions(shapes[thing].0, shapes[thing].1, shapes[thing].2))
+    shown = stack_up(room, sizes)?.spots
+    if arrange_slowly(sizes.map(size => turns(size)), room) is some(spots) {
+      expect shown == spots
+    } else {
+      alike = arrange_alike_slowly(sizes, room)
+      expect if shown is some(spots) { alike.has(spots) } else { alike.is_empty() }
+    }
   }
 }
 
