@@ -20,14 +20,10 @@ The brief leaves these open, and the proofs permit each of them.
    overseas for $29, but add a 70 × 30 × 10 cm box and it's stranded, as that's too long for air
    mail. No clause chooses a box. Packing for each service would mend that, but then each delivery
    option would have its own parcels.
-2. **Should it try harder to fit things in?** It never moves what it has placed. With a second
-   cookbook in Housewarming, one stands on edge and the pillow needs another box, so the buyer pays
-   $35.70 where laying both flat would cost $26.40. Trying several arrangements would be slower, and
-   would change some prices.
-3. **Should a file be read more strictly?** It may give two things one name, which makes clauses
+2. **Should a file be read more strictly?** It may give two things one name, which makes clauses
    about them read alike. An unknown key is ignored, so an order whose `lines` is misspelled opens
    empty. Refusing those would also lock out any saved shop that has them.
-4. **Is the browser's ordinary storage enough?** A browser that's killed can lose the last minute of
+3. **Is the browser's ordinary storage enough?** A browser that's killed can lose the last minute of
    changes. A save that can't be read is moved to the key `shop.unread` at the next change, and the
    page has no way to get it back. Until that's decided, a download is the only backup.
 
@@ -61,7 +57,8 @@ Packing:
   overloaded, and nothing in it is squashed, sticks out or overlaps something else.
 - Units go heaviest first, and of two with one weight, the bulkier goes first. Each joins the first
   parcel that the clauses let it share, if some box takes them together.
-- Each parcel is in the box of least volume that takes it.
+- Each parcel is in the box of least volume that takes it. A box has room if any one of the seven
+  arrangements below fits.
 
 Delivery:
 
@@ -82,10 +79,10 @@ Delivery:
 
 These are **only tested**:
 
-- How well things are fitted into a box. Above, a box "takes" several units if it can carry them
-  within the weight limit and the page's stacker finds each a place, so a stacker that gave up too
-  soon would still pass the proofs. A test compares it with a slow one, and another checks that
-  nothing floats.
+- How each arrangement turns and places things. Above, a box "takes" several units if it can carry
+  them within the weight limit and the page's stacker finds each a place in some arrangement, so a
+  stacker that gave up too soon would still pass the proofs. Tests compare it with a slow one, and
+  check that plain grids fit and that nothing floats.
 - Which of two boxes with one volume is used.
 - That `check_out` returns, and soon. Tests try generated shops, orders of 693 units and the largest
   figures that can be entered.
@@ -102,13 +99,25 @@ run time**, at every change and every load. It's proved that a shop which passes
 that it names, and uses no id twice. That a good shop passes is only tested, and so is what Undo and
 Redo bring back.
 
+## When a box has room
+
+Things are rigid blocks. They go in heaviest first, each to the lowest corner where it fits and is
+held up. A box has room for them if they all fit in one of seven arrangements:
+
+- In the first, each is turned by itself, to lie as flat as it will in its corner.
+- In each of the other six, they're all turned alike: their longest sides point one way, their
+  middle sides another, and their shortest the third.
+
+The picture shows the first if that fits, and else one that does. Any plain grid of one product, all
+turned alike, fits a box that has the sides and the load for it. Nothing else is tried, so this
+isn't the best packing possible, and a person may still find a tighter or a cheaper one.
+
 ## Where the brief was silent
 
 - An order is packed once, and every service is asked about the same parcels. To split an order for
   a service with a low limit, add a clause that limits a parcel's weight.
-- Things are rigid blocks that may be turned any way, and are placed one at a time. So a person may
-  find a tighter or a cheaper packing than the page does. It doesn't matter in which order a
-  product's sides are entered, or a box's length and width. A box is filled up its height.
+- What fits doesn't depend on the order in which a product's sides are entered, or a box's length
+  and width. A box is filled up its height.
 - Of two boxes with one volume, the one that was added first is used. Products of one weight and
   volume go in a fixed order, whichever the buyer picked first.
 - A parcel's weight includes its box. Its bulk is the box's volume over the service's divisor,

@@ -2,19 +2,30 @@
 import ./catalog { Carton, Id, Product }
 import ./clauses { Rule }
 import ./measures { Kilograms }
-import ./stacking { Stack, fits_when_turned, is_stacked, stack_of, stack_up }
+import ./stacking { Spot, Stack, add_to_each, fits_when_turned, is_stacked, stack_up, stacks_of }
 
-// `units` has a product once for each unit of it, and `stack` says where each of those lies.
+// `units` has a product once for each unit of it, and `stacks` has each arrangement in which they
+// all fit. Keeping every one means that nothing is restacked to find out whether another unit fits.
 pub type Parcel {
   pub readonly carton: Carton,
   pub readonly units: List<Product>,
-  pub readonly stack: Stack,
+  stacks: List<Stack>,
 }
   claim @units.size >= 1
   claim grams(@units) <= @carton.max_load.units
-  claim is_stacked(@carton.size, @units.map(unit => unit.size), @stack.spots)
-  // Adding to a kept stack gives just what starting again would.
-  claim identical(some(@stack), stack_of(@carton.size, @units.map(unit => unit.size)))
+  claim @stacks.size >= 1
+  claim every stack in @stacks {
+    is_stacked(@carton.size, @units.map(unit => unit.size), stack.spots)
+  }
+  // Adding to the kept stacks gives just what starting again would.
+  claim identical(@stacks, stacks_of(@carton.size, @units.map(unit => unit.size)))
+
+// Where each of the units lies in the parcel's picture.
+pub fn Parcel.spots(self) -> [Spot] {
+  claim is_stacked(@carton.size, @units.map(unit => unit.size), result)
+
+  @stacks[0].spots
+}
 
 pub fn grams(units: [Product]) -> Int { units.sum(unit => unit.weight.units) }
 
@@ -64,7 +75,7 @@ pub spec fn takes(carton: Carton, units: [Product], cap: Kilograms?) -> Bool {
   load = units.sum(unit => unit.weight.units)
   load <= carton.max_load.units
     and (if cap is some(limit) { carton.tare.units + load <= limit.units } else { true })
-    and stack_of(carton.size, units.map(unit => unit.size)) is not none
+    and not stacks_of(carton.size, units.map(unit => unit.size)).is_empty()
 }
 
 pub spec fn is_in_first_box(parcel: Parcel, cartons: [Carton], cap: Kilograms?) -> Bool {
@@ -93,9 +104,9 @@ pub fn box_up(units: [Product], cartons: [Carton], cap: Kilograms?) -> Parcel? {
 
   sizes = units.map(unit => unit.size)
   for carton in cartons {
-    if can_carry(carton, grams(units), cap) and stack_up(carton.size, sizes) is some(stack) {
-      return Parcel { carton, units, stack }
-    }
+    if not can_carry(carton, grams(units), cap) { continue }
+    stacks = stack_up(carton.size, sizes)
+    if not stacks.is_empty() { return Parcel { carton, units, stacks } }
   }
 
   none
@@ -125,9 +136,9 @@ pub fn Parcel.with_unit(self, unit: Product, cartons: [Carton], cap: Kilograms?)
   }
 
   units = @units + [unit]
-  if can_carry(@carton, grams(units), cap)
-      and @stack.with_thing(unit.size, @carton.size) is some(stack) {
-    return Parcel { carton: @carton, units, stack }
+  if can_carry(@carton, grams(units), cap) {
+    stacks = add_to_each(@stacks, unit.size, @carton.size)
+    if not stacks.is_empty() { return Parcel { carton: @carton, units, stacks } }
   }
 
   box_up(units, cartons[(try cartons.find(@carton)) + 1..], cap)

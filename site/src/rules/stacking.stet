@@ -107,11 +107,38 @@ fn Spot.covers(self, corner: Corner) -> Bool {
   @z <= corner.z < @z_end() and @y <= corner.y < @y_end() and @x <= corner.x < @x_end()
 }
 
-// The inside of a box that's being filled. Nothing is ever moved to make room for something else.
-pub type Stack { pub readonly spots: List<Spot> = [], corners: List<Corner> = [] }
+// How things are turned as they go into a box. In `mixed`, each lies as flat as it will in its
+// corner. In the other six they're all turned alike, with the shortest, the middle or the longest
+// side upright, and the longer of the other two sides along x or y.
+type Arrangement = mixed | flat_x | flat_y | on_edge_x | on_edge_y | on_end_x | on_end_y
 
-// Puts a thing in the lowest corner where it fits, as flat as it will lie there. Returns false if
-// there's no such corner.
+// The ways in which a thing may be turned, with the one to try first at the front.
+fn Arrangement.ways(self, size: Dimensions, room: Dimensions) -> List<Dimensions> {
+  claim every way in result { turns(size).has(way) }
+
+  (a, b, c) = (size.length, size.width, size.height)
+  (short, long) = (min(a, min(b, c)), size.longest_side())
+  middle = a + b + c - short - long
+  match self {
+    :mixed => flattest_first(size, room)
+    :flat_x => [Dimensions(long, middle, short)]
+    :flat_y => [Dimensions(middle, long, short)]
+    :on_edge_x => [Dimensions(long, short, middle)]
+    :on_edge_y => [Dimensions(short, long, middle)]
+    :on_end_x => [Dimensions(middle, short, long)]
+    :on_end_y => [Dimensions(short, middle, long)]
+  }
+}
+
+// The inside of a box that's being filled. Nothing is ever moved to make room for something else.
+pub type Stack {
+  arrangement: Arrangement = :mixed,
+  pub readonly spots: List<Spot> = [],
+  corners: List<Corner> = [],
+}
+
+// Puts a thing in the lowest corner where it fits and is held up. Returns false if there's no such
+// corner.
 pub fn Stack.add(edit self, size: Dimensions, room: Dimensions) -> Bool {
   spec count = old @spots.size
   claim if result {
@@ -120,12 +147,12 @@ pub fn Stack.add(edit self, size: Dimensions, room: Dimensions) -> Bool {
       and is_place_for(@spots[count], size, room, old @spots)
   }
 
-  claim if count == 0 and fits_when_turned(size, room) { result }
+  claim if count == 0 and @arrangement == :mixed and fits_when_turned(size, room) { result }
 
   found = if @spots.is_empty() {
-    first_spot(size, room)
+    first_spot(size, room, @arrangement)
   } else {
-    next_spot(edit @corners, @spots, size, room)
+    next_spot(edit @corners, @spots, size, room, @arrangement)
   }
 
   spot = found else return false
@@ -144,8 +171,8 @@ fn flattest_first(size: Dimensions, room: Dimensions) -> List<Dimensions> {
   turns(size).sorted_by(turn => (turn.height, across_and_along(room, turn.length, turn.width)))
 }
 
-fn first_spot(size: Dimensions, room: Dimensions) -> Spot? {
-  at_origin = flattest_first(size, room).map(turn => Spot { x: 0, y: 0, z: 0, size: turn })
+fn first_spot(size: Dimensions, room: Dimensions, arrangement: Arrangement) -> Spot? {
+  at_origin = arrangement.ways(size, room).map(turn => Spot { x: 0, y: 0, z: 0, size: turn })
   at_origin.first_where(spot => spot.is_inside(room))
 }
 
@@ -154,10 +181,11 @@ fn next_spot(
   taken: [Spot],
   size: Dimensions,
   room: Dimensions,
+  arrangement: Arrangement,
 ) -> Spot? {
   claim if result is some(spot) { is_place_for(spot, size, room, taken) }
 
-  ways = flattest_first(size, room)
+  ways = arrangement.ways(size, room)
   for edit corner in corners {
     if corner.misfit == size { continue }
     for turn in ways {
@@ -194,38 +222,70 @@ fn update_corners(edit corners: List<Corner>, spot: Spot, taken: [Spot], room: D
 }
 
 // A copy of the stack with one more thing in it.
-pub fn Stack.with_thing(self, size: Dimensions, room: Dimensions) -> Stack? {
+fn Stack.with_thing(self, size: Dimensions, room: Dimensions) -> Stack? {
   var stack = self
   if stack.add(size, room) { stack } else { none }
 }
 
-// What comes of adding things to an empty box one at a time. Wherever a claim says that a box has
-// no room, it means that this is none, and not that nobody could fit them in.
-pub spec fn stack_of(room: Dimensions, sizes: [Dimensions]) -> Stack? {
-  last = sizes.last() else return Stack {}
-  (try stack_of(room, sizes[..sizes.size - 1])).with_thing(last, room)
+// Those of the stacks that have room for one more thing, each with the thing in it.
+pub fn add_to_each(stacks: [Stack], size: Dimensions, room: Dimensions) -> List<Stack> {
+  stacks.filter_map(stack => stack.with_thing(size, room))
 }
 
-proof fn a_full_box_stays_full(room: Dimensions, sizes: [Dimensions], count: Int) {
-  require 0 <= count <= sizes.size
-  claim if stack_of(room, sizes[..count]) is none { stack_of(room, sizes) is none }
-
-  if count < sizes.size { a_full_box_stays_full(room, sizes[..sizes.size - 1], count) }
+// What comes of adding things to an empty box one at a time, in each arrangement that fits them.
+// Wherever a claim says that a box has no room, it means that this is empty, and not that nobody
+// could fit them in.
+pub spec fn stacks_of(room: Dimensions, sizes: [Dimensions]) -> [Stack] {
+  last = sizes.last() else return Arrangement.all.map(arrangement => Stack { arrangement })
+  stacks_of(room, sizes[..sizes.size - 1]).filter_map(stack => stack.with_thing(last, room))
 }
 
-// Puts things into an empty box, in the order given.
-pub fn stack_up(room: Dimensions, sizes: [Dimensions]) -> Stack? {
-  claim identical(result, stack_of(room, sizes))
-  claim if result is some(stacked) { is_stacked(room, sizes, stacked.spots) }
-  claim if sizes.size == 1 and fits_when_turned(sizes[0], room) { result is not none }
+// The same for one arrangement by itself.
+spec fn stack_of(room: Dimensions, sizes: [Dimensions], arrangement: Arrangement) -> Stack? {
+  last = sizes.last() else return Stack { arrangement }
+  (try stack_of(room, sizes[..sizes.size - 1], arrangement)).with_thing(last, room)
+}
 
-  var stack = Stack {}
+proof fn each_grows_by_itself(
+  among: [Arrangement],
+  room: Dimensions,
+  sizes: [Dimensions],
+  size: Dimensions,
+) {
+  spec before = among.filter_map(it => stack_of(room, sizes, it))
+  spec after = among.filter_map(it => stack_of(room, sizes + [size], it))
+  claim identical(after, before.filter_map(stack => stack.with_thing(size, room)))
+
+  if among.size > 0 {
+    each_grows_by_itself(among[..among.size - 1], room, sizes, size)
+  }
+}
+
+// A box has room if any one arrangement fits, and the mixed one comes first whenever it does.
+pub proof fn no_arrangement_is_missed(room: Dimensions, sizes: [Dimensions]) {
+  spec stacks = stacks_of(room, sizes)
+  claim identical(stacks, Arrangement.all.filter_map(it => stack_of(room, sizes, it)))
+  claim if stack_of(room, sizes, :mixed) is some(mixed) { stacks.first() == mixed }
+
+  if sizes.last() is some(last) {
+    no_arrangement_is_missed(room, sizes[..sizes.size - 1])
+    each_grows_by_itself(Arrangement.all, room, sizes[..sizes.size - 1], last)
+  }
+}
+
+// Puts things into an empty box in the order given, and returns each arrangement in which all fit.
+pub fn stack_up(room: Dimensions, sizes: [Dimensions]) -> List<Stack> {
+  claim identical(result, stacks_of(room, sizes))
+  claim every stack in result { is_stacked(room, sizes, stack.spots) }
+  claim if sizes.size == 1 and fits_when_turned(sizes[0], room) { not result.is_empty() }
+
+  var stacks = Arrangement.all.map(arrangement => Stack { arrangement })
   for done, size in sizes {
-    invariant identical(some(stack), stack_of(room, sizes[..done]))
+    invariant identical(stacks, stacks_of(room, sizes[..done]))
+    invariant every stack in stacks { is_stacked(room, sizes[..done], stack.spots) }
 
-    proof a_full_box_stays_full(room, sizes, done + 1)
-    if not stack.add(size, room) { return none }
+    stacks = add_to_each(stacks, size, room)
   }
 
-  stack
+  stacks
 }

@@ -3,24 +3,24 @@ import ./measures { Centimeters }
 fn cube(side: Centimeters) -> Dimensions { Dimensions(side, side, side) }
 
 test "eight cubes fill a box exactly, from the floor up, and a ninth doesn't fit" {
-  spots = stack_up(cube(20), List.filled(8, cube(10)))?.spots else panic("they fit")
+  spots = stack_up(cube(20), List.filled(8, cube(10))).first()?.spots else panic("they fit")
   expect spots.map(spot => spot.z) == [0, 0, 0, 0, 10, 10, 10, 10]
-  expect stack_up(cube(20), List.filled(9, cube(10))) is none
+  expect stack_up(cube(20), List.filled(9, cube(10))).is_empty()
 }
 
-test "having the volume isn't enough" { expect stack_up(cube(40), [cube(25), cube(25)]) is none }
+test "having the volume isn't enough" { expect stack_up(cube(40), [cube(25), cube(25)]).is_empty() }
 
 test "a thing lies flat if it can, and stands up if it has to" {
   bottle = Dimensions(8, 8, 30)
-  expect first_spot(bottle, cube(40))?.size.height == 8
-  expect first_spot(bottle, Dimensions(10, 10, 30))?.size.height == 30
-  expect first_spot(bottle, Dimensions(10, 10, 29)) is none
+  expect first_spot(bottle, cube(40), :mixed)?.size.height == 8
+  expect first_spot(bottle, Dimensions(10, 10, 30), :mixed)?.size.height == 30
+  expect first_spot(bottle, Dimensions(10, 10, 29), :mixed) is none
 }
 
 test "a free corner isn't used if there's nothing under it" {
   var corners: List<Corner> = [Corner { x: 10, y: 0, z: 10 }, Corner { x: 9, y: 0, z: 10 }]
   taken = [Spot { x: 0, y: 0, z: 0, size: cube(10) }]
-  expect next_spot(edit corners, taken, cube(5), cube(40))?.x == 9
+  expect next_spot(edit corners, taken, cube(5), cube(40), :mixed)?.x == 9
 }
 
 test "a corner that had nothing under it is tried again once something is put there" {
@@ -28,14 +28,14 @@ test "a corner that had nothing under it is tried again once something is put th
   // mid-air until the strip goes in, and by then that's the only place left for a tile.
   (base, top) = (Dimensions(30, 2, 5), Dimensions(35, 2, 25))
   (tile, strip) = (Dimensions(15, 2, 15), Dimensions(20, 2, 5))
-  stack = stack_up(Dimensions(50, 2, 45), [base, top, tile, tile, tile, strip, tile])
+  stack = stack_up(Dimensions(50, 2, 45), [base, top, tile, tile, tile, strip, tile]).first()
   expect stack?.spots.last() == Spot { x: 35, y: 0, z: 5, size: tile }
 }
 
 type Side = Int where 1 <= it <= 4
 
 test "no cubic centimeter is used twice, and nothing floats" (sides: List<(Side, Side, Side)>) {
-  var stack = Stack {}, filled = Set<(Int, Int, Int)>()
+  var stack = Stack { arrangement: each(Arrangement.all) }, filled = Set<(Int, Int, Int)>()
   for (length, width, height) in sides {
     if not stack.add(Dimensions(length, width, height), cube(6)) { continue }
     spot = stack.spots[stack.spots.size - 1]
@@ -143,7 +143,7 @@ test "a box has room just when things fit turned one by one, or else all turned 
   var sizes = List<Dimensions>()
   for thing in things {
     sizes.push(Dimensions(shapes[thing].0, shapes[thing].1, shapes[thing].2))
-    shown = stack_up(room, sizes)?.spots
+    shown = stack_up(room, sizes).first()?.spots
     if arrange_slowly(sizes.map(size => turns(size)), room) is some(spots) {
       expect shown == spots
     } else {

@@ -1,5 +1,5 @@
 import test_tabs { css, open_tab }
-import ../helpers { open_order }
+import ../helpers { open_order, options }
 
 with test_tabs
 
@@ -14,6 +14,19 @@ test "each unit of the first order is drawn once, where it was packed" {
   // The pan is 42 × 28 × 6 cm, and goes in first, so it lies in the back corner.
   expect tab.attribute(css(".block.picture-pan .top"), "points")
     == "0.0,-6.0 36.4,15.0 12.1,29.0 -24.2,8.0"
+}
+
+test "a parcel whose units only fit when they're turned alike is drawn that way" {
+  tab = open_tab("/")
+  tab.click("One more Cookbook")
+  expect tab.texts(css(".parcel h4")) == ["Large box", "Bottle box", "Small box"]
+  expect tab.texts(css(".parcel:first-child .contents li"))
+    == ["1 × Cast iron pan", "2 × Cookbook", "1 × Feather pillow"]
+  expect options(tab) == ["Standard post $26.40", "Courier $42.50"]
+
+  // Both books lie flat on the pan, so the 58 × 38 cm top of the pillow is 6 + 4 + 16 cm up.
+  expect tab.attribute(css(".block.picture-feather .top"), "points")
+    == "0.0,-26.0 50.2,3.0 17.3,22.0 -32.9,-7.0"
 }
 
 test "each parcel lists its box, its contents and why it's separate" {

@@ -35,10 +35,10 @@ pub view ParcelPicture(parcel: Parcel, largest: F64, spotlight: Id?) {
 
   <svg class="parcel-picture" viewBox={isometric.frame(size, side)} aria-hidden="true">
     <BackOfBox size={size}/>
-    for i in isometric.painting_order(parcel.stack.spots) {
+    for i in isometric.painting_order(parcel.spots()) {
       unit = parcel.units[i]
       is_faded = spotlight is some(id) and id != unit.id
-      <Block spot={parcel.stack.spots[i]} picture={unit.picture} is_faded={is_faded}/>
+      <Block spot={parcel.spots()[i]} picture={unit.picture} is_faded={is_faded}/>
     }
     <polygon class="front" points={Face.left.outline(whole)}/>
     <polygon class="front" points={Face.right.outline(whole)}/>
