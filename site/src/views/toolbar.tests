@@ -92,6 +92,33 @@ test "a file that isn't a sound shop changes nothing" {
   expect tab.stored(:local, "shop") == saved
 }
 
+test "a file with a misspelled key is refused, and the notice names the key" {
+  (right, wrong) = each(("divisor", "diviser"), ("lines", "line"))
+  tab = open_tab("/")
+  tab.click("Download")
+  before = standings(tab)
+  text = tab.downloads()[0].text()
+  (start, some(rest)) = text.cut_text(right) else panic("the file has that key")
+  choose_file(tab, "edited.json", "{start}{wrong}{rest}")
+  expect standings(tab) == before and tab.stored(:local, "shop") is none
+  expect tab.is_visible(refusal_naming(wrong))
+}
+
+fn refusal_naming(name: Str) -> Text {
+  "That file has a key that this page doesn't know, “{name}”, so nothing was changed."
+}
+
+test "a saved shop with an unknown key loads, and its download opens again" {
+  attic = json.encode(example_shop()).replace("Guest room", "Attic")
+  tab = open_tab("/")
+  tab.store(:local, "shop", json.merged(attic, `{"note": "mine"}`))
+  tab.reload()
+  expect tab.count(css(".alert")) == 0 and tab.texts(css(".tile strong"))[1] == "Attic"
+  for item in ["Download", "More", "Start an empty shop", "Replace"] { tab.click(item) }
+  choose_file(tab, "mine.json", tab.downloads()[0].text())
+  expect tab.stored(:local, "shop") == attic
+}
+
 test "a damaged save is reported" {
   tab = open_tab("/")
   tab.store(:local, "shop", "nonsense")
