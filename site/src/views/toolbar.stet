@@ -1,13 +1,13 @@
 // The buttons that act on the whole shop.
 import browser
 import icons { Icon }
-import json
 import uploads
 import widgets/dialog
 import widgets/menus
 import widgets/toasts
 import ../rules/example { example_shop }
-import ../rules/shop { Currency, Shop, read_shop }
+import ../rules/shop { Currency, Shop }
+import ../rules/shop_file { file_text, read_file }
 import ../state
 import ./controls { IconButton }
 
@@ -83,13 +83,13 @@ action replace_shop(replacement: Shop, news: Text) {
 }
 
 fn download() {
-  Files.download(File([json.pretty(json.encode(state.shop))], "shipping-rules.json"))
+  Files.download(File([file_text(state.shop)], "shipping-rules.json"))
 }
 
 action open_file(file: File) {
   queue if running
 
-  if await Files.read_text(file) is some(text) and read_shop(text) is some(opened) {
+  if await Files.read_text(file) is some(text) and read_file(text) is :shop(opened) {
     replace_shop(opened, "Opened the file.")
   } else {
     toasts.show("That isn't a shop that this page can read, so nothing was changed.", kind: :error)

@@ -1,5 +1,7 @@
+import json
 import test_tabs { BrowserTab, css, open_tab }
 import ../helpers { standings }
+import ../rules/shop { read_shop }
 
 with test_tabs
 
