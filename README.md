@@ -20,10 +20,7 @@ The brief leaves these open, and the proofs permit each of them.
    overseas for $29, but add a 70 × 30 × 10 cm box and it's stranded, as that's too long for air
    mail. No clause chooses a box. Packing for each service would mend that, but then each delivery
    option would have its own parcels.
-2. **Should a file be read more strictly?** It may give two things one name, which makes clauses
-   about them read alike. An unknown key is ignored, so an order whose `lines` is misspelled opens
-   empty. Refusing those would also lock out any saved shop that has them.
-3. **Is the browser's ordinary storage enough?** A browser that's killed can lose the last minute of
+2. **Is the browser's ordinary storage enough?** A browser that's killed can lose the last minute of
    changes. A save that can't be read is moved to the key `shop.unread` at the next change, and the
    page has no way to get it back. Until that's decided, a download is the only backup.
 
@@ -127,7 +124,11 @@ isn't the best packing possible, and a person may still find a tighter or a chea
   and the second shows a warning. Surcharges add up, and free delivery waives them too.
 - Sizes are whole centimeters up to 500, weights go from a gram to 1,000 kg, and an order has up to
   99 of each product. Changing the currency changes only its sign.
-- The catalog's forms refuse a name that another thing of its kind has. Orders may share a name.
+- The catalog's forms refuse a name that another thing of its kind has. Orders may share a name,
+  and a file may give any two things one name, since every download has to open again unchanged.
+- Open refuses a file that has a key which the page doesn't know, at any depth, and names the first
+  such key. A key that has a default, such as an order's `lines`, may be left out. In the shop that's
+  saved in the browser, an unknown key is just ignored.
 - A parcel's note says why its first unit didn't join the parcels before it, as they were then.
 - Undo goes back up to 200 changes. A change in another tab shows here at once, and clears this
   tab's Undo. An open clause form keeps what it began with, and asks before it saves over a newer

@@ -89,9 +89,13 @@ fn download() {
 action open_file(file: File) {
   queue if running
 
-  if await Files.read_text(file) is some(text) and read_file(text) is :shop(opened) {
-    replace_shop(opened, "Opened the file.")
-  } else {
-    toasts.show("That isn't a shop that this page can read, so nothing was changed.", kind: :error)
+  match (await Files.read_text(file)).map(text => read_file(text)) else :unreadable {
+    :shop(opened) => replace_shop(opened, "Opened the file.")
+    :unknown_key(name) => refuse("That file has a key that this page doesn't know, “{name}”")
+    :unreadable => refuse("That isn't a shop that this page can read")
   }
+}
+
+fn refuse(reason: Str) {
+  toasts.show("{reason}, so nothing was changed.", kind: :error)
 }
