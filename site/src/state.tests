@@ -1,5 +1,5 @@
 import json
-import test_tabs { BrowserTab, open_tab }
+import test_tabs { BrowserTab, css, open_tab }
 
 with test_tabs
 
@@ -60,4 +60,23 @@ test "the browser asks before it drops an order's half-entered name" {
   is_entered = each(false, true)
   if is_entered { tab.press("enter") }
   expect asks_at_reload(tab) == not is_entered
+}
+
+const cut_short = `{"products": [`
+
+test "a damaged save can be downloaded after a change and a reload, until it's discarded" {
+  tab = open_tab("/")
+  tab.store(:local, "shop", cut_short)
+  tab.reload()
+  tab.click("One more Cookbook")
+  tab.reload()
+  expect tab.texts(css(".quantity"))[4] == "2" and tab.count(css(".alert")) == 1
+  tab.click("Download the damaged save")
+  expect tab.downloads().map(file => file.text()) == [cut_short]
+  for button in ["Discard it", "Cancel"] { tab.click(button) }
+  expect tab.count(css(".alert")) == 1
+  for button in ["Discard it", "Discard"] { tab.click(button) }
+  expect tab.count(css(".alert")) == 0
+  tab.reload()
+  expect tab.texts(css(".quantity"))[4] == "2" and tab.count(css(".alert")) == 0
 }
