@@ -80,3 +80,66 @@ test "a damaged save can be downloaded after a change and a reload, until it's d
   tab.reload()
   expect tab.texts(css(".quantity"))[4] == "2" and tab.count(css(".alert")) == 0
 }
+
+// What comes of pressing every warning's download button.
+fn downloadable(tab: BrowserTab) -> List<Text> {
+  var texts = List<Text>()
+  for i in 0..tab.count(css(".alert")) {
+    tab.click(css(".alert:nth-of-type({i + 1}) button", text: "Download the damaged save"))
+    texts.push(tab.downloads().last()?.text() else panic("nothing was downloaded"))
+  }
+
+  texts
+}
+
+table Damage | text: Str {
+  truncated  | cut_short
+  blank      | ""
+  unusual    | " é\r\n\u{1F4E6}\n"
+}
+
+type Step =
+  | damage(Damage, is_heard: Bool)
+  | change
+  | undo
+  | reload
+  | fill_storage(Bool)
+  | discard(is_sure: Bool)
+  | switch_tabs
+
+test "whatever is done in two tabs, every damaged save can be had until it's discarded" (
+  steps: [Step; 8],
+) {
+  set_time_limit(120s)
+  var tab = open_tab("/"), other = open_tab("/")
+  var owed: List<Text> = ["first"]
+  tab.store(:local, "shop", "first")
+  for step in steps {
+    match step {
+      :damage(damage, is_heard) => {
+        // This write isn't the page's, so the page can't keep what it replaces.
+        if tab.stored(:local, "shop") is some(text) and read_shop(text) is none { continue }
+        tab.set_storage_full(false)
+        tab.store(:local, "shop", damage.text, is_heard: is_heard)
+        if not owed.has(damage.text) { owed.push(damage.text) }
+        if not is_heard { tab.click("One more Cookbook") }
+      }
+      :change => tab.click("One more Cookbook")
+      :undo => if tab.is_enabled("Undo the last change") { tab.click("Undo the last change") }
+      :reload => tab.reload()
+      :fill_storage(is_full) => tab.set_storage_full(is_full)
+      :discard(is_sure) => {
+        text = downloadable(tab).first() else continue
+        tab.click(css(".alert:first-of-type button", text: "Discard it"))
+        tab.click(if is_sure { "Discard" } else { "Cancel" })
+        if is_sure { owed.retain(it => it != text) }
+      }
+      :switch_tabs => (tab, other) = (other, tab)
+    }
+
+    expect tab.count(css(".alert")) == owed.size
+  }
+
+  expect downloadable(tab).sorted() == owed.sorted()
+  expect downloadable(other).sorted() == owed.sorted()
+}
