@@ -11,19 +11,6 @@ experimental, and it has only been tried in Chromium.
     stet prove          # proves the claims
     stet test           # runs the tests, some of them in Chromium
 
-## Questions for the owner
-
-The brief leaves these open, and the proofs permit each of them.
-
-1. **Should the packer consider the services?** It packs once, in the boxes of least volume, so an
-   order can show "No way to ship" though another packing would go. In the example, one pan goes
-   overseas for $29, but add a 70 × 30 × 10 cm box and it's stranded, as that's too long for air
-   mail. No clause chooses a box. Packing for each service would mend that, but then each delivery
-   option would have its own parcels.
-2. **Is the browser's ordinary storage enough?** A browser that's killed can lose the last minute of
-   changes. A save that can't be read is moved to the key `shop.unread` at the next change, and the
-   page has no way to get it back. Until that's decided, a download is the only backup.
-
 ## Using it
 
 - **Workbench** has your clauses beside the sample orders. Add a clause, and its form shows which
@@ -87,9 +74,11 @@ These are **only tested**:
   buyer's total with the goods. The previews, the marks on clauses and the notes on parcels are also
   tested on generated shops.
 - That a change does what was asked, that a fair one is accepted, and that saving, files and Undo
-  work, also with two tabs. The compiler checks that the shop is only saved by `state.make`, Undo
-  and Redo. It's proved that `state.make` only replaces the whole shop after a yes, or after finding
-  that it holds no work. Finding that is only tested.
+  work, also with two tabs. The compiler checks that the shop is only saved by `state.make`, Undo,
+  Redo and discarding a damaged save. It's proved that `state.make` only replaces the whole shop
+  after a yes, or after finding that it holds no work. Finding that is only tested.
+- That every damaged save is found, and is set aside before it's saved over. It's proved that one is
+  only discarded after a yes, and that this only removes keys that were found to hold its text.
 
 That clauses and orders name only things that exist, and that no id is used twice, is **checked at
 run time**, at every change and every load. It's proved that a shop which passes that check has all
@@ -109,10 +98,18 @@ The picture shows the first if that fits, and else one that does. Any plain grid
 turned alike, fits a box that has the sides and the load for it. Nothing else is tried, so this
 isn't the best packing possible, and a person may still find a tighter or a cheaper one.
 
+## If a save is damaged
+
+If the shop that's saved in the browser can't be read, the page starts from the example, with a
+warning. "Download the damaged save" gives its exact text, to repair and open. The warning stays
+through changes and reloads, in every tab, until you press "Discard it" and confirm, which leaves the
+shop that's showing as it is. Each damaged save has its own warning.
+
 ## Where the brief was silent
 
-- An order is packed once, and every service is asked about the same parcels. To split an order for
-  a service with a low limit, add a clause that limits a parcel's weight.
+- An order is packed once, and every service is asked about the same parcels. So a full parcel may
+  be too heavy for a service that would take two looser ones, or its box too long. To split an order
+  for a service with a low limit, add a clause that limits a parcel's weight.
 - What fits doesn't depend on the order in which a product's sides are entered, or a box's length
   and width. A box is filled up its height.
 - Of two boxes with one volume, the one that was added first is used. Products of one weight and
@@ -130,6 +127,7 @@ isn't the best packing possible, and a person may still find a tighter or a chea
   such key. A key that has a default, such as an order's `lines`, may be left out. In the shop that's
   saved in the browser, an unknown key is just ignored.
 - A parcel's note says why its first unit didn't join the parcels before it, as they were then.
+- A browser that's killed may lose the last minute of changes.
 - Undo goes back up to 200 changes. A change in another tab shows here at once, and clears this
   tab's Undo. An open clause form keeps what it began with, and asks before it saves over a newer
   version.

@@ -4,25 +4,31 @@ import widgets/shortcuts { Command }
 import widgets/tabs
 import widgets/toasts
 import widgets/tooltips
+import ./damaged
 import ./state { Screen }
 import ./views/bench { Bench }
 import ./views/catalog_forms { CatalogEditor }
 import ./views/catalog_page { CatalogPage }
 import ./views/clause_editor { ClauseEditor }
 import ./views/coverage_page { CoveragePage }
+import ./views/damaged_saves { DamagedSaves }
 import ./views/first_steps { FirstSteps }
 import ./views/order_list { OrderList }
 import ./views/rulebook { Rulebook }
 import ./views/toolbar { Toolbar }
 
-// Nothing is saved except by `state.make`, Undo or Redo, even in a handler that's added later.
-claim never uses Storage.set except [state.keep]
-claim never uses state.keep except [state.make, state.undo, state.redo]
+// What's saved is only changed by `state.make`, Undo, Redo or discarding a damaged save, even in a
+// handler that's added later.
+claim never uses Storage.set except [state.keep, damaged.discard]
+claim never uses state.keep except [state.make, state.undo, state.redo, state.discard_damaged]
 
 // Undo doesn't outlast the tab, so the shopkeeper's work is never replaced unless she agrees.
 claim before state.make(change) {
   change is not :everything(_) or dialog.confirm returned true or state.holds_work returned false
 }
+
+// Nor is a damaged save discarded unless she agrees.
+claim before damaged.discard(_) { dialog.confirm returned true }
 
 type Shortcut = undo | redo
 
@@ -56,11 +62,7 @@ view Page() {
       </tabs.Tabs>
       <Toolbar/>
     </header>
-    if state.is_unreadable {
-      <p class="alert warning" role="alert">
-        "The shop that was saved in this browser couldn't be read, so this is the example."
-      </p>
-    }
+    <DamagedSaves/>
     <main>
       <tabs.Panel id="screens">
         match state.screen {

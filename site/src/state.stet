@@ -3,6 +3,7 @@ import router
 import storage
 import extra/undo { History }
 import widgets/toasts
+import ./damaged
 import ./rules/catalog { Id }
 import ./rules/changes { Change }
 import ./rules/checkout { check_out }
@@ -25,10 +26,12 @@ var history = History<Shop>.new(max_steps: 200)
 var chosen_order: Id? = none
 
 pub live shop = @store.value
-pub live is_unreadable = @store.is_unreadable
 pub live can_undo = @history.can_undo()
 pub live can_redo = @history.can_redo()
 pub live checkouts = @shop.orders.map(order => check_out(@shop, order))
+
+// Whether the example is showing because the saved shop can't be read.
+pub live is_standing_in = @store.is_unreadable and @shop == example_shop()
 
 // The order that's on the bench. If the chosen one has gone, it's the first.
 pub live current =
@@ -90,8 +93,18 @@ pub fn redo() {
   if @history.redo(edit later) { keep(later) }
 }
 
+pub fn discard_damaged(text: Str) {
+  @store.read_again()
+  (showing, was_unreadable) = (copy @shop, @store.is_unreadable)
+  damaged.discard(text)
+
+  // If the damaged save was still in the shop's place, this tab has the only copy of what it shows.
+  if was_unreadable and Storage.get(:local, "shop") is none { keep(showing) }
+}
+
 fn keep(changed: Shop) {
   @store.set(changed)
+  damaged.look_again()
 
   // A toast's Undo would now take back the wrong step.
   offer_undo.stop()

@@ -1,4 +1,5 @@
 import json
+import random
 import test_tabs { BrowserTab, css, open_tab }
 
 with test_tabs
@@ -107,14 +108,25 @@ type Step =
   | discard(is_sure: Bool)
   | switch_tabs
 
-test "whatever is done in two tabs, every damaged save can be had until it's discarded" (
-  steps: [Step; 8],
-) {
+// A page is slow to open, so there are a few long sessions in place of many short ones.
+fn shuffled_steps(seed: Int) -> List<Step> {
+  var steps = List<Step>(), rng = random.new(seed)
+  for flag in [false, true] {
+    steps.extend(Damage.all.map(damage => Step.damage(damage, flag)))
+    steps.extend([:change, :change, :change, :undo, :reload, :switch_tabs])
+    steps.extend([:fill_storage(flag), :discard(flag), :discard(true)])
+  }
+
+  rng.shuffle(edit steps)
+  steps
+}
+
+test "whatever is done in two tabs, every damaged save can be had until it's discarded" {
   set_time_limit(120s)
   var tab = open_tab("/"), other = open_tab("/")
   var owed: List<Text> = ["first"]
   tab.store(:local, "shop", "first")
-  for step in steps {
+  for step in shuffled_steps(each(0..8)) {
     match step {
       :damage(damage, is_heard) => {
         // This write isn't the page's, so the page can't keep what it replaces.
