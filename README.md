@@ -102,8 +102,8 @@ isn't the best packing possible, and a person may still find a tighter or a chea
 
 If the shop that's saved in the browser can't be read, the page starts from the example, with a
 warning. "Download the damaged save" gives its exact text, to repair and open. The warning stays
-through changes and reloads, in every tab, until you press "Discard it" and confirm, which leaves the
-shop that's showing as it is. Each damaged save has its own warning.
+through changes and reloads, in every tab, until you press "Discard it" and confirm, which leaves
+the shop that's showing as it is. Each damaged save has its own warning.
 
 ## Where the brief was silent
 
@@ -124,8 +124,8 @@ shop that's showing as it is. Each damaged save has its own warning.
 - The catalog's forms refuse a name that another thing of its kind has. Orders may share a name,
   and a file may give any two things one name, since every download has to open again unchanged.
 - Open refuses a file that has a key which the page doesn't know, at any depth, and names the first
-  such key. A key that has a default, such as an order's `lines`, may be left out. In the shop that's
-  saved in the browser, an unknown key is just ignored.
+  such key. A key that has a default, such as an order's `lines`, may be left out. In the shop
+  that's saved in the browser, an unknown key is just ignored.
 - A parcel's note says why its first unit didn't join the parcels before it, as they were then.
 - A browser that's killed may lose the last minute of changes.
 - Undo goes back up to 200 changes. A change in another tab shows here at once, and clears this
@@ -135,7 +135,7 @@ shop that's showing as it is. Each damaged save has its own warning.
 ## The code
 
 site/src/rules has the rules, with no vars or views. site/src/state.stet holds the shop and its
-history, and site/src/views draws them.
+history, site/src/damaged.stet finds the damaged saves, and site/src/views draws them all.
 
 The page uses Stet's look, data_table, sortable, undo, uploads, icons, dialog, toasts, tabs, menus,
 tooltips, shortcuts and MultiSelect. It leaves out extra/panes, because the workbench's two columns
