@@ -14,12 +14,13 @@ experimental, and it has only been tried in Chromium.
 ## Using it
 
 - **Workbench** has your clauses beside the sample orders. Add a clause, and its form shows which
-  orders it would change or strand before you save it. Pick a delivery option to see how it bills
-  each parcel, and point at a line under a box, or tab to it, to see where that product lies.
+  orders it would change or strand before you save it. Step a quantity, or type one from 1 to 99.
+  Pick a delivery option to see its own parcels and their bills, and point at a line under a box, or
+  tab to it, to see where that product lies.
 - **Coverage** tries every product to every destination, to find the gaps that your samples miss.
 - **Catalog** has the products, boxes, services and destinations.
 
-The example shop has three orders with no way to ship. See if you can free them. Changes can be
+The example shop has two orders with no way to ship. See if you can free them. Changes can be
 undone until you reload, a shop can be downloaded and opened again, and the ⋯ menu starts an empty
 one. The page asks before it replaces a shop that you've worked on, and the browser asks
 before you leave with an open form or a change that isn't saved.
@@ -85,6 +86,24 @@ run time**, at every change and every load. It's proved that a shop which passes
 that it names, and uses no id twice. That a good shop passes is only tested, and so is what Undo and
 Redo bring back.
 
+## How each option is packed
+
+Each service packs the order for itself, and one order never goes by two services.
+
+- Units go heaviest first, each into the first parcel that it may join. A box only takes some units
+  if the service would accept that parcel, so each parcel gets the box of least volume that takes it
+  and that the service accepts.
+- The order is packed that way once for each of the route's bands. A unit may not join a parcel if
+  that would put it in a band heavier than all three of these: the band being tried, the parcel's
+  band so far, and the band of the unit packed by itself.
+- The option uses the packing whose charges add up to least, with their surcharges, even when
+  delivery is free. On a tie, the heavier band's wins. Nothing else is tried, so a person may still
+  do better.
+- A service that's allowed and priced is offered exactly when it would take each unit by itself, in
+  some box. Otherwise its reason names the first product that it won't take, with what's wrong in
+  the smallest box that takes that product.
+- An order with no option is shown packed under the clauses alone, for no service.
+
 ## When a box has room
 
 Things are rigid blocks. They go in heaviest first, each to the lowest corner where it fits and is
@@ -107,9 +126,6 @@ the shop that's showing as it is. Each damaged save has its own warning.
 
 ## Where the brief was silent
 
-- An order is packed once, and every service is asked about the same parcels. So a full parcel may
-  be too heavy for a service that would take two looser ones, or its box too long. To split an order
-  for a service with a low limit, add a clause that limits a parcel's weight.
 - What fits doesn't depend on the order in which a product's sides are entered, or a box's length
   and width. A box is filled up its height.
 - Of two boxes with one volume, the one that was added first is used. Products of one weight and
@@ -127,6 +143,13 @@ the shop that's showing as it is. Each damaged save has its own warning.
   such key. A key that has a default, such as an order's `lines`, may be left out. In the shop
   that's saved in the browser, an unknown key is just ignored.
 - A parcel's note says why its first unit didn't join the parcels before it, as they were then.
+  Each of those gives the first of these that stopped it: no room ("Others are full"), your weight
+  limit ("Weight limit"), the service's limits ("Service limit"), a clause about sharing ("Kept
+  apart" or "Limit per box"), or the band being tried ("Split for price"). The note is from the
+  parcel that got furthest down that list.
+- A clause is marked, and a preview lists an order, if any option's price or parcels would change.
+  The packing for no service only counts while the order has no option, since only then is it shown.
+- A typed quantity counts once you press Enter or leave its field.
 - A browser that's killed may lose the last minute of changes.
 - Undo goes back up to 200 changes. A change in another tab shows here at once, and clears this
   tab's Undo. An open clause form keeps what it began with, and asks before it saves over a newer
