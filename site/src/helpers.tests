@@ -6,6 +6,14 @@ pub fn open_order(tab: BrowserTab, name: Str) { tab.click(css(".tile strong", te
 // What each sample order's tile says about it.
 pub fn standings(tab: BrowserTab) -> List<Text> { tab.texts(css(".standing")) }
 
+// What's in the quantity field of each of the order's lines.
+pub fn quantities(tab: BrowserTab) -> List<Text> {
+  List.filled_by(
+    tab.count(css(".quantity")),
+    i => tab.value(css(".stepper:nth-child({i + 1}) input")),
+  )
+}
+
 // The checkout's options, as in "Courier $9.50".
 pub fn options(tab: BrowserTab) -> List<Text> {
   (names, prices) = (tab.texts(css(".option .service")), tab.texts(css(".option .price")))

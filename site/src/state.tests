@@ -1,6 +1,7 @@
 import json
 import random
 import test_tabs { BrowserTab, css, open_tab }
+import ./helpers { quantities }
 
 with test_tabs
 
@@ -55,9 +56,10 @@ test "the browser asks before it drops an open form" {
   expect asks_at_reload(tab) == (button == "Add a band")
 }
 
-test "the browser asks before it drops an order's half-entered name" {
+test "the browser asks before it drops an order's half-entered name or quantity" {
   tab = open_tab("/")
-  tab.type("Order name", "Moving in")
+  (field, typed) = each(("Order name", "Moving in"), ("Quantity of Cookbook", "12"))
+  tab.type(field, typed)
   is_entered = each(false, true)
   if is_entered { tab.press("enter") }
   expect asks_at_reload(tab) == not is_entered
@@ -71,7 +73,7 @@ test "a damaged save can be downloaded after a change and a reload, until it's d
   tab.reload()
   tab.click("One more Cookbook")
   tab.reload()
-  expect tab.texts(css(".quantity"))[4] == "2" and tab.count(css(".alert")) == 1
+  expect quantities(tab)[4] == "2" and tab.count(css(".alert")) == 1
   tab.click("Download the damaged save")
   expect tab.downloads().map(file => file.text()) == [cut_short]
   for button in ["Discard it", "Cancel"] { tab.click(button) }
@@ -79,7 +81,7 @@ test "a damaged save can be downloaded after a change and a reload, until it's d
   for button in ["Discard it", "Discard"] { tab.click(button) }
   expect tab.count(css(".alert")) == 0
   tab.reload()
-  expect tab.texts(css(".quantity"))[4] == "2" and tab.count(css(".alert")) == 0
+  expect quantities(tab)[4] == "2" and tab.count(css(".alert")) == 0
 }
 
 // What comes of pressing every warning's download button.

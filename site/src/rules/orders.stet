@@ -1,9 +1,19 @@
 // A sample order, which the shopkeeper makes up to try her clauses.
+import unicode
 import ./catalog { Id, Name }
 
 pub const max_quantity = 99
 
 pub type Quantity = Int where 1 <= it <= max_quantity, "Enter a quantity from 1 to 99."
+
+pub fn read_quantity(typed: Str) -> Quantity? {
+  Quantity.of(try unicode.trim(typed).parse_digits(10))
+}
+
+expect ["1", " 24 ", "07", "99"].filter_map(read_quantity) == [1, 24, 7, 99]
+
+expect ["", "0", "100", "2.5", "2,5", "-3", "1e1", "2 4", "two"].filter_map(read_quantity)
+  .is_empty()
 
 pub data Line { key product: Id, quantity: Quantity }
 pub data Order { key id: Id, name: Name, destination: Id, lines: List<Line> = [] }

@@ -29,4 +29,13 @@ select { width: auto; max-width: 11rem }
   font-size: 0.8125rem;
 }
 .name { margin-left: 0.4rem }
-.quantity { flex: none; min-width: 2ch; text-align: center; font-variant-numeric: tabular-nums }
+.quantity {
+  flex: none;
+  width: calc(2ch + 0.9rem);
+  height: 1.6rem;
+  min-height: 0;
+  padding: 0;
+  font-weight: 700;
+  text-align: center;
+  font-variant-numeric: tabular-nums;
+}

@@ -3,8 +3,10 @@ import icons { Icon }
 import router
 import unicode
 import widgets/menus
+import widgets/shortcuts
+import widgets/toasts
 import ../rules/catalog { Id, Name }
-import ../rules/orders { Line, Order, max_quantity, quantity_of }
+import ../rules/orders { Line, Order, Quantity, max_quantity, quantity_of, read_quantity }
 import ../state
 import ./controls { IconButton }
 import ./pictures { Swatch }
@@ -89,7 +91,11 @@ view Stepper(line: Line, on.step: Int) {
       tip="One fewer"
       on.click={on.step(-1)}
     />
-    <strong class="quantity">"{line.quantity}"</strong>
+    <QuantityField
+      quantity={line.quantity}
+      name={product.name}
+      on.enter={on.step(value - line.quantity)}
+    />
     <IconButton
       icon={icons.plus}
       label="One more {product.name}"
@@ -98,4 +104,46 @@ view Stepper(line: Line, on.step: Int) {
       on.click={on.step(1)}
     />
   </div>
+}
+
+// Nothing changes until the number is entered, or typing 100 would order 10 on the way.
+view QuantityField(quantity: Quantity, name: Str, on.enter: Quantity) {
+  var unsaved: Text? = none
+
+  task guard_quantity {
+    run while @unsaved is not none
+
+    await router.ask_before_leaving("Leave without saving this quantity?")
+  }
+
+  fn enter(typed: Str) {
+    @unsaved = none
+    match read_quantity(typed) {
+      some(entered) => on.enter(entered)
+      none => toasts.show("Enter a whole number from 1 to {max_quantity}.", kind: :error)
+    }
+  }
+
+  // Once a number is entered, the browser's own Undo would change the field and not the order.
+  fn press(key: KeyEvent) {
+    if @unsaved is not none { return }
+    match shortcuts.keys_of(key) else "" {
+      "mod+z" => state.undo()
+      "mod+shift+z" => state.redo()
+      else => return
+    }
+
+    key.prevent_default()
+  }
+
+  <input
+    class="quantity"
+    inputmode="numeric"
+    autocomplete="off"
+    aria-label="Quantity of {name}"
+    value={@unsaved else "{quantity}"}
+    on.input={@unsaved = if value == "{quantity}" { none } else { some(value) }}
+    on.change={enter(value)}
+    on.keydown={press(event)}
+  />
 }

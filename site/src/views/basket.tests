@@ -1,5 +1,5 @@
 import test_tabs { css, open_tab }
-import ../helpers { open_order, options, standings }
+import ../helpers { open_order, options, quantities, standings }
 
 with test_tabs
 
@@ -53,10 +53,10 @@ test "changes are undone and redone, by button or by key" {
   tab.click("One fewer Olive oil")
   tab.click("Undo the last change")
   tab.press("ctrl+z")
-  expect tab.texts(css(".quantity")) == ["1", "1", "1", "4", "1"]
+  expect quantities(tab) == ["1", "1", "1", "4", "1"]
   tab.press("ctrl+shift+z")
   tab.click("Redo")
-  expect tab.texts(css(".quantity")) == ["1", "1", "4", "2"] and tab.is_disabled("Redo")
+  expect quantities(tab) == ["1", "1", "4", "2"] and tab.is_disabled("Redo")
 }
 
 test "a double click removes one order, and the toast brings it back" {
@@ -79,4 +79,39 @@ test "the menu offers only the products that aren't in the order yet" {
   tab = open_tab("/")
   tab.click("Add to order")
   expect tab.texts(css("[role=menuitem]")) == ["Beeswax candle", "Wool rug"]
+}
+
+test "a typed quantity is one change, and anything but 1 to 99 is refused" {
+  tab = open_tab("/")
+  tab.type("Quantity of Stoneware mug", "24")
+  tab.press("enter")
+  saved = tab.stored(:local, "shop")
+  expect quantities(tab) == ["1", "1", "1", "24", "1"]
+    and tab.count(css(".block.picture-mug")) == 24
+  key = each("enter", "tab")
+  for bad in ["0", "100", "2.5", ""] {
+    tab.type("Quantity of Stoneware mug", bad)
+    tab.press(key)
+    expect quantities(tab)[3] == "24" and tab.stored(:local, "shop") == saved
+    expect tab.has_text(css("body"), "Enter a whole number from 1 to 99.")
+  }
+
+  tab.click("Undo the last change")
+  expect quantities(tab)[3] == "4" and tab.is_disabled("Undo the last change")
+}
+
+test "the keys undo and redo an entered quantity while its field still has the focus" {
+  tab = open_tab("/")
+  tab.type("Quantity of Cookbook", "99")
+  for key in ["enter", "ctrl+z"] { tab.press(key) }
+  expect quantities(tab)[4] == "1" and tab.is_disabled("Undo the last change")
+  tab.press("ctrl+shift+z")
+  expect quantities(tab)[4] == "99" and tab.is_disabled("One more Cookbook")
+}
+
+test "a step starts from the quantity that was just typed" {
+  tab = open_tab("/")
+  tab.type("Quantity of Cookbook", "7")
+  tab.click("One more Cookbook")
+  expect quantities(tab)[4] == "8"
 }

@@ -1,4 +1,5 @@
 import test_tabs { BrowserTab, css, open_tab }
+import ../helpers { quantities }
 
 with test_tabs
 
@@ -44,7 +45,7 @@ test "discarding a save that was damaged while the page was open keeps the shop 
   expect tab.texts(css(".alert p")) == ["{unread}. {kept}"]
   for button in ["Discard it", "Discard"] { tab.click(button) }
   if each(false, true) { tab.reload() }
-  expect tab.texts(css(".quantity"))[4] == "2" and tab.count(css(".alert")) == 0
+  expect quantities(tab)[4] == "2" and tab.count(css(".alert")) == 0
 }
 
 test "a yes discards only the save that was asked about, whatever another tab has saved since" {
@@ -69,5 +70,5 @@ test "a save that's too large to set aside isn't saved over, and discarding it l
   expect tab.stored(:local, "shop") == large and tab.downloads()[0].text() == large
   for button in ["Discard it", "Discard"] { tab.click(button) }
   tab.reload()
-  expect tab.texts(css(".quantity"))[4] == "2" and tab.count(css(".alert")) == 0
+  expect quantities(tab)[4] == "2" and tab.count(css(".alert")) == 0
 }

@@ -1,6 +1,6 @@
 import json
 import test_tabs { BrowserTab, css, open_tab }
-import ../helpers { standings }
+import ../helpers { quantities, standings }
 import ../rules/shop { read_shop }
 
 with test_tabs
@@ -22,7 +22,7 @@ test "two tabs keep each other's changes, and neither can undo the other's" {
   (first, second) = (open_tab("/"), open_tab("/"))
   first.click("One more Cookbook")
   second.click("One more Stoneware mug")
-  expect first.texts(css(".quantity")) == ["1", "1", "1", "5", "2"]
+  expect quantities(first) == ["1", "1", "1", "5", "2"]
   expect first.is_disabled("Undo the last change")
 }
 
@@ -43,7 +43,7 @@ test "neither Redo nor a change erases a save that this tab hasn't heard of yet"
   (pressed, books) = each(("Redo", "1"), ("One more Cookbook", "2"))
   tab.click(pressed)
   tab.reload()
-  expect tab.texts(css(".tile strong"))[1] == "Attic" and tab.texts(css(".quantity"))[4] == books
+  expect tab.texts(css(".tile strong"))[1] == "Attic" and quantities(tab)[4] == books
 }
 
 test "opening the shop that's already open offers no Undo of some earlier step" {
@@ -82,7 +82,7 @@ test "a shop that has been worked on isn't replaced without a yes" {
   expect tab.stored(:local, "shop") == saved
   tab.click("Cancel")
   tab.reload()
-  expect tab.texts(css(".quantity"))[4] == "2"
+  expect quantities(tab)[4] == "2"
 }
 
 test "a file that isn't a sound shop changes nothing" {
@@ -163,6 +163,6 @@ test "with the storage full, changes still add up and can be downloaded" {
   tab = open_tab("/")
   tab.set_storage_full(true)
   for button in ["One more Cookbook", "One more Cookbook", "Download"] { tab.click(button) }
-  expect tab.texts(css(".quantity"))[4] == "3" and tab.has_text(css("#notices"), "save")
+  expect quantities(tab)[4] == "3" and tab.has_text(css("#notices"), "save")
   expect read_shop(tab.downloads()[0].text())?.orders[0].lines[4].quantity == 3
 }
