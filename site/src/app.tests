@@ -58,7 +58,7 @@ test "hundreds of tiny things share one box" {
   }
 
   shop.clauses.remove_range(0, 3)
-  expect open_with(shop).texts(css(".packed h3")) == ["693 units in 1 parcel"]
+  expect open_with(shop).texts(css(".packed h3")) == ["693 units in 1 parcel by Standard post"]
 }
 
 test "the heaviest, largest and dearest things that can be entered are billed exactly" {

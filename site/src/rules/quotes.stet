@@ -9,7 +9,7 @@ import ./parcels { Parcel }
 pub data Shipment { parcels: List<Parcel>, destination: Id, goods: Money }
 
 // `charges` has one for each parcel, in the same order.
-pub data Offer { service: Service, charges: List<Charge>, is_free: Bool }
+pub data Offer { service: Service, parcels: List<Parcel>, charges: List<Charge>, is_free: Bool }
 
 pub fn Offer.cost(self) -> Money {
   claim result.units == @charges.sum(charge => charge.band.price.units + charge.surcharge.units)
@@ -95,9 +95,10 @@ pub spec fn bills_each_parcel(offer: Offer, shipment: Shipment, rules: [Rule]) -
   opaque
 
   bands_for(rules, offer.service.id, shipment.destination) is some(bands)
-    and offer.charges.size == shipment.parcels.size
+    and offer.parcels == shipment.parcels
+    and offer.charges.size == offer.parcels.size
     and every i, charge in offer.charges {
-      is_charge_for(charge, offer.service, shipment.parcels[i], bands, rules)
+      is_charge_for(charge, offer.service, offer.parcels[i], bands, rules)
     }
 }
 
@@ -155,7 +156,8 @@ fn quote(service: Service, shipment: Shipment, rules: [Rule]) -> Offer {
     })
   }
 
-  Offer { service, charges, is_free: rules.any(rule => makes_free(rule, service.id, shipment)) }
+  is_free = rules.any(rule => makes_free(rule, service.id, shipment))
+  Offer { service, parcels: shipment.parcels, charges, is_free }
 }
 
 pub data Refused { service: Service, refusal: Refusal }

@@ -43,6 +43,7 @@ view DeliveryOption(offer: Offer, is_picked: Bool, on.pick) {
     <span>
       <strong class="service">{offer.service.name}</strong>
       <small class="muted">{offer.service.arrives}</small>
+      <small class="muted parcel-count">{offer.parcels.size.with_noun("parcel", "parcels")}</small>
     </span>
     <strong class="price">{price_label(state.shop, offer.price())}</strong>
   </label>

@@ -18,7 +18,9 @@ test "the cheapest option is picked, and each parcel shows how it's billed" {
 
 test "picking another service bills the parcels its way" {
   tab = open_tab("/")
+  expect tab.texts(css(".parcel-count")) == ["3 parcels", "3 parcels"]
   tab.click(css(".option:nth-child(2) input"))
+  expect tab.texts(css(".packed h3")) == ["8 units in 3 parcels by Courier"]
   expect tab.texts(css(".parcel:nth-child(1) dd")) == ["6.1 kg", "19.2 kg", "$22.00"]
   expect tab.texts(css(".totals dd")) == ["$204.00", "$42.50", "$246.50"]
 }

@@ -12,9 +12,9 @@ import ../state
 import ./catalog_forms { open_form }
 import ./pictures { ParcelPicture, Swatch }
 
-// The parcels are billed as `offer` would bill them.
+// Shows the parcels that `offer` bills, or with no offer, those that are packed for no service.
 pub view ParcelList(checkout: Checkout, offer: Offer?) {
-  live parcels = checkout.shipment.parcels
+  live parcels = offer?.parcels else checkout.shipment.parcels
   live packed = @parcels.sum(parcel => Int(parcel.units.size))
   live largest = @parcels.map(parcel => isometric.extent(parcel.carton.size)).max() else 0.0
   live rules = state.shop.rules()
@@ -23,6 +23,7 @@ pub view ParcelList(checkout: Checkout, offer: Offer?) {
   <section class="packed" aria-label="Parcels">
     <h3 class="eyebrow">
       "{@packed.with_noun("unit", "units")} in {@parcels.size.with_noun("parcel", "parcels")}"
+      if offer is some(picked) { " by {picked.service.name}" }
       if not checkout.unshippable.is_empty() { ", and {checkout.unshippable.size} unshippable" }
     </h3>
     for left in tally(checkout.unshippable) key left.product.id {

@@ -31,7 +31,7 @@ test "a parcel whose units only fit when they're turned alike is drawn that way"
 
 test "each parcel lists its box, its contents and why it's separate" {
   tab = open_tab("/")
-  expect tab.texts(css(".packed h3")) == ["8 units in 3 parcels"]
+  expect tab.texts(css(".packed h3")) == ["8 units in 3 parcels by Standard post"]
   expect tab.texts(css(".parcel-number")) == ["Parcel 1", "Parcel 2", "Parcel 3"]
   expect tab.texts(css(".parcel h4")) == ["Large box", "Bottle box", "Small box"]
   expect tab.texts(css(".parcel:first-child .contents li"))
