@@ -3,23 +3,17 @@ import ./catalog { Id }
 import ./checkout { Checkout, check_out }
 import ./clauses { Clause, Rule }
 import ./orders { Order }
-import ./quotes { bands_in, quote_all }
+import ./quotes { Offer, bands_in }
 import ./reasons { price_label }
-import ./sentences { listed, topic_of }
+import ./sentences { listed }
 import ./shop { Shop }
 
-// Whether an order's parcels or its buyer's options would be different without this one clause.
+// Whether any of an order's options would be different without this one clause, or if it has none,
+// the parcels that are shown in their place.
 pub fn shapes(shop: Shop, clause: Clause, checkout: Checkout) -> Bool {
   if not (clause.is_on and is_about(clause.rule, checkout.order)) { return false }
-  rest = shop.without(clause.id)
-
-  // Packing is the slow part, so it's only done again for a clause that could change it.
-  if topic_of(clause.rule) == :packing {
-    return check_out(rest, checkout.order).shipment != checkout.shipment
-  }
-
-  checkout.unshippable.is_empty()
-    and quote_all(rest.services, checkout.shipment, rest.rules()).offers != checkout.quotes.offers
+  then = check_out(shop.without(clause.id), checkout.order)
+  then.quotes.offers != checkout.quotes.offers or not packing_changes(checkout, then).is_empty()
 }
 
 fn is_about(rule: Rule, order: Order) -> Bool {
@@ -76,6 +70,8 @@ fn packing_changes(now: Checkout, then: Checkout) -> List<Text> {
     return ["Unshippable units: {now.unshippable.size} → {then.unshippable.size}"]
   }
 
+  // The packing for no service is only shown while there's no option.
+  if not (now.quotes.offers.is_empty() and then.quotes.offers.is_empty()) { return [] }
   (before, after) = (now.shipment.parcels.size, then.shipment.parcels.size)
   if before != after { return ["Parcels: {before} → {after}"] }
   if now.shipment == then.shipment { [] } else { ["Packed differently"] }
@@ -83,15 +79,29 @@ fn packing_changes(now: Checkout, then: Checkout) -> List<Text> {
 
 fn option_changes(shop: Shop, now: Checkout, then: Checkout) -> List<Text> {
   shop.services.filter_map(service => {
-    (before, after) = (option_label(shop, now, service.id), option_label(shop, then, service.id))
-    if before == after { none } else { some("{service.name}: {before} → {after}") }
+    (before, after) = (offer_by(now, service.id), offer_by(then, service.id))
+    (was, will_be) = (option_label(shop, before), option_label(shop, after))
+    var changes = List<Text>()
+    if was != will_be { changes.push("{was} → {will_be}") }
+    if before is some(one) and after is some(other) and one.parcels != other.parcels {
+      changes.push(repacking(one.parcels.size, other.parcels.size))
+    }
+
+    if changes.is_empty() { none } else { some("{service.name}: {changes.join(", ")}") }
   })
 }
 
-fn option_label(shop: Shop, checkout: Checkout, service: Id) -> Text {
-  offer =
-    checkout.quotes.offers.first_where(it => it.service.id == service) else return "not offered"
-  price_label(shop, offer.price())
+fn offer_by(checkout: Checkout, service: Id) -> read Offer? {
+  checkout.quotes.offers.first_where(it => it.service.id == service)
+}
+
+fn option_label(shop: Shop, offer: read Offer?) -> Text {
+  price_label(shop, offer?.price() else return "not offered")
+}
+
+fn repacking(before: Int, after: Int) -> Text {
+  if before == after { return "packed differently" }
+  "{before} → {after.with_noun("parcel", "parcels")}"
 }
 
 // Says what else would go if something were removed from the shop.

@@ -1,4 +1,5 @@
 import ./example { air, bike, candle, example_shop, mug, overseas, pan, post, town }
+import ./parcels { Parcel }
 import ./sketches { Sketch }
 
 fn impacts_of(rule: Rule) -> List<Text> {
@@ -10,7 +11,7 @@ fn impacts_of(rule: Rule) -> List<Text> {
 
 test "a clause can free an order, strand one, change its price or do nothing" {
   expect impacts_of(:weight_cap([overseas], 5))
-    == ["frees Pair of pans. Parcels: 1 → 2. Air mail: not offered → $58.00"]
+    == ["frees Pair of pans. Air mail: not offered → $58.00"]
   expect impacts_of(:surcharge([bike], [candle], 2))
     == ["alters Guest room. Cargo bike: $5.00 → $7.00"]
   expect impacts_of(:weight_cap([town], 1.5))[0]
@@ -23,12 +24,18 @@ test "an order that would be stranded is listed first" {
     == ["strands Island cottage", "alters Housewarming"]
 }
 
+// Every list of parcels that the page can show for an order.
+fn parcels_shown(checkout: Checkout) -> List<List<Parcel>> {
+  offers = checkout.quotes.offers
+  if offers.is_empty() { [checkout.shipment.parcels] } else { offers.map(offer => offer.parcels) }
+}
+
 fn check_marks(shop: Shop) {
   for order in shop.orders + [Order { ..shop.orders[0], lines: [] }] {
     now = check_out(shop, order)
     for clause in shop.clauses {
       then = check_out(shop.without(clause.id), order)
-      differs = now.shipment != then.shipment or now.quotes.offers != then.quotes.offers
+      differs = parcels_shown(now) != parcels_shown(then) or now.quotes.offers != then.quotes.offers
       expect shapes(shop, clause, now) == differs
     }
   }
@@ -56,7 +63,7 @@ test "a preview lists just the orders whose parcels or prices would change" (ske
       expected: List<Effect> = match (prices(now).is_empty(), prices(then).is_empty()) {
         (false, true) => [:strands]
         (true, false) => [:frees]
-        _ if now.shipment != then.shipment or prices(now) != prices(then) => [:alters]
+        _ if parcels_shown(now) != parcels_shown(then) or prices(now) != prices(then) => [:alters]
         else => []
       }
 
@@ -66,7 +73,15 @@ test "a preview lists just the orders whose parcels or prices would change" (ske
 }
 
 test "moving a unit to another parcel is reported, though there are still as many parcels" {
-  expect impacts_of(:apart([pan], [example.book])).any(it => it.contains("Packed differently"))
+  expect impacts_of(:apart([pan], [example.book])).any(it => it.contains("packed differently"))
+}
+
+test "a preview says how each option's parcels would change, or with no option, the order's" {
+  expect impacts_of(:alone([candle])) == [
+    "alters Guest room. Standard post: $14.50 → $26.20, 1 → 4 parcels. "
+      + "Courier: $22.00 → $50.50, 1 → 4 parcels. Cargo bike: $5.00 → $20.00, 1 → 4 parcels",
+    "alters Hall rug. Parcels: 1 → 2",
+  ]
 }
 
 test "a clause that's switched off overrules nothing" {

@@ -16,7 +16,7 @@ test "a weight limit is previewed, and then frees the pair of pans" {
   pick(tab, "Keep parcels for", "Overseas")
   tab.type("Weight", "5")
   expect tab.texts(css(".impact > *"))
-    == ["Pair of pans", "Can now ship", "Parcels: 1 → 2 · Air mail: not offered → $58.00"]
+    == ["Pair of pans", "Can now ship", "Air mail: not offered → $58.00"]
   expect standings(tab)[5] == "No way to ship"
   tab.click("Save")
   expect standings(tab)[5] == "From $58.00"
