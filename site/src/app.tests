@@ -75,7 +75,8 @@ test "the heaviest, largest and dearest things that can be entered are billed ex
     :rates([example.post], [example.mainland], [Band { up_to: 1000, price: 99_999.99 }])
   shop.orders[0].lines.truncate(1)
   tab = open_with(shop)
-  expect tab.texts(css(".why"))[0] == "Parcel 1 is billed as 125000 kg, above your heaviest band."
+  expect tab.texts(css(".why"))[0]
+    == "Feather pillow, boxed by itself, is billed as 125000 kg, above your heaviest band."
 
   // This is the largest box that any band can reach.
   for edit it in shop.products { it.size.height = 400 }

@@ -52,7 +52,7 @@ test "removing something changes nothing for the orders and services that don't 
     for order in shop.orders.filter(it => it.destination != id) {
       rest = Order { ..order, lines: order.lines.filter(line => line.product != id) }
       (then, now) = (check_out(shop, rest), check_out(left, rest))
-      expect left.orders.has(rest) and now.shipment == then.shipment
+      expect left.orders.has(rest) and now.packing == then.packing
       expect now.quotes.offers == then.quotes.offers.filter(offer => offer.service.id != id)
     }
   }

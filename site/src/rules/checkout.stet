@@ -5,7 +5,7 @@ import ./measures { Kilograms, Money }
 import ./orders { Line, Order, quantity_of }
 import ./packing {
   Packing, accounted_for, contents, could_go_alone, first_fit, heaviest_first, is_in_smallest_box,
-  is_lawful, is_made_from, pack,
+  is_lawful, is_made_from, pack, smallest_first,
 }
 import ./quotes {
   Quotes, Shipment, answers_for, bills_each_parcel, can_deliver, earns_free_delivery,
@@ -13,7 +13,8 @@ import ./quotes {
 }
 import ./shop { Shop }
 
-pub data Checkout { order: Order, shipment: Shipment, unshippable: List<Product>, quotes: Quotes }
+// `packing` is for no service. It names what's unshippable, and is shown if there's no option.
+pub data Checkout { order: Order, shipment: Shipment, packing: Packing, quotes: Quotes }
 
 pub type Standing = empty | stranded | ships(cheapest: Money)
 
@@ -84,26 +85,23 @@ pub fn check_out(shop: Shop, order: Order) -> Checkout {
 
   // Every unit ordered is in exactly one parcel, or is named as unshippable.
   claim every id: Id {
-    accounted_for(Packing { parcels: result.shipment.parcels, unshippable: result.unshippable }, id)
-      == quantity_of(order.lines, id)
+    accounted_for(result.packing, id) == quantity_of(order.lines, id)
   }
 
-  claim every unit in result.unshippable {
+  claim every unit in result.packing.unshippable {
     shop.products.has(unit) and not could_go_alone(unit, shop.cartons, cap)
   }
 
   // The weights and sizes that the other claims speak of are the catalog's.
-  claim every parcel in result.shipment.parcels {
-    is_made_from(parcel, shop.products, shop.cartons)
-  }
+  claim every parcel in result.packing.parcels { is_made_from(parcel, shop.products, shop.cartons) }
 
   // Units go heaviest first into the first parcel that can take them, in the smallest box.
-  claim contents(result.shipment.parcels)
-    == first_fit(heaviest_first(units_of(shop, order)), shop.cartons, in_force, cap)
-  claim every parcel in result.shipment.parcels { is_in_smallest_box(parcel, shop.cartons, cap) }
+  claim contents(result.packing.parcels)
+    == first_fit(heaviest_first(units_of(shop, order)), smallest_first(shop.cartons), in_force, cap)
+  claim every parcel in result.packing.parcels { is_in_smallest_box(parcel, shop.cartons, cap) }
 
   // Things that are marked to travel apart never share a box.
-  claim every parcel in result.shipment.parcels { is_lawful(parcel, in_force, cap) }
+  claim every parcel in result.packing.parcels { is_lawful(parcel, in_force, cap) }
 
   // A service is offered only if it accepts every parcel.
   claim every offer in result.quotes.offers {
@@ -123,7 +121,7 @@ pub fn check_out(shop: Shop, order: Order) -> Checkout {
   }
 
   // Nobody is asked to pay for a delivery of nothing, or for one that leaves something behind.
-  claim if result.shipment.parcels.is_empty() or not result.unshippable.is_empty() {
+  claim if result.packing.parcels.is_empty() or not result.packing.unshippable.is_empty() {
     result.quotes.offers.is_empty()
   } else {
     answers_for(result.quotes, shop.services) and every service in shop.services {
@@ -135,15 +133,16 @@ pub fn check_out(shop: Shop, order: Order) -> Checkout {
 
   rules = shop.rules()
   units = units_of(shop, order)
-  Packing { parcels, unshippable } =
-    pack(units, shop.cartons, rules, cap_for(rules, order.destination))
-  is_packed = unshippable.is_empty() and not parcels.is_empty()
   shipment = Shipment {
-    parcels,
+    units: heaviest_first(units),
+    cartons: smallest_first(shop.cartons),
+    cap: cap_for(rules, order.destination),
     destination: order.destination,
     goods: units.sum(unit => unit.price),
   }
 
+  packing = pack(shipment.units, shipment.cartons, rules, shipment.cap)
+  is_packed = packing.unshippable.is_empty() and not packing.parcels.is_empty()
   quotes = if is_packed { quote_all(shop.services, shipment, rules) } else { Quotes {} }
-  Checkout { order, shipment, unshippable, quotes }
+  Checkout { order, shipment, packing, quotes }
 }

@@ -3,6 +3,8 @@ import ./clauses { Clause }
 import ./example { example_shop }
 import ./measures { Dimensions, kg }
 import ./orders { Line, Quantity }
+import ./parcels { Parcel }
+import ./reasons { notes, why_refused }
 
 fn options(shop: Shop, order: Order) -> Text {
   check_out(shop, order).quotes.offers
@@ -20,20 +22,21 @@ test "the example's orders cost what they do on paper" {
     "Standard post 0.00, Courier 58.00",
     "Standard post 20.50, Air mail 45.00",
     "",
-    "",
+    "Air mail 58.00",
     "",
   ]
 }
 
 test "the strictest weight cap for the destination splits the pans, unless it's switched off" {
   var shop = example_shop()
-  pans = copy shop.orders[5]
+  pans = Order { ..shop.orders[5], destination: example.islands }
   shop.clauses.push(Clause { id: 201, rule: :weight_cap([example.town], 1) })
-  shop.clauses.push(Clause { id: 202, rule: :weight_cap([example.overseas], 5), is_on: false })
-  shop.clauses.push(Clause { id: 203, rule: :weight_cap([example.overseas], 9) })
-  expect options(shop, pans) == ""
+  shop.clauses.push(Clause { id: 202, rule: :weight_cap([example.islands], 5), is_on: false })
+  shop.clauses.push(Clause { id: 203, rule: :weight_cap([example.islands], 9) })
+  expect parcels_by(example.post, shop, pans) == ["2 in Medium box of 6.85 kg"]
   for edit clause in shop.clauses { clause.is_on = true }
-  expect options(shop, pans) == "Air mail 58.00"
+  expect parcels_by(example.post, shop, pans)
+    == ["1 in Medium box of 3.65 kg", "1 in Medium box of 3.65 kg (Weight limit)"]
 }
 
 test "an empty order has no options" {
@@ -52,7 +55,7 @@ test "the order of the lines makes no difference" (quantities: [Few; 7]) {
 
   forward = check_out(shop, Order { ..shop.orders[0], lines })
   backward = check_out(shop, Order { ..shop.orders[0], lines: lines.reversed() })
-  expect forward.shipment == backward.shipment and forward.quotes == backward.quotes
+  expect forward.packing == backward.packing and forward.quotes == backward.quotes
 }
 
 test "three mugs cost the same to send, whichever side was entered as their length" {
@@ -71,10 +74,26 @@ fn to_mainland(lines: [(Id, Quantity)]) -> Order {
   }
 }
 
+fn describe(parcel: Parcel) -> Text {
+  "{parcel.units.size} in {parcel.carton.name} of {kg(parcel.weight())}"
+}
+
+// How the order is packed for no service.
 fn boxes(shop: Shop, order: Order) -> Text {
-  check_out(shop, order).shipment.parcels
-    .map(parcel => "{parcel.units.size} in {parcel.carton.name} of {kg(parcel.weight())}")
-    .join(", ")
+  check_out(shop, order).packing.parcels.map(describe).join(", ")
+}
+
+// One option's parcels, with their notes.
+fn parcels_by(service: Id, shop: Shop, order: Order) -> List<Text> {
+  checkout = check_out(shop, order)
+  offer = checkout.quotes.offers.first_where(it => it.service.id == service) else return []
+  noted = notes(checkout, offer, shop.rules()).map(note => note.map(it => " ({it})") else "")
+  List.filled_by(offer.parcels.size, i => describe(offer.parcels[i]) + noted[i])
+}
+
+fn reason_against(service: Id, shop: Shop, order: Order) -> Text? {
+  refused = try check_out(shop, order).quotes.refused.first_where(it => it.service.id == service)
+  why_refused(refused, shop.name_of(order.destination))
 }
 
 test "the example's orders are packed as they are on paper" {
@@ -125,4 +144,41 @@ test "twelve bottles stand in a case that's made for twelve" {
   shop.cartons.push(Carton { id: 15, name: "Case", size, tare: 0.5, max_load: 20 })
   expect boxes(shop, to_mainland([(example.oil, 12)])) == "12 in Case of 16.1 kg"
   expect boxes(shop, to_mainland([(example.oil, 13)])) == "13 in Large box of 17.8 kg"
+}
+
+fn to_islands(lines: [(Id, Quantity)]) -> Order {
+  Order { ..to_mainland(lines), destination: example.islands }
+}
+
+test "an order that's too heavy for a service in one box goes in two" {
+  shop = example_shop()
+  expect parcels_by(example.air, shop, shop.orders[5])
+    == ["1 in Medium box of 3.65 kg", "1 in Medium box of 3.65 kg (Service limit)"]
+  order = to_islands([(example.pan, 3), (example.book, 1), (example.pillow, 1)])
+  expect options(shop, order) == "Standard post 48.00"
+  expect parcels_by(example.post, shop, order)
+    == ["4 in Medium box of 11.15 kg", "1 in Large box of 1.8 kg (Service limit)"]
+  expect reason_against(example.air, shop, order)
+    == "Feather pillow, boxed by itself, is billed as 19.2 kg, above your heaviest band."
+}
+
+test "a reason names the first product in packing order that the service won't take" {
+  order = to_islands([(example.pillow, 1), (example.oil, 1), (example.pan, 1)])
+  expect reason_against(example.air, example_shop(), order)
+    == "The order holds Olive oil, which you never send this way."
+}
+
+test "a service that won't take the smallest box gets the smallest that it will" {
+  var shop = example_shop()
+  size = Dimensions(70, 30, 10)
+  shop.cartons.push(Carton { id: 15, name: "Long", size, tare: 0.3, max_load: 10 })
+  order = to_islands([(example.pan, 1)])
+  expect options(shop, order) == "Standard post 12.00, Air mail 29.00"
+  expect parcels_by(example.post, shop, order) == ["1 in Long of 3.5 kg"]
+  expect parcels_by(example.air, shop, order) == ["1 in Medium box of 3.65 kg"]
+
+  // Now the Medium box is too heavy, but the reason is about the smallest.
+  shop.services[2].max_weight = 3.6
+  expect reason_against(example.air, shop, order)
+    == "Cast iron pan, boxed by itself, is 70 cm long, over its 60 cm limit."
 }

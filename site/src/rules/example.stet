@@ -1,4 +1,4 @@
-// The shop that a first visit shows. Three of its orders can't ship, each for a different reason.
+// The shop that a first visit shows. Two of its orders can't ship, each for a different reason.
 import ./catalog { Carton, Destination, Divisor, Id, Name, Picture, Product, Service, Tare }
 import ./clauses { Band, Clause, Rule }
 import ./measures { Centimeters, Dimensions, Price, Weight }

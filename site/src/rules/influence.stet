@@ -66,15 +66,15 @@ pub fn impacts(checkouts: [Checkout], proposed: Shop) -> List<Impact> {
 }
 
 fn packing_changes(now: Checkout, then: Checkout) -> List<Text> {
-  if now.unshippable.size != then.unshippable.size {
-    return ["Unshippable units: {now.unshippable.size} → {then.unshippable.size}"]
+  if now.packing.unshippable.size != then.packing.unshippable.size {
+    return ["Unshippable units: {now.packing.unshippable.size} → {then.packing.unshippable.size}"]
   }
 
   // The packing for no service is only shown while there's no option.
   if not (now.quotes.offers.is_empty() and then.quotes.offers.is_empty()) { return [] }
-  (before, after) = (now.shipment.parcels.size, then.shipment.parcels.size)
+  (before, after) = (now.packing.parcels.size, then.packing.parcels.size)
   if before != after { return ["Parcels: {before} → {after}"] }
-  if now.shipment == then.shipment { [] } else { ["Packed differently"] }
+  if now.packing == then.packing { [] } else { ["Packed differently"] }
 }
 
 fn option_changes(shop: Shop, now: Checkout, then: Checkout) -> List<Text> {

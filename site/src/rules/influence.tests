@@ -2,21 +2,28 @@ import ./example { air, bike, candle, example_shop, mug, overseas, pan, post, to
 import ./parcels { Parcel }
 import ./sketches { Sketch }
 
-fn impacts_of(rule: Rule) -> List<Text> {
-  var shop = example_shop()
+fn impacts_of(rule: Rule, take shop: Shop = example_shop()) -> List<Text> {
   checkouts = shop.orders.map(order => check_out(shop, order))
   shop.clauses.push(Clause { id: 900, rule })
   impacts(checkouts, shop).map(it => "{it.effect.name} {it.name}. {it.details.join(". ")}")
 }
 
 test "a clause can free an order, strand one, change its price or do nothing" {
-  expect impacts_of(:weight_cap([overseas], 5))
+  expect impacts_of(:allow([overseas], [air]), shop: example_shop().without(107))
     == ["frees Pair of pans. Air mail: not offered → $58.00"]
   expect impacts_of(:surcharge([bike], [candle], 2))
     == ["alters Guest room. Cargo bike: $5.00 → $7.00"]
   expect impacts_of(:weight_cap([town], 1.5))[0]
     .starts_with("strands Guest room. Unshippable units: 0 → 2.")
   expect impacts_of(:ban([bike], [pan])).is_empty()
+}
+
+test "a clause that only changes the packing for no service changes nothing that's shown" {
+  var shop = example_shop()
+  clause = Clause { id: 900, rule: :weight_cap([overseas], 5) }
+  expect impacts_of(clause.rule).is_empty()
+  shop.clauses.push(clause)
+  expect not shapes(shop, clause, check_out(shop, shop.orders[5]))
 }
 
 test "an order that would be stranded is listed first" {
@@ -27,7 +34,7 @@ test "an order that would be stranded is listed first" {
 // Every list of parcels that the page can show for an order.
 fn parcels_shown(checkout: Checkout) -> List<List<Parcel>> {
   offers = checkout.quotes.offers
-  if offers.is_empty() { [checkout.shipment.parcels] } else { offers.map(offer => offer.parcels) }
+  if offers.is_empty() { [checkout.packing.parcels] } else { offers.map(offer => offer.parcels) }
 }
 
 fn check_marks(shop: Shop) {

@@ -83,6 +83,18 @@ pub fn heaviest_first(units: [Product]) -> List<Product> {
   units.sorted_by(unit => packing_rank(unit))
 }
 
+pub spec fn is_smallest_first(cartons: [Carton]) -> Bool {
+  every i, carton in cartons {
+    every earlier in 0..i { cartons[earlier].size.volume() <= carton.size.volume() }
+  }
+}
+
+pub fn smallest_first(cartons: [Carton]) -> List<Carton> {
+  claim is_permutation(result, cartons) and is_smallest_first(result)
+
+  cartons.sorted_by(carton => carton.size.volume())
+}
+
 spec fn can_share(units: [Product], cartons: [Carton], rules: [Rule], cap: Kilograms?) -> Bool {
   (every rule in rules { obeys(units, rule) })
     and any carton in cartons { takes(carton, units, cap) }
@@ -105,44 +117,41 @@ pub spec fn first_fit(
 
 pub spec fn contents(parcels: [Parcel]) -> [[Product]] { parcels.map(parcel => parcel.units[..]) }
 
-// Takes the units heaviest first, and puts each in the first parcel that may and can take it, or
-// else in a new one. Each parcel gets the smallest box that its units stack into.
+// Takes the units in turn, and puts each in the first parcel that may and can take it, or else in a
+// new one. Each parcel gets the first of the boxes that its units stack into.
 pub fn pack(units: [Product], cartons: [Carton], rules: [Rule], cap: Kilograms?) -> Packing {
   // No unit is lost, and none is packed twice.
   claim every product: Id {
     accounted_for(result, product) == units.count(unit => unit.id == product)
   }
 
-  claim contents(result.parcels) == first_fit(heaviest_first(units), cartons, rules, cap)
+  claim contents(result.parcels) == first_fit(units, cartons, rules, cap)
   claim every parcel in result.parcels { is_made_from(parcel, units, cartons) }
   claim every parcel in result.parcels { is_lawful(parcel, rules, cap) }
-  claim every parcel in result.parcels { is_in_smallest_box(parcel, cartons, cap) }
+  claim every parcel in result.parcels { is_in_first_box(parcel, cartons, cap) }
 
   // No sale is turned away over a unit that some box could have taken.
   claim every unit in result.unshippable {
     units.has(unit) and not could_go_alone(unit, cartons, cap)
   }
 
-  smallest_first = cartons.sorted_by(carton => carton.size.volume())
   var packing = Packing {}, first_open: Size = 0
-  queue = heaviest_first(units)
-  for done, next in queue {
+  for done, next in units {
     invariant every product: Id {
-      accounted_for(packing, product) == queue[..done].count(unit => unit.id == product)
+      accounted_for(packing, product) == units[..done].count(unit => unit.id == product)
     }
 
-    invariant every parcel in packing.parcels { is_in_first_box(parcel, smallest_first, cap) }
+    invariant every parcel in packing.parcels { is_in_first_box(parcel, cartons, cap) }
 
-    invariant contents(packing.parcels) == first_fit(queue[..done], cartons, rules, cap)
+    invariant contents(packing.parcels) == first_fit(units[..done], cartons, rules, cap)
     invariant first_open <= packing.parcels.size
     invariant every i in 0..first_open {
-      done > 0
-        and not can_share(packing.parcels[i].units + [queue[done - 1]], smallest_first, rules, cap)
+      done > 0 and not can_share(packing.parcels[i].units + [units[done - 1]], cartons, rules, cap)
     }
 
     // The parcels that turned the last unit away would do the same to another like it.
-    if done > 0 and queue[done - 1] != next { first_open = 0 }
-    first_open = packing.place(next, first_open, smallest_first, rules, cap)
+    if done > 0 and units[done - 1] != next { first_open = 0 }
+    first_open = packing.place(next, first_open, cartons, rules, cap)
   }
 
   packing

@@ -1,8 +1,13 @@
 import ./fixtures { large, mug, oar, oil, pan, pillow, small }
 import ./measures { Dimensions }
 
+// Packs as an order is packed for no service.
+fn pack_up(units: [Product], cartons: [Carton], rules: [Rule], cap: Kilograms?) -> Packing {
+  pack(heaviest_first(units), smallest_first(cartons), rules, cap)
+}
+
 fn packed(units: [Product], rules: [Rule], cap: Kilograms? = none) -> List<Text> {
-  packing = pack(units, [large, small], rules, cap)
+  packing = pack_up(units, [large, small], rules, cap)
   boxes = packing.parcels.map(parcel => {
     "{parcel.carton.name}: {parcel.units.map(unit => unit.name).join(" ")}"
   })
@@ -19,17 +24,17 @@ test "units go in heaviest first, in the smallest box that takes them" {
 test "the smallest box is the one with the least volume, however strong, heavy or long it is" {
   crate = Carton { id: 13, name: "crate", size: Dimensions(50, 10, 10), tare: 2, max_load: 50 }
   cartons = each([crate, small, large], [large, small, crate])
-  expect pack([mug], cartons, [], none).parcels[0].carton == crate
+  expect pack_up([mug], cartons, [], none).parcels[0].carton == crate
 
   // The sixth mug doesn't fit in the crate, and the crate alone is over this cap.
-  expect pack(List.filled(6, mug), cartons, [], none).parcels.map(it => it.carton) == [small]
-  expect pack([mug], cartons, [], 1).parcels[0].carton == small
+  expect pack_up(List.filled(6, mug), cartons, [], none).parcels.map(it => it.carton) == [small]
+  expect pack_up([mug], cartons, [], 1).parcels[0].carton == small
 }
 
 test "of two boxes with one volume, the first in the catalog is used" {
   flat = Carton { ..small, id: 13, name: "flat", size: Dimensions(40, 20, 10) }
-  expect pack([mug], [flat, small], [], none).parcels[0].carton == flat
-  expect pack([mug], [small, flat], [], none).parcels[0].carton == small
+  expect pack_up([mug], [flat, small], [], none).parcels[0].carton == flat
+  expect pack_up([mug], [small, flat], [], none).parcels[0].carton == small
 }
 
 test "a load that's too heavy moves to a stronger box, and then to a second one" {
@@ -65,7 +70,7 @@ test "a weight cap counts the box" {
 
 test "each unit that no box takes is named" {
   expect packed([oar, mug, oar], []) == ["small: mug", "unshippable: oar", "unshippable: oar"]
-  expect pack([mug], [], [], none).unshippable == [mug]
+  expect pack_up([mug], [], [], none).unshippable == [mug]
 }
 
 test "of two units with one weight, the bulkier goes first" {
@@ -89,7 +94,7 @@ test "any plain grid of one product goes in a box that has the sides and the loa
   sides = axes.map(((side, rows, gap)) => side * rows + gap)
   max_load = Kilograms.units(count * unit.weight.units)
   carton = Carton { ..small, size: Dimensions(sides[0], sides[1], sides[2]), max_load }
-  parcels = pack(List.filled(count, unit), [carton], [], none).parcels
+  parcels = pack_up(List.filled(count, unit), [carton], [], none).parcels
   expect parcels.map(parcel => Int(parcel.units.size)) == [count]
 }
 
@@ -118,5 +123,5 @@ test "the packer agrees with the slow one" (
   units = ids.map(id => [pan, mug, oil, pillow, oar][id - 1])
   rules: List<Rule> = [:alone([named[0]]), :apart([named[1]], [named[2]]), :at_most(2, [named[3]])]
   cap = kilos.map(it => Kilograms.units(it * 1000))
-  expect pack(units, [large, small], rules, cap).parcels == pack_slowly(units, rules, cap)
+  expect pack_up(units, [large, small], rules, cap).parcels == pack_slowly(units, rules, cap)
 }

@@ -1,12 +1,23 @@
-// Which services can take all of an order's parcels, and for how much.
-import ./billing { Charge, Objection, accepts, charge_for, is_charge_for, is_true_objection }
-import ./catalog { Id, Service }
+// Which services can take an order, in which parcels and for how much.
+import ./billing {
+  Charge, Objection, accepts, charge_for, is_banned, is_charge_for, is_true_objection,
+}
+import ./catalog { Carton, Id, Product, Service }
 import ./clauses { Band, Rule }
-import ./measures { Money }
-import ./parcels { Parcel }
+import ./limits { Limits, is_within_limits, limits_for }
+import ./measures { Kilograms, Money }
+import ./packing { could_go_alone, pack }
+import ./parcels { Parcel, box_up, is_in_first_box }
 
-// A packed order on its way somewhere. `goods` is what the things in it cost.
-pub data Shipment { parcels: List<Parcel>, destination: Id, goods: Money }
+// An order that's ready to be packed. Its units are heaviest first, and the boxes smallest first.
+// `cap` is the destination's weight limit, and `goods` is what the units cost.
+pub data Shipment {
+  units: List<Product>,
+  cartons: List<Carton>,
+  cap: Kilograms?,
+  destination: Id,
+  goods: Money,
+}
 
 // `charges` has one for each parcel, in the same order.
 pub data Offer { service: Service, parcels: List<Parcel>, charges: List<Charge>, is_free: Bool }
@@ -24,7 +35,8 @@ pub fn Offer.price(self) -> Money {
   if @is_free { 0 } else { @cost() }
 }
 
-pub type Refusal = not_allowed | no_rates | parcel(index: Int, objection: Objection)
+// `alone` is a unit that the service won't take, by itself in the smallest box that takes it.
+pub type Refusal = not_allowed | no_rates | unit(alone: Parcel, objection: Objection)
 
 pub fn is_allowed(rules: [Rule], service: Id, destination: Id) -> Bool {
   claim result == any rule in rules {
@@ -82,20 +94,35 @@ fn makes_free(rule: Rule, service: Id, shipment: Shipment) -> Bool {
     and shipment.goods >= threshold
 }
 
+// The service would accept this unit by itself, in some box.
+spec fn takes_alone(
+  service: Service,
+  unit: Product,
+  shipment: Shipment,
+  bands: [Band],
+  rules: [Rule],
+) -> Bool {
+  not is_banned(rules, service.id, unit.id) and any carton in shipment.cartons {
+    could_go_alone(unit, [carton], shipment.cap)
+      and is_within_limits(carton, [unit], service, bands)
+  }
+}
+
 pub spec fn can_deliver(service: Service, shipment: Shipment, rules: [Rule]) -> Bool {
   opaque
 
   is_allowed(rules, service.id, shipment.destination)
     and bands_for(rules, service.id, shipment.destination) is some(bands)
-    and every parcel in shipment.parcels { accepts(service, parcel, bands, rules) }
+    and every unit in shipment.units { takes_alone(service, unit, shipment, bands, rules) }
 }
 
-// Each parcel is charged once, in the band for its own billed weight and with its own surcharges.
+// The service accepts each parcel, and charges it once, in the band for its own billed weight and
+// with its own surcharges.
 pub spec fn bills_each_parcel(offer: Offer, shipment: Shipment, rules: [Rule]) -> Bool {
   opaque
 
   bands_for(rules, offer.service.id, shipment.destination) is some(bands)
-    and offer.parcels == shipment.parcels
+    and (every parcel in offer.parcels { accepts(offer.service, parcel, bands, rules) })
     and offer.charges.size == offer.parcels.size
     and every i, charge in offer.charges {
       is_charge_for(charge, offer.service, offer.parcels[i], bands, rules)
@@ -131,9 +158,12 @@ pub spec fn is_true_refusal(
   match refusal {
     :not_allowed => not is_allowed(rules, service.id, shipment.destination)
     :no_rates => bands_for(rules, service.id, shipment.destination) is none
-    :parcel(index, objection) => shipment.parcels.get(index) is some(parcel)
-      and bands_for(rules, service.id, shipment.destination) is some(bands)
-      and is_true_objection(objection, service, parcel, bands, rules)
+    :unit(alone, objection) => bands_for(rules, service.id, shipment.destination) is some(bands)
+      and shipment.units.first_where(it => not takes_alone(service, it, shipment, bands, rules))
+        is some(unit)
+      and alone.units == [unit]
+      and is_in_first_box(alone, shipment.cartons, shipment.cap)
+      and is_true_objection(objection, service, alone, bands, rules)
   }
 }
 
@@ -149,15 +179,34 @@ fn quote(service: Service, shipment: Shipment, rules: [Rule]) -> Offer {
 
   if not is_allowed(rules, service.id, shipment.destination) { fail Refusal.not_allowed }
   bands = bands_for(rules, service.id, shipment.destination) else fail Refusal.no_rates
-  var charges = List<Charge>()
-  for index, parcel in shipment.parcels {
-    charges.push(charge_for(service, parcel, bands, rules) catch objection {
-      fail Refusal.parcel(index, objection)
-    })
-  }
+  limits = limits_for(service, bands, shipment.cartons, shipment.cap)
+  check_each_unit(service, shipment, bands, rules, limits)
+  parcels = pack(shipment.units, limits.cartons, rules, limits.cap).parcels
+  charges = parcels.map(parcel => {
+    charge_for(service, parcel, bands, rules) catch _ { panic("it was packed within the limits") }
+  })
 
   is_free = rules.any(rule => makes_free(rule, service.id, shipment))
-  Offer { service, parcels: shipment.parcels, charges, is_free }
+  Offer { service, parcels, charges, is_free }
+}
+
+// Fails at the first unit that the service won't accept by itself in any box.
+fn check_each_unit(
+  service: Service,
+  shipment: Shipment,
+  bands: [Band],
+  rules: [Rule],
+  limits: Limits,
+) {
+  for unit in shipment.units {
+    alone = box_up([unit], shipment.cartons, shipment.cap) else panic("it isn't unshippable")
+    _ = charge_for(service, alone, bands, rules) catch objection {
+      // A box of more volume may still be shorter or lighter.
+      has_other_box = box_up([unit], limits.cartons, limits.cap) is not none
+      if objection is :banned(_) or not has_other_box { fail Refusal.unit(alone, objection) }
+      continue
+    }
+  }
 }
 
 pub data Refused { service: Service, refusal: Refusal }

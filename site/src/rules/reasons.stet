@@ -2,10 +2,11 @@
 import ./catalog { Carton, Product }
 import ./checkout { Checkout, Standing, cap_for }
 import ./clauses { Rule }
+import ./limits { Limits, limits_for }
 import ./measures { Kilograms, Money, kg }
 import ./packing { packing_rank }
 import ./parcels { Parcel, box_up, forbids }
-import ./quotes { Refused }
+import ./quotes { Offer, Refused, bands_for }
 import ./shop { Shop }
 import ./stacking { fits_when_turned }
 
@@ -38,46 +39,82 @@ pub fn why_refused(refused: Refused, destination: Str) -> Text {
   match refused.refusal {
     :not_allowed => "No clause offers it for {destination}."
     :no_rates => "No clause gives its prices to {destination}."
-    :parcel(index, objection) => "Parcel {index + 1} " + match objection {
-      :banned(product) => "holds {product}, which you never send this way."
-      :too_heavy(weight) => "weighs {kg(weight)}, over its {kg(service.max_weight)} limit."
-      :too_long(length) => "is {length} cm long, over its {service.max_length} cm limit."
-      :above_bands(billed) => "is billed as {kg(billed)}, above your heaviest band."
+    :unit(alone, objection) => {
+      boxed = "{alone.units[0].name}, boxed by itself,"
+      match objection {
+        :banned(product) => "The order holds {product}, which you never send this way."
+        :too_heavy(weight) =>
+          "{boxed} weighs {kg(weight)}, over its {kg(service.max_weight)} limit."
+        :too_long(length) => "{boxed} is {length} cm long, over its {service.max_length} cm limit."
+        :above_bands(billed) => "{boxed} is billed as {kg(billed)}, above your heaviest band."
+      }
     }
   }
 }
 
-// Why a parcel's first unit didn't join the parcels before it. A clause about sharing is only
-// blamed if it kept the unit out of a parcel that could have taken it.
-pub fn why_separate(
+// What can keep a unit out of a parcel. The higher its rank, the nearer the unit came to joining,
+// so a clause about sharing is only blamed if it kept the unit out of a parcel that could have
+// taken it.
+table Obstacle | rank: Int | note: Str {
+  room         | 0         | "Others are full"
+  cap          | 1         | "Weight limit"
+  service      | 2         | "Service limit"
+  apart        | 3         | "Kept apart"
+  count        | 3         | "Limit per box"
+}
+
+// The note for each of an offer's parcels, or with no offer, for each that's packed for no service.
+pub fn notes(checkout: Checkout, offer: Offer?, rules: [Rule]) -> List<Text?> {
+  shipment = checkout.shipment
+  parcels = offer?.parcels else checkout.packing.parcels
+  limits = offer.map(it => {
+    bands = bands_for(rules, it.service.id, shipment.destination) else panic("it has prices")
+    limits_for(it.service, bands, shipment.cartons, shipment.cap)
+  })
+
+  List.filled_by(
+    parcels.size,
+    i => why_separate(parcels, i, shipment.cartons, rules, shipment.cap, limits),
+  )
+}
+
+// Why a parcel's first unit didn't join the parcels before it. The answer comes from the first of
+// those that came nearest to taking it.
+fn why_separate(
   parcels: [Parcel],
   index: Int,
   cartons: [Carton],
   rules: [Rule],
   cap: Kilograms?,
+  limits: Limits? = none,
 ) -> Text? {
   unit = parcels[index].units[0]
   if rules.any(rule => rule is :alone(products) and products.has(unit.id)) {
     return "Travels alone"
   }
 
-  var note: Text? = none
+  var obstacles = List<Obstacle>()
   for parcel in parcels[..index] {
     if rules.any(rule => rule is :alone(products) and parcel.holds_any(products)) { continue }
 
     held_then = parcel.units.filter(other => packing_rank(other) <= packing_rank(unit))
     together = held_then + [unit]
-    if box_up(together, cartons, none) is none {
-      note = note else "Others are full"
-    } else if box_up(together, cartons, cap) is none {
-      note = "Weight limit"
-    } else {
-      is_apart = rules.any(rule => rule is :apart(_, _) and forbids(rule, held_then, unit))
-      return if is_apart { "Kept apart" } else { "Limit per box" }
-    }
+    obstacles.push(
+      if box_up(together, cartons, none) is none {
+        :room
+      } else if box_up(together, cartons, cap) is none {
+        :cap
+      } else if limits is some(it) and box_up(together, it.cartons, it.cap) is none {
+        :service
+      } else if rules.any(rule => rule is :apart(_, _) and forbids(rule, held_then, unit)) {
+        :apart
+      } else {
+        :count
+      }
+    )
   }
 
-  note
+  obstacles.min_by(it => -it.rank).map(it => Text(it.note))
 }
 
 pub data Tally { product: Product, count: Int }

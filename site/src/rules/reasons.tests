@@ -9,7 +9,7 @@ import ./quotes { Refusal }
 import ./sketches { Sketch }
 
 fn reasons_for(units: [Product], rules: [Rule]) -> List<Text> {
-  parcels = pack(units, [small, large], rules, none).parcels
+  parcels = pack(heaviest_first(units), [small, large], rules, none).parcels
   List.filled_by(parcels.size, i => why_separate(parcels, i, [small, large], rules, none) else "")
 }
 
@@ -27,15 +27,17 @@ test "a clause isn't blamed for a parcel that there was no room for anyway" {
 
 // The parcels that there were just before this one was started, found by packing ever more units.
 fn parcels_before(index: Int, shop: Shop, checkout: Checkout) -> List<Parcel> {
-  queue = heaviest_first(checkout.shipment.parcels.flat_map(parcel => parcel.units))
+  queue = heaviest_first(checkout.packing.parcels.flat_map(parcel => parcel.units))
   cap = cap_for(shop.rules(), checkout.order.destination)
-  stages =
-    List.filled_by(queue.size, n => pack(queue[..n], shop.cartons, shop.rules(), cap).parcels)
+  stages = List.filled_by(
+    queue.size,
+    n => pack(queue[..n], checkout.shipment.cartons, shop.rules(), cap).parcels,
+  )
   stages.last_where(stage => stage.size == index) else panic("parcels are started one at a time")
 }
 
 fn is_true_note(note: Str, index: Int, shop: Shop, checkout: Checkout) -> Bool {
-  (rules, unit) = (shop.rules(), checkout.shipment.parcels[index].units[0])
+  (rules, unit) = (shop.rules(), checkout.packing.parcels[index].units[0])
   loners = rules.filter(rule => rule is :alone(_))
   if loners.any(rule => forbids(rule, [], unit)) { return note == "Travels alone" }
 
@@ -60,20 +62,27 @@ test "each parcel's note was true when the parcel was started" (sketch: Sketch) 
   for order in shop.orders {
     checkout = check_out(shop, order)
     cap = cap_for(shop.rules(), order.destination)
-    for i in 0..checkout.shipment.parcels.size {
-      note = why_separate(checkout.shipment.parcels, i, shop.cartons, shop.rules(), cap) else ""
+    for i in 0..checkout.packing.parcels.size {
+      note = why_separate(checkout.packing.parcels, i, shop.cartons, shop.rules(), cap) else ""
       expect is_true_note(note, i, shop, checkout)
     }
   }
 }
 
-test "a refusal names the parcel and the limit that it's over" {
+test "a refusal names the product and the limit that it's over" {
   air = example_shop().services[2]
-  refusals: List<Refusal> = [:no_rates, :parcel(1, :too_long(61)), :parcel(0, :above_bands(19.2))]
+  alone = box_up([pan], [small], none) else panic("it fits")
+  refusals: List<Refusal> = [
+    :no_rates,
+    :unit(alone, :too_long(61)),
+    :unit(alone, :too_heavy(5.5)),
+    :unit(alone, :above_bands(19.2)),
+  ]
   expect refusals.map(refusal => why_refused(Refused { service: air, refusal }, "Mull")) == [
     "No clause gives its prices to Mull.",
-    "Parcel 2 is 61 cm long, over its 60 cm limit.",
-    "Parcel 1 is billed as 19.2 kg, above your heaviest band.",
+    "pan, boxed by itself, is 61 cm long, over its 60 cm limit.",
+    "pan, boxed by itself, weighs 5.5 kg, over its 5 kg limit.",
+    "pan, boxed by itself, is billed as 19.2 kg, above your heaviest band.",
   ]
 }
 

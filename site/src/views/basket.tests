@@ -7,7 +7,7 @@ test "a new order is named, filled, sent elsewhere and emptied" {
   tab = open_tab("/")
   tab.click("New sample order")
   expect standings(tab)[7] == "Empty" and tab.is_focused("Order name")
-  expect tab.texts(css(".score span")) == ["4 can ship", "3 with no way to ship"]
+  expect tab.texts(css(".score span")) == ["5 can ship", "2 with no way to ship"]
   tab.type("Order name", " Birthday ")
   tab.click("Add to order")
   tab.click("Stoneware mug")
@@ -34,9 +34,9 @@ test "the cheapest option stands in when the picked one is withdrawn" {
   tab = open_tab("/")
   open_order(tab, "Island cottage")
   tab.click(css(".option:nth-child(2) input"))
-  tab.click("One more Cast iron pan")
-  expect options(tab) == ["Standard post $32.50"] and tab.is_checked(css(".option input"))
-  expect tab.texts(css(".totals dd")) == ["$170.00", "$32.50", "$202.50"]
+  for button in ["Add to order", "Olive oil"] { tab.click(button) }
+  expect options(tab) == ["Standard post $30.50"] and tab.is_checked(css(".option input"))
+  expect tab.texts(css(".totals dd")) == ["$134.00", "$30.50", "$164.50"]
 }
 
 test "a duplicate changes apart from its original" {

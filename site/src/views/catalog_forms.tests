@@ -12,7 +12,8 @@ test "a long box lets the rug ship" {
   tab.click("Save")
   expect tab.count(css(".unshippable")) == 0 and options(tab) == ["Courier $22.00"]
   expect tab.texts(css(".parcel dd")) == ["7.6 kg", "14.4 kg", "$22.00"]
-  expect tab.texts(css(".why"))[0] == "Parcel 1 is 120 cm long, over its 100 cm limit."
+  expect tab.texts(css(".why"))[0]
+    == "Wool rug, boxed by itself, is 120 cm long, over its 100 cm limit."
 }
 
 test "a form that's opened and saved changes nothing" {

@@ -37,7 +37,7 @@ test "without the large box, pillows are unshippable" {
   tab = open_tab("/")
   for button in ["Catalog", "Remove Large box", "Workbench"] { tab.click(button) }
   expect tab.has_text(css(".unshippable"), "1 × Feather pillow")
-  expect tab.texts(css(".score span")) == ["2 can ship", "5 with no way to ship"]
+  expect tab.texts(css(".score span")) == ["3 can ship", "4 with no way to ship"]
 }
 
 test "on a phone, a row's Edit and Remove don't overlap" {

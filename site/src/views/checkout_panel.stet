@@ -62,7 +62,7 @@ view NoOptions(checkout: Checkout) {
     <Icon name={icons.ban}/>
     <strong>"Sorry, we can't deliver this order."</strong>
     <small>
-      if not checkout.unshippable.is_empty() {
+      if not checkout.packing.unshippable.is_empty() {
         "Nothing is offered while part of an order is unshippable."
       } else if checkout.quotes.refused.is_empty() {
         "The shop has no delivery services yet."
@@ -104,8 +104,6 @@ fn remedy_for(refused: Refused, shipment: Shipment) -> (Text, Blanks)? {
   match refused.refusal {
     :not_allowed => ("Offer", route)
     :no_rates => ("Price", Blanks { ..route, kind: :rates })
-    :parcel(index, :too_heavy(_)) if shipment.parcels[index].units.size > 1 =>
-      ("Pack lighter for", Blanks { ..route, kind: :weight_cap, limit: refused.service.max_weight })
-    else => none
+    :unit(_, _) => none
   }
 }

@@ -36,24 +36,26 @@ test "free delivery says what the shop gives up" {
 
 test "a stranded order has no options, and each service's reason" {
   tab = open_tab("/")
-  open_order(tab, "Pair of pans")
+  open_order(tab, "Gift abroad")
   expect options(tab).is_empty() and tab.is_visible("No service can take all of it to Overseas.")
   expect tab.texts(css(".why")) == [
-    "Parcel 1 weighs 6.85 kg, over its 5 kg limit.",
+    "The order holds Olive oil, which you never send this way.",
     "No clause offers it for Overseas.",
     "No clause offers it for Overseas.",
     "No clause offers it for Overseas.",
   ]
-  open_order(tab, "Gift abroad")
-  expect tab.texts(css(".why"))[0] == "Parcel 1 holds Olive oil, which you never send this way."
+  expect tab.texts(css(".packed h3")) == ["2 units in 2 parcels"]
+  expect tab.texts(css(".parcel h4")) == ["Bottle box", "Small box"]
   open_order(tab, "Hall rug")
   expect options(tab).is_empty()
   expect tab.is_visible("Nothing is offered while part of an order is unshippable.")
 }
 
-test "an overweight parcel comes with the clause that would split it" {
+test "an order that's too heavy for a service in one parcel is offered in two" {
   tab = open_tab("/")
   open_order(tab, "Pair of pans")
-  for button in ["Pack lighter for Air mail", "Save"] { tab.click(button) }
-  expect options(tab) == ["Air mail $58.00"]
+  expect options(tab) == ["Air mail $58.00"] and tab.texts(css(".parcel-count")) == ["2 parcels"]
+  expect tab.texts(css(".parcel h4")) == ["Medium box", "Medium box"]
+  expect tab.texts(css(".parcel:nth-child(2) dd")) == ["3.65 kg", "5.76 kg", "$29.00"]
+  expect tab.texts(css(".parcel .note")) == ["Service limit"]
 }

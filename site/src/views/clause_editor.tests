@@ -10,17 +10,30 @@ fn start(tab: BrowserTab, topic: Str, kind: Str) {
 
 fn has_clause(tab: BrowserTab, text: Str) -> Bool { tab.texts(css(".sentence")).has(text) }
 
-test "a weight limit is previewed, and then frees the pair of pans" {
+test "a weight limit is previewed, and then strands the pair of pans" {
   tab = open_tab("/")
   start(tab, "packing", "Limit a parcel's weight")
   pick(tab, "Keep parcels for", "Overseas")
-  tab.type("Weight", "5")
+  tab.type("Weight", "3")
+  expect tab.texts(css(".impact > *")) == [
+    "Pair of pans",
+    "Left with no way to ship",
+    "Unshippable units: 0 → 2 · Air mail: $58.00 → not offered",
+  ]
+  expect standings(tab)[5] == "From $58.00"
+  tab.click("Save")
+  expect standings(tab)[5] == "No way to ship"
+  expect has_clause(tab, "Keep parcels for Overseas to 3 kg or less")
+}
+
+test "a preview says which order a change would free" {
+  tab = open_tab("/")
+  tab.click("Use: For Overseas, offer Air mail")
+  start(tab, "routes", "Offer a service")
+  pick(tab, "For", "Overseas")
+  pick(tab, "offer", "Air mail")
   expect tab.texts(css(".impact > *"))
     == ["Pair of pans", "Can now ship", "Air mail: not offered → $58.00"]
-  expect standings(tab)[5] == "No way to ship"
-  tab.click("Save")
-  expect standings(tab)[5] == "From $58.00"
-  expect has_clause(tab, "Keep parcels for Overseas to 5 kg or less")
 }
 
 test "a clause that would strand an order says so, and Cancel leaves no trace" {

@@ -13,8 +13,8 @@ test "each product is priced to each destination, in the chosen quantity" {
     == ["From $5.00", "From $14.50", "From $24.00", "No way to ship"]
   expect tab.is_visible("1 × Cast iron pan to Overseas: From $29.00")
   tab.type("Units in each order", "2")
-  expect tab.texts(css("h2")) == ["Gaps: 7 of 28"]
-  expect tab.is_visible("2 × Cast iron pan to Overseas: No way to ship")
+  expect tab.texts(css("h2")) == ["Gaps: 6 of 28"]
+  expect tab.is_visible("2 × Cast iron pan to Overseas: From $58.00")
 }
 
 test "a gap becomes a sample order, just once, and the workbench explains it" {
@@ -25,5 +25,6 @@ test "a gap becomes a sample order, just once, and the workbench explains it" {
     expect standings(tab).size == 8 and tab.value("Order name") == "1 × Feather pillow"
   }
 
-  expect tab.texts(css(".why"))[0] == "Parcel 1 is billed as 19.2 kg, above your heaviest band."
+  expect tab.texts(css(".why"))[0]
+    == "Feather pillow, boxed by itself, is billed as 19.2 kg, above your heaviest band."
 }

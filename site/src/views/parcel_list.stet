@@ -2,31 +2,32 @@
 import icons { Icon }
 import ../rules/billing { Charge }
 import ../rules/catalog { Id }
-import ../rules/checkout { Checkout, cap_for }
+import ../rules/checkout { Checkout }
 import ../rules/isometric
 import ../rules/measures { Kilograms, kg }
 import ../rules/parcels { Parcel }
 import ../rules/quotes { Offer }
-import ../rules/reasons { tally, why_separate, why_unshippable }
+import ../rules/reasons { tally, why_unshippable }
 import ../state
 import ./catalog_forms { open_form }
 import ./pictures { ParcelPicture, Swatch }
 
 // Shows the parcels that `offer` bills, or with no offer, those that are packed for no service.
 pub view ParcelList(checkout: Checkout, offer: Offer?) {
-  live parcels = offer?.parcels else checkout.shipment.parcels
+  live parcels = offer?.parcels else checkout.packing.parcels
   live packed = @parcels.sum(parcel => Int(parcel.units.size))
   live largest = @parcels.map(parcel => isometric.extent(parcel.carton.size)).max() else 0.0
-  live rules = state.shop.rules()
-  live cap = cap_for(@rules, checkout.order.destination)
+  live notes = reasons.notes(checkout, offer, state.shop.rules())
 
   <section class="packed" aria-label="Parcels">
     <h3 class="eyebrow">
       "{@packed.with_noun("unit", "units")} in {@parcels.size.with_noun("parcel", "parcels")}"
       if offer is some(picked) { " by {picked.service.name}" }
-      if not checkout.unshippable.is_empty() { ", and {checkout.unshippable.size} unshippable" }
+      if not checkout.packing.unshippable.is_empty() {
+        ", and {checkout.packing.unshippable.size} unshippable"
+      }
     </h3>
-    for left in tally(checkout.unshippable) key left.product.id {
+    for left in tally(checkout.packing.unshippable) key left.product.id {
       <div class="unshippable">
         <Icon name={icons.package_x}/>
         <p>
@@ -43,7 +44,7 @@ pub view ParcelList(checkout: Checkout, offer: Offer?) {
           number={i + 1}
           charge={offer?.charges.get(i)}
           largest={@largest}
-          note={why_separate(@parcels, i, state.shop.cartons, @rules, @cap)}
+          note={@notes[i]}
         />
       }
     </ol>

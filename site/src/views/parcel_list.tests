@@ -1,5 +1,5 @@
 import test_tabs { css, open_tab }
-import ../helpers { open_order, options }
+import ../helpers { open_order, options, pick }
 
 with test_tabs
 
@@ -42,7 +42,10 @@ test "each parcel lists its box, its contents and why it's separate" {
 test "a parcel that a weight limit splits off doesn't call the other one full" {
   tab = open_tab("/")
   open_order(tab, "Pair of pans")
-  for button in ["Pack lighter for Air mail", "Save"] { tab.click(button) }
+  for button in ["Add a packing clause", "Limit a parcel's weight"] { tab.click(button) }
+  pick(tab, "Keep parcels for", "Overseas")
+  tab.type("Weight", "5")
+  tab.click("Save")
   expect tab.texts(css(".parcel .note")) == ["Weight limit"]
 }
 

@@ -36,7 +36,9 @@ test "switching a clause off repacks the order, and switching it on puts it back
   tab.click("Use: Keep Cast iron pan apart from Stoneware mug")
 
   // The one parcel weighs 5.65 kg, which is too much for air mail.
-  expect tab.count(css(".parcel")) == 1 and options(tab) == ["Standard post $24.00"]
+  expect tab.texts(css(".parcel-count")) == ["1 parcel", "2 parcels"]
+  expect tab.count(css(".parcel")) == 1
+    and options(tab) == ["Standard post $24.00", "Air mail $45.00"]
   tab.click("Use: Keep Cast iron pan apart from Stoneware mug")
   expect tab.count(css(".parcel")) == 2
 }
