@@ -3,6 +3,14 @@ import test_tabs { BrowserTab, css, role }
 
 pub fn open_order(tab: BrowserTab, name: Str) { tab.click(css(".tile strong", text: name)) }
 
+// Starts a sample order with some units of one product.
+pub fn start_order(tab: BrowserTab, quantity: Int, product: Str, destination: Str) {
+  for button in ["New sample order", "Add to order", product] { tab.click(button) }
+  tab.type("Deliver to", destination)
+  tab.type("Quantity of {product}", "{quantity}")
+  tab.press("enter")
+}
+
 // What each sample order's tile says about it.
 pub fn standings(tab: BrowserTab) -> List<Text> { tab.texts(css(".standing")) }
 

@@ -18,8 +18,8 @@ test "the example's orders cost what they do on paper" {
     // 14.50 + 5.20 + 1.50 + 5.20, and 22 + 9.50 + 1.50 + 9.50.
     "Standard post 26.40, Courier 42.50",
     "Cargo bike 5.00, Standard post 14.50, Courier 22.00",
-    // The goods cost 258. The courier charges 22 + 14 + 11 + 11.
-    "Standard post 0.00, Courier 58.00",
+    // The goods cost 258. The courier charges 14 + 14 + 11 + 11.
+    "Standard post 0.00, Courier 50.00",
     "Standard post 20.50, Air mail 45.00",
     "",
     "Air mail 58.00",
@@ -181,4 +181,55 @@ test "a service that won't take the smallest box gets the smallest that it will"
   shop.services[2].max_weight = 3.6
   expect reason_against(example.air, shop, order)
     == "Cast iron pan, boxed by itself, is 70 cm long, over its 60 cm limit."
+}
+
+test "each service splits Bistro kitchen's pans in its own way" {
+  var shop = example_shop()
+  by_post = parcels_by(example.post, shop, shop.orders[2])
+  expect by_post[..2]
+    == ["3 in Medium box of 10.05 kg", "1 in Medium box of 3.65 kg (Service limit)"]
+  expect parcels_by(example.courier, shop, shop.orders[2])[..2]
+    == ["2 in Medium box of 6.85 kg", "2 in Medium box of 6.85 kg (Split for price)"]
+  shop.clauses[2].is_on = false
+  expect options(shop, shop.orders[2]) == "Standard post 0.00, Courier 44.00"
+  expect parcels_by(example.courier, shop, shop.orders[2])[0] == "4 in Large box of 13.7 kg"
+  expect parcels_by(example.post, shop, shop.orders[2]) == by_post
+}
+
+test "Housewarming, Guest room and Island cottage gain nothing from a split" {
+  shop = example_shop()
+  checkout = check_out(shop, shop.orders[each(0, 1, 3)])
+  expect checkout.quotes.offers.size > 1
+  expect checkout.quotes.offers.all(offer => offer.parcels == checkout.packing.parcels)
+}
+
+test "five cookbooks go in two boxes where that costs less, even if the buyer doesn't pay" {
+  var shop = example_shop()
+  order = to_mainland([(example.book, 5)])
+  in_two: List<Text> = ["4 in Medium box of 4.85 kg", "1 in Small box of 1.3 kg (Split for price)"]
+  expect options(shop, order) == "Standard post 12.70, Courier 14.00"
+  expect parcels_by(example.post, shop, order) == in_two
+  expect parcels_by(example.courier, shop, order) == ["5 in Medium box of 5.95 kg"]
+  shop.clauses[14].rule = :free([example.post], [example.town, example.mainland], 100)
+  expect options(shop, order) == "Standard post 0.00, Courier 14.00"
+  expect parcels_by(example.post, shop, order) == in_two
+}
+
+test "surcharges count, and of two packings with one cost, the heavier band's wins" {
+  var shop = example_shop()
+  if each(false, true) and edit shop.clauses[8].rule is :rates(_, _, bands) { bands.reverse() }
+  shop.clauses.push(Clause { id: 201, rule: :surcharge([example.post], [example.book], 1.80) })
+  order = to_mainland([(example.book, 5)])
+  expect options(shop, order) == "Courier 14.00, Standard post 16.30"
+  expect parcels_by(example.post, shop, order) == ["5 in Medium box of 5.95 kg"]
+}
+
+test "a unit that's in a heavy band by itself may still join a parcel" {
+  shop = example_shop()
+  order = to_mainland([(example.pan, 2), (example.pillow, 2)])
+  expect options(shop, order) == "Standard post 22.00, Courier 44.00"
+  expect parcels_by(example.post, shop, order)
+    == ["3 in Large box of 5.9 kg", "1 in Medium box of 3.65 kg (Split for price)"]
+  expect parcels_by(example.courier, shop, order)
+    == ["3 in Large box of 8.2 kg", "1 in Large box of 1.8 kg (Others are full)"]
 }

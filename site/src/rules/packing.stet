@@ -3,6 +3,7 @@ import ./catalog { Carton, Id, Product }
 import ./clauses { Rule }
 import ./measures { Kilograms }
 import ./parcels { Parcel, box_up, forbids, is_in_first_box, is_under, takes }
+import ./splitting { Split }
 import ./stacking { fits_when_turned }
 
 pub data Packing { parcels: List<Parcel> = [], unshippable: List<Product> = [] }
@@ -119,7 +120,13 @@ pub spec fn contents(parcels: [Parcel]) -> [[Product]] { parcels.map(parcel => p
 
 // Takes the units in turn, and puts each in the first parcel that may and can take it, or else in a
 // new one. Each parcel gets the first of the boxes that its units stack into.
-pub fn pack(units: [Product], cartons: [Carton], rules: [Rule], cap: Kilograms?) -> Packing {
+pub fn pack(
+  units: [Product],
+  cartons: [Carton],
+  rules: [Rule],
+  cap: Kilograms?,
+  split: Split? = none,
+) -> Packing {
   // No unit is lost, and none is packed twice.
   claim every product: Id {
     accounted_for(result, product) == units.count(unit => unit.id == product)
@@ -151,21 +158,27 @@ pub fn pack(units: [Product], cartons: [Carton], rules: [Rule], cap: Kilograms?)
 
     // The parcels that turned the last unit away would do the same to another like it.
     if done > 0 and units[done - 1] != next { first_open = 0 }
-    first_open = packing.place(next, first_open, cartons, rules, cap)
+    match box_up([next], cartons, cap) {
+      some(alone) => first_open = packing.place(alone, first_open, cartons, rules, cap, split)
+      none => packing.unshippable.push(next)
+    }
   }
 
   packing
 }
 
-// Tries the parcels from `first` on, and returns the position at which it stopped.
+// Finds a parcel for the one unit in `alone`. It tries those from `first` on, and returns the
+// position at which it stopped.
 fn Packing.place(
   edit self,
-  unit: Product,
+  alone: Parcel,
   first: Size,
   cartons: [Carton],
   rules: [Rule],
   cap: Kilograms?,
+  split: Split?,
 ) -> Size {
+  spec unit = alone.units[0]
   proved require first <= @parcels.size
   proved require every i in 0..first {
     not can_share(@parcels[i].units + [unit], cartons, rules, cap)
@@ -204,7 +217,7 @@ fn Packing.place(
   claim identical(@unshippable, old @unshippable)
     or identical(@unshippable, old @unshippable + [unit]) and not could_go_alone(unit, cartons, cap)
 
-  end = @parcels.size
+  (next, end) = (alone.units[0], @parcels.size)
   for i in first..end {
     prove every rule in rules {
       obeys(@parcels[i].units + [unit], rule) == not forbids(rule, @parcels[i].units, unit)
@@ -212,15 +225,13 @@ fn Packing.place(
       adding_obeys(@parcels[i].units, unit, rule)
     }
 
-    if rules.any(rule => forbids(rule, @parcels[i].units, unit)) { continue }
-    @parcels[i] = @parcels[i].with_unit(unit, cartons, cap) else continue
+    if rules.any(rule => forbids(rule, @parcels[i].units, next)) { continue }
+    joined = @parcels[i].with_unit(next, cartons, cap) else continue
+    if split is some(it) and it.forbids(@parcels[i], alone, joined) { continue }
+    @parcels[i] = joined
     return i
   }
 
-  match box_up([unit], cartons, cap) {
-    some(parcel) => @parcels.push(parcel)
-    none => @unshippable.push(unit)
-  }
-
+  @parcels.push(alone)
   end
 }

@@ -8,6 +8,7 @@ import ./limits { Limits, is_within_limits, limits_for }
 import ./measures { Kilograms, Money }
 import ./packing { could_go_alone, pack }
 import ./parcels { Parcel, box_up, is_in_first_box }
+import ./splitting { Split }
 
 // An order that's ready to be packed. Its units are heaviest first, and the boxes smallest first.
 // `cap` is the destination's weight limit, and `goods` is what the units cost.
@@ -181,13 +182,23 @@ fn quote(service: Service, shipment: Shipment, rules: [Rule]) -> Offer {
   bands = bands_for(rules, service.id, shipment.destination) else fail Refusal.no_rates
   limits = limits_for(service, bands, shipment.cartons, shipment.cap)
   check_each_unit(service, shipment, bands, rules, limits)
-  parcels = pack(shipment.units, limits.cartons, rules, limits.cap).parcels
-  charges = parcels.map(parcel => {
-    charge_for(service, parcel, bands, rules) catch _ { panic("it was packed within the limits") }
-  })
-
   is_free = rules.any(rule => makes_free(rule, service.id, shipment))
-  Offer { service, parcels, charges, is_free }
+
+  // The shop pays the carrier even when the buyer doesn't, so this goes by cost and not by price.
+  var best: Offer? = none
+  for tried in bands.sorted_by(band => -band.up_to.units) {
+    split = Split { service, bands, tried }
+    parcels = pack(shipment.units, limits.cartons, rules, limits.cap, split: split).parcels
+    charges = parcels.map(parcel => {
+      charge_for(service, parcel, bands, rules) catch _ { panic("it was packed within the limits") }
+    })
+
+    offer = Offer { service, parcels, charges, is_free }
+    if best is some(rival) and rival.cost() <= offer.cost() { continue }
+    best = offer
+  }
+
+  best else panic("a route that takes a unit has a band")
 }
 
 // Fails at the first unit that the service won't accept by itself in any box.

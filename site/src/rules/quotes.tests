@@ -98,7 +98,7 @@ test "a clause covers every name in its lists, and not just the first" {
   (carriers, places, goods) = ([van.id, post.id], [abroad, home], [oil.id, mug.id])
   expect post_price([mug], [:free(carriers, places, 1)]) == 0
   expect post_price([mug], [:rates(carriers, places, [Band { up_to: 2, price: 1 }])]) == 1
-  expect post_price([pan, mug], [:surcharge(carriers, goods, 1)]) == 13
+  expect post_price([pan, mug], [:surcharge(carriers, goods, 1)]) == 11
   expect post_price([pan, mug], [:ban(carriers, goods)]) fails :unit(_, :banned("mug"))
 }
 

@@ -61,6 +61,7 @@ table Obstacle | rank: Int | note: Str {
   service      | 2         | "Service limit"
   apart        | 3         | "Kept apart"
   count        | 3         | "Limit per box"
+  band         | 4         | "Split for price"
 }
 
 // The note for each of an offer's parcels, or with no offer, for each that's packed for no service.
@@ -108,8 +109,10 @@ fn why_separate(
         :service
       } else if rules.any(rule => rule is :apart(_, _) and forbids(rule, held_then, unit)) {
         :apart
-      } else {
+      } else if rules.any(rule => forbids(rule, held_then, unit)) {
         :count
+      } else {
+        :band
       }
     )
   }

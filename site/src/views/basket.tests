@@ -1,5 +1,5 @@
 import test_tabs { css, open_tab }
-import ../helpers { open_order, options, quantities, standings }
+import ../helpers { open_order, options, quantities, standings, start_order }
 
 with test_tabs
 
@@ -114,4 +114,13 @@ test "a step starts from the quantity that was just typed" {
   tab.type("Quantity of Cookbook", "7")
   tab.click("One more Cookbook")
   expect quantities(tab)[4] == "8"
+}
+
+test "24 mugs go overseas as ten, ten and four, and one Undo brings back the one mug" {
+  tab = open_tab("/")
+  start_order(tab, 24, "Stoneware mug", "Overseas")
+  expect options(tab) == ["Air mail $74.00"]
+  expect tab.texts(css(".contents li")) == [10, 10, 4].map(count => "{count} × Stoneware mug")
+  tab.click("Undo the last change")
+  expect quantities(tab) == ["1"] and options(tab) == ["Air mail $11.00"]
 }

@@ -1,5 +1,5 @@
 import test_tabs { css, open_tab }
-import ../helpers { open_order, options }
+import ../helpers { open_order, options, start_order }
 
 with test_tabs
 
@@ -58,4 +58,22 @@ test "an order that's too heavy for a service in one parcel is offered in two" {
   expect tab.texts(css(".parcel h4")) == ["Medium box", "Medium box"]
   expect tab.texts(css(".parcel:nth-child(2) dd")) == ["3.65 kg", "5.76 kg", "$29.00"]
   expect tab.texts(css(".parcel .note")) == ["Service limit"]
+}
+
+test "picking an option shows its own parcels, pictures and bills" {
+  tab = open_tab("/")
+  start_order(tab, 5, "Cookbook", "Mainland")
+  expect options(tab) == ["Standard post $12.70", "Courier $14.00"]
+  expect tab.texts(css(".parcel-count")) == ["2 parcels", "1 parcel"]
+  expect tab.texts(css(".packed h3")) == ["5 units in 2 parcels by Standard post"]
+  expect tab.texts(css(".parcel h4")) == ["Medium box", "Small box"]
+  expect tab.texts(css(".parcel dd"))
+    == ["4.85 kg", "4.8 kg", "$7.50", "1.3 kg", "1.438 kg", "$5.20"]
+  expect tab.texts(css(".parcel .note")) == ["Split for price"]
+  expect tab.count(css(".parcel:first-child .block")) == 4
+
+  tab.click(css(".option:nth-child(2) input"))
+  expect tab.texts(css(".packed h3")) == ["5 units in 1 parcel by Courier"]
+  expect tab.texts(css(".parcel dd")) == ["5.95 kg", "5.76 kg", "$14.00"]
+  expect tab.count(css(".parcel:first-child .block")) == 5 and tab.count(css(".note")) == 0
 }

@@ -1,5 +1,5 @@
 import test_tabs { BrowserTab, css, open_blank_tab, open_tab, role }
-import ../helpers { open_order, options, pick, standings }
+import ../helpers { open_order, options, pick, standings, start_order }
 
 with test_tabs
 
@@ -34,6 +34,21 @@ test "a preview says which order a change would free" {
   pick(tab, "offer", "Air mail")
   expect tab.texts(css(".impact > *"))
     == ["Pair of pans", "Can now ship", "Air mail: not offered → $58.00"]
+}
+
+test "a surcharge that ends the saving from a split is previewed, and then repacks the order" {
+  tab = open_tab("/")
+  start_order(tab, 5, "Cookbook", "Mainland")
+  start(tab, "pricing", "Surcharge")
+  tab.type("Amount", "1.80")
+  pick(tab, "to each parcel with", "Cookbook")
+  pick(tab, "sent by", "Standard post")
+  expect tab.texts(css(".impact:last-child > *"))
+    == ["Order 8", "Standard post: $12.70 → $16.30, 2 → 1 parcel"]
+  tab.click("Save")
+  expect options(tab) == ["Courier $14.00", "Standard post $16.30"]
+    and standings(tab)[7] == "From $14.00"
+  expect tab.texts(css(".parcel-count")) == ["1 parcel", "1 parcel"]
 }
 
 test "a clause that would strand an order says so, and Cancel leaves no trace" {

@@ -28,3 +28,15 @@ test "a gap becomes a sample order, just once, and the workbench explains it" {
   expect tab.texts(css(".why"))[0]
     == "Feather pillow, boxed by itself, is billed as 19.2 kg, above your heaviest band."
 }
+
+test "ordering more never opens a gap, and each price is that of the cheapest packing" {
+  tab = open_tab("/")
+  tab.click("Coverage")
+  for units in 1..=24 {
+    tab.type("Units in each order", "{units}")
+    expect tab.texts(css("h2")) == ["Gaps: 6 of 28"]
+    if units == 5 {
+      expect tab.is_visible("5 × Cookbook to Mainland: From $12.70")
+    }
+  }
+}

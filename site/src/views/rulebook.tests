@@ -32,15 +32,13 @@ test "the clauses that shape the order on the bench are marked" {
 
 test "switching a clause off repacks the order, and switching it on puts it back" {
   tab = open_tab("/")
-  open_order(tab, "Island cottage")
   tab.click("Use: Keep Cast iron pan apart from Stoneware mug")
 
-  // The one parcel weighs 5.65 kg, which is too much for air mail.
-  expect tab.texts(css(".parcel-count")) == ["1 parcel", "2 parcels"]
-  expect tab.count(css(".parcel")) == 1
-    and options(tab) == ["Standard post $24.00", "Air mail $45.00"]
-  tab.click("Use: Keep Cast iron pan apart from Stoneware mug")
+  // The mugs now go in the Large box, which is billed by its bulk anyway.
   expect tab.count(css(".parcel")) == 2
+    and options(tab) == ["Standard post $21.20", "Courier $33.00"]
+  tab.click("Use: Keep Cast iron pan apart from Stoneware mug")
+  expect tab.count(css(".parcel")) == 3
 }
 
 test "removing a clause can free a stranded order" {
@@ -52,4 +50,13 @@ test "removing a clause can free a stranded order" {
 test "each clause's switch is named by the sentence beside it" {
   tab = open_tab("/")
   for text in tab.texts(css(".sentence")) { expect tab.is_checked("Use: {text}") }
+}
+
+test "a clause is marked though it only changes an option that isn't the cheapest" {
+  tab = open_tab("/")
+  open_order(tab, "Bistro kitchen")
+  expect tab.texts(css(".shaping .sentence")).has("Put at most 3 of Cast iron pan in a box")
+  expect options(tab) == ["Standard post Free", "Courier $50.00"]
+  tab.click("Use: Put at most 3 of Cast iron pan in a box")
+  expect options(tab) == ["Standard post Free", "Courier $44.00"]
 }
