@@ -1,9 +1,11 @@
 import json
+import random
 import test_tabs { BrowserTab, css, open_tab }
+import ./rules/catalog { Product }
 import ./rules/clauses { Band }
 import ./rules/example { example_shop }
-import ./rules/measures { Dimensions }
-import ./rules/orders { Line, max_quantity }
+import ./rules/measures { Dimensions, Kilograms, Money }
+import ./rules/orders { Line, Order, max_quantity }
 import ./rules/shop { Shop }
 
 with test_tabs
@@ -85,4 +87,43 @@ test "the heaviest, largest and dearest things that can be entered are billed ex
   tab.store(:local, "shop", json.encode(shop))
   expect tab.texts(css(".totals dd")) == ["$9,900,000.00", "Free", "$9,900,000.00"]
   expect tab.texts(css(".waived")) == ["A clause makes this free, so you waive $9,899,999.01."]
+}
+
+// A hundred products and thirty orders, with every service going everywhere in ten bands.
+fn busy_shop() -> Shop {
+  var shop = example_shop(), rng = random.new(7)
+  for id in 1000..1093 {
+    size = Dimensions(4 + rng.below(26), 4 + rng.below(16), 2 + rng.below(12))
+    weight = Kilograms.units(50 + rng.below(1500))
+    shop.products.push(Product { id, name: "Thing {id}", weight, size, price: 9 })
+  }
+
+  (services, places) = (shop.ids_of(:service), shop.ids_of(:destination))
+  bands = [1, 2, 3, 4, 6, 8, 12, 16, 24, 30].map(kilos => {
+    Band { up_to: Kilograms.units(kilos * 1000), price: Money.units(300 + kilos * (90 + kilos)) }
+  })
+
+  shop.clauses[3].rule = :allow(places, services)
+  shop.clauses[8].rule = :rates(services, places, bands)
+  for id in 2000..2023 {
+    var order = Order { id, name: "Order {id}", destination: places[id % 4] }
+    for _ in 0..5 { order.add(1000 + rng.below(93), 1 + rng.below(4)) }
+    shop.orders.push(order)
+  }
+
+  shop
+}
+
+// To time each step, run `stet profile site/src/app.tests --only busy`.
+test "a busy shop is changed, and its coverage drawn" {
+  set_time_limit(120s)
+  tab = open_with(busy_shop())
+  tab.click(css(".tile strong", text: "Order 2000"))
+  expect tab.count(css(".option")) == 4
+  tab.click("Use: Keep Cast iron pan apart from Stoneware mug")
+  expect tab.texts(css(".score span")) == ["29 can ship", "1 with no way to ship"]
+  tab.click("Coverage")
+  expect tab.texts(css("h2")) == ["Gaps: 4 of 400"]
+  tab.type("Units in each order", "24")
+  expect tab.texts(css("h2")) == ["Gaps: 4 of 400"]
 }

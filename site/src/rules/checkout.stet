@@ -12,6 +12,7 @@ import ./quotes {
   is_cheapest_first, is_true_refusal, quote_all,
 }
 import ./shop { Shop }
+import ./stacker { Stacker }
 
 // `packing` is for no service. It names what's unshippable, and is shown if there's no option.
 pub data Checkout { order: Order, shipment: Shipment, packing: Packing, quotes: Quotes }
@@ -141,8 +142,14 @@ pub fn check_out(shop: Shop, order: Order) -> Checkout {
     goods: units.sum(unit => unit.price),
   }
 
-  packing = pack(shipment.units, shipment.cartons, rules, shipment.cap)
+  var stacker = Stacker()
+  packing = pack(shipment.units, shipment.cartons, rules, shipment.cap, none, edit stacker)
   is_packed = packing.unshippable.is_empty() and not packing.parcels.is_empty()
-  quotes = if is_packed { quote_all(shop.services, shipment, rules) } else { Quotes {} }
+  quotes = if is_packed {
+    quote_all(shop.services, shipment, rules, edit stacker)
+  } else {
+    Quotes {}
+  }
+
   Checkout { order, shipment, packing, quotes }
 }

@@ -1,6 +1,8 @@
 // Products and boxes with round numbers, so that a test's answer can be worked out by hand.
 import ./catalog { Carton, Product }
-import ./measures { Dimensions }
+import ./measures { Dimensions, Kilograms }
+import ./parcels { Parcel, box_up }
+import ./stacker { Stacker }
 
 pub const pan = Product { id: 1, name: "pan", weight: 3, size: Dimensions(20, 20, 5), price: 40 }
 pub const mug = Product { id: 2, name: "mug", weight: 0.5, size: Dimensions(10, 10, 10), price: 10 }
@@ -30,4 +32,10 @@ pub const large = Carton {
   size: Dimensions(40, 40, 40),
   tare: 0.5,
   max_load: 10,
+}
+
+// Boxes the units up with nothing remembered from before.
+pub fn boxed(units: [Product], cartons: [Carton], cap: Kilograms?) -> Parcel? {
+  var stacker = Stacker()
+  box_up(units, cartons, cap, edit stacker)
 }

@@ -4,6 +4,7 @@ import ./clauses { Rule }
 import ./measures { Kilograms }
 import ./parcels { Parcel, box_up, forbids, is_in_first_box, is_under, takes }
 import ./splitting { Split }
+import ./stacker { Stacker }
 import ./stacking { fits_when_turned }
 
 pub data Packing { parcels: List<Parcel> = [], unshippable: List<Product> = [] }
@@ -125,7 +126,8 @@ pub fn pack(
   cartons: [Carton],
   rules: [Rule],
   cap: Kilograms?,
-  split: Split? = none,
+  split: Split?,
+  edit stacker: Stacker,
 ) -> Packing {
   // No unit is lost, and none is packed twice.
   claim every product: Id {
@@ -158,8 +160,9 @@ pub fn pack(
 
     // The parcels that turned the last unit away would do the same to another like it.
     if done > 0 and units[done - 1] != next { first_open = 0 }
-    match box_up([next], cartons, cap) {
-      some(alone) => first_open = packing.place(alone, first_open, cartons, rules, cap, split)
+    match box_up([next], cartons, cap, edit stacker) {
+      some(alone) =>
+        first_open = packing.place(alone, first_open, cartons, rules, cap, split, edit stacker)
       none => packing.unshippable.push(next)
     }
   }
@@ -177,6 +180,7 @@ fn Packing.place(
   rules: [Rule],
   cap: Kilograms?,
   split: Split?,
+  edit stacker: Stacker,
 ) -> Size {
   spec unit = alone.units[0]
   proved require first <= @parcels.size
@@ -226,7 +230,7 @@ fn Packing.place(
     }
 
     if rules.any(rule => forbids(rule, @parcels[i].units, next)) { continue }
-    joined = @parcels[i].with_unit(next, cartons, cap) else continue
+    joined = @parcels[i].with_unit(next, cartons, cap, edit stacker) else continue
     if split is some(it) and it.forbids(@parcels[i], alone, joined) { continue }
     @parcels[i] = joined
     return i

@@ -1,9 +1,10 @@
-import ./fixtures { large, mug, oar, oil, pan, pillow, small }
+import ./fixtures { boxed, large, mug, oar, oil, pan, pillow, small }
 import ./measures { Dimensions }
 
 // Packs as an order is packed for no service.
 fn pack_up(units: [Product], cartons: [Carton], rules: [Rule], cap: Kilograms?) -> Packing {
-  pack(heaviest_first(units), smallest_first(cartons), rules, cap)
+  var stacker = Stacker()
+  pack(heaviest_first(units), smallest_first(cartons), rules, cap, none, edit stacker)
 }
 
 fn packed(units: [Product], rules: [Rule], cap: Kilograms? = none) -> List<Text> {
@@ -104,13 +105,13 @@ fn pack_slowly(units: [Product], rules: [Rule], cap: Kilograms?) -> List<Parcel>
   for unit in units.sorted_by(it => it.weight).reversed() {
     taker = groups.find_where(group => {
       not rules.any(rule => forbids(rule, group, unit))
-        and box_up(group + [unit], [small, large], cap) is not none
+        and boxed(group + [unit], [small, large], cap) is not none
     })
 
     if taker is some(at) { groups[at].push(unit) } else { groups.push([unit]) }
   }
 
-  groups.filter_map(group => box_up(group, [small, large], cap))
+  groups.filter_map(group => boxed(group, [small, large], cap))
 }
 
 type FixtureId = Int where 1 <= it <= 5

@@ -2,29 +2,20 @@
 import ./catalog { Carton, Id, Product }
 import ./clauses { Rule }
 import ./measures { Kilograms }
-import ./stacking { Spot, Stack, add_to_each, fits_when_turned, is_stacked, stack_up, stacks_of }
+import ./stacker { Stacker }
+import ./stacking { Spot, fits_when_turned, is_stacked, stack_up, stacks_of }
 
-// `units` has a product once for each unit of it, and `stacks` has each arrangement in which they
-// all fit. Keeping every one means that nothing is restacked to find out whether another unit fits.
-pub type Parcel {
-  pub readonly carton: Carton,
-  pub readonly units: List<Product>,
-  stacks: List<Stack>,
-}
+// `units` has a product once for each unit of it.
+pub type Parcel { pub readonly carton: Carton, pub readonly units: List<Product> }
   claim @units.size >= 1
   claim grams(@units) <= @carton.max_load.units
-  claim @stacks.size >= 1
-  claim every stack in @stacks {
-    is_stacked(@carton.size, @units.map(unit => unit.size), stack.spots)
-  }
-  // Adding to the kept stacks gives just what starting again would.
-  claim identical(@stacks, stacks_of(@carton.size, @units.map(unit => unit.size)))
+  claim not stacks_of(@carton.size, @units.map(unit => unit.size)).is_empty()
 
-// Where each of the units lies in the parcel's picture.
-pub fn Parcel.spots(self) -> [Spot] {
+// Works out where each of the units lies in the parcel's picture.
+pub fn Parcel.spots(self) -> List<Spot> {
   claim is_stacked(@carton.size, @units.map(unit => unit.size), result)
 
-  @stacks[0].spots
+  stack_up(@carton.size, @units.map(unit => unit.size))[0].spots
 }
 
 pub fn grams(units: [Product]) -> Int { units.sum(unit => unit.weight.units) }
@@ -87,7 +78,12 @@ proof fn more_is_no_easier(carton: Carton, units: [Product], unit: Product, cap:
 }
 
 // Puts the units in the first of the cartons that takes them all.
-pub fn box_up(units: [Product], cartons: [Carton], cap: Kilograms?) -> Parcel? {
+pub fn box_up(
+  units: [Product],
+  cartons: [Carton],
+  cap: Kilograms?,
+  edit stacker: Stacker,
+) -> Parcel? {
   require units.size >= 1
   claim if result is some(parcel) {
     identical(parcel.units, units) and cartons.has(parcel.carton) and is_under(parcel, cap)
@@ -102,11 +98,11 @@ pub fn box_up(units: [Product], cartons: [Carton], cap: Kilograms?) -> Parcel? {
     }
   }
 
-  sizes = units.map(unit => unit.size)
+  (load, sizes) = (grams(units), units.map(unit => unit.size))
   for carton in cartons {
-    if not can_carry(carton, grams(units), cap) { continue }
-    stacks = stack_up(carton.size, sizes)
-    if not stacks.is_empty() { return Parcel { carton, units, stacks } }
+    if can_carry(carton, load, cap) and stacker.has_room(carton.size, sizes) {
+      return Parcel { carton, units }
+    }
   }
 
   none
@@ -114,10 +110,16 @@ pub fn box_up(units: [Product], cartons: [Carton], cap: Kilograms?) -> Parcel? {
 
 // The parcel with one more unit in it. If its box is full, everything moves to the next of
 // `cartons` that has room.
-pub fn Parcel.with_unit(self, unit: Product, cartons: [Carton], cap: Kilograms?) -> Parcel? {
+pub fn Parcel.with_unit(
+  self,
+  unit: Product,
+  cartons: [Carton],
+  cap: Kilograms?,
+  edit stacker: Stacker,
+) -> Parcel? {
   claim if result is some(parcel) {
     identical(parcel.units, @units + [unit])
-      and (parcel.carton == @carton or cartons.has(parcel.carton))
+      and cartons.has(parcel.carton)
       and is_under(parcel, cap)
   }
 
@@ -135,11 +137,5 @@ pub fn Parcel.with_unit(self, unit: Product, cartons: [Carton], cap: Kilograms?)
     more_is_no_easier(carton, @units, unit, cap)
   }
 
-  units = @units + [unit]
-  if can_carry(@carton, grams(units), cap) {
-    stacks = add_to_each(@stacks, unit.size, @carton.size)
-    if not stacks.is_empty() { return Parcel { carton: @carton, units, stacks } }
-  }
-
-  box_up(units, cartons[(try cartons.find(@carton)) + 1..], cap)
+  box_up(@units + [unit], cartons[(try cartons.find(@carton))..], cap, edit stacker)
 }

@@ -9,6 +9,7 @@ import ./measures { Kilograms, Money }
 import ./packing { could_go_alone, pack }
 import ./parcels { Parcel, box_up, is_in_first_box }
 import ./splitting { Split }
+import ./stacker { Stacker }
 
 // An order that's ready to be packed. Its units are heaviest first, and the boxes smallest first.
 // `cap` is the destination's weight limit, and `goods` is what the units cost.
@@ -168,7 +169,7 @@ pub spec fn is_true_refusal(
   }
 }
 
-fn quote(service: Service, shipment: Shipment, rules: [Rule]) -> Offer {
+fn quote(service: Service, shipment: Shipment, rules: [Rule], edit stacker: Stacker) -> Offer {
   claim succeeds == can_deliver(service, shipment, rules)
   claim if succeeds {
     result.service == service
@@ -181,14 +182,14 @@ fn quote(service: Service, shipment: Shipment, rules: [Rule]) -> Offer {
   if not is_allowed(rules, service.id, shipment.destination) { fail Refusal.not_allowed }
   bands = bands_for(rules, service.id, shipment.destination) else fail Refusal.no_rates
   limits = limits_for(service, bands, shipment.cartons, shipment.cap)
-  check_each_unit(service, shipment, bands, rules, limits)
+  check_each_unit(service, shipment, bands, rules, limits, edit stacker)
   is_free = rules.any(rule => makes_free(rule, service.id, shipment))
 
   // The shop pays the carrier even when the buyer doesn't, so this goes by cost and not by price.
   var best: Offer? = none
   for tried in bands.sorted_by(band => -band.up_to.units) {
     split = Split { service, bands, tried }
-    parcels = pack(shipment.units, limits.cartons, rules, limits.cap, split: split).parcels
+    parcels = pack(shipment.units, limits.cartons, rules, limits.cap, split, edit stacker).parcels
     charges = parcels.map(parcel => {
       charge_for(service, parcel, bands, rules) catch _ { panic("it was packed within the limits") }
     })
@@ -208,12 +209,14 @@ fn check_each_unit(
   bands: [Band],
   rules: [Rule],
   limits: Limits,
+  edit stacker: Stacker,
 ) {
   for unit in shipment.units {
-    alone = box_up([unit], shipment.cartons, shipment.cap) else panic("it isn't unshippable")
+    alone = box_up([unit], shipment.cartons, shipment.cap, edit stacker)
+      else panic("it isn't unshippable")
     _ = charge_for(service, alone, bands, rules) catch objection {
       // A box of more volume may still be shorter or lighter.
-      has_other_box = box_up([unit], limits.cartons, limits.cap) is not none
+      has_other_box = box_up([unit], limits.cartons, limits.cap, edit stacker) is not none
       if objection is :banned(_) or not has_other_box { fail Refusal.unit(alone, objection) }
       continue
     }
@@ -237,7 +240,12 @@ pub spec fn is_cheapest_first(offers: [Offer]) -> Bool {
 }
 
 // Asks every service. The cheapest offer comes first.
-pub fn quote_all(services: [Service], shipment: Shipment, rules: [Rule]) -> Quotes {
+pub fn quote_all(
+  services: [Service],
+  shipment: Shipment,
+  rules: [Rule],
+  edit stacker: Stacker,
+) -> Quotes {
   claim answers_for(result, services)
   claim is_cheapest_first(result.offers)
   claim every it in result.refused { is_true_refusal(it.refusal, it.service, shipment, rules) }
@@ -256,7 +264,7 @@ pub fn quote_all(services: [Service], shipment: Shipment, rules: [Rule]) -> Quot
 
   var offers = List<Offer>(), refused = List<Refused>()
   for service in services {
-    offers.push(quote(service, shipment, rules) catch refusal {
+    offers.push(quote(service, shipment, rules, edit stacker) catch refusal {
       refused.push(Refused { service, refusal })
       continue
     })

@@ -31,14 +31,24 @@ fn shipment_of(units: [Product]) -> Shipment {
   }
 }
 
+fn ask(service: Service, shipment: Shipment, rules: [Rule]) -> Offer {
+  var stacker = Stacker()
+  quote(service, shipment, rules, edit stacker)
+}
+
+fn ask_both(shipment: Shipment, rules: [Rule]) -> Quotes {
+  var stacker = Stacker()
+  quote_all([post, van], shipment, rules, edit stacker)
+}
+
 fn post_price(units: [Product], first_rules: List<Rule> = []) -> Money {
-  quote(post, shipment_of(units), first_rules + [allowed, priced]).price()
+  ask(post, shipment_of(units), first_rules + [allowed, priced]).price()
 }
 
 expect bulk(Dimensions(1, 1, 1), 5000) == 0.001
 
 test "a pan is billed by its weight with its box, and a pillow by its bulk" {
-  offer = quote(post, shipment_of([pan, pillow]), [allowed, priced, :alone([pillow.id])])
+  offer = ask(post, shipment_of([pan, pillow]), [allowed, priced, :alone([pillow.id])])
   expect offer.charges.map(charge => "bulk {charge.bulk}, billed {charge.billed}")
     == ["bulk 1.600, billed 3.100", "bulk 12.800, billed 12.800"]
   expect offer.price() == 18
@@ -56,8 +66,8 @@ test "one unit that a service won't take rules it out for the whole order" {
   expect post_price([mug, pan, oil], [:ban([post.id], [oil.id])]) fails :unit(_, :banned("oil"))
   expect post_price([oil], [:ban([van.id], [oil.id])]) == 4
   bulky = shipment_of([mug, pillow])
-  expect quote(Service { ..post, max_length: 39 }, bulky, rules) fails :unit(_, :too_long(40))
-  expect quote(Service { ..post, divisor: 4000 }, bulky, rules) fails :unit(_, :above_bands(_))
+  expect ask(Service { ..post, max_length: 39 }, bulky, rules) fails :unit(_, :too_long(40))
+  expect ask(Service { ..post, divisor: 4000 }, bulky, rules) fails :unit(_, :above_bands(_))
 }
 
 test "a parcel is filled to the service's limit, and not a gram more" {
@@ -68,10 +78,10 @@ test "a parcel is filled to the service's limit, and not a gram more" {
 
 test "a service needs both a route and rates for the destination" {
   shipment = shipment_of([mug])
-  expect quote(post, shipment, [:allow([abroad], [post.id]), priced]) fails :not_allowed
-  expect quote(post, shipment, [:allow([home], [van.id]), priced]) fails :not_allowed
-  expect quote(post, shipment, [allowed, :rates([post.id], [abroad], bands)]) fails :no_rates
-  expect quote(post, shipment, [allowed, :rates([van.id], [home], bands)]) fails :no_rates
+  expect ask(post, shipment, [:allow([abroad], [post.id]), priced]) fails :not_allowed
+  expect ask(post, shipment, [:allow([home], [van.id]), priced]) fails :not_allowed
+  expect ask(post, shipment, [allowed, :rates([post.id], [abroad], bands)]) fails :no_rates
+  expect ask(post, shipment, [allowed, :rates([van.id], [home], bands)]) fails :no_rates
 }
 
 test "only the first rates for a route are used" {
@@ -108,10 +118,10 @@ test "surcharges add up, and a route is found after hundreds of other clauses" {
 
 test "the cheapest offer is first, and the services that refuse are kept with their reasons" {
   rules = [allowed, priced, :surcharge([post.id], [mug.id], 1)]
-  both = quote_all([post, van], shipment_of([mug]), rules)
+  both = ask_both(shipment_of([mug]), rules)
   expect both.offers.map(offer => offer.service.name) == ["van", "post"]
   anvil = Product { ..pan, weight: 9 }
-  one = quote_all([post, van], shipment_of([anvil]), rules)
+  one = ask_both(shipment_of([anvil]), rules)
   expect one.offers.map(offer => offer.service.name) == ["van"]
   alone = one.offers[0].parcels[0]
   expect one.refused == [Refused { service: post, refusal: :unit(alone, :too_heavy(9.5)) }]

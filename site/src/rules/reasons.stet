@@ -8,6 +8,7 @@ import ./packing { packing_rank }
 import ./parcels { Parcel, box_up, forbids }
 import ./quotes { Offer, Refused, bands_for }
 import ./shop { Shop }
+import ./stacker { Stacker }
 import ./stacking { fits_when_turned }
 
 pub fn price_label(shop: Shop, price: Money) -> Text {
@@ -73,9 +74,10 @@ pub fn notes(checkout: Checkout, offer: Offer?, rules: [Rule]) -> List<Text?> {
     limits_for(it.service, bands, shipment.cartons, shipment.cap)
   })
 
+  var stacker = Stacker()
   List.filled_by(
     parcels.size,
-    i => why_separate(parcels, i, shipment.cartons, rules, shipment.cap, limits),
+    i => why_separate(parcels, i, shipment.cartons, rules, shipment.cap, limits, edit stacker),
   )
 }
 
@@ -87,7 +89,8 @@ fn why_separate(
   cartons: [Carton],
   rules: [Rule],
   cap: Kilograms?,
-  limits: Limits? = none,
+  limits: Limits?,
+  edit stacker: Stacker,
 ) -> Text? {
   unit = parcels[index].units[0]
   if rules.any(rule => rule is :alone(products) and products.has(unit.id)) {
@@ -101,11 +104,11 @@ fn why_separate(
     held_then = parcel.units.filter(other => packing_rank(other) <= packing_rank(unit))
     together = held_then + [unit]
     obstacles.push(
-      if box_up(together, cartons, none) is none {
+      if box_up(together, cartons, none, edit stacker) is none {
         :room
-      } else if box_up(together, cartons, cap) is none {
+      } else if box_up(together, cartons, cap, edit stacker) is none {
         :cap
-      } else if limits is some(it) and box_up(together, it.cartons, it.cap) is none {
+      } else if limits is some(it) and box_up(together, it.cartons, it.cap, edit stacker) is none {
         :service
       } else if rules.any(rule => rule is :apart(_, _) and forbids(rule, held_then, unit)) {
         :apart

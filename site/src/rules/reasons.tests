@@ -1,16 +1,24 @@
 import ./checkout { check_out }
 import ./clauses { Clause }
 import ./example { example_shop }
-import ./fixtures { large, mug, oar, oil, pan, pillow, small }
+import ./fixtures { boxed, large, mug, oar, oil, pan, pillow, small }
 import ./measures { Dimensions }
 import ./packing { heaviest_first, pack }
-import ./parcels { box_up }
 import ./quotes { Refusal }
 import ./sketches { Sketch }
 
+fn pack_once(units: [Product], cartons: [Carton], rules: [Rule], cap: Kilograms?) -> List<Parcel> {
+  var stacker = Stacker()
+  pack(heaviest_first(units), cartons, rules, cap, none, edit stacker).parcels
+}
+
 fn reasons_for(units: [Product], rules: [Rule]) -> List<Text> {
-  parcels = pack(heaviest_first(units), [small, large], rules, none).parcels
-  List.filled_by(parcels.size, i => why_separate(parcels, i, [small, large], rules, none) else "")
+  var stacker = Stacker()
+  parcels = pack_once(units, [small, large], rules, none)
+  List.filled_by(
+    parcels.size,
+    i => why_separate(parcels, i, [small, large], rules, none, none, edit stacker) else "",
+  )
 }
 
 expect reasons_for([oil, mug], [:alone([oil.id])]) == ["Travels alone", ""]
@@ -31,7 +39,7 @@ fn parcels_before(index: Int, shop: Shop, checkout: Checkout) -> List<Parcel> {
   cap = cap_for(shop.rules(), checkout.order.destination)
   stages = List.filled_by(
     queue.size,
-    n => pack(queue[..n], checkout.shipment.cartons, shop.rules(), cap).parcels,
+    n => pack_once(queue[..n], checkout.shipment.cartons, shop.rules(), cap),
   )
   stages.last_where(stage => stage.size == index) else panic("parcels are started one at a time")
 }
@@ -44,8 +52,8 @@ fn is_true_note(note: Str, index: Int, shop: Shop, checkout: Checkout) -> Bool {
   cap = cap_for(rules, checkout.order.destination)
   open = parcels_before(index, shop, checkout)
     .filter(it => not loners.any(rule => forbids(rule, it.units, unit)))
-  roomy = open.filter(it => box_up(it.units + [unit], shop.cartons, none) is not none)
-  light = open.filter(it => box_up(it.units + [unit], shop.cartons, cap) is not none)
+  roomy = open.filter(it => boxed(it.units + [unit], shop.cartons, none) is not none)
+  light = open.filter(it => boxed(it.units + [unit], shop.cartons, cap) is not none)
   to_blame = rules.filter(rule => light.any(it => forbids(rule, it.units, unit)))
   match note {
     "" => open.is_empty()
@@ -61,17 +69,15 @@ test "each parcel's note was true when the parcel was started" (sketch: Sketch) 
   shop = sketch.shop()
   for order in shop.orders {
     checkout = check_out(shop, order)
-    cap = cap_for(shop.rules(), order.destination)
-    for i in 0..checkout.packing.parcels.size {
-      note = why_separate(checkout.packing.parcels, i, shop.cartons, shop.rules(), cap) else ""
-      expect is_true_note(note, i, shop, checkout)
+    for i, note in notes(checkout, none, shop.rules()) {
+      expect is_true_note(note else "", i, shop, checkout)
     }
   }
 }
 
 test "a refusal names the product and the limit that it's over" {
   air = example_shop().services[2]
-  alone = box_up([pan], [small], none) else panic("it fits")
+  alone = boxed([pan], [small], none) else panic("it fits")
   refusals: List<Refusal> = [
     :no_rates,
     :unit(alone, :too_long(61)),

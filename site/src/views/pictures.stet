@@ -29,16 +29,18 @@ pub view Swatch(picture: Picture) {
 // to scale, or nobody could see what's in it. With a `spotlight`, the other products fade, which
 // shows one that lies underneath.
 pub view ParcelPicture(parcel: Parcel, largest: F64, spotlight: Id?) {
+  live spots = parcel.spots()
+
   size = parcel.carton.size
   side = (2.0 * isometric.extent(size) + largest) / 3.0
   whole = Spot { x: 0, y: 0, z: 0, size }
 
   <svg class="parcel-picture" viewBox={isometric.frame(size, side)} aria-hidden="true">
     <BackOfBox size={size}/>
-    for i in isometric.painting_order(parcel.spots()) {
+    for i in isometric.painting_order(@spots) {
       unit = parcel.units[i]
       is_faded = spotlight is some(id) and id != unit.id
-      <Block spot={parcel.spots()[i]} picture={unit.picture} is_faded={is_faded}/>
+      <Block spot={@spots[i]} picture={unit.picture} is_faded={is_faded}/>
     }
     <polygon class="front" points={Face.left.outline(whole)}/>
     <polygon class="front" points={Face.right.outline(whole)}/>
