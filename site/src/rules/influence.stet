@@ -3,17 +3,34 @@ import ./catalog { Id }
 import ./checkout { Checkout, check_out }
 import ./clauses { Clause, Rule }
 import ./orders { Order }
-import ./quotes { Offer, bands_in }
+import ./quotes { Offer, bands_in, quote_all }
 import ./reasons { price_label }
-import ./sentences { listed }
+import ./sentences { listed, topic_of }
 import ./shop { Shop }
+import ./stacker { Stacker }
 
-// Whether any of an order's options would be different without this one clause, or if it has none,
-// the parcels that are shown in their place.
-pub fn shapes(shop: Shop, clause: Clause, checkout: Checkout) -> Bool {
+// The clauses without which one of an order's options would be different, or if it has none, the
+// parcels that are shown in their place.
+pub fn shaping_clauses(shop: Shop, checkout: Checkout) -> List<Id> {
+  var stacker = Stacker()
+  shop.clauses.filter(clause => shapes(shop, clause, checkout, edit stacker)).map(it => it.id)
+}
+
+fn shapes(shop: Shop, clause: Clause, checkout: Checkout, edit stacker: Stacker) -> Bool {
   if not (clause.is_on and is_about(clause.rule, checkout.order)) { return false }
-  then = check_out(shop.without(clause.id), checkout.order)
-  then.quotes.offers != checkout.quotes.offers or not packing_changes(checkout, then).is_empty()
+  rest = shop.without(clause.id)
+  if topic_of(clause.rule) == :packing {
+    then = check_out(rest, checkout.order)
+    return then.quotes.offers != checkout.quotes.offers
+      or not packing_changes(checkout, then).is_empty()
+  }
+
+  // Packing is the slow part, so it's only done again for the services that the clause names.
+  named =
+    shop.services.filter(service => clause.rule.mentions().any(((_, ids)) => ids.has(service.id)))
+  checkout.packing.unshippable.is_empty()
+    and quote_all(named, checkout.shipment, rest.rules(), edit stacker).offers
+      != checkout.quotes.offers.filter(offer => named.has(offer.service))
 }
 
 fn is_about(rule: Rule, order: Order) -> Bool {

@@ -23,7 +23,7 @@ test "a clause that only changes the packing for no service changes nothing that
   clause = Clause { id: 900, rule: :weight_cap([overseas], 5) }
   expect impacts_of(clause.rule).is_empty()
   shop.clauses.push(clause)
-  expect not shapes(shop, clause, check_out(shop, shop.orders[5]))
+  expect not shaping_clauses(shop, check_out(shop, shop.orders[5])).has(clause.id)
 }
 
 test "an order that would be stranded is listed first" {
@@ -40,10 +40,11 @@ fn parcels_shown(checkout: Checkout) -> List<List<Parcel>> {
 fn check_marks(shop: Shop) {
   for order in shop.orders + [Order { ..shop.orders[0], lines: [] }] {
     now = check_out(shop, order)
+    marked = shaping_clauses(shop, now)
     for clause in shop.clauses {
       then = check_out(shop.without(clause.id), order)
       differs = parcels_shown(now) != parcels_shown(then) or now.quotes.offers != then.quotes.offers
-      expect shapes(shop, clause, now) == differs
+      expect marked.has(clause.id) == differs
     }
   }
 }
