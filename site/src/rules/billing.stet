@@ -1,5 +1,5 @@
 // Whether a service takes one parcel, and what it charges for it.
-import ./catalog { Divisor, Id, Service }
+import ./catalog { Carton, Divisor, Id, Product, Service }
 import ./clauses { Band, Rule }
 import ./measures { Dimensions, Kilograms, Money }
 import ./parcels { Parcel }
@@ -48,18 +48,29 @@ fn surcharge(rule: Rule, service: Id, parcel: Parcel) -> Money {
   }
 }
 
-pub spec fn accepts(service: Service, parcel: Parcel, bands: [Band], rules: [Rule]) -> Bool {
-  size = parcel.carton.size
-  parcel.weight() <= service.max_weight
-    and size.length <= service.max_length
-    and size.width <= service.max_length
-    and size.height <= service.max_length
-    and (any band in bands { billed_weight(parcel, service) <= band.up_to })
-    and every rule in rules {
-      if rule is :ban(services, products) and services.has(service.id) {
-        every unit in parcel.units { not products.has(unit.id) }
-      }
+// The service would accept these units in this box, unless a clause keeps one of them off it.
+pub spec fn is_within_limits(
+  carton: Carton,
+  units: [Product],
+  service: Service,
+  bands: [Band],
+) -> Bool {
+  weight = carton.tare.units + units.sum(unit => unit.weight.units)
+  weight <= service.max_weight.units
+    and carton.size.length <= service.max_length
+    and carton.size.width <= service.max_length
+    and carton.size.height <= service.max_length
+    and any band in bands {
+      weight <= band.up_to.units and bulk(carton.size, service.divisor) <= band.up_to
     }
+}
+
+pub spec fn accepts(service: Service, parcel: Parcel, bands: [Band], rules: [Rule]) -> Bool {
+  is_within_limits(parcel.carton, parcel.units, service, bands) and every rule in rules {
+    if rule is :ban(services, products) and services.has(service.id) {
+      every unit in parcel.units { not products.has(unit.id) }
+    }
+  }
 }
 
 pub data Charge { bulk: Kilograms, billed: Kilograms, band: Band, surcharge: Money }
@@ -67,12 +78,35 @@ pub data Charge { bulk: Kilograms, billed: Kilograms, band: Band, surcharge: Mon
 pub fn Charge.total(self) -> Money { @band.price + @surcharge }
 
 // In cents. Each clause counts once, however many of its products the parcel holds.
-spec fn surcharges_due(service: Id, parcel: Parcel, rules: [Rule]) -> Int {
+spec fn surcharges_due(service: Id, units: [Product], rules: [Rule]) -> Int {
   rules.sum(rule => match rule {
     :surcharge(services, products, amount)
-      if services.has(service) and parcel.units.any(unit => products.has(unit.id)) => amount.units
+      if services.has(service) and units.any(unit => products.has(unit.id)) => amount.units
     else => 0
   })
+}
+
+// What a service bills these units as in this box, in grams.
+pub spec fn grams_billed(carton: Carton, units: [Product], service: Service) -> Int {
+  max(
+    carton.tare.units + units.sum(unit => unit.weight.units),
+    bulk(carton.size, service.divisor).units,
+  )
+}
+
+// What it charges for them, if it accepts them.
+pub spec fn cents_due(
+  carton: Carton,
+  units: [Product],
+  service: Service,
+  bands: [Band],
+  rules: [Rule],
+) -> Int {
+  opaque
+
+  billed = grams_billed(carton, units, service)
+  lightest = bands.filter(band => billed <= band.up_to.units).min_by(band => band.up_to)
+  (lightest?.price.units else 0) + surcharges_due(service.id, units, rules)
 }
 
 // Every figure on one parcel's bill.
@@ -86,7 +120,9 @@ pub spec fn is_charge_for(
   charge.bulk == bulk(parcel.carton.size, service.divisor)
     and charge.billed == billed_weight(parcel, service)
     and is_band_for(charge.band, bands, charge.billed)
-    and charge.surcharge.units == surcharges_due(service.id, parcel, rules)
+    and charge.surcharge.units == surcharges_due(service.id, parcel.units, rules)
+    and charge.band.price.units + charge.surcharge.units
+      == cents_due(parcel.carton, parcel.units, service, bands, rules)
 }
 
 pub type Objection =

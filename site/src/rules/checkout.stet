@@ -2,6 +2,7 @@
 import ./catalog { Id, Product }
 import ./clauses { Rule }
 import ./measures { Kilograms, Money }
+import ./no_worse { is_no_dearer, is_packed_once, is_still_offered, costs_no_more, would_carry }
 import ./orders { Line, Order, quantity_of }
 import ./packing {
   Packing, accounted_for, contents, could_go_alone, first_fit, heaviest_first, is_in_smallest_box,
@@ -9,13 +10,19 @@ import ./packing {
 }
 import ./quotes {
   Quotes, Shipment, answers_for, bills_each_parcel, can_deliver, earns_free_delivery,
-  is_cheapest_first, is_true_refusal, quote_all,
+  is_cheapest_first, is_cheapest_packing, is_shippable, is_true_refusal, is_well_packed, quote_all,
 }
 import ./shop { Shop }
 import ./stacker { Stacker }
 
 // `packing` is for no service. It names what's unshippable, and is shown if there's no option.
-pub data Checkout { order: Order, shipment: Shipment, packing: Packing, quotes: Quotes }
+pub type Checkout {
+  pub readonly order: Order,
+  pub readonly shipment: Shipment,
+  pub readonly packing: Packing,
+  pub readonly quotes: Quotes,
+}
+  claim @order.lines.is_empty() or not @packing.unshippable.is_empty() or is_shippable(@shipment)
 
 pub type Standing = empty | stranded | ships(cheapest: Money)
 
@@ -43,6 +50,7 @@ fn units_of(shop: Shop, order: Order) -> List<Product> {
     result.count(unit => unit.id == id) == quantity_of(order.lines, id)
   }
 
+  claim result.size >= order.lines.size
   claim every unit in result { shop.products.has(unit) }
   claim result.sum(unit => unit.price.units) == cost_of(order.lines, shop.products)
 
@@ -97,8 +105,13 @@ pub fn check_out(shop: Shop, order: Order) -> Checkout {
   claim every parcel in result.packing.parcels { is_made_from(parcel, shop.products, shop.cartons) }
 
   // Units go heaviest first into the first parcel that can take them, in the smallest box.
-  claim contents(result.packing.parcels)
-    == first_fit(heaviest_first(units_of(shop, order)), smallest_first(shop.cartons), in_force, cap)
+  claim contents(result.packing.parcels) == first_fit(
+    heaviest_first(units_of(shop, order)),
+    smallest_first(shop.cartons),
+    in_force,
+    cap,
+    none,
+  )
   claim every parcel in result.packing.parcels { is_in_smallest_box(parcel, shop.cartons, cap) }
 
   // Things that are marked to travel apart never share a box.
@@ -108,6 +121,38 @@ pub fn check_out(shop: Shop, order: Order) -> Checkout {
   claim every offer in result.quotes.offers {
     can_deliver(offer.service, result.shipment, in_force)
       and bills_each_parcel(offer, result.shipment, in_force)
+  }
+
+  // Each option has every unit in exactly one parcel, keeps the clauses, and is packed for the
+  // least.
+  claim identical(result.shipment.units, heaviest_first(units_of(shop, order)))
+  claim identical(result.shipment.cartons, smallest_first(shop.cartons))
+    and result.shipment.cap == cap
+  claim every offer in result.quotes.offers {
+    is_well_packed(offer, result.shipment, in_force)
+      and is_cheapest_packing(offer, result.shipment, in_force)
+  }
+
+  claim every offer in result.quotes.offers {
+    (every id: Id {
+      accounted_for(Packing { parcels: offer.parcels }, id) == quantity_of(order.lines, id)
+    })
+      and every parcel in offer.parcels {
+        is_made_from(parcel, shop.products, shop.cartons) and is_lawful(parcel, in_force, cap)
+      }
+  }
+
+  // Packing for a service never loses an option that one packing for all would have had, or makes
+  // it cost more.
+  claim if not order.lines.is_empty() and result.packing.unshippable.is_empty() {
+    every service in shop.services {
+      if would_carry(service, result.packing.parcels, result.shipment, in_force) {
+        any offer in result.quotes.offers {
+          offer.service == service
+            and is_no_dearer(offer, result.packing.parcels, result.shipment, in_force)
+        }
+      }
+    }
   }
 
   // Delivery is free just when the goods, at the catalog's prices, reach a clause's threshold.
@@ -149,6 +194,33 @@ pub fn check_out(shop: Shop, order: Order) -> Checkout {
     quote_all(shop.services, shipment, rules, edit stacker)
   } else {
     Quotes {}
+  }
+
+  prove every offer in quotes.offers {
+    every parcel in offer.parcels {
+      is_made_from(parcel, shipment.units, shipment.cartons)
+        and is_lawful(parcel, rules, shipment.cap)
+    }
+  } by {
+    unfold is_well_packed(offer, shipment, rules)
+  }
+
+  prove every unit in shipment.units { shop.products.has(unit) }
+  prove every carton in shipment.cartons { shop.cartons.has(carton) }
+  prove every service in shop.services {
+    if is_packed and would_carry(service, packing.parcels, shipment, rules) {
+      can_deliver(service, shipment, rules)
+    }
+  } by {
+    is_still_offered(service, packing.parcels, shipment, rules)
+  }
+
+  prove every offer in quotes.offers {
+    if would_carry(offer.service, packing.parcels, shipment, rules) {
+      is_no_dearer(offer, packing.parcels, shipment, rules)
+    }
+  } by {
+    costs_no_more(offer, packing.parcels, shipment, rules)
   }
 
   Checkout { order, shipment, packing, quotes }

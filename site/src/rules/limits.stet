@@ -1,29 +1,27 @@
 // What a service's limits mean for the packer.
-import ./billing { bulk }
+import ./billing { bulk, is_within_limits }
 import ./catalog { Carton, Product, Service }
 import ./clauses { Band }
 import ./measures { Kilograms }
-import ./parcels { takes }
-
-// The service would accept these units in this box, unless a clause keeps one of them off it.
-pub spec fn is_within_limits(
-  carton: Carton,
-  units: [Product],
-  service: Service,
-  bands: [Band],
-) -> Bool {
-  weight = carton.tare.units + units.sum(unit => unit.weight.units)
-  weight <= service.max_weight.units
-    and carton.size.length <= service.max_length
-    and carton.size.width <= service.max_length
-    and carton.size.height <= service.max_length
-    and any band in bands {
-      weight <= band.up_to.units and bulk(carton.size, service.divisor) <= band.up_to
-    }
-}
+import ./parcels { could_hold, takes }
 
 // The boxes that may be used, and the most that a parcel may weigh.
 pub data Limits { cartons: List<Carton>, cap: Kilograms }
+
+// The limits allow nothing that these boxes and this cap don't.
+pub spec fn is_within(limits: Limits, cartons: [Carton], cap: Kilograms?) -> Bool {
+  (every carton in limits.cartons { cartons.has(carton) }) and limits.cap <= (cap else limits.cap)
+}
+
+// Whatever is packed within the limits, it's short and light enough for the service, and has a
+// band.
+pub spec fn keeps_to(limits: Limits, service: Service, bands: [Band]) -> Bool {
+  limits.cap <= service.max_weight and every carton in limits.cartons {
+    carton.size.longest_side() <= service.max_length and any band in bands {
+      limits.cap <= band.up_to and bulk(carton.size, service.divisor) <= band.up_to
+    }
+  }
+}
 
 // A box's length and bulk don't depend on what's in it, so a service's limits come down to fewer
 // boxes and a lower cap.
@@ -33,6 +31,15 @@ pub fn limits_for(service: Service, bands: [Band], cartons: [Carton], cap: Kilog
       it => takes(it, units, cap) and is_within_limits(it, units, service, bands)
     )
   }
+
+  claim every carton: Carton, unit: Product {
+    (result.cartons.has(carton) and could_hold(carton, unit, result.cap))
+      == (cartons.has(carton)
+        and could_hold(carton, unit, cap)
+        and is_within_limits(carton, [unit], service, bands))
+  }
+
+  claim is_within(result, cartons, cap) and keeps_to(result, service, bands)
 
   heaviest: Kilograms = bands.map(band => Kilograms(band.up_to)).max() else 0
   most = min(service.max_weight, heaviest)

@@ -2,10 +2,9 @@
 import ./catalog { Carton, Id, Product }
 import ./clauses { Rule }
 import ./measures { Kilograms }
-import ./parcels { Parcel, box_up, forbids, is_in_first_box, is_under, takes }
-import ./splitting { Split }
+import ./parcels { Parcel, box_up, could_hold, forbids, is_in_first_box, is_under, takes }
+import ./splitting { Split, climbs }
 import ./stacker { Stacker }
-import ./stacking { fits_when_turned }
 
 pub data Packing { parcels: List<Parcel> = [], unshippable: List<Product> = [] }
 
@@ -48,15 +47,7 @@ proof fn adding_obeys(units: [Product], unit: Product, rule: Rule) {
 }
 
 pub spec fn could_go_alone(unit: Product, cartons: [Carton], cap: Kilograms?) -> Bool {
-  any carton in cartons {
-    fits_when_turned(unit.size, carton.size)
-      and unit.weight <= carton.max_load
-      and if cap is some(limit) {
-        unit.weight.units + carton.tare.units <= limit.units
-      } else {
-        true
-      }
-  }
+  any carton in cartons { could_hold(carton, unit, cap) }
 }
 
 // No box of less volume takes what the parcel holds.
@@ -97,9 +88,21 @@ pub fn smallest_first(cartons: [Carton]) -> List<Carton> {
   cartons.sorted_by(carton => carton.size.volume())
 }
 
-spec fn can_share(units: [Product], cartons: [Carton], rules: [Rule], cap: Kilograms?) -> Bool {
+pub spec fn can_share(units: [Product], cartons: [Carton], rules: [Rule], cap: Kilograms?) -> Bool {
   (every rule in rules { obeys(units, rule) })
     and any carton in cartons { takes(carton, units, cap) }
+}
+
+pub spec fn can_join(
+  group: [Product],
+  unit: Product,
+  cartons: [Carton],
+  rules: [Rule],
+  cap: Kilograms?,
+  split: Split?,
+) -> Bool {
+  can_share(group + [unit], cartons, rules, cap)
+    and not (split is some(it) and climbs(it, group, unit, cartons, cap))
 }
 
 // What each parcel holds, if each unit in turn joins the first that it can, or else starts another.
@@ -108,12 +111,14 @@ pub spec fn first_fit(
   cartons: [Carton],
   rules: [Rule],
   cap: Kilograms?,
+  split: Split?,
 ) -> [[Product]] {
   unit = queue.last() else return []
-  groups = first_fit(queue[..queue.size - 1], cartons, rules, cap)
-  match groups.find_where(group => can_share(group + [unit], cartons, rules, cap)) {
+  groups = first_fit(queue[..queue.size - 1], cartons, rules, cap, split)
+  if not could_go_alone(unit, cartons, cap) { return groups }
+  match groups.find_where(group => can_join(group, unit, cartons, rules, cap, split)) {
     some(at) => groups.with_item_at(at, groups[at] + [unit])
-    none => if can_share([unit], cartons, rules, cap) { groups + [[unit]] } else { groups }
+    none => groups + [[unit]]
   }
 }
 
@@ -134,7 +139,7 @@ pub fn pack(
     accounted_for(result, product) == units.count(unit => unit.id == product)
   }
 
-  claim contents(result.parcels) == first_fit(units, cartons, rules, cap)
+  claim contents(result.parcels) == first_fit(units, cartons, rules, cap, split)
   claim every parcel in result.parcels { is_made_from(parcel, units, cartons) }
   claim every parcel in result.parcels { is_lawful(parcel, rules, cap) }
   claim every parcel in result.parcels { is_in_first_box(parcel, cartons, cap) }
@@ -142,6 +147,10 @@ pub fn pack(
   // No sale is turned away over a unit that some box could have taken.
   claim every unit in result.unshippable {
     units.has(unit) and not could_go_alone(unit, cartons, cap)
+  }
+
+  claim if result.unshippable.is_empty() {
+    every unit in units { could_go_alone(unit, cartons, cap) }
   }
 
   var packing = Packing {}, first_open: Size = 0
@@ -152,10 +161,11 @@ pub fn pack(
 
     invariant every parcel in packing.parcels { is_in_first_box(parcel, cartons, cap) }
 
-    invariant contents(packing.parcels) == first_fit(units[..done], cartons, rules, cap)
+    invariant contents(packing.parcels) == first_fit(units[..done], cartons, rules, cap, split)
     invariant first_open <= packing.parcels.size
     invariant every i in 0..first_open {
-      done > 0 and not can_share(packing.parcels[i].units + [units[done - 1]], cartons, rules, cap)
+      done > 0
+        and not can_join(packing.parcels[i].units, units[done - 1], cartons, rules, cap, split)
     }
 
     // The parcels that turned the last unit away would do the same to another like it.
@@ -183,9 +193,10 @@ fn Packing.place(
   edit stacker: Stacker,
 ) -> Size {
   spec unit = alone.units[0]
+  proved require alone.units.size == 1 and is_in_first_box(alone, cartons, cap)
   proved require first <= @parcels.size
   proved require every i in 0..first {
-    not can_share(@parcels[i].units + [unit], cartons, rules, cap)
+    not can_join(@parcels[i].units, unit, cartons, rules, cap, split)
   }
 
   proved require every parcel in @parcels {
@@ -194,14 +205,12 @@ fn Packing.place(
 
   spec was = contents(old @parcels)
   claim result <= was.size
-  claim every i in 0..result { not can_share(was[i] + [unit], cartons, rules, cap) }
+  claim every i in 0..result { not can_join(was[i], unit, cartons, rules, cap, split) }
   claim if result < was.size {
-    can_share(was[result] + [unit], cartons, rules, cap)
+    can_join(was[result], unit, cartons, rules, cap, split)
       and contents(@parcels) == was.with_item_at(result, was[result] + [unit])
-  } else if can_share([unit], cartons, rules, cap) {
-    contents(@parcels) == was + [[unit]]
   } else {
-    contents(@parcels) == was
+    contents(@parcels) == was + [[unit]]
   }
 
   claim every product: Id {
@@ -219,7 +228,6 @@ fn Packing.place(
   }
 
   claim identical(@unshippable, old @unshippable)
-    or identical(@unshippable, old @unshippable + [unit]) and not could_go_alone(unit, cartons, cap)
 
   (next, end) = (alone.units[0], @parcels.size)
   for i in first..end {

@@ -3,7 +3,7 @@ import ./catalog { Carton, Id, Product }
 import ./clauses { Rule }
 import ./measures { Kilograms }
 import ./stacker { Stacker }
-import ./stacking { Spot, fits_when_turned, is_stacked, stack_up, stacks_of }
+import ./stacking { Spot, each_fits_alone, fits_when_turned, is_stacked, stack_up, stacks_of }
 
 // `units` has a product once for each unit of it.
 pub type Parcel { pub readonly carton: Carton, pub readonly units: List<Product> }
@@ -73,8 +73,24 @@ pub spec fn is_in_first_box(parcel: Parcel, cartons: [Carton], cap: Kilograms?) 
   cartons.first_where(carton => takes(carton, parcel.units, cap)) == some(parcel.carton)
 }
 
-proof fn more_is_no_easier(carton: Carton, units: [Product], unit: Product, cap: Kilograms?) {
+pub proof fn more_is_no_easier(carton: Carton, units: [Product], unit: Product, cap: Kilograms?) {
   claim if takes(carton, units + [unit], cap) { takes(carton, units, cap) }
+}
+
+// The box is large and strong enough for one unit, and light enough for the cap. Unlike `takes`,
+// this doesn't depend on how things are stacked.
+pub spec fn could_hold(carton: Carton, unit: Product, cap: Kilograms?) -> Bool {
+  fits_when_turned(unit.size, carton.size)
+    and unit.weight <= carton.max_load
+    and if cap is some(limit) { unit.weight.units + carton.tare.units <= limit.units } else { true }
+}
+
+pub proof fn each_could_go_alone(carton: Carton, units: [Product], cap: Kilograms?) {
+  claim if takes(carton, units, cap) {
+    every unit in units { could_hold(carton, unit, cap) }
+  }
+
+  each_fits_alone(carton.size, units.map(unit => unit.size))
 }
 
 // Puts the units in the first of the cartons that takes them all.
@@ -91,11 +107,17 @@ pub fn box_up(
 
   claim if result is some(parcel) { is_in_first_box(parcel, cartons, cap) }
   claim (result is none) == every carton in cartons { not takes(carton, units, cap) }
-  claim if result is none and units.size == 1 {
-    every carton in cartons {
-      not (can_carry(carton, units[0].weight.units, cap)
-        and fits_when_turned(units[0].size, carton.size))
+  claim if units.size == 1 {
+    match result {
+      some(parcel) => could_hold(parcel.carton, units[0], cap)
+      none => every carton in cartons { not could_hold(carton, units[0], cap) }
     }
+  }
+
+  prove every carton in cartons {
+    if takes(carton, units, cap) { could_hold(carton, units[0], cap) }
+  } by {
+    each_could_go_alone(carton, units, cap)
   }
 
   (load, sizes) = (grams(units), units.map(unit => unit.size))

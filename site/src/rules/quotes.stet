@@ -1,14 +1,15 @@
 // Which services can take an order, in which parcels and for how much.
 import ./billing {
   Charge, Objection, accepts, charge_for, is_banned, is_charge_for, is_true_objection,
+  is_within_limits,
 }
 import ./catalog { Carton, Id, Product, Service }
+import ./cheapest { Attempt, cheapest, is_best, takes_each }
 import ./clauses { Band, Rule }
-import ./limits { Limits, is_within_limits, limits_for }
+import ./limits { Limits, limits_for }
 import ./measures { Kilograms, Money }
-import ./packing { could_go_alone, pack }
-import ./parcels { Parcel, box_up, is_in_first_box }
-import ./splitting { Split }
+import ./packing { could_go_alone, is_lawful, is_made_from }
+import ./parcels { Parcel, box_up, could_hold, is_in_first_box, takes }
 import ./stacker { Stacker }
 
 // An order that's ready to be packed. Its units are heaviest first, and the boxes smallest first.
@@ -19,6 +20,12 @@ pub data Shipment {
   cap: Kilograms?,
   destination: Id,
   goods: Money,
+}
+
+// There's something to send, and none of it is unshippable.
+pub spec fn is_shippable(shipment: Shipment) -> Bool {
+  shipment.units.size > 0
+    and every unit in shipment.units { could_go_alone(unit, shipment.cartons, shipment.cap) }
 }
 
 // `charges` has one for each parcel, in the same order.
@@ -97,7 +104,7 @@ fn makes_free(rule: Rule, service: Id, shipment: Shipment) -> Bool {
 }
 
 // The service would accept this unit by itself, in some box.
-spec fn takes_alone(
+pub spec fn takes_alone(
   service: Service,
   unit: Product,
   shipment: Shipment,
@@ -105,8 +112,7 @@ spec fn takes_alone(
   rules: [Rule],
 ) -> Bool {
   not is_banned(rules, service.id, unit.id) and any carton in shipment.cartons {
-    could_go_alone(unit, [carton], shipment.cap)
-      and is_within_limits(carton, [unit], service, bands)
+    could_hold(carton, unit, shipment.cap) and is_within_limits(carton, [unit], service, bands)
   }
 }
 
@@ -129,6 +135,38 @@ pub spec fn bills_each_parcel(offer: Offer, shipment: Shipment, rules: [Rule]) -
     and every i, charge in offer.charges {
       is_charge_for(charge, offer.service, offer.parcels[i], bands, rules)
     }
+}
+
+// Each unit is in exactly one parcel, and every packing clause is kept. Each parcel is in the first
+// box that takes it and that the service accepts.
+pub spec fn is_well_packed(offer: Offer, shipment: Shipment, rules: [Rule]) -> Bool {
+  opaque
+
+  bands_for(rules, offer.service.id, shipment.destination) is some(bands)
+    and (every id: Id {
+      offer.parcels.sum(it => it.units.count(unit => unit.id == id))
+        == shipment.units.count(unit => unit.id == id)
+    })
+    and every parcel in offer.parcels {
+      is_made_from(parcel, shipment.units, shipment.cartons)
+        and is_lawful(parcel, rules, shipment.cap)
+        and shipment.cartons.first_where(it => {
+          takes(it, parcel.units, shipment.cap)
+            and is_within_limits(it, parcel.units, offer.service, bands)
+        }) == some(parcel.carton)
+    }
+}
+
+// The parcels are those of the band whose packing costs least, or on a tie, of the heavier band.
+pub spec fn is_cheapest_packing(offer: Offer, shipment: Shipment, rules: [Rule]) -> Bool {
+  opaque
+
+  bands = bands_for(rules, offer.service.id, shipment.destination) else return false
+  limits = limits_for(offer.service, bands, shipment.cartons, shipment.cap)
+  any tried in bands {
+    attempt = Attempt { tried, parcels: offer.parcels, charges: offer.charges }
+    is_best(attempt, offer.service, bands, shipment.units, limits, rules)
+  }
 }
 
 pub spec fn earns_free_delivery(service: Id, shipment: Shipment, rules: [Rule]) -> Bool {
@@ -170,9 +208,12 @@ pub spec fn is_true_refusal(
 }
 
 fn quote(service: Service, shipment: Shipment, rules: [Rule], edit stacker: Stacker) -> Offer {
+  proved require is_shippable(shipment)
   claim succeeds == can_deliver(service, shipment, rules)
   claim if succeeds {
     result.service == service
+      and is_well_packed(result, shipment, rules)
+      and is_cheapest_packing(result, shipment, rules)
       and bills_each_parcel(result, shipment, rules)
       and result.is_free == earns_free_delivery(service.id, shipment, rules)
   }
@@ -183,23 +224,12 @@ fn quote(service: Service, shipment: Shipment, rules: [Rule], edit stacker: Stac
   bands = bands_for(rules, service.id, shipment.destination) else fail Refusal.no_rates
   limits = limits_for(service, bands, shipment.cartons, shipment.cap)
   check_each_unit(service, shipment, bands, rules, limits, edit stacker)
+
+  // The shop pays the carrier even when the buyer doesn't, so free delivery is packed the same way.
+  Attempt { parcels, charges, .. } =
+    cheapest(service, bands, shipment.units, limits, rules, edit stacker)
   is_free = rules.any(rule => makes_free(rule, service.id, shipment))
-
-  // The shop pays the carrier even when the buyer doesn't, so this goes by cost and not by price.
-  var best: Offer? = none
-  for tried in bands.sorted_by(band => -band.up_to.units) {
-    split = Split { service, bands, tried }
-    parcels = pack(shipment.units, limits.cartons, rules, limits.cap, split, edit stacker).parcels
-    charges = parcels.map(parcel => {
-      charge_for(service, parcel, bands, rules) catch _ { panic("it was packed within the limits") }
-    })
-
-    offer = Offer { service, parcels, charges, is_free }
-    if best is some(rival) and rival.cost() <= offer.cost() { continue }
-    best = offer
-  }
-
-  best else panic("a route that takes a unit has a band")
+  Offer { service, parcels, charges, is_free }
 }
 
 // Fails at the first unit that the service won't accept by itself in any box.
@@ -211,6 +241,17 @@ fn check_each_unit(
   limits: Limits,
   edit stacker: Stacker,
 ) {
+  proved require is_shippable(shipment)
+  proved require bands_for(rules, service.id, shipment.destination) == some(bands)
+  proved require every unit: Product {
+    takes_alone(service, unit, shipment, bands, rules)
+      == (could_go_alone(unit, limits.cartons, limits.cap)
+        and not is_banned(rules, service.id, unit.id))
+  }
+
+  claim succeeds == takes_each(service, shipment.units, limits, rules)
+  claim if fails Refusal(why) { is_true_refusal(why, service, shipment, rules) }
+
   for unit in shipment.units {
     alone = box_up([unit], shipment.cartons, shipment.cap, edit stacker)
       else panic("it isn't unshippable")
@@ -246,11 +287,14 @@ pub fn quote_all(
   rules: [Rule],
   edit stacker: Stacker,
 ) -> Quotes {
+  proved require is_shippable(shipment)
   claim answers_for(result, services)
   claim is_cheapest_first(result.offers)
   claim every it in result.refused { is_true_refusal(it.refusal, it.service, shipment, rules) }
   claim every offer in result.offers {
     can_deliver(offer.service, shipment, rules)
+      and is_well_packed(offer, shipment, rules)
+      and is_cheapest_packing(offer, shipment, rules)
       and bills_each_parcel(offer, shipment, rules)
       and offer.is_free == earns_free_delivery(offer.service.id, shipment, rules)
   }

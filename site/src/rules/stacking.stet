@@ -273,6 +273,15 @@ pub proof fn no_arrangement_is_missed(room: Dimensions, sizes: [Dimensions]) {
   }
 }
 
+// Things that fit in a box together would each fit in it alone.
+pub proof fn each_fits_alone(room: Dimensions, sizes: [Dimensions]) {
+  claim if not stacks_of(room, sizes).is_empty() {
+    every size in sizes { fits_when_turned(size, room) }
+  }
+
+  if sizes.size > 0 { each_fits_alone(room, sizes[..sizes.size - 1]) }
+}
+
 // Puts things into an empty box in the order given, and returns each arrangement in which all fit.
 pub fn stack_up(room: Dimensions, sizes: [Dimensions]) -> List<Stack> {
   claim identical(result, stacks_of(room, sizes))

@@ -1,0 +1,180 @@
+// Packs an order once for each of a route's bands, and keeps the packing that costs least.
+import ./billing { Charge, accepts, cents_due, charge_for, is_banned, is_charge_for }
+import ./catalog { Id, Product, Service }
+import ./clauses { Band, Rule }
+import ./limits { Limits, keeps_to }
+import ./packing {
+  Packing, accounted_for, contents, could_go_alone, first_fit, is_lawful, is_made_from, pack,
+}
+import ./parcels { Parcel, is_in_first_box, takes }
+import ./splitting { Split }
+import ./stacker { Stacker }
+
+// What came of trying one band. `charges` has one for each parcel, in the same order.
+pub data Attempt { tried: Band, parcels: List<Parcel>, charges: List<Charge> }
+
+// What each parcel holds when one band is tried.
+pub spec fn groups_for(
+  split: Split,
+  units: [Product],
+  limits: Limits,
+  rules: [Rule],
+) -> [[Product]] {
+  first_fit(units, limits.cartons, rules, limits.cap, split)
+}
+
+pub spec fn cents_for_group(
+  group: [Product],
+  service: Service,
+  bands: [Band],
+  limits: Limits,
+  rules: [Rule],
+) -> Int {
+  carton = limits.cartons.first_where(it => takes(it, group, limits.cap)) else return 0
+  cents_due(carton, group, service, bands, rules)
+}
+
+// What those parcels' charges add up to.
+pub spec fn cents_for(split: Split, units: [Product], limits: Limits, rules: [Rule]) -> Int {
+  opaque
+
+  groups_for(split, units, limits, rules)
+    .sum(group => cents_for_group(group, split.service, split.bands, limits, rules))
+}
+
+pub spec fn cents_in(charges: [Charge]) -> Int {
+  charges.sum(charge => charge.band.price.units + charge.surcharge.units)
+}
+
+// Each unit is in just one parcel, and each parcel keeps the clauses and is in its first box.
+pub spec fn holds_just(parcels: [Parcel], units: [Product], limits: Limits, rules: [Rule]) -> Bool {
+  (every id: Id {
+    parcels.sum(it => it.units.count(unit => unit.id == id)) == units.count(unit => unit.id == id)
+  })
+    and every parcel in parcels {
+      is_made_from(parcel, units, limits.cartons)
+        and is_lawful(parcel, rules, limits.cap)
+        and is_in_first_box(parcel, limits.cartons, limits.cap)
+    }
+}
+
+// The service accepts each parcel, and charges it once, in the band for its own billed weight and
+// with its own surcharges.
+pub spec fn is_bill_for(
+  charges: [Charge],
+  parcels: [Parcel],
+  service: Service,
+  bands: [Band],
+  rules: [Rule],
+) -> Bool {
+  charges.size == parcels.size and every i, parcel in parcels {
+    accepts(service, parcel, bands, rules)
+      and is_charge_for(charges[i], service, parcel, bands, rules)
+  }
+}
+
+pub spec fn is_attempt_at(
+  attempt: Attempt,
+  split: Split,
+  units: [Product],
+  limits: Limits,
+  rules: [Rule],
+) -> Bool {
+  opaque
+
+  holds_just(attempt.parcels, units, limits, rules)
+    and is_bill_for(attempt.charges, attempt.parcels, split.service, split.bands, rules)
+    and contents(attempt.parcels) == groups_for(split, units, limits, rules)
+}
+
+// The service would take each of the units by itself.
+pub spec fn takes_each(service: Service, units: [Product], limits: Limits, rules: [Rule]) -> Bool {
+  every unit in units {
+    could_go_alone(unit, limits.cartons, limits.cap) and not is_banned(rules, service.id, unit.id)
+  }
+}
+
+fn attempt(
+  split: Split,
+  units: [Product],
+  limits: Limits,
+  rules: [Rule],
+  edit stacker: Stacker,
+) -> Attempt {
+  proved require keeps_to(limits, split.service, split.bands)
+    and takes_each(split.service, units, limits, rules)
+  claim result.tried == split.tried and is_attempt_at(result, split, units, limits, rules)
+  claim cents_in(result.charges) == cents_for(split, units, limits, rules)
+
+  parcels = pack(units, limits.cartons, rules, limits.cap, copy split, edit stacker).parcels
+  Attempt { tried: split.tried, parcels, charges: bill(parcels, split.service, split.bands, rules) }
+}
+
+fn bill(parcels: [Parcel], service: Service, bands: [Band], rules: [Rule]) -> List<Charge> {
+  proved require every parcel in parcels { accepts(service, parcel, bands, rules) }
+  claim is_bill_for(result, parcels, service, bands, rules)
+  claim cents_in(result) == parcels.sum(it => cents_due(it.carton, it.units, service, bands, rules))
+
+  var charges = List<Charge>()
+  for parcel in parcels {
+    charges.push(charge_for(service, parcel, bands, rules) catch _ { panic("each is accepted") })
+  }
+
+  charges
+}
+
+// No band's packing costs less than the attempt, and no heavier band's costs the same.
+pub spec fn is_best(
+  attempt: Attempt,
+  service: Service,
+  bands: [Band],
+  units: [Product],
+  limits: Limits,
+  rules: [Rule],
+) -> Bool {
+  opaque
+
+  bands.has(attempt.tried)
+    and is_attempt_at(attempt, Split { service, bands, tried: attempt.tried }, units, limits, rules)
+    and every tried in bands {
+      other = cents_for(Split { service, bands, tried }, units, limits, rules)
+      cents_in(attempt.charges) < other
+        or cents_in(attempt.charges) == other and attempt.tried.up_to >= tried.up_to
+    }
+}
+
+pub fn cheapest(
+  service: Service,
+  bands: [Band],
+  units: [Product],
+  limits: Limits,
+  rules: [Rule],
+  edit stacker: Stacker,
+) -> Attempt {
+  proved require keeps_to(limits, service, bands) and takes_each(service, units, limits, rules)
+  proved require not bands.is_empty()
+  claim is_best(result, service, bands, units, limits, rules)
+
+  var attempts = List<Attempt>()
+  for done, tried in bands {
+    invariant attempts.size == done
+    invariant every i, it in attempts {
+      split = Split { service, bands, tried: bands[i] }
+      it.tried == bands[i]
+        and is_attempt_at(it, split, units, limits, rules)
+        and cents_in(it.charges) == cents_for(split, units, limits, rules)
+    }
+
+    attempts.push(
+      attempt(Split { service, bands: copy bands, tried }, units, limits, rules, edit stacker)
+    )
+  }
+
+  attempts.min_by(it => it.rank()) else panic("there's a band")
+}
+
+fn Attempt.rank(self) -> (Int, Int) {
+  claim result == (cents_in(@charges), -@tried.up_to.units)
+
+  (@charges.sum(charge => charge.total()).units, -@tried.up_to.units)
+}

@@ -1,0 +1,219 @@
+// Proves that packing for a service is never worse than packing once for all of them. If a service
+// accepts every parcel that's packed for no service, then trying its heaviest band gives the very
+// same parcels.
+import ./billing { accepts, cents_due, is_within_limits }
+import ./catalog { Carton, Product, Service }
+import ./cheapest { cents_for, cents_for_group, cents_in, groups_for }
+import ./clauses { Band, Rule }
+import ./limits { Limits, is_within, keeps_to, limits_for }
+import ./measures { Kilograms }
+import ./packing { can_join, contents, could_go_alone, first_fit }
+import ./parcels { Parcel, each_could_go_alone, is_in_first_box, more_is_no_easier, takes }
+import ./quotes {
+  Offer, Shipment, bands_for, can_deliver, is_allowed, is_cheapest_packing, is_shippable,
+  takes_alone,
+}
+import ./splitting { Split, climbs }
+
+// These are the shipment's parcels when it's packed for no service.
+pub spec fn is_packed_once(parcels: [Parcel], shipment: Shipment, rules: [Rule]) -> Bool {
+  is_shippable(shipment)
+    and contents(parcels) == first_fit(shipment.units, shipment.cartons, rules, shipment.cap, none)
+    and every parcel in parcels { is_in_first_box(parcel, shipment.cartons, shipment.cap) }
+}
+
+// The service is allowed and priced, and accepts each of these parcels.
+pub spec fn would_carry(
+  service: Service,
+  parcels: [Parcel],
+  shipment: Shipment,
+  rules: [Rule],
+) -> Bool {
+  opaque
+
+  is_allowed(rules, service.id, shipment.destination)
+    and bands_for(rules, service.id, shipment.destination) is some(bands)
+    and every parcel in parcels { accepts(service, parcel, bands, rules) }
+}
+
+// The offer costs no more than its service would charge for these parcels.
+pub spec fn is_no_dearer(
+  offer: Offer,
+  parcels: [Parcel],
+  shipment: Shipment,
+  rules: [Rule],
+) -> Bool {
+  opaque
+
+  bands_for(rules, offer.service.id, shipment.destination) is some(bands)
+    and cents_in(offer.charges)
+      <= parcels.sum(it => cents_due(it.carton, it.units, offer.service, bands, rules))
+}
+
+proof fn each_is_in_a_group(queue: [Product], cartons: [Carton], rules: [Rule], cap: Kilograms?) {
+  claim every unit in queue {
+    if could_go_alone(unit, cartons, cap) {
+      any group in first_fit(queue, cartons, rules, cap, none) { group.has(unit) }
+    }
+  }
+
+  if queue.size > 0 {
+    each_is_in_a_group(queue[..queue.size - 1], cartons, rules, cap)
+  }
+}
+
+proof fn each_is_taken_alone(
+  service: Service,
+  parcel: Parcel,
+  shipment: Shipment,
+  bands: [Band],
+  rules: [Rule],
+) {
+  require is_in_first_box(parcel, shipment.cartons, shipment.cap),
+    accepts(service, parcel, bands, rules)
+  claim every unit in parcel.units { takes_alone(service, unit, shipment, bands, rules) }
+
+  each_could_go_alone(parcel.carton, parcel.units, shipment.cap)
+  prove every unit in parcel.units { is_within_limits(parcel.carton, [unit], service, bands) }
+}
+
+pub proof fn is_still_offered(
+  service: Service,
+  parcels: [Parcel],
+  shipment: Shipment,
+  rules: [Rule],
+) {
+  require is_packed_once(parcels, shipment, rules), would_carry(service, parcels, shipment, rules)
+  claim can_deliver(service, shipment, rules)
+
+  each_is_in_a_group(shipment.units, shipment.cartons, rules, shipment.cap)
+  prove every unit in shipment.units {
+    any parcel in parcels { parcel.units.has(unit) }
+  }
+
+  if bands_for(rules, service.id, shipment.destination) is some(bands) {
+    prove every parcel in parcels {
+      every unit in parcel.units { takes_alone(service, unit, shipment, bands, rules) }
+    } by {
+      each_is_taken_alone(service, parcel, shipment, bands, rules)
+    }
+  }
+}
+
+spec fn has_box(group: [Product], limits: Limits) -> Bool {
+  any carton in limits.cartons { takes(carton, group, limits.cap) }
+}
+
+spec fn is_heaviest(split: Split) -> Bool {
+  every band in split.bands { band.up_to <= split.tried.up_to }
+}
+
+proof fn heaviest_forbids_nothing(split: Split, group: [Product], unit: Product, limits: Limits) {
+  require is_heaviest(split), keeps_to(limits, split.service, split.bands)
+  claim not climbs(split, group, unit, limits.cartons, limits.cap)
+}
+
+proof fn had_box(group: [Product], unit: Product, limits: Limits) {
+  claim if has_box(group + [unit], limits) {
+    has_box(group, limits) and could_go_alone(unit, limits.cartons, limits.cap)
+  }
+
+  if limits.cartons.first_where(it => takes(it, group + [unit], limits.cap)) is some(carton) {
+    more_is_no_easier(carton, group, unit, limits.cap)
+    each_could_go_alone(carton, group + [unit], limits.cap)
+  }
+}
+
+proof fn joins_alike(
+  group: [Product],
+  unit: Product,
+  cartons: [Carton],
+  rules: [Rule],
+  cap: Kilograms?,
+  limits: Limits,
+  split: Split,
+) {
+  require is_within(limits, cartons, cap),
+    is_heaviest(split),
+    keeps_to(limits, split.service, split.bands)
+  claim can_join(group, unit, limits.cartons, rules, limits.cap, split)
+    == (can_join(group, unit, cartons, rules, cap, none) and has_box(group + [unit], limits))
+
+  heaviest_forbids_nothing(split, group, unit, limits)
+}
+
+proof fn same_groups(
+  queue: [Product],
+  cartons: [Carton],
+  rules: [Rule],
+  cap: Kilograms?,
+  limits: Limits,
+  split: Split,
+) {
+  spec groups = first_fit(queue, cartons, rules, cap, none)
+
+  require is_within(limits, cartons, cap),
+    is_heaviest(split),
+    keeps_to(limits, split.service, split.bands)
+  require every group in groups { has_box(group, limits) }
+
+  claim first_fit(queue, limits.cartons, rules, limits.cap, split) == groups
+
+  if queue.last() is some(unit) {
+    earlier = first_fit(queue[..queue.size - 1], cartons, rules, cap, none)
+    had_box([], unit, limits)
+    if earlier.find_where(group => can_join(group, unit, cartons, rules, cap, none)) is some(at) {
+      had_box(earlier[at], unit, limits)
+    }
+
+    prove every i, group in earlier {
+      groups[i] == group or groups[i] == group + [unit] and has_box(group, limits)
+    }
+
+    prove every group in earlier { has_box(group, limits) }
+    same_groups(queue[..queue.size - 1], cartons, rules, cap, limits, split)
+    prove every group in earlier {
+      can_join(group, unit, limits.cartons, rules, limits.cap, split)
+        == (can_join(group, unit, cartons, rules, cap, none) and has_box(group + [unit], limits))
+    } by {
+      joins_alike(group, unit, cartons, rules, cap, limits, split)
+    }
+  }
+}
+
+proof fn same_charges(parcels: [Parcel], split: Split, limits: Limits, rules: [Rule]) {
+  require every parcel in parcels { is_in_first_box(parcel, limits.cartons, limits.cap) }
+  claim contents(parcels)
+      .sum(group => cents_for_group(group, split.service, split.bands, limits, rules))
+    == parcels.sum(it => cents_due(it.carton, it.units, split.service, split.bands, rules))
+
+  prove every it in parcels {
+    cents_for_group(it.units, split.service, split.bands, limits, rules)
+      == cents_due(it.carton, it.units, split.service, split.bands, rules)
+  }
+}
+
+pub proof fn costs_no_more(offer: Offer, parcels: [Parcel], shipment: Shipment, rules: [Rule]) {
+  require is_packed_once(parcels, shipment, rules),
+    would_carry(offer.service, parcels, shipment, rules)
+  require is_cheapest_packing(offer, shipment, rules)
+  claim is_no_dearer(offer, parcels, shipment, rules)
+
+  if bands_for(rules, offer.service.id, shipment.destination) is some(bands)
+      and bands.max_by(it => it.up_to) is some(tried) {
+    limits = limits_for(offer.service, bands, shipment.cartons, shipment.cap)
+    split = Split { service: offer.service, bands, tried }
+    prove every parcel in parcels {
+      is_within_limits(parcel.carton, parcel.units, offer.service, bands)
+    }
+
+    prove every parcel in parcels { is_in_first_box(parcel, limits.cartons, limits.cap) }
+    same_groups(shipment.units, shipment.cartons, rules, shipment.cap, limits, split)
+    same_charges(parcels, split, limits, rules)
+    unfold cents_for(split, shipment.units, limits, rules)
+    prove identical(groups_for(split, shipment.units, limits, rules), contents(parcels))
+    prove cents_for(split, shipment.units, limits, rules)
+      == parcels.sum(it => cents_due(it.carton, it.units, offer.service, bands, rules))
+    prove cents_in(offer.charges) <= cents_for(split, shipment.units, limits, rules)
+  }
+}
