@@ -3,9 +3,7 @@ import ./billing { Charge, accepts, cents_due, charge_for, is_banned, is_charge_
 import ./catalog { Id, Product, Service }
 import ./clauses { Band, Rule }
 import ./limits { Limits, keeps_to }
-import ./packing {
-  Packing, accounted_for, contents, could_go_alone, first_fit, is_lawful, is_made_from, pack,
-}
+import ./packing { contents, could_go_alone, first_fit, is_lawful, is_made_from, pack }
 import ./parcels { Parcel, is_in_first_box, takes }
 import ./splitting { Split }
 import ./stacker { Stacker }

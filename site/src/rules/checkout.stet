@@ -2,7 +2,7 @@
 import ./catalog { Id, Product }
 import ./clauses { Rule }
 import ./measures { Kilograms, Money }
-import ./no_worse { is_no_dearer, is_packed_once, is_still_offered, costs_no_more, would_carry }
+import ./no_worse { is_no_dearer, is_still_offered, costs_no_more, would_carry }
 import ./orders { Line, Order, quantity_of }
 import ./packing {
   Packing, accounted_for, contents, could_go_alone, first_fit, heaviest_first, is_in_smallest_box,
@@ -123,8 +123,7 @@ pub fn check_out(shop: Shop, order: Order) -> Checkout {
       and bills_each_parcel(offer, result.shipment, in_force)
   }
 
-  // Each option has every unit in exactly one parcel, keeps the clauses, and is packed for the
-  // least.
+  // Each option has the smallest boxes that its service accepts, and the cheapest band's packing.
   claim identical(result.shipment.units, heaviest_first(units_of(shop, order)))
   claim identical(result.shipment.cartons, smallest_first(shop.cartons))
     and result.shipment.cap == cap
@@ -133,6 +132,7 @@ pub fn check_out(shop: Shop, order: Order) -> Checkout {
       and is_cheapest_packing(offer, result.shipment, in_force)
   }
 
+  // In each option too, every unit is in exactly one parcel, and every packing clause is kept.
   claim every offer in result.quotes.offers {
     (every id: Id {
       accounted_for(Packing { parcels: offer.parcels }, id) == quantity_of(order.lines, id)
@@ -201,8 +201,6 @@ pub fn check_out(shop: Shop, order: Order) -> Checkout {
       is_made_from(parcel, shipment.units, shipment.cartons)
         and is_lawful(parcel, rules, shipment.cap)
     }
-  } by {
-    unfold is_well_packed(offer, shipment, rules)
   }
 
   prove every unit in shipment.units { shop.products.has(unit) }

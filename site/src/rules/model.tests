@@ -4,7 +4,7 @@ import ./catalog { Carton, Id, Product, Service }
 import ./checkout { Checkout, check_out }
 import ./clauses { Band, Clause, Rule }
 import ./example { example_shop }
-import ./measures { Dimensions, Kilograms, Money }
+import ./measures { Kilograms, Money }
 import ./orders { Line, Order }
 import ./reasons { notes }
 import ./shop { Shop }

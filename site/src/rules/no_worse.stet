@@ -1,9 +1,9 @@
 // Proves that packing for a service is never worse than packing once for all of them. If a service
 // accepts every parcel that's packed for no service, then trying its heaviest band gives the very
 // same parcels.
-import ./billing { accepts, cents_due, is_within_limits }
+import ./billing { accepts, cents_due }
 import ./catalog { Carton, Product, Service }
-import ./cheapest { cents_for, cents_for_group, cents_in, groups_for }
+import ./cheapest { cents_for_group, cents_in }
 import ./clauses { Band, Rule }
 import ./limits { Limits, is_within, keeps_to, limits_for }
 import ./measures { Kilograms }
@@ -74,7 +74,6 @@ proof fn each_is_taken_alone(
   claim every unit in parcel.units { takes_alone(service, unit, shipment, bands, rules) }
 
   each_could_go_alone(parcel.carton, parcel.units, shipment.cap)
-  prove every unit in parcel.units { is_within_limits(parcel.carton, [unit], service, bands) }
 }
 
 pub proof fn is_still_offered(
@@ -87,9 +86,6 @@ pub proof fn is_still_offered(
   claim can_deliver(service, shipment, rules)
 
   each_is_in_a_group(shipment.units, shipment.cartons, rules, shipment.cap)
-  prove every unit in shipment.units {
-    any parcel in parcels { parcel.units.has(unit) }
-  }
 
   if bands_for(rules, service.id, shipment.destination) is some(bands) {
     prove every parcel in parcels {
@@ -166,10 +162,6 @@ proof fn same_groups(
       had_box(earlier[at], unit, limits)
     }
 
-    prove every i, group in earlier {
-      groups[i] == group or groups[i] == group + [unit] and has_box(group, limits)
-    }
-
     prove every group in earlier { has_box(group, limits) }
     same_groups(queue[..queue.size - 1], cartons, rules, cap, limits, split)
     prove every group in earlier {
@@ -203,17 +195,10 @@ pub proof fn costs_no_more(offer: Offer, parcels: [Parcel], shipment: Shipment, 
       and bands.max_by(it => it.up_to) is some(tried) {
     limits = limits_for(offer.service, bands, shipment.cartons, shipment.cap)
     split = Split { service: offer.service, bands, tried }
-    prove every parcel in parcels {
-      is_within_limits(parcel.carton, parcel.units, offer.service, bands)
-    }
 
+    // Each parcel keeps its box, so the heaviest band's packing has the same groups and charges.
     prove every parcel in parcels { is_in_first_box(parcel, limits.cartons, limits.cap) }
     same_groups(shipment.units, shipment.cartons, rules, shipment.cap, limits, split)
     same_charges(parcels, split, limits, rules)
-    unfold cents_for(split, shipment.units, limits, rules)
-    prove identical(groups_for(split, shipment.units, limits, rules), contents(parcels))
-    prove cents_for(split, shipment.units, limits, rules)
-      == parcels.sum(it => cents_due(it.carton, it.units, offer.service, bands, rules))
-    prove cents_in(offer.charges) <= cents_for(split, shipment.units, limits, rules)
   }
 }

@@ -252,14 +252,24 @@ fn check_each_unit(
   claim succeeds == takes_each(service, shipment.units, limits, rules)
   claim if fails Refusal(why) { is_true_refusal(why, service, shipment, rules) }
 
-  for unit in shipment.units {
+  for done, unit in shipment.units {
+    invariant every i in 0..done {
+      takes_alone(service, shipment.units[i], shipment, bands, rules)
+    }
+
     alone = box_up([unit], shipment.cartons, shipment.cap, edit stacker)
       else panic("it isn't unshippable")
     _ = charge_for(service, alone, bands, rules) catch objection {
       // A box of more volume may still be shorter or lighter.
       has_other_box = box_up([unit], limits.cartons, limits.cap, edit stacker) is not none
-      if objection is :banned(_) or not has_other_box { fail Refusal.unit(alone, objection) }
-      continue
+      if has_other_box and objection is not :banned(_) { continue }
+
+      // This is the first unit that the service won't take.
+      prove not takes_alone(service, unit, shipment, bands, rules)
+      prove shipment.units.first_where(it => not takes_alone(service, it, shipment, bands, rules))
+        == some(unit)
+
+      fail Refusal.unit(alone, objection)
     }
   }
 }
