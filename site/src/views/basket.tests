@@ -101,12 +101,19 @@ test "a typed quantity is one change, and anything but 1 to 99 is refused" {
 }
 
 test "the keys undo and redo an entered quantity while its field still has the focus" {
+  set_time_limit(60s)
   tab = open_tab("/")
   tab.type("Quantity of Cookbook", "99")
   for key in ["enter", "ctrl+z"] { tab.press(key) }
   expect quantities(tab)[4] == "1" and tab.is_disabled("Undo the last change")
   tab.press("ctrl+shift+z")
   expect quantities(tab)[4] == "99" and tab.is_disabled("One more Cookbook")
+
+  // A number that was undone can be entered again.
+  tab.press("ctrl+z")
+  tab.type("Quantity of Cookbook", "99")
+  tab.press("enter")
+  expect tab.count(css(".block.picture-book")) == 99
 }
 
 test "a step starts from the quantity that was just typed" {

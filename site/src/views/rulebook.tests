@@ -60,3 +60,14 @@ test "a clause is marked though it only changes an option that isn't the cheapes
   tab.click("Use: Put at most 3 of Cast iron pan in a box")
   expect options(tab) == ["Standard post Free", "Courier $44.00"]
 }
+
+test "when the picked option loses its prices, the next one's parcels are shown" {
+  tab = open_tab("/")
+  open_order(tab, "Bistro kitchen")
+  tab.click("Use: Price Standard post to Town and Mainland")
+  expect tab.texts(css(".packed h3")) == ["6 units in 4 parcels by Courier"]
+  expect tab.texts(css(".note"))[0] == "Split for price"
+  tab.click("Use: Price Courier to Town and Mainland")
+  expect tab.texts(css(".packed h3")) == ["6 units in 4 parcels"]
+  expect tab.texts(css(".note"))[0] == "Limit per box"
+}
