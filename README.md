@@ -30,7 +30,7 @@ before you leave with an open form or a change that isn't saved.
 These are **proved** of `check_out`, in site/src/rules/checkout.stet, and of the functions under it.
 They hold for every shop and order for which it returns, under the clauses that are switched on.
 
-Packing:
+Packing, in each option and in the packing for no service:
 
 - Every unit ordered is in exactly one parcel or is named as unshippable. Units of a product are
   alike, so this is proved by counting each product.
@@ -41,17 +41,23 @@ Packing:
 - Each parcel's box and units are the catalog's own, and it weighs what they add up to. No box is
   overloaded, and nothing in it is squashed, sticks out or overlaps something else.
 - Units go heaviest first, and of two with one weight, the bulkier goes first. Each joins the first
-  parcel that the clauses let it share, if some box takes them together.
-- Each parcel is in the box of least volume that takes it. A box has room if any one of the seven
-  arrangements below fits.
+  parcel that the clauses let it share, if some box takes them together. In an option, the service
+  also has to accept that parcel, and the band being tried has to allow it.
+- Each parcel is in the box of least volume that takes it, and in an option, that the service
+  accepts. A box has room if any one of the seven arrangements below fits.
 
 Delivery:
 
-- A service is offered only if it accepts every parcel: none is too heavy, too long or above its
-  bands, and none holds a product that's kept off that service. A service that passes that test, and
-  that clauses allow and price for the destination, is always offered for a fully packed order.
+- A service accepts every parcel of its option: none is too heavy, too long or above its bands, and
+  none holds a product that's kept off that service. Those are the parcels that it charges for.
+- For a fully packed order, a service that clauses allow and price for the destination is offered
+  exactly when it would take each unit by itself, in some box.
 - For such an order, each of the shop's services is offered or refused just once. The cheapest offer
-  is first, and the cause that's found for a refusal is true.
+  is first, and the cause that's found for a refusal is true. If it's about a unit, that's the first
+  in packing order that the service won't take, in the smallest box that takes it.
+- No band's packing costs less than the option's, and no heavier band's costs the same.
+- If such a service would accept every parcel of the packing for no service, then it's offered, and
+  its charges add up to no more than they would for those parcels.
 - Nothing is offered for an empty order, or for one with an unshippable unit.
 - Each parcel is charged once, in the lightest band that reaches its weight or its bulk, whichever
   is greater. That band comes from the first clause that prices the service to that destination.
@@ -69,15 +75,17 @@ These are **only tested**:
   stacker that gave up too soon would still pass the proofs. Tests compare it with a slow one, and
   check that plain grids fit and that nothing floats.
 - Which of two boxes with one volume is used.
-- That `check_out` returns, and soon. Tests try generated shops, orders of 693 units and the largest
-  figures that can be entered.
-- All that the page draws or words, such as the reasons, the pictures, the coverage table and the
-  buyer's total with the goods. The previews, the marks on clauses and the notes on parcels are also
-  tested on generated shops.
+- That `check_out` returns. Tests try generated shops, orders of 693 units and the largest figures
+  that can be entered. Its speed is measured by hand, as below.
+- All that the page draws or words, such as the reasons, the pictures, which option's parcels are
+  shown, the coverage table and the buyer's total with the goods. The previews, the marks on clauses
+  and the notes on parcels are also tested on generated shops, and each option's parcels, cost and
+  notes are compared with a slow model.
 - That a change does what was asked, that a fair one is accepted, and that saving, files and Undo
   work, also with two tabs. The compiler checks that the shop is only saved by `state.make`, Undo,
   Redo and discarding a damaged save. It's proved that `state.make` only replaces the whole shop
   after a yes, or after finding that it holds no work. Finding that is only tested.
+- How a typed quantity is read.
 - That every damaged save is found, and is set aside before it's saved over. It's proved that one is
   only discarded after a yes, and that this only removes keys that were found to hold its text.
 
@@ -159,6 +167,12 @@ the shop that's showing as it is. Each damaged save has its own warning.
 
 site/src/rules has the rules, with no vars or views. site/src/state.stet holds the shop and its
 history, site/src/damaged.stet finds the damaged saves, and site/src/views draws them all.
+
+In the rules, limits.stet turns a service's limits into boxes and a cap for packing.stet,
+splitting.stet has the rule about bands, and cheapest.stet tries each band. stacker.stet remembers
+what fits, so that those tries share their work. With 100 products, 30 orders, and four services
+going everywhere in ten bands, a change draws in about 0.2 s, and Coverage at 24 units in about 1 s.
+To measure that again, run `stet profile site/src/app.tests --only busy`.
 
 The page uses Stet's look, data_table, sortable, undo, uploads, icons, dialog, toasts, tabs, menus,
 tooltips, shortcuts and MultiSelect. It leaves out extra/panes, because the workbench's two columns
