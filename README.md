@@ -171,7 +171,7 @@ history, site/src/damaged.stet finds the damaged saves, and site/src/views draws
 In the rules, limits.stet turns a service's limits into boxes and a cap for packing.stet,
 splitting.stet has the rule about bands, and cheapest.stet tries each band. stacker.stet remembers
 what fits, so that those tries share their work. With 100 products, 30 orders, and four services
-going everywhere in ten bands, a change draws in about 0.2 s, and Coverage at 24 units in about 1 s.
+going everywhere in ten bands, a change draws in 0.2 to 0.3 s, and Coverage at 24 units in 1.5 s.
 To measure that again, run `stet profile site/src/app.tests --only busy`.
 
 The page uses Stet's look, data_table, sortable, undo, uploads, icons, dialog, toasts, tabs, menus,
