@@ -15,8 +15,9 @@ experimental, and it has only been tried in Chromium.
 
 - **Workbench** has your clauses beside the sample orders. Add a clause, and its form shows which
   orders it would change or strand before you save it. Step a quantity, or type one from 1 to 99.
-  Pick a delivery option to see its own parcels and their bills, and point at a line under a box, or
-  tab to it, to see where that product lies.
+  Tick "Send in one box" to see what a single parcel would cost. Pick a delivery option to see its
+  own parcels and their bills, and point at a line under a box, or tab to it, to see where that
+  product lies.
 - **Coverage** tries every product to every destination, to find the gaps that your samples miss.
 - **Catalog** has the products, boxes, services and destinations.
 
@@ -112,6 +113,20 @@ Each service packs the order for itself, and one order never goes by two service
   the smallest box that takes that product.
 - An order with no option is shown packed under the clauses alone, for no service.
 
+## Sending an order in one box
+
+- When an order is ticked "Send in one box", each service sends all of it as one parcel, even if a
+  split would cost less. That parcel gets the box of least volume that takes it all and that the
+  service accepts, and is billed like any other.
+- The packing clauses still hold. An order can't go in one box if it has products that are kept
+  apart, one that travels alone beside anything else, or more than a limit per box or on weight.
+- A service that can't send it in one box has the parcels, notes and price that it has unticked, and
+  its option says "Can't go in one box". Ticking never changes which services are offered.
+- The tile, previews and marks use the ticked answer. Coverage only tries unticked orders, and
+  picking a cell never shows a ticked one.
+- The tick is part of the order, so it's saved, downloaded, duplicated and undone with it. It's
+  `wants_one_box` in a file, and an order without that key is unticked.
+
 ## When a box has room
 
 Things are rigid blocks. They go in heaviest first, each to the lowest corner where it fits and is
@@ -145,6 +160,7 @@ the shop that's showing as it is. Each damaged save has its own warning.
   and the second shows a warning. Surcharges add up, and free delivery waives them too.
 - Sizes are whole centimeters up to 500, weights go from a gram to 1,000 kg, and an order has up to
   99 of each product. Changing the currency changes only its sign.
+- Every form shows a weight without trailing zeros, as "5" or "0.2". That includes a clause's.
 - The catalog's forms refuse a name that another thing of its kind has. Orders may share a name,
   and a file may give any two things one name, since every download has to open again unchanged.
 - Open refuses a file that has a key which the page doesn't know, at any depth, and names the first
