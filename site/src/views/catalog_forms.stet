@@ -2,7 +2,7 @@
 import calls
 import ../rules/catalog { Carton, Destination, Id, Picture, Product, Service }
 import ../rules/changes { Change, repeats_a_name }
-import ../rules/measures { Dimensions }
+import ../rules/measures { Dimensions, Kilograms, kg_figure }
 import ../state
 import ./controls { FormDialog }
 import ./pictures { Swatch }
@@ -62,7 +62,7 @@ view ProductForm(id: Id, saved: Product?) {
     </div>
     <SizeFields size={saved?.size}/>
     <div class="fields">
-      <NumberField label="Weight (kg)" name="weight" value={saved?.weight}/>
+      <WeightField label="Weight (kg)" name="weight" weight={saved?.weight}/>
       <NumberField label="Price ({state.shop.currency.sign})" name="price" value={saved?.price}/>
     </div>
     <Buttons/>
@@ -76,8 +76,8 @@ view CartonForm(id: Id, saved: Carton?) {
     <NameField id={id} name={saved?.name else ""}/>
     <SizeFields size={saved?.size}/>
     <div class="fields">
-      <NumberField label="Empty weight (kg)" name="tare" value={saved?.tare}/>
-      <NumberField label="Carries up to (kg)" name="max_load" value={saved?.max_load}/>
+      <WeightField label="Empty weight (kg)" name="tare" weight={saved?.tare}/>
+      <WeightField label="Carries up to (kg)" name="max_load" weight={saved?.max_load}/>
     </div>
     <Buttons/>
   </form>
@@ -92,7 +92,7 @@ view ServiceForm(id: Id, saved: Service?) {
       "Arrives" <input name="arrives" placeholder="3 to 5 days" value={saved?.arrives else ""}/>
     </label>
     <div class="fields">
-      <NumberField label="Heaviest parcel (kg)" name="max_weight" value={saved?.max_weight}/>
+      <WeightField label="Heaviest parcel (kg)" name="max_weight" weight={saved?.max_weight}/>
       <NumberField label="Longest side (cm)" name="max_length" value={saved?.max_length}/>
     </div>
     <label>
@@ -126,6 +126,10 @@ view SizeFields(size: Dimensions?) {
     <NumberField label="Width (cm)" name="size.width" value={size?.width}/>
     <NumberField label="Height (cm)" name="size.height" value={size?.height}/>
   </div>
+}
+
+view WeightField(label: Str, weight: Kilograms?, ...input) {
+  <NumberField label={label} value={weight.map(kg_figure)} .../>
 }
 
 // The form puts a field's message after its label, and the wrapper keeps the two in one column.

@@ -1,4 +1,4 @@
-import test_tabs { css, open_tab }
+import test_tabs { css, open_blank_tab, open_tab }
 import ../helpers { enter_size, fill_in, open_order, options }
 
 with test_tabs
@@ -25,6 +25,37 @@ test "a form that's opened and saved changes nothing" {
   }
 
   expect tab.count(css("dialog")) == 0 and tab.is_disabled("Undo the last change")
+}
+
+test "a form shows its weights without trailing zeros, and saving leaves them as they were" {
+  tab = open_tab("/")
+  tab.click("Catalog")
+  for (name, label, shown) in [
+    ("Small box", "Empty weight (kg)", "0.2"),
+    ("Small box", "Carries up to (kg)", "5"),
+    ("Stoneware mug", "Weight (kg)", "0.45"),
+    ("Courier", "Heaviest parcel (kg)", "30"),
+  ] {
+    tab.click("Edit {name}")
+    expect tab.value(label) == shown
+    tab.click("Save")
+  }
+
+  expect tab.count(css("dialog")) == 0 and tab.is_disabled("Undo the last change")
+  tab.click("Add a box")
+  expect tab.value("Empty weight (kg)") == ""
+}
+
+test "a weight with three places is saved untouched where a point groups thousands" {
+  tab = open_blank_tab()
+  tab.set_language("de")
+  tab.visit("/")
+  for button in ["Catalog", "Edit Cookbook"] { tab.click(button) }
+  tab.type("Weight (kg)", "1,1250")
+  for button in ["Save", "Edit Cookbook"] { tab.click(button) }
+  expect tab.value("Weight (kg)") == "1.125"
+  tab.click("Save")
+  expect tab.count(css("dialog")) == 0 and tab.is_visible("1.125 kg")
 }
 
 test "a changed product shows in its clauses, its parcels and the total" {

@@ -200,3 +200,42 @@ test "weights keep their meaning where a comma is the decimal mark" {
   tab.click("Save")
   expect tab.texts(css(".bands small"))[..3] == ["to 1 kg", "to 2.5 kg", "to 5 kg"]
 }
+
+fn band_weights(tab: BrowserTab) -> List<Text> {
+  List.filled_by(tab.count(css(".band-row")), i => tab.value("Weight of band {i + 1}"))
+}
+
+test "a clause's weights are shown without trailing zeros, and each stays with its band" {
+  tab = open_tab("/")
+  tab.click("Edit: Price Standard post to Town and Mainland")
+  expect band_weights(tab) == ["1", "2", "5", "20"]
+  tab.click("Save")
+  expect tab.count(css("dialog")) == 0 and tab.is_disabled("Undo the last change")
+
+  tab.click("Edit: Price Standard post to Town and Mainland")
+  tab.type("Weight of band 1", "0.200")
+  tab.type("Weight of band 4", "1000")
+  for button in ["Remove band 2", "Add a band"] { tab.click(button) }
+  expect band_weights(tab) == ["0.200", "5", "1000", ""]
+  for button in ["Save", "Edit: Price Standard post to Town and Mainland"] { tab.click(button) }
+  expect band_weights(tab) == ["0.2", "5", "1000"]
+}
+
+test "a weight limit is shown without trailing zeros" {
+  tab = open_tab("/")
+  start(tab, "packing", "Limit a parcel's weight")
+  pick(tab, "Keep parcels for", "Overseas")
+  tab.type("Weight", "4.50")
+  for button in ["Save", "Edit: Keep parcels for Overseas to 4.5 kg or less"] { tab.click(button) }
+  expect tab.value("Weight") == "4.5"
+}
+
+test "a band's weight that isn't one stops the form, even in a row that has no price" {
+  tab = open_tab("/")
+  for button in ["Edit: Price Standard post to Islands", "Add a band"] { tab.click(button) }
+  for bad in ["heavy", "0", "2.0005", "1001", "1,000"] {
+    tab.type("Weight of band 4", bad)
+    tab.click("Save")
+    expect tab.count(css("dialog")) == 1 and tab.value("Weight of band 4") == bad
+  }
+}

@@ -5,7 +5,7 @@ import widgets/combobox { MultiSelect, Option }
 import ../rules/blanks { Blanks }
 import ../rules/catalog { Id }
 import ../rules/clauses { Subject }
-import ../rules/measures { Price, Weight }
+import ../rules/measures { FloatWeight, Price, Weight, as_float, as_weight }
 import ../state
 import ./controls { IconButton }
 
@@ -84,8 +84,16 @@ view Picker(label: Str, subject: Subject, edit ids: List<Id>) {
 }
 
 view WeightField(label: Str, edit weight: Weight?) {
+  var typed: FloatWeight? = @weight.map(as_float)
+
   <span class="input">
-    <input aria-label={label} inputmode="decimal" value={edit @weight}/><span>"kg"</span>
+    <input
+      aria-label={label}
+      inputmode="decimal"
+      value={edit @typed}
+      on.input={@weight = if @typed is some(kilos) { as_weight(kilos) } else { none }}
+    />
+    <span>"kg"</span>
   </span>
 }
 
