@@ -108,7 +108,7 @@ fn attempt(
   Attempt { tried: split.tried, parcels, charges: bill(parcels, split.service, split.bands, rules) }
 }
 
-fn bill(parcels: [Parcel], service: Service, bands: [Band], rules: [Rule]) -> List<Charge> {
+pub fn bill(parcels: [Parcel], service: Service, bands: [Band], rules: [Rule]) -> List<Charge> {
   proved require every parcel in parcels { accepts(service, parcel, bands, rules) }
   claim is_bill_for(result, parcels, service, bands, rules)
   claim cents_in(result) == parcels.sum(it => cents_due(it.carton, it.units, service, bands, rules))

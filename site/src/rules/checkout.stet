@@ -10,7 +10,7 @@ import ./packing {
 }
 import ./quotes {
   Quotes, Shipment, answers_for, bills_each_parcel, can_deliver, earns_free_delivery,
-  is_cheapest_first, is_cheapest_packing, is_shippable, is_true_refusal, is_well_packed, quote_all,
+  is_cheapest_first, is_packed_as_asked, is_shippable, is_true_refusal, is_well_packed, quote_all,
 }
 import ./shop { Shop }
 import ./stacker { Stacker }
@@ -123,13 +123,15 @@ pub fn check_out(shop: Shop, order: Order) -> Checkout {
       and bills_each_parcel(offer, result.shipment, in_force)
   }
 
-  // Each option has the smallest boxes that its service accepts, and the cheapest band's packing.
+  // Each option has the smallest boxes that its service accepts, and the cheapest band's packing,
+  // unless it can be the one parcel that the buyer wants.
   claim identical(result.shipment.units, heaviest_first(units_of(shop, order)))
   claim identical(result.shipment.cartons, smallest_first(shop.cartons))
     and result.shipment.cap == cap
+    and result.shipment.wants_one_box == order.wants_one_box
   claim every offer in result.quotes.offers {
     is_well_packed(offer, result.shipment, in_force)
-      and is_cheapest_packing(offer, result.shipment, in_force)
+      and is_packed_as_asked(offer, result.shipment, in_force)
   }
 
   // In each option too, every unit is in exactly one parcel, and every packing clause is kept.
@@ -185,6 +187,7 @@ pub fn check_out(shop: Shop, order: Order) -> Checkout {
     cap: cap_for(rules, order.destination),
     destination: order.destination,
     goods: units.sum(unit => unit.price),
+    wants_one_box: order.wants_one_box,
   }
 
   var stacker = Stacker()

@@ -233,3 +233,50 @@ test "a unit that's in a heavy band by itself may still join a parcel" {
   expect parcels_by(example.courier, shop, order)
     == ["3 in Large box of 8.2 kg", "1 in Large box of 1.8 kg (Others are full)"]
 }
+
+fn ticked(order: Order) -> Order { Order { ..order, wants_one_box: true } }
+
+test "five ticked cookbooks go in one box, though two would cost less" {
+  shop = example_shop()
+  order = ticked(to_mainland([(example.book, 5)]))
+  expect options(shop, order) == "Courier 14.00, Standard post 14.50"
+  expect parcels_by(each(example.post, example.courier), shop, order)
+    == ["5 in Medium box of 5.95 kg"]
+}
+
+test "a service that can't send a ticked order in one box sends it as it would unticked" {
+  shop = example_shop()
+  books = to_islands([(example.book, 5)])
+  expect options(shop, books) == "Standard post 20.50, Air mail 45.00"
+  expect options(shop, ticked(books)) == "Standard post 24.00, Air mail 45.00"
+  expect parcels_by(example.post, shop, ticked(books)) == ["5 in Medium box of 5.95 kg"]
+  expect parcels_by(example.air, shop, ticked(books))
+    == ["4 in Medium box of 4.85 kg", "1 in Small box of 1.3 kg (Service limit)"]
+  bulky = to_mainland([(example.pan, 2), (example.pillow, 2)])
+  expect check_out(shop, ticked(bulky)).quotes == check_out(shop, bulky).quotes
+}
+
+test "a tick never breaks a packing clause" {
+  var shop = example_shop()
+  shop.clauses.push(Clause { id: 201, rule: :weight_cap([example.mainland], 14) })
+  (clause, order) = each(
+    (101, to_mainland([(example.oil, 1), (example.candle, 1)])),
+    (102, to_mainland([(example.pan, 1), (example.mug, 1)])),
+    (103, to_mainland([(example.pan, 4)])),
+    (201, to_mainland([(example.book, 13)])),
+  )
+  expect parcels_by(example.courier, shop, ticked(order)).size > 1
+  expect check_out(shop, ticked(order)).quotes == check_out(shop, order).quotes
+  expect parcels_by(example.courier, shop.without(clause), ticked(order)).size == 1
+}
+
+test "the one box is the smallest that the service accepts, and has its surcharge once" {
+  var shop = example_shop()
+  size = Dimensions(110, 20, 10)
+  shop.cartons.push(Carton { id: 15, name: "Long", size, tare: 0.3, max_load: 10 })
+  shop.clauses.push(Clause { id: 201, rule: :surcharge([example.post], [example.book], 1) })
+  order = ticked(to_mainland([(example.book, 5)]))
+  expect parcels_by(example.courier, shop, order) == ["5 in Long of 5.8 kg"]
+  expect parcels_by(example.post, shop, order) == ["5 in Medium box of 5.95 kg"]
+  expect options(shop, order) == "Courier 14.00, Standard post 15.50"
+}

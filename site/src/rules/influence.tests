@@ -37,8 +37,13 @@ fn parcels_shown(checkout: Checkout) -> List<List<Parcel>> {
   if offers.is_empty() { [checkout.packing.parcels] } else { offers.map(offer => offer.parcels) }
 }
 
+// Each of the shop's orders, as it is and ticked.
+fn either_way(shop: Shop) -> List<Order> {
+  shop.orders + shop.orders.map(it => Order { ..it, id: it.id + 500, wants_one_box: true })
+}
+
 fn check_marks(shop: Shop) {
-  for order in shop.orders + [Order { ..shop.orders[0], lines: [] }] {
+  for order in either_way(shop) + [Order { ..shop.orders[0], lines: [] }] {
     now = check_out(shop, order)
     marked = shaping_clauses(shop, now)
     for clause in shop.clauses {
@@ -61,7 +66,7 @@ fn prices(checkout: Checkout) -> List<(Id, Int)> {
 
 test "a preview lists just the orders whose parcels or prices would change" (sketch: Sketch) {
   shop = sketch.shop()
-  checkouts = shop.orders.map(order => check_out(shop, order))
+  checkouts = either_way(shop).map(order => check_out(shop, order))
   for i, clause in shop.clauses {
     var proposed = copy shop
     proposed.clauses[i].is_on = not clause.is_on

@@ -163,6 +163,28 @@ fn Model.cheapest(self) -> Outcome? {
   tries.min_by(((band, outcome)) => (@cost(outcome.parcels), -band.up_to.units))?.1
 }
 
+// This is none unless the order is ticked, and the service can send it as one parcel.
+fn Model.in_one_box(self) -> Outcome? {
+  if not @order.wants_one_box { return none }
+  units = @units()
+  if units.size > 1 and @has_loner(units) { return none }
+  for rule in @shop.rules() {
+    if rule is :at_most(count, products) and units.count(it => products.has(it.id)) > count {
+      return none
+    }
+
+    :apart(these, those) = rule else continue
+    for i, one in units {
+      for j, other in units {
+        if i != j and these.has(one.id) and those.has(other.id) { return none }
+      }
+    }
+  }
+
+  note: Text? = if @has_loner(units) { "Travels alone" } else { none }
+  Outcome { parcels: [try @box(units, :service)], notes: [note] }
+}
+
 fn Model.compare(self, checkout: Checkout) {
   offer = checkout.quotes.offers.first_where(it => it.service == @service)
   packed_once = @pack(none)
@@ -179,7 +201,8 @@ fn Model.compare(self, checkout: Checkout) {
     return
   }
 
-  (found, best) = (offer else panic("it should be offered"), @cheapest() else panic("it's offered"))
+  found = offer else panic("it should be offered")
+  best = @in_one_box() else @cheapest() else panic("it's offered")
   expect found.parcels.map(it => Boxed { carton: it.carton, units: it.units }) == best.parcels
   expect found.cost().units == @cost(best.parcels)
   expect notes(checkout, found, @shop.rules()) == best.notes
@@ -191,9 +214,11 @@ fn Model.compare(self, checkout: Checkout) {
 }
 
 fn compare_with_model(shop: Shop, order: Order) {
-  (checkout, routes) = (check_out(shop, order), models(shop, order))
-  expect checkout.quotes.offers.all(offer => routes.any(it => it.service == offer.service))
-  for model in routes { model.compare(checkout) }
+  for asked in [order, Order { ..order, wants_one_box: true }] {
+    (checkout, routes) = (check_out(shop, asked), models(shop, asked))
+    expect checkout.quotes.offers.all(offer => routes.any(it => it.service == offer.service))
+    for model in routes { model.compare(checkout) }
+  }
 }
 
 type Few = Int where 0 <= it <= 6
@@ -238,5 +263,19 @@ test "ordering more of the same, or adding a box, never loses an option" (sketch
     for carton in shop.cartons {
       expect offered(shop.without(carton.id), order).all(service => now.has(service))
     }
+  }
+}
+
+test "ticking keeps the services, and an option that isn't one parcel is unchanged" (
+  sketch: Sketch,
+  prices: [Few; 5],
+) {
+  shop = with_bands(sketch.shop(), prices)
+  for order in shop.orders {
+    ticked = Order { ..order, wants_one_box: true }
+    (before, after) = (check_out(shop, order), check_out(shop, ticked))
+    expect offered(shop, ticked) == offered(shop, order)
+    expect after.quotes.refused == before.quotes.refused and after.packing == before.packing
+    expect after.quotes.offers.all(it => it.parcels.size == 1 or before.quotes.offers.has(it))
   }
 }

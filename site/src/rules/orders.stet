@@ -16,7 +16,14 @@ expect ["", "0", "100", "2.5", "2,5", "-3", "1e1", "2 4", "two"].filter_map(read
   .is_empty()
 
 pub data Line { key product: Id, quantity: Quantity }
-pub data Order { key id: Id, name: Name, destination: Id, lines: List<Line> = [] }
+
+pub data Order {
+  key id: Id,
+  name: Name,
+  destination: Id,
+  lines: List<Line> = [],
+  wants_one_box: Bool = false,
+}
 
 pub fn quantity_of(lines: [Line], product: Id) -> Int {
   lines.sum(line => if line.product == product { line.quantity } else { 0 })

@@ -180,6 +180,31 @@ pub fn pack(
   packing
 }
 
+// Puts all the units in the first box that takes them, if the clauses let them share it.
+pub fn pack_as_one(
+  units: [Product],
+  cartons: [Carton],
+  rules: [Rule],
+  cap: Kilograms?,
+  edit stacker: Stacker,
+) -> Parcel? {
+  require units.size >= 1
+  claim (result is none) == not can_share(units, cartons, rules, cap)
+  claim if result is some(parcel) {
+    identical(parcel.units, units)
+      and cartons.has(parcel.carton)
+      and is_lawful(parcel, rules, cap)
+      and is_in_first_box(parcel, cartons, cap)
+  }
+
+  parcel = try box_up(units, cartons, cap, edit stacker)
+  for i in 1..units.size {
+    if rules.any(rule => forbids(rule, units[..i], units[i])) { return none }
+  }
+
+  parcel
+}
+
 // Finds a parcel for the one unit in `alone`. It tries those from `first` on, and returns the
 // position at which it stopped.
 fn Packing.place(

@@ -4,11 +4,11 @@ import ./billing {
   is_within_limits,
 }
 import ./catalog { Carton, Id, Product, Service }
-import ./cheapest { Attempt, cheapest, is_best, takes_each }
+import ./cheapest { Attempt, bill, cheapest, is_best, takes_each }
 import ./clauses { Band, Rule }
 import ./limits { Limits, limits_for }
 import ./measures { Kilograms, Money }
-import ./packing { could_go_alone, is_lawful, is_made_from }
+import ./packing { could_go_alone, is_lawful, is_made_from, obeys, pack_as_one }
 import ./parcels { Parcel, box_up, could_hold, is_in_first_box, takes }
 import ./stacker { Stacker }
 
@@ -20,6 +20,7 @@ pub data Shipment {
   cap: Kilograms?,
   destination: Id,
   goods: Money,
+  wants_one_box: Bool,
 }
 
 // There's something to send, and none of it is unshippable.
@@ -169,6 +170,30 @@ pub spec fn is_cheapest_packing(offer: Offer, shipment: Shipment, rules: [Rule])
   }
 }
 
+// The buyer wants one box, the clauses let all the units share one, and some box takes them that
+// the service accepts.
+pub spec fn goes_as_one(service: Service, shipment: Shipment, rules: [Rule]) -> Bool {
+  opaque
+
+  shipment.wants_one_box
+    and (every rule in rules { obeys(shipment.units, rule) })
+    and bands_for(rules, service.id, shipment.destination) is some(bands)
+    and any carton in shipment.cartons {
+      takes(carton, shipment.units, shipment.cap)
+        and is_within_limits(carton, shipment.units, service, bands)
+    }
+}
+
+// The offer is for one parcel if that's wanted and can be had, and otherwise for the cheapest
+// packing.
+pub spec fn is_packed_as_asked(offer: Offer, shipment: Shipment, rules: [Rule]) -> Bool {
+  if goes_as_one(offer.service, shipment, rules) {
+    offer.parcels.size == 1 and identical(offer.parcels[0].units, shipment.units)
+  } else {
+    is_cheapest_packing(offer, shipment, rules)
+  }
+}
+
 pub spec fn earns_free_delivery(service: Id, shipment: Shipment, rules: [Rule]) -> Bool {
   any rule in rules {
     rule is :free(carriers, places, threshold)
@@ -213,7 +238,7 @@ fn quote(service: Service, shipment: Shipment, rules: [Rule], edit stacker: Stac
   claim if succeeds {
     result.service == service
       and is_well_packed(result, shipment, rules)
-      and is_cheapest_packing(result, shipment, rules)
+      and is_packed_as_asked(result, shipment, rules)
       and bills_each_parcel(result, shipment, rules)
       and result.is_free == earns_free_delivery(service.id, shipment, rules)
   }
@@ -225,10 +250,21 @@ fn quote(service: Service, shipment: Shipment, rules: [Rule], edit stacker: Stac
   limits = limits_for(service, bands, shipment.cartons, shipment.cap)
   check_each_unit(service, shipment, bands, rules, limits, edit stacker)
 
+  is_free = rules.any(rule => makes_free(rule, service.id, shipment))
+  if shipment.wants_one_box
+      and pack_as_one(shipment.units, limits.cartons, rules, limits.cap, edit stacker)
+        is some(whole) {
+    return Offer {
+      service,
+      parcels: [whole],
+      charges: bill([whole], service, bands, rules),
+      is_free,
+    }
+  }
+
   // The shop pays the carrier even when the buyer doesn't, so free delivery is packed the same way.
   Attempt { parcels, charges, .. } =
     cheapest(service, bands, shipment.units, limits, rules, edit stacker)
-  is_free = rules.any(rule => makes_free(rule, service.id, shipment))
   Offer { service, parcels, charges, is_free }
 }
 
@@ -304,7 +340,7 @@ pub fn quote_all(
   claim every offer in result.offers {
     can_deliver(offer.service, shipment, rules)
       and is_well_packed(offer, shipment, rules)
-      and is_cheapest_packing(offer, shipment, rules)
+      and is_packed_as_asked(offer, shipment, rules)
       and bills_each_parcel(offer, shipment, rules)
       and offer.is_free == earns_free_delivery(offer.service.id, shipment, rules)
   }

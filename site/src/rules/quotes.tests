@@ -28,6 +28,7 @@ fn shipment_of(units: [Product]) -> Shipment {
     cap: none,
     destination: home,
     goods: 50,
+    wants_one_box: false,
   }
 }
 

@@ -29,8 +29,13 @@ test "any key that's misspelled is named, even one that's needed" (sketch: Sketc
   expect read_file(with_insert(text, end, "z")) == :unknown_key("{name}z")
 }
 
-test "any download opens again unchanged, whatever its names" (sketch: Sketch, name: Name) {
+test "any download opens again unchanged, whatever its names" (
+  sketch: Sketch,
+  name: Name,
+  is_ticked: Bool,
+) {
   var shop = sketch.shop()
+  shop.orders[1].wants_one_box = is_ticked
   for edit product in shop.products { product.name = name }
   expect read_file(file_text(shop)) == :shop(shop)
 }
@@ -58,7 +63,8 @@ test "an unknown key is named whatever it holds, and however often it comes" {
 }
 
 test "a key that has a default may be left out" {
-  left_out = each(`"currency":"dollar",`, `,"divisor":5000`, `,"is_on":true`)
+  left_out =
+    each(`"currency":"dollar",`, `,"divisor":5000`, `,"is_on":true`, `,"wants_one_box":false`)
   expect read_edited(left_out, "") == :shop(example_shop())
 }
 
