@@ -11,6 +11,12 @@ pub fn start_order(tab: BrowserTab, quantity: Int, product: Str, destination: St
   tab.press("enter")
 }
 
+// Starts an order for five cookbooks, and ticks "Send in one box".
+pub fn start_gift(tab: BrowserTab, destination: Str) {
+  start_order(tab, 5, "Cookbook", destination)
+  tab.click("Send in one box")
+}
+
 // What each sample order's tile says about it.
 pub fn standings(tab: BrowserTab) -> List<Text> { tab.texts(css(".standing")) }
 

@@ -9,7 +9,7 @@ import ./packing {
   is_lawful, is_made_from, pack, smallest_first,
 }
 import ./quotes {
-  Quotes, Shipment, answers_for, bills_each_parcel, can_deliver, earns_free_delivery,
+  Offer, Quotes, Shipment, answers_for, bills_each_parcel, can_deliver, earns_free_delivery,
   is_cheapest_first, is_packed_as_asked, is_shippable, is_true_refusal, is_well_packed, quote_all,
 }
 import ./shop { Shop }
@@ -36,6 +36,11 @@ pub fn Checkout.standing(self) -> Standing {
 
   if @order.lines.is_empty() { return :empty }
   :ships(@quotes.offers.map(offer => offer.price()).min() else return :stranded)
+}
+
+// Whether an option says "Can't go in one box".
+pub fn Checkout.misses_one_box(self, offer: Offer) -> Bool {
+  @order.wants_one_box and offer.parcels.size > 1
 }
 
 // In cents.

@@ -1,16 +1,18 @@
-header { display: flex; flex-wrap: wrap; align-items: center; gap: 0.4rem }
+header, .controls { display: flex; flex-wrap: wrap; align-items: center; gap: 0.4rem }
+.controls { flex: 1 1 auto }
+.actions { display: flex; gap: 0.4rem; margin-left: auto }
 label {
   display: flex;
   align-items: center;
   gap: 0.5rem;
-  margin-right: auto;
+  margin-right: 0.5rem;
   color: var(--muted-foreground);
   white-space: nowrap;
 }
 select { width: auto; max-width: 11rem }
 
 #order-name {
-  flex: 1 1 14rem;
+  flex: 100 1 14rem;
   margin-left: -0.5rem;
   padding-inline: 0.5rem;
   background: none;

@@ -37,21 +37,33 @@ pub view OrderHeader(order: Order) {
       on.input={@unsaved_name = if value == order.name { none } else { some(value) }}
       on.change={rename(value)}
     />
-    <label>
-      "Deliver to"
-      <select
-        value={order.destination}
-        on.change={state.make(:order(Order { ..order, destination: value }))}
-      >
-        for place in state.shop.destinations { <option value={place.id}>{place.name}</option> }
-      </select>
-    </label>
-    <IconButton icon={icons.copy_icon} label="Duplicate this order" on.click={duplicate()}/>
-    <IconButton
-      icon={icons.trash_2}
-      label="Remove this order"
-      on.click={state.remove(order.id, order.name)}
-    />
+    <div class="controls">
+      <label>
+        "Deliver to"
+        <select
+          value={order.destination}
+          on.change={state.make(:order(Order { ..order, destination: value }))}
+        >
+          for place in state.shop.destinations { <option value={place.id}>{place.name}</option> }
+        </select>
+      </label>
+      <label>
+        <input
+          type="checkbox"
+          checked={order.wants_one_box}
+          on.change={state.make(:order(Order { ..order, wants_one_box: checked }))}
+        />
+        "Send in one box"
+      </label>
+      <div class="actions">
+        <IconButton icon={icons.copy_icon} label="Duplicate this order" on.click={duplicate()}/>
+        <IconButton
+          icon={icons.trash_2}
+          label="Remove this order"
+          on.click={state.remove(order.id, order.name)}
+        />
+      </div>
+    </div>
   </header>
 }
 

@@ -131,3 +131,33 @@ test "24 mugs go overseas as ten, ten and four, and one Undo brings back the one
   tab.click("Undo the last change")
   expect quantities(tab) == ["1"] and options(tab) == ["Air mail $11.00"]
 }
+
+test "the keys undo and redo a tick while it has the focus, and the tick outlasts other changes" {
+  tab = open_tab("/")
+  tab.click("Send in one box")
+  tab.press("ctrl+z")
+  expect not tab.is_checked("Send in one box") and tab.is_disabled("Undo the last change")
+  tab.press("ctrl+shift+z")
+  tab.click("One more Cookbook")
+  tab.type("Deliver to", "Town")
+  expect tab.is_checked("Send in one box")
+}
+
+test "a tick keeps a name or a quantity that was just typed" {
+  tab = open_tab("/")
+  field = each("Order name", "Quantity of Cookbook")
+  tab.type(field, "7")
+  tab.click("Send in one box")
+  tab.reload()
+  expect tab.value(field) == "7" and tab.is_checked("Send in one box")
+}
+
+test "a tick shows in another tab, and doesn't replace a change that this tab hasn't heard of" {
+  (first, second) = (open_tab("/"), open_tab("/"))
+  first.click("Send in one box")
+  expect second.is_checked("Send in one box")
+  renamed = first.stored(:local, "shop")?.replace("Housewarming", "Attic")
+  first.store(:local, "shop", renamed, is_heard: false)
+  first.click("Send in one box")
+  expect first.stored(:local, "shop") == renamed and first.is_checked("Send in one box")
+}

@@ -18,6 +18,7 @@ pub view CheckoutPanel(checkout: Checkout, picked: Offer?, on.pick: Id) {
           for offer in checkout.quotes.offers key offer.service.id {
             <DeliveryOption
               offer={offer}
+              misses_one_box={checkout.misses_one_box(offer)}
               is_picked={offer == chosen}
               on.pick={on.pick(offer.service.id)}
             />
@@ -37,13 +38,14 @@ pub view CheckoutPanel(checkout: Checkout, picked: Offer?, on.pick: Id) {
   </section>
 }
 
-view DeliveryOption(offer: Offer, is_picked: Bool, on.pick) {
+view DeliveryOption(offer: Offer, misses_one_box: Bool, is_picked: Bool, on.pick) {
   <label class="option">
     <input type="radio" name="delivery" checked={is_picked} on.change={on.pick()}/>
     <span>
       <strong class="service">{offer.service.name}</strong>
       <small class="muted">{offer.service.arrives}</small>
       <small class="muted parcel-count">{offer.parcels.size.with_noun("parcel", "parcels")}</small>
+      if misses_one_box { <small class="warning">"Can't go in one box"</small> }
     </span>
     <strong class="price">{price_label(state.shop, offer.price())}</strong>
   </label>

@@ -1,5 +1,5 @@
-import test_tabs { css, open_tab }
-import ../helpers { open_order, options, start_order }
+import test_tabs { BrowserTab, css, open_tab }
+import ../helpers { open_order, options, standings, start_gift, start_order }
 
 with test_tabs
 
@@ -76,4 +76,73 @@ test "picking an option shows its own parcels, pictures and bills" {
   expect tab.texts(css(".packed h3")) == ["5 units in 1 parcel by Courier"]
   expect tab.texts(css(".parcel dd")) == ["5.95 kg", "5.76 kg", "$14.00"]
   expect tab.count(css(".parcel:first-child .block")) == 5 and tab.count(css(".note")) == 0
+}
+
+// The services whose options say that the order can't go in one box.
+fn without_one_box(tab: BrowserTab) -> List<Text> {
+  (names, texts) = (tab.texts(css(".option .service")), tab.texts(css(".option")))
+  names.filter(name => texts.any(it => it.starts_with(name) and it.contains("Can't go in one box")))
+}
+
+test "a ticked order goes in one box by each service, and one Undo unticks it" {
+  tab = open_tab("/")
+  start_gift(tab, "Mainland")
+  expect options(tab) == ["Courier $14.00", "Standard post $14.50"]
+  expect standings(tab)[7] == "From $14.00" and without_one_box(tab).is_empty()
+  for position in 1..=2 {
+    tab.click(css(".option:nth-child({position}) input"))
+    expect tab.texts(css(".parcel h4")) == ["Medium box"]
+    expect tab.texts(css(".parcel dd"))[0] == "5.95 kg"
+  }
+
+  tab.click("Undo the last change")
+  expect not tab.is_checked("Send in one box")
+  expect options(tab) == ["Standard post $12.70", "Courier $14.00"]
+  expect tab.texts(css(".parcel-count")) == ["2 parcels", "1 parcel"]
+}
+
+test "only the service that can't send one box says so, and only while the order is ticked" {
+  tab = open_tab("/")
+  start_gift(tab, "Islands")
+  expect options(tab) == ["Standard post $24.00", "Air mail $45.00"]
+  expect tab.texts(css(".parcel h4")) == ["Medium box"] and without_one_box(tab) == ["Air mail"]
+  tab.click(css(".option:nth-child(2) input"))
+  expect tab.texts(css(".contents li")) == ["4 × Cookbook", "1 × Cookbook"]
+  expect tab.texts(css(".parcel .note")) == ["Service limit"]
+
+  tab.click("Send in one box")
+  expect options(tab) == ["Standard post $20.50", "Air mail $45.00"]
+  expect tab.texts(css(".parcel-count")) == ["2 parcels", "2 parcels"]
+  expect tab.texts(css(".parcel .note")) == ["Service limit"] and without_one_box(tab).is_empty()
+}
+
+test "an order that's too much for any one box keeps its parcels, and each option says so" {
+  tab = open_tab("/")
+  start_order(tab, 2, "Cast iron pan", "Mainland")
+  for button in ["Add to order", "Feather pillow", "One more Feather pillow"] { tab.click(button) }
+  tab.click(css(".option:nth-child({each(1, 2)}) input"))
+  unticked = tab.texts(css(".parcel"))
+  tab.click("Send in one box")
+  expect options(tab) == ["Standard post $22.00", "Courier $44.00"]
+  expect unticked.size == 2 and tab.texts(css(".parcel")) == unticked
+  expect without_one_box(tab) == ["Standard post", "Courier"]
+}
+
+test "a tick changes nothing for an order that's in one box already, or that can't ship" {
+  tab = open_tab("/")
+  open_order(tab, "Guest room")
+  tab.click("Send in one box")
+  expect options(tab) == ["Cargo bike $5.00", "Standard post $14.50", "Courier $22.00"]
+  expect without_one_box(tab).is_empty()
+  for position in 1..=3 {
+    tab.click(css(".option:nth-child({position}) input"))
+    expect tab.texts(css(".parcel h4")) == ["Large box"]
+    expect tab.texts(css(".parcel dd"))[0] == "3.6 kg"
+  }
+
+  open_order(tab, "Hall rug")
+  expect not tab.is_checked("Send in one box")
+  tab.click("Send in one box")
+  expect standings(tab)[6] == "No way to ship" and options(tab).is_empty()
+  expect tab.has_text(css(".unshippable"), "1 × Wool rug")
 }

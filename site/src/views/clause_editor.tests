@@ -1,5 +1,5 @@
 import test_tabs { BrowserTab, css, open_blank_tab, open_tab, role }
-import ../helpers { open_order, options, pick, standings, start_order }
+import ../helpers { open_order, options, pick, standings, start_gift, start_order }
 
 with test_tabs
 
@@ -49,6 +49,18 @@ test "a surcharge that ends the saving from a split is previewed, and then repac
   expect options(tab) == ["Courier $14.00", "Standard post $16.30"]
     and standings(tab)[7] == "From $14.00"
   expect tab.texts(css(".parcel-count")) == ["1 parcel", "1 parcel"]
+}
+
+test "free delivery is previewed and waived at a ticked order's price" {
+  tab = open_tab("/")
+  start_gift(tab, "Mainland")
+  tab.click("Edit: Make Standard post to Town and Mainland free on orders of $250.00 or more")
+  tab.type("Amount", "100")
+  expect tab.texts(css(".impact:last-child > *")) == ["Order 8", "Standard post: $14.50 → Free"]
+  tab.click("Save")
+  expect options(tab) == ["Standard post Free", "Courier $14.00"]
+  expect tab.texts(css(".packed h3")) == ["5 units in 1 parcel by Standard post"]
+  expect tab.texts(css(".waived")) == ["A clause makes this free, so you waive $14.50."]
 }
 
 test "a clause that would strand an order says so, and Cancel leaves no trace" {

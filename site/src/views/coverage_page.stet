@@ -68,7 +68,7 @@ view TrialButton(trial: Trial) {
 
 fn keep_as_sample(order: Order) {
   match state.shop.orders.first_where(
-    it => it.lines == order.lines and it.destination == order.destination
+    it => it.lines == order.lines and it.destination == order.destination and not it.wants_one_box
   ) {
     some(same) => state.show_order(same.id)
     none => state.add_order(Order { ..order, id: state.new_id() })

@@ -1,5 +1,5 @@
 import test_tabs { css, open_tab }
-import ../helpers { standings }
+import ../helpers { open_order, standings, start_gift }
 
 with test_tabs
 
@@ -39,4 +39,16 @@ test "ordering more never opens a gap, and each price is that of the cheapest pa
       expect tab.is_visible("5 × Cookbook to Mainland: From $12.70")
     }
   }
+}
+
+test "a cell is priced unticked, and picking it leaves a ticked order like it alone" {
+  tab = open_tab("/")
+  start_gift(tab, "Mainland")
+  tab.click("Coverage")
+  tab.type("Units in each order", "5")
+  tab.click("5 × Cookbook to Mainland: From $12.70")
+  expect tab.value("Order name") == "5 × Cookbook" and not tab.is_checked("Send in one box")
+  expect standings(tab)[7..] == ["From $14.00", "From $12.70"]
+  open_order(tab, "Order 8")
+  expect tab.is_checked("Send in one box")
 }

@@ -1,6 +1,6 @@
 import json
 import test_tabs { BrowserTab, css, open_tab }
-import ../helpers { quantities, standings }
+import ../helpers { quantities, standings, start_gift }
 import ../rules/shop { read_shop }
 
 with test_tabs
@@ -66,6 +66,45 @@ test "a downloaded shop opens again" {
   expect standings(tab)[0] == "From $26.40"
   tab.click("Undo")
   expect standings(tab)[0] == "From $19.70"
+}
+
+// The positions of the orders that are ticked.
+fn ticked_orders(tab: BrowserTab) -> List<Int> {
+  var ticked = List<Int>()
+  for i in 0..standings(tab).size {
+    tab.click(css(".tile:nth-child({i + 1})"))
+    if tab.is_checked("Send in one box") { ticked.push(i) }
+  }
+
+  ticked
+}
+
+test "a tick is duplicated, saved and downloaded" {
+  set_time_limit(60s)
+  tab = open_tab("/")
+  start_gift(tab, "Mainland")
+  tab.click("Duplicate this order")
+  expect ticked_orders(tab) == [7, 8]
+  tab.reload()
+  expect ticked_orders(tab) == [7, 8]
+  for item in ["Download", "More", "Start an empty shop", "Replace"] { tab.click(item) }
+  choose_file(tab, "mine.json", tab.downloads()[0].text())
+  expect ticked_orders(tab) == [7, 8] and standings(tab)[7..] == ["From $14.00", "From $14.00"]
+}
+
+test "a save or a file from before there were ticks opens with every order unticked" {
+  older =
+    json.encode(example_shop()).replace(`,"wants_one_box":false`, "").replace("Guest room", "Attic")
+  expect not older.contains("one_box")
+  tab = open_tab("/")
+  if each(false, true) {
+    choose_file(tab, "older.json", older)
+  } else {
+    tab.store(:local, "shop", older)
+    tab.reload()
+  }
+
+  expect tab.texts(css(".tile strong"))[1] == "Attic" and ticked_orders(tab).is_empty()
 }
 
 test "a shop that has been worked on isn't replaced without a yes" {
