@@ -60,7 +60,10 @@ test "hundreds of tiny things share one box" {
   }
 
   shop.clauses.remove_range(0, 3)
-  expect open_with(shop).texts(css(".packed h3")) == ["693 units in 1 parcel by Standard post"]
+  tab = open_with(shop)
+  expect tab.texts(css(".packed h3")) == ["693 units in 1 parcel by Standard post"]
+  tab.click("Send in one box")
+  expect tab.texts(css(".parcel-count")) == ["1 parcel", "1 parcel"]
 }
 
 test "the heaviest, largest and dearest things that can be entered are billed exactly" {
@@ -122,6 +125,8 @@ test "a busy shop is changed, and its coverage drawn" {
   expect tab.count(css(".option")) == 4
   tab.click("Use: Keep Cast iron pan apart from Stoneware mug")
   expect tab.texts(css(".score span")) == ["29 can ship", "1 with no way to ship"]
+  tab.click("Send in one box")
+  expect tab.count(css(".option")) == 4
   tab.click("Coverage")
   expect tab.texts(css("h2")) == ["Gaps: 4 of 400"]
   tab.type("Units in each order", "24")
