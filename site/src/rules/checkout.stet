@@ -1,8 +1,10 @@
 // Takes an order from its lines to the options that its buyer would see.
-import ./catalog { Id, Product }
+import ./catalog { Id, Product, Service }
 import ./clauses { Rule }
 import ./measures { Kilograms, Money }
-import ./no_worse { is_no_dearer, is_still_offered, costs_no_more, would_carry }
+import ./no_worse {
+  is_no_dearer, is_still_offered, costs_no_more, one_box_costs_no_more, would_carry,
+}
 import ./orders { Line, Order, quantity_of }
 import ./packing {
   Packing, accounted_for, contents, could_go_alone, first_fit, heaviest_first, is_in_smallest_box,
@@ -10,7 +12,8 @@ import ./packing {
 }
 import ./quotes {
   Offer, Quotes, Shipment, answers_for, bills_each_parcel, can_deliver, earns_free_delivery,
-  is_cheapest_first, is_packed_as_asked, is_shippable, is_true_refusal, is_well_packed, quote_all,
+  goes_as_one, has_a_parcel, is_cheapest_first, is_packed_as_asked, is_shippable, is_true_refusal,
+  is_well_packed, quote_all,
 }
 import ./shop { Shop }
 import ./stacker { Stacker }
@@ -50,17 +53,17 @@ spec fn cost_of(lines: [Line], products: [Product]) -> Int {
   })
 }
 
-fn units_of(shop: Shop, order: Order) -> List<Product> {
+fn units_of(shop: Shop, lines: [Line]) -> List<Product> {
   claim every id: Id {
-    result.count(unit => unit.id == id) == quantity_of(order.lines, id)
+    result.count(unit => unit.id == id) == quantity_of(lines, id)
   }
 
-  claim result.size >= order.lines.size
+  claim result.size >= lines.size
   claim every unit in result { shop.products.has(unit) }
-  claim result.sum(unit => unit.price.units) == cost_of(order.lines, shop.products)
+  claim result.sum(unit => unit.price.units) == cost_of(lines, shop.products)
 
   var units = List<Product>()
-  for line in order.lines {
+  for line in lines {
     units.append(List.filled(line.quantity, shop.product(line.product)))
   }
 
@@ -111,7 +114,7 @@ pub fn check_out(shop: Shop, order: Order) -> Checkout {
 
   // Units go heaviest first into the first parcel that can take them, in the smallest box.
   claim contents(result.packing.parcels) == first_fit(
-    heaviest_first(units_of(shop, order)),
+    heaviest_first(units_of(shop, order.lines)),
     smallest_first(shop.cartons),
     in_force,
     cap,
@@ -130,7 +133,7 @@ pub fn check_out(shop: Shop, order: Order) -> Checkout {
 
   // Each option has the smallest boxes that its service accepts, and the cheapest band's packing,
   // unless it can be the one parcel that the buyer wants.
-  claim identical(result.shipment.units, heaviest_first(units_of(shop, order)))
+  claim identical(result.shipment.units, heaviest_first(units_of(shop, order.lines)))
   claim identical(result.shipment.cartons, smallest_first(shop.cartons))
     and result.shipment.cap == cap
     and result.shipment.wants_one_box == order.wants_one_box
@@ -147,6 +150,14 @@ pub fn check_out(shop: Shop, order: Order) -> Checkout {
       and every parcel in offer.parcels {
         is_made_from(parcel, shop.products, shop.cartons) and is_lawful(parcel, in_force, cap)
       }
+  }
+
+  // An option of a ticked order is one parcel or says that it can't be, and never both. No other
+  // says so, and nor does one whose service could have sent it in one box.
+  claim every offer in result.quotes.offers {
+    result.misses_one_box(offer) == (order.wants_one_box and offer.parcels.size != 1)
+      and not (result.misses_one_box(offer)
+        and goes_as_one(offer.service, result.shipment, in_force))
   }
 
   // Packing for a service never loses an option that one packing for all would have had, or makes
@@ -173,6 +184,14 @@ pub fn check_out(shop: Shop, order: Order) -> Checkout {
     is_true_refusal(it.refusal, it.service, result.shipment, in_force)
   }
 
+  // Which services are offered depends on each unit by itself, and not on how they're packed.
+  claim every service: Service {
+    result.quotes.offers.any(offer => offer.service == service)
+      == (shop.services.has(service)
+        and is_shippable(result.shipment)
+        and can_deliver(service, result.shipment, in_force))
+  }
+
   // Nobody is asked to pay for a delivery of nothing, or for one that leaves something behind.
   claim if result.packing.parcels.is_empty() or not result.packing.unshippable.is_empty() {
     result.quotes.offers.is_empty()
@@ -185,7 +204,7 @@ pub fn check_out(shop: Shop, order: Order) -> Checkout {
   }
 
   rules = shop.rules()
-  units = units_of(shop, order)
+  units = units_of(shop, order.lines)
   shipment = Shipment {
     units: heaviest_first(units),
     cartons: smallest_first(shop.cartons),
@@ -198,6 +217,11 @@ pub fn check_out(shop: Shop, order: Order) -> Checkout {
   var stacker = Stacker()
   packing = pack(shipment.units, shipment.cartons, rules, shipment.cap, none, edit stacker)
   is_packed = packing.unshippable.is_empty() and not packing.parcels.is_empty()
+  prove if packing.unshippable.first() is some(unit) {
+    shipment.units.has(unit) and not could_go_alone(unit, shipment.cartons, shipment.cap)
+  }
+
+  prove is_packed == is_shippable(shipment)
   quotes = if is_packed {
     quote_all(shop.services, shipment, rules, edit stacker)
   } else {
@@ -211,8 +235,16 @@ pub fn check_out(shop: Shop, order: Order) -> Checkout {
     }
   }
 
+  prove every offer in quotes.offers { offer.parcels.size >= 1 } by {
+    has_a_parcel(offer, shipment, rules)
+  }
+
   prove every unit in shipment.units { shop.products.has(unit) }
   prove every carton in shipment.cartons { shop.cartons.has(carton) }
+  prove every offer in quotes.offers {
+    every parcel in offer.parcels { is_made_from(parcel, shop.products, shop.cartons) }
+  }
+
   prove every service in shop.services {
     if is_packed and would_carry(service, packing.parcels, shipment, rules) {
       can_deliver(service, shipment, rules)
@@ -226,8 +258,22 @@ pub fn check_out(shop: Shop, order: Order) -> Checkout {
       is_no_dearer(offer, packing.parcels, shipment, rules)
     }
   } by {
-    costs_no_more(offer, packing.parcels, shipment, rules)
+    if goes_as_one(offer.service, shipment, rules) {
+      one_box_costs_no_more(offer, packing.parcels, shipment, rules)
+    } else {
+      costs_no_more(offer, packing.parcels, shipment, rules)
+    }
   }
 
   Checkout { order, shipment, packing, quotes }
+}
+
+// Ticking "Send in one box" never wins or loses the buyer a service.
+pub proof fn ticking_keeps_the_services(shop: Shop, order: Order, service: Service) {
+  claim if check_out(shop, Order { ..order, wants_one_box: true }) returns ticked {
+    if check_out(shop, Order { ..order, wants_one_box: false }) returns unticked {
+      ticked.quotes.offers.any(it => it.service == service)
+        == unticked.quotes.offers.any(it => it.service == service)
+    }
+  }
 }

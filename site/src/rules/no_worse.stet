@@ -7,11 +7,11 @@ import ./cheapest { cents_for_group, cents_in }
 import ./clauses { Band, Rule }
 import ./limits { Limits, is_within, keeps_to, limits_for }
 import ./measures { Kilograms }
-import ./packing { can_join, contents, could_go_alone, first_fit }
+import ./packing { can_join, can_share, contents, could_go_alone, fewer_obey, first_fit, obeys }
 import ./parcels { Parcel, each_could_go_alone, is_in_first_box, more_is_no_easier, takes }
 import ./quotes {
-  Offer, Shipment, bands_for, can_deliver, is_allowed, is_cheapest_packing, is_shippable,
-  takes_alone,
+  Offer, Shipment, bands_for, bills_each_parcel, can_deliver, goes_as_one, is_allowed,
+  is_cheapest_packing, is_packed_as_asked, is_shippable, is_well_packed, takes_alone,
 }
 import ./splitting { Split, climbs }
 
@@ -201,4 +201,35 @@ pub proof fn costs_no_more(offer: Offer, parcels: [Parcel], shipment: Shipment, 
     same_groups(shipment.units, shipment.cartons, rules, shipment.cap, limits, split)
     same_charges(parcels, split, limits, rules)
   }
+}
+
+proof fn all_join_the_first(queue: [Product], cartons: [Carton], rules: [Rule], cap: Kilograms?) {
+  require queue.size >= 1, can_share(queue, cartons, rules, cap)
+  claim first_fit(queue, cartons, rules, cap, none) == [queue]
+
+  (earlier, unit) = (queue[..queue.size - 1], queue[queue.size - 1])
+  if cartons.first_where(it => takes(it, queue, cap)) is some(carton) {
+    more_is_no_easier(carton, earlier, unit, cap)
+    each_could_go_alone(carton, queue, cap)
+  }
+
+  prove every rule in rules { obeys(earlier, rule) } by { fewer_obey(queue, queue.size - 1, rule) }
+  if queue.size > 1 { all_join_the_first(earlier, cartons, rules, cap) }
+}
+
+// An order that can go in one box is in one when it's packed for no service too. So if the service
+// accepts that parcel, it's the very one that a ticked order gets.
+pub proof fn one_box_costs_no_more(
+  offer: Offer,
+  parcels: [Parcel],
+  shipment: Shipment,
+  rules: [Rule],
+) {
+  require is_packed_once(parcels, shipment, rules),
+    would_carry(offer.service, parcels, shipment, rules)
+  require goes_as_one(offer.service, shipment, rules), is_packed_as_asked(offer, shipment, rules)
+  require is_well_packed(offer, shipment, rules), bills_each_parcel(offer, shipment, rules)
+  claim is_no_dearer(offer, parcels, shipment, rules)
+
+  all_join_the_first(shipment.units, shipment.cartons, rules, shipment.cap)
 }

@@ -46,6 +46,11 @@ proof fn adding_obeys(units: [Product], unit: Product, rule: Rule) {
   claim if units.size > 0 and forbids(rule, units, unit) { not obeys(units + [unit], rule) }
 }
 
+pub proof fn fewer_obey(units: [Product], count: Int, rule: Rule) {
+  require 0 <= count <= units.size
+  claim if obeys(units, rule) { obeys(units[..count], rule) }
+}
+
 pub spec fn could_go_alone(unit: Product, cartons: [Carton], cap: Kilograms?) -> Bool {
   any carton in cartons { could_hold(carton, unit, cap) }
 }
@@ -199,6 +204,19 @@ pub fn pack_as_one(
 
   parcel = try box_up(units, cartons, cap, edit stacker)
   for i in 1..units.size {
+    invariant every rule in rules { obeys(units[..i], rule) }
+
+    prove every rule in rules {
+      if forbids(rule, units[..i], units[i]) {
+        not obeys(units, rule)
+      } else {
+        obeys(units[..i + 1], rule)
+      }
+    } by {
+      adding_obeys(units[..i], units[i], rule)
+      fewer_obey(units, i + 1, rule)
+    }
+
     if rules.any(rule => forbids(rule, units[..i], units[i])) { return none }
   }
 

@@ -158,6 +158,16 @@ pub spec fn is_well_packed(offer: Offer, shipment: Shipment, rules: [Rule]) -> B
     }
 }
 
+pub proof fn has_a_parcel(offer: Offer, shipment: Shipment, rules: [Rule]) {
+  require is_shippable(shipment), is_well_packed(offer, shipment, rules)
+  claim offer.parcels.size >= 1
+
+  id = shipment.units[0].id
+  prove shipment.units.count(unit => unit.id == id) >= 1
+  prove offer.parcels.sum(it => it.units.count(unit => unit.id == id))
+    == shipment.units.count(unit => unit.id == id)
+}
+
 // The parcels are those of the band whose packing costs least, or on a tie, of the heavier band.
 pub spec fn is_cheapest_packing(offer: Offer, shipment: Shipment, rules: [Rule]) -> Bool {
   opaque
