@@ -7,7 +7,7 @@ import ./cheapest { cents_for_group, cents_in }
 import ./clauses { Band, Rule }
 import ./limits { Limits, is_within, keeps_to, limits_for }
 import ./measures { Kilograms }
-import ./packing { can_join, can_share, contents, could_go_alone, fewer_obey, first_fit, obeys }
+import ./packing { can_join, can_share, contents, could_go_alone, first_fit }
 import ./parcels { Parcel, each_could_go_alone, is_in_first_box, more_is_no_easier, takes }
 import ./quotes {
   Offer, Shipment, bands_for, bills_each_parcel, can_deliver, goes_as_one, is_allowed,
@@ -213,7 +213,6 @@ proof fn all_join_the_first(queue: [Product], cartons: [Carton], rules: [Rule], 
     each_could_go_alone(carton, queue, cap)
   }
 
-  prove every rule in rules { obeys(earlier, rule) } by { fewer_obey(queue, queue.size - 1, rule) }
   if queue.size > 1 { all_join_the_first(earlier, cartons, rules, cap) }
 }
 

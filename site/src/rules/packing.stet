@@ -46,11 +46,6 @@ proof fn adding_obeys(units: [Product], unit: Product, rule: Rule) {
   claim if units.size > 0 and forbids(rule, units, unit) { not obeys(units + [unit], rule) }
 }
 
-pub proof fn fewer_obey(units: [Product], count: Int, rule: Rule) {
-  require 0 <= count <= units.size
-  claim if obeys(units, rule) { obeys(units[..count], rule) }
-}
-
 pub spec fn could_go_alone(unit: Product, cartons: [Carton], cap: Kilograms?) -> Bool {
   any carton in cartons { could_hold(carton, unit, cap) }
 }
@@ -160,10 +155,12 @@ pub fn pack(
 
   var packing = Packing {}, first_open: Size = 0
   for done, next in units {
+    // Each unit so far is in just one place.
     invariant every product: Id {
       accounted_for(packing, product) == units[..done].count(unit => unit.id == product)
     }
 
+    // This is why a growing parcel can skip the boxes before its own.
     invariant every parcel in packing.parcels { is_in_first_box(parcel, cartons, cap) }
 
     invariant contents(packing.parcels) == first_fit(units[..done], cartons, rules, cap, split)
@@ -214,7 +211,6 @@ pub fn pack_as_one(
       }
     } by {
       adding_obeys(units[..i], units[i], rule)
-      fewer_obey(units, i + 1, rule)
     }
 
     if rules.any(rule => forbids(rule, units[..i], units[i])) { return none }

@@ -164,8 +164,6 @@ pub proof fn has_a_parcel(offer: Offer, shipment: Shipment, rules: [Rule]) {
 
   id = shipment.units[0].id
   prove shipment.units.count(unit => unit.id == id) >= 1
-  prove offer.parcels.sum(it => it.units.count(unit => unit.id == id))
-    == shipment.units.count(unit => unit.id == id)
 }
 
 // The parcels are those of the band whose packing costs least, or on a tie, of the heavier band.
