@@ -43,7 +43,8 @@ Packing, in each option and in the packing for no service:
   overloaded, and nothing in it is squashed, sticks out or overlaps something else.
 - Units go heaviest first, and of two with one weight, the bulkier goes first. Each joins the first
   parcel that the clauses let it share, if some box takes them together. In an option, the service
-  also has to accept that parcel, and the band being tried has to allow it.
+  also has to accept that parcel, and the band being tried has to allow it. No band is tried where a
+  ticked order can go in one box.
 - Each parcel is in the box of least volume that takes it, and in an option, that the service
   accepts. A box has room if any one of the seven arrangements below fits.
 
@@ -56,7 +57,8 @@ Delivery:
 - For such an order, each of the shop's services is offered or refused just once. The cheapest offer
   is first, and the cause that's found for a refusal is true. If it's about a unit, that's the first
   in packing order that the service won't take, in the smallest box that takes it.
-- No band's packing costs less than the option's, and no heavier band's costs the same.
+- No band's packing costs less than the option's, and no heavier band's costs the same, unless the
+  order is ticked and the service can send it in one box.
 - If such a service would accept every parcel of the packing for no service, then it's offered, and
   its charges add up to no more than they would for those parcels.
 - Nothing is offered for an empty order, or for one with an unshippable unit.
@@ -67,6 +69,14 @@ Delivery:
   service and destination. Otherwise it costs the sum of the parcels' charges, and never less than
   any one parcel's band.
 
+"Send in one box":
+
+- Ticking never changes which services are offered.
+- A ticked order is one parcel by each offered service that accepts some box which takes it all, so
+  long as the packing clauses let its units share a box.
+- Each option of a ticked order has exactly one parcel or is flagged "Can't go in one box", and
+  never both. No option of an unticked order is flagged.
+
 ### Where the proofs stop
 
 These are **only tested**:
@@ -76,17 +86,19 @@ These are **only tested**:
   stacker that gave up too soon would still pass the proofs. Tests compare it with a slow one, and
   check that plain grids fit and that nothing floats.
 - Which of two boxes with one volume is used.
+- That a flagged option has the very parcels that it has unticked. It's proved that both are packed
+  by the same rule.
 - That `check_out` returns. Tests try generated shops, orders of 693 units and the largest figures
   that can be entered. Its speed is measured by hand, as below.
 - All that the page draws or words, such as the reasons, the pictures, which option's parcels are
-  shown, the coverage table and the buyer's total with the goods. The previews, the marks on clauses
-  and the notes on parcels are also tested on generated shops, and each option's parcels, cost and
-  notes are compared with a slow model.
+  shown, the flag's words, the coverage table and the buyer's total with the goods. The previews,
+  the marks on clauses and the notes on parcels are also tested on generated shops, and each
+  option's parcels, cost and notes are compared with a slow model.
 - That a change does what was asked, that a fair one is accepted, and that saving, files and Undo
   work, also with two tabs. The compiler checks that the shop is only saved by `state.make`, Undo,
   Redo and discarding a damaged save. It's proved that `state.make` only replaces the whole shop
   after a yes, or after finding that it holds no work. Finding that is only tested.
-- How a typed quantity is read.
+- How a typed quantity is read, and how a form shows and reads a weight.
 - That every damaged save is found, and is set aside before it's saved over. It's proved that one is
   only discarded after a yes, and that this only removes keys that were found to hold its text.
 
@@ -97,7 +109,8 @@ Redo bring back.
 
 ## How each option is packed
 
-Each service packs the order for itself, and one order never goes by two services.
+Each service packs the order for itself, and one order never goes by two services. The next section
+says what a tick changes.
 
 - Units go heaviest first, each into the first parcel that it may join. A box only takes some units
   if the service would accept that parcel, so each parcel gets the box of least volume that takes it
