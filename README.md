@@ -31,10 +31,14 @@ before you leave with an open form or a change that isn't saved.
 These are **proved** of `check_out`, in site/src/rules/checkout.stet, and of the functions under it.
 They hold for every shop and order for which it returns, under the clauses that are switched on.
 
-Packing, in each option and in the packing for no service:
+A box "takes" some units if it can carry them within your weight limit, and the page finds room for
+them in one of [seven arrangements](#when-a-box-has-room). Finding room for several units is only
+tested, and can miss a fit that a person would see. So an order may get a larger box or another
+parcel than it needs, or say "Can't go in one box" when it could.
 
-- Every unit ordered is in exactly one parcel or is named as unshippable. Units of a product are
-  alike, so this is proved by counting each product.
+Packing, both in each delivery option and in the parcels that are shown when there's no option:
+
+- Every unit ordered is in exactly one parcel or is named as unshippable.
 - A unit is only called unshippable if no box could take it by itself, within the destination's
   weight limit.
 - Products that are marked to travel apart never share a box, and one that travels alone shares with
@@ -43,25 +47,26 @@ Packing, in each option and in the packing for no service:
   overloaded, and nothing in it is squashed, sticks out or overlaps something else.
 - Units go heaviest first, and of two with one weight, the bulkier goes first. Each joins the first
   parcel that the clauses let it share, if some box takes them together. In an option, the service
-  also has to accept that parcel, and the band being tried has to allow it. No band is tried where a
-  ticked order can go in one box.
-- Each parcel is in the box of least volume that takes it, and in an option, that the service
-  accepts. A box has room if any one of the seven arrangements below fits.
+  also has to accept that parcel, and a unit may be kept out of it
+  [to stay in a lighter band](#how-each-option-is-packed).
+- Each parcel is in the box of least volume that takes it. In an option, only the boxes that the
+  service would accept count.
 
 Delivery:
 
 - A service accepts every parcel of its option: none is too heavy, too long or above its bands, and
   none holds a product that's kept off that service. Those are the parcels that it charges for.
-- For a fully packed order, a service that clauses allow and price for the destination is offered
-  exactly when it would take each unit by itself, in some box.
-- For such an order, each of the shop's services is offered or refused just once. The cheapest offer
-  is first, and the cause that's found for a refusal is true. If it's about a unit, that's the first
-  in packing order that the service won't take, in the smallest box that takes it.
-- No band's packing costs less than the option's, and no heavier band's costs the same, unless the
-  order is ticked and the service can send it in one box.
-- If such a service would accept every parcel of the packing for no service, then it's offered, and
-  its charges add up to no more than they would for those parcels.
-- Nothing is offered for an empty order, or for one with an unshippable unit.
+- Nothing is offered for an empty order, or for one with an unshippable unit. For any other, each
+  service is offered or refused just once, and the cheapest offer is first.
+- A service is offered for such an order exactly when your clauses allow and price it for the
+  destination, and it would take each unit by itself, in some box.
+- The cause that's found for a refusal is true. If it's about a unit, it names the first one in
+  packing order that the service won't take, and what's wrong in the smallest box that takes it.
+- An order is packed once for each weight band, and the option uses the cheapest of those packings,
+  or on a tie the heavier band's. A ticked order that can go in one box does that instead.
+- Packing for a service never does worse than packing by your clauses alone. If an allowed and
+  priced service would accept all of those parcels, it's offered, and charges no more than it would
+  for them.
 - Each parcel is charged once, in the lightest band that reaches its weight or its bulk, whichever
   is greater. That band comes from the first clause that prices the service to that destination.
   Each surcharge that applies to the parcel is added once.
@@ -72,8 +77,8 @@ Delivery:
 "Send in one box":
 
 - Ticking never changes which services are offered.
-- A ticked order is one parcel by each offered service that accepts some box which takes it all, so
-  long as the packing clauses let its units share a box.
+- An offered service sends a ticked order as one parcel whenever the packing clauses let its units
+  share a box, and some box that the service accepts takes them all.
 - Each option of a ticked order has exactly one parcel or is flagged "Can't go in one box", and
   never both. No option of an unticked order is flagged.
 
@@ -81,15 +86,15 @@ Delivery:
 
 These are **only tested**:
 
-- How each arrangement turns and places things. Above, a box "takes" several units if it can carry
-  them within the weight limit and the page's stacker finds each a place in some arrangement, so a
-  stacker that gave up too soon would still pass the proofs. Tests compare it with a slow one, and
-  check that plain grids fit and that nothing floats.
+- How each arrangement turns and places things. Code that gave up too soon would still pass the
+  proofs, so tests compare it with a slow version, and check that plain grids fit and that nothing
+  floats.
 - Which of two boxes with one volume is used.
 - That a flagged option has the very parcels that it has unticked. It's proved that both are packed
   by the same rule.
 - That `check_out` returns. Tests try generated shops, orders of 693 units and the largest figures
-  that can be entered. Its speed is measured by hand, as below.
+  that can be entered. Its speed is measured by hand, as below. Thousands of small units in one
+  order can make each change take a minute (see REVIEWS.md).
 - All that the page draws or words, such as the reasons, the pictures, which option's parcels are
   shown, the flag's words, the coverage table and the buyer's total with the goods. The previews,
   the marks on clauses and the notes on parcels are also tested on generated shops, and each
