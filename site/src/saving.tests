@@ -1,4 +1,7 @@
+import random
 import test_tabs { BrowserTab, css, open_tab }
+import ./rules/example { example_shop }
+import ./rules/shop { Shop, read_shop }
 
 with test_tabs
 
@@ -26,4 +29,44 @@ test "the warning stays on every screen until the changes are saved" {
   expect not warns(tab) and not tab.is_visible("Keep mine")
   tab.reload()
   expect tab.count(css(".standing")) == 11
+}
+
+fn showing(tab: BrowserTab) -> Shop {
+  tab.click("Download")
+  read_shop(tab.downloads().last()?.text() else "") else panic("a download can be read")
+}
+
+// What a reload would show.
+fn saved(tab: BrowserTab) -> Shop {
+  read_shop(tab.stored(:local, "shop") else return example_shop()) else panic("a save can be read")
+}
+
+// A press is skipped if its button is missing or disabled.
+type Step = press(Text) | fill_storage(Bool)
+
+fn try_press(tab: BrowserTab, button: Str) -> Bool {
+  can_press = tab.is_visible(button) and tab.is_enabled(button)
+  if can_press { tab.click(button) }
+  can_press
+}
+
+const edits: List<Text> = ["One more Cookbook", "Send in one box", "Undo the last change", "Redo"]
+
+test "whatever is done, the warning shows just when a reload would lose something" {
+  set_time_limit(120s)
+  var steps = (edits + edits + ["Undo the last change"]).map(button => Step.press(button))
+  steps.extend([:fill_storage(false), :fill_storage(true), :fill_storage(true)])
+  var rng = random.new(each(0..4))
+  rng.shuffle(edit steps)
+
+  tab = open_tab("/")
+  tab.set_storage_full(true)
+  for step in steps {
+    match step {
+      :press(button) => _ = try_press(tab, button)
+      :fill_storage(is_full) => tab.set_storage_full(is_full)
+    }
+
+    expect warns(tab) == (showing(tab) != saved(tab))
+  }
 }
