@@ -158,6 +158,12 @@ The picture shows the first if that fits, and else one that does. Any plain grid
 turned alike, fits a box that has the sides and the load for it. Nothing else is tried, so this
 isn't the best packing possible, and a person may still find a tighter or a cheaper one.
 
+## If a change can't be saved
+
+If the browser's storage is full or blocked, a warning stays on all three screens for as long as any
+change is unsaved, and can't be dismissed. You can go on working, and Download gives what's showing.
+Each change tries again to save the whole shop.
+
 ## If a save is damaged
 
 If the shop that's saved in the browser can't be read, the page starts from the example, with a

@@ -16,6 +16,7 @@ import ./views/first_steps { FirstSteps }
 import ./views/order_list { OrderList }
 import ./views/rulebook { Rulebook }
 import ./views/toolbar { Toolbar }
+import ./views/unsaved_changes { UnsavedChanges }
 
 // What's saved is only changed by `state.make`, Undo, Redo or discarding a damaged save, even in a
 // handler that's added later.
@@ -62,6 +63,7 @@ view Page() {
       </tabs.Tabs>
       <Toolbar/>
     </header>
+    <UnsavedChanges/>
     <DamagedSaves/>
     <main>
       <tabs.Panel id="screens">

@@ -19,8 +19,10 @@ pub table Screen | title: Str {
 
 // Undo would erase what another tab has saved, so a change from there ends this tab's history.
 live store =
-  storage.slot("shop", example_shop(), from_text: read_shop, on.outside_change: forget_history())
+  storage.slot("shop", example_shop(), from_text: read_shop, shows_notice: false, on.outside_change: forget_history())
 
+// Whether a reload would lose something.
+pub var is_unsaved = false
 pub var screen = Screen.workbench
 var history = History<Shop>.new(max_steps: 200)
 var chosen_order: Id? = none
@@ -42,7 +44,7 @@ pub live current =
 tested claim @shop.is_sound()
 
 task guard_unsaved_shop {
-  run while @store.has_failed
+  run while @is_unsaved
 
   await router.ask_before_leaving("Your changes couldn't be saved. Leave anyway?")
 }
@@ -104,6 +106,9 @@ pub fn discard_damaged(text: Str) {
 
 fn keep(changed: Shop) {
   @store.set(changed)
+
+  // A failed save loses nothing if it only took the shop back to the one that's saved.
+  @is_unsaved = @store.has_failed and changed != (read_shop(Storage.get(:local, "shop") else "") else example_shop())
   damaged.look_again()
 
   // A toast's Undo would now take back the wrong step.

@@ -202,6 +202,6 @@ test "with the storage full, changes still add up and can be downloaded" {
   tab = open_tab("/")
   tab.set_storage_full(true)
   for button in ["One more Cookbook", "One more Cookbook", "Download"] { tab.click(button) }
-  expect quantities(tab)[4] == "3" and tab.has_text(css("#notices"), "save")
+  expect quantities(tab)[4] == "3" and tab.has_text(css(".unsaved"), "couldn't be saved")
   expect read_shop(tab.downloads()[0].text())?.orders[0].lines[4].quantity == 3
 }
