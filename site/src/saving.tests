@@ -70,3 +70,41 @@ test "whatever is done, the warning shows just when a reload would lose somethin
     expect warns(tab) == (quantities(tab) != saved(tab))
   }
 }
+
+const post_prices = "Edit: Price Standard post to Town and Mainland"
+const choices = ["Use the saved shop", "Keep mine"]
+
+fn offers_choice(tab: BrowserTab) -> Bool { choices.all(button => tab.is_visible(button)) }
+
+// The first band's price, and the name of the last order.
+fn glance(tab: BrowserTab) -> (Text, Text) {
+  last = tab.texts(css(".tile strong")).last() else panic("there are orders")
+  (tab.texts(css(".bands > span"))[0], last)
+}
+
+const mine: (Text, Text) = ("to 1 kg $3.90", "Housewarming (copy)")
+const theirs: (Text, Text) = ("to 1 kg $4.44", "Order 8")
+
+// The first tab has a copy of an order that it couldn't save, and the second has saved since.
+fn clash() -> (BrowserTab, BrowserTab) {
+  first = open_tab("/")
+  first.click("One more Cookbook")
+  second = open_tab("/")
+  first.set_storage_full(true)
+  first.click("Duplicate this order")
+  first.set_storage_full(false)
+  second.click(post_prices)
+  second.type("Price of band 1", "4.44")
+  for button in ["Save", "New sample order"] { second.click(button) }
+  (first, second)
+}
+
+test "a tab whose save failed doesn't erase what another has saved since" {
+  set_time_limit(60s)
+  (first, second) = clash()
+  text = second.stored(:local, "shop")
+  expect glance(first) == mine
+  first.click(each("One more Cookbook", "Undo the last change"))
+  expect glance(second) == theirs and second.stored(:local, "shop") == text
+  expect offers_choice(first) and warns(first) and not offers_choice(second)
+}
