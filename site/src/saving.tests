@@ -108,3 +108,47 @@ test "a tab whose save failed doesn't erase what another has saved since" {
   expect glance(second) == theirs and second.stored(:local, "shop") == text
   expect offers_choice(first) and warns(first) and not offers_choice(second)
 }
+
+// Each tab has its own product to step, and `is_full` says whether there's room as it does.
+data Turn { tab: Int, button: Text, is_full: Bool }
+
+fn drawn_turns(seed: Int) -> List<Turn> {
+  var rng = random.new(seed)
+  List.filled_by(30, _ => {
+    tab = rng.below(2)
+    own = edits[tab]
+    buttons = [own, own, own, "Undo the last change", "Redo", choices[0], choices[1]]
+    Turn { tab, button: buttons[rng.below(buttons.size)], is_full: rng.below(5) < 2 }
+  })
+}
+
+test "whatever is done in two tabs, neither loses its work unless that's chosen" {
+  set_time_limit(120s)
+  tabs = [open_tab("/"), open_tab("/")]
+  var must_choose = [false, false]
+  for turn in drawn_turns(each(0..4)) {
+    (tab, other) = (tabs[turn.tab], tabs[1 - turn.tab])
+    (was_saved, was_here, was_there) = (saved(tab), quantities(tab), quantities(other))
+    tab.set_storage_full(turn.is_full)
+    if not try_press(tab, turn.button) { continue }
+
+    if choices.has(turn.button) {
+      expect quantities(tab) == if turn.button == "Keep mine" { was_here } else { was_saved }
+      must_choose[turn.tab] = turn.button == "Keep mine" and turn.is_full
+    }
+
+    may_save = not (turn.is_full or must_choose[turn.tab])
+    expect saved(tab) == if may_save { quantities(tab) } else { was_saved }
+
+    if saved(tab) != was_saved {
+      had_unsaved = must_choose[1 - turn.tab] or was_there != was_saved
+      must_choose[1 - turn.tab] = had_unsaved and was_there != saved(tab)
+      expect quantities(other) == if had_unsaved { was_there } else { saved(tab) }
+    }
+
+    for i, it in tabs {
+      expect offers_choice(it) == must_choose[i]
+      expect warns(it) == (must_choose[i] or quantities(it) != saved(it))
+    }
+  }
+}
