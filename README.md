@@ -164,6 +164,15 @@ If the browser's storage is full or blocked, a warning stays on all three screen
 change is unsaved, and can't be dismissed. You can go on working, and Download gives what's showing.
 Each change tries again to save the whole shop.
 
+If another tab saves meanwhile, this one says so, and saves nothing until you choose:
+
+- "Use the saved shop" drops this tab's changes, and clears its Undo.
+- "Keep mine" saves this tab's shop in place of the other's. If there's no room, it says so, and the
+  choice stays.
+
+The choice also ends if the other tab saves the very shop that this one shows, or if the saved shop
+is cleared or damaged. A tab with nothing unsaved follows the others at once.
+
 ## If a save is damaged
 
 If the shop that's saved in the browser can't be read, the page starts from the example, with a

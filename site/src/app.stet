@@ -5,6 +5,7 @@ import widgets/tabs
 import widgets/toasts
 import widgets/tooltips
 import ./damaged
+import ./saving
 import ./state { Screen }
 import ./views/bench { Bench }
 import ./views/catalog_forms { CatalogEditor }
@@ -18,10 +19,14 @@ import ./views/rulebook { Rulebook }
 import ./views/toolbar { Toolbar }
 import ./views/unsaved_changes { UnsavedChanges }
 
-// What's saved is only changed by `state.make`, Undo, Redo or discarding a damaged save, even in a
-// handler that's added later.
-claim never uses Storage.set except [state.keep, damaged.discard]
-claim never uses state.keep except [state.make, state.undo, state.redo, state.discard_damaged]
+// What's saved is only changed by `state.make`, Undo, Redo, "Keep mine" or discarding a damaged
+// save, even in a handler that's added later.
+claim never uses Storage.set except [saving.save, damaged.discard]
+claim never uses saving.save except [saving.keep, state.keep_mine]
+claim never uses saving.keep except [state.make, state.undo, state.redo, state.discard_damaged]
+
+// The page always looks for another tab's save before it makes its own.
+claim before saving.save() { saving.catch_up called }
 
 // Undo doesn't outlast the tab, so the shopkeeper's work is never replaced unless she agrees.
 claim before state.make(change) {

@@ -1,3 +1,4 @@
+import json
 import random
 import test_tabs { BrowserTab, css, open_tab }
 import ./helpers { quantities }
@@ -32,8 +33,8 @@ test "the warning stays on every screen until the changes are saved" {
 
 // The first order's quantities, as a reload would show them.
 fn saved(tab: BrowserTab) -> List<Text> {
-  shop = read_shop(tab.stored(:local, "shop") else "") else example_shop()
-  shop.orders[0].lines.map(line => "{line.quantity}")
+  opened = read_shop(tab.stored(:local, "shop") else "") else example_shop()
+  opened.orders[0].lines.map(line => "{line.quantity}")
 }
 
 // A press is skipped if its button is missing or disabled.
@@ -107,6 +108,70 @@ test "a tab whose save failed doesn't erase what another has saved since" {
   first.click(each("One more Cookbook", "Undo the last change"))
   expect glance(second) == theirs and second.stored(:local, "shop") == text
   expect offers_choice(first) and warns(first) and not offers_choice(second)
+}
+
+test "using the saved shop drops this tab's changes and its Undo, and needs no room" {
+  set_time_limit(60s)
+  (first, second) = clash()
+  first.set_storage_full(each(false, true))
+  first.click("Use the saved shop")
+  expect glance(first) == theirs and not warns(first) and not offers_choice(first)
+  expect first.is_disabled("Undo the last change") and second.is_enabled("Undo the last change")
+  first.set_storage_full(false)
+  second.click("Undo the last change")
+  expect glance(first).1 == "Hall rug"
+}
+
+test "keeping mine saves it in place of the other tab's, once there's room" {
+  set_time_limit(60s)
+  (first, second) = clash()
+  if each(false, true) {
+    first.set_storage_full(true)
+    first.click("Keep mine")
+    expect first.is_visible("There's still no room to save your shop.")
+    expect offers_choice(first) and glance(first) == mine and glance(second) == theirs
+    first.set_storage_full(false)
+  }
+
+  first.click("Keep mine")
+  for tab in [first, second] {
+    expect glance(tab) == mine and not tab.is_visible(warning)
+    tab.reload()
+    expect glance(tab) == mine
+  }
+}
+
+test "until the choice is made, it's on every screen, and Download gives what's showing" {
+  (first, _) = clash()
+  for button in ["One more Cookbook", "Coverage", "Catalog", "Download"] {
+    first.click(button)
+    expect offers_choice(first)
+  }
+
+  opened = read_shop(first.downloads()[0].text()) else panic("a download can be read")
+  expect opened.orders[7].name == mine.1 and opened.orders[7].lines[4].quantity == 3
+}
+
+test "a save that a tab with unsaved changes hasn't heard of isn't erased either" {
+  set_time_limit(60s)
+  tab = open_tab("/")
+  tab.set_storage_full(true)
+  for button in [edits[0], edits[0], "Undo the last change"] { tab.click(button) }
+  tab.set_storage_full(false)
+  attic = json.encode(example_shop()).replace("Guest room", "Attic")
+  tab.store(:local, "shop", attic, is_heard: false)
+  tab.click(each(edits[0], "Undo the last change", "Redo"))
+  expect tab.stored(:local, "shop") == attic and offers_choice(tab)
+}
+
+test "there's no choice once the saved shop has been cleared or damaged" {
+  set_time_limit(60s)
+  (first, _) = clash()
+  first.store(:local, "shop", each(none, some("nonsense")))
+  expect glance(first) == mine and warns(first) and not offers_choice(first)
+  first.click("One more Cookbook")
+  first.reload()
+  expect glance(first) == mine
 }
 
 // Each tab has its own product to step, and `is_full` says whether there's room as it does.

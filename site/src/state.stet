@@ -9,7 +9,8 @@ import ./rules/changes { Change }
 import ./rules/checkout { check_out }
 import ./rules/example { example_shop }
 import ./rules/orders { Order }
-import ./rules/shop { Shop, read_shop }
+import ./rules/shop { Shop }
+import ./saving
 
 pub table Screen | title: Str {
   workbench      | "Workbench"
@@ -17,23 +18,19 @@ pub table Screen | title: Str {
   catalog        | "Catalog"
 }
 
-// Undo would erase what another tab has saved, so a change from there ends this tab's history.
-live store =
-  storage.slot("shop", example_shop(), from_text: read_shop, shows_notice: false, on.outside_change: forget_history())
+live other_tabs = storage.watch("shop", on.outside_change: catch_up())
 
-// Whether a reload would lose something.
-pub var is_unsaved = false
 pub var screen = Screen.workbench
 var history = History<Shop>.new(max_steps: 200)
 var chosen_order: Id? = none
 
-pub live shop = @store.value
+pub live shop = saving.shop
 pub live can_undo = @history.can_undo()
 pub live can_redo = @history.can_redo()
 pub live checkouts = @shop.orders.map(order => check_out(@shop, order))
 
 // Whether the example is showing because the saved shop can't be read.
-pub live is_standing_in = @store.is_unreadable and @shop == example_shop()
+pub live is_standing_in = saving.is_unreadable and @shop == example_shop()
 
 // The order that's on the bench. If the chosen one has gone, it's the first.
 pub live current =
@@ -44,7 +41,7 @@ pub live current =
 tested claim @shop.is_sound()
 
 task guard_unsaved_shop {
-  run while @is_unsaved
+  run while saving.status != :saved
 
   await router.ask_before_leaving("Your changes couldn't be saved. Leave anyway?")
 }
@@ -64,7 +61,7 @@ pub fn holds_work() -> Bool {
 // Makes a change as one step that can be undone, and returns whether it was made.
 pub fn make(change: Change) -> ignorable Bool {
   seen = copy @shop
-  @store.read_again()
+  catch_up()
   if changes.is_stale(change, seen, @shop) {
     toasts.show("Another tab has just changed that. Have a look, and try again.", kind: :error)
     return false
@@ -84,35 +81,54 @@ pub fn make(change: Change) -> ignorable Bool {
 }
 
 pub fn undo() {
-  @store.read_again()
+  catch_up()
   var earlier = copy @shop
   if @history.undo(edit earlier) { keep(earlier) }
 }
 
 pub fn redo() {
-  @store.read_again()
+  catch_up()
   var later = copy @shop
   if @history.redo(edit later) { keep(later) }
 }
 
 pub fn discard_damaged(text: Str) {
-  @store.read_again()
-  (showing, was_unreadable) = (copy @shop, @store.is_unreadable)
+  catch_up()
+  (showing, was_unreadable) = (copy @shop, saving.is_unreadable)
   damaged.discard(text)
 
   // If the damaged save was still in the shop's place, this tab has the only copy of what it shows.
   if was_unreadable and Storage.get(:local, "shop") is none { keep(showing) }
 }
 
-fn keep(changed: Shop) {
-  @store.set(changed)
+// These two end the choice that's offered when another tab has saved past this one's changes.
+pub fn use_saved() {
+  catch_up()
+  if saving.status != :overtaken { return }
+  saving.use_saved()
+  forget_history()
+}
 
-  // A failed save loses nothing if it only took the shop back to the one that's saved.
-  @is_unsaved = @store.has_failed and changed != (read_shop(Storage.get(:local, "shop") else "") else example_shop())
+pub fn keep_mine() {
+  catch_up()
+  if not saving.save() {
+    toasts.show("There's still no room to save your shop.", kind: :error)
+  }
+
+  damaged.look_again()
+}
+
+fn keep(changed: Shop) {
+  saving.keep(changed)
   damaged.look_again()
 
   // A toast's Undo would now take back the wrong step.
   offer_undo.stop()
+}
+
+// Undo would erase what another tab has saved, so taking its shop ends this tab's history.
+fn catch_up() {
+  if saving.catch_up() { forget_history() }
 }
 
 fn forget_history() {

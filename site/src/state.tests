@@ -2,6 +2,7 @@ import json
 import random
 import test_tabs { BrowserTab, css, open_tab }
 import ./helpers { quantities }
+import ./rules/shop { read_shop }
 
 with test_tabs
 

@@ -1,13 +1,25 @@
 // The warning that shows for as long as a change isn't saved.
+import ../saving
 import ../state
 
 pub view UnsavedChanges() {
-  if state.is_unsaved {
+  if saving.status != :saved {
     <aside class="unsaved" role="alert">
       <p>
         <strong>"Your changes couldn't be saved on this device."</strong>
-        " The page tries again at your next change. Download keeps a copy."
+        if saving.status == :overtaken {
+          " Another tab has saved the shop since, so nothing here is saved until you choose."
+        } else {
+          " The page tries again at your next change."
+        }
+        " Download keeps a copy."
       </p>
+      if saving.status == :overtaken {
+        <div class="row">
+          <button class="small" on.click={state.use_saved()}>"Use the saved shop"</button>
+          <button class="small" on.click={state.keep_mine()}>"Keep mine"</button>
+        </div>
+      }
     </aside>
   }
 }
