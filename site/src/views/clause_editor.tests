@@ -251,3 +251,23 @@ test "a band's weight that isn't one stops the form, even in a row that has no p
     expect tab.count(css("dialog")) == 1 and tab.value("Weight of band 4") == bad
   }
 }
+
+fn advice(tab: BrowserTab) -> List<Text> { tab.texts(css(".preview > :not(h3)")) }
+
+test "a name that's typed but not picked stops the form, until it's picked or cleared" {
+  set_time_limit(60s)
+  (clause, blank) = ("Pack each Olive oil in a box of its own", "Give a box of its own to each")
+  tab = open_tab("/")
+  tab.click("Edit: {clause}")
+  tab.type(blank, "Cookbook")
+  tab.click("Save")
+  expect advice(tab) == ["Pick “Cookbook” from the list, or clear it."]
+  expect standings(tab)[0] == "From $26.40"
+
+  left: Text? = each(none, some(""), some(" \u{A0} "))
+  if left is some(text) { tab.type(blank, text) } else { pick(tab, blank, "Cookbook") }
+  tab.click("Save")
+  expect tab.count(css("dialog")) == 0 and has_clause(tab, clause) == (left is not none)
+  expect (standings(tab)[0], tab.count(css(".parcel")))
+    == if left is none { ("From $31.60", 4) } else { ("From $26.40", 3) }
+}
