@@ -1,5 +1,9 @@
+import json
 import test_tabs { BrowserTab, css, open_blank_tab, open_tab, role }
 import ../helpers { open_order, options, pick, standings, start_gift, start_order }
+import ../rules/blanks { Kind }
+import ../rules/example { example_shop, town }
+import ../rules/sentences { sentence }
 
 with test_tabs
 
@@ -270,4 +274,41 @@ test "a name that's typed but not picked stops the form, until it's picked or cl
   expect tab.count(css("dialog")) == 0 and has_clause(tab, clause) == (left is not none)
   expect (standings(tab)[0], tab.count(css(".parcel")))
     == if left is none { ("From $31.60", 4) } else { ("From $26.40", 3) }
+}
+
+// The labels of the open form's blanks that offer names, from top to bottom.
+fn name_blanks(tab: BrowserTab) -> List<Text> {
+  labels = tab.texts(css(".blank:has([role=combobox]) > span:first-child"))
+  expect labels.size == tab.count(css("dialog [role=combobox]")) and not labels.is_empty()
+  labels
+}
+
+test "no form, new or finished, is saved while any blank holds text, and it quotes the first" {
+  set_time_limit(120s)
+  var shop = example_shop()
+  shop.clauses.push(Clause { id: 900, rule: :weight_cap([town], 50) })
+  tab = open_tab("/")
+  tab.store(:local, "shop", json.encode(shop))
+
+  kind = each(Kind.all)
+  rule = shop.rules().first_where(it => Blanks.of(it).kind == kind) else panic("there's one")
+  for is_new in [false, true] {
+    if is_new {
+      start(tab, kind.topic.name, kind.title)
+    } else {
+      tab.click("Edit: {sentence(shop, rule)}")
+    }
+
+    labels = name_blanks(tab)
+    for i, label in reverse labels { tab.type(label, " text {i} ") }
+
+    for i, label in labels {
+      tab.click("Save")
+      expect advice(tab) == ["Pick “text {i}” from the list, or clear it."]
+      tab.type(label, "")
+    }
+
+    tab.click("Save")
+    expect tab.count(css("dialog")) == Int(is_new)
+  }
 }
