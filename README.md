@@ -206,6 +206,8 @@ the shop that's showing as it is. Each damaged save has its own warning.
   parcel that got furthest down that list.
 - A clause is marked, and a preview lists an order, if any option's price or parcels would change.
   The packing for no service only counts while the order has no option, since only then is it shown.
+- A clause isn't saved while a blank holds text that you haven't picked from its list, other than
+  spaces. In place of the preview, the form quotes the first such text.
 - A typed quantity counts once you press Enter or leave its field.
 - A browser that's killed may lose the last minute of changes.
 - Undo goes back up to 200 changes. A change in another tab shows here at once, and clears this

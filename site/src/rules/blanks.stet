@@ -1,4 +1,5 @@
 // A clause that's being written, whose blanks may not all be filled yet.
+import unicode
 import ./catalog { Id }
 import ./clauses { Band, Count, Rule }
 import ./measures { Price, Weight }
@@ -19,13 +20,18 @@ pub table Kind | topic: Topic | title: Str {
 
 pub data BandRow { key number: Int, up_to: Weight? = none, price: Price? = none }
 
+// A blank that offers names. `typed` is what's in its field, and hasn't been picked from the list.
+pub data Names { picked: List<Id> = [], typed: Text = "" }
+
+pub fn Names.new(picked: [Id]) -> Names { Names { picked } }
+
 // Each kind uses just the fields that its sentence has.
 pub data Blanks {
   kind: Kind,
-  products: List<Id> = [],
-  others: List<Id> = [],
-  services: List<Id> = [],
-  places: List<Id> = [],
+  products: Names = Names {},
+  others: Names = Names {},
+  services: Names = Names {},
+  places: Names = Names {},
   count: Count? = none,
   limit: Weight? = none,
   amount: Price? = none,
@@ -34,25 +40,42 @@ pub data Blanks {
 
 pub fn Blanks.of(rule: Rule) -> Blanks {
   match rule {
-    :alone(products) => Blanks { kind: :alone, products }
-    :apart(products, others) => Blanks { kind: :apart, products, others }
-    :at_most(count, products) => Blanks { kind: :at_most, count, products }
-    :weight_cap(places, limit) => Blanks { kind: :weight_cap, places, limit }
-    :allow(places, services) => Blanks { kind: :allow, places, services }
-    :ban(services, products) => Blanks { kind: :ban, services, products }
+    :alone(products) => Blanks { kind: :alone, products: Names(products) }
+    :apart(products, others) => Blanks {
+      kind: :apart,
+      products: Names(products),
+      others: Names(others),
+    }
+    :at_most(count, products) => Blanks { kind: :at_most, count, products: Names(products) }
+    :weight_cap(places, limit) => Blanks { kind: :weight_cap, places: Names(places), limit }
+    :allow(places, services) => Blanks {
+      kind: :allow,
+      places: Names(places),
+      services: Names(services),
+    }
+    :ban(services, products) => Blanks {
+      kind: :ban,
+      services: Names(services),
+      products: Names(products),
+    }
     :rates(services, places, bands) => Blanks {
       kind: :rates,
-      services,
-      places,
+      services: Names(services),
+      places: Names(places),
       rows: rows_of(bands),
     }
     :surcharge(services, products, amount) => Blanks {
       kind: :surcharge,
-      services,
-      products,
+      services: Names(services),
+      products: Names(products),
       amount,
     }
-    :free(services, places, amount) => Blanks { kind: :free, services, places, amount }
+    :free(services, places, amount) => Blanks {
+      kind: :free,
+      services: Names(services),
+      places: Names(places),
+      amount,
+    }
   }
 }
 
@@ -70,17 +93,34 @@ pub fn Blanks.add_row(edit self) {
 
 pub data Unfinished { advice: Text }
 
+fn Blanks.names_from_top(self) -> [Names; 4] {
+  if @kind == :allow { return [@products, @others, @places, @services] }
+  [@products, @others, @services, @places]
+}
+
 pub fn Blanks.finish(self) -> Rule {
+  // No clause is made that leaves out something which she has typed.
+  claim if succeeds {
+    every names in [@products, @others, @services, @places] { unicode.trim(names.typed).is_empty() }
+  }
+
+  for names in @names_from_top() {
+    text = unicode.trim(names.typed)
+    if not text.is_empty() {
+      fail Unfinished { advice: "Pick “{text}” from the list, or clear it." }
+    }
+  }
+
   rule: Rule = match @kind {
-    :alone => :alone(@products)
-    :apart => :apart(@products, @others)
-    :at_most => :at_most(needed(@count, "a number from 1 to 999"), @products)
-    :weight_cap => :weight_cap(@places, needed(@limit, "a weight above 0"))
-    :allow => :allow(@places, @services)
-    :ban => :ban(@services, @products)
-    :rates => :rates(@services, @places, bands_of(@rows))
-    :surcharge => :surcharge(@services, @products, needed(@amount, "an amount"))
-    :free => :free(@services, @places, needed(@amount, "an amount"))
+    :alone => :alone(@products.picked)
+    :apart => :apart(@products.picked, @others.picked)
+    :at_most => :at_most(needed(@count, "a number from 1 to 999"), @products.picked)
+    :weight_cap => :weight_cap(@places.picked, needed(@limit, "a weight above 0"))
+    :allow => :allow(@places.picked, @services.picked)
+    :ban => :ban(@services.picked, @products.picked)
+    :rates => :rates(@services.picked, @places.picked, bands_of(@rows))
+    :surcharge => :surcharge(@services.picked, @products.picked, needed(@amount, "an amount"))
+    :free => :free(@services.picked, @places.picked, needed(@amount, "an amount"))
   }
 
   for (subject, ids) in rule.mentions() {

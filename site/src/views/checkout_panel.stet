@@ -1,6 +1,6 @@
 // The delivery options as a buyer would see them, and under those, why the rest aren't there.
 import icons { Icon }
-import ../rules/blanks { Blanks, Kind }
+import ../rules/blanks { Blanks, Kind, Names }
 import ../rules/catalog { Id }
 import ../rules/checkout { Checkout }
 import ../rules/measures { Money }
@@ -102,7 +102,7 @@ view Remedy(refused: Refused, shipment: Shipment) {
 }
 
 fn remedy_for(refused: Refused, shipment: Shipment) -> (Text, Blanks)? {
-  route = Blanks { kind: :allow, services: [refused.service.id], places: [shipment.destination] }
+  route = Blanks { kind: :allow, services: Names([refused.service.id]), places: Names([shipment.destination]) }
   match refused.refusal {
     :not_allowed => ("Offer", route)
     :no_rates => ("Price", Blanks { ..route, kind: :rates })

@@ -2,7 +2,7 @@
 import icons { Icon }
 import text_search
 import widgets/combobox { MultiSelect, Option }
-import ../rules/blanks { Blanks }
+import ../rules/blanks { Blanks, Names }
 import ../rules/catalog { Id }
 import ../rules/clauses { Subject }
 import ../rules/measures { FloatWeight, Price, Weight, as_float, as_weight }
@@ -14,46 +14,46 @@ pub view ClauseFields(edit blanks: Blanks) {
     :alone => <Picker
       label="Give a box of its own to each"
       subject={:product}
-      ids={edit @blanks.products}
+      names={edit @blanks.products}
     />
     :apart => {
-      <Picker label="Keep" subject={:product} ids={edit @blanks.products}/>
-      <Picker label="apart from" subject={:product} ids={edit @blanks.others}/>
+      <Picker label="Keep" subject={:product} names={edit @blanks.products}/>
+      <Picker label="apart from" subject={:product} names={edit @blanks.others}/>
     }
     :at_most => {
       <label>
         "In one box, put at most" <input inputmode="numeric" value={edit @blanks.count}/>
       </label>
-      <Picker label="of these, counted together" subject={:product} ids={edit @blanks.products}/>
+      <Picker label="of these, counted together" subject={:product} names={edit @blanks.products}/>
     }
     :weight_cap => {
-      <Picker label="Keep parcels for" subject={:destination} ids={edit @blanks.places}/>
+      <Picker label="Keep parcels for" subject={:destination} names={edit @blanks.places}/>
       <label>
         "to this weight or less, with the box"
         <WeightField label="Weight" weight={edit @blanks.limit}/>
       </label>
     }
     :allow => {
-      <Picker label="For" subject={:destination} ids={edit @blanks.places}/>
-      <Picker label="offer" subject={:service} ids={edit @blanks.services}/>
+      <Picker label="For" subject={:destination} names={edit @blanks.places}/>
+      <Picker label="offer" subject={:service} names={edit @blanks.services}/>
     }
     :ban => {
-      <Picker label="Never send" subject={:product} ids={edit @blanks.products}/>
-      <Picker label="by" subject={:service} ids={edit @blanks.services}/>
+      <Picker label="Never send" subject={:product} names={edit @blanks.products}/>
+      <Picker label="by" subject={:service} names={edit @blanks.services}/>
     }
     :rates => {
-      <Picker label="Price" subject={:service} ids={edit @blanks.services}/>
-      <Picker label="to" subject={:destination} ids={edit @blanks.places}/>
+      <Picker label="Price" subject={:service} names={edit @blanks.services}/>
+      <Picker label="to" subject={:destination} names={edit @blanks.places}/>
       <BandRows blanks={edit @blanks}/>
     }
     :surcharge => {
       <label>"Add" <MoneyField label="Amount" amount={edit @blanks.amount}/></label>
-      <Picker label="to each parcel with" subject={:product} ids={edit @blanks.products}/>
-      <Picker label="sent by" subject={:service} ids={edit @blanks.services}/>
+      <Picker label="to each parcel with" subject={:product} names={edit @blanks.products}/>
+      <Picker label="sent by" subject={:service} names={edit @blanks.services}/>
     }
     :free => {
-      <Picker label="Make" subject={:service} ids={edit @blanks.services}/>
-      <Picker label="to" subject={:destination} ids={edit @blanks.places}/>
+      <Picker label="Make" subject={:service} names={edit @blanks.services}/>
+      <Picker label="to" subject={:destination} names={edit @blanks.places}/>
       <label>
         "free on orders of at least" <MoneyField label="Amount" amount={edit @blanks.amount}/>
       </label>
@@ -63,22 +63,20 @@ pub view ClauseFields(edit blanks: Blanks) {
 
 fn option_for(id: Id) -> Option { Option { value: "{id}", label: state.shop.name_of(id) } }
 
-view Picker(label: Str, subject: Subject, edit ids: List<Id>) {
-  var typed = ""
-
+view Picker(label: Str, subject: Subject, edit names: Names) {
   live options = state.shop.ids_of(subject).map(id => option_for(id))
-  live found = @options.filter(option => text_search.contains(option.label, @typed))
+  live found = @options.filter(option => text_search.contains(option.label, @names.typed))
 
   <div class="blank">
     <span aria-hidden="true">{label}</span>
     <MultiSelect
       aria-label={label}
       placeholder="Choose a {subject.name}…"
-      chosen={@ids.map(id => option_for(id))}
+      chosen={@names.picked.map(id => option_for(id))}
       options={@found}
       no_options="There's no other {subject.name} like that in your catalog."
-      on.search={@typed = value}
-      on.change={@ids = value.filter_map(option => option.value.to_int())}
+      on.search={@names.typed = value}
+      on.change={@names.picked = value.filter_map(option => option.value.to_int())}
     />
   </div>
 }
