@@ -2,7 +2,8 @@ import json
 import test_tabs { BrowserTab, css, open_blank_tab, open_tab, role }
 import ../helpers { open_order, options, pick, standings, start_gift, start_order }
 import ../rules/blanks { Kind }
-import ../rules/example { example_shop, town }
+import ../rules/example { example_shop, pan, town }
+import ../rules/orders { Line, Order }
 import ../rules/sentences { sentence }
 
 with test_tabs
@@ -311,4 +312,33 @@ test "no form, new or finished, is saved while any blank holds text, and it quot
     tab.click("Save")
     expect tab.count(css("dialog")) == Int(is_new)
   }
+}
+
+test "a preview lists an order that stays free, if what's waived would change" {
+  var shop = example_shop()
+  shop.orders = [
+    Order { ..shop.orders[2], name: "Pans", lines: [Line { product: pan, quantity: 5 }] },
+  ]
+  tab = open_tab("/")
+  tab.store(:local, "shop", json.encode(shop))
+  tab.click("Edit: Price Standard post to Town and Mainland")
+  tab.type("Price of band 3", "75")
+  tab.type("Price of band 4", "145")
+  expect tab.texts(css(".impact > *")) == ["Pans", "Standard post: you waive $29.00 → $290.00"]
+  tab.click("Save")
+  expect tab.texts(css(".waived")) == ["A clause makes this free, so you waive $290.00."]
+}
+
+test "one preview has both what buyers would pay and what would be waived" {
+  tab = open_tab("/")
+  tab.click("Edit: Price Standard post to Town and Mainland")
+  tab.type("Price of band 4", "20")
+  expect tab.texts(css(".impact > *")) == [
+    "Housewarming",
+    "Standard post: $26.40 → $31.90",
+    "Guest room",
+    "Standard post: $14.50 → $20.00",
+    "Bistro kitchen",
+    "Standard post: you waive $35.40 → $40.90",
+  ]
 }
