@@ -60,27 +60,39 @@ test "a clause is marked just when checking out again without it makes a differe
 
 test "clauses are marked that way in any shop" (sketch: Sketch) { check_marks(sketch.shop()) }
 
-fn prices(checkout: Checkout) -> List<(Id, Int)> {
-  checkout.quotes.offers.map(offer => (offer.service.id, offer.price().units))
+// What the buyer and the shop each pay for each option, in cents.
+fn prices(checkout: Checkout) -> List<(Id, Int, Int)> {
+  checkout.quotes.offers.map(offer => {
+    (offer.service.id, offer.price().units, offer.cost().units - offer.price().units)
+  })
 }
 
-test "a preview lists just the orders whose parcels or prices would change" (sketch: Sketch) {
+fn check_preview(checkouts: [Checkout], proposed: Shop) {
+  found = impacts(checkouts, proposed)
+  for now in checkouts {
+    then = check_out(proposed, now.order)
+    expected: List<Effect> = match (prices(now).is_empty(), prices(then).is_empty()) {
+      (false, true) => [:strands]
+      (true, false) => [:frees]
+      _ if parcels_shown(now) != parcels_shown(then) or prices(now) != prices(then) => [:alters]
+      else => []
+    }
+
+    expect found.filter(it => it.order == now.order.id).map(it => it.effect) == expected
+  }
+}
+
+test "a preview lists just the orders whose parcels, prices or waived amounts would change" (
+  sketch: Sketch,
+  other: Sketch,
+) {
   shop = sketch.shop()
   checkouts = either_way(shop).map(order => check_out(shop, order))
   for i, clause in shop.clauses {
-    var proposed = copy shop
-    proposed.clauses[i].is_on = not clause.is_on
-    found = impacts(checkouts, proposed)
-    for now in checkouts {
-      then = check_out(proposed, now.order)
-      expected: List<Effect> = match (prices(now).is_empty(), prices(then).is_empty()) {
-        (false, true) => [:strands]
-        (true, false) => [:frees]
-        _ if parcels_shown(now) != parcels_shown(then) or prices(now) != prices(then) => [:alters]
-        else => []
-      }
-
-      expect found.filter(it => it.order == now.order.id).map(it => it.effect) == expected
+    for edited in [Clause { ..clause, is_on: not clause.is_on }, other.shop().clauses[i]] {
+      var proposed = copy shop
+      proposed.clauses[i] = edited
+      check_preview(checkouts, proposed)
     }
   }
 }
