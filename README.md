@@ -204,7 +204,8 @@ the shop that's showing as it is. Each damaged save has its own warning.
   limit ("Weight limit"), the service's limits ("Service limit"), a clause about sharing ("Kept
   apart" or "Limit per box"), or the band being tried ("Split for price"). The note is from the
   parcel that got furthest down that list.
-- A clause is marked, and a preview lists an order, if any option's price or parcels would change.
+- A clause is marked, and a preview lists an order, if any option's price, parcels or waived amount
+  would change. For an option that's free both before and after, the preview says what you waive.
   The packing for no service only counts while the order has no option, since only then is it shown.
 - A clause isn't saved while a blank holds text that you haven't picked from its list, other than
   spaces. In place of the preview, the form quotes the first such text.

@@ -100,8 +100,14 @@ fn option_changes(shop: Shop, now: Checkout, then: Checkout) -> List<Text> {
     (was, will_be) = (option_label(shop, before), option_label(shop, after))
     var changes = List<Text>()
     if was != will_be { changes.push("{was} → {will_be}") }
-    if before is some(one) and after is some(other) and one.parcels != other.parcels {
-      changes.push(repacking(one.parcels.size, other.parcels.size))
+    if before is some(one) and after is some(other) {
+      if was == will_be and one.cost() != other.cost() {
+        changes.push("you waive {shop.money(one.cost())} → {shop.money(other.cost())}")
+      }
+
+      if one.parcels != other.parcels {
+        changes.push(repacking(one.parcels.size, other.parcels.size))
+      }
     }
 
     if changes.is_empty() { none } else { some("{service.name}: {changes.join(", ")}") }
