@@ -19,6 +19,10 @@ var texts = query => all(query).map(it => it.textContent);
 var labeled = label => document.querySelector(`[aria-label="${label}"]`);
 var show = name => all(".tile strong").find(it => it.textContent == name).click();
 var options = () => texts(".option :is(.service, .parcel-count, .price)").join(", ");
+var hear = shop => {
+  localStorage.shop = JSON.stringify(shop);
+  dispatchEvent(new StorageEvent("storage", { key: "shop", storageArea: localStorage }));
+};
 var type = (label, text) => {
   labeled(label).value = text;
   for (const name of ["input", "change"]) {
@@ -104,6 +108,25 @@ def add_wholesale(shop):
     shop["orders"].append({"id": 48, "name": "Wholesale", "destination": 32, "lines": lines})
 
 
+def unrelated_edits(shop):
+    """Changes each thing that Wholesale's packing can't depend on, and yields what it was."""
+    for product in shop["products"][:7]:
+        product["weight"] += 1
+        yield f"reweigh {product['name']}"
+    for service in shop["services"][2:]:
+        service["max_weight"] += 1
+        yield f"raise the limit of {service['name']}"
+    for thing in shop["destinations"] + shop["orders"]:
+        thing["name"] += " again"
+        yield f"rename {thing['name']}"
+    for position, clause in enumerate(shop["clauses"][:15]):
+        if position not in (4, 8, 10):  # These offer and price its two services.
+            clause["is_on"] = False
+            yield f"switch off clause {position + 1}"
+    shop["currency"] = "euro"
+    yield "change the currency"
+
+
 def report(name, seconds, limit):
     print(f"{seconds:6.2f} s  {name}", flush=True)
     assert seconds <= limit, f"that should take {limit} s at most"
@@ -138,6 +161,14 @@ def play(tab, address):
          "[texts('.tile strong')[7], options()]", ["Trade", wholesale])
     step("change one of its quantities", 10, "labeled('One fewer Part 7').click()",
          "all('.block').length", 1979)
+
+    # To mark this clause, the page has to pack Wholesale without it too.
+    shop = json.loads(tab.run("localStorage.shop"))
+    shop["clauses"].append({"id": 900, "rule": {"surcharge": [[22], [1001], 2]}})
+    step("add a surcharge on it", 10, f"hear({json.dumps(shop)})", "all('.clause').length", 16)
+    for name in unrelated_edits(shop):
+        step(name, 1, f"hear({json.dumps(shop)})", "all('.block').length", 1979)
+    assert tab.run("options()") == "Courier, 3 parcels, €54.00, Standard post, 4 parcels, €54.00"
 
 
 def main():
