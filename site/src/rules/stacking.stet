@@ -216,7 +216,8 @@ fn update_corners(edit corners: List<Corner>, spot: Spot, taken: [Spot], room: D
     Corner { ..start, z: spot.z_end() },
   ]
   for new in opened {
-    if taken.any(other => other.covers(new)) { continue }
+    is_at_wall = new.x == room.length or new.y == room.width or new.z == room.height
+    if is_at_wall or taken.any(other => other.covers(new)) { continue }
     corners.insert(corners.partition_point(it => it.rank(room) < new.rank(room)), new)
   }
 }
@@ -225,11 +226,6 @@ fn update_corners(edit corners: List<Corner>, spot: Spot, taken: [Spot], room: D
 fn Stack.with_thing(self, size: Dimensions, room: Dimensions) -> Stack? {
   var stack = self
   if stack.add(size, room) { stack } else { none }
-}
-
-// Those of the stacks that have room for one more thing, each with the thing in it.
-pub fn add_to_each(stacks: [Stack], size: Dimensions, room: Dimensions) -> List<Stack> {
-  stacks.filter_map(stack => stack.with_thing(size, room))
 }
 
 // What comes of adding things to an empty box one at a time, in each arrangement that fits them.
@@ -282,19 +278,74 @@ pub proof fn each_fits_alone(room: Dimensions, sizes: [Dimensions]) {
   if sizes.size > 0 { each_fits_alone(room, sizes[..sizes.size - 1]) }
 }
 
+pub fn empty_stacks() -> List<Stack> { Arrangement.all.map(arrangement => Stack { arrangement }) }
+
 // Puts things into an empty box in the order given, and returns each arrangement in which all fit.
 pub fn stack_up(room: Dimensions, sizes: [Dimensions]) -> List<Stack> {
   claim identical(result, stacks_of(room, sizes))
   claim every stack in result { is_stacked(room, sizes, stack.spots) }
   claim if sizes.size == 1 and fits_when_turned(sizes[0], room) { not result.is_empty() }
 
-  var stacks = Arrangement.all.map(arrangement => Stack { arrangement })
+  var stacks = empty_stacks()
   for done, size in sizes {
     invariant identical(stacks, stacks_of(room, sizes[..done]))
     invariant every stack in stacks { is_stacked(room, sizes[..done], stack.spots) }
 
-    stacks = add_to_each(stacks, size, room)
+    stacks = stacks.filter_map(stack => stack.with_thing(size, room))
   }
 
   stacks
+}
+
+// The stack is what its arrangement makes of the first few of these things.
+spec fn is_start_of(stack: Stack, room: Dimensions, sizes: [Dimensions]) -> Bool {
+  stack.spots.size <= sizes.size
+    and stack_of(room, sizes[..stack.spots.size], stack.arrangement) == some(stack)
+}
+
+// One arrangement that fits is enough, so the others can be left unfinished until it doesn't. These
+// stacks have made a start on each that fits.
+pub spec fn are_begun(stacks: [Stack], room: Dimensions, sizes: [Dimensions]) -> Bool {
+  (every stack in stacks { is_start_of(stack, room, sizes) }) and every way: Arrangement {
+    stack_of(room, sizes, way) is none or stacks.any(it => it.arrangement == way)
+  }
+}
+
+// Adds the things that aren't in the stack yet, and returns whether they all fit.
+fn Stack.finish(edit self, room: Dimensions, sizes: [Dimensions]) -> Bool {
+  proved require is_start_of(self, room, sizes)
+  claim stack_of(room, sizes, old @arrangement) == if result { some(self) } else { none }
+
+  for i in @spots.size..sizes.size {
+    if not @add(sizes[i], room) { return false }
+  }
+
+  true
+}
+
+// The stacks for these things and one more, or none if that doesn't fit. It finishes only as many
+// of `stacks` as it has to try.
+pub fn try_one_more(
+  edit stacks: List<Stack>,
+  room: Dimensions,
+  sizes: [Dimensions],
+  size: Dimensions,
+) -> List<Stack>? {
+  proved require are_begun(stacks, room, sizes)
+  claim are_begun(stacks, room, sizes)
+  claim (result is none) == stacks_of(room, sizes + [size]).is_empty()
+  claim if result is some(grown) { are_begun(grown, room, sizes + [size]) }
+
+  var at = 0
+  while at < stacks.size {
+    if not stacks[at].finish(room, sizes) {
+      _ = stacks.remove(at)
+    } else if stacks[at].with_thing(size, room) is some(grown) {
+      return [grown] + stacks[at + 1..]
+    } else {
+      at += 1
+    }
+  }
+
+  none
 }
