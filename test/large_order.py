@@ -120,7 +120,7 @@ def unrelated_edits(shop):
         thing["name"] += " again"
         yield f"rename {thing['name']}"
     for position, clause in enumerate(shop["clauses"][:15]):
-        if position not in (4, 8, 10):  # These offer and price its two services.
+        if position not in (4, 8, 10, 14):  # These offer and price its two services.
             clause["is_on"] = False
             yield f"switch off clause {position + 1}"
     shop["currency"] = "euro"
@@ -168,7 +168,7 @@ def play(tab, address):
     step("add a surcharge on it", 10, f"hear({json.dumps(shop)})", "all('.clause').length", 16)
     for name in unrelated_edits(shop):
         step(name, 1, f"hear({json.dumps(shop)})", "all('.block').length", 1979)
-    assert tab.run("options()") == "Courier, 3 parcels, €54.00, Standard post, 4 parcels, €54.00"
+    assert tab.run("options()") == "Standard post, 4 parcels, Free, Courier, 3 parcels, €54.00"
 
 
 def main():

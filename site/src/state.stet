@@ -6,10 +6,11 @@ import widgets/toasts
 import ./damaged
 import ./rules/catalog { Id }
 import ./rules/changes { Change }
-import ./rules/checkout { check_out }
 import ./rules/example { example_shop }
+import ./rules/memory { Memory }
 import ./rules/orders { Order }
 import ./rules/shop { Shop }
+import ./rules/workings { work_out }
 import ./saving
 
 pub table Screen | title: Str {
@@ -23,22 +24,31 @@ live other_tabs = storage.watch("shop", on.outside_change: catch_up())
 pub var screen = Screen.workbench
 var history = History<Shop>.new(max_steps: 200)
 var chosen_order: Id? = none
+pub var memory = Memory()
 
 pub live shop = saving.shop
 pub live can_undo = @history.can_undo()
 pub live can_redo = @history.can_redo()
-pub live checkouts = @shop.orders.map(order => check_out(@shop, order))
+
+live workings = work_out(@shop, @chosen_order, @memory)
+pub live checkouts = @workings.checkouts
+pub live current = @workings.current
+pub live shaping = @workings.shaping
 
 // Whether the example is showing because the saved shop can't be read.
 pub live is_standing_in = saving.is_unreadable and @shop == example_shop()
 
-// The order that's on the bench. If the chosen one has gone, it's the first.
-pub live current =
-  @checkouts.first_where(it => it.order.id == @chosen_order) else @checkouts.first()
-
 // The proofs stop at `after` and `read_shop`, so this watches what the page does with their
 // answers.
 tested claim @shop.is_sound()
+
+// A live value can't keep anything from one change to the next, so this does it for `workings`.
+task remember_packings {
+  run while @screen == :workbench
+  restart on @shop, @chosen_order
+
+  @memory = @workings.memory
+}
 
 task guard_unsaved_shop {
   run while saving.status != :saved

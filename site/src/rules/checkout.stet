@@ -2,13 +2,14 @@
 import ./catalog { Id, Product, Service }
 import ./clauses { Rule }
 import ./measures { Kilograms, Money }
+import ./memory { Memory }
 import ./no_worse {
   is_no_dearer, is_still_offered, costs_no_more, one_box_costs_no_more, would_carry,
 }
 import ./orders { Line, Order, quantity_of }
 import ./packing {
   Packing, accounted_for, contents, could_go_alone, first_fit, heaviest_first, is_in_smallest_box,
-  is_lawful, is_made_from, pack, smallest_first,
+  is_lawful, is_made_from, smallest_first,
 }
 import ./quotes {
   Offer, Quotes, Shipment, answers_for, bills_each_parcel, can_deliver, earns_free_delivery,
@@ -95,6 +96,12 @@ pub fn cap_for(rules: [Rule], destination: Id) -> Kilograms? {
 }
 
 pub fn check_out(shop: Shop, order: Order) -> Checkout {
+  var memory = Memory()
+  check_out_with(shop, order, edit memory)
+}
+
+// The same, but it doesn't work out again the packings that are in `memory`.
+pub fn check_out_with(shop: Shop, order: Order, edit memory: Memory) -> Checkout {
   spec in_force = shop.rules()
   spec cap = cap_for(in_force, order.destination)
 
@@ -215,7 +222,7 @@ pub fn check_out(shop: Shop, order: Order) -> Checkout {
   }
 
   var stacker = Stacker()
-  packing = pack(shipment.units, shipment.cartons, rules, shipment.cap, none, edit stacker)
+  packing = memory.pack(shipment.units, shipment.cartons, rules, shipment.cap, edit stacker)
   is_packed = packing.unshippable.is_empty() and not packing.parcels.is_empty()
   prove if packing.unshippable.first() is some(unit) {
     shipment.units.has(unit) and not could_go_alone(unit, shipment.cartons, shipment.cap)
@@ -223,7 +230,7 @@ pub fn check_out(shop: Shop, order: Order) -> Checkout {
 
   prove is_packed == is_shippable(shipment)
   quotes = if is_packed {
-    quote_all(shop.services, shipment, rules, edit stacker)
+    quote_all(shop.services, shipment, rules, edit stacker, edit memory)
   } else {
     Quotes {}
   }

@@ -1,7 +1,8 @@
 // What difference a clause makes, and what a change would do.
 import ./catalog { Id }
-import ./checkout { Checkout, check_out }
+import ./checkout { Checkout, check_out_with }
 import ./clauses { Clause, Rule }
+import ./memory { Memory }
 import ./orders { Order }
 import ./quotes { Offer, bands_in, quote_all }
 import ./reasons { price_label }
@@ -11,16 +12,24 @@ import ./stacker { Stacker }
 
 // The clauses without which one of an order's options would be different, or if it has none, the
 // parcels that are shown in their place.
-pub fn shaping_clauses(shop: Shop, checkout: Checkout) -> List<Id> {
+pub fn shaping_clauses(shop: Shop, checkout: Checkout, edit memory: Memory) -> List<Id> {
   var stacker = Stacker()
-  shop.clauses.filter(clause => shapes(shop, clause, checkout, edit stacker)).map(it => it.id)
+  shop.clauses
+    .filter(clause => shapes(shop, clause, checkout, edit stacker, edit memory))
+    .map(it => it.id)
 }
 
-fn shapes(shop: Shop, clause: Clause, checkout: Checkout, edit stacker: Stacker) -> Bool {
+fn shapes(
+  shop: Shop,
+  clause: Clause,
+  checkout: Checkout,
+  edit stacker: Stacker,
+  edit memory: Memory,
+) -> Bool {
   if not (clause.is_on and is_about(clause.rule, checkout.order)) { return false }
   rest = shop.without(clause.id)
   if topic_of(clause.rule) == :packing {
-    then = check_out(rest, checkout.order)
+    then = check_out_with(rest, checkout.order, edit memory)
     return then.quotes.offers != checkout.quotes.offers
       or not packing_changes(checkout, then).is_empty()
   }
@@ -29,7 +38,7 @@ fn shapes(shop: Shop, clause: Clause, checkout: Checkout, edit stacker: Stacker)
   named =
     shop.services.filter(service => clause.rule.mentions().any(((_, ids)) => ids.has(service.id)))
   checkout.packing.unshippable.is_empty()
-    and quote_all(named, checkout.shipment, rest.rules(), edit stacker).offers
+    and quote_all(named, checkout.shipment, rest.rules(), edit stacker, edit memory).offers
       != checkout.quotes.offers.filter(offer => named.has(offer.service))
 }
 
@@ -64,10 +73,10 @@ pub type Effect = strands | frees | alters
 pub data Impact { key order: Id, name: Text, effect: Effect, details: List<Text> }
 
 // The orders that would come out differently if the shop's clauses were those of `proposed`.
-pub fn impacts(checkouts: [Checkout], proposed: Shop) -> List<Impact> {
+pub fn impacts(checkouts: [Checkout], proposed: Shop, take memory: Memory) -> List<Impact> {
   var found = List<Impact>()
   for now in checkouts {
-    then = check_out(proposed, now.order)
+    then = check_out_with(proposed, now.order, edit memory)
     details = packing_changes(now, then) + option_changes(proposed, now, then)
     if details.is_empty() { continue }
     effect: Effect = match (now.standing(), then.standing()) {

@@ -1,3 +1,4 @@
+import ./checkout { check_out }
 import ./example { air, bike, candle, example_shop, mug, overseas, pan, post, town }
 import ./parcels { Parcel }
 import ./sketches { Sketch }
@@ -5,7 +6,8 @@ import ./sketches { Sketch }
 fn impacts_of(rule: Rule, take shop: Shop = example_shop()) -> List<Text> {
   checkouts = shop.orders.map(order => check_out(shop, order))
   shop.clauses.push(Clause { id: 900, rule })
-  impacts(checkouts, shop).map(it => "{it.effect.name} {it.name}. {it.details.join(". ")}")
+  impacts(checkouts, shop, Memory())
+    .map(it => "{it.effect.name} {it.name}. {it.details.join(". ")}")
 }
 
 test "a clause can free an order, strand one, change its price or do nothing" {
@@ -18,12 +20,17 @@ test "a clause can free an order, strand one, change its price or do nothing" {
   expect impacts_of(:ban([bike], [pan])).is_empty()
 }
 
+fn marks(shop: Shop, checkout: Checkout) -> List<Id> {
+  var memory = Memory()
+  shaping_clauses(shop, checkout, edit memory)
+}
+
 test "a clause that only changes the packing for no service changes nothing that's shown" {
   var shop = example_shop()
   clause = Clause { id: 900, rule: :weight_cap([overseas], 5) }
   expect impacts_of(clause.rule).is_empty()
   shop.clauses.push(clause)
-  expect not shaping_clauses(shop, check_out(shop, shop.orders[5])).has(clause.id)
+  expect not marks(shop, check_out(shop, shop.orders[5])).has(clause.id)
 }
 
 test "an order that would be stranded is listed first" {
@@ -45,7 +52,7 @@ fn either_way(shop: Shop) -> List<Order> {
 fn check_marks(shop: Shop) {
   for order in either_way(shop) + [Order { ..shop.orders[0], lines: [] }] {
     now = check_out(shop, order)
-    marked = shaping_clauses(shop, now)
+    marked = marks(shop, now)
     for clause in shop.clauses {
       then = check_out(shop.without(clause.id), order)
       differs = parcels_shown(now) != parcels_shown(then) or now.quotes.offers != then.quotes.offers
@@ -68,7 +75,7 @@ fn prices(checkout: Checkout) -> List<(Id, Int, Int)> {
 }
 
 fn check_preview(checkouts: [Checkout], proposed: Shop) {
-  found = impacts(checkouts, proposed)
+  found = impacts(checkouts, proposed, Memory())
   for now in checkouts {
     then = check_out(proposed, now.order)
     expected: List<Effect> = match (prices(now).is_empty(), prices(then).is_empty()) {

@@ -124,6 +124,23 @@ pub spec fn first_fit(
 
 pub spec fn contents(parcels: [Parcel]) -> [[Product]] { parcels.map(parcel => parcel.units[..]) }
 
+// All that `pack` promises when it packs for no service.
+pub spec fn is_packing_of(
+  packing: Packing,
+  units: [Product],
+  cartons: [Carton],
+  rules: [Rule],
+  cap: Kilograms?,
+) -> Bool {
+  (every product: Id { accounted_for(packing, product) == units.count(unit => unit.id == product) })
+    and contents(packing.parcels) == first_fit(units, cartons, rules, cap, none)
+    and (every parcel in packing.parcels {
+      is_made_from(parcel, units, cartons) and is_lawful(parcel, rules, cap) and is_in_first_box(parcel, cartons, cap)
+    })
+    and (every unit in packing.unshippable { units.has(unit) and not could_go_alone(unit, cartons, cap) })
+    and if packing.unshippable.is_empty() { every unit in units { could_go_alone(unit, cartons, cap) } } else { true }
+}
+
 // Takes the units in turn, and puts each in the first parcel that may and can take it, or else in a
 // new one. Each parcel gets the first of the boxes that its units stack into.
 pub fn pack(

@@ -4,10 +4,11 @@ import ./billing {
   is_within_limits,
 }
 import ./catalog { Carton, Id, Product, Service }
-import ./cheapest { Attempt, bill, cheapest, is_best, takes_each }
+import ./cheapest { Attempt, bill, is_best, takes_each }
 import ./clauses { Band, Rule }
 import ./limits { Limits, limits_for }
 import ./measures { Kilograms, Money }
+import ./memory { Memory }
 import ./packing { could_go_alone, is_lawful, is_made_from, obeys, pack_as_one }
 import ./parcels { Parcel, box_up, could_hold, is_in_first_box, takes }
 import ./stacker { Stacker }
@@ -240,7 +241,13 @@ pub spec fn is_true_refusal(
   }
 }
 
-fn quote(service: Service, shipment: Shipment, rules: [Rule], edit stacker: Stacker) -> Offer {
+fn quote(
+  service: Service,
+  shipment: Shipment,
+  rules: [Rule],
+  edit stacker: Stacker,
+  edit memory: Memory,
+) -> Offer {
   proved require is_shippable(shipment)
   claim succeeds == can_deliver(service, shipment, rules)
   claim if succeeds {
@@ -272,7 +279,7 @@ fn quote(service: Service, shipment: Shipment, rules: [Rule], edit stacker: Stac
 
   // The shop pays the carrier even when the buyer doesn't, so free delivery is packed the same way.
   Attempt { parcels, charges, .. } =
-    cheapest(service, bands, shipment.units, limits, rules, edit stacker)
+    memory.cheapest(service, bands, shipment.units, limits, rules, edit stacker)
   Offer { service, parcels, charges, is_free }
 }
 
@@ -340,6 +347,7 @@ pub fn quote_all(
   shipment: Shipment,
   rules: [Rule],
   edit stacker: Stacker,
+  edit memory: Memory,
 ) -> Quotes {
   proved require is_shippable(shipment)
   claim answers_for(result, services)
@@ -362,7 +370,7 @@ pub fn quote_all(
 
   var offers = List<Offer>(), refused = List<Refused>()
   for service in services {
-    offers.push(quote(service, shipment, rules, edit stacker) catch refusal {
+    offers.push(quote(service, shipment, rules, edit stacker, edit memory) catch refusal {
       refused.push(Refused { service, refusal })
       continue
     })

@@ -33,13 +33,13 @@ fn shipment_of(units: [Product]) -> Shipment {
 }
 
 fn ask(service: Service, shipment: Shipment, rules: [Rule]) -> Offer {
-  var stacker = Stacker()
-  quote(service, shipment, rules, edit stacker)
+  var stacker = Stacker(), memory = Memory()
+  quote(service, shipment, rules, edit stacker, edit memory)
 }
 
 fn ask_both(shipment: Shipment, rules: [Rule]) -> Quotes {
-  var stacker = Stacker()
-  quote_all([post, van], shipment, rules, edit stacker)
+  var stacker = Stacker(), memory = Memory()
+  quote_all([post, van], shipment, rules, edit stacker, edit memory)
 }
 
 fn post_price(units: [Product], first_rules: List<Rule> = []) -> Money {

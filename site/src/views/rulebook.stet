@@ -5,7 +5,6 @@ import widgets/menus
 import ../rules/blanks { Blanks, Kind }
 import ../rules/catalog { Id }
 import ../rules/clauses { Clause, Rule }
-import ../rules/influence { shaping_clauses }
 import ../rules/measures { kg }
 import ../rules/sentences { Topic, pieces, sentence, separator, topic_of }
 import ../state
@@ -13,9 +12,6 @@ import ./clause_editor { edit_clause, write_clause }
 import ./controls { IconButton }
 import ./overruled { Overruled }
 import ./pictures { Swatch }
-
-// The clauses that affect the order on the bench.
-live shaping = state.current.map(checkout => shaping_clauses(state.shop, checkout)) else []
 
 pub view Rulebook() {
   <section id="clauses" class="rulebook" aria-label="Clauses" tabindex="-1">
@@ -77,7 +73,7 @@ view AddMenu(topic: Topic) {
 }
 
 view ClauseCard(clause: Clause, text: Str) {
-  live is_shaping = @shaping.has(clause.id)
+  live is_shaping = state.shaping.has(clause.id)
 
   <div class="clause" class.shaping={@is_shaping} class.off={not clause.is_on}>
     <input

@@ -1,0 +1,85 @@
+// Remembers packings from one change of the shop to the next, since a large order takes seconds to
+// pack. Each is kept under all that it depends on, so none can go out of date.
+import ./bearing { rules_for, is_best_under_all, is_packing_under_all }
+import ./catalog { Carton, Product, Service }
+import ./cheapest { Attempt, cheapest, is_best, takes_each }
+import ./clauses { Band, Rule }
+import ./limits { Limits, keeps_to }
+import ./measures { Kilograms }
+import ./packing { Packing, is_packing_of, pack }
+import ./stacker { Stacker }
+
+data ForNoService {
+  units: List<Product>,
+  cartons: List<Carton>,
+  rules: List<Rule>,
+  cap: Kilograms?,
+}
+
+data ForService {
+  service: Service,
+  bands: List<Band>,
+  units: List<Product>,
+  limits: Limits,
+  rules: List<Rule>,
+}
+
+type Answers {
+  packings: Map<ForNoService, Packing> = Map(),
+  attempts: Map<ForService, Attempt> = Map(),
+}
+  claim every job, packing in @packings {
+    is_packing_of(packing, job.units, job.cartons, job.rules, job.cap)
+  }
+  claim every job, best in @attempts {
+    is_best(best, job.service, job.bands, job.units, job.limits, job.rules)
+  }
+
+pub type Memory { older: Answers = Answers {}, used: Answers = Answers {} }
+
+pub fn Memory.new() -> Memory { Memory {} }
+
+// The memory to start the next change with. It forgets whatever this one hasn't used.
+pub fn Memory.next(self) -> Memory { Memory { older: @used } }
+
+// Packs the units for no service.
+pub fn Memory.pack(
+  edit self,
+  units: [Product],
+  cartons: [Carton],
+  rules: [Rule],
+  cap: Kilograms?,
+  edit stacker: Stacker,
+) -> Packing {
+  claim is_packing_of(result, units, cartons, rules, cap)
+
+  job = ForNoService { units, cartons, rules: rules_for(units, none, rules), cap }
+  packing = copy (@used.packings.get(job)
+    else @older.packings.get(job)
+    else pack(units, cartons, job.rules, cap, none, edit stacker))
+  proof is_packing_under_all(packing, units, cartons, rules, cap)
+  @used.packings[job] = packing
+  packing
+}
+
+pub fn Memory.cheapest(
+  edit self,
+  service: Service,
+  bands: [Band],
+  units: [Product],
+  limits: Limits,
+  rules: [Rule],
+  edit stacker: Stacker,
+) -> Attempt {
+  proved require keeps_to(limits, service, bands) and takes_each(service, units, limits, rules)
+  proved require not bands.is_empty()
+  claim is_best(result, service, bands, units, limits, rules)
+
+  job = ForService { service, bands, units, limits, rules: rules_for(units, service.id, rules) }
+  best = copy (@used.attempts.get(job)
+    else @older.attempts.get(job)
+    else cheapest(service, bands, units, limits, job.rules, edit stacker))
+  proof is_best_under_all(best, service, bands, units, limits, rules)
+  @used.attempts[job] = best
+  best
+}
