@@ -2,8 +2,11 @@
 // half the volume of a 40 cm cube and still don't fit in one.
 import ./measures { Dimensions }
 
+// How far into a box something is, in centimeters. With a range, its sums need no guards.
+pub type Offset = Int where 0 <= it <= 500
+
 // The space that one thing takes up. x runs along the box's length, y along its width and z upward.
-pub data Spot { x: Int, y: Int, z: Int, size: Dimensions }
+pub data Spot { x: Offset, y: Offset, z: Offset, size: Dimensions }
 
 pub fn Spot.x_end(self) -> Int { @x + @size.length }
 pub fn Spot.y_end(self) -> Int { @y + @size.width }
@@ -99,7 +102,7 @@ pub proof fn stacked_things_really_fit(
 
 // A place worth trying, beside or on top of what's already in the box. Units of one product come
 // one after another, so remembering the last size that didn't fit saves most of the search.
-data Corner { x: Int, y: Int, z: Int, misfit: Dimensions? = none }
+data Corner { x: Offset, y: Offset, z: Offset, misfit: Dimensions? = none }
 
 fn Corner.rank(self, room: Dimensions) -> (Int, (Int, Int)) { (@z, across_and_along(room, @x, @y)) }
 
