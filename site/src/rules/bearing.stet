@@ -1,11 +1,13 @@
 // Which rules bear on a packing. It's proved here that the rest make no difference to it.
-import ./billing { cents_due }
+import ./billing { accepts, cents_due, surcharges_due }
 import ./catalog { Carton, Id, Product, Service }
-import ./cheapest { Attempt, is_best }
+import ./cheapest { Attempt, cents_for, cents_for_group, groups_for, is_attempt_at, is_best }
 import ./clauses { Band, Rule }
 import ./limits { Limits }
 import ./measures { Kilograms }
-import ./packing { Packing, is_packing_of }
+import ./packing { Packing, can_join, first_fit, is_lawful, is_packing_of, obeys }
+import ./parcels { Parcel }
+import ./splitting { Split }
 
 fn names_any(products: [Id], units: [Product]) -> Bool { units.any(unit => products.has(unit.id)) }
 
@@ -25,6 +27,120 @@ pub fn rules_for(units: [Product], service: Id?, rules: [Rule]) -> List<Rule> {
   rules.filter(rule => bears_on(rule, units, service))
 }
 
+spec fn is_among(group: [Product], units: [Product]) -> Bool {
+  every unit in group { units.has(unit) }
+}
+
+proof fn obeys_the_rest(group: [Product], units: [Product], service: Id?, rules: [Rule]) {
+  require is_among(group, units)
+  claim (every rule in rules_for(units, service, rules) { obeys(group, rule) })
+    == every rule in rules { obeys(group, rule) }
+
+  prove every rule in rules { bears_on(rule, units, service) or obeys(group, rule) }
+}
+
+proof fn groups_alike(
+  queue: [Product],
+  units: [Product],
+  service: Id?,
+  cartons: [Carton],
+  rules: [Rule],
+  cap: Kilograms?,
+  split: Split?,
+) {
+  spec groups = first_fit(queue, cartons, rules, cap, split)
+  spec fewer = rules_for(units, service, rules)
+
+  require is_among(queue, units)
+
+  claim first_fit(queue, cartons, fewer, cap, split) == groups
+  claim every group in groups { is_among(group, units) }
+
+  if queue.last() is some(unit) {
+    groups_alike(queue[..queue.size - 1], units, service, cartons, rules, cap, split)
+    prove every group in first_fit(queue[..queue.size - 1], cartons, rules, cap, split) {
+      can_join(group, unit, cartons, fewer, cap, split)
+        == can_join(group, unit, cartons, rules, cap, split)
+    } by {
+      obeys_the_rest(group + [unit], units, service, rules)
+    }
+  }
+}
+
+proof fn surcharges_alike(group: [Product], units: [Product], service: Id, rules: [Rule]) {
+  require is_among(group, units)
+  claim surcharges_due(service, group, rules_for(units, service, rules))
+    == surcharges_due(service, group, rules)
+
+  if rules.size > 0 {
+    surcharges_alike(group, units, service, rules[..rules.size - 1])
+  }
+}
+
+proof fn costs_alike(split: Split, units: [Product], limits: Limits, rules: [Rule]) {
+  spec fewer = rules_for(units, split.service.id, rules)
+  claim cents_for(split, units, limits, fewer) == cents_for(split, units, limits, rules)
+
+  groups_alike(units, units, split.service.id, limits.cartons, rules, limits.cap, split)
+  prove every group in groups_for(split, units, limits, rules) {
+    cents_for_group(group, split.service, split.bands, limits, fewer)
+      == cents_for_group(group, split.service, split.bands, limits, rules)
+  } by {
+    surcharges_alike(group, units, split.service.id, rules)
+  }
+}
+
+spec fn fares_alike(
+  parcel: Parcel,
+  service: Service,
+  bands: [Band],
+  fewer: [Rule],
+  rules: [Rule],
+) -> Bool {
+  held = parcel.units
+  (every rule in fewer { obeys(held, rule) }) == (every rule in rules { obeys(held, rule) })
+    and accepts(service, parcel, bands, fewer) == accepts(service, parcel, bands, rules)
+    and surcharges_due(service.id, held, fewer) == surcharges_due(service.id, held, rules)
+    and cents_due(parcel.carton, held, service, bands, fewer)
+      == cents_due(parcel.carton, held, service, bands, rules)
+}
+
+proof fn parcel_fares_alike(
+  parcel: Parcel,
+  units: [Product],
+  service: Service,
+  bands: [Band],
+  rules: [Rule],
+) {
+  require is_among(parcel.units, units)
+  claim fares_alike(parcel, service, bands, rules_for(units, service.id, rules), rules)
+
+  obeys_the_rest(parcel.units, units, service.id, rules)
+  surcharges_alike(parcel.units, units, service.id, rules)
+}
+
+proof fn is_attempt_under_all(
+  attempt: Attempt,
+  split: Split,
+  units: [Product],
+  limits: Limits,
+  rules: [Rule],
+) {
+  spec fewer = rules_for(units, split.service.id, rules)
+  claim if is_attempt_at(attempt, split, units, limits, fewer) {
+    is_attempt_at(attempt, split, units, limits, rules)
+  }
+
+  groups_alike(units, units, split.service.id, limits.cartons, rules, limits.cap, split)
+  prove every parcel in attempt.parcels {
+    if is_among(parcel.units, units) {
+      fares_alike(parcel, split.service, split.bands, fewer, rules)
+    }
+  } by {
+    parcel_fares_alike(parcel, units, split.service, split.bands, rules)
+  }
+}
+
 pub proof fn is_packing_under_all(
   packing: Packing,
   units: [Product],
@@ -34,6 +150,11 @@ pub proof fn is_packing_under_all(
 ) {
   require is_packing_of(packing, units, cartons, rules_for(units, none, rules), cap)
   claim is_packing_of(packing, units, cartons, rules, cap)
+
+  groups_alike(units, units, none, cartons, rules, cap, none)
+  prove every parcel in packing.parcels { is_lawful(parcel, rules, cap) } by {
+    obeys_the_rest(parcel.units, units, none, rules)
+  }
 }
 
 pub proof fn is_best_under_all(
@@ -46,4 +167,13 @@ pub proof fn is_best_under_all(
 ) {
   require is_best(best, service, bands, units, limits, rules_for(units, service.id, rules))
   claim is_best(best, service, bands, units, limits, rules)
+
+  is_attempt_under_all(best, Split { service, bands, tried: best.tried }, units, limits, rules)
+  prove every tried in bands {
+    split = Split { service, bands, tried }
+    cents_for(split, units, limits, rules_for(units, service.id, rules))
+      == cents_for(split, units, limits, rules)
+  } by {
+    costs_alike(Split { service, bands, tried }, units, limits, rules)
+  }
 }

@@ -78,7 +78,7 @@ pub data Charge { bulk: Kilograms, billed: Kilograms, band: Band, surcharge: Mon
 pub fn Charge.total(self) -> Money { @band.price + @surcharge }
 
 // In cents. Each clause counts once, however many of its products the parcel holds.
-spec fn surcharges_due(service: Id, units: [Product], rules: [Rule]) -> Int {
+pub spec fn surcharges_due(service: Id, units: [Product], rules: [Rule]) -> Int {
   rules.sum(rule => match rule {
     :surcharge(services, products, amount)
       if services.has(service) and units.any(unit => products.has(unit.id)) => amount.units

@@ -132,13 +132,23 @@ pub spec fn is_packing_of(
   rules: [Rule],
   cap: Kilograms?,
 ) -> Bool {
-  (every product: Id { accounted_for(packing, product) == units.count(unit => unit.id == product) })
+  (every product: Id {
+    accounted_for(packing, product) == units.count(unit => unit.id == product)
+  })
     and contents(packing.parcels) == first_fit(units, cartons, rules, cap, none)
     and (every parcel in packing.parcels {
-      is_made_from(parcel, units, cartons) and is_lawful(parcel, rules, cap) and is_in_first_box(parcel, cartons, cap)
+      is_made_from(parcel, units, cartons)
+        and is_lawful(parcel, rules, cap)
+        and is_in_first_box(parcel, cartons, cap)
     })
-    and (every unit in packing.unshippable { units.has(unit) and not could_go_alone(unit, cartons, cap) })
-    and if packing.unshippable.is_empty() { every unit in units { could_go_alone(unit, cartons, cap) } } else { true }
+    and (every unit in packing.unshippable {
+      units.has(unit) and not could_go_alone(unit, cartons, cap)
+    })
+    and if packing.unshippable.is_empty() {
+      every unit in units { could_go_alone(unit, cartons, cap) }
+    } else {
+      true
+    }
 }
 
 // Takes the units in turn, and puts each in the first parcel that may and can take it, or else in a

@@ -8,7 +8,7 @@ data Run { size: Dimensions, count: Size }
 data Load { room: Dimensions, runs: List<Run> }
 
 spec fn sizes_in(runs: [Run]) -> [Dimensions] {
-  runs.flat_map(run => List.filled(run.count, run.size))
+  runs.flat_map(run => range_list(0, run.count).map(_ => run.size))
 }
 
 fn Load.new(room: Dimensions, sizes: [Dimensions]) -> Load {
@@ -16,7 +16,12 @@ fn Load.new(room: Dimensions, sizes: [Dimensions]) -> Load {
 
   var runs = List<Run>(), start = 0
   for i, size in sizes {
+    invariant 0 <= start <= i and sizes_in(runs) == sizes[..start]
+    invariant start == i or i < sizes.size
+    invariant every at in start..i { sizes[at] == sizes[i] }
+
     if i + 1 == sizes.size or sizes[i + 1] != size {
+      prove sizes[start..i + 1] == range_list(0, i + 1 - start).map(_ => size)
       runs.push(Run { size, count: i + 1 - start })
       start = i + 1
     }
@@ -32,6 +37,10 @@ pub type Stacker { answers: Map<Load, Bool> = Map(), stacks: Map<Load, List<Stac
     fits == not stacks_of(load.room, sizes_in(load.runs)).is_empty()
   }
   claim every load, kept in @stacks { are_begun(kept, load.room, sizes_in(load.runs)) }
+  claim every load, fits in @answers {
+    sizes = sizes_in(load.runs)
+    fits or sizes.size != 1 or not fits_when_turned(sizes[0], load.room)
+  }
 
 pub fn Stacker.new() -> Stacker { Stacker {} }
 

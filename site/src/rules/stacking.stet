@@ -314,12 +314,30 @@ pub spec fn are_begun(stacks: [Stack], room: Dimensions, sizes: [Dimensions]) ->
   }
 }
 
+proof fn stays_stuck(room: Dimensions, sizes: [Dimensions], count: Int, way: Arrangement) {
+  require 0 <= count <= sizes.size
+  claim if stack_of(room, sizes[..count], way) is none { stack_of(room, sizes, way) is none }
+
+  if count < sizes.size { stays_stuck(room, sizes[..sizes.size - 1], count, way) }
+}
+
+proof fn holds_each(room: Dimensions, sizes: [Dimensions], way: Arrangement) {
+  claim if stack_of(room, sizes, way) is some(stack) {
+    stack.arrangement == way and stack.spots.size == sizes.size
+  }
+
+  if sizes.size > 0 { holds_each(room, sizes[..sizes.size - 1], way) }
+}
+
 // Adds the things that aren't in the stack yet, and returns whether they all fit.
 fn Stack.finish(edit self, room: Dimensions, sizes: [Dimensions]) -> Bool {
   proved require is_start_of(self, room, sizes)
   claim stack_of(room, sizes, old @arrangement) == if result { some(self) } else { none }
 
   for i in @spots.size..sizes.size {
+    invariant stack_of(room, sizes[..i], old @arrangement) == some(self)
+
+    proof stays_stuck(room, sizes, i + 1, old @arrangement)
     if not @add(sizes[i], room) { return false }
   }
 
@@ -337,10 +355,24 @@ pub fn try_one_more(
   proved require are_begun(stacks, room, sizes)
   claim are_begun(stacks, room, sizes)
   claim (result is none) == stacks_of(room, sizes + [size]).is_empty()
+  claim if sizes.is_empty() and fits_when_turned(size, room) { result is not none }
   claim if result is some(grown) { are_begun(grown, room, sizes + [size]) }
+
+  proof no_arrangement_is_missed(room, sizes + [size])
 
   var at = 0
   while at < stacks.size {
+    invariant 0 <= at <= stacks.size and are_begun(stacks, room, sizes)
+    invariant every i in 0..at {
+      stack_of(room, sizes + [size], stacks[i].arrangement) is none
+    }
+
+    invariant if sizes.is_empty() and fits_when_turned(size, room) {
+      every i in 0..at { stacks[i].arrangement != :mixed }
+    }
+
+    proof holds_each(room, sizes, stacks[at].arrangement)
+    proof holds_each(room, sizes + [size], stacks[at].arrangement)
     if not stacks[at].finish(room, sizes) {
       _ = stacks.remove(at)
     } else if stacks[at].with_thing(size, room) is some(grown) {

@@ -6,7 +6,12 @@ import ./memory { Memory }
 import ./shop { Shop }
 
 // `current` is the order that's on the bench, and `shaping` has the clauses that affect it.
-pub data Workings { checkouts: List<Checkout>, current: Checkout?, shaping: List<Id>, memory: Memory }
+pub data Workings {
+  checkouts: List<Checkout>,
+  current: Checkout?,
+  shaping: List<Id>,
+  memory: Memory,
+}
 
 // If the chosen order has gone, the first is on the bench.
 pub fn work_out(shop: Shop, chosen: Id?, last_time: Memory) -> Workings {

@@ -102,7 +102,12 @@ view Remedy(refused: Refused, shipment: Shipment) {
 }
 
 fn remedy_for(refused: Refused, shipment: Shipment) -> (Text, Blanks)? {
-  route = Blanks { kind: :allow, services: Names([refused.service.id]), places: Names([shipment.destination]) }
+  route = Blanks {
+    kind: :allow,
+    services: Names([refused.service.id]),
+    places: Names([shipment.destination]),
+  }
+
   match refused.refusal {
     :not_allowed => ("Offer", route)
     :no_rates => ("Price", Blanks { ..route, kind: :rates })

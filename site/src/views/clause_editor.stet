@@ -78,8 +78,8 @@ view ClauseForm(id: Id, start: Blanks, on.close) {
 }
 
 view Preview(clause: Clause) {
-  live found =
-    changes.after(state.shop, :clause(clause)).map(shop => impacts(state.checkouts, shop, state.memory))
+  live found = changes.after(state.shop, :clause(clause))
+    .map(shop => impacts(state.checkouts, shop, state.memory))
 
   if not clause.is_on {
     <small class="warning">"This clause is switched off."</small>
