@@ -5,6 +5,7 @@ import ./clauses { Band, Rule }
 import ./limits { Limits, keeps_to }
 import ./packing { contents, could_go_alone, first_fit, is_lawful, is_made_from, pack }
 import ./parcels { Parcel, is_in_first_box, takes }
+import ./repeats { no_packing_is_missed, worth_trying }
 import ./splitting { Split }
 import ./stacker { Stacker }
 
@@ -153,12 +154,13 @@ pub fn cheapest(
   proved require not bands.is_empty()
   claim is_best(result, service, bands, units, limits, rules)
 
+  tries = worth_trying(service, bands, limits)
   var attempts = List<Attempt>()
-  for done, tried in bands {
+  for done, tried in tries {
     invariant attempts.size == done
     invariant every i, it in attempts {
-      split = Split { service, bands, tried: bands[i] }
-      it.tried == bands[i]
+      split = Split { service, bands, tried: tries[i] }
+      it.tried == tries[i]
         and is_attempt_at(it, split, units, limits, rules)
         and cents_in(it.charges) == cents_for(split, units, limits, rules)
     }
@@ -166,6 +168,16 @@ pub fn cheapest(
     attempts.push(
       attempt(Split { service, bands: copy bands, tried }, units, limits, rules, edit stacker)
     )
+  }
+
+  prove every band in bands {
+    any tried in tries {
+      band.up_to <= tried.up_to
+        and cents_for(Split { service, bands, tried: band }, units, limits, rules)
+          == cents_for(Split { service, bands, tried }, units, limits, rules)
+    }
+  } by {
+    no_packing_is_missed(Split { service, bands, tried: band }, units, limits, rules)
   }
 
   attempts.min_by(it => it.rank()) else panic("there's a band")
