@@ -35,8 +35,6 @@ proof fn obeys_the_rest(group: [Product], units: [Product], service: Id?, rules:
   require is_among(group, units)
   claim (every rule in rules_for(units, service, rules) { obeys(group, rule) })
     == every rule in rules { obeys(group, rule) }
-
-  prove every rule in rules { bears_on(rule, units, service) or obeys(group, rule) }
 }
 
 proof fn groups_alike(

@@ -158,6 +158,8 @@ pub fn cheapest(
   var attempts = List<Attempt>()
   for done, tried in tries {
     invariant attempts.size == done
+
+    // Each attempt is its own band's packing, at its true cost.
     invariant every i, it in attempts {
       split = Split { service, bands, tried: tries[i] }
       it.tried == tries[i]

@@ -283,4 +283,12 @@ pub proof fn ticking_keeps_the_services(shop: Shop, order: Order, service: Servi
         == unticked.quotes.offers.any(it => it.service == service)
     }
   }
+
+  // Neither of the things that decide it reads the tick.
+  prove every shipment: Shipment {
+    unticked = Shipment { ..shipment, wants_one_box: false }
+    is_shippable(shipment) == is_shippable(unticked)
+      and can_deliver(service, shipment, shop.rules())
+        == can_deliver(service, unticked, shop.rules())
+  }
 }

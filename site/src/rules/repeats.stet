@@ -32,6 +32,8 @@ proof fn climbs_alike(
     == climbs(Split { ..split, tried: heavier }, group, unit, limits.cartons, limits.cap)
 
   billed = billed_grams(group + [unit], limits.cartons, limits.cap, split.service)
+
+  // So a unit that takes a parcel past the one band takes it past the other.
   prove billed <= split.tried.up_to.units or heavier.up_to.units < billed
 }
 
@@ -55,6 +57,7 @@ proof fn packs_alike(split: Split, heavier: Band, queue: [Product], limits: Limi
       can_join(group, unit, limits.cartons, rules, limits.cap, split)
         == can_join(group, unit, limits.cartons, rules, limits.cap, other)
     } by {
+      // The band being tried only matters to whether the parcel climbs.
       climbs_alike(split, heavier, group, unit, limits)
     }
   }

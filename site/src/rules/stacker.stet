@@ -17,11 +17,9 @@ fn Load.new(room: Dimensions, sizes: [Dimensions]) -> Load {
   var runs = List<Run>(), start = 0
   for i, size in sizes {
     invariant 0 <= start <= i and sizes_in(runs) == sizes[..start]
-    invariant start == i or i < sizes.size
     invariant every at in start..i { sizes[at] == sizes[i] }
 
     if i + 1 == sizes.size or sizes[i + 1] != size {
-      prove sizes[start..i + 1] == range_list(0, i + 1 - start).map(_ => size)
       runs.push(Run { size, count: i + 1 - start })
       start = i + 1
     }

@@ -291,7 +291,6 @@ pub fn stack_up(room: Dimensions, sizes: [Dimensions]) -> List<Stack> {
 
   var stacks = empty_stacks()
   for done, size in sizes {
-    invariant identical(stacks, stacks_of(room, sizes[..done]))
     invariant every stack in stacks { is_stacked(room, sizes[..done], stack.spots) }
 
     stacks = stacks.filter_map(stack => stack.with_thing(size, room))
@@ -362,6 +361,7 @@ pub fn try_one_more(
 
   var at = 0
   while at < stacks.size {
+    // Every arrangement that fits is still here, and those before `at` have no room for the thing.
     invariant 0 <= at <= stacks.size and are_begun(stacks, room, sizes)
     invariant every i in 0..at {
       stack_of(room, sizes + [size], stacks[i].arrangement) is none
@@ -372,7 +372,6 @@ pub fn try_one_more(
     }
 
     proof holds_each(room, sizes, stacks[at].arrangement)
-    proof holds_each(room, sizes + [size], stacks[at].arrangement)
     if not stacks[at].finish(room, sizes) {
       _ = stacks.remove(at)
     } else if stacks[at].with_thing(size, room) is some(grown) {
