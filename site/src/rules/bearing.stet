@@ -27,11 +27,11 @@ pub fn rules_for(units: [Product], service: Id?, rules: [Rule]) -> List<Rule> {
   rules.filter(rule => bears_on(rule, units, service))
 }
 
-spec fn is_among(group: [Product], units: [Product]) -> Bool {
+pub spec fn is_among(group: [Product], units: [Product]) -> Bool {
   every unit in group { units.has(unit) }
 }
 
-proof fn obeys_the_rest(group: [Product], units: [Product], service: Id?, rules: [Rule]) {
+pub proof fn obeys_the_rest(group: [Product], units: [Product], service: Id?, rules: [Rule]) {
   require is_among(group, units)
   claim (every rule in rules_for(units, service, rules) { obeys(group, rule) })
     == every rule in rules { obeys(group, rule) }

@@ -1,22 +1,18 @@
 // Remembers packings from one change of the shop to the next, since a large order takes seconds to
 // pack. Each is kept under all that it depends on, so none can go out of date.
-import ./bearing { rules_for, is_best_under_all, is_packing_under_all }
+import ./bearing { is_best_under_all, is_packing_under_all, obeys_the_rest, rules_for }
 import ./catalog { Carton, Product, Service }
 import ./cheapest { Attempt, cheapest, is_best, takes_each }
 import ./clauses { Band, Rule }
 import ./limits { Limits, keeps_to }
 import ./measures { Kilograms }
-import ./packing { Packing, is_packing_of, pack }
+import ./packing { Packing, is_packing_of, is_whole_of, pack, pack_as_one }
+import ./parcels { Parcel }
 import ./stacker { Stacker }
 
-data ForNoService {
-  units: List<Product>,
-  cartons: List<Carton>,
-  rules: List<Rule>,
-  cap: Kilograms?,
-}
+data Job { units: List<Product>, cartons: List<Carton>, rules: List<Rule>, cap: Kilograms? }
 
-data ForService {
+data ServiceJob {
   service: Service,
   bands: List<Band>,
   units: List<Product>,
@@ -25,11 +21,15 @@ data ForService {
 }
 
 type Answers {
-  packings: Map<ForNoService, Packing> = Map(),
-  attempts: Map<ForService, Attempt> = Map(),
+  packings: Map<Job, Packing> = Map(),
+  wholes: Map<Job, Parcel?> = Map(),
+  attempts: Map<ServiceJob, Attempt> = Map(),
 }
   claim every job, packing in @packings {
     is_packing_of(packing, job.units, job.cartons, job.rules, job.cap)
+  }
+  claim every job, whole in @wholes {
+    is_whole_of(whole, job.units, job.cartons, job.rules, job.cap)
   }
   claim every job, best in @attempts {
     is_best(best, job.service, job.bands, job.units, job.limits, job.rules)
@@ -53,13 +53,33 @@ pub fn Memory.pack(
 ) -> Packing {
   claim is_packing_of(result, units, cartons, rules, cap)
 
-  job = ForNoService { units, cartons, rules: rules_for(units, none, rules), cap }
+  job = Job { units, cartons, rules: rules_for(units, none, rules), cap }
   packing = copy (@used.packings.get(job)
     else @older.packings.get(job)
     else pack(units, cartons, job.rules, cap, none, edit stacker))
   proof is_packing_under_all(packing, units, cartons, rules, cap)
   @used.packings[job] = packing
   packing
+}
+
+pub fn Memory.pack_as_one(
+  edit self,
+  units: [Product],
+  cartons: [Carton],
+  rules: [Rule],
+  cap: Kilograms?,
+  edit stacker: Stacker,
+) -> Parcel? {
+  require units.size >= 1
+  claim is_whole_of(result, units, cartons, rules, cap)
+
+  job = Job { units, cartons, rules: rules_for(units, none, rules), cap }
+  whole = copy (@used.wholes.get(job)
+    else @older.wholes.get(job)
+    else pack_as_one(units, cartons, job.rules, cap, edit stacker))
+  proof obeys_the_rest(units, units, none, rules)
+  @used.wholes[job] = whole
+  whole
 }
 
 pub fn Memory.cheapest(
@@ -75,7 +95,7 @@ pub fn Memory.cheapest(
   proved require not bands.is_empty()
   claim is_best(result, service, bands, units, limits, rules)
 
-  job = ForService { service, bands, units, limits, rules: rules_for(units, service.id, rules) }
+  job = ServiceJob { service, bands, units, limits, rules: rules_for(units, service.id, rules) }
   best = copy (@used.attempts.get(job)
     else @older.attempts.get(job)
     else cheapest(service, bands, units, limits, job.rules, edit stacker))

@@ -56,6 +56,14 @@ fn repacked_for(rule: Rule) -> List<Text> {
   for_none.map(_ => Text("none")) + for_one.map(job => Text(job.service.name))
 }
 
+test "a ticked order's one box is remembered, and so is finding that there's none" {
+  var shop = example_shop()
+  for edit order in shop.orders { order.wants_one_box = true }
+
+  wholes = work_out(shop, none, Memory()).memory.next().older.wholes.values()
+  expect wholes.any(it => it is none) and wholes.any(it => it is not none)
+}
+
 test "a clause only repacks an order for the services whose packing it bears on" {
   (book, bands) = (example.book, [Band { up_to: 30, price: 1 }])
   expect repacked_for(:alone([book])) == ["none", "Standard post", "Courier"]

@@ -209,6 +209,23 @@ pub fn pack(
   packing
 }
 
+// The parcel has all the units, in the first box that takes them. It's none if they can't share
+// one.
+pub spec fn is_whole_of(
+  whole: Parcel?,
+  units: [Product],
+  cartons: [Carton],
+  rules: [Rule],
+  cap: Kilograms?,
+) -> Bool {
+  parcel = whole else return not can_share(units, cartons, rules, cap)
+  can_share(units, cartons, rules, cap)
+    and identical(parcel.units, units)
+    and cartons.has(parcel.carton)
+    and is_lawful(parcel, rules, cap)
+    and is_in_first_box(parcel, cartons, cap)
+}
+
 // Puts all the units in the first box that takes them, if the clauses let them share it.
 pub fn pack_as_one(
   units: [Product],
@@ -218,13 +235,7 @@ pub fn pack_as_one(
   edit stacker: Stacker,
 ) -> Parcel? {
   require units.size >= 1
-  claim (result is none) == not can_share(units, cartons, rules, cap)
-  claim if result is some(parcel) {
-    identical(parcel.units, units)
-      and cartons.has(parcel.carton)
-      and is_lawful(parcel, rules, cap)
-      and is_in_first_box(parcel, cartons, cap)
-  }
+  claim is_whole_of(result, units, cartons, rules, cap)
 
   parcel = try box_up(units, cartons, cap, edit stacker)
   for i in 1..units.size {

@@ -9,7 +9,7 @@ import ./clauses { Band, Rule }
 import ./limits { Limits, limits_for }
 import ./measures { Kilograms, Money }
 import ./memory { Memory }
-import ./packing { could_go_alone, is_lawful, is_made_from, obeys, pack_as_one }
+import ./packing { could_go_alone, is_lawful, is_made_from, obeys }
 import ./parcels { Parcel, box_up, could_hold, is_in_first_box, takes }
 import ./stacker { Stacker }
 
@@ -267,7 +267,7 @@ fn quote(
 
   is_free = rules.any(rule => makes_free(rule, service.id, shipment))
   if shipment.wants_one_box
-      and pack_as_one(shipment.units, limits.cartons, rules, limits.cap, edit stacker)
+      and memory.pack_as_one(shipment.units, limits.cartons, rules, limits.cap, edit stacker)
         is some(whole) {
     return Offer {
       service,
