@@ -10,6 +10,7 @@ experimental, and it has only been tried in Chromium.
     stet run --watch    # serves the page, and prints its address. It needs Node 22.15 or later.
     stet prove          # proves the claims
     stet test           # runs the tests, some of them in Chromium
+    stet test --thorough --scripts    # also times the built page, and needs Python
 
 ## Using it
 
@@ -19,6 +20,7 @@ experimental, and it has only been tried in Chromium.
   own parcels and their bills, and point at a line under a box, or tab to it, to see where that
   product lies.
 - **Coverage** tries every product to every destination, to find the gaps that your samples miss.
+  For a large shop that takes seconds.
 - **Catalog** has the products, boxes, services and destinations.
 
 The example shop has two orders with no way to ship. See if you can free them. Changes can be
@@ -28,8 +30,9 @@ before you leave with an open form or a change that isn't saved.
 
 ## The rules that it keeps
 
-These are **proved** of `check_out`, in site/src/rules/checkout.stet, and of the functions under it.
-They hold for every shop and order for which it returns, under the clauses that are switched on.
+These are **proved** of `check_out_with`, in site/src/rules/checkout.stet, and of the functions
+under it. They hold for every shop and order for which it returns, under the clauses that are
+switched on, whether a packing is new or remembered from before the last change.
 
 A box "takes" some units if it can carry them within your weight limit, and the page finds room for
 them in one of [seven arrangements](#when-a-box-has-room). Finding room for several units is only
@@ -62,8 +65,8 @@ Delivery:
   destination, and it would take each unit by itself, in some box.
 - The cause that's found for a refusal is true. If it's about a unit, it names the first one in
   packing order that the service won't take, and what's wrong in the smallest box that takes it.
-- An order is packed once for each weight band, and the option uses the cheapest of those packings,
-  or on a tie the heavier band's. A ticked order that can go in one box does that instead.
+- Each weight band gives a packing, and the option uses the cheapest of those, or on a tie the
+  heavier band's. A ticked order that can go in one box does that instead.
 - Packing for a service never does worse than packing by your clauses alone. If an allowed and
   priced service would accept all of those parcels, it's offered, and charges no more than it would
   for them.
@@ -92,17 +95,21 @@ These are **only tested**:
 - Which of two boxes with one volume is used.
 - That a flagged option has the very parcels that it has unticked. It's proved that both are packed
   by the same rule.
-- That `check_out` returns. Tests try generated shops, orders of 693 units and the largest figures
-  that can be entered. Its speed is measured by hand, as below. Thousands of small units in one
-  order can make each change take a minute (see REVIEWS.md).
+- That `check_out_with` returns, and [how soon](#how-fast-it-is). Tests try generated shops, an
+  order of 1,980 units and the largest figures that can be entered.
 - All that the page draws or words, such as the reasons, the pictures, which option's parcels are
   shown, the flag's words, the coverage table and the buyer's total with the goods. The previews,
   the marks on clauses and the notes on parcels are also tested on generated shops, and each
-  option's parcels, cost and notes are compared with a slow model.
+  option's parcels, cost and notes are compared with a slow model. After each of a series of
+  generated changes, the parcels, prices and marks are compared with a fresh start's.
+- That a clause's form notices text that you haven't picked. It's proved that no clause is made
+  from blanks which it knows to hold some.
 - That a change does what was asked, that a fair one is accepted, and that saving, files and Undo
-  work, also with two tabs. The compiler checks that the shop is only saved by `state.make`, Undo,
-  Redo and discarding a damaged save. It's proved that `state.make` only replaces the whole shop
-  after a yes, or after finding that it holds no work. Finding that is only tested.
+  work, also with two tabs and full storage. The compiler checks that the shop is only saved by
+  `state.make`, Undo, Redo, "Keep mine" and discarding a damaged save. It's proved that each of
+  those first looks for another tab's save, and that `state.make` only replaces the whole shop after
+  a yes, or after finding that it holds no work. What the page does about another tab's save, and
+  how it finds that there's no work, are only tested.
 - How a typed quantity is read, and how a form shows and reads a weight.
 - That every damaged save is found, and is set aside before it's saved over. It's proved that one is
   only discarded after a yes, and that this only removes keys that were found to hold its text.
@@ -212,19 +219,51 @@ the shop that's showing as it is. Each damaged save has its own warning.
 - A typed quantity counts once you press Enter or leave its field.
 - A browser that's killed may lose the last minute of changes.
 - Undo goes back up to 200 changes. A change in another tab shows here at once, and clears this
-  tab's Undo. An open clause form keeps what it began with, and asks before it saves over a newer
-  version.
+  tab's Undo, including that of a replaced shop. That's unless this tab has
+  [unsaved changes](#if-a-change-cant-be-saved).
+- An open clause form keeps what it began with, and asks before it saves over a newer version. A
+  catalog form doesn't ask, so if two tabs edit one thing, the later Save wins.
+- Escape cancels a form without asking. If a blank's list is open, it closes that first.
+
+## How fast it is
+
+A change only packs the orders and services that it bears on. These times are Chromium's, for the
+example shop with a Wholesale order of 99 each of 20 small products, and 60 bands for each of its
+two services. test/large_order.py measures them, and fails above the limits.
+
+| Step | Time | Limit |
+|-|-|-|
+| Stepping a quantity in another order | 0.1 s | 1 s |
+| Opening the Cargo bike's prices, typing a digit there, or saving it | 0.1 s | 1 s |
+| Renaming Wholesale | 0.2 s | 1 s |
+| Any other change that doesn't bear on it, while it's showing | 0.1 to 0.5 s | 1 s |
+| Loading the shop | 3 s | 10 s |
+| Showing Wholesale | 1.2 s | 10 s |
+| Changing one of its quantities | 2.7 s | 10 s |
+
+The page still waits while it packs. Each packing clause or surcharge about the order that's showing
+means packing it once more, to mark that clause. A preview packs again at each digit of a price that
+the order uses. Any edit to a box, or to one of the order's products or services, packs it again,
+even a new name.
+
+With 99 each of 100 such products, loading or changing that order takes 11 s, showing it 5 s, and an
+unrelated change under a second. If all 9,900 units fit in one box, drawing it takes over 20 s.
+
+With 100 products, 30 orders, and four services going everywhere in ten bands, a change draws in
+0.1 to 0.2 s. Coverage at 24 units takes 1 s, or 3 s with 60 bands, and longer with more
+destinations. To measure it in ten bands, run `stet profile site/src/app.tests --only busy`.
 
 ## The code
 
-site/src/rules has the rules, with no vars or views. site/src/state.stet holds the shop and its
-history, site/src/damaged.stet finds the damaged saves, and site/src/views draws them all.
+site/src/rules has the rules, with no vars or views. site/src/state.stet changes the shop and holds
+its history, site/src/saving.stet keeps it in the browser, site/src/damaged.stet finds the damaged
+saves, and site/src/views draws them all.
 
 In the rules, limits.stet turns a service's limits into boxes and a cap for packing.stet,
-splitting.stet has the rule about bands, and cheapest.stet tries each band. stacker.stet remembers
-what fits, so that those tries share their work. With 100 products, 30 orders, and four services
-going everywhere in ten bands, a change draws in 0.2 to 0.3 s, and Coverage at 24 units in 1.5 s.
-To measure that again, run `stet profile site/src/app.tests --only busy`.
+splitting.stet has the rule about bands, and cheapest.stet tries each band, apart from those that
+repeats.stet proves would add nothing. stacker.stet remembers what fits, so that those tries share
+their work. memory.stet keeps whole packings from one change to the next, each under the rules that
+bearing.stet proves are all that matter to it.
 
 The page uses Stet's look, data_table, sortable, undo, uploads, icons, dialog, toasts, tabs, menus,
 tooltips, shortcuts and MultiSelect. It leaves out extra/panes, because the workbench's two columns
