@@ -1,5 +1,7 @@
 // Steps that several files' page tests share.
 import test_tabs { BrowserTab, css, role }
+import ./rules/example { example_shop }
+import ./rules/shop { read_shop }
 
 pub fn open_order(tab: BrowserTab, name: Str) { tab.click(css(".tile strong", text: name)) }
 
@@ -46,4 +48,45 @@ pub fn enter_size(tab: BrowserTab, length: Str, width: Str, height: Str) {
 pub fn pick(tab: BrowserTab, blank: Str, name: Str) {
   tab.type(blank, name)
   tab.click(role(:option, name))
+}
+
+pub fn choose_file(tab: BrowserTab, name: Str, text: Str) {
+  tab.add_file(name, "application/json", text.bytes)
+  tab.type(css("input[type=file]"), name)
+}
+
+// Whether the page says that it can't save, other than in a notice, which could be dismissed.
+pub fn warns(tab: BrowserTab) -> Bool {
+  tab.is_visible(unsaved_warning) and tab.count(css("#notices button")) == 0
+}
+
+pub const unsaved_warning = "Your changes couldn't be saved on this device."
+
+// The first order's quantities, as a reload would show them.
+pub fn saved_quantities(tab: BrowserTab) -> List<Text> {
+  opened = read_shop(tab.stored(:local, "shop") else "") else example_shop()
+  opened.orders[0].lines.map(line => "{line.quantity}")
+}
+
+// The press is skipped if the button is missing or disabled.
+pub fn try_press(tab: BrowserTab, button: Str) -> Bool {
+  can_press = tab.is_visible(button) and tab.is_enabled(button)
+  if can_press { tab.click(button) }
+  can_press
+}
+
+// The positions of the orders that are ticked.
+pub fn ticked_orders(tab: BrowserTab) -> List<Int> {
+  var ticked = List<Int>()
+  for i in 0..standings(tab).size {
+    tab.click(css(".tile:nth-child({i + 1})"))
+    if tab.is_checked("Send in one box") { ticked.push(i) }
+  }
+
+  ticked
+}
+
+pub fn asks_at_reload(tab: BrowserTab) -> Bool {
+  tab.reload()
+  tab.browser_messages() == ["Leave site?"]
 }

@@ -151,13 +151,3 @@ test "a tick keeps a name or a quantity that was just typed" {
   tab.reload()
   expect tab.value(field) == "7" and tab.is_checked("Send in one box")
 }
-
-test "a tick shows in another tab, and doesn't replace a change that this tab hasn't heard of" {
-  (first, second) = (open_tab("/"), open_tab("/"))
-  first.click("Send in one box")
-  expect second.is_checked("Send in one box")
-  renamed = first.stored(:local, "shop")?.replace("Housewarming", "Attic")
-  first.store(:local, "shop", renamed, is_heard: false)
-  first.click("Send in one box")
-  expect first.stored(:local, "shop") == renamed and first.is_checked("Send in one box")
-}

@@ -173,30 +173,6 @@ test "prices that an earlier clause overrules are flagged, and apply once they'r
   expect options(tab).has("Standard post $24.00")
 }
 
-test "a clause isn't saved if another tab has removed what it names" {
-  (first, second) = (open_tab("/"), open_tab("/"))
-  first.click("Edit: Never send Olive oil by Air mail")
-  for item in ["More", "Start an empty shop"] { second.click(item) }
-  first.click("Save")
-  expect first.is_visible("This names something that's no longer in the shop.")
-  expect second.count(css(".clause")) == 0
-}
-
-test "a form that was left open asks before it replaces another tab's prices" {
-  (first, second) = (open_tab("/"), open_tab("/"))
-  for tab in [first, second] { tab.click("Edit: Price Standard post to Town and Mainland") }
-  second.type("Price of band 1", "4.44")
-  second.click("Save")
-  first.type("Price of band 2", "5.55")
-  first.click("Save")
-  expect second.texts(css(".bands > span"))[..2] == ["to 1 kg $4.44", "to 2 kg $5.20"]
-
-  first.click("Go back")
-  expect first.value("Price of band 2") == "5.55" and first.is_disabled("Undo the last change")
-  for button in ["Save", "Save mine"] { first.click(button) }
-  expect second.texts(css(".bands > span"))[..2] == ["to 1 kg $3.90", "to 2 kg $5.55"]
-}
-
 test "Escape closes an open list before it closes the form, and a double Save adds one clause" {
   tab = open_tab("/")
   start(tab, "packing", "Keep apart")

@@ -1,50 +1,7 @@
-import json
-import test_tabs { BrowserTab, css, open_tab }
-import ../helpers { quantities, standings, start_gift }
-import ../rules/shop { read_shop }
+import test_tabs { css, open_tab }
+import ../helpers { choose_file, quantities, standings, start_gift, ticked_orders }
 
 with test_tabs
-
-fn choose_file(tab: BrowserTab, name: Str, text: Str) {
-  tab.add_file(name, "application/json", text.bytes)
-  tab.type(css("input[type=file]"), name)
-}
-
-test "changes outlast a reload" {
-  tab = open_tab("/")
-  tab.click("One fewer Olive oil")
-  for item in ["More", "Currency sign", "Pounds"] { tab.click(item) }
-  tab.reload()
-  expect standings(tab)[0] == "From £19.70"
-}
-
-test "two tabs keep each other's changes, and neither can undo the other's" {
-  (first, second) = (open_tab("/"), open_tab("/"))
-  first.click("One more Cookbook")
-  second.click("One more Stoneware mug")
-  expect quantities(first) == ["1", "1", "1", "5", "2"]
-  expect first.is_disabled("Undo the last change")
-}
-
-test "Undo doesn't erase a save that this tab hasn't heard of yet" {
-  tab = open_tab("/")
-  tab.click("One more Cookbook")
-  renamed = tab.stored(:local, "shop")?.replace("Guest room", "Attic")
-  tab.store(:local, "shop", renamed, is_heard: false)
-  tab.click("Undo the last change")
-  expect tab.stored(:local, "shop") == renamed
-}
-
-test "neither Redo nor a change erases a save that this tab hasn't heard of yet" {
-  tab = open_tab("/")
-  for button in ["One more Cookbook", "Undo the last change"] { tab.click(button) }
-  renamed = tab.stored(:local, "shop")?.replace("Guest room", "Attic")
-  tab.store(:local, "shop", renamed, is_heard: false)
-  (pressed, books) = each(("Redo", "1"), ("One more Cookbook", "2"))
-  tab.click(pressed)
-  tab.reload()
-  expect tab.texts(css(".tile strong"))[1] == "Attic" and quantities(tab)[4] == books
-}
 
 test "opening the shop that's already open offers no Undo of some earlier step" {
   tab = open_tab("/")
@@ -68,17 +25,6 @@ test "a downloaded shop opens again" {
   expect standings(tab)[0] == "From $19.70"
 }
 
-// The positions of the orders that are ticked.
-fn ticked_orders(tab: BrowserTab) -> List<Int> {
-  var ticked = List<Int>()
-  for i in 0..standings(tab).size {
-    tab.click(css(".tile:nth-child({i + 1})"))
-    if tab.is_checked("Send in one box") { ticked.push(i) }
-  }
-
-  ticked
-}
-
 test "a tick is duplicated, saved and downloaded" {
   set_time_limit(60s)
   tab = open_tab("/")
@@ -90,21 +36,6 @@ test "a tick is duplicated, saved and downloaded" {
   for item in ["Download", "More", "Start an empty shop", "Replace"] { tab.click(item) }
   choose_file(tab, "mine.json", tab.downloads()[0].text())
   expect ticked_orders(tab) == [7, 8] and standings(tab)[7..] == ["From $14.00", "From $14.00"]
-}
-
-test "a save or a file from before there were ticks opens with every order unticked" {
-  older =
-    json.encode(example_shop()).replace(`,"wants_one_box":false`, "").replace("Guest room", "Attic")
-  expect not older.contains("one_box")
-  tab = open_tab("/")
-  if each(false, true) {
-    choose_file(tab, "older.json", older)
-  } else {
-    tab.store(:local, "shop", older)
-    tab.reload()
-  }
-
-  expect tab.texts(css(".tile strong"))[1] == "Attic" and ticked_orders(tab).is_empty()
 }
 
 test "a shop that has been worked on isn't replaced without a yes" {
@@ -149,42 +80,6 @@ fn refusal_naming(name: Str) -> Text {
   "That file has a key that this page doesn't know, “{name}”, so nothing was changed."
 }
 
-test "a saved shop with an unknown key loads, and its download opens again" {
-  attic = json.encode(example_shop()).replace("Guest room", "Attic")
-  tab = open_tab("/")
-  tab.store(:local, "shop", json.merged(attic, `{"note": "mine"}`))
-  tab.reload()
-  expect tab.count(css(".alert")) == 0 and tab.texts(css(".tile strong"))[1] == "Attic"
-  for item in ["Download", "More", "Start an empty shop", "Replace"] { tab.click(item) }
-  choose_file(tab, "mine.json", tab.downloads()[0].text())
-  expect tab.stored(:local, "shop") == attic
-}
-
-test "a damaged save is reported" {
-  tab = open_tab("/")
-  tab.store(:local, "shop", "nonsense")
-  tab.reload()
-  expect tab.has_text(css(".alert"), "couldn't be read") and standings(tab).size == 7
-}
-
-test "a save that names something missing, or is out of range, counts as damaged" {
-  set_time_limit(120s)
-  tab = open_tab("/")
-  tab.click("One fewer Olive oil")
-  (good, bad) = each(
-    (`"product":7`, `"product":999`),
-    (`"id":12`, `"id":11`),
-    (`"id":102`, `"id":101`),
-    (`"id":42`, `"id":41`),
-    (`"quantity":4`, `"quantity":100`),
-    (`"length":110`, `"length":501`),
-    (`"divisor":6000`, `"divisor":0`),
-  )
-  tab.store(:local, "shop", tab.stored(:local, "shop")?.replace(good, bad))
-  tab.reload()
-  expect tab.has_text(css(".alert"), "couldn't be read") and standings(tab)[0] == "From $26.40"
-}
-
 test "a file's ids stay apart, even where JavaScript's numbers would run them together" {
   tab = open_tab("/")
   tab.click("One fewer Olive oil")
@@ -196,12 +91,4 @@ test "a file's ids stay apart, even where JavaScript's numbers would run them to
   expect tab.is_visible("Opened the file.")
   tab.click("Remove this order")
   expect standings(tab).size == 6
-}
-
-test "with the storage full, changes still add up and can be downloaded" {
-  tab = open_tab("/")
-  tab.set_storage_full(true)
-  for button in ["One more Cookbook", "One more Cookbook", "Download"] { tab.click(button) }
-  expect quantities(tab)[4] == "3" and tab.has_text(css(".unsaved"), "couldn't be saved")
-  expect read_shop(tab.downloads()[0].text())?.orders[0].lines[4].quantity == 3
 }
