@@ -1,6 +1,7 @@
 import json
 import random
-import test_tabs { BrowserTab, css, open_tab }
+import test_tabs { css, open_tab }
+import ./helpers { open_with, save_elsewhere }
 import ./rules/catalog { Product }
 import ./rules/clauses { Band }
 import ./rules/example { example_shop }
@@ -37,12 +38,6 @@ fn bulk_buy() -> Shop {
   var shop = example_shop()
   shop.orders[0].lines = shop.products.map(it => Line { product: it.id, quantity: max_quantity })
   shop
-}
-
-fn open_with(shop: Shop) -> BrowserTab {
-  tab = open_tab("/")
-  tab.store(:local, "shop", json.encode(shop))
-  tab
 }
 
 test "the example's largest order has every unit drawn or named" {
@@ -87,7 +82,7 @@ test "the heaviest, largest and dearest things that can be entered are billed ex
   for edit it in shop.products { it.size.height = 400 }
   shop.cartons[0].size.height = 400
   shop.services[0].divisor = 100_000
-  tab.store(:local, "shop", json.encode(shop))
+  save_elsewhere(tab, json.encode(shop))
   expect tab.texts(css(".totals dd")) == ["$9,900,000.00", "Free", "$9,900,000.00"]
   expect tab.texts(css(".waived")) == ["A clause makes this free, so you waive $9,899,999.01."]
 }

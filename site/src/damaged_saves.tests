@@ -1,25 +1,16 @@
 // What the page does with a saved shop that it can't read.
 import random
 import test_tabs { BrowserTab, css, open_tab }
-import ./helpers { quantities, standings }
+import ./helpers { load_from, quantities, save_elsewhere, saved_text, standings }
 import ./rules/shop { read_shop }
 
 with test_tabs
-
-fn open_with(saved: [(Str, Str)]) -> BrowserTab {
-  tab = open_tab("/")
-  for (key, text) in saved { tab.store(:local, key, text) }
-  tab.reload()
-  tab
-}
 
 const unread = "A shop that was saved in this browser couldn't be read"
 const kept = "That save is kept until you discard it, so you can repair it and open it again."
 
 test "a damaged save is reported" {
-  tab = open_tab("/")
-  tab.store(:local, "shop", "nonsense")
-  tab.reload()
+  tab = load_from("nonsense")
   expect tab.has_text(css(".alert"), "couldn't be read") and standings(tab).size == 7
 }
 
@@ -36,13 +27,13 @@ test "a save that names something missing, or is out of range, counts as damaged
     (`"length":110`, `"length":501`),
     (`"divisor":6000`, `"divisor":0`),
   )
-  tab.store(:local, "shop", tab.stored(:local, "shop")?.replace(good, bad))
+  save_elsewhere(tab, saved_text(tab)?.replace(good, bad))
   tab.reload()
   expect tab.has_text(css(".alert"), "couldn't be read") and standings(tab)[0] == "From $26.40"
 }
 
 test "the warning only calls the shop the example until it's changed" {
-  tab = open_with([("shop", "nonsense")])
+  tab = load_from("nonsense")
   expect tab.texts(css(".alert p")) == ["{unread}, so this is the example. {kept}"]
   tab.set_storage_full(each(false, true))
   tab.click("One more Cookbook")
@@ -50,7 +41,12 @@ test "the warning only calls the shop the example until it's changed" {
 }
 
 test "saves that were already set aside each have a warning, and are discarded one by one" {
-  tab = open_with([("shop.unread", "one"), ("shop.unread.2", "two"), ("shop.replaced", "fine")])
+  tab = open_tab("/")
+  for (key, text) in [("shop.unread", "one"), ("shop.unread.2", "two"), ("shop.replaced", "fine")] {
+    tab.store(:local, key, text)
+  }
+
+  tab.reload()
   expect tab.texts(css(".alert p"))
     == ["Damaged save 1. {unread}. {kept}", "Damaged save 2. {unread}. {kept}"]
   tab.click(css(".alert:first-of-type button", text: "Discard it"))
@@ -59,7 +55,7 @@ test "saves that were already set aside each have a warning, and are discarded o
 }
 
 test "a save can be discarded before any change has set it aside" {
-  tab = open_with([("shop", "nonsense")])
+  tab = load_from("nonsense")
   for button in ["Discard it", "Discard"] { tab.click(button) }
   if each(false, true) { tab.click("One more Cookbook") }
   tab.reload()
@@ -69,7 +65,7 @@ test "a save can be discarded before any change has set it aside" {
 test "discarding a save that was damaged while the page was open keeps the shop that's showing" {
   tab = open_tab("/")
   tab.click("One more Cookbook")
-  tab.store(:local, "shop", "nonsense")
+  save_elsewhere(tab, "nonsense")
   expect tab.texts(css(".alert p")) == ["{unread}. {kept}"]
   for button in ["Discard it", "Discard"] { tab.click(button) }
   if each(false, true) { tab.reload() }
@@ -77,13 +73,13 @@ test "discarding a save that was damaged while the page was open keeps the shop 
 }
 
 test "a yes discards only the save that was asked about, whatever another tab has saved since" {
-  tab = open_with([("shop", "nonsense")])
+  tab = load_from("nonsense")
   tab.click("Discard it")
   open_tab("/").click("One more Cookbook")
-  if each(false, true) { tab.store(:local, "shop", "newer nonsense", is_heard: false) }
-  theirs = tab.stored(:local, "shop")
+  if each(false, true) { save_elsewhere(tab, "newer nonsense", is_heard: false) }
+  theirs = saved_text(tab)
   tab.click("Discard")
-  expect tab.stored_keys(:local) == ["shop"] and tab.stored(:local, "shop") == theirs
+  expect tab.stored_keys(:local) == ["shop"] and saved_text(tab) == theirs
 }
 
 test "a save that's too large to set aside isn't saved over, and discarding it loses no change" {
@@ -91,11 +87,11 @@ test "a save that's too large to set aside isn't saved over, and discarding it l
 
   // Asking about layout moves this to Chromium, whose storage has no room for a second copy.
   large = "x".repeat(3_000_000)
-  tab = open_with([("shop", large)])
+  tab = load_from(large)
   tab.resize(360, 740)
   expect not tab.overflows_horizontally(css("html"))
   for button in ["One more Cookbook", "Download the damaged save"] { tab.click(button) }
-  expect tab.stored(:local, "shop") == large and tab.downloads()[0].text() == large
+  expect saved_text(tab) == large and tab.downloads()[0].text() == large
   for button in ["Discard it", "Discard"] { tab.click(button) }
   tab.reload()
   expect quantities(tab)[4] == "2" and tab.count(css(".alert")) == 0
@@ -104,9 +100,7 @@ test "a save that's too large to set aside isn't saved over, and discarding it l
 const cut_short = `{"products": [`
 
 test "a damaged save can be downloaded after a change and a reload, until it's discarded" {
-  tab = open_tab("/")
-  tab.store(:local, "shop", cut_short)
-  tab.reload()
+  tab = load_from(cut_short)
   tab.click("One more Cookbook")
   tab.reload()
   expect quantities(tab)[4] == "2" and tab.count(css(".alert")) == 1
@@ -163,14 +157,14 @@ test "whatever is done in two tabs, every damaged save can be had until it's dis
   set_time_limit(120s)
   var tab = open_tab("/"), other = open_tab("/")
   var owed: List<Text> = ["first"]
-  tab.store(:local, "shop", "first")
+  save_elsewhere(tab, "first")
   for step in shuffled_steps(each(0..8)) {
     match step {
       :damage(damage, is_heard) => {
         // This write isn't the page's, so the page can't keep what it replaces.
-        if tab.stored(:local, "shop") is some(text) and read_shop(text) is none { continue }
+        if saved_text(tab) is some(text) and read_shop(text) is none { continue }
         tab.set_storage_full(false)
-        tab.store(:local, "shop", damage.text, is_heard: is_heard)
+        save_elsewhere(tab, damage.text, is_heard: is_heard)
         if not owed.has(damage.text) { owed.push(damage.text) }
         if not is_heard { tab.click("One more Cookbook") }
       }

@@ -1,5 +1,5 @@
-// What one tab does when its changes can't be saved. two_tabs.tests has the choice that it offers if
-// another tab saves meanwhile.
+// What one tab does when its changes can't be saved. two_tabs.tests has the choice that it offers
+// if another tab saves meanwhile.
 import random
 import test_tabs { css, open_tab }
 import ./helpers { asks_at_reload, quantities, saved_quantities, try_press, warns }

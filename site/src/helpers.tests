@@ -1,7 +1,33 @@
 // Steps that several files' page tests share.
-import test_tabs { BrowserTab, css, role }
+import json
+import test_tabs { BrowserTab, css, open_tab, role }
 import ./rules/example { example_shop }
-import ./rules/shop { read_shop }
+import ./rules/shop { Shop, read_shop }
+
+// This isn't taken from saving.stet, since old saves would be lost if that key were changed.
+const shop_key = "shop"
+
+pub fn saved_text(tab: BrowserTab) -> Text? { tab.stored(:local, shop_key) }
+
+// Writes over the saved shop, as another tab would.
+pub fn save_elsewhere(tab: BrowserTab, text: Str?, is_heard: Bool = true) {
+  tab.store(:local, shop_key, text, is_heard: is_heard)
+}
+
+// Opens a tab, and hands it a shop from another.
+pub fn open_with(shop: Shop) -> BrowserTab {
+  tab = open_tab("/")
+  save_elsewhere(tab, json.encode(shop))
+  tab
+}
+
+// Opens a tab that finds this text already saved as the page loads.
+pub fn load_from(text: Str) -> BrowserTab {
+  tab = open_tab("/")
+  save_elsewhere(tab, text)
+  tab.reload()
+  tab
+}
 
 pub fn open_order(tab: BrowserTab, name: Str) { tab.click(css(".tile strong", text: name)) }
 
@@ -64,7 +90,7 @@ pub const unsaved_warning = "Your changes couldn't be saved on this device."
 
 // The first order's quantities, as a reload would show them.
 pub fn saved_quantities(tab: BrowserTab) -> List<Text> {
-  opened = read_shop(tab.stored(:local, "shop") else "") else example_shop()
+  opened = read_shop(saved_text(tab) else "") else example_shop()
   opened.orders[0].lines.map(line => "{line.quantity}")
 }
 

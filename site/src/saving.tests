@@ -2,7 +2,9 @@
 // full_storage.tests, two_tabs.tests and damaged_saves.tests.
 import json
 import test_tabs { css, open_tab }
-import ./helpers { asks_at_reload, choose_file, standings, ticked_orders }
+import ./helpers {
+  asks_at_reload, choose_file, load_from, save_elsewhere, saved_text, standings, ticked_orders,
+}
 import ./rules/example { example_shop }
 
 with test_tabs
@@ -23,7 +25,7 @@ test "a save or a file from before there were ticks opens with every order untic
   if each(false, true) {
     choose_file(tab, "older.json", older)
   } else {
-    tab.store(:local, "shop", older)
+    save_elsewhere(tab, older)
     tab.reload()
   }
 
@@ -32,13 +34,11 @@ test "a save or a file from before there were ticks opens with every order untic
 
 test "a saved shop with an unknown key loads, and its download opens again" {
   attic = json.encode(example_shop()).replace("Guest room", "Attic")
-  tab = open_tab("/")
-  tab.store(:local, "shop", json.merged(attic, `{"note": "mine"}`))
-  tab.reload()
+  tab = load_from(json.merged(attic, `{"note": "mine"}`))
   expect tab.count(css(".alert")) == 0 and tab.texts(css(".tile strong"))[1] == "Attic"
   for item in ["Download", "More", "Start an empty shop", "Replace"] { tab.click(item) }
   choose_file(tab, "mine.json", tab.downloads()[0].text())
-  expect tab.stored(:local, "shop") == attic
+  expect saved_text(tab) == attic
 }
 
 test "the browser asks before it drops an open form" {

@@ -2,11 +2,23 @@
 import json
 import random
 import test_tabs { BrowserTab, css, open_tab }
-import ./helpers { quantities, saved_quantities, try_press, unsaved_warning, warns }
+import ./helpers {
+  quantities, save_elsewhere, saved_quantities, saved_text, try_press, unsaved_warning, warns,
+}
 import ./rules/example { example_shop }
 import ./rules/shop { read_shop }
 
 with test_tabs
+
+// Another tab changes some words in the saved shop, and this one hasn't heard of it yet. Returns
+// what's saved.
+fn edit_unheard(tab: BrowserTab, was: Str, now: Str) -> Text {
+  edited = (saved_text(tab) else json.encode(example_shop())).replace(was, now)
+  save_elsewhere(tab, edited, is_heard: false)
+  edited
+}
+
+fn rename_unheard(tab: BrowserTab, order: Str) -> Text { edit_unheard(tab, order, "Attic") }
 
 test "two tabs keep each other's changes, and neither can undo the other's" {
   (first, second) = (open_tab("/"), open_tab("/"))
@@ -19,17 +31,15 @@ test "two tabs keep each other's changes, and neither can undo the other's" {
 test "Undo doesn't erase a save that this tab hasn't heard of yet" {
   tab = open_tab("/")
   tab.click("One more Cookbook")
-  renamed = tab.stored(:local, "shop")?.replace("Guest room", "Attic")
-  tab.store(:local, "shop", renamed, is_heard: false)
+  renamed = rename_unheard(tab, "Guest room")
   tab.click("Undo the last change")
-  expect tab.stored(:local, "shop") == renamed
+  expect saved_text(tab) == renamed
 }
 
 test "neither Redo nor a change erases a save that this tab hasn't heard of yet" {
   tab = open_tab("/")
   for button in ["One more Cookbook", "Undo the last change"] { tab.click(button) }
-  renamed = tab.stored(:local, "shop")?.replace("Guest room", "Attic")
-  tab.store(:local, "shop", renamed, is_heard: false)
+  _ = rename_unheard(tab, "Guest room")
   (pressed, books) = each(("Redo", "1"), ("One more Cookbook", "2"))
   tab.click(pressed)
   tab.reload()
@@ -40,10 +50,9 @@ test "a tick shows in another tab, and doesn't replace a change that this tab ha
   (first, second) = (open_tab("/"), open_tab("/"))
   first.click("Send in one box")
   expect second.is_checked("Send in one box")
-  renamed = first.stored(:local, "shop")?.replace("Housewarming", "Attic")
-  first.store(:local, "shop", renamed, is_heard: false)
+  renamed = rename_unheard(first, "Housewarming")
   first.click("Send in one box")
-  expect first.stored(:local, "shop") == renamed and first.is_checked("Send in one box")
+  expect saved_text(first) == renamed and first.is_checked("Send in one box")
 }
 
 test "no control saves over a change to the same thing that this tab hasn't shown yet" {
@@ -62,14 +71,11 @@ test "no control saves over a change to the same thing that this tab hasn't show
     ("Islands", "Mull", ["More", "Start an empty shop"]),
   )
   (was, now, presses) = edit_and_presses
-  edited = json.encode(example_shop()).replace(was, now)
   tab = open_tab("/")
-  for i, press in presses {
-    if i == presses.size - 1 { tab.store(:local, "shop", edited, is_heard: false) }
-    tab.click(press)
-  }
-
-  expect tab.stored(:local, "shop") == edited
+  for press in presses[..presses.size - 1] { tab.click(press) }
+  edited = edit_unheard(tab, was, now)
+  tab.click(presses[presses.size - 1])
+  expect saved_text(tab) == edited
   expect tab.is_visible("Another tab has just changed that. Have a look, and try again.")
 }
 
@@ -128,10 +134,10 @@ fn clash() -> (BrowserTab, BrowserTab) {
 test "a tab whose save failed doesn't erase what another has saved since" {
   set_time_limit(60s)
   (first, second) = clash()
-  text = second.stored(:local, "shop")
+  text = saved_text(second)
   expect glance(first) == mine
   first.click(each("One more Cookbook", "Undo the last change"))
-  expect glance(second) == theirs and second.stored(:local, "shop") == text
+  expect glance(second) == theirs and saved_text(second) == text
   expect offers_choice(first) and warns(first) and not offers_choice(second)
 }
 
@@ -186,16 +192,15 @@ test "a save that a tab with unsaved changes hasn't heard of isn't erased either
   }
 
   tab.set_storage_full(false)
-  attic = json.encode(example_shop()).replace("Guest room", "Attic")
-  tab.store(:local, "shop", attic, is_heard: false)
+  renamed = rename_unheard(tab, "Guest room")
   tab.click(each("One more Cookbook", "Undo the last change", "Redo"))
-  expect tab.stored(:local, "shop") == attic and offers_choice(tab)
+  expect saved_text(tab) == renamed and offers_choice(tab)
 }
 
 test "there's no choice once the saved shop has been cleared or damaged" {
   set_time_limit(60s)
   (first, _) = clash()
-  first.store(:local, "shop", each(none, some("nonsense")))
+  save_elsewhere(first, each(none, some("nonsense")))
   expect glance(first) == mine and warns(first) and not offers_choice(first)
   first.click("One more Cookbook")
   first.reload()

@@ -1,6 +1,8 @@
 // Products and boxes with round numbers, so that a test's answer can be worked out by hand.
 import ./catalog { Carton, Product }
+import ./clauses { Rule }
 import ./measures { Dimensions, Kilograms }
+import ./packing { Packing, heaviest_first, pack, smallest_first }
 import ./parcels { Parcel, box_up }
 import ./stacker { Stacker }
 
@@ -38,4 +40,10 @@ pub const large = Carton {
 pub fn boxed(units: [Product], cartons: [Carton], cap: Kilograms?) -> Parcel? {
   var stacker = Stacker()
   box_up(units, cartons, cap, edit stacker)
+}
+
+// Packs as an order is packed for no service.
+pub fn pack_up(units: [Product], cartons: [Carton], rules: [Rule], cap: Kilograms?) -> Packing {
+  var stacker = Stacker()
+  pack(heaviest_first(units), smallest_first(cartons), rules, cap, none, edit stacker)
 }

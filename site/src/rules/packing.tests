@@ -1,11 +1,5 @@
-import ./fixtures { boxed, large, mug, oar, oil, pan, pillow, small }
+import ./fixtures { boxed, large, mug, oar, oil, pack_up, pan, pillow, small }
 import ./measures { Dimensions }
-
-// Packs as an order is packed for no service.
-fn pack_up(units: [Product], cartons: [Carton], rules: [Rule], cap: Kilograms?) -> Packing {
-  var stacker = Stacker()
-  pack(heaviest_first(units), smallest_first(cartons), rules, cap, none, edit stacker)
-}
 
 fn packed(units: [Product], rules: [Rule], cap: Kilograms? = none) -> List<Text> {
   packing = pack_up(units, [large, small], rules, cap)

@@ -1,20 +1,15 @@
 import ./checkout { check_out }
 import ./clauses { Clause }
 import ./example { example_shop }
-import ./fixtures { boxed, large, mug, oar, oil, pan, pillow, small }
+import ./fixtures { boxed, large, mug, oar, oil, pack_up, pan, pillow, small }
 import ./measures { Dimensions }
-import ./packing { heaviest_first, pack }
+import ./packing { heaviest_first }
 import ./quotes { Refusal }
 import ./sketches { Sketch }
 
-fn pack_once(units: [Product], cartons: [Carton], rules: [Rule], cap: Kilograms?) -> List<Parcel> {
-  var stacker = Stacker()
-  pack(heaviest_first(units), cartons, rules, cap, none, edit stacker).parcels
-}
-
 fn reasons_for(units: [Product], rules: [Rule]) -> List<Text> {
   var stacker = Stacker()
-  parcels = pack_once(units, [small, large], rules, none)
+  parcels = pack_up(units, [small, large], rules, none).parcels
   List.filled_by(
     parcels.size,
     i => why_separate(parcels, i, [small, large], rules, none, none, edit stacker) else "",
@@ -39,7 +34,7 @@ fn parcels_before(index: Int, shop: Shop, checkout: Checkout) -> List<Parcel> {
   cap = cap_for(shop.rules(), checkout.order.destination)
   stages = List.filled_by(
     queue.size,
-    n => pack_once(queue[..n], checkout.shipment.cartons, shop.rules(), cap),
+    n => pack_up(queue[..n], checkout.shipment.cartons, shop.rules(), cap).parcels,
   )
   stages.last_where(stage => stage.size == index) else panic("parcels are started one at a time")
 }

@@ -1,5 +1,5 @@
 import test_tabs { css, open_tab }
-import ../helpers { open_order, options, quantities, standings, start_order }
+import ../helpers { open_order, options, quantities, saved_text, standings, start_order }
 
 with test_tabs
 
@@ -85,14 +85,14 @@ test "a typed quantity is one change, and anything but 1 to 99 is refused" {
   tab = open_tab("/")
   tab.type("Quantity of Stoneware mug", "24")
   tab.press("enter")
-  saved = tab.stored(:local, "shop")
+  saved = saved_text(tab)
   expect quantities(tab) == ["1", "1", "1", "24", "1"]
     and tab.count(css(".block.picture-mug")) == 24
   key = each("enter", "tab")
   for bad in ["0", "100", "2.5", ""] {
     tab.type("Quantity of Stoneware mug", bad)
     tab.press(key)
-    expect quantities(tab)[3] == "24" and tab.stored(:local, "shop") == saved
+    expect quantities(tab)[3] == "24" and saved_text(tab) == saved
     expect tab.has_text(css("body"), "Enter a whole number from 1 to 99.")
   }
 

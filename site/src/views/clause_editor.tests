@@ -1,6 +1,5 @@
-import json
 import test_tabs { BrowserTab, css, open_blank_tab, open_tab, role }
-import ../helpers { open_order, options, pick, standings, start_gift, start_order }
+import ../helpers { open_order, open_with, options, pick, standings, start_gift, start_order }
 import ../rules/blanks { Kind }
 import ../rules/example { example_shop, pan, town }
 import ../rules/orders { Line, Order }
@@ -264,8 +263,7 @@ test "no form, new or finished, is saved while any blank holds text, and it quot
   set_time_limit(120s)
   var shop = example_shop()
   shop.clauses.push(Clause { id: 900, rule: :weight_cap([town], 50) })
-  tab = open_tab("/")
-  tab.store(:local, "shop", json.encode(shop))
+  tab = open_with(shop)
 
   kind = each(Kind.all)
   rule = shop.rules().first_where(it => Blanks.of(it).kind == kind) else panic("there's one")
@@ -295,8 +293,7 @@ test "a preview lists an order that stays free, if what's waived would change" {
   shop.orders = [
     Order { ..shop.orders[2], name: "Pans", lines: [Line { product: pan, quantity: 5 }] },
   ]
-  tab = open_tab("/")
-  tab.store(:local, "shop", json.encode(shop))
+  tab = open_with(shop)
   tab.click("Edit: Price Standard post to Town and Mainland")
   tab.type("Price of band 3", "75")
   tab.type("Price of band 4", "145")

@@ -1,5 +1,5 @@
 import test_tabs { css, open_tab }
-import ../helpers { choose_file, quantities, standings, start_gift, ticked_orders }
+import ../helpers { choose_file, quantities, saved_text, standings, start_gift, ticked_orders }
 
 with test_tabs
 
@@ -41,7 +41,7 @@ test "a tick is duplicated, saved and downloaded" {
 test "a shop that has been worked on isn't replaced without a yes" {
   tab = open_tab("/")
   for button in ["Download", "One more Cookbook"] { tab.click(button) }
-  saved = tab.stored(:local, "shop")
+  saved = saved_text(tab)
   way = each("Go back to the example", "Start an empty shop", "Open")
   if way == "Open" {
     choose_file(tab, "old.json", tab.downloads()[0].text())
@@ -49,7 +49,7 @@ test "a shop that has been worked on isn't replaced without a yes" {
     for item in ["More", way] { tab.click(item) }
   }
 
-  expect tab.stored(:local, "shop") == saved
+  expect saved_text(tab) == saved
   tab.click("Cancel")
   tab.reload()
   expect quantities(tab)[4] == "2"
@@ -58,10 +58,10 @@ test "a shop that has been worked on isn't replaced without a yes" {
 test "a file that isn't a sound shop changes nothing" {
   tab = open_tab("/")
   tab.click("One fewer Olive oil")
-  saved = tab.stored(:local, "shop") else panic("it was saved")
+  saved = saved_text(tab) else panic("it was saved")
   choose_file(tab, "bad.json", each(`{}`, saved.replace(`"product":7`, `"product":999`)))
   expect tab.is_visible("That isn't a shop that this page can read, so nothing was changed.")
-  expect tab.stored(:local, "shop") == saved
+  expect saved_text(tab) == saved
 }
 
 test "a file with a misspelled key is refused, and the notice names the key" {
@@ -72,7 +72,7 @@ test "a file with a misspelled key is refused, and the notice names the key" {
   text = tab.downloads()[0].text()
   (start, some(rest)) = text.cut_text(right) else panic("the file has that key")
   choose_file(tab, "edited.json", "{start}{wrong}{rest}")
-  expect standings(tab) == before and tab.stored(:local, "shop") is none
+  expect standings(tab) == before and saved_text(tab) is none
   expect tab.is_visible(refusal_naming(wrong))
 }
 
@@ -83,7 +83,7 @@ fn refusal_naming(name: Str) -> Text {
 test "a file's ids stay apart, even where JavaScript's numbers would run them together" {
   tab = open_tab("/")
   tab.click("One fewer Olive oil")
-  saved = tab.stored(:local, "shop") else panic("it was saved")
+  saved = saved_text(tab) else panic("it was saved")
   edited =
     saved.replace(`"id":41`, `"id":9007199254740992`).replace(`"id":42`, `"id":9007199254740993`)
   choose_file(tab, "edited.json", edited)
