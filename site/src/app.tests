@@ -2,11 +2,13 @@ import json
 import random
 import test_tabs { css, open_tab }
 import ./helpers { open_with, save_elsewhere }
+import ./rules/by_name { carton_named, clause_saying, order_named, service_named }
 import ./rules/catalog { Product }
 import ./rules/clauses { Band }
 import ./rules/example { example_shop }
 import ./rules/measures { Dimensions, Kilograms, Money }
 import ./rules/orders { Line, Order, max_quantity }
+import ./rules/sentences { topic_of }
 import ./rules/shop { Shop }
 
 with test_tabs
@@ -33,10 +35,11 @@ test "random use doesn't break the page" {
   open_tab("/").run_random_steps(80)
 }
 
-// The example shop, with the most of every product in its first order.
+// The example shop, with the most of every product in Housewarming.
 fn bulk_buy() -> Shop {
   var shop = example_shop()
-  shop.orders[0].lines = shop.products.map(it => Line { product: it.id, quantity: max_quantity })
+  lines = shop.products.map(it => Line { product: it.id, quantity: max_quantity })
+  order_named(edit shop, "Housewarming").lines = lines
   shop
 }
 
@@ -54,7 +57,7 @@ test "hundreds of tiny things share one box" {
     (product.size, product.weight) = (Dimensions(product.id, 1 + product.id % 3, 3), 0.005)
   }
 
-  shop.clauses.remove_range(0, 3)
+  shop.clauses.retain(it => topic_of(it.rule) != :packing)
   tab = open_with(shop)
   expect tab.texts(css(".packed h3")) == ["693 units in 1 parcel by Standard post"]
   tab.click("Send in one box")
@@ -71,17 +74,17 @@ test "the heaviest, largest and dearest things that can be entered are billed ex
     (it.max_weight, it.max_length, it.divisor) = (1000, 500, 1000)
   }
 
-  shop.clauses[8].rule =
+  clause_saying(edit shop, "Price Standard post to Town and Mainland").rule =
     :rates([example.post], [example.mainland], [Band { up_to: 1000, price: 99_999.99 }])
-  shop.orders[0].lines.truncate(1)
+  order_named(edit shop, "Housewarming").lines.retain(it => it.product == example.pillow)
   tab = open_with(shop)
   expect tab.texts(css(".why"))[0]
     == "Feather pillow, boxed by itself, is billed as 125000 kg, above your heaviest band."
 
   // This is the largest box that any band can reach.
   for edit it in shop.products { it.size.height = 400 }
-  shop.cartons[0].size.height = 400
-  shop.services[0].divisor = 100_000
+  carton_named(edit shop, "Bottle box").size.height = 400
+  service_named(edit shop, "Standard post").divisor = 100_000
   save_elsewhere(tab, json.encode(shop))
   expect tab.texts(css(".totals dd")) == ["$9,900,000.00", "Free", "$9,900,000.00"]
   expect tab.texts(css(".waived")) == ["A clause makes this free, so you waive $9,899,999.01."]
@@ -101,8 +104,9 @@ fn busy_shop() -> Shop {
     Band { up_to: Kilograms.units(kilos * 1000), price: Money.units(300 + kilos * (90 + kilos)) }
   })
 
-  shop.clauses[3].rule = :allow(places, services)
-  shop.clauses[8].rule = :rates(services, places, bands)
+  clause_saying(edit shop, "For Town, offer Cargo bike").rule = :allow(places, services)
+  clause_saying(edit shop, "Price Standard post to Town and Mainland").rule =
+    :rates(services, places, bands)
   for id in 2000..2023 {
     var order = Order { id, name: "Order {id}", destination: places[id % 4] }
     for _ in 0..5 { order.add(1000 + rng.below(93), 1 + rng.below(4)) }

@@ -1,4 +1,5 @@
 import json
+import ./by_name { carton_named, clause_saying, order_named, service_named }
 import ./checkout { check_out }
 import ./clauses { Band, Rule }
 import ./example { example_shop, mug, oil, pan, post, town }
@@ -18,10 +19,10 @@ test "a record replaces the one with its id, or is added at the end" {
 
 test "removing a product takes it out of orders, and drops the clauses that were only about it" {
   var shop = example_shop()
-  shop.clauses[1].rule = :apart([pan], [mug, oil])
+  clause_saying(edit shop, "Keep Cast iron pan apart").rule = :apart([pan], [mug, oil])
   left = shop.without(oil)
-  expect left.clauses.size == 12 and left.clauses[0].rule == :apart([pan], [mug])
-  expect left.orders[2].lines == [Line { product: pan, quantity: 4 }]
+  expect left.clauses.size == 12 and left.clauses.first()?.rule == :apart([pan], [mug])
+  expect order_named(left, "Bistro kitchen").lines == [Line { product: pan, quantity: 4 }]
 }
 
 test "removing a destination drops the orders that went there" {
@@ -60,9 +61,10 @@ test "removing something changes nothing for the orders and services that don't 
 
 test "a clause moves before another, or to the end" {
   shop = example_shop()
-  expect after(shop, :move_clause(101, 103))?.clauses[1].id == 101
-  expect after(shop, :move_clause(101, none))?.clauses[14].id == 101
-  expect after(shop, :move_clause(999, 103)) == shop
+  [first, second, third] = shop.clauses[..3] else panic("those are three")
+  expect after(shop, :move_clause(first.id, third.id))?.clauses[..3] == [second, first, third]
+  expect after(shop, :move_clause(first.id, none))?.clauses == shop.clauses[1..] + [first]
+  expect after(shop, :move_clause(999, third.id)) == shop
 }
 
 test "a change that would leave the shop unsound is refused" {
@@ -81,17 +83,16 @@ test "a change that would leave the shop unsound is refused" {
   }
 
   expect after(shop, :destination(Destination { id: pan, name: "Moon" })) is none
-  expect after(shop, :order(Order { ..shop.orders[0], destination: 999 })) is none
-  expect after(shop, :order(Order {
-    ..shop.orders[0],
-    lines: [Line { product: 999, quantity: 1 }],
-  })) is none
+  order = order_named(shop, "Housewarming")
+  expect after(shop, :order(Order { ..order, destination: 999 })) is none
+  expect after(shop, :order(Order { ..order, lines: [Line { product: 999, quantity: 1 }] })) is none
 }
 
 test "a name is taken only by another thing of the same kind" {
   shop = example_shop()
-  expect repeats_a_name(shop, :carton(Carton { ..shop.cartons[0], name: "small BOX" }))
-  expect repeats_a_name(shop, :service(Service { ..shop.services[0], name: "courier" }))
+  (carton, service) = (carton_named(shop, "Bottle box"), service_named(shop, "Standard post"))
+  expect repeats_a_name(shop, :carton(Carton { ..carton, name: "small BOX" }))
+  expect repeats_a_name(shop, :service(Service { ..service, name: "courier" }))
   expect repeats_a_name(shop, :destination(Destination { id: 900, name: " Town" }))
   expect not repeats_a_name(shop, :destination(Destination { id: 900, name: "Courier" }))
 }

@@ -1,3 +1,4 @@
+import ./by_name { clause_saying, order_named, product_named, service_named }
 import ./catalog { Carton }
 import ./clauses { Clause }
 import ./example { example_shop }
@@ -29,7 +30,7 @@ test "the example's orders cost what they do on paper" {
 
 test "the strictest weight cap for the destination splits the pans, unless it's switched off" {
   var shop = example_shop()
-  pans = Order { ..shop.orders[5], destination: example.islands }
+  pans = Order { ..order_named(shop, "Pair of pans"), destination: example.islands }
   shop.clauses.push(Clause { id: 201, rule: :weight_cap([example.town], 1) })
   shop.clauses.push(Clause { id: 202, rule: :weight_cap([example.islands], 5), is_on: false })
   shop.clauses.push(Clause { id: 203, rule: :weight_cap([example.islands], 9) })
@@ -39,10 +40,7 @@ test "the strictest weight cap for the destination splits the pans, unless it's 
     == ["1 in Medium box of 3.65 kg", "1 in Medium box of 3.65 kg (Weight limit)"]
 }
 
-test "an empty order has no options" {
-  shop = example_shop()
-  expect options(shop, Order { ..shop.orders[0], lines: [] }) == ""
-}
+test "an empty order has no options" { expect options(example_shop(), to_mainland([])) == "" }
 
 type Few = Int where 0 <= it <= 5
 
@@ -53,15 +51,16 @@ test "the order of the lines makes no difference" (quantities: [Few; 7]) {
     if quantity > 0 { lines.push(Line { product: shop.products[i].id, quantity }) }
   }
 
-  forward = check_out(shop, Order { ..shop.orders[0], lines })
-  backward = check_out(shop, Order { ..shop.orders[0], lines: lines.reversed() })
+  forward = check_out(shop, Order { ..to_mainland([]), lines })
+  backward = check_out(shop, Order { ..to_mainland([]), lines: lines.reversed() })
   expect forward.packing == backward.packing and forward.quotes == backward.quotes
 }
 
 test "three mugs cost the same to send, whichever side was entered as their length" {
   var shop = example_shop()
-  shop.products[3].size = each(Dimensions(13, 10, 10), Dimensions(10, 13, 10))
-  mugs = Order { ..shop.orders[0], lines: [Line { product: example.mug, quantity: 3 }] }
+  product_named(edit shop, "Stoneware mug").size =
+    each(Dimensions(13, 10, 10), Dimensions(10, 13, 10))
+  mugs = to_mainland([(example.mug, 3)])
   expect options(shop, mugs) == "Standard post 5.20, Courier 9.50"
 }
 
@@ -120,16 +119,17 @@ test "things that fit one box when they're all laid flat share it" {
 }
 
 test "a second cookbook doesn't push Housewarming's pillow into another box" {
-  var shop = example_shop()
-  shop.orders[0].add(example.book, 1)
-  expect boxes(shop, shop.orders[0])
+  shop = example_shop()
+  var order = copy order_named(shop, "Housewarming")
+  order.add(example.book, 1)
+  expect boxes(shop, order)
     == "4 in Large box of 7.2 kg, 1 in Bottle box of 1.45 kg, 4 in Small box of 2 kg"
-  expect options(shop, shop.orders[0]) == "Standard post 26.40, Courier 42.50"
+  expect options(shop, order) == "Standard post 26.40, Courier 42.50"
 }
 
 test "six candles stand in the small box, and seven need the medium one" {
   var shop = example_shop()
-  shop.products[5].size = each(Dimensions(8, 8, 12), Dimensions(12, 8, 8))
+  product_named(edit shop, "Beeswax candle").size = each(Dimensions(8, 8, 12), Dimensions(12, 8, 8))
   (six, seven) = (to_mainland([(example.candle, 6)]), to_mainland([(example.candle, 7)]))
   expect boxes(shop, six) == "6 in Small box of 2 kg"
   expect options(shop, six) == "Standard post 5.20, Courier 9.50"
@@ -139,7 +139,7 @@ test "six candles stand in the small box, and seven need the medium one" {
 
 test "twelve bottles stand in a case that's made for twelve" {
   var shop = example_shop()
-  shop.clauses[0].is_on = false
+  clause_saying(edit shop, "Pack each Olive oil").is_on = false
   size = Dimensions(32, 24, 30)
   shop.cartons.push(Carton { id: 15, name: "Case", size, tare: 0.5, max_load: 20 })
   expect boxes(shop, to_mainland([(example.oil, 12)])) == "12 in Case of 16.1 kg"
@@ -152,7 +152,7 @@ fn to_islands(lines: [(Id, Quantity)]) -> Order {
 
 test "an order that's too heavy for a service in one box goes in two" {
   shop = example_shop()
-  expect parcels_by(example.air, shop, shop.orders[5])
+  expect parcels_by(example.air, shop, order_named(shop, "Pair of pans"))
     == ["1 in Medium box of 3.65 kg", "1 in Medium box of 3.65 kg (Service limit)"]
   order = to_islands([(example.pan, 3), (example.book, 1), (example.pillow, 1)])
   expect options(shop, order) == "Standard post 48.00"
@@ -178,27 +178,29 @@ test "a service that won't take the smallest box gets the smallest that it will"
   expect parcels_by(example.air, shop, order) == ["1 in Medium box of 3.65 kg"]
 
   // Now the Medium box is too heavy, but the reason is about the smallest.
-  shop.services[2].max_weight = 3.6
+  service_named(edit shop, "Air mail").max_weight = 3.6
   expect reason_against(example.air, shop, order)
     == "Cast iron pan, boxed by itself, is 70 cm long, over its 60 cm limit."
 }
 
 test "each service splits Bistro kitchen's pans in its own way" {
   var shop = example_shop()
-  by_post = parcels_by(example.post, shop, shop.orders[2])
+  bistro = copy order_named(shop, "Bistro kitchen")
+  by_post = parcels_by(example.post, shop, bistro)
   expect by_post[..2]
     == ["3 in Medium box of 10.05 kg", "1 in Medium box of 3.65 kg (Service limit)"]
-  expect parcels_by(example.courier, shop, shop.orders[2])[..2]
+  expect parcels_by(example.courier, shop, bistro)[..2]
     == ["2 in Medium box of 6.85 kg", "2 in Medium box of 6.85 kg (Split for price)"]
-  shop.clauses[2].is_on = false
-  expect options(shop, shop.orders[2]) == "Standard post 0.00, Courier 44.00"
-  expect parcels_by(example.courier, shop, shop.orders[2])[0] == "4 in Large box of 13.7 kg"
-  expect parcels_by(example.post, shop, shop.orders[2]) == by_post
+  clause_saying(edit shop, "Put at most 3").is_on = false
+  expect options(shop, bistro) == "Standard post 0.00, Courier 44.00"
+  expect parcels_by(example.courier, shop, bistro)[0] == "4 in Large box of 13.7 kg"
+  expect parcels_by(example.post, shop, bistro) == by_post
 }
 
 test "Housewarming, Guest room and Island cottage gain nothing from a split" {
   shop = example_shop()
-  checkout = check_out(shop, shop.orders[each(0, 1, 3)])
+  name = each("Housewarming", "Guest room", "Island cottage")
+  checkout = check_out(shop, order_named(shop, name))
   expect checkout.quotes.offers.size > 1
   expect checkout.quotes.offers.all(offer => offer.parcels == checkout.packing.parcels)
 }
@@ -210,14 +212,16 @@ test "five cookbooks go in two boxes where that costs less, even if the buyer do
   expect options(shop, order) == "Standard post 12.70, Courier 14.00"
   expect parcels_by(example.post, shop, order) == in_two
   expect parcels_by(example.courier, shop, order) == ["5 in Medium box of 5.95 kg"]
-  shop.clauses[14].rule = :free([example.post], [example.town, example.mainland], 100)
+  clause_saying(edit shop, "Make Standard post").rule =
+    :free([example.post], [example.town, example.mainland], 100)
   expect options(shop, order) == "Standard post 0.00, Courier 14.00"
   expect parcels_by(example.post, shop, order) == in_two
 }
 
 test "surcharges count, and of two packings with one cost, the heavier band's wins" {
   var shop = example_shop()
-  if each(false, true) and edit shop.clauses[8].rule is :rates(_, _, bands) { bands.reverse() }
+  edit prices = clause_saying(edit shop, "Price Standard post to Town and Mainland")
+  if each(false, true) and edit prices.rule is :rates(_, _, bands) { bands.reverse() }
   shop.clauses.push(Clause { id: 201, rule: :surcharge([example.post], [example.book], 1.80) })
   order = to_mainland([(example.book, 5)])
   expect options(shop, order) == "Courier 14.00, Standard post 16.30"
@@ -260,14 +264,15 @@ test "a tick never breaks a packing clause" {
   var shop = example_shop()
   shop.clauses.push(Clause { id: 201, rule: :weight_cap([example.mainland], 14) })
   (clause, order) = each(
-    (101, to_mainland([(example.oil, 1), (example.candle, 1)])),
-    (102, to_mainland([(example.pan, 1), (example.mug, 1)])),
-    (103, to_mainland([(example.pan, 4)])),
-    (201, to_mainland([(example.book, 13)])),
+    ("Pack each Olive oil", to_mainland([(example.oil, 1), (example.candle, 1)])),
+    ("Keep Cast iron pan apart", to_mainland([(example.pan, 1), (example.mug, 1)])),
+    ("Put at most 3", to_mainland([(example.pan, 4)])),
+    ("Keep parcels for Mainland", to_mainland([(example.book, 13)])),
   )
   expect parcels_by(example.courier, shop, ticked(order)).size > 1
   expect check_out(shop, ticked(order)).quotes == check_out(shop, order).quotes
-  expect parcels_by(example.courier, shop.without(clause), ticked(order)).size == 1
+  rest = shop.without(clause_saying(shop, clause).id)
+  expect parcels_by(example.courier, rest, ticked(order)).size == 1
 }
 
 test "the one box is the smallest that the service accepts, and has its surcharge once" {

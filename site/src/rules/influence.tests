@@ -1,3 +1,4 @@
+import ./by_name { clause_saying, order_named }
 import ./checkout { check_out }
 import ./example { air, bike, candle, example_shop, mug, overseas, pan, post, town }
 import ./parcels { Parcel }
@@ -11,7 +12,9 @@ fn impacts_of(rule: Rule, take shop: Shop = example_shop()) -> List<Text> {
 }
 
 test "a clause can free an order, strand one, change its price or do nothing" {
-  expect impacts_of(:allow([overseas], [air]), shop: example_shop().without(107))
+  shop = example_shop()
+  cut_off = shop.without(clause_saying(shop, "For Overseas, offer Air mail").id)
+  expect impacts_of(:allow([overseas], [air]), shop: cut_off)
     == ["frees Pair of pans. Air mail: not offered → $58.00"]
   expect impacts_of(:surcharge([bike], [candle], 2))
     == ["alters Guest room. Cargo bike: $5.00 → $7.00"]
@@ -30,7 +33,7 @@ test "a clause that only changes the packing for no service changes nothing that
   clause = Clause { id: 900, rule: :weight_cap([overseas], 5) }
   expect impacts_of(clause.rule).is_empty()
   shop.clauses.push(clause)
-  expect not marks(shop, check_out(shop, shop.orders[5])).has(clause.id)
+  expect not marks(shop, check_out(shop, order_named(shop, "Pair of pans"))).has(clause.id)
 }
 
 test "an order that would be stranded is listed first" {
@@ -118,9 +121,9 @@ test "a preview says how each option's parcels would change, or with no option, 
 
 test "a clause that's switched off overrules nothing" {
   var shop = example_shop()
-  again = Clause { ..shop.clauses[12], id: 900 }
+  again = Clause { ..clause_saying(shop, "Price Cargo bike"), id: 900 }
   expect overruled_routes(shop, again) == ["Cargo bike to Town"]
-  shop.clauses[12].is_on = false
+  clause_saying(edit shop, "Price Cargo bike").is_on = false
   expect overruled_routes(shop, again).is_empty()
 }
 

@@ -1,3 +1,4 @@
+import ./by_name { order_named }
 import ./checkout { check_out, check_out_with }
 import ./clauses { Clause }
 import ./example { air, bike, candle, example_shop, mainland, post, town }
@@ -43,14 +44,15 @@ test "after any step, the parcels, prices and marks are those of a fresh start" 
   }
 }
 
-// The services for which the example's first order is packed again, once it has another clause.
+// The services for which Housewarming is packed again, once it has another clause.
 fn repacked_for(rule: Rule) -> List<Text> {
   var shop = example_shop()
-  shop.orders.truncate(1)
+  order = copy order_named(shop, "Housewarming")
+  shop.orders = [order]
   before = work_out(shop, none, Memory()).memory
   shop.clauses.insert(0, Clause { id: 900, rule })
   var memory = before.next()
-  _ = check_out_with(shop, shop.orders[0], edit memory)
+  _ = check_out_with(shop, order, edit memory)
   for_none = memory.used.packings.keys().filter(job => not before.used.packings.has(job))
   for_one = memory.used.attempts.keys().filter(job => not before.used.attempts.has(job))
   for_none.map(_ => Text("none")) + for_one.map(job => Text(job.service.name))

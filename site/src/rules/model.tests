@@ -1,5 +1,6 @@
 // A slow model of each option's packing, written from the shopkeeper's words. All that it shares
 // with the packer is whether things stack into a box.
+import ./by_name { order_named }
 import ./catalog { Carton, Id, Product, Service }
 import ./checkout { Checkout, check_out }
 import ./clauses { Band, Clause, Rule }
@@ -225,7 +226,7 @@ type Few = Int where 0 <= it <= 6
 
 test "the example's options are the model's" (quantities: [Few; 6]) {
   shop = example_shop()
-  var order = Order { ..shop.orders[0], lines: [] }
+  var order = Order { ..order_named(shop, "Housewarming"), lines: [] }
   for i, quantity in quantities { order.add(shop.products[i].id, quantity) }
   for place in shop.destinations {
     compare_with_model(shop, Order { ..order, destination: place.id })

@@ -1,3 +1,4 @@
+import ./by_name { order_named, service_named }
 import ./checkout { check_out }
 import ./clauses { Clause }
 import ./example { example_shop }
@@ -71,7 +72,7 @@ test "each parcel's note was true when the parcel was started" (sketch: Sketch) 
 }
 
 test "a refusal names the product and the limit that it's over" {
-  air = example_shop().services[2]
+  air = copy service_named(example_shop(), "Air mail")
   alone = boxed([pan], [small], none) else panic("it fits")
   refusals: List<Refusal> = [
     :no_rates,
@@ -90,7 +91,7 @@ test "a refusal names the product and the limit that it's over" {
 test "an unshippable unit is blamed on what stopped it" {
   var shop = Shop { ..example_shop(), cartons: [small, large] }
   shop.clauses.push(Clause { id: 201, rule: :weight_cap([example.mainland], 3) })
-  checkout = check_out(shop, shop.orders[0])
+  checkout = check_out(shop, order_named(shop, "Housewarming"))
   expect [oar, Product { ..pan, weight: 11 }, pan].map(
     unit => why_unshippable(shop, checkout, unit)
   )

@@ -1,3 +1,4 @@
+import ./by_name { order_named }
 import ./catalog { Name }
 import ./example { example_shop }
 import ./sketches { Sketch }
@@ -70,7 +71,7 @@ test "a key that has a default may be left out" {
 
 test "an order with no lines opens empty" {
   var shop = example_shop()
-  shop.orders[5].lines.clear()
+  order_named(edit shop, "Pair of pans").lines.clear()
   expect read_edited(`,"lines":[{"product":2,"quantity":2}]`, each("", `,"lines":null`))
     == :shop(shop)
 }

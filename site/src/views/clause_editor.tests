@@ -1,7 +1,7 @@
 import test_tabs { BrowserTab, css, open_blank_tab, open_tab, role }
 import ../helpers { open_order, open_with, options, pick, standings, start_gift, start_order }
 import ../rules/blanks { Kind }
-import ../rules/example { example_shop, pan, town }
+import ../rules/example { example_shop, mainland, pan, town }
 import ../rules/orders { Line, Order }
 import ../rules/sentences { sentence }
 
@@ -290,9 +290,8 @@ test "no form, new or finished, is saved while any blank holds text, and it quot
 
 test "a preview lists an order that stays free, if what's waived would change" {
   var shop = example_shop()
-  shop.orders = [
-    Order { ..shop.orders[2], name: "Pans", lines: [Line { product: pan, quantity: 5 }] },
-  ]
+  lines = [Line { product: pan, quantity: 5 }]
+  shop.orders = [Order { id: 900, name: "Pans", destination: mainland, lines }]
   tab = open_with(shop)
   tab.click("Edit: Price Standard post to Town and Mainland")
   tab.type("Price of band 3", "75")
