@@ -18,6 +18,7 @@ var all = query => [...document.querySelectorAll(query)];
 var texts = query => all(query).map(it => it.textContent);
 var labeled = label => document.querySelector(`[aria-label="${label}"]`);
 var show = name => all(".tile strong").find(it => it.textContent == name).click();
+var standing = name => texts(".standing")[texts(".tile strong").indexOf(name)];
 var options = () => texts(".option :is(.service, .parcel-count, .price)").join(", ");
 var hear = shop => {
   localStorage.shop = JSON.stringify(shop);
@@ -31,6 +32,10 @@ var type = (label, text) => {
 };
 """
 DRAWN = "new Promise(done => requestAnimationFrame(() => setTimeout(done)))"
+
+# These ids are those in site/src/rules/example.stet.
+POST, COURIER, MAINLAND = 21, 22, 32
+SURCHARGE_ON_PART_1 = {"id": 900, "rule": {"surcharge": [[COURIER], [1001], 2]}}
 
 
 class QuietHandler(http.server.SimpleHTTPRequestHandler):
@@ -94,6 +99,14 @@ class Tab:
         self.chromium.wait()
 
 
+def is_about_route(clause, kind):
+    """Whether it's an allow, rates or free clause that names the Mainland, where Wholesale goes."""
+    if kind not in clause["rule"]:
+        return False
+    first, second, *_ = clause["rule"][kind]
+    return MAINLAND in (first if kind == "allow" else second)
+
+
 def add_wholesale(shop):
     lines = []
     for i in range(1, 21):
@@ -103,26 +116,31 @@ def add_wholesale(shop):
              "price": 3})
         lines.append({"product": 1000 + i, "quantity": 99})
     bands = [{"up_to": half / 2, "price": 3 + half / 2} for half in range(1, 61)]
-    for post_or_courier in (8, 10):
-        shop["clauses"][post_or_courier]["rule"]["rates"][2] = bands
-    shop["orders"].append({"id": 48, "name": "Wholesale", "destination": 32, "lines": lines})
+    for clause in shop["clauses"]:
+        if is_about_route(clause, "rates"):
+            services, destinations, _ = clause["rule"]["rates"]
+            clause["rule"]["rates"] = [services, destinations, bands]
+    shop["orders"].append({"id": 48, "name": "Wholesale", "destination": MAINLAND, "lines": lines})
 
 
 def unrelated_edits(shop):
     """Changes each thing that Wholesale's packing can't depend on, and yields what it was."""
-    for product in shop["products"][:7]:
-        product["weight"] += 1
-        yield f"reweigh {product['name']}"
-    for service in shop["services"][2:]:
-        service["max_weight"] += 1
-        yield f"raise the limit of {service['name']}"
+    for product in shop["products"]:
+        if not product["name"].startswith("Part "):
+            product["weight"] += 1
+            yield f"reweigh {product['name']}"
+    for service in shop["services"]:
+        if service["id"] not in (POST, COURIER):
+            service["max_weight"] += 1
+            yield f"raise the limit of {service['name']}"
     for thing in shop["destinations"] + shop["orders"]:
         thing["name"] += " again"
         yield f"rename {thing['name']}"
-    for position, clause in enumerate(shop["clauses"][:15]):
-        if position not in (4, 8, 10, 14):  # These offer and price its two services.
+    for clause in shop["clauses"]:
+        is_its_own = any(is_about_route(clause, kind) for kind in ("allow", "rates", "free"))
+        if not is_its_own and clause != SURCHARGE_ON_PART_1:
             clause["is_on"] = False
-            yield f"switch off clause {position + 1}"
+            yield f"switch off {json.dumps(clause['rule'])[:60]}"
     shop["currency"] = "euro"
     yield "change the currency"
 
@@ -155,16 +173,17 @@ def play(tab, address):
          "texts('.preview p')", ["None of your sample orders."])
     step("type a digit there", 1, "type('Price of band 1', '6')",
          "texts('.impact > *')", ["Guest room", "Cargo bike: $5.00 → $6.00"])
-    step("save it", 1, "all('dialog .primary')[0].click()", "texts('.standing')[1]", "From $6.00")
+    step("save it", 1, "all('dialog .primary')[0].click()",
+         "standing('Guest room')", "From $6.00")
     step("show Wholesale", 10, "show('Wholesale')", "options()", wholesale)
     step("rename it", 1, "type('Order name', 'Trade')",
-         "[texts('.tile strong')[7], options()]", ["Trade", wholesale])
+         "[texts('.tile strong').at(-1), options()]", ["Trade", wholesale])
     step("change one of its quantities", 10, "labeled('One fewer Part 7').click()",
          "all('.block').length", 1979)
 
     # To mark this clause, the page has to pack Wholesale without it too.
     shop = json.loads(tab.run("localStorage.shop"))
-    shop["clauses"].append({"id": 900, "rule": {"surcharge": [[22], [1001], 2]}})
+    shop["clauses"].append(SURCHARGE_ON_PART_1)
     step("add a surcharge on it", 10, f"hear({json.dumps(shop)})", "all('.clause').length", 16)
     for name in unrelated_edits(shop):
         step(name, 1, f"hear({json.dumps(shop)})", "all('.block').length", 1979)

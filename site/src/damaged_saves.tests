@@ -1,7 +1,7 @@
 // What the page does with a saved shop that it can't read.
 import random
 import test_tabs { BrowserTab, css, open_tab }
-import ./helpers { load_from, quantities, save_elsewhere, saved_text, standings }
+import ./helpers { load_from, quantity, save_elsewhere, saved_text, standing, standings }
 import ./rules/shop { read_shop }
 
 with test_tabs
@@ -29,7 +29,8 @@ test "a save that names something missing, or is out of range, counts as damaged
   )
   save_elsewhere(tab, saved_text(tab)?.replace(good, bad))
   tab.reload()
-  expect tab.has_text(css(".alert"), "couldn't be read") and standings(tab)[0] == "From $26.40"
+  expect tab.has_text(css(".alert"), "couldn't be read")
+    and standing(tab, "Housewarming") == "From $26.40"
 }
 
 test "the warning only calls the shop the example until it's changed" {
@@ -69,7 +70,7 @@ test "discarding a save that was damaged while the page was open keeps the shop 
   expect tab.texts(css(".alert p")) == ["{unread}. {kept}"]
   for button in ["Discard it", "Discard"] { tab.click(button) }
   if each(false, true) { tab.reload() }
-  expect quantities(tab)[4] == "2" and tab.count(css(".alert")) == 0
+  expect quantity(tab, "Cookbook") == "2" and tab.count(css(".alert")) == 0
 }
 
 test "a yes discards only the save that was asked about, whatever another tab has saved since" {
@@ -94,7 +95,7 @@ test "a save that's too large to set aside isn't saved over, and discarding it l
   expect saved_text(tab) == large and tab.downloads()[0].text() == large
   for button in ["Discard it", "Discard"] { tab.click(button) }
   tab.reload()
-  expect quantities(tab)[4] == "2" and tab.count(css(".alert")) == 0
+  expect quantity(tab, "Cookbook") == "2" and tab.count(css(".alert")) == 0
 }
 
 const cut_short = `{"products": [`
@@ -103,7 +104,7 @@ test "a damaged save can be downloaded after a change and a reload, until it's d
   tab = load_from(cut_short)
   tab.click("One more Cookbook")
   tab.reload()
-  expect quantities(tab)[4] == "2" and tab.count(css(".alert")) == 1
+  expect quantity(tab, "Cookbook") == "2" and tab.count(css(".alert")) == 1
   tab.click("Download the damaged save")
   expect tab.downloads().map(file => file.text()) == [cut_short]
   for button in ["Discard it", "Cancel"] { tab.click(button) }
@@ -111,7 +112,7 @@ test "a damaged save can be downloaded after a change and a reload, until it's d
   for button in ["Discard it", "Discard"] { tab.click(button) }
   expect tab.count(css(".alert")) == 0
   tab.reload()
-  expect quantities(tab)[4] == "2" and tab.count(css(".alert")) == 0
+  expect quantity(tab, "Cookbook") == "2" and tab.count(css(".alert")) == 0
 }
 
 // What comes of pressing every warning's download button.

@@ -2,7 +2,10 @@
 // if another tab saves meanwhile.
 import random
 import test_tabs { css, open_tab }
-import ./helpers { asks_at_reload, quantities, saved_quantities, try_press, warns }
+import ./helpers { asks_at_reload, quantities, quantity, saved_quantities, try_press, warns }
+import ./rules/by_name { order_named }
+import ./rules/example { book }
+import ./rules/orders { quantity_of }
 import ./rules/shop { read_shop }
 
 with test_tabs
@@ -11,8 +14,9 @@ test "with the storage full, changes still add up and can be downloaded" {
   tab = open_tab("/")
   tab.set_storage_full(true)
   for button in ["One more Cookbook", "One more Cookbook", "Download"] { tab.click(button) }
-  expect quantities(tab)[4] == "3" and tab.has_text(css(".unsaved"), "couldn't be saved")
-  expect read_shop(tab.downloads()[0].text())?.orders[0].lines[4].quantity == 3
+  expect quantity(tab, "Cookbook") == "3" and tab.has_text(css(".unsaved"), "couldn't be saved")
+  opened = read_shop(tab.downloads()[0].text()) else panic("a download can be read")
+  expect quantity_of(order_named(opened, "Housewarming").lines, book) == 3
 }
 
 test "the warning stays on every screen until the changes are saved" {

@@ -1,6 +1,7 @@
 // Steps that several files' page tests share.
 import json
 import test_tabs { BrowserTab, css, open_tab, role }
+import ./rules/by_name { order_named }
 import ./rules/example { example_shop }
 import ./rules/shop { Shop, read_shop }
 
@@ -32,10 +33,10 @@ pub fn load_from(text: Str) -> BrowserTab {
 pub fn open_order(tab: BrowserTab, name: Str) { tab.click(css(".tile strong", text: name)) }
 
 // Starts a sample order with some units of one product.
-pub fn start_order(tab: BrowserTab, quantity: Int, product: Str, destination: Str) {
+pub fn start_order(tab: BrowserTab, units: Int, product: Str, destination: Str) {
   for button in ["New sample order", "Add to order", product] { tab.click(button) }
   tab.type("Deliver to", destination)
-  tab.type("Quantity of {product}", "{quantity}")
+  tab.type("Quantity of {product}", "{units}")
   tab.press("enter")
 }
 
@@ -47,6 +48,14 @@ pub fn start_gift(tab: BrowserTab, destination: Str) {
 
 // What each sample order's tile says about it.
 pub fn standings(tab: BrowserTab) -> List<Text> { tab.texts(css(".standing")) }
+
+pub fn order_names(tab: BrowserTab) -> List<Text> { tab.texts(css(".tile strong")) }
+
+pub fn standing(tab: BrowserTab, order: Str) -> Text {
+  standings(tab)[order_names(tab).find_where(it => it == order) else panic("no such order")]
+}
+
+pub fn quantity(tab: BrowserTab, product: Str) -> Text { tab.value("Quantity of {product}") }
 
 // What's in the quantity field of each of the order's lines.
 pub fn quantities(tab: BrowserTab) -> List<Text> {
@@ -60,6 +69,12 @@ pub fn quantities(tab: BrowserTab) -> List<Text> {
 pub fn options(tab: BrowserTab) -> List<Text> {
   (names, prices) = (tab.texts(css(".option .service")), tab.texts(css(".option .price")))
   List.filled_by(names.size, i => "{names[i]} {prices[i]}")
+}
+
+pub fn pick_option(tab: BrowserTab, service: Str) {
+  at = tab.texts(css(".option .service")).find_where(it => it == service)
+    else panic("no such option")
+  tab.click(css(".option:nth-child({at + 1}) input"))
 }
 
 pub fn fill_in(tab: BrowserTab, entries: [(Str, Str)]) {
@@ -88,10 +103,10 @@ pub fn warns(tab: BrowserTab) -> Bool {
 
 pub const unsaved_warning = "Your changes couldn't be saved on this device."
 
-// The first order's quantities, as a reload would show them.
+// Housewarming's quantities, as a reload would show them.
 pub fn saved_quantities(tab: BrowserTab) -> List<Text> {
   opened = read_shop(saved_text(tab) else "") else example_shop()
-  opened.orders[0].lines.map(line => "{line.quantity}")
+  order_named(opened, "Housewarming").lines.map(line => "{line.quantity}")
 }
 
 // The press is skipped if the button is missing or disabled.
@@ -101,12 +116,12 @@ pub fn try_press(tab: BrowserTab, button: Str) -> Bool {
   can_press
 }
 
-// The positions of the orders that are ticked.
-pub fn ticked_orders(tab: BrowserTab) -> List<Int> {
-  var ticked = List<Int>()
-  for i in 0..standings(tab).size {
-    tab.click(css(".tile:nth-child({i + 1})"))
-    if tab.is_checked("Send in one box") { ticked.push(i) }
+// The names of the orders that are ticked.
+pub fn ticked_orders(tab: BrowserTab) -> List<Text> {
+  var ticked = List<Text>()
+  for name in order_names(tab) {
+    open_order(tab, name)
+    if tab.is_checked("Send in one box") { ticked.push(name) }
   }
 
   ticked

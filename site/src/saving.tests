@@ -3,7 +3,8 @@
 import json
 import test_tabs { css, open_tab }
 import ./helpers {
-  asks_at_reload, choose_file, load_from, save_elsewhere, saved_text, standings, ticked_orders,
+  asks_at_reload, choose_file, load_from, order_names, save_elsewhere, saved_text, standing,
+  ticked_orders,
 }
 import ./rules/example { example_shop }
 
@@ -14,7 +15,7 @@ test "changes outlast a reload" {
   tab.click("One fewer Olive oil")
   for item in ["More", "Currency sign", "Pounds"] { tab.click(item) }
   tab.reload()
-  expect standings(tab)[0] == "From £19.70"
+  expect standing(tab, "Housewarming") == "From £19.70"
 }
 
 test "a save or a file from before there were ticks opens with every order unticked" {
@@ -29,13 +30,13 @@ test "a save or a file from before there were ticks opens with every order untic
     tab.reload()
   }
 
-  expect tab.texts(css(".tile strong"))[1] == "Attic" and ticked_orders(tab).is_empty()
+  expect order_names(tab)[..2] == ["Housewarming", "Attic"] and ticked_orders(tab).is_empty()
 }
 
 test "a saved shop with an unknown key loads, and its download opens again" {
   attic = json.encode(example_shop()).replace("Guest room", "Attic")
   tab = load_from(json.merged(attic, `{"note": "mine"}`))
-  expect tab.count(css(".alert")) == 0 and tab.texts(css(".tile strong"))[1] == "Attic"
+  expect tab.count(css(".alert")) == 0 and order_names(tab)[..2] == ["Housewarming", "Attic"]
   for item in ["Download", "More", "Start an empty shop", "Replace"] { tab.click(item) }
   choose_file(tab, "mine.json", tab.downloads()[0].text())
   expect saved_text(tab) == attic

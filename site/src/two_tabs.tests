@@ -3,9 +3,12 @@ import json
 import random
 import test_tabs { BrowserTab, css, open_tab }
 import ./helpers {
-  quantities, save_elsewhere, saved_quantities, saved_text, try_press, unsaved_warning, warns,
+  order_names, quantities, quantity, save_elsewhere, saved_quantities, saved_text, try_press,
+  unsaved_warning, warns,
 }
-import ./rules/example { example_shop }
+import ./rules/by_name { order_named }
+import ./rules/example { book, example_shop }
+import ./rules/orders { quantity_of }
 import ./rules/shop { read_shop }
 
 with test_tabs
@@ -43,7 +46,7 @@ test "neither Redo nor a change erases a save that this tab hasn't heard of yet"
   (pressed, books) = each(("Redo", "1"), ("One more Cookbook", "2"))
   tab.click(pressed)
   tab.reload()
-  expect tab.texts(css(".tile strong"))[1] == "Attic" and quantities(tab)[4] == books
+  expect order_names(tab)[..2] == ["Housewarming", "Attic"] and quantity(tab, "Cookbook") == books
 }
 
 test "a tick shows in another tab, and doesn't replace a change that this tab hasn't heard of" {
@@ -110,7 +113,7 @@ fn offers_choice(tab: BrowserTab) -> Bool { choices.all(button => tab.is_visible
 
 // The first band's price, and the name of the last order.
 fn glance(tab: BrowserTab) -> (Text, Text) {
-  last = tab.texts(css(".tile strong")).last() else panic("there are orders")
+  last = order_names(tab).last() else panic("there are orders")
   (tab.texts(css(".bands > span"))[0], last)
 }
 
@@ -180,7 +183,7 @@ test "until the choice is made, it's on every screen, and Download gives what's 
   }
 
   opened = read_shop(first.downloads()[0].text()) else panic("a download can be read")
-  expect opened.orders[7].name == mine.1 and opened.orders[7].lines[4].quantity == 3
+  expect quantity_of(order_named(opened, "Housewarming (copy)").lines, book) == 3
 }
 
 test "a save that a tab with unsaved changes hasn't heard of isn't erased either" {

@@ -1,12 +1,15 @@
 import test_tabs { css, open_tab }
-import ../helpers { open_order, options, quantities, saved_text, standings, start_order }
+import ../helpers {
+  open_order, options, order_names, pick_option, quantities, quantity, saved_text, standing,
+  standings, start_order,
+}
 
 with test_tabs
 
 test "a new order is named, filled, sent elsewhere and emptied" {
   tab = open_tab("/")
   tab.click("New sample order")
-  expect standings(tab)[7] == "Empty" and tab.is_focused("Order name")
+  expect standings(tab).last() == "Empty" and tab.is_focused("Order name")
   expect tab.texts(css(".score span")) == ["5 can ship", "2 with no way to ship"]
   tab.type("Order name", " Birthday ")
   tab.click("Add to order")
@@ -27,13 +30,13 @@ test "a blank name is turned down, and a half-typed one stays with its own order
   expect tab.value("Order name") == "Housewarming" and tab.is_disabled("Undo the last change")
   tab.type("Order name", "Moving in")
   open_order(tab, "Guest room")
-  expect tab.texts(css(".tile strong"))[..2] == ["Moving in", "Guest room"]
+  expect order_names(tab)[..2] == ["Moving in", "Guest room"]
 }
 
 test "the cheapest option stands in when the picked one is withdrawn" {
   tab = open_tab("/")
   open_order(tab, "Island cottage")
-  tab.click(css(".option:nth-child(2) input"))
+  pick_option(tab, "Air mail")
   for button in ["Add to order", "Olive oil"] { tab.click(button) }
   expect options(tab) == ["Standard post $30.50"] and tab.is_checked(css(".option input"))
   expect tab.texts(css(".totals dd")) == ["$134.00", "$30.50", "$164.50"]
@@ -44,7 +47,8 @@ test "a duplicate changes apart from its original" {
   tab.click("Duplicate this order")
   tab.click("One more Cast iron pan")
   expect tab.value("Order name") == "Housewarming (copy)"
-  expect standings(tab)[0] == "From $26.40" and standings(tab)[7] == "Ships free"
+  expect standing(tab, "Housewarming") == "From $26.40"
+    and standing(tab, "Housewarming (copy)") == "Ships free"
 }
 
 test "changes are undone and redone, by button or by key" {
@@ -92,12 +96,12 @@ test "a typed quantity is one change, and anything but 1 to 99 is refused" {
   for bad in ["0", "100", "2.5", ""] {
     tab.type("Quantity of Stoneware mug", bad)
     tab.press(key)
-    expect quantities(tab)[3] == "24" and saved_text(tab) == saved
+    expect quantity(tab, "Stoneware mug") == "24" and saved_text(tab) == saved
     expect tab.has_text(css("body"), "Enter a whole number from 1 to 99.")
   }
 
   tab.click("Undo the last change")
-  expect quantities(tab)[3] == "4" and tab.is_disabled("Undo the last change")
+  expect quantity(tab, "Stoneware mug") == "4" and tab.is_disabled("Undo the last change")
 }
 
 test "the keys undo and redo an entered quantity while its field still has the focus" {
@@ -105,9 +109,9 @@ test "the keys undo and redo an entered quantity while its field still has the f
   tab = open_tab("/")
   tab.type("Quantity of Cookbook", "99")
   for key in ["enter", "ctrl+z"] { tab.press(key) }
-  expect quantities(tab)[4] == "1" and tab.is_disabled("Undo the last change")
+  expect quantity(tab, "Cookbook") == "1" and tab.is_disabled("Undo the last change")
   tab.press("ctrl+shift+z")
-  expect quantities(tab)[4] == "99" and tab.is_disabled("One more Cookbook")
+  expect quantity(tab, "Cookbook") == "99" and tab.is_disabled("One more Cookbook")
 
   // A number that was undone can be entered again.
   tab.press("ctrl+z")
@@ -120,7 +124,7 @@ test "a step starts from the quantity that was just typed" {
   tab = open_tab("/")
   tab.type("Quantity of Cookbook", "7")
   tab.click("One more Cookbook")
-  expect quantities(tab)[4] == "8"
+  expect quantity(tab, "Cookbook") == "8"
 }
 
 test "24 mugs go overseas as ten, ten and four, and one Undo brings back the one mug" {

@@ -1,5 +1,5 @@
 import test_tabs { BrowserTab, css, open_tab, role }
-import ../helpers { standings }
+import ../helpers { standing }
 
 with test_tabs
 
@@ -28,7 +28,7 @@ test "removing something that clauses name asks first, and says what goes with i
   tab.click("Remove Olive oil")
   expect tab.is_visible("That also removes 3 clauses and changes 3 sample orders.")
   for button in ["Remove", "Workbench"] { tab.click(button) }
-  expect tab.count(css(".clause")) == 12 and standings(tab)[4] == "From $16.00"
+  expect tab.count(css(".clause")) == 12 and standing(tab, "Gift abroad") == "From $16.00"
   tab.click("Undo")
   expect tab.count(css(".clause")) == 15
 }

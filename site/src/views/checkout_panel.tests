@@ -1,5 +1,5 @@
 import test_tabs { BrowserTab, css, open_tab }
-import ../helpers { open_order, options, standings, start_gift, start_order }
+import ../helpers { open_order, options, pick_option, standing, start_gift, start_order }
 
 with test_tabs
 
@@ -19,7 +19,7 @@ test "the cheapest option is picked, and each parcel shows how it's billed" {
 test "picking another service bills the parcels its way" {
   tab = open_tab("/")
   expect tab.texts(css(".parcel-count")) == ["3 parcels", "3 parcels"]
-  tab.click(css(".option:nth-child(2) input"))
+  pick_option(tab, "Courier")
   expect tab.texts(css(".packed h3")) == ["8 units in 3 parcels by Courier"]
   expect tab.texts(css(".parcel:nth-child(1) dd")) == ["6.1 kg", "19.2 kg", "$22.00"]
   expect tab.texts(css(".totals dd")) == ["$204.00", "$42.50", "$246.50"]
@@ -72,7 +72,7 @@ test "picking an option shows its own parcels, pictures and bills" {
   expect tab.texts(css(".parcel .note")) == ["Split for price"]
   expect tab.count(css(".parcel:first-child .block")) == 4
 
-  tab.click(css(".option:nth-child(2) input"))
+  pick_option(tab, "Courier")
   expect tab.texts(css(".packed h3")) == ["5 units in 1 parcel by Courier"]
   expect tab.texts(css(".parcel dd")) == ["5.95 kg", "5.76 kg", "$14.00"]
   expect tab.count(css(".parcel:first-child .block")) == 5 and tab.count(css(".note")) == 0
@@ -88,9 +88,9 @@ test "a ticked order goes in one box by each service, and one Undo unticks it" {
   tab = open_tab("/")
   start_gift(tab, "Mainland")
   expect options(tab) == ["Courier $14.00", "Standard post $14.50"]
-  expect standings(tab)[7] == "From $14.00" and without_one_box(tab).is_empty()
-  for position in 1..=2 {
-    tab.click(css(".option:nth-child({position}) input"))
+  expect standing(tab, "Order 8") == "From $14.00" and without_one_box(tab).is_empty()
+  for service in ["Courier", "Standard post"] {
+    pick_option(tab, service)
     expect tab.texts(css(".parcel h4")) == ["Medium box"]
     expect tab.texts(css(".parcel dd"))[0] == "5.95 kg"
   }
@@ -106,7 +106,7 @@ test "only the service that can't send one box says so, and only while the order
   start_gift(tab, "Islands")
   expect options(tab) == ["Standard post $24.00", "Air mail $45.00"]
   expect tab.texts(css(".parcel h4")) == ["Medium box"] and without_one_box(tab) == ["Air mail"]
-  tab.click(css(".option:nth-child(2) input"))
+  pick_option(tab, "Air mail")
   expect tab.texts(css(".contents li")) == ["4 × Cookbook", "1 × Cookbook"]
   expect tab.texts(css(".parcel .note")) == ["Service limit"]
 
@@ -120,7 +120,7 @@ test "an order that's too much for any one box keeps its parcels, and each optio
   tab = open_tab("/")
   start_order(tab, 2, "Cast iron pan", "Mainland")
   for button in ["Add to order", "Feather pillow", "One more Feather pillow"] { tab.click(button) }
-  tab.click(css(".option:nth-child({each(1, 2)}) input"))
+  pick_option(tab, each("Standard post", "Courier"))
   unticked = tab.texts(css(".parcel"))
   tab.click("Send in one box")
   expect options(tab) == ["Standard post $22.00", "Courier $44.00"]
@@ -134,8 +134,8 @@ test "a tick changes nothing for an order that's in one box already, or that can
   tab.click("Send in one box")
   expect options(tab) == ["Cargo bike $5.00", "Standard post $14.50", "Courier $22.00"]
   expect without_one_box(tab).is_empty()
-  for position in 1..=3 {
-    tab.click(css(".option:nth-child({position}) input"))
+  for service in ["Cargo bike", "Standard post", "Courier"] {
+    pick_option(tab, service)
     expect tab.texts(css(".parcel h4")) == ["Large box"]
     expect tab.texts(css(".parcel dd"))[0] == "3.6 kg"
   }
@@ -143,6 +143,6 @@ test "a tick changes nothing for an order that's in one box already, or that can
   open_order(tab, "Hall rug")
   expect not tab.is_checked("Send in one box")
   tab.click("Send in one box")
-  expect standings(tab)[6] == "No way to ship" and options(tab).is_empty()
+  expect standing(tab, "Hall rug") == "No way to ship" and options(tab).is_empty()
   expect tab.has_text(css(".unshippable"), "1 × Wool rug")
 }

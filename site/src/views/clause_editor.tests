@@ -1,5 +1,5 @@
 import test_tabs { BrowserTab, css, open_blank_tab, open_tab, role }
-import ../helpers { open_order, open_with, options, pick, standings, start_gift, start_order }
+import ../helpers { open_order, open_with, options, pick, standing, start_gift, start_order }
 import ../rules/blanks { Kind }
 import ../rules/example { example_shop, mainland, pan, town }
 import ../rules/orders { Line, Order }
@@ -24,9 +24,9 @@ test "a weight limit is previewed, and then strands the pair of pans" {
     "Left with no way to ship",
     "Unshippable units: 0 → 2 · Air mail: $58.00 → not offered",
   ]
-  expect standings(tab)[5] == "From $58.00"
+  expect standing(tab, "Pair of pans") == "From $58.00"
   tab.click("Save")
-  expect standings(tab)[5] == "No way to ship"
+  expect standing(tab, "Pair of pans") == "No way to ship"
   expect has_clause(tab, "Keep parcels for Overseas to 3 kg or less")
 }
 
@@ -51,7 +51,7 @@ test "a surcharge that ends the saving from a split is previewed, and then repac
     == ["Order 8", "Standard post: $12.70 → $16.30, 2 → 1 parcel"]
   tab.click("Save")
   expect options(tab) == ["Courier $14.00", "Standard post $16.30"]
-    and standings(tab)[7] == "From $14.00"
+    and standing(tab, "Order 8") == "From $14.00"
   expect tab.texts(css(".parcel-count")) == ["1 parcel", "1 parcel"]
 }
 
@@ -242,13 +242,13 @@ test "a name that's typed but not picked stops the form, until it's picked or cl
   tab.type(blank, "Cookbook")
   tab.click("Save")
   expect advice(tab) == ["Pick “Cookbook” from the list, or clear it."]
-  expect standings(tab)[0] == "From $26.40"
+  expect standing(tab, "Housewarming") == "From $26.40"
 
   left: Text? = each(none, some(""), some(" \u{A0} "))
   if left is some(text) { tab.type(blank, text) } else { pick(tab, blank, "Cookbook") }
   tab.click("Save")
   expect tab.count(css("dialog")) == 0 and has_clause(tab, clause) == (left is not none)
-  expect (standings(tab)[0], tab.count(css(".parcel")))
+  expect (standing(tab, "Housewarming"), tab.count(css(".parcel")))
     == if left is none { ("From $31.60", 4) } else { ("From $26.40", 3) }
 }
 

@@ -1,5 +1,5 @@
 import test_tabs { css, open_tab }
-import ../helpers { open_order, standings, start_gift }
+import ../helpers { open_order, standing, standings, start_gift }
 
 with test_tabs
 
@@ -48,7 +48,9 @@ test "a cell is priced unticked, and picking it leaves a ticked order like it al
   tab.type("Units in each order", "5")
   tab.click("5 × Cookbook to Mainland: From $12.70")
   expect tab.value("Order name") == "5 × Cookbook" and not tab.is_checked("Send in one box")
-  expect standings(tab)[7..] == ["From $14.00", "From $12.70"]
+  expect standing(tab, "Order 8") == "From $14.00"
+    and standing(tab, "5 × Cookbook") == "From $12.70"
+  expect standings(tab).size == 9
   open_order(tab, "Order 8")
   expect tab.is_checked("Send in one box")
 }

@@ -1,5 +1,5 @@
 import test_tabs { css, open_tab }
-import ../helpers { open_order, options, standings }
+import ../helpers { open_order, options, standing }
 
 with test_tabs
 
@@ -10,7 +10,7 @@ test "the clauses read as sentences under their headings" {
     "Keep Cast iron pan apart from Stoneware mug",
     "Put at most 3 of Cast iron pan in a box",
   ]
-  expect tab.texts(css(".topic-pricing .sentence"))[6]
+  expect tab.texts(css(".topic-pricing .sentence")).last()
     == "Make Standard post to Town and Mainland free on orders of $250.00 or more"
   expect tab.texts(css(".bands > span"))[..2] == ["to 1 kg $3.90", "to 2 kg $5.20"]
 }
@@ -44,7 +44,7 @@ test "switching a clause off repacks the order, and switching it on puts it back
 test "removing a clause can free a stranded order" {
   tab = open_tab("/")
   tab.click("Remove: Never send Olive oil by Air mail")
-  expect standings(tab)[4] == "From $32.00"
+  expect standing(tab, "Gift abroad") == "From $32.00"
 }
 
 test "each clause's switch is named by the sentence beside it" {

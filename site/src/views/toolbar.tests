@@ -1,5 +1,7 @@
 import test_tabs { css, open_tab }
-import ../helpers { choose_file, quantities, saved_text, standings, start_gift, ticked_orders }
+import ../helpers {
+  choose_file, quantity, saved_text, standing, standings, start_gift, ticked_orders,
+}
 
 with test_tabs
 
@@ -18,11 +20,11 @@ test "a downloaded shop opens again" {
   for item in ["Download", "More", "Start an empty shop", "Replace"] { tab.click(item) }
   expect standings(tab).is_empty()
   choose_file(tab, "mine.json", tab.downloads()[0].text())
-  expect standings(tab)[0] == "From $19.70"
+  expect standing(tab, "Housewarming") == "From $19.70"
   for item in ["More", "Go back to the example", "Replace"] { tab.click(item) }
-  expect standings(tab)[0] == "From $26.40"
+  expect standing(tab, "Housewarming") == "From $26.40"
   tab.click("Undo")
-  expect standings(tab)[0] == "From $19.70"
+  expect standing(tab, "Housewarming") == "From $19.70"
 }
 
 test "a tick is duplicated, saved and downloaded" {
@@ -30,12 +32,14 @@ test "a tick is duplicated, saved and downloaded" {
   tab = open_tab("/")
   start_gift(tab, "Mainland")
   tab.click("Duplicate this order")
-  expect ticked_orders(tab) == [7, 8]
+  gifts: List<Text> = ["Order 8", "Order 8 (copy)"]
+  expect ticked_orders(tab) == gifts
   tab.reload()
-  expect ticked_orders(tab) == [7, 8]
+  expect ticked_orders(tab) == gifts
   for item in ["Download", "More", "Start an empty shop", "Replace"] { tab.click(item) }
   choose_file(tab, "mine.json", tab.downloads()[0].text())
-  expect ticked_orders(tab) == [7, 8] and standings(tab)[7..] == ["From $14.00", "From $14.00"]
+  expect ticked_orders(tab) == gifts and gifts.all(it => standing(tab, it) == "From $14.00")
+  expect standings(tab).size == 9
 }
 
 test "a shop that has been worked on isn't replaced without a yes" {
@@ -52,7 +56,7 @@ test "a shop that has been worked on isn't replaced without a yes" {
   expect saved_text(tab) == saved
   tab.click("Cancel")
   tab.reload()
-  expect quantities(tab)[4] == "2"
+  expect quantity(tab, "Cookbook") == "2"
 }
 
 test "a file that isn't a sound shop changes nothing" {
