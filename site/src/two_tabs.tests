@@ -106,6 +106,32 @@ test "a form that was left open asks before it replaces another tab's prices" {
   expect second.texts(css(".bands > span"))[..2] == ["to 1 kg $3.90", "to 2 kg $5.55"]
 }
 
+test "a catalog form that was left open doesn't ask, so the later Save wins" {
+  (first, second) = (open_tab("/"), open_tab("/"))
+  for (tab, price) in [(first, "30"), (second, "35")] {
+    for button in ["Catalog", "Edit Cookbook"] { tab.click(button) }
+    tab.type("Price ($)", price)
+  }
+
+  for tab in [second, first] { tab.click("Save") }
+  for tab in [first, second] {
+    expect tab.count(css("dialog")) == 0
+    tab.click("Workbench")
+    expect tab.texts(css(".totals dd")) == ["$206.00", "$26.40", "$232.40"]
+  }
+}
+
+test "another tab's change ends the offer to bring back a replaced shop" {
+  first = open_tab("/")
+  first.click("One more Cookbook")
+  second = open_tab("/")
+  for item in ["More", "Start an empty shop", "Replace"] { first.click(item) }
+  expect first.is_visible("Undo")
+  for item in ["More", "Currency sign", "Pounds"] { second.click(item) }
+  expect not first.is_visible("Undo") and first.is_disabled("Undo the last change")
+  expect order_names(first).is_empty()
+}
+
 const post_prices = "Edit: Price Standard post to Town and Mainland"
 const choices = ["Use the saved shop", "Keep mine"]
 
@@ -198,6 +224,22 @@ test "a save that a tab with unsaved changes hasn't heard of isn't erased either
   renamed = rename_unheard(tab, "Guest room")
   tab.click(each("One more Cookbook", "Undo the last change", "Redo"))
   expect saved_text(tab) == renamed and offers_choice(tab)
+}
+
+test "the choice ends when the other tab saves the very shop that this one shows" {
+  set_time_limit(60s)
+  (first, second) = (open_tab("/"), open_tab("/"))
+  first.set_storage_full(true)
+  first.click("One more Cookbook")
+  first.set_storage_full(false)
+  for button in ["One more Olive oil", "Undo the last change"] {
+    second.click(button)
+    expect offers_choice(first)
+  }
+
+  second.click("One more Cookbook")
+  expect quantity(first, "Cookbook") == "2" and first.is_disabled("Undo the last change")
+  expect not first.is_visible(unsaved_warning) and not offers_choice(first)
 }
 
 test "there's no choice once the saved shop has been cleared or damaged" {

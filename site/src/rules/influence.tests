@@ -1,5 +1,6 @@
 import ./by_name { clause_saying, order_named }
 import ./checkout { check_out }
+import ./clauses { Band }
 import ./example { air, bike, candle, example_shop, mug, overseas, pan, post, town }
 import ./parcels { Parcel }
 import ./sketches { Sketch }
@@ -105,6 +106,17 @@ test "a preview lists just the orders whose parcels, prices or waived amounts wo
       check_preview(checkouts, proposed)
     }
   }
+}
+
+test "a preview says what's waived if an option stays free, even by a price of nothing" {
+  bands = [Band { up_to: 20, price: 0 }]
+  var shop = example_shop()
+  shop.orders.retain(it => it.name == "Bistro kitchen")
+  checkouts = shop.orders.map(order => check_out(shop, order))
+  shop.clauses.retain(it => it.rule is not :free(_, _, _) and it.rule is not :surcharge(_, _, _))
+  shop.clauses.insert(0, Clause { id: 900, rule: :rates([post], [example.mainland], bands) })
+  expect impacts(checkouts, shop, Memory()).flat_map(it => it.details)
+    == ["Standard post: you waive $35.40 → $0.00", "Courier: $50.00 → $47.00"]
 }
 
 test "moving a unit to another parcel is reported, though there are still as many parcels" {

@@ -84,3 +84,16 @@ test "a weight of nothing, a blank name and a name that's taken are each turned 
   tab.press("escape")
   expect tab.is_disabled("Undo the last change")
 }
+
+test "a changed box shows in its parcel and the prices, and one Undo brings the old one back" {
+  tab = open_tab("/")
+  for button in ["Catalog", "Edit Small box"] { tab.click(button) }
+  fill_in(tab, [("Name", "Mug box"), ("Empty weight (kg)", "0.25")])
+  for button in ["Save", "Workbench"] { tab.click(button) }
+  expect options(tab) == ["Standard post $28.70", "Courier $47.00"]
+  expect tab.texts(css(".parcel h4")) == ["Large box", "Bottle box", "Mug box"]
+  expect tab.texts(css(".parcel:last-child dd")).first() == "2.05 kg"
+  tab.click("Undo the last change")
+  expect options(tab) == ["Standard post $26.40", "Courier $42.50"]
+  expect tab.texts(css(".parcel h4")) == ["Large box", "Bottle box", "Small box"]
+}

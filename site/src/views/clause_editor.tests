@@ -314,3 +314,52 @@ test "one preview has both what buyers would pay and what would be waived" {
     "Standard post: you waive $35.40 → $40.90",
   ]
 }
+
+test "a lower limit per box lists only the order that it would repack" {
+  tab = open_tab("/")
+  tab.click("Edit: Put at most 3 of Cast iron pan in a box")
+  tab.type("In one box, put at most", "1")
+  expect tab.texts(css(".impact > *")) == [
+    "Bistro kitchen",
+    "Standard post: you waive $35.40 → $43.40, 4 → 6 parcels · Courier: $50.00 → $78.00, 4 → 6 parcels",
+  ]
+}
+
+test "a preview of free delivery turns on the very cent of an order's goods" {
+  tab = open_tab("/")
+  tab.click("Edit: Make Standard post to Town and Mainland free on orders of $250.00 or more")
+  tab.type("Amount", "258")
+  expect advice(tab) == ["None of your sample orders."]
+  tab.type("Amount", "258.01")
+  expect tab.texts(css(".impact > *")) == ["Bistro kitchen", "Standard post: Free → $35.40"]
+  tab.type("Amount", "204")
+  expect tab.texts(css(".impact > *")) == ["Housewarming", "Standard post: $26.40 → Free"]
+}
+
+test "names that weren't picked are quoted from the top, whichever was typed first" {
+  set_time_limit(60s)
+  tab = open_tab("/")
+  tab.click("Edit: For Town, offer Cargo bike")
+  tab.type("offer", "Courier")
+  tab.type("For", "Islands")
+  tab.click("Save")
+  for (blank, name) in [("For", "Islands"), ("offer", "Courier")] {
+    expect advice(tab) == ["Pick “{name}” from the list, or clear it."]
+    tab.type(blank, name)
+    tab.press("enter")
+  }
+
+  expect advice(tab) == ["None of your sample orders."]
+  tab.click("Save")
+  expect has_clause(tab, "For Town and Islands, offer Cargo bike and Courier")
+}
+
+test "Escape drops a changed form without asking" {
+  tab = open_tab("/")
+  tab.click("Edit: Price Standard post to Town and Mainland")
+  tab.type("Price of band 1", "4.44")
+  tab.press("escape")
+  expect tab.count(css("dialog")) == 0 and tab.is_disabled("Undo the last change")
+  tab.click("Edit: Price Standard post to Town and Mainland")
+  expect tab.value("Price of band 1") == "3.90"
+}
