@@ -4,7 +4,6 @@ import widgets/shortcuts { Command }
 import widgets/tabs
 import widgets/toasts
 import widgets/tooltips
-import ./damaged
 import ./saving
 import ./state { Screen }
 import ./views/bench { Bench }
@@ -21,12 +20,12 @@ import ./views/unsaved_changes { UnsavedChanges }
 
 // What's saved is only changed by `state.make`, Undo, Redo, "Keep mine" or discarding a damaged
 // save, even in a handler that's added later.
-claim never uses Storage.set except [saving.save, damaged.discard]
-claim never uses saving.save except [saving.keep, state.keep_mine]
-claim never uses saving.keep except [state.make, state.undo, state.redo, state.discard_damaged]
+claim never uses Storage.set except [saving.save, saving.erase_damaged]
+claim never uses saving.save except [saving.keep, saving.keep_mine]
+claim never uses saving.keep except [state.make, state.undo, state.redo, saving.discard_damaged]
 
 // The page always looks for another tab's save before it makes its own.
-claim before saving.save() { saving.catch_up called }
+claim before saving.save(_) { saving.catch_up called }
 
 // Undo doesn't outlast the tab, so the shopkeeper's work is never replaced unless she agrees.
 claim before state.make(change) {
@@ -34,7 +33,7 @@ claim before state.make(change) {
 }
 
 // Nor is a damaged save discarded unless she agrees.
-claim before damaged.discard(_) { dialog.confirm returned true }
+claim before saving.erase_damaged(_) { dialog.confirm returned true }
 
 type Shortcut = undo | redo
 

@@ -1,9 +1,7 @@
 // The shop that's being worked on. Other files read it here, and change it through these functions.
-import router
-import storage
+// saving.stet has what then becomes of a change, and what happens when another tab makes one.
 import extra/undo { History }
 import widgets/toasts
-import ./damaged
 import ./rules/catalog { Id }
 import ./rules/changes { Change }
 import ./rules/example { example_shop }
@@ -19,8 +17,6 @@ pub table Screen | title: Str {
   catalog        | "Catalog"
 }
 
-live other_tabs = storage.watch("shop", on.outside_change: catch_up())
-
 pub var screen = Screen.workbench
 var history = History<Shop>.new(max_steps: 200)
 var chosen_order: Id? = none
@@ -35,9 +31,6 @@ pub live checkouts = @workings.checkouts
 pub live current = @workings.current
 pub live shaping = @workings.shaping
 
-// Whether the example is showing because the saved shop can't be read.
-pub live is_standing_in = saving.is_unreadable and @shop == example_shop()
-
 // The proofs stop at `after` and `read_shop`, so this watches what the page does with their
 // answers.
 tested claim @shop.is_sound()
@@ -48,12 +41,6 @@ task remember_packings {
   restart on @shop, @chosen_order
 
   @memory = @workings.memory
-}
-
-task guard_unsaved_shop {
-  run while saving.status != :saved
-
-  await router.ask_before_leaving("Your changes couldn't be saved. Leave anyway?")
 }
 
 pub fn show(next: Screen) { @screen = next }
@@ -71,7 +58,7 @@ pub fn holds_work() -> Bool {
 // Makes a change as one step that can be undone, and returns whether it was made.
 pub fn make(change: Change) -> ignorable Bool {
   seen = copy @shop
-  catch_up()
+  saving.catch_up()
   if changes.is_stale(change, seen, @shop) {
     toasts.show("Another tab has just changed that. Have a look, and try again.", kind: :error)
     return false
@@ -84,72 +71,36 @@ pub fn make(change: Change) -> ignorable Bool {
 
   if changed != @shop {
     @history.record(@shop)
-    keep(changed)
+    saving.keep(changed)
   }
 
   true
 }
 
 pub fn undo() {
-  catch_up()
+  saving.catch_up()
   var earlier = copy @shop
-  if @history.undo(edit earlier) { keep(earlier) }
+  if @history.undo(edit earlier) { saving.keep(earlier) }
 }
 
 pub fn redo() {
-  catch_up()
+  saving.catch_up()
   var later = copy @shop
-  if @history.redo(edit later) { keep(later) }
-}
-
-pub fn discard_damaged(text: Str) {
-  catch_up()
-  (showing, was_unreadable) = (copy @shop, saving.is_unreadable)
-  damaged.discard(text)
-
-  // If the damaged save was still in the shop's place, this tab has the only copy of what it shows.
-  if was_unreadable and Storage.get(:local, "shop") is none { keep(showing) }
-}
-
-// These two end the choice that's offered when another tab has saved past this one's changes.
-pub fn use_saved() {
-  catch_up()
-  if saving.status != :overtaken { return }
-  saving.use_saved()
-  forget_history()
-}
-
-pub fn keep_mine() {
-  catch_up()
-  if not saving.save() {
-    toasts.show("There's still no room to save your shop.", kind: :error)
-  }
-
-  damaged.look_again()
-}
-
-fn keep(changed: Shop) {
-  saving.keep(changed)
-  damaged.look_again()
-
-  // A toast's Undo would now take back the wrong step.
-  offer_undo.stop()
-}
-
-// Undo would erase what another tab has saved, so taking its shop ends this tab's history.
-fn catch_up() {
-  if saving.catch_up() { forget_history() }
-}
-
-fn forget_history() {
-  @history.clear()
-  offer_undo.stop()
+  if @history.redo(edit later) { saving.keep(later) }
 }
 
 pub action offer_undo(news: Text) {
   restart if running
 
   if await toasts.show_with_button(news, "Undo") { undo() }
+}
+
+// Once the shop has changed again, the offer would take back the wrong step.
+pub fn withdraw_undo_offer() { offer_undo.stop() }
+
+pub fn forget_history() {
+  @history.clear()
+  withdraw_undo_offer()
 }
 
 pub fn remove(id: Id, what: Str) {

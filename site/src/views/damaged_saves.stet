@@ -1,15 +1,11 @@
 // A warning for each saved shop that couldn't be read.
 import browser
-import storage
 import widgets/dialog
-import ../damaged
-import ../state
+import ../saving
 
 pub view DamagedSaves() {
-  live other_tabs = storage.watch("shop", on.outside_change: damaged.look_again())
-
-  for i, text in damaged.saves key text {
-    <Warning text={text} number={if damaged.saves.size > 1 { some(i + 1) } else { none }}/>
+  for i, text in saving.damaged_saves key text {
+    <Warning text={text} number={if saving.damaged_saves.size > 1 { some(i + 1) } else { none }}/>
   }
 }
 
@@ -23,7 +19,7 @@ view Warning(text: Str, number: Int?) {
     <p>
       if number is some(it) { <strong>"Damaged save {it}. "</strong> }
       "A shop that was saved in this browser couldn't be read"
-      if state.is_standing_in { ", so this is the example" }
+      if saving.is_standing_in { ", so this is the example" }
       ". That save is kept until you discard it, so you can repair it and open it again."
     </p>
     <div class="row">
@@ -42,5 +38,5 @@ action ask_to_discard(text: Text) {
     accept: "Discard",
     is_destructive: true,
   )
-  if is_sure { state.discard_damaged(text) }
+  if is_sure { saving.discard_damaged(text) }
 }

@@ -1,6 +1,5 @@
 // The warning that shows for as long as a change isn't saved.
 import ../saving
-import ../state
 
 pub view UnsavedChanges() {
   if saving.status != :saved {
@@ -16,8 +15,8 @@ pub view UnsavedChanges() {
       </p>
       if saving.status == :overtaken {
         <div class="row">
-          <button class="small" on.click={state.use_saved()}>"Use the saved shop"</button>
-          <button class="small" on.click={state.keep_mine()}>"Keep mine"</button>
+          <button class="small" on.click={saving.use_saved()}>"Use the saved shop"</button>
+          <button class="small" on.click={saving.keep_mine()}>"Keep mine"</button>
         </div>
       }
     </aside>
