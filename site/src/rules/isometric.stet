@@ -1,7 +1,7 @@
 // The geometry of a parcel's picture. It's seen from above the corner where x and y are greatest,
 // so the first thing that's packed lies at the back.
 import ./measures { Dimensions }
-import ./stacking { Spot }
+import ./spots { Spot }
 
 const cos_30 = 0.866
 

@@ -2,8 +2,9 @@
 import ./catalog { Carton, Id, Product }
 import ./clauses { Rule }
 import ./measures { Kilograms }
+import ./spots { Spot, fits_when_turned, is_stacked }
 import ./stacker { Stacker }
-import ./stacking { Spot, each_fits_alone, fits_when_turned, is_stacked, stack_up, stacks_of }
+import ./stacking { each_fits_alone, stack_up, stacks_of }
 
 // `units` has a product once for each unit of it.
 pub type Parcel { pub readonly carton: Carton, pub readonly units: List<Product> }

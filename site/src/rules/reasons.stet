@@ -8,8 +8,8 @@ import ./packing { packing_rank }
 import ./parcels { Parcel, box_up, forbids }
 import ./quotes { Offer, Refused, bands_for }
 import ./shop { Shop }
+import ./spots { fits_when_turned }
 import ./stacker { Stacker }
-import ./stacking { fits_when_turned }
 
 pub fn price_label(shop: Shop, price: Money) -> Text {
   if price == 0 { "Free" } else { shop.money(price) }

@@ -1,7 +1,10 @@
 // Remembers which things fit in which box. An order is packed once for each band of each service,
 // and most of those packings ask about the same boxes.
 import ./measures { Dimensions }
-import ./stacking { Stack, are_begun, empty_stacks, fits_when_turned, stacks_of, try_one_more }
+import ./spots { fits_when_turned }
+import ./stacking {
+  Arrangement, Stack, empty_stacks, no_arrangement_is_missed, stack_of, stacks_of,
+}
 
 // Units of one product come one after another, so counting them keeps a key short.
 data Run { size: Dimensions, count: Size }
@@ -63,4 +66,89 @@ pub fn Stacker.has_room(edit self, room: Dimensions, sizes: [Dimensions]) -> Boo
   @stacks[earlier] = before
   if rest.size > 0 { _ = @stacks.swap_remove(Load(room, rest[..rest.size - 1])) }
   has_fit
+}
+
+// The stack is what its arrangement makes of the first few of these things.
+spec fn is_start_of(stack: Stack, room: Dimensions, sizes: [Dimensions]) -> Bool {
+  stack.spots.size <= sizes.size
+    and stack_of(room, sizes[..stack.spots.size], stack.arrangement) == some(stack)
+}
+
+// One arrangement that fits is enough, so the others can be left unfinished until it doesn't. These
+// stacks have made a start on each that fits.
+spec fn are_begun(stacks: [Stack], room: Dimensions, sizes: [Dimensions]) -> Bool {
+  (every stack in stacks { is_start_of(stack, room, sizes) }) and every way: Arrangement {
+    stack_of(room, sizes, way) is none or stacks.any(it => it.arrangement == way)
+  }
+}
+
+proof fn stays_stuck(room: Dimensions, sizes: [Dimensions], count: Int, way: Arrangement) {
+  require 0 <= count <= sizes.size
+  claim if stack_of(room, sizes[..count], way) is none { stack_of(room, sizes, way) is none }
+
+  if count < sizes.size { stays_stuck(room, sizes[..sizes.size - 1], count, way) }
+}
+
+proof fn holds_each(room: Dimensions, sizes: [Dimensions], way: Arrangement) {
+  claim if stack_of(room, sizes, way) is some(stack) {
+    stack.arrangement == way and stack.spots.size == sizes.size
+  }
+
+  if sizes.size > 0 { holds_each(room, sizes[..sizes.size - 1], way) }
+}
+
+// Adds the things that aren't in the stack yet, and returns whether they all fit.
+fn finish(edit stack: Stack, room: Dimensions, sizes: [Dimensions]) -> Bool {
+  proved require is_start_of(stack, room, sizes)
+  claim stack_of(room, sizes, old stack.arrangement) == if result { some(stack) } else { none }
+
+  for i in stack.spots.size..sizes.size {
+    invariant stack_of(room, sizes[..i], old stack.arrangement) == some(stack)
+
+    proof stays_stuck(room, sizes, i + 1, old stack.arrangement)
+    if not stack.add(sizes[i], room) { return false }
+  }
+
+  true
+}
+
+// The stacks for these things and one more, or none if that doesn't fit. It finishes only as many
+// of `stacks` as it has to try.
+fn try_one_more(
+  edit stacks: List<Stack>,
+  room: Dimensions,
+  sizes: [Dimensions],
+  size: Dimensions,
+) -> List<Stack>? {
+  proved require are_begun(stacks, room, sizes)
+  claim are_begun(stacks, room, sizes)
+  claim (result is none) == stacks_of(room, sizes + [size]).is_empty()
+  claim if sizes.is_empty() and fits_when_turned(size, room) { result is not none }
+  claim if result is some(grown) { are_begun(grown, room, sizes + [size]) }
+
+  proof no_arrangement_is_missed(room, sizes + [size])
+
+  var at = 0
+  while at < stacks.size {
+    // Every arrangement that fits is still here, and those before `at` have no room for the thing.
+    invariant 0 <= at <= stacks.size and are_begun(stacks, room, sizes)
+    invariant every i in 0..at {
+      stack_of(room, sizes + [size], stacks[i].arrangement) is none
+    }
+
+    invariant if sizes.is_empty() and fits_when_turned(size, room) {
+      every i in 0..at { stacks[i].arrangement != :mixed }
+    }
+
+    proof holds_each(room, sizes, stacks[at].arrangement)
+    if not finish(edit stacks[at], room, sizes) {
+      _ = stacks.remove(at)
+    } else if stacks[at].with_thing(size, room) is some(grown) {
+      return [grown] + stacks[at + 1..]
+    } else {
+      at += 1
+    }
+  }
+
+  none
 }

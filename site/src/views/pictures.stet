@@ -4,7 +4,7 @@ import ../rules/catalog { Id, Picture }
 import ../rules/isometric { Face, polygon }
 import ../rules/measures { Dimensions }
 import ../rules/parcels { Parcel }
-import ../rules/stacking { Spot }
+import ../rules/spots { Spot }
 
 table drawing(picture: Picture) -> icons.Drawing {
   :parcel  => icons.package
