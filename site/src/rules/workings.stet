@@ -1,7 +1,7 @@
 // All that has to be packed to draw the workbench.
 import ./catalog { Id }
 import ./checkout { Checkout, check_out_with }
-import ./influence { shaping_clauses }
+import ./marks { shaping_clauses }
 import ./memory { Memory }
 import ./shop { Shop }
 

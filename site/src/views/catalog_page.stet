@@ -4,7 +4,7 @@ import icons { Icon }
 import extra/data_table { Column, actions_column, column }
 import widgets/dialog
 import ../rules/catalog { Id }
-import ../rules/influence { losses }
+import ../rules/losses { losses }
 import ../rules/measures { kg }
 import ../state
 import ./catalog_forms { Category, open_form }

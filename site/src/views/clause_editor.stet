@@ -4,7 +4,7 @@ import ../rules/blanks { Blanks }
 import ../rules/catalog { Id }
 import ../rules/changes
 import ../rules/clauses { Clause }
-import ../rules/influence { Impact, impacts }
+import ../rules/previews { Impact, impacts }
 import ../state
 import ./clause_fields { ClauseFields }
 import ./controls { FormDialog }

@@ -1,6 +1,6 @@
 // The warning on a clause whose prices aren't all used.
 import ../rules/clauses { Clause }
-import ../rules/influence { overruled_routes }
+import ../rules/overruling { overruled_routes }
 import ../rules/sentences { listed }
 import ../state
 

@@ -1,8 +1,8 @@
-import ./by_name { clause_saying, order_named }
+import ./by_name { clause_saying }
 import ./checkout { check_out }
-import ./clauses { Band }
+import ./clauses { Band, Clause, Rule }
 import ./example { air, bike, candle, example_shop, mug, overseas, pan, post, town }
-import ./parcels { Parcel }
+import ./outcomes { either_way, parcels_shown }
 import ./sketches { Sketch }
 
 fn impacts_of(rule: Rule, take shop: Shop = example_shop()) -> List<Text> {
@@ -24,52 +24,14 @@ test "a clause can free an order, strand one, change its price or do nothing" {
   expect impacts_of(:ban([bike], [pan])).is_empty()
 }
 
-fn marks(shop: Shop, checkout: Checkout) -> List<Id> {
-  var memory = Memory()
-  shaping_clauses(shop, checkout, edit memory)
-}
-
 test "a clause that only changes the packing for no service changes nothing that's shown" {
-  var shop = example_shop()
-  clause = Clause { id: 900, rule: :weight_cap([overseas], 5) }
-  expect impacts_of(clause.rule).is_empty()
-  shop.clauses.push(clause)
-  expect not marks(shop, check_out(shop, order_named(shop, "Pair of pans"))).has(clause.id)
+  expect impacts_of(:weight_cap([overseas], 5)).is_empty()
 }
 
 test "an order that would be stranded is listed first" {
   expect impacts_of(:ban([post, air], [mug])).map(it => Text(it.cut('.').0))
     == ["strands Island cottage", "alters Housewarming"]
 }
-
-// Every list of parcels that the page can show for an order.
-fn parcels_shown(checkout: Checkout) -> List<List<Parcel>> {
-  offers = checkout.quotes.offers
-  if offers.is_empty() { [checkout.packing.parcels] } else { offers.map(offer => offer.parcels) }
-}
-
-// Each of the shop's orders, as it is and ticked.
-fn either_way(shop: Shop) -> List<Order> {
-  shop.orders + shop.orders.map(it => Order { ..it, id: it.id + 500, wants_one_box: true })
-}
-
-fn check_marks(shop: Shop) {
-  for order in either_way(shop) + [Order { ..shop.orders[0], lines: [] }] {
-    now = check_out(shop, order)
-    marked = marks(shop, now)
-    for clause in shop.clauses {
-      then = check_out(shop.without(clause.id), order)
-      differs = parcels_shown(now) != parcels_shown(then) or now.quotes.offers != then.quotes.offers
-      expect marked.has(clause.id) == differs
-    }
-  }
-}
-
-test "a clause is marked just when checking out again without it makes a difference" {
-  check_marks(example_shop())
-}
-
-test "clauses are marked that way in any shop" (sketch: Sketch) { check_marks(sketch.shop()) }
 
 // What the buyer and the shop each pay for each option, in cents.
 fn prices(checkout: Checkout) -> List<(Id, Int, Int)> {
@@ -129,20 +91,4 @@ test "a preview says how each option's parcels would change, or with no option, 
       + "Courier: $22.00 → $50.50, 1 → 4 parcels. Cargo bike: $5.00 → $20.00, 1 → 4 parcels",
     "alters Hall rug. Parcels: 1 → 2",
   ]
-}
-
-test "a clause that's switched off overrules nothing" {
-  var shop = example_shop()
-  again = Clause { ..clause_saying(shop, "Price Cargo bike"), id: 900 }
-  expect overruled_routes(shop, again) == ["Cargo bike to Town"]
-  clause_saying(edit shop, "Price Cargo bike").is_on = false
-  expect overruled_routes(shop, again).is_empty()
-}
-
-test "every route that an earlier clause prices is named, and no other" {
-  shop = example_shop()
-  later = Clause { id: 900, rule: :rates([air, post, bike], [overseas, town], []) }
-  expect overruled_routes(shop, later)
-    == ["Air mail to Overseas", "Standard post to Town", "Cargo bike to Town"]
-  expect shop.clauses.all(clause => overruled_routes(shop, clause).is_empty())
 }
