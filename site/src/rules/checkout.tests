@@ -3,9 +3,10 @@ import ./catalog { Carton }
 import ./clauses { Clause }
 import ./example { example_shop }
 import ./measures { Dimensions, kg }
+import ./notes { notes_for }
 import ./orders { Line, Quantity }
 import ./parcels { Parcel }
-import ./reasons { notes, why_refused }
+import ./reasons { why_refused }
 
 fn options(shop: Shop, order: Order) -> Text {
   check_out(shop, order).quotes.offers
@@ -86,7 +87,7 @@ fn boxes(shop: Shop, order: Order) -> Text {
 fn parcels_by(service: Id, shop: Shop, order: Order) -> List<Text> {
   checkout = check_out(shop, order)
   offer = checkout.quotes.offers.first_where(it => it.service.id == service) else return []
-  noted = notes(checkout, offer, shop.rules()).map(note => note.map(it => " ({it})") else "")
+  noted = notes_for(checkout, offer, shop.rules()).map(note => note.map(it => " ({it})") else "")
   List.filled_by(offer.parcels.size, i => describe(offer.parcels[i]) + noted[i])
 }
 

@@ -6,8 +6,8 @@ import ./checkout { Checkout, check_out }
 import ./clauses { Band, Clause, Rule }
 import ./example { example_shop }
 import ./measures { Kilograms, Money }
+import ./notes { notes_for }
 import ./orders { Line, Order }
-import ./reasons { notes }
 import ./shop { Shop }
 import ./sketches { Sketch }
 import ./stacking { stack_up }
@@ -206,7 +206,7 @@ fn Model.compare(self, checkout: Checkout) {
   best = @in_one_box() else @cheapest() else panic("it's offered")
   expect found.parcels.map(it => Boxed { carton: it.carton, units: it.units }) == best.parcels
   expect found.cost().units == @cost(best.parcels)
-  expect notes(checkout, found, @shop.rules()) == best.notes
+  expect notes_for(checkout, found, @shop.rules()) == best.notes
 
   // This is what the order cost when it was packed once for every service.
   if packed_once is some(once) and once.parcels.all(it => @accepts(it)) {

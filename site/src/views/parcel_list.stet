@@ -5,9 +5,11 @@ import ../rules/catalog { Id }
 import ../rules/checkout { Checkout }
 import ../rules/isometric
 import ../rules/measures { Kilograms, kg }
+import ../rules/notes { notes_for }
 import ../rules/parcels { Parcel }
 import ../rules/quotes { Offer }
-import ../rules/reasons { tally, why_unshippable }
+import ../rules/reasons { why_unshippable }
+import ../rules/tallies { tally }
 import ../state
 import ./catalog_forms { open_form }
 import ./pictures { ParcelPicture, Swatch }
@@ -17,7 +19,7 @@ pub view ParcelList(checkout: Checkout, offer: Offer?) {
   live parcels = offer?.parcels else checkout.packing.parcels
   live packed = @parcels.sum(parcel => Int(parcel.units.size))
   live largest = @parcels.map(parcel => isometric.extent(parcel.carton.size)).max() else 0.0
-  live notes = reasons.notes(checkout, offer, state.shop.rules())
+  live notes = notes_for(checkout, offer, state.shop.rules())
 
   <section class="packed" aria-label="Parcels">
     <h3 class="eyebrow">
