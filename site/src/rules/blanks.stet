@@ -21,17 +21,17 @@ pub table Kind | topic: Topic | title: Str {
 pub data BandRow { key number: Int, up_to: Weight? = none, price: Price? = none }
 
 // A blank that offers names. `typed` is what's in its field, and hasn't been picked from the list.
-pub data Names { picked: List<Id> = [], typed: Text = "" }
+pub data NameBlank { picked: List<Id> = [], typed: Text = "" }
 
-pub fn Names.new(picked: [Id]) -> Names { Names { picked } }
+pub fn NameBlank.new(picked: [Id]) -> NameBlank { NameBlank { picked } }
 
 // Each kind uses just the fields that its sentence has.
 pub data Blanks {
   kind: Kind,
-  products: Names = Names {},
-  others: Names = Names {},
-  services: Names = Names {},
-  places: Names = Names {},
+  products: NameBlank = NameBlank {},
+  others: NameBlank = NameBlank {},
+  services: NameBlank = NameBlank {},
+  places: NameBlank = NameBlank {},
   count: Count? = none,
   limit: Weight? = none,
   amount: Price? = none,
@@ -40,40 +40,40 @@ pub data Blanks {
 
 pub fn Blanks.of(rule: Rule) -> Blanks {
   match rule {
-    :alone(products) => Blanks { kind: :alone, products: Names(products) }
+    :alone(products) => Blanks { kind: :alone, products: NameBlank(products) }
     :apart(products, others) => Blanks {
       kind: :apart,
-      products: Names(products),
-      others: Names(others),
+      products: NameBlank(products),
+      others: NameBlank(others),
     }
-    :at_most(count, products) => Blanks { kind: :at_most, count, products: Names(products) }
-    :weight_cap(places, limit) => Blanks { kind: :weight_cap, places: Names(places), limit }
+    :at_most(count, products) => Blanks { kind: :at_most, count, products: NameBlank(products) }
+    :weight_cap(places, limit) => Blanks { kind: :weight_cap, places: NameBlank(places), limit }
     :allow(places, services) => Blanks {
       kind: :allow,
-      places: Names(places),
-      services: Names(services),
+      places: NameBlank(places),
+      services: NameBlank(services),
     }
     :ban(services, products) => Blanks {
       kind: :ban,
-      services: Names(services),
-      products: Names(products),
+      services: NameBlank(services),
+      products: NameBlank(products),
     }
     :rates(services, places, bands) => Blanks {
       kind: :rates,
-      services: Names(services),
-      places: Names(places),
+      services: NameBlank(services),
+      places: NameBlank(places),
       rows: rows_of(bands),
     }
     :surcharge(services, products, amount) => Blanks {
       kind: :surcharge,
-      services: Names(services),
-      products: Names(products),
+      services: NameBlank(services),
+      products: NameBlank(products),
       amount,
     }
     :free(services, places, amount) => Blanks {
       kind: :free,
-      services: Names(services),
-      places: Names(places),
+      services: NameBlank(services),
+      places: NameBlank(places),
       amount,
     }
   }
@@ -93,7 +93,7 @@ pub fn Blanks.add_row(edit self) {
 
 pub data Unfinished { advice: Text }
 
-fn Blanks.names_from_top(self) -> [Names; 4] {
+fn Blanks.names_from_top(self) -> [NameBlank; 4] {
   if @kind == :allow { return [@products, @others, @places, @services] }
   [@products, @others, @services, @places]
 }

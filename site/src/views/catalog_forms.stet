@@ -128,6 +128,7 @@ view SizeFields(size: Dimensions?) {
   </div>
 }
 
+// This only gives the field its first text. The form reads it by its name, at Save.
 view WeightField(label: Str, weight: Kilograms?, ...input) {
   <NumberField label={label} value={weight.map(kg_figure)} .../>
 }

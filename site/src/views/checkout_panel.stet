@@ -1,6 +1,6 @@
 // The delivery options as a buyer would see them, and under those, why the rest aren't there.
 import icons { Icon }
-import ../rules/blanks { Blanks, Kind, Names }
+import ../rules/blanks { Blanks, Kind, NameBlank }
 import ../rules/catalog { Id }
 import ../rules/checkout { Checkout }
 import ../rules/measures { Money }
@@ -104,8 +104,8 @@ view Remedy(refused: Refused, shipment: Shipment) {
 fn remedy_for(refused: Refused, shipment: Shipment) -> (Text, Blanks)? {
   route = Blanks {
     kind: :allow,
-    services: Names([refused.service.id]),
-    places: Names([shipment.destination]),
+    services: NameBlank([refused.service.id]),
+    places: NameBlank([shipment.destination]),
   }
 
   match refused.refusal {

@@ -2,7 +2,7 @@
 import icons { Icon }
 import text_search
 import widgets/combobox { MultiSelect, Option }
-import ../rules/blanks { Blanks, Names }
+import ../rules/blanks { Blanks, NameBlank }
 import ../rules/catalog { Id }
 import ../rules/clauses { Subject }
 import ../rules/measures { FloatWeight, Price, Weight, as_float, as_weight }
@@ -30,7 +30,7 @@ pub view ClauseFields(edit blanks: Blanks) {
       <Picker label="Keep parcels for" subject={:destination} names={edit @blanks.places}/>
       <label>
         "to this weight or less, with the box"
-        <WeightField label="Weight" weight={edit @blanks.limit}/>
+        <WeightBlank label="Weight" weight={edit @blanks.limit}/>
       </label>
     }
     :allow => {
@@ -47,7 +47,7 @@ pub view ClauseFields(edit blanks: Blanks) {
       <BandRows blanks={edit @blanks}/>
     }
     :surcharge => {
-      <label>"Add" <MoneyField label="Amount" amount={edit @blanks.amount}/></label>
+      <label>"Add" <MoneyBlank label="Amount" amount={edit @blanks.amount}/></label>
       <Picker label="to each parcel with" subject={:product} names={edit @blanks.products}/>
       <Picker label="sent by" subject={:service} names={edit @blanks.services}/>
     }
@@ -55,7 +55,7 @@ pub view ClauseFields(edit blanks: Blanks) {
       <Picker label="Make" subject={:service} names={edit @blanks.services}/>
       <Picker label="to" subject={:destination} names={edit @blanks.places}/>
       <label>
-        "free on orders of at least" <MoneyField label="Amount" amount={edit @blanks.amount}/>
+        "free on orders of at least" <MoneyBlank label="Amount" amount={edit @blanks.amount}/>
       </label>
     }
   }
@@ -63,7 +63,7 @@ pub view ClauseFields(edit blanks: Blanks) {
 
 fn option_for(id: Id) -> Option { Option { value: "{id}", label: state.shop.name_of(id) } }
 
-view Picker(label: Str, subject: Subject, edit names: Names) {
+view Picker(label: Str, subject: Subject, edit names: NameBlank) {
   live options = state.shop.ids_of(subject).map(id => option_for(id))
   live found = @options.filter(option => text_search.contains(option.label, @names.typed))
 
@@ -81,7 +81,9 @@ view Picker(label: Str, subject: Subject, edit names: Names) {
   </div>
 }
 
-view WeightField(label: Str, edit weight: Weight?) {
+// The preview follows each digit, so this changes `weight` as she types. `typed` is a float only so
+// that it's shown without trailing zeros.
+view WeightBlank(label: Str, edit weight: Weight?) {
   var typed: FloatWeight? = @weight.map(as_float)
 
   <span class="input">
@@ -95,7 +97,7 @@ view WeightField(label: Str, edit weight: Weight?) {
   </span>
 }
 
-view MoneyField(label: Str, edit amount: Price?) {
+view MoneyBlank(label: Str, edit amount: Price?) {
   <span class="input">
     <span>{state.shop.currency.sign}</span>
     <input aria-label={label} inputmode="decimal" value={edit @amount}/>
@@ -108,9 +110,9 @@ view BandRows(edit blanks: Blanks) {
     for i, _row in @blanks.rows {
       <div class="band-row">
         "Up to"
-        <WeightField label="Weight of band {i + 1}" weight={edit @blanks.rows[i].up_to}/>
+        <WeightBlank label="Weight of band {i + 1}" weight={edit @blanks.rows[i].up_to}/>
         <span class="wide-only">"costs"</span>
-        <MoneyField label="Price of band {i + 1}" amount={edit @blanks.rows[i].price}/>
+        <MoneyBlank label="Price of band {i + 1}" amount={edit @blanks.rows[i].price}/>
         <IconButton
           icon={icons.x}
           label="Remove band {i + 1}"

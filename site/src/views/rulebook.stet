@@ -116,14 +116,15 @@ view Sentence(rule: Rule) {
       match piece {
         :words(text) => "{text}"
         :figure(text) => <strong>{text}</strong>
-        :all_of(ids) => <Names ids={ids} conjunction="and"/>
-        :any_of(ids) => <Names ids={ids} conjunction="or"/>
+        :all_of(ids) => <TermList ids={ids} conjunction="and"/>
+        :any_of(ids) => <TermList ids={ids} conjunction="or"/>
       }
     }
   </p>
 }
 
-view Names(ids: [Id], conjunction: Str) {
+// The products, services or destinations that a sentence names, as in "a, b and c".
+view TermList(ids: [Id], conjunction: Str) {
   for i, id in ids key id {
     {separator(i, ids.size, conjunction)}
     if state.shop.products.first_where(it => it.id == id) is some(product) {
