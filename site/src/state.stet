@@ -36,6 +36,8 @@ pub live shaping = @workings.shaping
 tested claim @shop.is_sound()
 
 // A live value can't keep anything from one change to the next, so this does it for `workings`.
+// Reading `workings` packs every order, and only the workbench shows them. On another screen, this
+// would make each edit to the catalog wait for packings that nobody sees.
 task remember_packings {
   run while @screen == :workbench
   restart on @shop, @chosen_order

@@ -49,7 +49,8 @@ fn option_changes(shop: Shop, now: Checkout, then: Checkout) -> List<Text> {
     var changes = List<Text>()
     if was != will_be { changes.push("{was} → {will_be}") }
     if before is some(one) and after is some(other) {
-      if was == will_be and one.cost() != other.cost() {
+      stays_free = one.price() == 0 and other.price() == 0
+      if stays_free and one.cost() != other.cost() {
         changes.push("you waive {shop.money(one.cost())} → {shop.money(other.cost())}")
       }
 
