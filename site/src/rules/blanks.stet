@@ -18,6 +18,33 @@ pub table Kind | topic: Topic | title: Str {
   free         | :pricing     | "Free delivery"
 }
 
+// There's one of these for each field of `Blanks` that's filled in.
+pub type Blank = products | others | services | places | count | limit | amount | rows
+
+// The blanks of each kind's form. Read from top to bottom, their labels make its sentence.
+pub fn Kind.form(self) -> List<(Text, Blank)> {
+  match self {
+    :alone => [("Give a box of its own to each", :products)]
+    :apart => [("Keep", :products), ("apart from", :others)]
+    :at_most => [("In one box, put at most", :count), ("of these, counted together", :products)]
+    :weight_cap => [("Keep parcels for", :places), ("to this weight or less, with the box", :limit)]
+    :allow => [("For", :places), ("offer", :services)]
+    :ban => [("Never send", :products), ("by", :services)]
+    :rates => [
+      ("Price", :services),
+      ("to", :places),
+      ("by each parcel's weight or bulk, whichever is greater", :rows),
+    ]
+    :surcharge => [("Add", :amount), ("to each parcel with", :products), ("sent by", :services)]
+    :free => [("Make", :services), ("to", :places), ("free on orders of at least", :amount)]
+  }
+}
+
+// How far down the form a blank is. One that it doesn't have comes last.
+fn Kind.position_of(self, blank: Blank) -> Int {
+  @form().find_where(((_, it)) => it == blank) else @form().size
+}
+
 pub data BandRow { key number: Int, up_to: Weight? = none, price: Price? = none }
 
 // A blank that offers names. `typed` is what's in its field, and hasn't been picked from the list.
@@ -93,9 +120,15 @@ pub fn Blanks.add_row(edit self) {
 
 pub data Unfinished { advice: Text }
 
-fn Blanks.names_from_top(self) -> [NameBlank; 4] {
-  if @kind == :allow { return [@products, @others, @places, @services] }
-  [@products, @others, @services, @places]
+// What has been typed in a blank, and not picked from its list.
+fn Blanks.unpicked_in(self, blank: Blank) -> Str {
+  match blank {
+    :products => unicode.trim(@products.typed)
+    :others => unicode.trim(@others.typed)
+    :services => unicode.trim(@services.typed)
+    :places => unicode.trim(@places.typed)
+    :count | :limit | :amount | :rows => ""
+  }
 }
 
 pub fn Blanks.finish(self) -> Rule {
@@ -104,11 +137,9 @@ pub fn Blanks.finish(self) -> Rule {
     every names in [@products, @others, @services, @places] { unicode.trim(names.typed).is_empty() }
   }
 
-  for names in @names_from_top() {
-    text = unicode.trim(names.typed)
-    if not text.is_empty() {
-      fail Unfinished { advice: "Pick “{text}” from the list, or clear it." }
-    }
+  unpicked = Blank.all.filter(blank => not @unpicked_in(blank).is_empty())
+  if unpicked.min_by(blank => @kind.position_of(blank)) is some(topmost) {
+    fail Unfinished { advice: "Pick “{@unpicked_in(topmost)}” from the list, or clear it." }
   }
 
   rule: Rule = match @kind {

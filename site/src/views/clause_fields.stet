@@ -1,4 +1,4 @@
-// The blanks of each kind of clause. Read from top to bottom, their labels make its sentence.
+// Draws the blanks of a clause's form.
 import icons { Icon }
 import text_search
 import widgets/combobox { MultiSelect, Option }
@@ -10,53 +10,16 @@ import ../state
 import ./controls { IconButton }
 
 pub view ClauseFields(edit blanks: Blanks) {
-  match @blanks.kind {
-    :alone => <Picker
-      label="Give a box of its own to each"
-      subject={:product}
-      names={edit @blanks.products}
-    />
-    :apart => {
-      <Picker label="Keep" subject={:product} names={edit @blanks.products}/>
-      <Picker label="apart from" subject={:product} names={edit @blanks.others}/>
-    }
-    :at_most => {
-      <label>
-        "In one box, put at most" <input inputmode="numeric" value={edit @blanks.count}/>
-      </label>
-      <Picker label="of these, counted together" subject={:product} names={edit @blanks.products}/>
-    }
-    :weight_cap => {
-      <Picker label="Keep parcels for" subject={:destination} names={edit @blanks.places}/>
-      <label>
-        "to this weight or less, with the box"
-        <WeightBlank label="Weight" weight={edit @blanks.limit}/>
-      </label>
-    }
-    :allow => {
-      <Picker label="For" subject={:destination} names={edit @blanks.places}/>
-      <Picker label="offer" subject={:service} names={edit @blanks.services}/>
-    }
-    :ban => {
-      <Picker label="Never send" subject={:product} names={edit @blanks.products}/>
-      <Picker label="by" subject={:service} names={edit @blanks.services}/>
-    }
-    :rates => {
-      <Picker label="Price" subject={:service} names={edit @blanks.services}/>
-      <Picker label="to" subject={:destination} names={edit @blanks.places}/>
-      <BandRows blanks={edit @blanks}/>
-    }
-    :surcharge => {
-      <label>"Add" <MoneyBlank label="Amount" amount={edit @blanks.amount}/></label>
-      <Picker label="to each parcel with" subject={:product} names={edit @blanks.products}/>
-      <Picker label="sent by" subject={:service} names={edit @blanks.services}/>
-    }
-    :free => {
-      <Picker label="Make" subject={:service} names={edit @blanks.services}/>
-      <Picker label="to" subject={:destination} names={edit @blanks.places}/>
-      <label>
-        "free on orders of at least" <MoneyBlank label="Amount" amount={edit @blanks.amount}/>
-      </label>
+  for (label, blank) in @blanks.kind.form() key blank {
+    match blank {
+      :products => <Picker label={label} subject={:product} names={edit @blanks.products}/>
+      :others => <Picker label={label} subject={:product} names={edit @blanks.others}/>
+      :services => <Picker label={label} subject={:service} names={edit @blanks.services}/>
+      :places => <Picker label={label} subject={:destination} names={edit @blanks.places}/>
+      :count => <label>{label}<input inputmode="numeric" value={edit @blanks.count}/></label>
+      :limit => <label>{label}<WeightBlank label="Weight" weight={edit @blanks.limit}/></label>
+      :amount => <label>{label}<MoneyBlank label="Amount" amount={edit @blanks.amount}/></label>
+      :rows => <BandRows label={label} blanks={edit @blanks}/>
     }
   }
 }
@@ -104,9 +67,9 @@ view MoneyBlank(label: Str, edit amount: Price?) {
   </span>
 }
 
-view BandRows(edit blanks: Blanks) {
+view BandRows(label: Str, edit blanks: Blanks) {
   <div class="blank" role="group" aria-label="Weight bands">
-    <span>"by each parcel's weight or bulk, whichever is greater"</span>
+    <span>{label}</span>
     for i, _row in @blanks.rows {
       <div class="band-row">
         "Up to"
