@@ -1,12 +1,10 @@
 // Which rules bear on a packing. It's proved here that the rest make no difference to it.
 import ./billing { accepts, cents_due, surcharges_due }
-import ./catalog { Carton, Id, Product, Service }
+import ./catalog { Id, Product, Service }
 import ./cheapest { Attempt, cents_for, cents_for_group, groups_for, is_attempt_at, is_best }
 import ./clauses { Band, Rule }
-import ./limits { Limits }
-import ./measures { Kilograms }
 import ./packing { Packing, can_join, first_fit, is_lawful, is_packing_of, obeys }
-import ./parcels { Parcel }
+import ./parcels { Limits, Parcel }
 import ./splitting { Split }
 
 fn names_any(products: [Id], units: [Product]) -> Bool { units.any(unit => products.has(unit.id)) }
@@ -41,24 +39,22 @@ proof fn groups_alike(
   queue: [Product],
   units: [Product],
   service: Id?,
-  cartons: [Carton],
+  limits: Limits,
   rules: [Rule],
-  cap: Kilograms?,
   split: Split?,
 ) {
-  spec groups = first_fit(queue, cartons, rules, cap, split)
+  spec groups = first_fit(queue, limits, rules, split)
   spec fewer = rules_for(units, service, rules)
 
   require is_among(queue, units)
 
-  claim first_fit(queue, cartons, fewer, cap, split) == groups
+  claim first_fit(queue, limits, fewer, split) == groups
   claim every group in groups { is_among(group, units) }
 
   if queue.last() is some(unit) {
-    groups_alike(queue[..queue.size - 1], units, service, cartons, rules, cap, split)
-    prove every group in first_fit(queue[..queue.size - 1], cartons, rules, cap, split) {
-      can_join(group, unit, cartons, fewer, cap, split)
-        == can_join(group, unit, cartons, rules, cap, split)
+    groups_alike(queue[..queue.size - 1], units, service, limits, rules, split)
+    prove every group in first_fit(queue[..queue.size - 1], limits, rules, split) {
+      can_join(group, unit, limits, fewer, split) == can_join(group, unit, limits, rules, split)
     } by {
       obeys_the_rest(group + [unit], units, service, rules)
     }
@@ -79,7 +75,7 @@ proof fn costs_alike(split: Split, units: [Product], limits: Limits, rules: [Rul
   spec fewer = rules_for(units, split.service.id, rules)
   claim cents_for(split, units, limits, fewer) == cents_for(split, units, limits, rules)
 
-  groups_alike(units, units, split.service.id, limits.cartons, rules, limits.cap, split)
+  groups_alike(units, units, split.service.id, limits, rules, split)
   prove every group in groups_for(split, units, limits, rules) {
     cents_for_group(group, split.service, split.bands, limits, fewer)
       == cents_for_group(group, split.service, split.bands, limits, rules)
@@ -129,7 +125,7 @@ proof fn is_attempt_under_all(
     is_attempt_at(attempt, split, units, limits, rules)
   }
 
-  groups_alike(units, units, split.service.id, limits.cartons, rules, limits.cap, split)
+  groups_alike(units, units, split.service.id, limits, rules, split)
   prove every parcel in attempt.parcels {
     if is_among(parcel.units, units) {
       fares_alike(parcel, split.service, split.bands, fewer, rules)
@@ -142,15 +138,14 @@ proof fn is_attempt_under_all(
 pub proof fn is_packing_under_all(
   packing: Packing,
   units: [Product],
-  cartons: [Carton],
+  limits: Limits,
   rules: [Rule],
-  cap: Kilograms?,
 ) {
-  require is_packing_of(packing, units, cartons, rules_for(units, none, rules), cap)
-  claim is_packing_of(packing, units, cartons, rules, cap)
+  require is_packing_of(packing, units, limits, rules_for(units, none, rules))
+  claim is_packing_of(packing, units, limits, rules)
 
-  groups_alike(units, units, none, cartons, rules, cap, none)
-  prove every parcel in packing.parcels { is_lawful(parcel, rules, cap) } by {
+  groups_alike(units, units, none, limits, rules, none)
+  prove every parcel in packing.parcels { is_lawful(parcel, rules, limits.cap) } by {
     obeys_the_rest(parcel.units, units, none, rules)
   }
 }

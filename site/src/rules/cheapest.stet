@@ -2,10 +2,10 @@
 import ./billing { Charge, accepts, cents_due, charge_for, is_banned, is_charge_for }
 import ./catalog { Id, Product, Service }
 import ./clauses { Band, Rule }
-import ./limits { Limits, keeps_to }
 import ./packing { contents, could_go_alone, first_fit, is_lawful, is_made_from, pack }
-import ./parcels { Parcel, is_in_first_box, takes }
+import ./parcels { Limits, Parcel, is_in_first_box, takes }
 import ./repeats { no_packing_is_missed, worth_trying }
+import ./service_limits { keeps_to }
 import ./splitting { Split }
 import ./stacker { Stacker }
 
@@ -19,7 +19,7 @@ pub spec fn groups_for(
   limits: Limits,
   rules: [Rule],
 ) -> [[Product]] {
-  first_fit(units, limits.cartons, rules, limits.cap, split)
+  first_fit(units, limits, rules, split)
 }
 
 pub spec fn cents_for_group(
@@ -53,7 +53,7 @@ pub spec fn holds_just(parcels: [Parcel], units: [Product], limits: Limits, rule
     and every parcel in parcels {
       is_made_from(parcel, units, limits.cartons)
         and is_lawful(parcel, rules, limits.cap)
-        and is_in_first_box(parcel, limits.cartons, limits.cap)
+        and is_in_first_box(parcel, limits)
     }
 }
 
@@ -89,7 +89,7 @@ pub spec fn is_attempt_at(
 // The service would take each of the units by itself.
 pub spec fn takes_each(service: Service, units: [Product], limits: Limits, rules: [Rule]) -> Bool {
   every unit in units {
-    could_go_alone(unit, limits.cartons, limits.cap) and not is_banned(rules, service.id, unit.id)
+    could_go_alone(unit, limits) and not is_banned(rules, service.id, unit.id)
   }
 }
 
@@ -105,7 +105,7 @@ fn attempt(
   claim result.tried == split.tried and is_attempt_at(result, split, units, limits, rules)
   claim cents_in(result.charges) == cents_for(split, units, limits, rules)
 
-  parcels = pack(units, limits.cartons, rules, limits.cap, copy split, edit stacker).parcels
+  parcels = pack(units, limits, rules, copy split, edit stacker).parcels
   Attempt { tried: split.tried, parcels, charges: bill(parcels, split.service, split.bands, rules) }
 }
 

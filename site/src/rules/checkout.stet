@@ -11,6 +11,7 @@ import ./packing {
   Packing, accounted_for, contents, could_go_alone, first_fit, heaviest_first, is_in_smallest_box,
   is_lawful, is_made_from, smallest_first,
 }
+import ./parcels { Limits }
 import ./quotes {
   Offer, Quotes, Shipment, answers_for, bills_each_parcel, can_deliver, earns_free_delivery,
   goes_as_one, has_a_parcel, is_cheapest_first, is_packed_as_asked, is_shippable, is_true_refusal,
@@ -104,6 +105,7 @@ pub fn check_out(shop: Shop, order: Order) -> Checkout {
 pub fn check_out_with(shop: Shop, order: Order, edit memory: Memory) -> Checkout {
   spec in_force = shop.rules()
   spec cap = cap_for(in_force, order.destination)
+  spec limits = Limits { cartons: shop.cartons, cap }
 
   claim result.order == order and result.shipment.destination == order.destination
 
@@ -113,7 +115,7 @@ pub fn check_out_with(shop: Shop, order: Order, edit memory: Memory) -> Checkout
   }
 
   claim every unit in result.packing.unshippable {
-    shop.products.has(unit) and not could_go_alone(unit, shop.cartons, cap)
+    shop.products.has(unit) and not could_go_alone(unit, limits)
   }
 
   // The weights and sizes that the other claims speak of are the catalog's.
@@ -122,12 +124,11 @@ pub fn check_out_with(shop: Shop, order: Order, edit memory: Memory) -> Checkout
   // Units go heaviest first into the first parcel that can take them, in the smallest box.
   claim contents(result.packing.parcels) == first_fit(
     heaviest_first(units_of(shop, order.lines)),
-    smallest_first(shop.cartons),
+    Limits { cartons: smallest_first(shop.cartons), cap },
     in_force,
-    cap,
     none,
   )
-  claim every parcel in result.packing.parcels { is_in_smallest_box(parcel, shop.cartons, cap) }
+  claim every parcel in result.packing.parcels { is_in_smallest_box(parcel, limits) }
 
   // Things that are marked to travel apart never share a box.
   claim every parcel in result.packing.parcels { is_lawful(parcel, in_force, cap) }
@@ -141,8 +142,8 @@ pub fn check_out_with(shop: Shop, order: Order, edit memory: Memory) -> Checkout
   // Each option has the smallest boxes that its service accepts, and the cheapest band's packing,
   // unless it can be the one parcel that the buyer wants.
   claim identical(result.shipment.units, heaviest_first(units_of(shop, order.lines)))
-  claim identical(result.shipment.cartons, smallest_first(shop.cartons))
-    and result.shipment.cap == cap
+  claim identical(result.shipment.limits.cartons, smallest_first(shop.cartons))
+    and result.shipment.limits.cap == cap
     and result.shipment.wants_one_box == order.wants_one_box
   claim every offer in result.quotes.offers {
     is_well_packed(offer, result.shipment, in_force)
@@ -214,18 +215,20 @@ pub fn check_out_with(shop: Shop, order: Order, edit memory: Memory) -> Checkout
   units = units_of(shop, order.lines)
   shipment = Shipment {
     units: heaviest_first(units),
-    cartons: smallest_first(shop.cartons),
-    cap: cap_for(rules, order.destination),
+    limits: Limits {
+      cartons: smallest_first(shop.cartons),
+      cap: cap_for(rules, order.destination),
+    },
     destination: order.destination,
     goods: units.sum(unit => unit.price),
     wants_one_box: order.wants_one_box,
   }
 
   var stacker = Stacker()
-  packing = memory.pack(shipment.units, shipment.cartons, rules, shipment.cap, edit stacker)
+  packing = memory.pack(shipment.units, shipment.limits, rules, edit stacker)
   is_packed = packing.unshippable.is_empty() and not packing.parcels.is_empty()
   prove if packing.unshippable.first() is some(unit) {
-    shipment.units.has(unit) and not could_go_alone(unit, shipment.cartons, shipment.cap)
+    shipment.units.has(unit) and not could_go_alone(unit, shipment.limits)
   }
 
   prove is_packed == is_shippable(shipment)
@@ -237,8 +240,8 @@ pub fn check_out_with(shop: Shop, order: Order, edit memory: Memory) -> Checkout
 
   prove every offer in quotes.offers {
     every parcel in offer.parcels {
-      is_made_from(parcel, shipment.units, shipment.cartons)
-        and is_lawful(parcel, rules, shipment.cap)
+      is_made_from(parcel, shipment.units, shipment.limits.cartons)
+        and is_lawful(parcel, rules, shipment.limits.cap)
     }
   }
 
@@ -247,7 +250,7 @@ pub fn check_out_with(shop: Shop, order: Order, edit memory: Memory) -> Checkout
   }
 
   prove every unit in shipment.units { shop.products.has(unit) }
-  prove every carton in shipment.cartons { shop.cartons.has(carton) }
+  prove every carton in shipment.limits.cartons { shop.cartons.has(carton) }
   prove every offer in quotes.offers {
     every parcel in offer.parcels { is_made_from(parcel, shop.products, shop.cartons) }
   }

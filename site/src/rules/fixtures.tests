@@ -3,7 +3,7 @@ import ./catalog { Carton, Product }
 import ./clauses { Rule }
 import ./measures { Dimensions, Kilograms }
 import ./packing { Packing, heaviest_first, pack, smallest_first }
-import ./parcels { Parcel, box_up }
+import ./parcels { Limits, Parcel, box_up }
 import ./stacker { Stacker }
 
 pub const pan = Product { id: 1, name: "pan", weight: 3, size: Dimensions(20, 20, 5), price: 40 }
@@ -39,11 +39,12 @@ pub const large = Carton {
 // Boxes the units up with nothing remembered from before.
 pub fn boxed(units: [Product], cartons: [Carton], cap: Kilograms?) -> Parcel? {
   var stacker = Stacker()
-  box_up(units, cartons, cap, edit stacker)
+  box_up(units, Limits { cartons, cap }, edit stacker)
 }
 
 // Packs as an order is packed for no service.
 pub fn pack_up(units: [Product], cartons: [Carton], rules: [Rule], cap: Kilograms?) -> Packing {
   var stacker = Stacker()
-  pack(heaviest_first(units), smallest_first(cartons), rules, cap, none, edit stacker)
+  limits = Limits { cartons: smallest_first(cartons), cap }
+  pack(heaviest_first(units), limits, rules, none, edit stacker)
 }

@@ -1,16 +1,15 @@
 // Remembers packings from one change of the shop to the next, since a large order takes seconds to
 // pack. Each is kept under all that it depends on, so none can go out of date.
 import ./bearing { is_best_under_all, is_packing_under_all, obeys_the_rest, rules_for }
-import ./catalog { Carton, Product, Service }
+import ./catalog { Product, Service }
 import ./cheapest { Attempt, cheapest, is_best, takes_each }
 import ./clauses { Band, Rule }
-import ./limits { Limits, keeps_to }
-import ./measures { Kilograms }
 import ./packing { Packing, is_packing_of, is_whole_of, pack, pack_as_one }
-import ./parcels { Parcel }
+import ./parcels { Limits, Parcel }
+import ./service_limits { keeps_to }
 import ./stacker { Stacker }
 
-data Job { units: List<Product>, cartons: List<Carton>, rules: List<Rule>, cap: Kilograms? }
+data Job { units: List<Product>, limits: Limits, rules: List<Rule> }
 
 data ServiceJob {
   service: Service,
@@ -25,12 +24,8 @@ type Answers {
   wholes: Map<Job, Parcel?> = Map(),
   attempts: Map<ServiceJob, Attempt> = Map(),
 }
-  claim every job, packing in @packings {
-    is_packing_of(packing, job.units, job.cartons, job.rules, job.cap)
-  }
-  claim every job, whole in @wholes {
-    is_whole_of(whole, job.units, job.cartons, job.rules, job.cap)
-  }
+  claim every job, packing in @packings { is_packing_of(packing, job.units, job.limits, job.rules) }
+  claim every job, whole in @wholes { is_whole_of(whole, job.units, job.limits, job.rules) }
   claim every job, best in @attempts {
     is_best(best, job.service, job.bands, job.units, job.limits, job.rules)
   }
@@ -46,18 +41,17 @@ pub fn Memory.next(self) -> Memory { Memory { older: @used } }
 pub fn Memory.pack(
   edit self,
   units: [Product],
-  cartons: [Carton],
+  limits: Limits,
   rules: [Rule],
-  cap: Kilograms?,
   edit stacker: Stacker,
 ) -> Packing {
-  claim is_packing_of(result, units, cartons, rules, cap)
+  claim is_packing_of(result, units, limits, rules)
 
-  job = Job { units, cartons, rules: rules_for(units, none, rules), cap }
+  job = Job { units, limits, rules: rules_for(units, none, rules) }
   packing = copy (@used.packings.get(job)
     else @older.packings.get(job)
-    else pack(units, cartons, job.rules, cap, none, edit stacker))
-  proof is_packing_under_all(packing, units, cartons, rules, cap)
+    else pack(units, limits, job.rules, none, edit stacker))
+  proof is_packing_under_all(packing, units, limits, rules)
   @used.packings[job] = packing
   packing
 }
@@ -65,18 +59,17 @@ pub fn Memory.pack(
 pub fn Memory.pack_as_one(
   edit self,
   units: [Product],
-  cartons: [Carton],
+  limits: Limits,
   rules: [Rule],
-  cap: Kilograms?,
   edit stacker: Stacker,
 ) -> Parcel? {
   require units.size >= 1
-  claim is_whole_of(result, units, cartons, rules, cap)
+  claim is_whole_of(result, units, limits, rules)
 
-  job = Job { units, cartons, rules: rules_for(units, none, rules), cap }
+  job = Job { units, limits, rules: rules_for(units, none, rules) }
   whole = copy (@used.wholes.get(job)
     else @older.wholes.get(job)
-    else pack_as_one(units, cartons, job.rules, cap, edit stacker))
+    else pack_as_one(units, limits, job.rules, edit stacker))
   proof obeys_the_rest(units, units, none, rules)
   @used.wholes[job] = whole
   whole

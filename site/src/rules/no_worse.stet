@@ -2,24 +2,23 @@
 // accepts every parcel that's packed for no service, then trying its heaviest band gives the very
 // same parcels.
 import ./billing { accepts, cents_due }
-import ./catalog { Carton, Product, Service }
+import ./catalog { Product, Service }
 import ./cheapest { cents_for_group, cents_in }
 import ./clauses { Band, Rule }
-import ./limits { Limits, is_within, keeps_to, limits_for }
-import ./measures { Kilograms }
 import ./packing { can_join, can_share, contents, could_go_alone, first_fit }
-import ./parcels { Parcel, each_could_go_alone, is_in_first_box, more_is_no_easier, takes }
+import ./parcels { Limits, Parcel, each_could_go_alone, is_in_first_box, more_is_no_easier, takes }
 import ./quotes {
   Offer, Shipment, bands_for, bills_each_parcel, can_deliver, goes_as_one, is_allowed,
   is_cheapest_packing, is_packed_as_asked, is_shippable, is_well_packed, takes_alone,
 }
+import ./service_limits { is_within, keeps_to, limits_for }
 import ./splitting { Split, climbs }
 
 // These are the shipment's parcels when it's packed for no service.
 pub spec fn is_packed_once(parcels: [Parcel], shipment: Shipment, rules: [Rule]) -> Bool {
   is_shippable(shipment)
-    and contents(parcels) == first_fit(shipment.units, shipment.cartons, rules, shipment.cap, none)
-    and every parcel in parcels { is_in_first_box(parcel, shipment.cartons, shipment.cap) }
+    and contents(parcels) == first_fit(shipment.units, shipment.limits, rules, none)
+    and every parcel in parcels { is_in_first_box(parcel, shipment.limits) }
 }
 
 // The service is allowed and priced, and accepts each of these parcels.
@@ -50,16 +49,14 @@ pub spec fn is_no_dearer(
       <= parcels.sum(it => cents_due(it.carton, it.units, offer.service, bands, rules))
 }
 
-proof fn each_is_in_a_group(queue: [Product], cartons: [Carton], rules: [Rule], cap: Kilograms?) {
+proof fn each_is_in_a_group(queue: [Product], limits: Limits, rules: [Rule]) {
   claim every unit in queue {
-    if could_go_alone(unit, cartons, cap) {
-      any group in first_fit(queue, cartons, rules, cap, none) { group.has(unit) }
+    if could_go_alone(unit, limits) {
+      any group in first_fit(queue, limits, rules, none) { group.has(unit) }
     }
   }
 
-  if queue.size > 0 {
-    each_is_in_a_group(queue[..queue.size - 1], cartons, rules, cap)
-  }
+  if queue.size > 0 { each_is_in_a_group(queue[..queue.size - 1], limits, rules) }
 }
 
 proof fn each_is_taken_alone(
@@ -69,11 +66,10 @@ proof fn each_is_taken_alone(
   bands: [Band],
   rules: [Rule],
 ) {
-  require is_in_first_box(parcel, shipment.cartons, shipment.cap),
-    accepts(service, parcel, bands, rules)
+  require is_in_first_box(parcel, shipment.limits), accepts(service, parcel, bands, rules)
   claim every unit in parcel.units { takes_alone(service, unit, shipment, bands, rules) }
 
-  each_could_go_alone(parcel.carton, parcel.units, shipment.cap)
+  each_could_go_alone(parcel.carton, parcel.units, shipment.limits.cap)
 }
 
 pub proof fn is_still_offered(
@@ -85,7 +81,7 @@ pub proof fn is_still_offered(
   require is_packed_once(parcels, shipment, rules), would_carry(service, parcels, shipment, rules)
   claim can_deliver(service, shipment, rules)
 
-  each_is_in_a_group(shipment.units, shipment.cartons, rules, shipment.cap)
+  each_is_in_a_group(shipment.units, shipment.limits, rules)
 
   if bands_for(rules, service.id, shipment.destination) is some(bands) {
     prove every parcel in parcels {
@@ -106,12 +102,12 @@ spec fn is_heaviest(split: Split) -> Bool {
 
 proof fn heaviest_forbids_nothing(split: Split, group: [Product], unit: Product, limits: Limits) {
   require is_heaviest(split), keeps_to(limits, split.service, split.bands)
-  claim not climbs(split, group, unit, limits.cartons, limits.cap)
+  claim not climbs(split, group, unit, limits)
 }
 
 proof fn had_box(group: [Product], unit: Product, limits: Limits) {
   claim if has_box(group + [unit], limits) {
-    has_box(group, limits) and could_go_alone(unit, limits.cartons, limits.cap)
+    has_box(group, limits) and could_go_alone(unit, limits)
   }
 
   if limits.cartons.first_where(it => takes(it, group + [unit], limits.cap)) is some(carton) {
@@ -123,58 +119,46 @@ proof fn had_box(group: [Product], unit: Product, limits: Limits) {
 proof fn joins_alike(
   group: [Product],
   unit: Product,
-  cartons: [Carton],
+  wider: Limits,
   rules: [Rule],
-  cap: Kilograms?,
   limits: Limits,
   split: Split,
 ) {
-  require is_within(limits, cartons, cap),
-    is_heaviest(split),
-    keeps_to(limits, split.service, split.bands)
-  claim can_join(group, unit, limits.cartons, rules, limits.cap, split)
-    == (can_join(group, unit, cartons, rules, cap, none) and has_box(group + [unit], limits))
+  require is_within(limits, wider), is_heaviest(split), keeps_to(limits, split.service, split.bands)
+  claim can_join(group, unit, limits, rules, split)
+    == (can_join(group, unit, wider, rules, none) and has_box(group + [unit], limits))
 
   heaviest_forbids_nothing(split, group, unit, limits)
 }
 
-proof fn same_groups(
-  queue: [Product],
-  cartons: [Carton],
-  rules: [Rule],
-  cap: Kilograms?,
-  limits: Limits,
-  split: Split,
-) {
-  spec groups = first_fit(queue, cartons, rules, cap, none)
+proof fn same_groups(queue: [Product], wider: Limits, rules: [Rule], limits: Limits, split: Split) {
+  spec groups = first_fit(queue, wider, rules, none)
 
-  require is_within(limits, cartons, cap),
-    is_heaviest(split),
-    keeps_to(limits, split.service, split.bands)
+  require is_within(limits, wider), is_heaviest(split), keeps_to(limits, split.service, split.bands)
   require every group in groups { has_box(group, limits) }
 
-  claim first_fit(queue, limits.cartons, rules, limits.cap, split) == groups
+  claim first_fit(queue, limits, rules, split) == groups
 
   if queue.last() is some(unit) {
-    earlier = first_fit(queue[..queue.size - 1], cartons, rules, cap, none)
+    earlier = first_fit(queue[..queue.size - 1], wider, rules, none)
     had_box([], unit, limits)
-    if earlier.find_where(group => can_join(group, unit, cartons, rules, cap, none)) is some(at) {
+    if earlier.find_where(group => can_join(group, unit, wider, rules, none)) is some(at) {
       had_box(earlier[at], unit, limits)
     }
 
     prove every group in earlier { has_box(group, limits) }
-    same_groups(queue[..queue.size - 1], cartons, rules, cap, limits, split)
+    same_groups(queue[..queue.size - 1], wider, rules, limits, split)
     prove every group in earlier {
-      can_join(group, unit, limits.cartons, rules, limits.cap, split)
-        == (can_join(group, unit, cartons, rules, cap, none) and has_box(group + [unit], limits))
+      can_join(group, unit, limits, rules, split)
+        == (can_join(group, unit, wider, rules, none) and has_box(group + [unit], limits))
     } by {
-      joins_alike(group, unit, cartons, rules, cap, limits, split)
+      joins_alike(group, unit, wider, rules, limits, split)
     }
   }
 }
 
 proof fn same_charges(parcels: [Parcel], split: Split, limits: Limits, rules: [Rule]) {
-  require every parcel in parcels { is_in_first_box(parcel, limits.cartons, limits.cap) }
+  require every parcel in parcels { is_in_first_box(parcel, limits) }
   claim contents(parcels)
       .sum(group => cents_for_group(group, split.service, split.bands, limits, rules))
     == parcels.sum(it => cents_due(it.carton, it.units, split.service, split.bands, rules))
@@ -193,27 +177,27 @@ pub proof fn costs_no_more(offer: Offer, parcels: [Parcel], shipment: Shipment, 
 
   if bands_for(rules, offer.service.id, shipment.destination) is some(bands)
       and bands.max_by(it => it.up_to) is some(tried) {
-    limits = limits_for(offer.service, bands, shipment.cartons, shipment.cap)
+    limits = limits_for(offer.service, bands, shipment.limits)
     split = Split { service: offer.service, bands, tried }
 
     // Each parcel keeps its box, so the heaviest band's packing has the same groups and charges.
-    prove every parcel in parcels { is_in_first_box(parcel, limits.cartons, limits.cap) }
-    same_groups(shipment.units, shipment.cartons, rules, shipment.cap, limits, split)
+    prove every parcel in parcels { is_in_first_box(parcel, limits) }
+    same_groups(shipment.units, shipment.limits, rules, limits, split)
     same_charges(parcels, split, limits, rules)
   }
 }
 
-proof fn all_join_the_first(queue: [Product], cartons: [Carton], rules: [Rule], cap: Kilograms?) {
-  require queue.size >= 1, can_share(queue, cartons, rules, cap)
-  claim first_fit(queue, cartons, rules, cap, none) == [queue]
+proof fn all_join_the_first(queue: [Product], limits: Limits, rules: [Rule]) {
+  require queue.size >= 1, can_share(queue, limits, rules)
+  claim first_fit(queue, limits, rules, none) == [queue]
 
   (earlier, unit) = (queue[..queue.size - 1], queue[queue.size - 1])
-  if cartons.first_where(it => takes(it, queue, cap)) is some(carton) {
-    more_is_no_easier(carton, earlier, unit, cap)
-    each_could_go_alone(carton, queue, cap)
+  if limits.cartons.first_where(it => takes(it, queue, limits.cap)) is some(carton) {
+    more_is_no_easier(carton, earlier, unit, limits.cap)
+    each_could_go_alone(carton, queue, limits.cap)
   }
 
-  if queue.size > 1 { all_join_the_first(earlier, cartons, rules, cap) }
+  if queue.size > 1 { all_join_the_first(earlier, limits, rules) }
 }
 
 // An order that can go in one box is in one when it's packed for no service too. So if the service
@@ -230,5 +214,5 @@ pub proof fn one_box_costs_no_more(
   require is_well_packed(offer, shipment, rules), bills_each_parcel(offer, shipment, rules)
   claim is_no_dearer(offer, parcels, shipment, rules)
 
-  all_join_the_first(shipment.units, shipment.cartons, rules, shipment.cap)
+  all_join_the_first(shipment.units, shipment.limits, rules)
 }

@@ -1,13 +1,11 @@
 // Finds each parcel's note, which says why it's separate. The packer keeps no record of that, so
 // this tries the parcel's first unit in the earlier ones again.
-import ./catalog { Carton }
 import ./checkout { Checkout }
 import ./clauses { Rule }
-import ./limits { Limits, limits_for }
-import ./measures { Kilograms }
 import ./packing { packing_rank }
-import ./parcels { Parcel, box_up, forbids }
+import ./parcels { Limits, Parcel, box_up, forbids }
 import ./quotes { Offer, bands_for }
+import ./service_limits { limits_for }
 import ./stacker { Stacker }
 
 // What can keep a unit out of a parcel. The higher its rank, the nearer the unit came to joining,
@@ -26,27 +24,27 @@ table Obstacle | rank: Int | note: Str {
 pub fn notes_for(checkout: Checkout, offer: Offer?, rules: [Rule]) -> List<Text?> {
   shipment = checkout.shipment
   parcels = offer?.parcels else checkout.packing.parcels
-  limits = offer.map(it => {
+  by_service = offer.map(it => {
     bands = bands_for(rules, it.service.id, shipment.destination) else panic("it has prices")
-    limits_for(it.service, bands, shipment.cartons, shipment.cap)
+    limits_for(it.service, bands, shipment.limits)
   })
 
   var stacker = Stacker()
   List.filled_by(
     parcels.size,
-    i => why_separate(parcels, i, shipment.cartons, rules, shipment.cap, limits, edit stacker),
+    i => why_separate(parcels, i, shipment.limits, rules, by_service, edit stacker),
   )
 }
 
 // Why a parcel's first unit didn't join the parcels before it. The answer comes from the first of
-// those that came nearest to taking it.
+// those that came nearest to taking it. `limits` are the shop's own, and `by_service` has those of
+// an option.
 fn why_separate(
   parcels: [Parcel],
   index: Int,
-  cartons: [Carton],
+  limits: Limits,
   rules: [Rule],
-  cap: Kilograms?,
-  limits: Limits?,
+  by_service: Limits?,
   edit stacker: Stacker,
 ) -> Text? {
   unit = parcels[index].units[0]
@@ -54,6 +52,7 @@ fn why_separate(
     return "Travels alone"
   }
 
+  uncapped = Limits { ..limits, cap: none }
   var obstacles = List<Obstacle>()
   for parcel in parcels[..index] {
     if rules.any(rule => rule is :alone(products) and parcel.holds_any(products)) { continue }
@@ -61,11 +60,11 @@ fn why_separate(
     held_then = parcel.units.filter(other => packing_rank(other) <= packing_rank(unit))
     together = held_then + [unit]
     obstacles.push(
-      if box_up(together, cartons, none, edit stacker) is none {
+      if box_up(together, uncapped, edit stacker) is none {
         :room
-      } else if box_up(together, cartons, cap, edit stacker) is none {
+      } else if box_up(together, limits, edit stacker) is none {
         :cap
-      } else if limits is some(it) and box_up(together, it.cartons, it.cap, edit stacker) is none {
+      } else if by_service is some(it) and box_up(together, it, edit stacker) is none {
         :service
       } else if rules.any(rule => rule is :apart(_, _) and forbids(rule, held_then, unit)) {
         :apart

@@ -11,7 +11,14 @@ fn reasons_for(units: [Product], rules: [Rule]) -> List<Text> {
   parcels = pack_up(units, [small, large], rules, none).parcels
   List.filled_by(
     parcels.size,
-    i => why_separate(parcels, i, [small, large], rules, none, none, edit stacker) else "",
+    i => why_separate(
+      parcels,
+      i,
+      Limits { cartons: [small, large], cap: none },
+      rules,
+      none,
+      edit stacker,
+    ) else "",
   )
 }
 
@@ -33,7 +40,7 @@ fn parcels_before(index: Int, shop: Shop, checkout: Checkout) -> List<Parcel> {
   cap = cap_for(shop.rules(), checkout.order.destination)
   stages = List.filled_by(
     queue.size,
-    n => pack_up(queue[..n], checkout.shipment.cartons, shop.rules(), cap).parcels,
+    n => pack_up(queue[..n], checkout.shipment.limits.cartons, shop.rules(), cap).parcels,
   )
   stages.last_where(stage => stage.size == index) else panic("parcels are started one at a time")
 }

@@ -2,7 +2,7 @@
 import ./catalog { Carton, Id, Product }
 import ./clauses { Rule }
 import ./measures { Kilograms }
-import ./parcels { Parcel, box_up, could_hold, forbids, is_in_first_box, is_under, takes }
+import ./parcels { Limits, Parcel, box_up, could_hold, forbids, is_in_first_box, is_under, takes }
 import ./splitting { Split, climbs }
 import ./stacker { Stacker }
 
@@ -46,14 +46,16 @@ proof fn adding_obeys(units: [Product], unit: Product, rule: Rule) {
   claim if units.size > 0 and forbids(rule, units, unit) { not obeys(units + [unit], rule) }
 }
 
-pub spec fn could_go_alone(unit: Product, cartons: [Carton], cap: Kilograms?) -> Bool {
-  any carton in cartons { could_hold(carton, unit, cap) }
+pub spec fn could_go_alone(unit: Product, limits: Limits) -> Bool {
+  any carton in limits.cartons { could_hold(carton, unit, limits.cap) }
 }
 
 // No box of less volume takes what the parcel holds.
-pub spec fn is_in_smallest_box(parcel: Parcel, cartons: [Carton], cap: Kilograms?) -> Bool {
-  every carton in cartons {
-    if takes(carton, parcel.units, cap) { parcel.carton.size.volume() <= carton.size.volume() }
+pub spec fn is_in_smallest_box(parcel: Parcel, limits: Limits) -> Bool {
+  every carton in limits.cartons {
+    if takes(carton, parcel.units, limits.cap) {
+      parcel.carton.size.volume() <= carton.size.volume()
+    }
   }
 }
 
@@ -88,35 +90,33 @@ pub fn smallest_first(cartons: [Carton]) -> List<Carton> {
   cartons.sorted_by(carton => carton.size.volume())
 }
 
-pub spec fn can_share(units: [Product], cartons: [Carton], rules: [Rule], cap: Kilograms?) -> Bool {
+pub spec fn can_share(units: [Product], limits: Limits, rules: [Rule]) -> Bool {
   (every rule in rules { obeys(units, rule) })
-    and any carton in cartons { takes(carton, units, cap) }
+    and any carton in limits.cartons { takes(carton, units, limits.cap) }
 }
 
 pub spec fn can_join(
   group: [Product],
   unit: Product,
-  cartons: [Carton],
+  limits: Limits,
   rules: [Rule],
-  cap: Kilograms?,
   split: Split?,
 ) -> Bool {
-  can_share(group + [unit], cartons, rules, cap)
-    and not (split is some(it) and climbs(it, group, unit, cartons, cap))
+  can_share(group + [unit], limits, rules)
+    and not (split is some(it) and climbs(it, group, unit, limits))
 }
 
 // What each parcel holds, if each unit in turn joins the first that it can, or else starts another.
 pub spec fn first_fit(
   queue: [Product],
-  cartons: [Carton],
+  limits: Limits,
   rules: [Rule],
-  cap: Kilograms?,
   split: Split?,
 ) -> [[Product]] {
   unit = queue.last() else return []
-  groups = first_fit(queue[..queue.size - 1], cartons, rules, cap, split)
-  if not could_go_alone(unit, cartons, cap) { return groups }
-  match groups.find_where(group => can_join(group, unit, cartons, rules, cap, split)) {
+  groups = first_fit(queue[..queue.size - 1], limits, rules, split)
+  if not could_go_alone(unit, limits) { return groups }
+  match groups.find_where(group => can_join(group, unit, limits, rules, split)) {
     some(at) => groups.with_item_at(at, groups[at] + [unit])
     none => groups + [[unit]]
   }
@@ -128,24 +128,21 @@ pub spec fn contents(parcels: [Parcel]) -> [[Product]] { parcels.map(parcel => p
 pub spec fn is_packing_of(
   packing: Packing,
   units: [Product],
-  cartons: [Carton],
+  limits: Limits,
   rules: [Rule],
-  cap: Kilograms?,
 ) -> Bool {
   (every product: Id {
     accounted_for(packing, product) == units.count(unit => unit.id == product)
   })
-    and contents(packing.parcels) == first_fit(units, cartons, rules, cap, none)
+    and contents(packing.parcels) == first_fit(units, limits, rules, none)
     and (every parcel in packing.parcels {
-      is_made_from(parcel, units, cartons)
-        and is_lawful(parcel, rules, cap)
-        and is_in_first_box(parcel, cartons, cap)
+      is_made_from(parcel, units, limits.cartons)
+        and is_lawful(parcel, rules, limits.cap)
+        and is_in_first_box(parcel, limits)
     })
-    and (every unit in packing.unshippable {
-      units.has(unit) and not could_go_alone(unit, cartons, cap)
-    })
+    and (every unit in packing.unshippable { units.has(unit) and not could_go_alone(unit, limits) })
     and if packing.unshippable.is_empty() {
-      every unit in units { could_go_alone(unit, cartons, cap) }
+      every unit in units { could_go_alone(unit, limits) }
     } else {
       true
     }
@@ -155,9 +152,8 @@ pub spec fn is_packing_of(
 // new one. Each parcel gets the first of the boxes that its units stack into.
 pub fn pack(
   units: [Product],
-  cartons: [Carton],
+  limits: Limits,
   rules: [Rule],
-  cap: Kilograms?,
   split: Split?,
   edit stacker: Stacker,
 ) -> Packing {
@@ -166,18 +162,16 @@ pub fn pack(
     accounted_for(result, product) == units.count(unit => unit.id == product)
   }
 
-  claim contents(result.parcels) == first_fit(units, cartons, rules, cap, split)
-  claim every parcel in result.parcels { is_made_from(parcel, units, cartons) }
-  claim every parcel in result.parcels { is_lawful(parcel, rules, cap) }
-  claim every parcel in result.parcels { is_in_first_box(parcel, cartons, cap) }
+  claim contents(result.parcels) == first_fit(units, limits, rules, split)
+  claim every parcel in result.parcels { is_made_from(parcel, units, limits.cartons) }
+  claim every parcel in result.parcels { is_lawful(parcel, rules, limits.cap) }
+  claim every parcel in result.parcels { is_in_first_box(parcel, limits) }
 
   // No sale is turned away over a unit that some box could have taken.
-  claim every unit in result.unshippable {
-    units.has(unit) and not could_go_alone(unit, cartons, cap)
-  }
+  claim every unit in result.unshippable { units.has(unit) and not could_go_alone(unit, limits) }
 
   claim if result.unshippable.is_empty() {
-    every unit in units { could_go_alone(unit, cartons, cap) }
+    every unit in units { could_go_alone(unit, limits) }
   }
 
   var packing = Packing {}, first_open: Size = 0
@@ -188,20 +182,19 @@ pub fn pack(
     }
 
     // This is why a growing parcel can skip the boxes before its own.
-    invariant every parcel in packing.parcels { is_in_first_box(parcel, cartons, cap) }
+    invariant every parcel in packing.parcels { is_in_first_box(parcel, limits) }
 
-    invariant contents(packing.parcels) == first_fit(units[..done], cartons, rules, cap, split)
+    invariant contents(packing.parcels) == first_fit(units[..done], limits, rules, split)
     invariant first_open <= packing.parcels.size
     invariant every i in 0..first_open {
-      done > 0
-        and not can_join(packing.parcels[i].units, units[done - 1], cartons, rules, cap, split)
+      done > 0 and not can_join(packing.parcels[i].units, units[done - 1], limits, rules, split)
     }
 
     // The parcels that turned the last unit away would do the same to another like it.
     if done > 0 and units[done - 1] != next { first_open = 0 }
-    match box_up([next], cartons, cap, edit stacker) {
+    match box_up([next], limits, edit stacker) {
       some(alone) =>
-        first_open = packing.place(alone, first_open, cartons, rules, cap, split, edit stacker)
+        first_open = packing.place(alone, first_open, limits, rules, split, edit stacker)
       none => packing.unshippable.push(next)
     }
   }
@@ -211,33 +204,26 @@ pub fn pack(
 
 // The parcel has all the units, in the first box that takes them. It's none if they can't share
 // one.
-pub spec fn is_whole_of(
-  whole: Parcel?,
-  units: [Product],
-  cartons: [Carton],
-  rules: [Rule],
-  cap: Kilograms?,
-) -> Bool {
-  parcel = whole else return not can_share(units, cartons, rules, cap)
-  can_share(units, cartons, rules, cap)
+pub spec fn is_whole_of(whole: Parcel?, units: [Product], limits: Limits, rules: [Rule]) -> Bool {
+  parcel = whole else return not can_share(units, limits, rules)
+  can_share(units, limits, rules)
     and identical(parcel.units, units)
-    and cartons.has(parcel.carton)
-    and is_lawful(parcel, rules, cap)
-    and is_in_first_box(parcel, cartons, cap)
+    and limits.cartons.has(parcel.carton)
+    and is_lawful(parcel, rules, limits.cap)
+    and is_in_first_box(parcel, limits)
 }
 
 // Puts all the units in the first box that takes them, if the clauses let them share it.
 pub fn pack_as_one(
   units: [Product],
-  cartons: [Carton],
+  limits: Limits,
   rules: [Rule],
-  cap: Kilograms?,
   edit stacker: Stacker,
 ) -> Parcel? {
   require units.size >= 1
-  claim is_whole_of(result, units, cartons, rules, cap)
+  claim is_whole_of(result, units, limits, rules)
 
-  parcel = try box_up(units, cartons, cap, edit stacker)
+  parcel = try box_up(units, limits, edit stacker)
   for i in 1..units.size {
     invariant every rule in rules { obeys(units[..i], rule) }
 
@@ -263,28 +249,25 @@ fn Packing.place(
   edit self,
   alone: Parcel,
   first: Size,
-  cartons: [Carton],
+  limits: Limits,
   rules: [Rule],
-  cap: Kilograms?,
   split: Split?,
   edit stacker: Stacker,
 ) -> Size {
   spec unit = alone.units[0]
-  proved require alone.units.size == 1 and is_in_first_box(alone, cartons, cap)
+  proved require alone.units.size == 1 and is_in_first_box(alone, limits)
   proved require first <= @parcels.size
-  proved require every i in 0..first {
-    not can_join(@parcels[i].units, unit, cartons, rules, cap, split)
-  }
+  proved require every i in 0..first { not can_join(@parcels[i].units, unit, limits, rules, split) }
 
   proved require every parcel in @parcels {
-    is_lawful(parcel, rules, cap) and is_in_first_box(parcel, cartons, cap)
+    is_lawful(parcel, rules, limits.cap) and is_in_first_box(parcel, limits)
   }
 
   spec was = contents(old @parcels)
   claim result <= was.size
-  claim every i in 0..result { not can_join(was[i], unit, cartons, rules, cap, split) }
+  claim every i in 0..result { not can_join(was[i], unit, limits, rules, split) }
   claim if result < was.size {
-    can_join(was[result], unit, cartons, rules, cap, split)
+    can_join(was[result], unit, limits, rules, split)
       and contents(@parcels) == was.with_item_at(result, was[result] + [unit])
   } else {
     contents(@parcels) == was + [[unit]]
@@ -295,12 +278,12 @@ fn Packing.place(
   }
 
   claim every parcel in @parcels {
-    is_lawful(parcel, rules, cap) and is_in_first_box(parcel, cartons, cap)
+    is_lawful(parcel, rules, limits.cap) and is_in_first_box(parcel, limits)
   }
 
   claim every products: List<Product> {
-    if products.has(unit) and (old @parcels).all(it => is_made_from(it, products, cartons)) {
-      every parcel in @parcels { is_made_from(parcel, products, cartons) }
+    if products.has(unit) and (old @parcels).all(it => is_made_from(it, products, limits.cartons)) {
+      every parcel in @parcels { is_made_from(parcel, products, limits.cartons) }
     }
   }
 
@@ -315,7 +298,7 @@ fn Packing.place(
     }
 
     if rules.any(rule => forbids(rule, @parcels[i].units, next)) { continue }
-    joined = @parcels[i].with_unit(next, cartons, cap, edit stacker) else continue
+    joined = @parcels[i].with_unit(next, limits, edit stacker) else continue
     if split is some(it) and it.forbids(@parcels[i], alone, joined) { continue }
     @parcels[i] = joined
     return i

@@ -6,6 +6,10 @@ import ./spots { Spot, fits_when_turned, is_stacked }
 import ./stacker { Stacker }
 import ./stacking { each_fits_alone, stack_up, stacks_of }
 
+// What a packing has to stay within: the boxes that it may use, in the order that they're tried,
+// and the most that a parcel may weigh with its box.
+pub data Limits { cartons: List<Carton>, cap: Kilograms? }
+
 // `units` has a product once for each unit of it.
 pub type Parcel { pub readonly carton: Carton, pub readonly units: List<Product> }
   claim @units.size >= 1
@@ -70,8 +74,9 @@ pub spec fn takes(carton: Carton, units: [Product], cap: Kilograms?) -> Bool {
     and not stacks_of(carton.size, units.map(unit => unit.size)).is_empty()
 }
 
-pub spec fn is_in_first_box(parcel: Parcel, cartons: [Carton], cap: Kilograms?) -> Bool {
-  cartons.first_where(carton => takes(carton, parcel.units, cap)) == some(parcel.carton)
+pub spec fn is_in_first_box(parcel: Parcel, limits: Limits) -> Bool {
+  limits.cartons.first_where(carton => takes(carton, parcel.units, limits.cap))
+    == some(parcel.carton)
 }
 
 pub proof fn more_is_no_easier(carton: Carton, units: [Product], unit: Product, cap: Kilograms?) {
@@ -94,36 +99,33 @@ pub proof fn each_could_go_alone(carton: Carton, units: [Product], cap: Kilogram
   each_fits_alone(carton.size, units.map(unit => unit.size))
 }
 
-// Puts the units in the first of the cartons that takes them all.
-pub fn box_up(
-  units: [Product],
-  cartons: [Carton],
-  cap: Kilograms?,
-  edit stacker: Stacker,
-) -> Parcel? {
+// Puts the units in the first of the boxes that takes them all.
+pub fn box_up(units: [Product], limits: Limits, edit stacker: Stacker) -> Parcel? {
   require units.size >= 1
   claim if result is some(parcel) {
-    identical(parcel.units, units) and cartons.has(parcel.carton) and is_under(parcel, cap)
+    identical(parcel.units, units)
+      and limits.cartons.has(parcel.carton)
+      and is_under(parcel, limits.cap)
   }
 
-  claim if result is some(parcel) { is_in_first_box(parcel, cartons, cap) }
-  claim (result is none) == every carton in cartons { not takes(carton, units, cap) }
+  claim if result is some(parcel) { is_in_first_box(parcel, limits) }
+  claim (result is none) == every carton in limits.cartons { not takes(carton, units, limits.cap) }
   claim if units.size == 1 {
     match result {
-      some(parcel) => could_hold(parcel.carton, units[0], cap)
-      none => every carton in cartons { not could_hold(carton, units[0], cap) }
+      some(parcel) => could_hold(parcel.carton, units[0], limits.cap)
+      none => every carton in limits.cartons { not could_hold(carton, units[0], limits.cap) }
     }
   }
 
-  prove every carton in cartons {
-    if takes(carton, units, cap) { could_hold(carton, units[0], cap) }
+  prove every carton in limits.cartons {
+    if takes(carton, units, limits.cap) { could_hold(carton, units[0], limits.cap) }
   } by {
-    each_could_go_alone(carton, units, cap)
+    each_could_go_alone(carton, units, limits.cap)
   }
 
   (load, sizes) = (grams(units), units.map(unit => unit.size))
-  for carton in cartons {
-    if can_carry(carton, load, cap) and stacker.has_room(carton.size, sizes) {
+  for carton in limits.cartons {
+    if can_carry(carton, load, limits.cap) and stacker.has_room(carton.size, sizes) {
       return Parcel { carton, units }
     }
   }
@@ -131,34 +133,29 @@ pub fn box_up(
   none
 }
 
-// The parcel with one more unit in it. If its box is full, everything moves to the next of
-// `cartons` that has room.
-pub fn Parcel.with_unit(
-  self,
-  unit: Product,
-  cartons: [Carton],
-  cap: Kilograms?,
-  edit stacker: Stacker,
-) -> Parcel? {
+// The parcel with one more unit in it. If its box is full, everything moves to the next one that
+// has room.
+pub fn Parcel.with_unit(self, unit: Product, limits: Limits, edit stacker: Stacker) -> Parcel? {
   claim if result is some(parcel) {
     identical(parcel.units, @units + [unit])
-      and cartons.has(parcel.carton)
-      and is_under(parcel, cap)
+      and limits.cartons.has(parcel.carton)
+      and is_under(parcel, limits.cap)
   }
 
   // Nothing is missed by skipping the boxes that the parcel has outgrown.
-  claim if is_in_first_box(self, cartons, cap) {
+  claim if is_in_first_box(self, limits) {
     match result {
-      some(parcel) => is_in_first_box(parcel, cartons, cap)
-      none => every carton in cartons { not takes(carton, @units + [unit], cap) }
+      some(parcel) => is_in_first_box(parcel, limits)
+      none => every carton in limits.cartons { not takes(carton, @units + [unit], limits.cap) }
     }
   }
 
-  prove every carton in cartons {
-    if takes(carton, @units + [unit], cap) { takes(carton, @units, cap) }
+  prove every carton in limits.cartons {
+    if takes(carton, @units + [unit], limits.cap) { takes(carton, @units, limits.cap) }
   } by {
-    more_is_no_easier(carton, @units, unit, cap)
+    more_is_no_easier(carton, @units, unit, limits.cap)
   }
 
-  box_up(@units + [unit], cartons[(try cartons.find(@carton))..], cap, edit stacker)
+  not_outgrown = limits.cartons[(try limits.cartons.find(@carton))..]
+  box_up(@units + [unit], Limits { cartons: not_outgrown, cap: limits.cap }, edit stacker)
 }

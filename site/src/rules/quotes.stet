@@ -3,22 +3,21 @@ import ./billing {
   Charge, Objection, accepts, charge_for, is_banned, is_charge_for, is_true_objection,
   is_within_limits,
 }
-import ./catalog { Carton, Id, Product, Service }
+import ./catalog { Id, Product, Service }
 import ./cheapest { Attempt, bill, is_best, takes_each }
 import ./clauses { Band, Rule }
-import ./limits { Limits, limits_for }
-import ./measures { Kilograms, Money }
+import ./measures { Money }
 import ./memory { Memory }
 import ./packing { could_go_alone, is_lawful, is_made_from, obeys }
-import ./parcels { Parcel, box_up, could_hold, is_in_first_box, takes }
+import ./parcels { Limits, Parcel, box_up, could_hold, is_in_first_box, takes }
+import ./service_limits { limits_for }
 import ./stacker { Stacker }
 
-// An order that's ready to be packed. Its units are heaviest first, and the boxes smallest first.
-// `cap` is the destination's weight limit, and `goods` is what the units cost.
+// An order that's ready to be packed. Its units are heaviest first. `limits` has the shop's boxes,
+// smallest first, and the destination's weight limit. `goods` is what the units cost.
 pub data Shipment {
   units: List<Product>,
-  cartons: List<Carton>,
-  cap: Kilograms?,
+  limits: Limits,
   destination: Id,
   goods: Money,
   wants_one_box: Bool,
@@ -26,8 +25,7 @@ pub data Shipment {
 
 // There's something to send, and none of it is unshippable.
 pub spec fn is_shippable(shipment: Shipment) -> Bool {
-  shipment.units.size > 0
-    and every unit in shipment.units { could_go_alone(unit, shipment.cartons, shipment.cap) }
+  shipment.units.size > 0 and every unit in shipment.units { could_go_alone(unit, shipment.limits) }
 }
 
 // `charges` has one for each parcel, in the same order.
@@ -113,8 +111,9 @@ pub spec fn takes_alone(
   bands: [Band],
   rules: [Rule],
 ) -> Bool {
-  not is_banned(rules, service.id, unit.id) and any carton in shipment.cartons {
-    could_hold(carton, unit, shipment.cap) and is_within_limits(carton, [unit], service, bands)
+  not is_banned(rules, service.id, unit.id) and any carton in shipment.limits.cartons {
+    could_hold(carton, unit, shipment.limits.cap)
+      and is_within_limits(carton, [unit], service, bands)
   }
 }
 
@@ -150,10 +149,10 @@ pub spec fn is_well_packed(offer: Offer, shipment: Shipment, rules: [Rule]) -> B
         == shipment.units.count(unit => unit.id == id)
     })
     and every parcel in offer.parcels {
-      is_made_from(parcel, shipment.units, shipment.cartons)
-        and is_lawful(parcel, rules, shipment.cap)
-        and shipment.cartons.first_where(it => {
-          takes(it, parcel.units, shipment.cap)
+      is_made_from(parcel, shipment.units, shipment.limits.cartons)
+        and is_lawful(parcel, rules, shipment.limits.cap)
+        and shipment.limits.cartons.first_where(it => {
+          takes(it, parcel.units, shipment.limits.cap)
             and is_within_limits(it, parcel.units, offer.service, bands)
         }) == some(parcel.carton)
     }
@@ -172,7 +171,7 @@ pub spec fn is_cheapest_packing(offer: Offer, shipment: Shipment, rules: [Rule])
   opaque
 
   bands = bands_for(rules, offer.service.id, shipment.destination) else return false
-  limits = limits_for(offer.service, bands, shipment.cartons, shipment.cap)
+  limits = limits_for(offer.service, bands, shipment.limits)
   any tried in bands {
     attempt = Attempt { tried, parcels: offer.parcels, charges: offer.charges }
     is_best(attempt, offer.service, bands, shipment.units, limits, rules)
@@ -187,8 +186,8 @@ pub spec fn goes_as_one(service: Service, shipment: Shipment, rules: [Rule]) -> 
   shipment.wants_one_box
     and (every rule in rules { obeys(shipment.units, rule) })
     and bands_for(rules, service.id, shipment.destination) is some(bands)
-    and any carton in shipment.cartons {
-      takes(carton, shipment.units, shipment.cap)
+    and any carton in shipment.limits.cartons {
+      takes(carton, shipment.units, shipment.limits.cap)
         and is_within_limits(carton, shipment.units, service, bands)
     }
 }
@@ -236,7 +235,7 @@ pub spec fn is_true_refusal(
       and shipment.units.first_where(it => not takes_alone(service, it, shipment, bands, rules))
         is some(unit)
       and alone.units == [unit]
-      and is_in_first_box(alone, shipment.cartons, shipment.cap)
+      and is_in_first_box(alone, shipment.limits)
       and is_true_objection(objection, service, alone, bands, rules)
   }
 }
@@ -262,13 +261,12 @@ fn quote(
 
   if not is_allowed(rules, service.id, shipment.destination) { fail Refusal.not_allowed }
   bands = bands_for(rules, service.id, shipment.destination) else fail Refusal.no_rates
-  limits = limits_for(service, bands, shipment.cartons, shipment.cap)
+  limits = limits_for(service, bands, shipment.limits)
   check_each_unit(service, shipment, bands, rules, limits, edit stacker)
 
   is_free = rules.any(rule => makes_free(rule, service.id, shipment))
   if shipment.wants_one_box
-      and memory.pack_as_one(shipment.units, limits.cartons, rules, limits.cap, edit stacker)
-        is some(whole) {
+      and memory.pack_as_one(shipment.units, limits, rules, edit stacker) is some(whole) {
     return Offer {
       service,
       parcels: [whole],
@@ -296,8 +294,7 @@ fn check_each_unit(
   proved require bands_for(rules, service.id, shipment.destination) == some(bands)
   proved require every unit: Product {
     takes_alone(service, unit, shipment, bands, rules)
-      == (could_go_alone(unit, limits.cartons, limits.cap)
-        and not is_banned(rules, service.id, unit.id))
+      == (could_go_alone(unit, limits) and not is_banned(rules, service.id, unit.id))
   }
 
   claim succeeds == takes_each(service, shipment.units, limits, rules)
@@ -308,11 +305,10 @@ fn check_each_unit(
       takes_alone(service, shipment.units[i], shipment, bands, rules)
     }
 
-    alone = box_up([unit], shipment.cartons, shipment.cap, edit stacker)
-      else panic("it isn't unshippable")
+    alone = box_up([unit], shipment.limits, edit stacker) else panic("it isn't unshippable")
     _ = charge_for(service, alone, bands, rules) catch objection {
       // A box of more volume may still be shorter or lighter.
-      has_other_box = box_up([unit], limits.cartons, limits.cap, edit stacker) is not none
+      has_other_box = box_up([unit], limits, edit stacker) is not none
       if has_other_box and objection is not :banned(_) { continue }
 
       // This is the first unit that the service won't take.

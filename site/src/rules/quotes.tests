@@ -24,8 +24,7 @@ const mugs_apart = Rule.apart([mug.id], [pan.id, pillow.id])
 fn shipment_of(units: [Product]) -> Shipment {
   Shipment {
     units: heaviest_first(units),
-    cartons: [small, large],
-    cap: none,
+    limits: Limits { cartons: [small, large], cap: none },
     destination: home,
     goods: 50,
     wants_one_box: false,

@@ -3,15 +3,16 @@
 import ./billing { bulk }
 import ./catalog { Product, Service }
 import ./clauses { Band, Rule }
-import ./limits { Limits }
 import ./packing { can_join, first_fit }
+import ./parcels { Limits }
 import ./splitting { Split, billed_grams, climbs }
 
 // No parcel within the limits can be billed in a band after `tried`, up to and including `heavier`.
 fn is_repeated_by(tried: Band, heavier: Band, service: Service, limits: Limits) -> Bool {
   tried.up_to < heavier.up_to and limits.cartons.all(carton => {
     least = bulk(carton.size, service.divisor)
-    most = max(least, min(limits.cap, carton.tare + carton.max_load))
+    full = carton.tare + carton.max_load
+    most = max(least, min(limits.cap else full, full))
     most <= tried.up_to or heavier.up_to < least
   })
 }
@@ -28,10 +29,10 @@ proof fn climbs_alike(
   limits: Limits,
 ) {
   require split.bands.has(heavier), is_repeated_by(split.tried, heavier, split.service, limits)
-  claim climbs(split, group, unit, limits.cartons, limits.cap)
-    == climbs(Split { ..split, tried: heavier }, group, unit, limits.cartons, limits.cap)
+  claim climbs(split, group, unit, limits)
+    == climbs(Split { ..split, tried: heavier }, group, unit, limits)
 
-  billed = billed_grams(group + [unit], limits.cartons, limits.cap, split.service)
+  billed = billed_grams(group + [unit], limits, split.service)
 
   // So a unit that takes a parcel past the one band takes it past the other.
   prove billed <= split.tried.up_to.units or heavier.up_to.units < billed
@@ -42,20 +43,12 @@ proof fn packs_alike(split: Split, heavier: Band, queue: [Product], limits: Limi
 
   require split.bands.has(heavier), is_repeated_by(split.tried, heavier, split.service, limits)
 
-  claim first_fit(queue, limits.cartons, rules, limits.cap, split)
-    == first_fit(queue, limits.cartons, rules, limits.cap, other)
+  claim first_fit(queue, limits, rules, split) == first_fit(queue, limits, rules, other)
 
   if queue.last() is some(unit) {
     packs_alike(split, heavier, queue[..queue.size - 1], limits, rules)
-    prove every group in first_fit(
-      queue[..queue.size - 1],
-      limits.cartons,
-      rules,
-      limits.cap,
-      split,
-    ) {
-      can_join(group, unit, limits.cartons, rules, limits.cap, split)
-        == can_join(group, unit, limits.cartons, rules, limits.cap, other)
+    prove every group in first_fit(queue[..queue.size - 1], limits, rules, split) {
+      can_join(group, unit, limits, rules, split) == can_join(group, unit, limits, rules, other)
     } by {
       // The band being tried only matters to whether the parcel climbs.
       climbs_alike(split, heavier, group, unit, limits)
@@ -68,8 +61,8 @@ pub proof fn no_packing_is_missed(split: Split, units: [Product], limits: Limits
   require split.bands.has(split.tried)
   claim any tried in worth_trying(split.service, split.bands, limits) {
     split.tried.up_to <= tried.up_to
-      and first_fit(units, limits.cartons, rules, limits.cap, split)
-        == first_fit(units, limits.cartons, rules, limits.cap, Split { ..split, tried })
+      and first_fit(units, limits, rules, split)
+        == first_fit(units, limits, rules, Split { ..split, tried })
   }
 
   decreases 1_000_000 - split.tried.up_to.units

@@ -1,39 +1,26 @@
 // Keeps parcels out of the heavier bands, to see whether more of them would cost less.
 import ./billing { billed_weight, grams_billed, is_band_for }
-import ./catalog { Carton, Product, Service }
+import ./catalog { Product, Service }
 import ./clauses { Band }
-import ./measures { Kilograms }
-import ./parcels { Parcel, takes }
-import ./measures
+import ./parcels { Limits, Parcel, takes }
 
 // One try at packing for a service. `tried` is one of the route's `bands`.
 pub data Split { service: Service, bands: List<Band>, tried: Band }
 
 // What a service bills these units as, in grams, when they're in the first box that takes them.
-pub spec fn billed_grams(
-  units: [Product],
-  cartons: [Carton],
-  cap: Kilograms?,
-  service: Service,
-) -> Int {
-  carton = cartons.first_where(it => takes(it, units, cap)) else return 0
+pub spec fn billed_grams(units: [Product], limits: Limits, service: Service) -> Int {
+  carton = limits.cartons.first_where(it => takes(it, units, limits.cap)) else return 0
   grams_billed(carton, units, service)
 }
 
 // With the unit, the group would be above some band that reaches all three of these: the band being
 // tried, the group so far, and the unit by itself.
-pub spec fn climbs(
-  split: Split,
-  group: [Product],
-  unit: Product,
-  cartons: [Carton],
-  cap: measures.Kilograms?,
-) -> Bool {
+pub spec fn climbs(split: Split, group: [Product], unit: Product, limits: Limits) -> Bool {
   any band in split.bands {
     split.tried.up_to <= band.up_to
-      and billed_grams(group, cartons, cap, split.service) <= band.up_to.units
-      and billed_grams([unit], cartons, cap, split.service) <= band.up_to.units
-      and band.up_to.units < billed_grams(group + [unit], cartons, cap, split.service)
+      and billed_grams(group, limits, split.service) <= band.up_to.units
+      and billed_grams([unit], limits, split.service) <= band.up_to.units
+      and band.up_to.units < billed_grams(group + [unit], limits, split.service)
   }
 }
 
