@@ -3,7 +3,7 @@ import ./billing { accepts, cents_due, surcharges_due }
 import ./catalog { Id, Product, Service }
 import ./cheapest { Attempt, cents_for, cents_for_group, groups_for, is_attempt_at, is_best }
 import ./clauses { Band, Rule }
-import ./packing { Packing, can_join, first_fit, is_lawful, is_packing_of, obeys }
+import ./packing { Job, Packing, can_join, first_fit, is_lawful, is_packing_of, obeys }
 import ./parcels { Limits, Parcel }
 import ./splitting { Split }
 
@@ -21,8 +21,13 @@ fn bears_on(rule: Rule, units: [Product], service: Id?) -> Bool {
 }
 
 // The rules that can change how these units are packed, or what the service charges for a parcel.
-pub fn rules_for(units: [Product], service: Id?, rules: [Rule]) -> List<Rule> {
+fn rules_for(units: [Product], service: Id?, rules: [Rule]) -> List<Rule> {
   rules.filter(rule => bears_on(rule, units, service))
+}
+
+// The job with only those rules.
+pub fn pared_down(job: Job, service: Id?) -> Job {
+  Job { ..job, rules: rules_for(job.units, service, job.rules) }
 }
 
 pub spec fn is_among(group: [Product], units: [Product]) -> Bool {
@@ -71,16 +76,16 @@ proof fn surcharges_alike(group: [Product], units: [Product], service: Id, rules
   }
 }
 
-proof fn costs_alike(split: Split, units: [Product], limits: Limits, rules: [Rule]) {
-  spec fewer = rules_for(units, split.service.id, rules)
-  claim cents_for(split, units, limits, fewer) == cents_for(split, units, limits, rules)
+proof fn costs_alike(split: Split, job: Job) {
+  spec pared = pared_down(job, split.service.id)
+  claim cents_for(split, pared) == cents_for(split, job)
 
-  groups_alike(units, units, split.service.id, limits, rules, split)
-  prove every group in groups_for(split, units, limits, rules) {
-    cents_for_group(group, split.service, split.bands, limits, fewer)
-      == cents_for_group(group, split.service, split.bands, limits, rules)
+  groups_alike(job.units, job.units, split.service.id, job.limits, job.rules, split)
+  prove every group in groups_for(split, job) {
+    cents_for_group(group, split.service, split.bands, job.limits, pared.rules)
+      == cents_for_group(group, split.service, split.bands, job.limits, job.rules)
   } by {
-    surcharges_alike(group, units, split.service.id, rules)
+    surcharges_alike(group, job.units, split.service.id, job.rules)
   }
 }
 
@@ -113,60 +118,39 @@ proof fn parcel_fares_alike(
   surcharges_alike(parcel.units, units, service.id, rules)
 }
 
-proof fn is_attempt_under_all(
-  attempt: Attempt,
-  split: Split,
-  units: [Product],
-  limits: Limits,
-  rules: [Rule],
-) {
-  spec fewer = rules_for(units, split.service.id, rules)
-  claim if is_attempt_at(attempt, split, units, limits, fewer) {
-    is_attempt_at(attempt, split, units, limits, rules)
-  }
+proof fn is_attempt_under_all(attempt: Attempt, split: Split, job: Job) {
+  spec pared = pared_down(job, split.service.id)
+  claim if is_attempt_at(attempt, split, pared) { is_attempt_at(attempt, split, job) }
 
-  groups_alike(units, units, split.service.id, limits, rules, split)
+  groups_alike(job.units, job.units, split.service.id, job.limits, job.rules, split)
   prove every parcel in attempt.parcels {
-    if is_among(parcel.units, units) {
-      fares_alike(parcel, split.service, split.bands, fewer, rules)
+    if is_among(parcel.units, job.units) {
+      fares_alike(parcel, split.service, split.bands, pared.rules, job.rules)
     }
   } by {
-    parcel_fares_alike(parcel, units, split.service, split.bands, rules)
+    parcel_fares_alike(parcel, job.units, split.service, split.bands, job.rules)
   }
 }
 
-pub proof fn is_packing_under_all(
-  packing: Packing,
-  units: [Product],
-  limits: Limits,
-  rules: [Rule],
-) {
-  require is_packing_of(packing, units, limits, rules_for(units, none, rules))
-  claim is_packing_of(packing, units, limits, rules)
+pub proof fn is_packing_under_all(packing: Packing, job: Job) {
+  require is_packing_of(packing, pared_down(job, none))
+  claim is_packing_of(packing, job)
 
-  groups_alike(units, units, none, limits, rules, none)
-  prove every parcel in packing.parcels { is_lawful(parcel, rules, limits.cap) } by {
-    obeys_the_rest(parcel.units, units, none, rules)
+  groups_alike(job.units, job.units, none, job.limits, job.rules, none)
+  prove every parcel in packing.parcels { is_lawful(parcel, job.rules, job.limits.cap) } by {
+    obeys_the_rest(parcel.units, job.units, none, job.rules)
   }
 }
 
-pub proof fn is_best_under_all(
-  best: Attempt,
-  service: Service,
-  bands: [Band],
-  units: [Product],
-  limits: Limits,
-  rules: [Rule],
-) {
-  require is_best(best, service, bands, units, limits, rules_for(units, service.id, rules))
-  claim is_best(best, service, bands, units, limits, rules)
+pub proof fn is_best_under_all(best: Attempt, service: Service, bands: [Band], job: Job) {
+  require is_best(best, service, bands, pared_down(job, service.id))
+  claim is_best(best, service, bands, job)
 
-  is_attempt_under_all(best, Split { service, bands, tried: best.tried }, units, limits, rules)
+  is_attempt_under_all(best, Split { service, bands, tried: best.tried }, job)
   prove every tried in bands {
     split = Split { service, bands, tried }
-    cents_for(split, units, limits, rules_for(units, service.id, rules))
-      == cents_for(split, units, limits, rules)
+    cents_for(split, pared_down(job, service.id)) == cents_for(split, job)
   } by {
-    costs_alike(Split { service, bands, tried }, units, limits, rules)
+    costs_alike(Split { service, bands, tried }, job)
   }
 }

@@ -2,7 +2,7 @@
 import ./billing { Charge, accepts, cents_due, charge_for, is_banned, is_charge_for }
 import ./catalog { Id, Product, Service }
 import ./clauses { Band, Rule }
-import ./packing { contents, could_go_alone, first_fit, is_lawful, is_made_from, pack }
+import ./packing { Job, contents, could_go_alone, first_fit, is_lawful, is_made_from, pack }
 import ./parcels { Limits, Parcel, is_in_first_box, takes }
 import ./repeats { no_packing_is_missed, worth_trying }
 import ./service_limits { keeps_to }
@@ -13,13 +13,8 @@ import ./stacker { Stacker }
 pub data Attempt { tried: Band, parcels: List<Parcel>, charges: List<Charge> }
 
 // What each parcel holds when one band is tried.
-pub spec fn groups_for(
-  split: Split,
-  units: [Product],
-  limits: Limits,
-  rules: [Rule],
-) -> [[Product]] {
-  first_fit(units, limits, rules, split)
+pub spec fn groups_for(split: Split, job: Job) -> [[Product]] {
+  first_fit(job.units, job.limits, job.rules, split)
 }
 
 pub spec fn cents_for_group(
@@ -34,11 +29,11 @@ pub spec fn cents_for_group(
 }
 
 // What those parcels' charges add up to.
-pub spec fn cents_for(split: Split, units: [Product], limits: Limits, rules: [Rule]) -> Int {
+pub spec fn cents_for(split: Split, job: Job) -> Int {
   opaque
 
-  groups_for(split, units, limits, rules)
-    .sum(group => cents_for_group(group, split.service, split.bands, limits, rules))
+  groups_for(split, job)
+    .sum(group => cents_for_group(group, split.service, split.bands, job.limits, job.rules))
 }
 
 pub spec fn cents_in(charges: [Charge]) -> Int {
@@ -46,14 +41,15 @@ pub spec fn cents_in(charges: [Charge]) -> Int {
 }
 
 // Each unit is in just one parcel, and each parcel keeps the clauses and is in its first box.
-pub spec fn holds_just(parcels: [Parcel], units: [Product], limits: Limits, rules: [Rule]) -> Bool {
+pub spec fn holds_just(parcels: [Parcel], job: Job) -> Bool {
   (every id: Id {
-    parcels.sum(it => it.units.count(unit => unit.id == id)) == units.count(unit => unit.id == id)
+    parcels.sum(it => it.units.count(unit => unit.id == id))
+      == job.units.count(unit => unit.id == id)
   })
     and every parcel in parcels {
-      is_made_from(parcel, units, limits.cartons)
-        and is_lawful(parcel, rules, limits.cap)
-        and is_in_first_box(parcel, limits)
+      is_made_from(parcel, job.units, job.limits.cartons)
+        and is_lawful(parcel, job.rules, job.limits.cap)
+        and is_in_first_box(parcel, job.limits)
     }
 }
 
@@ -72,41 +68,29 @@ pub spec fn is_bill_for(
   }
 }
 
-pub spec fn is_attempt_at(
-  attempt: Attempt,
-  split: Split,
-  units: [Product],
-  limits: Limits,
-  rules: [Rule],
-) -> Bool {
+pub spec fn is_attempt_at(attempt: Attempt, split: Split, job: Job) -> Bool {
   opaque
 
-  holds_just(attempt.parcels, units, limits, rules)
-    and is_bill_for(attempt.charges, attempt.parcels, split.service, split.bands, rules)
-    and contents(attempt.parcels) == groups_for(split, units, limits, rules)
+  holds_just(attempt.parcels, job)
+    and is_bill_for(attempt.charges, attempt.parcels, split.service, split.bands, job.rules)
+    and contents(attempt.parcels) == groups_for(split, job)
 }
 
 // The service would take each of the units by itself.
-pub spec fn takes_each(service: Service, units: [Product], limits: Limits, rules: [Rule]) -> Bool {
-  every unit in units {
-    could_go_alone(unit, limits) and not is_banned(rules, service.id, unit.id)
+pub spec fn takes_each(service: Service, job: Job) -> Bool {
+  every unit in job.units {
+    could_go_alone(unit, job.limits) and not is_banned(job.rules, service.id, unit.id)
   }
 }
 
-fn attempt(
-  split: Split,
-  units: [Product],
-  limits: Limits,
-  rules: [Rule],
-  edit stacker: Stacker,
-) -> Attempt {
-  proved require keeps_to(limits, split.service, split.bands)
-    and takes_each(split.service, units, limits, rules)
-  claim result.tried == split.tried and is_attempt_at(result, split, units, limits, rules)
-  claim cents_in(result.charges) == cents_for(split, units, limits, rules)
+fn attempt(split: Split, job: Job, edit stacker: Stacker) -> Attempt {
+  proved require keeps_to(job.limits, split.service, split.bands) and takes_each(split.service, job)
+  claim result.tried == split.tried and is_attempt_at(result, split, job)
+  claim cents_in(result.charges) == cents_for(split, job)
 
-  parcels = pack(units, limits, rules, copy split, edit stacker).parcels
-  Attempt { tried: split.tried, parcels, charges: bill(parcels, split.service, split.bands, rules) }
+  parcels = pack(job, copy split, edit stacker).parcels
+  charges = bill(parcels, split.service, split.bands, job.rules)
+  Attempt { tried: split.tried, parcels, charges }
 }
 
 pub fn bill(parcels: [Parcel], service: Service, bands: [Band], rules: [Rule]) -> List<Charge> {
@@ -123,38 +107,24 @@ pub fn bill(parcels: [Parcel], service: Service, bands: [Band], rules: [Rule]) -
 }
 
 // No band's packing costs less than the attempt, and no heavier band's costs the same.
-pub spec fn is_best(
-  attempt: Attempt,
-  service: Service,
-  bands: [Band],
-  units: [Product],
-  limits: Limits,
-  rules: [Rule],
-) -> Bool {
+pub spec fn is_best(attempt: Attempt, service: Service, bands: [Band], job: Job) -> Bool {
   opaque
 
   bands.has(attempt.tried)
-    and is_attempt_at(attempt, Split { service, bands, tried: attempt.tried }, units, limits, rules)
+    and is_attempt_at(attempt, Split { service, bands, tried: attempt.tried }, job)
     and every tried in bands {
-      other = cents_for(Split { service, bands, tried }, units, limits, rules)
+      other = cents_for(Split { service, bands, tried }, job)
       cents_in(attempt.charges) < other
         or cents_in(attempt.charges) == other and attempt.tried.up_to >= tried.up_to
     }
 }
 
-pub fn cheapest(
-  service: Service,
-  bands: [Band],
-  units: [Product],
-  limits: Limits,
-  rules: [Rule],
-  edit stacker: Stacker,
-) -> Attempt {
-  proved require keeps_to(limits, service, bands) and takes_each(service, units, limits, rules)
+pub fn cheapest(service: Service, bands: [Band], job: Job, edit stacker: Stacker) -> Attempt {
+  proved require keeps_to(job.limits, service, bands) and takes_each(service, job)
   proved require not bands.is_empty()
-  claim is_best(result, service, bands, units, limits, rules)
+  claim is_best(result, service, bands, job)
 
-  tries = worth_trying(service, bands, limits)
+  tries = worth_trying(service, bands, job.limits)
   var attempts = List<Attempt>()
   for done, tried in tries {
     invariant attempts.size == done
@@ -163,23 +133,21 @@ pub fn cheapest(
     invariant every i, it in attempts {
       split = Split { service, bands, tried: tries[i] }
       it.tried == tries[i]
-        and is_attempt_at(it, split, units, limits, rules)
-        and cents_in(it.charges) == cents_for(split, units, limits, rules)
+        and is_attempt_at(it, split, job)
+        and cents_in(it.charges) == cents_for(split, job)
     }
 
-    attempts.push(
-      attempt(Split { service, bands: copy bands, tried }, units, limits, rules, edit stacker)
-    )
+    attempts.push(attempt(Split { service, bands: copy bands, tried }, job, edit stacker))
   }
 
   prove every band in bands {
     any tried in tries {
       band.up_to <= tried.up_to
-        and cents_for(Split { service, bands, tried: band }, units, limits, rules)
-          == cents_for(Split { service, bands, tried }, units, limits, rules)
+        and cents_for(Split { service, bands, tried: band }, job)
+          == cents_for(Split { service, bands, tried }, job)
     }
   } by {
-    no_packing_is_missed(Split { service, bands, tried: band }, units, limits, rules)
+    no_packing_is_missed(Split { service, bands, tried: band }, job)
   }
 
   attempts.min_by(it => it.rank()) else panic("there's a band")

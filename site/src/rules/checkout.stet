@@ -8,8 +8,8 @@ import ./no_worse {
 }
 import ./orders { Line, Order, quantity_of }
 import ./packing {
-  Packing, accounted_for, contents, could_go_alone, first_fit, heaviest_first, is_in_smallest_box,
-  is_lawful, is_made_from, smallest_first,
+  Job, Packing, accounted_for, contents, could_go_alone, first_fit, heaviest_first,
+  is_in_smallest_box, is_lawful, is_made_from, smallest_first,
 }
 import ./parcels { Limits }
 import ./quotes {
@@ -225,7 +225,7 @@ pub fn check_out_with(shop: Shop, order: Order, edit memory: Memory) -> Checkout
   }
 
   var stacker = Stacker()
-  packing = memory.pack(shipment.units, shipment.limits, rules, edit stacker)
+  packing = memory.pack(Job { units: shipment.units, limits: shipment.limits, rules }, edit stacker)
   is_packed = packing.unshippable.is_empty() and not packing.parcels.is_empty()
   prove if packing.unshippable.first() is some(unit) {
     shipment.units.has(unit) and not could_go_alone(unit, shipment.limits)

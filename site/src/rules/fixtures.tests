@@ -2,7 +2,7 @@
 import ./catalog { Carton, Product }
 import ./clauses { Rule }
 import ./measures { Dimensions, Kilograms }
-import ./packing { Packing, heaviest_first, pack, smallest_first }
+import ./packing { Job, Packing, heaviest_first, pack, smallest_first }
 import ./parcels { Limits, Parcel, box_up }
 import ./stacker { Stacker }
 
@@ -46,5 +46,5 @@ pub fn boxed(units: [Product], cartons: [Carton], cap: Kilograms?) -> Parcel? {
 pub fn pack_up(units: [Product], cartons: [Carton], rules: [Rule], cap: Kilograms?) -> Packing {
   var stacker = Stacker()
   limits = Limits { cartons: smallest_first(cartons), cap }
-  pack(heaviest_first(units), limits, rules, none, edit stacker)
+  pack(Job { units: heaviest_first(units), limits, rules }, none, edit stacker)
 }

@@ -1,6 +1,6 @@
 import ./by_name { order_named }
 import ./checkout { check_out, check_out_with }
-import ./clauses { Clause }
+import ./clauses { Clause, Rule }
 import ./example { air, bike, candle, example_shop, mainland, post, town }
 import ./shop { Shop }
 import ./sketches { Sketch }

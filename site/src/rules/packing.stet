@@ -6,6 +6,9 @@ import ./parcels { Limits, Parcel, box_up, could_hold, forbids, is_in_first_box,
 import ./splitting { Split, climbs }
 import ./stacker { Stacker }
 
+// What a packing is given. The units are in the order that they're to be packed.
+pub data Job { units: List<Product>, limits: Limits, rules: List<Rule> }
+
 pub data Packing { parcels: List<Parcel> = [], unshippable: List<Product> = [] }
 
 // How many units of a product are in a parcel or named as unshippable.
@@ -125,24 +128,21 @@ pub spec fn first_fit(
 pub spec fn contents(parcels: [Parcel]) -> [[Product]] { parcels.map(parcel => parcel.units[..]) }
 
 // All that `pack` promises when it packs for no service.
-pub spec fn is_packing_of(
-  packing: Packing,
-  units: [Product],
-  limits: Limits,
-  rules: [Rule],
-) -> Bool {
+pub spec fn is_packing_of(packing: Packing, job: Job) -> Bool {
   (every product: Id {
-    accounted_for(packing, product) == units.count(unit => unit.id == product)
+    accounted_for(packing, product) == job.units.count(unit => unit.id == product)
   })
-    and contents(packing.parcels) == first_fit(units, limits, rules, none)
+    and contents(packing.parcels) == first_fit(job.units, job.limits, job.rules, none)
     and (every parcel in packing.parcels {
-      is_made_from(parcel, units, limits.cartons)
-        and is_lawful(parcel, rules, limits.cap)
-        and is_in_first_box(parcel, limits)
+      is_made_from(parcel, job.units, job.limits.cartons)
+        and is_lawful(parcel, job.rules, job.limits.cap)
+        and is_in_first_box(parcel, job.limits)
     })
-    and (every unit in packing.unshippable { units.has(unit) and not could_go_alone(unit, limits) })
+    and (every unit in packing.unshippable {
+      job.units.has(unit) and not could_go_alone(unit, job.limits)
+    })
     and if packing.unshippable.is_empty() {
-      every unit in units { could_go_alone(unit, limits) }
+      every unit in job.units { could_go_alone(unit, job.limits) }
     } else {
       true
     }
@@ -150,51 +150,48 @@ pub spec fn is_packing_of(
 
 // Takes the units in turn, and puts each in the first parcel that may and can take it, or else in a
 // new one. Each parcel gets the first of the boxes that its units stack into.
-pub fn pack(
-  units: [Product],
-  limits: Limits,
-  rules: [Rule],
-  split: Split?,
-  edit stacker: Stacker,
-) -> Packing {
+pub fn pack(job: Job, split: Split?, edit stacker: Stacker) -> Packing {
   // No unit is lost, and none is packed twice.
   claim every product: Id {
-    accounted_for(result, product) == units.count(unit => unit.id == product)
+    accounted_for(result, product) == job.units.count(unit => unit.id == product)
   }
 
-  claim contents(result.parcels) == first_fit(units, limits, rules, split)
-  claim every parcel in result.parcels { is_made_from(parcel, units, limits.cartons) }
-  claim every parcel in result.parcels { is_lawful(parcel, rules, limits.cap) }
-  claim every parcel in result.parcels { is_in_first_box(parcel, limits) }
+  claim contents(result.parcels) == first_fit(job.units, job.limits, job.rules, split)
+  claim every parcel in result.parcels { is_made_from(parcel, job.units, job.limits.cartons) }
+  claim every parcel in result.parcels { is_lawful(parcel, job.rules, job.limits.cap) }
+  claim every parcel in result.parcels { is_in_first_box(parcel, job.limits) }
 
   // No sale is turned away over a unit that some box could have taken.
-  claim every unit in result.unshippable { units.has(unit) and not could_go_alone(unit, limits) }
+  claim every unit in result.unshippable {
+    job.units.has(unit) and not could_go_alone(unit, job.limits)
+  }
 
   claim if result.unshippable.is_empty() {
-    every unit in units { could_go_alone(unit, limits) }
+    every unit in job.units { could_go_alone(unit, job.limits) }
   }
 
   var packing = Packing {}, first_open: Size = 0
-  for done, next in units {
+  for done, next in job.units {
     // Each unit so far is in just one place.
     invariant every product: Id {
-      accounted_for(packing, product) == units[..done].count(unit => unit.id == product)
+      accounted_for(packing, product) == job.units[..done].count(unit => unit.id == product)
     }
 
     // This is why a growing parcel can skip the boxes before its own.
-    invariant every parcel in packing.parcels { is_in_first_box(parcel, limits) }
+    invariant every parcel in packing.parcels { is_in_first_box(parcel, job.limits) }
 
-    invariant contents(packing.parcels) == first_fit(units[..done], limits, rules, split)
+    invariant contents(packing.parcels)
+      == first_fit(job.units[..done], job.limits, job.rules, split)
     invariant first_open <= packing.parcels.size
     invariant every i in 0..first_open {
-      done > 0 and not can_join(packing.parcels[i].units, units[done - 1], limits, rules, split)
+      held = packing.parcels[i].units
+      done > 0 and not can_join(held, job.units[done - 1], job.limits, job.rules, split)
     }
 
     // The parcels that turned the last unit away would do the same to another like it.
-    if done > 0 and units[done - 1] != next { first_open = 0 }
-    match box_up([next], limits, edit stacker) {
-      some(alone) =>
-        first_open = packing.place(alone, first_open, limits, rules, split, edit stacker)
+    if done > 0 and job.units[done - 1] != next { first_open = 0 }
+    match box_up([next], job.limits, edit stacker) {
+      some(alone) => first_open = packing.place(alone, first_open, job, split, edit stacker)
       none => packing.unshippable.push(next)
     }
   }
@@ -204,30 +201,26 @@ pub fn pack(
 
 // The parcel has all the units, in the first box that takes them. It's none if they can't share
 // one.
-pub spec fn is_whole_of(whole: Parcel?, units: [Product], limits: Limits, rules: [Rule]) -> Bool {
-  parcel = whole else return not can_share(units, limits, rules)
-  can_share(units, limits, rules)
-    and identical(parcel.units, units)
-    and limits.cartons.has(parcel.carton)
-    and is_lawful(parcel, rules, limits.cap)
-    and is_in_first_box(parcel, limits)
+pub spec fn is_whole_of(whole: Parcel?, job: Job) -> Bool {
+  parcel = whole else return not can_share(job.units, job.limits, job.rules)
+  can_share(job.units, job.limits, job.rules)
+    and identical(parcel.units, job.units)
+    and job.limits.cartons.has(parcel.carton)
+    and is_lawful(parcel, job.rules, job.limits.cap)
+    and is_in_first_box(parcel, job.limits)
 }
 
 // Puts all the units in the first box that takes them, if the clauses let them share it.
-pub fn pack_as_one(
-  units: [Product],
-  limits: Limits,
-  rules: [Rule],
-  edit stacker: Stacker,
-) -> Parcel? {
-  require units.size >= 1
-  claim is_whole_of(result, units, limits, rules)
+pub fn pack_as_one(job: Job, edit stacker: Stacker) -> Parcel? {
+  require job.units.size >= 1
+  claim is_whole_of(result, job)
 
-  parcel = try box_up(units, limits, edit stacker)
+  units = job.units
+  parcel = try box_up(units, job.limits, edit stacker)
   for i in 1..units.size {
-    invariant every rule in rules { obeys(units[..i], rule) }
+    invariant every rule in job.rules { obeys(units[..i], rule) }
 
-    prove every rule in rules {
+    prove every rule in job.rules {
       if forbids(rule, units[..i], units[i]) {
         not obeys(units, rule)
       } else {
@@ -237,37 +230,38 @@ pub fn pack_as_one(
       adding_obeys(units[..i], units[i], rule)
     }
 
-    if rules.any(rule => forbids(rule, units[..i], units[i])) { return none }
+    if job.rules.any(rule => forbids(rule, units[..i], units[i])) { return none }
   }
 
   parcel
 }
 
-// Finds a parcel for the one unit in `alone`. It tries those from `first` on, and returns the
-// position at which it stopped.
+// Finds a parcel for one of the job's units, which is in `alone`. It tries those from `first` on,
+// and returns the position at which it stopped.
 fn Packing.place(
   edit self,
   alone: Parcel,
   first: Size,
-  limits: Limits,
-  rules: [Rule],
+  job: Job,
   split: Split?,
   edit stacker: Stacker,
 ) -> Size {
   spec unit = alone.units[0]
-  proved require alone.units.size == 1 and is_in_first_box(alone, limits)
+  proved require alone.units.size == 1 and is_in_first_box(alone, job.limits)
   proved require first <= @parcels.size
-  proved require every i in 0..first { not can_join(@parcels[i].units, unit, limits, rules, split) }
+  proved require every i in 0..first {
+    not can_join(@parcels[i].units, unit, job.limits, job.rules, split)
+  }
 
   proved require every parcel in @parcels {
-    is_lawful(parcel, rules, limits.cap) and is_in_first_box(parcel, limits)
+    is_lawful(parcel, job.rules, job.limits.cap) and is_in_first_box(parcel, job.limits)
   }
 
   spec was = contents(old @parcels)
   claim result <= was.size
-  claim every i in 0..result { not can_join(was[i], unit, limits, rules, split) }
+  claim every i in 0..result { not can_join(was[i], unit, job.limits, job.rules, split) }
   claim if result < was.size {
-    can_join(was[result], unit, limits, rules, split)
+    can_join(was[result], unit, job.limits, job.rules, split)
       and contents(@parcels) == was.with_item_at(result, was[result] + [unit])
   } else {
     contents(@parcels) == was + [[unit]]
@@ -278,12 +272,13 @@ fn Packing.place(
   }
 
   claim every parcel in @parcels {
-    is_lawful(parcel, rules, limits.cap) and is_in_first_box(parcel, limits)
+    is_lawful(parcel, job.rules, job.limits.cap) and is_in_first_box(parcel, job.limits)
   }
 
   claim every products: List<Product> {
-    if products.has(unit) and (old @parcels).all(it => is_made_from(it, products, limits.cartons)) {
-      every parcel in @parcels { is_made_from(parcel, products, limits.cartons) }
+    if products.has(unit)
+        and (old @parcels).all(it => is_made_from(it, products, job.limits.cartons)) {
+      every parcel in @parcels { is_made_from(parcel, products, job.limits.cartons) }
     }
   }
 
@@ -291,14 +286,14 @@ fn Packing.place(
 
   (next, end) = (alone.units[0], @parcels.size)
   for i in first..end {
-    prove every rule in rules {
+    prove every rule in job.rules {
       obeys(@parcels[i].units + [unit], rule) == not forbids(rule, @parcels[i].units, unit)
     } by {
       adding_obeys(@parcels[i].units, unit, rule)
     }
 
-    if rules.any(rule => forbids(rule, @parcels[i].units, next)) { continue }
-    joined = @parcels[i].with_unit(next, limits, edit stacker) else continue
+    if job.rules.any(rule => forbids(rule, @parcels[i].units, next)) { continue }
+    joined = @parcels[i].with_unit(next, job.limits, edit stacker) else continue
     if split is some(it) and it.forbids(@parcels[i], alone, joined) { continue }
     @parcels[i] = joined
     return i

@@ -8,7 +8,7 @@ import ./cheapest { Attempt, bill, is_best, takes_each }
 import ./clauses { Band, Rule }
 import ./measures { Money }
 import ./memory { Memory }
-import ./packing { could_go_alone, is_lawful, is_made_from, obeys }
+import ./packing { Job, could_go_alone, is_lawful, is_made_from, obeys }
 import ./parcels { Limits, Parcel, box_up, could_hold, is_in_first_box, takes }
 import ./service_limits { limits_for }
 import ./stacker { Stacker }
@@ -174,7 +174,7 @@ pub spec fn is_cheapest_packing(offer: Offer, shipment: Shipment, rules: [Rule])
   limits = limits_for(offer.service, bands, shipment.limits)
   any tried in bands {
     attempt = Attempt { tried, parcels: offer.parcels, charges: offer.charges }
-    is_best(attempt, offer.service, bands, shipment.units, limits, rules)
+    is_best(attempt, offer.service, bands, Job { units: shipment.units, limits, rules })
   }
 }
 
@@ -261,12 +261,11 @@ fn quote(
 
   if not is_allowed(rules, service.id, shipment.destination) { fail Refusal.not_allowed }
   bands = bands_for(rules, service.id, shipment.destination) else fail Refusal.no_rates
-  limits = limits_for(service, bands, shipment.limits)
-  check_each_unit(service, shipment, bands, rules, limits, edit stacker)
+  job = Job { units: shipment.units, limits: limits_for(service, bands, shipment.limits), rules }
+  check_each_unit(service, shipment, bands, rules, job.limits, edit stacker)
 
   is_free = rules.any(rule => makes_free(rule, service.id, shipment))
-  if shipment.wants_one_box
-      and memory.pack_as_one(shipment.units, limits, rules, edit stacker) is some(whole) {
+  if shipment.wants_one_box and memory.pack_as_one(job, edit stacker) is some(whole) {
     return Offer {
       service,
       parcels: [whole],
@@ -276,8 +275,7 @@ fn quote(
   }
 
   // The shop pays the carrier even when the buyer doesn't, so free delivery is packed the same way.
-  Attempt { parcels, charges, .. } =
-    memory.cheapest(service, bands, shipment.units, limits, rules, edit stacker)
+  Attempt { parcels, charges, .. } = memory.cheapest(service, bands, job, edit stacker)
   Offer { service, parcels, charges, is_free }
 }
 
@@ -297,7 +295,7 @@ fn check_each_unit(
       == (could_go_alone(unit, limits) and not is_banned(rules, service.id, unit.id))
   }
 
-  claim succeeds == takes_each(service, shipment.units, limits, rules)
+  claim succeeds == takes_each(service, Job { units: shipment.units, limits, rules })
   claim if fails Refusal(why) { is_true_refusal(why, service, shipment, rules) }
 
   for done, unit in shipment.units {

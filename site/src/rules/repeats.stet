@@ -3,7 +3,7 @@
 import ./billing { bulk }
 import ./catalog { Product, Service }
 import ./clauses { Band, Rule }
-import ./packing { can_join, first_fit }
+import ./packing { Job, can_join, first_fit }
 import ./parcels { Limits }
 import ./splitting { Split, billed_grams, climbs }
 
@@ -57,19 +57,19 @@ proof fn packs_alike(split: Split, heavier: Band, queue: [Product], limits: Limi
 }
 
 // Whatever any band gives, one that's worth trying gives too, and that one is no lighter.
-pub proof fn no_packing_is_missed(split: Split, units: [Product], limits: Limits, rules: [Rule]) {
+pub proof fn no_packing_is_missed(split: Split, job: Job) {
   require split.bands.has(split.tried)
-  claim any tried in worth_trying(split.service, split.bands, limits) {
+  claim any tried in worth_trying(split.service, split.bands, job.limits) {
     split.tried.up_to <= tried.up_to
-      and first_fit(units, limits, rules, split)
-        == first_fit(units, limits, rules, Split { ..split, tried })
+      and first_fit(job.units, job.limits, job.rules, split)
+        == first_fit(job.units, job.limits, job.rules, Split { ..split, tried })
   }
 
   decreases 1_000_000 - split.tried.up_to.units
 
-  if split.bands.first_where(it => is_repeated_by(split.tried, it, split.service, limits))
+  if split.bands.first_where(it => is_repeated_by(split.tried, it, split.service, job.limits))
       is some(heavier) {
-    packs_alike(split, heavier, units, limits, rules)
-    no_packing_is_missed(Split { ..split, tried: heavier }, units, limits, rules)
+    packs_alike(split, heavier, job.units, job.limits, job.rules)
+    no_packing_is_missed(Split { ..split, tried: heavier }, job)
   }
 }
