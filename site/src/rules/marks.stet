@@ -13,6 +13,8 @@ import ./stacker { Stacker }
 // The clauses without which one of an order's options would be different, or if it has none, the
 // parcels that are shown in their place.
 pub fn shaping_clauses(shop: Shop, checkout: Checkout, edit memory: Memory) -> List<Id> {
+  // `memory` may lack the order's packing without each clause. Those that are worked out again try
+  // much the same loads, so they share a stacker, which is too large to keep afterward.
   var stacker = Stacker()
   shop.clauses
     .filter(clause => shapes(shop, clause, checkout, edit stacker, edit memory))

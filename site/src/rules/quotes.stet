@@ -336,6 +336,9 @@ pub spec fn is_cheapest_first(offers: [Offer]) -> Bool {
 }
 
 // Asks every service. The cheapest offer comes first.
+//
+// `memory` has whole packings, and outlasts this change of the shop. `stacker` only lasts for this
+// order, and lets the packings that aren't in `memory` share the work of finding what fits.
 pub fn quote_all(
   services: [Service],
   shipment: Shipment,

@@ -1,5 +1,8 @@
 // Remembers which things fit in which box. An order is packed once for each band of each service,
 // and most of those packings ask about the same boxes.
+//
+// This isn't part of a Memory, because it keeps something for every load that was ever tried, which
+// is too much to carry from one change to the next. Make one for an order, and then let it go.
 import ./measures { Dimensions }
 import ./spots { fits_when_turned }
 import ./stacking {
