@@ -3,22 +3,22 @@ import ./catalog { Id, Product, Service }
 import ./clauses { Rule }
 import ./measures { Kilograms, Money }
 import ./memory { Memory }
-import ./no_worse {
-  is_no_dearer, is_still_offered, costs_no_more, one_box_costs_no_more, would_carry,
-}
+import ./no_worse { does_no_worse, no_offer_is_worse }
 import ./orders { Line, Order, quantity_of }
 import ./packing {
   Job, Packing, accounted_for, contents, could_go_alone, first_fit, heaviest_first,
-  is_in_smallest_box, is_lawful, is_made_from, smallest_first,
+  is_in_smallest_box, is_lawful, is_made_from, is_packing_of, smallest_first,
 }
 import ./parcels { Limits }
 import ./quotes {
-  Offer, Quotes, Shipment, answers_for, bills_each_parcel, can_deliver, earns_free_delivery,
+  Offer, Quotes, Shipment, accepts_and_bills, answers_for, can_deliver, earns_free_delivery,
   goes_as_one, has_a_parcel, is_cheapest_first, is_packed_as_asked, is_shippable, is_true_refusal,
   is_well_packed, quote_all,
 }
 import ./shop { Shop }
 import ./stacker { Stacker }
+
+part checkout_proofs
 
 // `packing` is for no service. It names what's unshippable, and is shown if there's no option.
 pub type Checkout {
@@ -96,124 +96,12 @@ pub fn cap_for(rules: [Rule], destination: Id) -> Kilograms? {
   strictest
 }
 
-pub fn check_out(shop: Shop, order: Order) -> Checkout {
-  var memory = Memory()
-  check_out_with(shop, order, edit memory)
-}
+fn shipment_for(shop: Shop, order: Order, rules: [Rule]) -> Shipment {
+  proved require identical(rules, shop.rules())
+  claim is_shipment_for(result, shop, order)
 
-// The same, but it doesn't work out again the packings that are in `memory`.
-pub fn check_out_with(shop: Shop, order: Order, edit memory: Memory) -> Checkout {
-  spec in_force = shop.rules()
-  spec cap = cap_for(in_force, order.destination)
-  spec limits = Limits { cartons: shop.cartons, cap }
-
-  claim result.order == order and result.shipment.destination == order.destination
-
-  // Every unit ordered is in exactly one parcel, or is named as unshippable.
-  claim every id: Id {
-    accounted_for(result.packing, id) == quantity_of(order.lines, id)
-  }
-
-  claim every unit in result.packing.unshippable {
-    shop.products.has(unit) and not could_go_alone(unit, limits)
-  }
-
-  // The weights and sizes that the other claims speak of are the catalog's.
-  claim every parcel in result.packing.parcels { is_made_from(parcel, shop.products, shop.cartons) }
-
-  // Units go heaviest first into the first parcel that can take them, in the smallest box.
-  claim contents(result.packing.parcels) == first_fit(
-    heaviest_first(units_of(shop, order.lines)),
-    Limits { cartons: smallest_first(shop.cartons), cap },
-    in_force,
-    none,
-  )
-  claim every parcel in result.packing.parcels { is_in_smallest_box(parcel, limits) }
-
-  // Things that are marked to travel apart never share a box.
-  claim every parcel in result.packing.parcels { is_lawful(parcel, in_force, cap) }
-
-  // A service is offered only if it accepts every parcel.
-  claim every offer in result.quotes.offers {
-    can_deliver(offer.service, result.shipment, in_force)
-      and bills_each_parcel(offer, result.shipment, in_force)
-  }
-
-  // Each option has the smallest boxes that its service accepts, and the cheapest band's packing,
-  // unless it can be the one parcel that the buyer wants.
-  claim identical(result.shipment.units, heaviest_first(units_of(shop, order.lines)))
-  claim identical(result.shipment.limits.cartons, smallest_first(shop.cartons))
-    and result.shipment.limits.cap == cap
-    and result.shipment.wants_one_box == order.wants_one_box
-  claim every offer in result.quotes.offers {
-    is_well_packed(offer, result.shipment, in_force)
-      and is_packed_as_asked(offer, result.shipment, in_force)
-  }
-
-  // In each option too, every unit is in exactly one parcel, and every packing clause is kept.
-  claim every offer in result.quotes.offers {
-    (every id: Id {
-      accounted_for(Packing { parcels: offer.parcels }, id) == quantity_of(order.lines, id)
-    })
-      and every parcel in offer.parcels {
-        is_made_from(parcel, shop.products, shop.cartons) and is_lawful(parcel, in_force, cap)
-      }
-  }
-
-  // An option of a ticked order is one parcel or says that it can't be, and never both. No other
-  // says so, and nor does one whose service could have sent it in one box.
-  claim every offer in result.quotes.offers {
-    result.misses_one_box(offer) == (order.wants_one_box and offer.parcels.size != 1)
-      and not (result.misses_one_box(offer)
-        and goes_as_one(offer.service, result.shipment, in_force))
-  }
-
-  // Packing for a service never loses an option that one packing for all would have had, or makes
-  // it cost more.
-  claim if not order.lines.is_empty() and result.packing.unshippable.is_empty() {
-    every service in shop.services {
-      if would_carry(service, result.packing.parcels, result.shipment, in_force) {
-        any offer in result.quotes.offers {
-          offer.service == service
-            and is_no_dearer(offer, result.packing.parcels, result.shipment, in_force)
-        }
-      }
-    }
-  }
-
-  // Delivery is free just when the goods, at the catalog's prices, reach a clause's threshold.
-  claim result.shipment.goods.units == cost_of(order.lines, shop.products)
-  claim every offer in result.quotes.offers {
-    offer.is_free == earns_free_delivery(offer.service.id, result.shipment, in_force)
-  }
-
-  claim is_cheapest_first(result.quotes.offers)
-  claim every it in result.quotes.refused {
-    is_true_refusal(it.refusal, it.service, result.shipment, in_force)
-  }
-
-  // Which services are offered depends on each unit by itself, and not on how they're packed.
-  claim every service: Service {
-    result.quotes.offers.any(offer => offer.service == service)
-      == (shop.services.has(service)
-        and is_shippable(result.shipment)
-        and can_deliver(service, result.shipment, in_force))
-  }
-
-  // Nobody is asked to pay for a delivery of nothing, or for one that leaves something behind.
-  claim if result.packing.parcels.is_empty() or not result.packing.unshippable.is_empty() {
-    result.quotes.offers.is_empty()
-  } else {
-    answers_for(result.quotes, shop.services) and every service in shop.services {
-      if can_deliver(service, result.shipment, in_force) {
-        result.quotes.offers.any(offer => offer.service == service)
-      }
-    }
-  }
-
-  rules = shop.rules()
   units = units_of(shop, order.lines)
-  shipment = Shipment {
+  Shipment {
     units: heaviest_first(units),
     limits: Limits {
       cartons: smallest_first(shop.cartons),
@@ -223,58 +111,128 @@ pub fn check_out_with(shop: Shop, order: Order, edit memory: Memory) -> Checkout
     goods: units.sum(unit => unit.price),
     wants_one_box: order.wants_one_box,
   }
+}
 
-  var stacker = Stacker()
-  packing = memory.pack(Job { units: shipment.units, limits: shipment.limits, rules }, edit stacker)
-  is_packed = packing.unshippable.is_empty() and not packing.parcels.is_empty()
-  prove if packing.unshippable.first() is some(unit) {
-    shipment.units.has(unit) and not could_go_alone(unit, shipment.limits)
+// The shipment has the order's units, heaviest first, and the shop's boxes, smallest first. Its
+// goods are at the catalog's prices.
+spec fn is_shipment_for(shipment: Shipment, shop: Shop, order: Order) -> Bool {
+  identical(shipment.units, heaviest_first(units_of(shop, order.lines)))
+    and (every id: Id {
+      shipment.units.count(unit => unit.id == id) == quantity_of(order.lines, id)
+    })
+    and identical(shipment.limits.cartons, smallest_first(shop.cartons))
+    and shipment.limits.cap == cap_for(shop.rules(), order.destination)
+    and shipment.destination == order.destination
+    and shipment.goods.units == cost_of(order.lines, shop.products)
+    and shipment.wants_one_box == order.wants_one_box
+}
+
+spec fn has_each_unit_once(packing: Packing, order: Order) -> Bool {
+  every id: Id { accounted_for(packing, id) == quantity_of(order.lines, id) }
+}
+
+// Checks out an order with nothing remembered. `check_out_with` says what's promised of the answer.
+pub fn check_out(shop: Shop, order: Order) -> Checkout {
+  var memory = Memory()
+  check_out_with(shop, order, edit memory)
+}
+
+// Packs an order, and finds each service's option or its reason to refuse. It reuses the packings
+// in `memory`, and adds the new ones. The numbered claims are the three promises in SPEC.md.
+pub fn check_out_with(shop: Shop, order: Order, edit memory: Memory) -> Checkout {
+  spec in_force = shop.rules()
+  spec limits = Limits { cartons: shop.cartons, cap: cap_for(in_force, order.destination) }
+  spec sent = result.shipment
+  spec offers = result.quotes.offers
+
+  // 1. Every unit ordered is in exactly one parcel, or is named as unshippable.
+  claim has_each_unit_once(result.packing, order)
+  claim every offer in offers {
+    has_each_unit_once(Packing { parcels: offer.parcels }, order)
   }
 
-  prove is_packed == is_shippable(shipment)
-  quotes = if is_packed {
-    quote_all(shop.services, shipment, rules, edit stacker, edit memory)
-  } else {
-    Quotes {}
+  // 2. Things that are marked to travel apart never share a box, nor break another clause.
+  claim every parcel in result.packing.parcels { is_lawful(parcel, in_force, limits.cap) }
+  claim every offer in offers {
+    every parcel in offer.parcels { is_lawful(parcel, in_force, limits.cap) }
   }
 
-  prove every offer in quotes.offers {
-    every parcel in offer.parcels {
-      is_made_from(parcel, shipment.units, shipment.limits.cartons)
-        and is_lawful(parcel, rules, shipment.limits.cap)
-    }
-  }
+  // 3. A service is offered only if it accepts every parcel, and those are what it bills.
+  claim every offer in offers { accepts_and_bills(offer, sent, in_force) }
 
-  prove every offer in quotes.offers { offer.parcels.size >= 1 } by {
-    has_a_parcel(offer, shipment, rules)
-  }
-
-  prove every unit in shipment.units { shop.products.has(unit) }
-  prove every carton in shipment.limits.cartons { shop.cartons.has(carton) }
-  prove every offer in quotes.offers {
+  // Every claim here is about this order, and about the catalog's own weights, sizes and prices.
+  claim result.order == order and is_shipment_for(sent, shop, order)
+  claim every parcel in result.packing.parcels { is_made_from(parcel, shop.products, shop.cartons) }
+  claim every offer in offers {
     every parcel in offer.parcels { is_made_from(parcel, shop.products, shop.cartons) }
   }
 
-  prove every service in shop.services {
-    if is_packed and would_carry(service, packing.parcels, shipment, rules) {
-      can_deliver(service, shipment, rules)
-    }
-  } by {
-    is_still_offered(service, packing.parcels, shipment, rules)
+  // For no service, each unit goes in the first parcel that can take it, in the smallest box. It's
+  // only unshippable if no box could take it.
+  claim contents(result.packing.parcels) == first_fit(sent.units, sent.limits, in_force, none)
+  claim every parcel in result.packing.parcels { is_in_smallest_box(parcel, limits) }
+  claim every unit in result.packing.unshippable {
+    shop.products.has(unit) and not could_go_alone(unit, limits)
   }
 
-  prove every offer in quotes.offers {
-    if would_carry(offer.service, packing.parcels, shipment, rules) {
-      is_no_dearer(offer, packing.parcels, shipment, rules)
-    }
-  } by {
-    if goes_as_one(offer.service, shipment, rules) {
-      one_box_costs_no_more(offer, packing.parcels, shipment, rules)
-    } else {
-      costs_no_more(offer, packing.parcels, shipment, rules)
-    }
+  // Which services are offered depends on each unit by itself, and not on how they're packed.
+  claim every service: Service {
+    offers.any(offer => offer.service == service)
+      == (shop.services.has(service)
+        and is_shippable(sent)
+        and can_deliver(service, sent, in_force))
   }
 
+  // Nobody is asked to pay for a delivery of nothing, or for one that leaves something behind. For
+  // any other, each service has one answer, and each refusal is true.
+  claim if result.packing.parcels.is_empty() or not result.packing.unshippable.is_empty() {
+    offers.is_empty()
+  } else {
+    answers_for(result.quotes, shop.services)
+  }
+
+  claim every it in result.quotes.refused {
+    is_true_refusal(it.refusal, it.service, sent, in_force)
+  }
+
+  // Each option has the smallest boxes that its service accepts, and the cheapest band's packing,
+  // unless it can be the one parcel that the buyer wants.
+  claim every offer in offers {
+    is_well_packed(offer, sent, in_force) and is_packed_as_asked(offer, sent, in_force)
+  }
+
+  // An option of a ticked order is one parcel or says that it can't be, and never both. No other
+  // says so, and nor does one whose service could have sent it in one box.
+  claim every offer in offers {
+    result.misses_one_box(offer) == (order.wants_one_box and offer.parcels.size != 1)
+      and not (result.misses_one_box(offer) and goes_as_one(offer.service, sent, in_force))
+  }
+
+  // Packing for a service never loses an option that one packing for all would have had, or makes
+  // it cost more.
+  claim if not order.lines.is_empty() and result.packing.unshippable.is_empty() {
+    does_no_worse(offers, shop.services, result.packing.parcels, sent, in_force)
+  }
+
+  // Delivery is free just when the goods reach a clause's threshold, and the cheapest is first.
+  claim every offer in offers {
+    offer.is_free == earns_free_delivery(offer.service.id, sent, in_force)
+  }
+
+  claim is_cheapest_first(offers)
+
+  rules = shop.rules()
+  shipment = shipment_for(shop, order, rules)
+  var stacker = Stacker()
+  packing = memory.pack(Job { units: shipment.units, limits: shipment.limits, rules }, edit stacker)
+  proof packing_is_sound(packing, shop, order, shipment)
+  if packing.parcels.is_empty() or not packing.unshippable.is_empty() {
+    return Checkout { order, shipment, packing, quotes: Quotes {} }
+  }
+
+  quotes = quote_all(shop.services, shipment, rules, edit stacker, edit memory)
+  proof offers_are_sound(quotes.offers, shop, order, shipment)
+  proof no_offer_is_worse(quotes.offers, shop.services, packing.parcels, shipment, rules)
   Checkout { order, shipment, packing, quotes }
 }
 

@@ -8,21 +8,21 @@ import ./clauses { Band, Rule }
 import ./packing { can_join, can_share, contents, could_go_alone, first_fit }
 import ./parcels { Limits, Parcel, each_could_go_alone, is_in_first_box, more_is_no_easier, takes }
 import ./quotes {
-  Offer, Shipment, bands_for, bills_each_parcel, can_deliver, goes_as_one, is_allowed,
+  Offer, Shipment, accepts_and_bills, bands_for, can_deliver, goes_as_one, is_allowed,
   is_cheapest_packing, is_packed_as_asked, is_shippable, is_well_packed, takes_alone,
 }
 import ./service_limits { is_within, keeps_to, limits_for }
 import ./splitting { Split, climbs }
 
 // These are the shipment's parcels when it's packed for no service.
-pub spec fn is_packed_once(parcels: [Parcel], shipment: Shipment, rules: [Rule]) -> Bool {
+spec fn is_packed_once(parcels: [Parcel], shipment: Shipment, rules: [Rule]) -> Bool {
   is_shippable(shipment)
     and contents(parcels) == first_fit(shipment.units, shipment.limits, rules, none)
     and every parcel in parcels { is_in_first_box(parcel, shipment.limits) }
 }
 
 // The service is allowed and priced, and accepts each of these parcels.
-pub spec fn would_carry(
+spec fn would_carry(
   service: Service,
   parcels: [Parcel],
   shipment: Shipment,
@@ -36,17 +36,30 @@ pub spec fn would_carry(
 }
 
 // The offer costs no more than its service would charge for these parcels.
-pub spec fn is_no_dearer(
-  offer: Offer,
-  parcels: [Parcel],
-  shipment: Shipment,
-  rules: [Rule],
-) -> Bool {
+spec fn is_no_dearer(offer: Offer, parcels: [Parcel], shipment: Shipment, rules: [Rule]) -> Bool {
   opaque
 
   bands_for(rules, offer.service.id, shipment.destination) is some(bands)
     and cents_in(offer.charges)
       <= parcels.sum(it => cents_due(it.carton, it.units, offer.service, bands, rules))
+}
+
+// Each service that would carry these parcels is offered, for no more than it would charge for
+// them.
+pub spec fn does_no_worse(
+  offers: [Offer],
+  services: [Service],
+  parcels: [Parcel],
+  shipment: Shipment,
+  rules: [Rule],
+) -> Bool {
+  every service in services {
+    if would_carry(service, parcels, shipment, rules) {
+      any offer in offers {
+        offer.service == service and is_no_dearer(offer, parcels, shipment, rules)
+      }
+    }
+  }
 }
 
 proof fn each_is_in_a_group(queue: [Product], limits: Limits, rules: [Rule]) {
@@ -72,12 +85,7 @@ proof fn each_is_taken_alone(
   each_could_go_alone(parcel.carton, parcel.units, shipment.limits.cap)
 }
 
-pub proof fn is_still_offered(
-  service: Service,
-  parcels: [Parcel],
-  shipment: Shipment,
-  rules: [Rule],
-) {
+proof fn is_still_offered(service: Service, parcels: [Parcel], shipment: Shipment, rules: [Rule]) {
   require is_packed_once(parcels, shipment, rules), would_carry(service, parcels, shipment, rules)
   claim can_deliver(service, shipment, rules)
 
@@ -169,7 +177,7 @@ proof fn same_charges(parcels: [Parcel], split: Split, limits: Limits, rules: [R
   }
 }
 
-pub proof fn costs_no_more(offer: Offer, parcels: [Parcel], shipment: Shipment, rules: [Rule]) {
+proof fn costs_no_more(offer: Offer, parcels: [Parcel], shipment: Shipment, rules: [Rule]) {
   require is_packed_once(parcels, shipment, rules),
     would_carry(offer.service, parcels, shipment, rules)
   require is_cheapest_packing(offer, shipment, rules)
@@ -202,17 +210,52 @@ proof fn all_join_the_first(queue: [Product], limits: Limits, rules: [Rule]) {
 
 // An order that can go in one box is in one when it's packed for no service too. So if the service
 // accepts that parcel, it's the very one that a ticked order gets.
-pub proof fn one_box_costs_no_more(
-  offer: Offer,
+proof fn one_box_costs_no_more(offer: Offer, parcels: [Parcel], shipment: Shipment, rules: [Rule]) {
+  require is_packed_once(parcels, shipment, rules),
+    would_carry(offer.service, parcels, shipment, rules)
+  require goes_as_one(offer.service, shipment, rules), is_packed_as_asked(offer, shipment, rules)
+  require is_well_packed(offer, shipment, rules), accepts_and_bills(offer, shipment, rules)
+  claim is_no_dearer(offer, parcels, shipment, rules)
+
+  all_join_the_first(shipment.units, shipment.limits, rules)
+}
+
+// This is what the lemmas above come to, given what `quote_all` claims of its offers.
+pub proof fn no_offer_is_worse(
+  offers: [Offer],
+  services: [Service],
   parcels: [Parcel],
   shipment: Shipment,
   rules: [Rule],
 ) {
-  require is_packed_once(parcels, shipment, rules),
-    would_carry(offer.service, parcels, shipment, rules)
-  require goes_as_one(offer.service, shipment, rules), is_packed_as_asked(offer, shipment, rules)
-  require is_well_packed(offer, shipment, rules), bills_each_parcel(offer, shipment, rules)
-  claim is_no_dearer(offer, parcels, shipment, rules)
+  require is_packed_once(parcels, shipment, rules)
+  require every service in services {
+    if can_deliver(service, shipment, rules) { offers.any(offer => offer.service == service) }
+  }
 
-  all_join_the_first(shipment.units, shipment.limits, rules)
+  require every offer in offers {
+    is_well_packed(offer, shipment, rules)
+      and is_packed_as_asked(offer, shipment, rules)
+      and accepts_and_bills(offer, shipment, rules)
+  }
+
+  claim does_no_worse(offers, services, parcels, shipment, rules)
+
+  prove every service in services {
+    if would_carry(service, parcels, shipment, rules) { can_deliver(service, shipment, rules) }
+  } by {
+    is_still_offered(service, parcels, shipment, rules)
+  }
+
+  prove every offer in offers {
+    if would_carry(offer.service, parcels, shipment, rules) {
+      is_no_dearer(offer, parcels, shipment, rules)
+    }
+  } by {
+    if goes_as_one(offer.service, shipment, rules) {
+      one_box_costs_no_more(offer, parcels, shipment, rules)
+    } else {
+      costs_no_more(offer, parcels, shipment, rules)
+    }
+  }
 }

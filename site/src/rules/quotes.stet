@@ -127,7 +127,7 @@ pub spec fn can_deliver(service: Service, shipment: Shipment, rules: [Rule]) -> 
 
 // The service accepts each parcel, and charges it once, in the band for its own billed weight and
 // with its own surcharges.
-pub spec fn bills_each_parcel(offer: Offer, shipment: Shipment, rules: [Rule]) -> Bool {
+pub spec fn accepts_and_bills(offer: Offer, shipment: Shipment, rules: [Rule]) -> Bool {
   opaque
 
   bands_for(rules, offer.service.id, shipment.destination) is some(bands)
@@ -214,7 +214,7 @@ pub spec fn earns_free_delivery(service: Id, shipment: Shipment, rules: [Rule]) 
 // The shop never pays a buyer to take a delivery, and no parcel is carried for less than its band's
 // price unless the delivery is free.
 pub proof fn no_parcel_is_underpaid(offer: Offer, shipment: Shipment, rules: [Rule]) {
-  require bills_each_parcel(offer, shipment, rules)
+  require accepts_and_bills(offer, shipment, rules)
   claim offer.price() >= 0
   claim offer.is_free or every charge in offer.charges { offer.price() >= charge.band.price }
 }
@@ -253,7 +253,7 @@ fn quote(
     result.service == service
       and is_well_packed(result, shipment, rules)
       and is_packed_as_asked(result, shipment, rules)
-      and bills_each_parcel(result, shipment, rules)
+      and accepts_and_bills(result, shipment, rules)
       and result.is_free == earns_free_delivery(service.id, shipment, rules)
   }
 
@@ -354,7 +354,7 @@ pub fn quote_all(
     can_deliver(offer.service, shipment, rules)
       and is_well_packed(offer, shipment, rules)
       and is_packed_as_asked(offer, shipment, rules)
-      and bills_each_parcel(offer, shipment, rules)
+      and accepts_and_bills(offer, shipment, rules)
       and offer.is_free == earns_free_delivery(offer.service.id, shipment, rules)
   }
 
