@@ -137,6 +137,8 @@ pub proof fn is_packing_under_all(packing: Packing, job: Job) {
   claim is_packing_of(packing, job)
 
   groups_alike(job.units, job.units, none, job.limits, job.rules, none)
+
+  // A parcel holds only these units, so it obeys the rules that were left out too.
   prove every parcel in packing.parcels { is_lawful(parcel, job.rules, job.limits.cap) } by {
     obeys_the_rest(parcel.units, job.units, none, job.rules)
   }

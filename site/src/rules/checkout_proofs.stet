@@ -21,6 +21,7 @@ proof fn packing_is_sound(packing: Packing, shop: Shop, order: Order, shipment: 
   claim is_shippable(shipment)
     == (packing.unshippable.is_empty() and not packing.parcels.is_empty())
 
+  // The shipment's units and boxes are the catalog's, in another order.
   prove every unit in shipment.units { shop.products.has(unit) }
   prove every carton in shipment.limits.cartons { shop.cartons.has(carton) }
   prove if packing.unshippable.first() is some(unit) {
@@ -54,6 +55,7 @@ proof fn offers_are_sound(offers: [Offer], shop: Shop, order: Order, shipment: S
     }
   }
 
+  // The shipment's units and boxes are the catalog's, in another order.
   prove every unit in shipment.units { shop.products.has(unit) }
   prove every carton in shipment.limits.cartons { shop.cartons.has(carton) }
 }

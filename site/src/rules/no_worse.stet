@@ -154,7 +154,6 @@ proof fn same_groups(queue: [Product], wider: Limits, rules: [Rule], limits: Lim
       had_box(earlier[at], unit, limits)
     }
 
-    prove every group in earlier { has_box(group, limits) }
     same_groups(queue[..queue.size - 1], wider, rules, limits, split)
     prove every group in earlier {
       can_join(group, unit, limits, rules, split)
@@ -170,11 +169,6 @@ proof fn same_charges(parcels: [Parcel], split: Split, limits: Limits, rules: [R
   claim contents(parcels)
       .sum(group => cents_for_group(group, split.service, split.bands, limits, rules))
     == parcels.sum(it => cents_due(it.carton, it.units, split.service, split.bands, rules))
-
-  prove every it in parcels {
-    cents_for_group(it.units, split.service, split.bands, limits, rules)
-      == cents_due(it.carton, it.units, split.service, split.bands, rules)
-  }
 }
 
 proof fn costs_no_more(offer: Offer, parcels: [Parcel], shipment: Shipment, rules: [Rule]) {

@@ -180,6 +180,7 @@ pub fn pack(job: Job, split: Split?, edit stacker: Stacker) -> Packing {
     // This is why a growing parcel can skip the boxes before its own.
     invariant every parcel in packing.parcels { is_in_first_box(parcel, job.limits) }
 
+    // The parcels so far are those of plain first fit, which skips nothing.
     invariant contents(packing.parcels)
       == first_fit(job.units[..done], job.limits, job.rules, split)
     invariant first_open <= packing.parcels.size
