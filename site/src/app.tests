@@ -1,7 +1,7 @@
 import json
 import random
 import test_tabs { css, open_tab }
-import ./helpers { open_with, save_elsewhere }
+import ./helpers { open_order, open_with, options, pick, pick_option, save_elsewhere, standing }
 import ./rules/by_name { carton_named, clause_saying, order_named, service_named }
 import ./rules/catalog { Product }
 import ./rules/clauses { Band }
@@ -12,6 +12,34 @@ import ./rules/sentences { topic_of }
 import ./rules/shop { Shop }
 
 with test_tabs
+
+test "README.md's first clause goes as it says" {
+  set_time_limit(60s)
+  tab = open_tab("/")
+  for button in ["Add a packing clause", "Keep apart"] { tab.click(button) }
+  pick(tab, "Keep", "Feather pillow")
+  pick(tab, "apart from", "Beeswax candle")
+  expect tab.texts(css(".impact > *")) == [
+    "Guest room",
+    "Standard post: $14.50 → $19.70, 1 → 2 parcels · Courier: $22.00 → $31.50, 1 → 2 parcels · "
+      + "Cargo bike: $5.00 → $10.00, 1 → 2 parcels",
+  ]
+
+  tab.click("Save")
+  open_order(tab, "Guest room")
+  expect options(tab) == ["Cargo bike $10.00", "Standard post $19.70", "Courier $31.50"]
+  expect tab.texts(css(".shaping .sentence")).has("Keep Feather pillow apart from Beeswax candle")
+
+  pick_option(tab, "Standard post")
+  expect tab.texts(css(".parcel h4, .contents li, .note"))
+    == ["Large box", "2 × Feather pillow", "Kept apart", "Bottle box", "3 × Beeswax candle"]
+  expect tab.texts(css(".parcel dd"))
+    == ["2.7 kg", "16 kg", "$14.50", "1.05 kg", "0.816 kg", "$5.20"]
+  expect tab.texts(css(".band dt")) == ["Up to 20 kg", "Up to 2 kg"]
+
+  tab.click("Undo the last change")
+  expect standing(tab, "Guest room") == "From $5.00"
+}
 
 test "the other screens say so when the shop is empty" {
   tab = open_tab("/")
