@@ -97,9 +97,9 @@ of packing:
 
 - Units go heaviest first. Of two with one weight the bulkier goes first, and any tie that's left
   goes in a fixed order, whichever the buyer picked first.
-- Each joins the first parcel that the clauses let it share, if some box takes them together. Each
-  parcel is in the box of least volume that takes it. For a service, a box only counts if the
-  service would accept that parcel.
+- Each joins the first parcel that the clauses let it share, if some box takes them together, unless
+  the rule about bands below keeps it out. Each parcel is in the box of least volume that takes it.
+  For a service, a box only counts if the service would accept that parcel.
 - A product that travels alone shares with nothing. Limits per box and on a parcel's weight are
   kept.
 - A unit is only called unshippable if no box could take it by itself.
@@ -172,7 +172,8 @@ order.
 
 - Sizes are whole centimeters up to 500, and weights go from a gram to 1,000 kg. Every form shows a
   weight without trailing zeros, as "5" or "0.2". Changing the currency changes only its sign.
-- A typed quantity is from 1 to 99, and counts once you press Enter or leave its field.
+- An order has 1 to 99 of each of its products. A typed quantity counts once you press Enter or
+  leave its field.
 - The catalog's forms refuse a name that another thing of its kind has. Orders may share a name.
 - A clause isn't saved while a blank holds text, other than spaces, that you haven't picked from its
   list. The form quotes the first such text in place of the preview. It's **proved** that no clause
@@ -241,8 +242,8 @@ two services. test/large_order.py measures them, and fails above the limits.
 
 The page waits while it packs. It packs the order that's showing once more for each packing clause
 or surcharge about it, to mark that clause. A preview packs again at each digit of a price that the
-order uses. So does any edit to a box, or to one of the order's products or services, even a new
-name.
+order uses. The order is also packed again after any edit to a box, or to one of its products or
+services, even a new name.
 
 With 99 each of 100 such products, loading or changing that order takes 11 s, showing it 5 s, and an
 unrelated change under a second. If all 9,900 units fit in one box, drawing it takes over 20 s.
